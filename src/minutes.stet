@@ -1,0 +1,17 @@
+// Waiting time is counted in whole minutes.
+
+// Minutes since 1970 began, in UTC. The last is in the year 9000.
+pub type Minute = Int where 0 <= it <= 3_700_000_000
+
+// The minutes from `from` up to, but not including, `to`.
+pub data Span { from: Minute, to: Minute } where from <= to
+
+pub fn Span.size(self) -> Int { @to - @from }
+pub fn Span.has(self, minute: Int) -> Bool { @from <= minute < @to }
+
+// Returns the minute that a moment falls in. Requests are checked before their times get here.
+pub fn minute_of(moment: Moment) -> Minute {
+  Minute.of(moment.seconds().floor_div(60)) else panic("a time is between 1970 and 9000")
+}
+
+pub fn start_of(minute: Minute) -> Moment { Moment.from_seconds(minute * 60) }
