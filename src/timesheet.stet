@@ -1,0 +1,262 @@
+// Decides, for each minute of a voyage's unloading, whose it is and whether it counts.
+import json { Json }
+import sql { Row }
+import ./calendar { Period, PeriodKind }
+import ./minutes { Minute, Span }
+
+// The time that one delivery keeps the barge, and the parts of it that were spent unloading.
+pub data Wait { terminal_id: Int, span: Span, unloadings: List<Span> }
+
+pub type Cause = barge | rain | terminal
+pub Cause is Json
+pub Cause is Row
+
+// A stoppage is conceded when the skipper has given up its time, to end a dispute.
+pub type Standing = undisputed | disputed | conceded
+
+pub data Stoppage { terminal_id: Int, span: Span, cause: Cause, standing: Standing }
+
+// There's a wait for each delivery, in the contract's order.
+pub data Facts { waits: List<Wait>, stoppages: List<Stoppage>, rain_counts: Bool }
+
+// Only counted time is in the agreed claim. Disputed time is priced beside it, and the rest is
+// free.
+pub type Treatment = counted | disputed | barge | holiday | night | conceded | rain
+pub Treatment is Json
+
+// The position of the wait that has the time, and what becomes of it.
+pub data Booking { holder: Size, treatment: Treatment }
+
+// A stretch has no booking if no delivery is keeping the barge, as when it sails between terminals.
+pub data Stretch { span: Span, booking: Booking? }
+
+// ## Whose a minute is
+
+fn Wait.is_unloading(self, minute: Int) -> Bool { @unloadings.any(span => span.has(minute)) }
+
+// Being unloaded comes first, and then having kept the barge for longer.
+fn Wait.outranks(self, other: Wait, minute: Int) -> Bool {
+  if @is_unloading(minute) != other.is_unloading(minute) { return @is_unloading(minute) }
+  @span.from < other.span.from
+}
+
+spec fn is_holder(waits: [Wait], holder: Int, minute: Int) -> Bool {
+  0 <= holder < waits.size and waits[holder].span.has(minute) and every i in 0..waits.size {
+    if waits[i].span.has(minute) {
+      not waits[i].outranks(waits[holder], minute)
+        and (i >= holder or waits[holder].outranks(waits[i], minute))
+    }
+  }
+}
+
+fn holder_at(waits: [Wait], minute: Minute) -> Size? {
+  claim if result is some(holder) {
+    is_holder(waits, holder, minute)
+  } else {
+    every wait in waits { not wait.span.has(minute) }
+  }
+
+  var best: Size? = none
+  for i, wait in waits {
+    invariant if best is some(holder) {
+      is_holder(waits[..i], holder, minute)
+    } else {
+      every j in 0..i { not waits[j].span.has(minute) }
+    }
+
+    if not wait.span.has(minute) { continue }
+    if best is some(holder) and not wait.outranks(waits[holder], minute) { continue }
+    best = i
+  }
+
+  best
+}
+
+// ## Whether a minute counts
+
+// The barge's own delay holds up everyone. Any other stoppage is a matter for one terminal.
+fn Stoppage.covers(self, terminal_id: Int, minute: Int) -> Bool {
+  @span.has(minute) and (@cause == :barge or @terminal_id == terminal_id)
+}
+
+// Time that's free for any reason isn't in dispute, since nothing would be owed for it either way.
+fn Facts.treatment_at(self, terminal_id: Int, kind: PeriodKind, minute: Int) -> Treatment {
+  claim (result == :counted)
+    == (kind == :working and every stoppage in @stoppages {
+      if stoppage.span.has(minute) {
+        stoppage.cause != :barge
+          and if stoppage.terminal_id == terminal_id {
+            stoppage.standing == :undisputed and (stoppage.cause != :rain or @rain_counts)
+          }
+      }
+    })
+
+  claim if result == :disputed {
+    kind == :working and any stoppage in @stoppages {
+      stoppage.span.has(minute)
+        and stoppage.terminal_id == terminal_id
+        and stoppage.standing == :disputed
+    }
+  }
+
+  if @is_stopped(terminal_id, minute, it => it.cause == :barge) { return :barge }
+  if kind == :holiday { return :holiday }
+  if kind == :night { return :night }
+  if @is_stopped(terminal_id, minute, it => it.standing == :conceded) { return :conceded }
+
+  is_raining =
+    @is_stopped(terminal_id, minute, it => it.cause == :rain and it.standing == :undisputed)
+  if is_raining and not @rain_counts { return :rain }
+  if @is_stopped(terminal_id, minute, it => it.standing == :disputed) {
+    :disputed
+  } else {
+    :counted
+  }
+}
+
+fn Facts.is_stopped(self, terminal_id: Int, minute: Int, fits: fn(Stoppage) -> Bool) -> Bool {
+  @stoppages.any(stoppage => stoppage.covers(terminal_id, minute) and fits(stoppage))
+}
+
+// ## Stretches
+// Nothing changes between one start or end and the next, so a stretch is booked by its first
+// minute.
+
+spec fn has_no_edge(span: Span, from: Int, to: Int) -> Bool {
+  not from < span.from < to and not from < span.to < to
+}
+
+spec fn is_steady(wait: Wait, from: Int, to: Int) -> Bool {
+  has_no_edge(wait.span, from, to) and every span in wait.unloadings { has_no_edge(span, from, to) }
+}
+
+fn first_edge(span: Span, after: Minute, limit: Minute) -> Minute {
+  if after < span.from < limit {
+    span.from
+  } else if after < span.to < limit {
+    span.to
+  } else {
+    limit
+  }
+}
+
+fn Wait.next_edge(self, after: Minute, limit: Minute) -> Minute {
+  require after < limit
+  claim after < result <= limit and is_steady(self, after, result)
+
+  var next = first_edge(@span, after, limit)
+  for span in @unloadings { next = first_edge(span, after, next) }
+  next
+}
+
+fn Facts.next_edge(self, after: Minute, limit: Minute) -> Minute {
+  require after < limit
+  claim after < result <= limit
+  claim every wait in @waits { is_steady(wait, after, result) }
+  claim every stoppage in @stoppages { has_no_edge(stoppage.span, after, result) }
+
+  var next = limit
+  for wait in @waits { next = wait.next_edge(after, next) }
+  for stoppage in @stoppages { next = first_edge(stoppage.span, after, next) }
+  next
+}
+
+spec fn is_booked_right(facts: Facts, booking: Booking?, kind: PeriodKind, minute: Int) -> Bool {
+  if booking is some(booked) {
+    is_holder(facts.waits, booked.holder, minute)
+      and booked.treatment
+        == facts.treatment_at(facts.waits[booked.holder].terminal_id, kind, minute)
+  } else {
+    every wait in facts.waits { not wait.span.has(minute) }
+  }
+}
+
+fn Facts.stretch_from(self, from: Minute, period: Period) -> Stretch {
+  require period.span.has(from)
+  claim result.span.from == from and from < result.span.to <= period.span.to
+  claim every minute in from..result.span.to {
+    is_booked_right(self, result.booking, period.kind, minute)
+  }
+
+  span = Span { from, to: @next_edge(from, period.span.to) }
+  holder = holder_at(@waits, from) else return Stretch { span, booking: none }
+  treatment = @treatment_at(@waits[holder].terminal_id, period.kind, from)
+  Stretch { span, booking: Booking { holder, treatment } }
+}
+
+spec fn are_in_order(stretches: [Stretch]) -> Bool {
+  every j in 0..stretches.size {
+    every i in 0..j { stretches[i].span.to <= stretches[j].span.from }
+  }
+}
+
+spec fn follows_the_rules(facts: Facts, stretch: Stretch, period: Period) -> Bool {
+  every minute in stretch.span.from..stretch.span.to {
+    period.span.has(minute) and is_booked_right(facts, stretch.booking, period.kind, minute)
+  }
+}
+
+// Books every minute of the periods.
+pub fn Facts.stretches(self, periods: [Period]) -> List<Stretch> {
+  proved require calendar.are_consecutive(periods)
+
+  // No minute is in two stretches, and none is lost.
+  claim are_in_order(result)
+  claim result.sum(stretch => stretch.span.size()) == periods.sum(period => period.span.size())
+  claim every stretch in result {
+    any period in periods { follows_the_rules(self, stretch, period) }
+  }
+
+  var stretches = List<Stretch>()
+  for i, period in periods {
+    invariant are_in_order(stretches)
+    invariant every stretch in stretches { i > 0 and stretch.span.to <= periods[i - 1].span.to }
+    invariant stretches.sum(it => it.span.size()) == periods[..i].sum(it => it.span.size())
+    invariant every stretch in stretches {
+      any it in periods { follows_the_rules(self, stretch, it) }
+    }
+
+    var at = period.span.from
+    while at < period.span.to {
+      invariant period.span.from <= at <= period.span.to and are_in_order(stretches)
+      invariant every stretch in stretches { stretch.span.to <= at }
+      invariant stretches.sum(it => it.span.size())
+        == periods[..i].sum(it => it.span.size()) + at - period.span.from
+      invariant every stretch in stretches {
+        any it in periods { follows_the_rules(self, stretch, it) }
+      }
+
+      stretch = @stretch_from(at, period)
+      prove follows_the_rules(self, stretch, period)
+      at = stretch.span.to
+      stretches.push(stretch)
+    }
+  }
+
+  stretches
+}
+
+// The harm that must never happen, said without the rules above.
+pub proof fn nobody_is_wronged(facts: Facts, periods: [Period], i: Size, minute: Int) {
+  require calendar.are_consecutive(periods)
+
+  spec sheet = facts.stretches(periods)
+
+  // No minute is booked twice.
+  claim if i < sheet.size and sheet[i].span.has(minute) {
+    every j in 0..sheet.size { j == i or not sheet[j].span.has(minute) }
+  }
+
+  claim if i < sheet.size and sheet[i].span.has(minute) and sheet[i].booking is some(booking) {
+    // Nobody has a minute outside their own wait.
+    facts.waits[booking.holder].span.has(minute) and every stoppage in facts.stoppages {
+      if stoppage.span.has(minute) {
+        // The barge's delays are never priced, and a disputed stoppage is never agreed time.
+        (stoppage.cause != :barge or booking.treatment is not :counted | :disputed)
+          and (stoppage.standing != :disputed
+            or stoppage.terminal_id != facts.waits[booking.holder].terminal_id
+            or booking.treatment != :counted)
+      }
+    }
+  }
+}
