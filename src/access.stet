@@ -1,12 +1,15 @@
 // Who is calling, and which rows they may reach. A statement takes each table from one of these
-// functions, and the library adds the owner's condition, so a handler can't forget it.
+// functions, which narrow it to the caller's rows, so a handler can't forget to.
 
+import error
 import json { Json }
 import keys
 import sql { Row }
 import server/auth
-import server/http { Staff }
+import server/http { SignedIn, Staff }
+import server/row_ids
 import server/tables
+import server/verbs { NoDatabase }
 
 // ## Callers
 
@@ -36,15 +39,105 @@ pub fn sign_in(request: http.SignInRequest, admin_token: keys.Key) -> auth.SignI
   })
 }
 
+// Anyone who's signed in.
+pub check Party { pub readonly id: Int, pub readonly role: Role }
+
+fn party_of(by: SignedIn<Text>) -> Party {
+  Party {
+    id: by.id.to_int() else panic("sign_in gives an account's id"),
+    role: Role.all.get(by.role) else panic("sign_in gives a role's number"),
+  }
+}
+
+pub Party is verbs.Caller<Text> {
+  checks = []
+  fn admit(take by: SignedIn<Text>, _given: (), edit _tx: NoDatabase) -> Party { party_of(by) }
+}
+
+pub check Skipper { pub readonly party: Party }
+
+pub Skipper is verbs.Caller<Text> {
+  checks = ["skipper"]
+
+  fn admit(take by: SignedIn<Text>, _given: (), edit _tx: NoDatabase) -> Skipper {
+    party = party_of(by)
+    if party.role != :skipper { fail error.forbidden("Only a skipper may do that.") }
+    Skipper { party }
+  }
+}
+
 // ## Tables
 
 pub type Accounts {}
 
-Accounts is tables.OfMember {
+Accounts is tables.Shared {
   name = "account"
-  member_column = "id"
+  fixed = ["role"]
 }
 
-pub fn accounts_for_staff(staff: Staff<Text>) -> sql.Writable<Accounts, sql.Everyone> {
-  Accounts.whole().for_staff(staff)
+pub type Voyages {}
+
+Voyages is tables.Shared {
+  name = "voyage"
+  fixed = ["skipper_id", "loaded_at", "terms"]
+}
+
+pub Voyages is row_ids.Table {
+  Key = Int
+  fn column() -> row_ids.Column { Voyages.whole().ids_in("id") }
+}
+
+pub type Deliveries {}
+
+Deliveries is tables.Shared {
+  name = "delivery"
+  fixed = ["voyage_id", "terminal_id", "allowed_minutes"]
+}
+
+pub Deliveries is row_ids.Table {
+  Key = Int
+  fn column() -> row_ids.Column { Deliveries.whole().ids_in("id") }
+}
+
+pub type Lines {}
+
+Lines is tables.Shared {
+  name = "cargo_line"
+  fixed = ["delivery_id", "loaded_kg"]
+}
+
+pub Lines is row_ids.Table {
+  Key = Int
+  fn column() -> row_ids.Column { Lines.whole().ids_in("id") }
+}
+
+pub fn accounts(_: Staff<Text>) -> sql.Writable<Accounts, sql.Everyone> { Accounts.rows() }
+
+// Everyone may know the terminals.
+pub data TerminalName is Json, Row { id: Int, name: Text }
+
+pub fn terminals() -> sql.Rows<TerminalName> {
+  "select id, name from {Accounts.rows()} where role = 'terminal'"
+}
+
+// A terminal sees the contract of a voyage that calls there, but only its own part of the cargo.
+pub fn voyages(party: Party) -> sql.Writable<Voyages, sql.Everyone> {
+  Voyages.rows().where(match party.role {
+    :skipper => "skipper_id = {party.id}"
+    :terminal => "id in (select delivery.voyage_id from {Deliveries.rows()} where delivery.terminal_id = {party.id})"
+    :association => "true"
+  })
+}
+
+pub fn deliveries(party: Party) -> sql.Writable<Deliveries, sql.Everyone> {
+  Deliveries.rows().where(match party.role {
+    :skipper =>
+      "voyage_id in (select voyage.id from {Voyages.rows()} where voyage.skipper_id = {party.id})"
+    :terminal => "terminal_id = {party.id}"
+    :association => "true"
+  })
+}
+
+pub fn lines(party: Party) -> sql.Writable<Lines, sql.Everyone> {
+  Lines.rows().where("delivery_id in (select delivery.id from {deliveries(party)})")
 }

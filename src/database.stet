@@ -23,5 +23,33 @@ pub Migrations is db.Schema {
         insert into account (name, role) values ('admin', 'association')
         """,
     ),
+    db.step(
+      "create_voyage",
+      """
+        create table voyage (
+          id bigserial primary key,
+          skipper_id bigint not null references account,
+          reference text not null,
+          barge text not null,
+          loaded_at timestamptz not null,
+          terms jsonb not null,
+          unique (skipper_id, reference));
+        create index voyage_by_skipper on voyage (skipper_id, id);
+        create table delivery (
+          id bigserial primary key,
+          voyage_id bigint not null references voyage on delete cascade,
+          terminal_id bigint not null references account,
+          receiver text not null,
+          allowed_minutes bigint not null check (allowed_minutes >= 0));
+        create index delivery_by_voyage on delivery (voyage_id, id);
+        create index delivery_by_terminal on delivery (terminal_id, id);
+        create table cargo_line (
+          id bigserial primary key,
+          delivery_id bigint not null references delivery on delete cascade,
+          goods text not null,
+          loaded_kg bigint not null check (loaded_kg > 0));
+        create index cargo_line_by_delivery on cargo_line (delivery_id, id)
+        """,
+    ),
   ]
 }

@@ -31,3 +31,50 @@ pub fn add_account(name: Str, role: Str) -> Account {
   token = association().post("/accounts/{id}/token", "").text_at("token")
   Account { id, client: with_token(name, token) }
 }
+
+// The contract allows 10 hours: 6 for the mill's 600 tonnes at the first terminal, and 4 for the
+// brewery's 400 at the second. A minute beyond that costs one euro.
+pub fn contract(first_terminal: Int, second_terminal: Int, name: Str = "ann") -> Text {
+  template: Text =
+    `{"reference":"NAME 27-01","barge":"NAME barge","loaded_at":"2027-02-15T08:00:00Z",`
+      + `"terms":{"allowed_hours":10,"hourly_rate_cents":6000,"notice_hours":1,"rain_counts":false,`
+      + `"night":{"from":"18:00","to":"06:00"},"rest_days":["sunday"],"holidays":["2027-02-23"]},`
+      + `"deliveries":[{"receiver":"NAME mill","terminal_id":FIRST,"lines":[`
+      + `{"goods":"wheat","loaded_kg":500000},{"goods":"rye","loaded_kg":100000}]},`
+      + `{"receiver":"NAME brewery","terminal_id":SECOND,"lines":[{"goods":"barley","loaded_kg":400000}]}]}`
+
+  template
+    .replace("NAME", name)
+    .replace("FIRST", "{first_terminal}")
+    .replace("SECOND", "{second_terminal}")
+}
+
+// A voyage under that contract, with its parties and the ids of its deliveries and lines.
+pub data Trip {
+  id: Int,
+  skipper: TestClient,
+  veghel: Account,
+  lieshout: Account,
+  mill: Int,
+  brewery: Int,
+  wheat: Int,
+  rye: Int,
+  barley: Int,
+}
+
+pub fn new_trip(name: Str = "ann") -> Trip {
+  skipper = add_account(name, "skipper").client
+  (veghel, lieshout) = (add_account("Veghel", "terminal"), add_account("Lieshout", "terminal"))
+  added = skipper.post("/voyages", contract(veghel.id, lieshout.id, name))
+  Trip {
+    id: added.int_at("voyage.id"),
+    skipper,
+    veghel,
+    lieshout,
+    mill: added.int_at("deliveries.0.id"),
+    brewery: added.int_at("deliveries.1.id"),
+    wheat: added.int_at("lines.0.id"),
+    rye: added.int_at("lines.1.id"),
+    barley: added.int_at("lines.2.id"),
+  }
+}

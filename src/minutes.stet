@@ -9,6 +9,9 @@ pub data Span { from: Minute, to: Minute } where from <= to
 pub fn Span.size(self) -> Int { @to - @from }
 pub fn Span.has(self, minute: Int) -> Bool { @from <= minute < @to }
 
+// A time that a caller sends.
+pub type WholeMinute = Moment where it.micros() % 60_000_000 == 0, "must be a whole minute"
+
 // Returns the minute that a moment falls in. Requests are checked before their times get here.
 pub fn minute_of(moment: Moment) -> Minute {
   Minute.of(moment.seconds().floor_div(60)) else panic("a time is between 1970 and 9000")
