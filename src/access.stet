@@ -111,6 +111,18 @@ pub Lines is row_ids.Table {
   fn column() -> row_ids.Column { Lines.whole().ids_in("id") }
 }
 
+pub type Entries {}
+
+Entries is tables.Shared {
+  name = "entry"
+  fixed = ["delivery_id", "kind", "starts_at", "ends_at", "cause"]
+}
+
+pub Entries is row_ids.Table {
+  Key = Int
+  fn column() -> row_ids.Column { Entries.whole().ids_in("id") }
+}
+
 pub fn accounts(_: Staff<Text>) -> sql.Writable<Accounts, sql.Everyone> { Accounts.rows() }
 
 // Everyone may know the terminals.
@@ -140,4 +152,8 @@ pub fn deliveries(party: Party) -> sql.Writable<Deliveries, sql.Everyone> {
 
 pub fn lines(party: Party) -> sql.Writable<Lines, sql.Everyone> {
   Lines.rows().where("delivery_id in (select delivery.id from {deliveries(party)})")
+}
+
+pub fn entries(party: Party) -> sql.Writable<Entries, sql.Everyone> {
+  Entries.rows().where("delivery_id in (select delivery.id from {deliveries(party)})")
 }

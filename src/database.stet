@@ -51,5 +51,26 @@ pub Migrations is db.Schema {
         create index cargo_line_by_delivery on cargo_line (delivery_id, id)
         """,
     ),
+    db.step(
+      "create_entry",
+      """
+        create table entry (
+          id bigserial primary key,
+          delivery_id bigint not null references delivery on delete cascade,
+          kind text not null check (kind in ('notice', 'stoppage', 'slip')),
+          status text not null default 'pending'
+            check (status in ('pending', 'confirmed', 'disputed', 'conceded', 'withdrawn')),
+          starts_at timestamptz not null,
+          ends_at timestamptz not null,
+          cause text check (cause in ('barge', 'rain', 'terminal')),
+          note text not null,
+          entered_at timestamptz not null default now(),
+          check (case when kind = 'notice' then starts_at = ends_at else starts_at < ends_at end),
+          check ((kind = 'stoppage') = (cause is not null)));
+        create index entry_by_delivery on entry (delivery_id, id);
+        create unique index one_notice on entry (delivery_id)
+          where kind = 'notice' and status <> 'withdrawn'
+        """,
+    ),
   ]
 }

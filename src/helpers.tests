@@ -3,7 +3,7 @@
 import json
 import keys { FakeKeys }
 import server/db { Schema }
-import server/scenarios { TestClient, as_user }
+import server/scenarios { Reply, TestClient, as_user }
 import server/test_db
 import ./database
 import ./main
@@ -77,4 +77,19 @@ pub fn new_trip(name: Str = "ann") -> Trip {
     rye: added.int_at("lines.1.id"),
     barley: added.int_at("lines.2.id"),
   }
+}
+
+// Turns "22 08:00" into that Dutch time on 22 February 2027, which is a Monday.
+pub fn february(day_and_time: Str) -> Text { "2027-02-{day_and_time.replace(" ", "T")}:00+01:00" }
+
+pub fn Trip.notice(self, delivery: Int, at: Str) -> Reply {
+  @skipper.post("/deliveries/{delivery}/notices", json.object().text("at", february(at)).finish())
+}
+
+pub fn Trip.stoppage(self, delivery: Int, cause: Str, from: Str, to: Str) -> Reply {
+  body = json.object()
+    .text("cause", cause)
+    .text("starts_at", february(from))
+    .text("ends_at", february(to))
+  @skipper.post("/deliveries/{delivery}/stoppages", body.finish())
 }

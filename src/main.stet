@@ -11,11 +11,13 @@ import server/http
 import ./access { Role }
 import ./accounts
 import ./database
+import ./entries
 import ./voyages
 
 fn add_routes(edit router: http.Router<Text>) {
   accounts.add_routes(edit router)
   voyages.add_routes(edit router)
+  entries.add_routes(edit router)
   router.health("/healthz", () => true)
 }
 

@@ -69,6 +69,10 @@ pub fn find(edit tx: Tx, party: Party, id: Id<Voyages>) -> Voyage {
   error.found(tx.find<Voyage>(access.voyages(party), id))
 }
 
+pub fn find_delivery(edit tx: Tx, party: Party, id: Id<Deliveries>) -> Delivery {
+  error.found(tx.find<Delivery>(access.deliveries(party), id))
+}
+
 fn list_voyages(party: Party, paging: Paging) -> Page<Voyage> {
   db.page<Voyage>(access.voyages(party), "id desc", paging.page())
 }

@@ -1,0 +1,136 @@
+// What the skipper enters during a voyage, for a terminal to confirm or dispute.
+import error
+import json { Json }
+import sql { Row }
+import server/db { Page, Tx }
+import server/http { Created }
+import server/row
+import server/row_ids { Id }
+import server/verbs { Verbs }
+import ./access { Deliveries, Entries, Party, Skipper, Voyages }
+import ./accounts { Paging }
+import ./minutes { WholeMinute }
+import ./timesheet { Cause }
+import ./voyages
+
+pub fn add_routes(edit router: http.Router<Text>) {
+  router.read("GET /entries", list_entries)
+  router.change("POST /deliveries/:id/notices", add_notice)
+  router.change("POST /deliveries/:id/stoppages", add_stoppage)
+}
+
+pub type Kind = notice | stoppage | slip
+pub Kind is Json
+pub Kind is Row
+
+pub type Status = pending | confirmed | disputed | conceded | withdrawn
+pub Status is Json
+pub Status is Row
+
+pub type Note = Text where it.char_count() <= 500
+
+// What the skipper says happened. A notice ends when it starts, and only a stoppage has a cause.
+data Event { kind: Kind, starts_at: Moment, ends_at: Moment, cause: Cause? = none }
+
+pub data Entry is Json, Row {
+  id: Id<Entries>,
+  delivery_id: Id<Deliveries>,
+  kind: Kind,
+  status: Status,
+  starts_at: Moment,
+  ends_at: Moment,
+  cause: Cause?,
+  note: Text,
+  entered_at: Moment,
+}
+
+data Filter is http.Query { voyage_id: Int? = none, status: Status? = none }
+
+fn list_entries(party: Party, filter: Filter, paging: Paging) -> Page<Entry> {
+  var rows = access.entries(party)
+  if filter.status is some(status) { rows = rows.where("status = {status}") }
+  if filter.voyage_id is some(id) {
+    rows = rows.where(
+      "delivery_id in (select delivery.id from {access.deliveries(party)} where delivery.voyage_id = {id})"
+    )
+  }
+
+  db.page<Entry>(rows, "id", paging.page())
+}
+
+// This bounds the work of a statement. Withdrawn entries don't count, so there's a way to make
+// room.
+const max_entries_per_voyage = 2_000
+
+fn check_times(event: Event, loaded_at: Moment, now: Moment) {
+  if event.kind != :notice and event.ends_at <= event.starts_at {
+    fail error.bad_request("It has to end after it starts.", code: "bad_time")
+  }
+
+  if event.starts_at < loaded_at or event.ends_at > now {
+    fail error.bad_request(
+      "It has to be after the loading, and not in the future.",
+      code: "bad_time",
+    )
+  }
+}
+
+// Every entry is added here.
+fn add(
+  edit tx: Tx,
+  skipper: Skipper,
+  delivery_id: Id<Deliveries>,
+  event: Event,
+  note: Str,
+) -> Entry {
+  party = skipper.party
+  delivery = voyages.find_delivery(edit tx, party, delivery_id)
+  voyage = voyages.find(edit tx, party, delivery.voyage_id)
+  check_times(event, voyage.loaded_at, Clock.now())
+
+  standing = row.required(tx.one<Int>("""
+    select count(*) from {access.entries(party)}
+    join {access.deliveries(party)} on delivery.id = entry.delivery_id
+    where delivery.voyage_id = {voyage.id} and entry.status <> 'withdrawn'
+    """))
+  if standing >= max_entries_per_voyage {
+    fail error.conflict("The voyage has as many entries as it can hold.", code: "too_many_entries")
+  }
+
+  tx.execute_one<Entry>("""
+    insert into {access.entries(party)} (delivery_id, kind, starts_at, ends_at, cause, note)
+    values ({delivery_id}, {event.kind}, {event.starts_at}, {event.ends_at}, {event.cause}, {note})
+    on conflict do nothing returning *
+    """)
+    else fail error.conflict("That has been entered already.", code: "duplicate")
+}
+
+data NewNotice is Json { at: WholeMinute, note: Note = "" }
+
+fn add_notice(skipper: Skipper, edit tx: Tx, id: Id<Deliveries>, new: NewNotice) -> Created<Entry> {
+  event = Event { kind: :notice, starts_at: new.at, ends_at: new.at }
+  Created(add(edit tx, skipper, id, event, new.note))
+}
+
+data NewStoppage is Json {
+  cause: Cause,
+  starts_at: WholeMinute,
+  ends_at: WholeMinute,
+  note: Note = "",
+}
+
+fn add_stoppage(
+  skipper: Skipper,
+  edit tx: Tx,
+  id: Id<Deliveries>,
+  new: NewStoppage,
+) -> Created<Entry> {
+  event = Event {
+    kind: :stoppage,
+    starts_at: new.starts_at,
+    ends_at: new.ends_at,
+    cause: new.cause,
+  }
+
+  Created(add(edit tx, skipper, id, event, new.note))
+}

@@ -1,0 +1,45 @@
+import keys
+import server/scenarios
+import ./helpers { Trip, new_trip, with_server }
+
+with scenarios
+with Keys, keys.KeyChecks = helpers.server_keys()
+
+test "an entry waits for the terminal that it's addressed to" {
+  with_server(() => {
+    trip = new_trip()
+    expect trip.notice(trip.mill, "22 07:00").text_at("status") == "pending"
+    expect trip.stoppage(trip.brewery, "rain", "24 09:00", "24 10:00").status() == 201
+
+    waiting = trip.lieshout.client.get("/entries?status=pending")
+    expect waiting.int_at("items.size") == 1 and waiting.text_at("items.0.cause") == "rain"
+    expect trip.skipper.get("/entries?voyage_id={trip.id}").int_at("items.size") == 2
+    expect trip.skipper.get("/entries?voyage_id={trip.id + 1}").int_at("items.size") == 0
+    expect trip.skipper.get("/entries?status=disputed").int_at("items.size") == 0
+  })
+}
+
+test "only the voyage's skipper makes entries, and gives each delivery one notice" {
+  with_server(() => {
+    (trip, other) = (new_trip(), new_trip("bo"))
+    expect other.notice(trip.mill, "22 07:00").status() == 404
+    body = `{"at":"2027-02-22T07:00:00Z"}`
+    expect trip.veghel.client.post("/deliveries/{trip.mill}/notices", body).status() == 403
+    expect trip.notice(trip.mill, "22 07:00").status() == 201
+    expect trip.notice(trip.mill, "22 06:00").text_at("code") == "duplicate"
+  })
+}
+
+test "an entry's times are whole minutes between the loading and now" {
+  with_server(() => {
+    trip = new_trip()
+    expect trip.stoppage(trip.mill, "rain", "22 09:00", "22 09:00").text_at("code") == "bad_time"
+    expect trip.stoppage(trip.mill, "rain", "15 08:59", "22 09:00").text_at("code") == "bad_time"
+    for at in ["2027-03-01T09:30:00Z", "9999-01-01T00:00:00Z", "2027-02-22T07:00:30Z"] {
+      body = json.object().text("at", at).finish()
+      expect trip.skipper.post("/deliveries/{trip.mill}/notices", body).status() == 400
+    }
+
+    expect trip.notice(trip.mill, "15 09:00").status() == 201
+  })
+}
