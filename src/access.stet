@@ -115,7 +115,7 @@ pub type Entries {}
 
 Entries is tables.Shared {
   name = "entry"
-  fixed = ["delivery_id", "kind", "starts_at", "ends_at", "cause"]
+  fixed = ["delivery_id", "kind", "starts_at", "ends_at", "cause", "line_id", "kg"]
 }
 
 pub Entries is row_ids.Table {

@@ -1,5 +1,6 @@
 // The tables.
 import server/db
+import server/db_rules
 import server/idempotency_sql
 
 pub type Migrations {}
@@ -71,6 +72,32 @@ pub Migrations is db.Schema {
         create unique index one_notice on entry (delivery_id)
           where kind = 'notice' and status <> 'withdrawn'
         """,
+    ),
+    db.step(
+      "add_slips_and_shortages",
+      """
+        alter table cargo_line
+          add column shortage_kg bigint not null default 0 check (shortage_kg >= 0),
+          add column shortage_note text not null default '';
+        alter table entry
+          add column line_id bigint references cargo_line on delete cascade,
+          add column slip_number text,
+          add column kg bigint check (kg > 0),
+          add check (num_nonnulls(line_id, slip_number, kg) = case when kind = 'slip' then 3 else 0 end);
+        create index entry_by_line on entry (line_id);
+        create unique index one_slip_per_number on entry (line_id, slip_number)
+          where status <> 'withdrawn'
+        """,
+    ),
+    db_rules.always(
+      "line_is_not_overdrawn",
+      "cargo_line",
+      """
+        loaded_kg >= shortage_kg + (
+          select coalesce(sum(kg), 0) from entry
+          where line_id = cargo_line.id and status <> 'withdrawn')
+        """,
+      message: "The slips and the shortage would come to more than was loaded.",
     ),
   ]
 }

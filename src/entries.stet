@@ -7,16 +7,18 @@ import server/http { Created }
 import server/row
 import server/row_ids { Id }
 import server/verbs { Verbs }
-import ./access { Deliveries, Entries, Party, Skipper, Voyages }
-import ./accounts { Paging }
+import ./access { Deliveries, Entries, Lines, Party, Skipper, Voyages }
+import ./accounts { Name, Paging }
 import ./minutes { WholeMinute }
 import ./timesheet { Cause }
-import ./voyages
+import ./voyages { Kilograms, Line, Shortage }
 
 pub fn add_routes(edit router: http.Router<Text>) {
   router.read("GET /entries", list_entries)
   router.change("POST /deliveries/:id/notices", add_notice)
   router.change("POST /deliveries/:id/stoppages", add_stoppage)
+  router.change("POST /lines/:id/slips", add_slip)
+  router.change("PUT /lines/:id/shortage", set_shortage)
 }
 
 pub type Kind = notice | stoppage | slip
@@ -29,8 +31,17 @@ pub Status is Row
 
 pub type Note = Text where it.char_count() <= 500
 
-// What the skipper says happened. A notice ends when it starts, and only a stoppage has a cause.
-data Event { kind: Kind, starts_at: Moment, ends_at: Moment, cause: Cause? = none }
+// What the skipper says happened. A notice ends when it starts. Only a stoppage has a cause, and
+// only a slip has the fields after that.
+data Event {
+  kind: Kind,
+  starts_at: Moment,
+  ends_at: Moment,
+  cause: Cause? = none,
+  line_id: Id<Lines>? = none,
+  slip_number: Text? = none,
+  kg: Kilograms? = none,
+}
 
 pub data Entry is Json, Row {
   id: Id<Entries>,
@@ -40,6 +51,9 @@ pub data Entry is Json, Row {
   starts_at: Moment,
   ends_at: Moment,
   cause: Cause?,
+  line_id: Id<Lines>?,
+  slip_number: Text?,
+  kg: Kilograms?,
   note: Text,
   entered_at: Moment,
 }
@@ -98,8 +112,10 @@ fn add(
   }
 
   tx.execute_one<Entry>("""
-    insert into {access.entries(party)} (delivery_id, kind, starts_at, ends_at, cause, note)
-    values ({delivery_id}, {event.kind}, {event.starts_at}, {event.ends_at}, {event.cause}, {note})
+    insert into {access.entries(party)}
+      (delivery_id, kind, starts_at, ends_at, cause, line_id, slip_number, kg, note)
+    values ({delivery_id}, {event.kind}, {event.starts_at}, {event.ends_at}, {event.cause},
+      {event.line_id}, {event.slip_number}, {event.kg}, {note})
     on conflict do nothing returning *
     """)
     else fail error.conflict("That has been entered already.", code: "duplicate")
@@ -133,4 +149,37 @@ fn add_stoppage(
   }
 
   Created(add(edit tx, skipper, id, event, new.note))
+}
+
+data NewSlip is Json {
+  slip_number: Name,
+  kg: Kilograms,
+  starts_at: WholeMinute,
+  ends_at: WholeMinute,
+  note: Note = "",
+}
+
+// The database refuses a slip or a shortage for more than the line has left.
+fn add_slip(skipper: Skipper, edit tx: Tx, id: Id<Lines>, new: NewSlip) -> Created<Entry> {
+  line = voyages.find_line(edit tx, skipper.party, id)
+  event = Event {
+    kind: :slip,
+    starts_at: new.starts_at,
+    ends_at: new.ends_at,
+    line_id: id,
+    slip_number: new.slip_number,
+    kg: new.kg,
+  }
+
+  Created(add(edit tx, skipper, line.delivery_id, event, new.note))
+}
+
+data NewShortage is Json { kg: Shortage, note: Note = "" }
+
+// A shortage is the skipper's own admission, so no terminal has to confirm it.
+fn set_shortage(skipper: Skipper, edit tx: Tx, id: Id<Lines>, new: NewShortage) -> Line {
+  error.found(tx.execute_one<Line>("""
+    update {access.lines(skipper.party)} set shortage_kg = {new.kg}, shortage_note = {new.note}
+    where id = {id} returning *
+    """))
 }

@@ -1,4 +1,5 @@
 import keys
+import tasks
 import server/scenarios
 import ./helpers { Trip, new_trip, with_server }
 
@@ -41,5 +42,46 @@ test "an entry's times are whole minutes between the loading and now" {
     }
 
     expect trip.notice(trip.mill, "15 09:00").status() == 201
+  })
+}
+
+test "slips and a shortage never come to more than was loaded" {
+  with_server(() => {
+    trip = new_trip()
+    expect trip.slip(trip.rye, 100_001, "22 08:00", "22 09:00").status() == 409
+    expect trip.slip(trip.rye, 30_000, "22 08:00", "22 09:00").status() == 201
+    expect trip.slip(trip.rye, 30_000, "22 08:00", "22 09:00").text_at("code") == "duplicate"
+
+    expect trip.shortage(trip.rye, 70_001).status() == 409
+    expect trip.shortage(trip.rye, 70_000).int_at("shortage_kg") == 70_000
+    refused = trip.slip(trip.rye, 1, "22 09:00", "22 10:00")
+    expect refused.status() == 409 and refused.contains("more than was loaded")
+
+    expect trip.shortage(trip.rye, 0).status() == 200
+    expect trip.slip(trip.rye, 70_000, "22 09:00", "22 10:00").status() == 201
+    expect new_trip("bo").shortage(trip.wheat, 1).status() == 404
+  })
+}
+
+test "when two slips and a shortage race for the same kilograms, one gets them" {
+  with_server(() => {
+    trip = new_trip()
+    statuses = tasks.map_index(3, i => {
+      if i == 0 { return trip.shortage(trip.rye, 60_000).status() }
+      trip.slip(trip.rye, 60_000, "22 0{i}:00", "22 09:00").status()
+    })
+
+    expect statuses.count(status => status == 409) == 2
+    expect statuses.count(status => status is 200 | 201) == 1
+  })
+}
+
+test "a slip that's sent again after a lost reply is entered once" {
+  with_server(() => {
+    first = new_trip()
+    trip = Trip { ..first, skipper: first.skipper.with_header("idempotency-key", "k") }
+    _ = simulate(only: [:lost_reply], () => trip.slip(trip.rye, 1_000, "22 08:00", "22 09:00"))
+    expect trip.slip(trip.rye, 1_000, "22 08:00", "22 09:00").status() == 201
+    expect trip.skipper.get("/entries").int_at("items.size") == 1
   })
 }

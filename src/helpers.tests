@@ -93,3 +93,17 @@ pub fn Trip.stoppage(self, delivery: Int, cause: Str, from: Str, to: Str) -> Rep
     .text("ends_at", february(to))
   @skipper.post("/deliveries/{delivery}/stoppages", body.finish())
 }
+
+// A slip is numbered by the time that it starts.
+pub fn Trip.slip(self, line: Int, kg: Int, from: Str, to: Str) -> Reply {
+  body = json.object()
+    .text("slip_number", from)
+    .int("kg", kg)
+    .text("starts_at", february(from))
+    .text("ends_at", february(to))
+  @skipper.post("/lines/{line}/slips", body.finish())
+}
+
+pub fn Trip.shortage(self, line: Int, kg: Int) -> Reply {
+  @skipper.put("/lines/{line}/shortage", json.object().int("kg", kg).finish())
+}

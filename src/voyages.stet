@@ -24,6 +24,7 @@ pub fn add_routes(edit router: http.Router<Text>) {
 }
 
 pub type Kilograms = Int where 1 <= it <= 100_000_000
+pub type Shortage = Int where 0 <= it <= 100_000_000
 pub type Hours = Int where 0 <= it <= 10_000
 pub type RestDays = List<Weekday> where it.size <= 7
 pub type Holidays = List<Date> where it.size <= 400
@@ -63,6 +64,8 @@ pub data Line is Json, Row {
   delivery_id: Id<Deliveries>,
   goods: Text,
   loaded_kg: Kilograms,
+  shortage_kg: Shortage,
+  shortage_note: Text,
 }
 
 pub fn find(edit tx: Tx, party: Party, id: Id<Voyages>) -> Voyage {
@@ -71,6 +74,10 @@ pub fn find(edit tx: Tx, party: Party, id: Id<Voyages>) -> Voyage {
 
 pub fn find_delivery(edit tx: Tx, party: Party, id: Id<Deliveries>) -> Delivery {
   error.found(tx.find<Delivery>(access.deliveries(party), id))
+}
+
+pub fn find_line(edit tx: Tx, party: Party, id: Id<Lines>) -> Line {
+  error.found(tx.find<Line>(access.lines(party), id))
 }
 
 fn list_voyages(party: Party, paging: Paging) -> Page<Voyage> {
