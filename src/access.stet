@@ -66,6 +66,18 @@ pub Skipper is verbs.Caller<Text> {
   }
 }
 
+pub check Terminal { pub readonly party: Party }
+
+pub Terminal is verbs.Caller<Text> {
+  checks = ["terminal"]
+
+  fn admit(take by: SignedIn<Text>, _given: (), edit _tx: NoDatabase) -> Terminal {
+    party = party_of(by)
+    if party.role != :terminal { fail error.forbidden("Only a terminal may do that.") }
+    Terminal { party }
+  }
+}
+
 // ## Tables
 
 pub type Accounts {}

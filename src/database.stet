@@ -99,5 +99,13 @@ pub Migrations is db.Schema {
         """,
       message: "The slips and the shortage would come to more than was loaded.",
     ),
+    db.step(
+      "add_answers",
+      """
+        alter table entry
+          add column dispute_reason text,
+          add column is_released boolean not null default false
+        """,
+    ),
   ]
 }

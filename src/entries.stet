@@ -56,6 +56,8 @@ pub data Entry is Json, Row {
   kg: Kilograms?,
   note: Text,
   entered_at: Moment,
+  dispute_reason: Text?,
+  is_released: Bool,  // The terminal has agreed that the skipper may withdraw it.
 }
 
 data Filter is http.Query { voyage_id: Int? = none, status: Status? = none }

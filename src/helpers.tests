@@ -107,3 +107,9 @@ pub fn Trip.slip(self, line: Int, kg: Int, from: Str, to: Str) -> Reply {
 pub fn Trip.shortage(self, line: Int, kg: Int) -> Reply {
   @skipper.put("/lines/{line}/shortage", json.object().int("kg", kg).finish())
 }
+
+// Sends an action, such as "confirm", for the entry that a reply shows.
+pub fn act(client: TestClient, action: Str, entry: Reply) -> Reply {
+  body = if action == "dispute" { `{"reason":"Our log says otherwise."}` } else { "" }
+  client.post("/entries/{entry.int_at("id")}/{action}", body)
+}

@@ -1,0 +1,70 @@
+import keys
+import tasks
+import server/scenarios
+import ./helpers { new_trip, with_server }
+
+with scenarios
+with Keys, keys.KeyChecks = helpers.server_keys()
+
+test "only the terminal of the delivery answers, and only its skipper withdraws" {
+  with_server(() => {
+    (trip, other) = (new_trip(), new_trip("bo"))
+    rain = trip.stoppage(trip.mill, "rain", "22 09:00", "22 10:00")
+    for action in ["confirm", "dispute", "release"] {
+      expect helpers.act(trip.skipper, action, rain).status() == 403
+      expect helpers.act(helpers.association(), action, rain).status() == 403
+      expect helpers.act(trip.lieshout.client, action, rain).status() == 404
+    }
+
+    for action in ["concede", "withdraw"] {
+      expect helpers.act(trip.veghel.client, action, rain).status() == 403
+      expect helpers.act(other.skipper, action, rain).status() == 404
+    }
+
+    expect helpers.act(trip.skipper, "withdraw", rain).text_at("status") == "withdrawn"
+    expect helpers.act(trip.veghel.client, "confirm", rain).text_at("code") == "wrong_status"
+  })
+}
+
+test "a disputed slip is withdrawn and entered again, and a confirmed one takes both sides" {
+  with_server(() => {
+    trip = new_trip()
+    terminal = trip.veghel.client
+    wrong = trip.slip(trip.rye, 100_000, "22 08:00", "22 09:00")
+    expect helpers.act(terminal, "dispute", wrong).text_at("dispute_reason")
+      == "Our log says otherwise."
+    expect helpers.act(trip.skipper, "concede", wrong).status() == 409
+    expect helpers.act(trip.skipper, "withdraw", wrong).status() == 200
+
+    right = trip.slip(trip.rye, 99_000, "22 08:00", "22 09:00")
+    expect helpers.act(terminal, "release", right).status() == 409
+    expect helpers.act(terminal, "confirm", right).text_at("status") == "confirmed"
+    expect helpers.act(terminal, "dispute", right).status() == 409
+    expect helpers.act(trip.skipper, "withdraw", right).status() == 409
+    expect helpers.act(terminal, "release", right).text_at("status") == "confirmed"
+    expect helpers.act(trip.skipper, "withdraw", right).text_at("status") == "withdrawn"
+  })
+}
+
+test "a skipper can concede a disputed stoppage, but not make it go away" {
+  with_server(() => {
+    trip = new_trip()
+    crane = trip.stoppage(trip.mill, "terminal", "22 09:00", "22 10:00")
+    expect helpers.act(trip.veghel.client, "dispute", crane).status() == 200
+    expect helpers.act(trip.skipper, "withdraw", crane).status() == 409
+    expect helpers.act(trip.skipper, "concede", crane).text_at("status") == "conceded"
+    expect helpers.act(trip.skipper, "withdraw", crane).status() == 409
+  })
+}
+
+test "when a confirmation and a withdrawal race, one of them wins" {
+  with_server(() => {
+    trip = new_trip()
+    notice = trip.notice(trip.mill, "22 07:00")
+    sides = [(trip.veghel.client, "confirm"), (trip.skipper, "withdraw")]
+    statuses = tasks.map_index(2, i => helpers.act(sides[i].0, sides[i].1, notice).status())
+    expect statuses.has(200) and statuses.has(409)
+    expected = if statuses[0] == 200 { "confirmed" } else { "withdrawn" }
+    expect trip.skipper.get("/entries").text_at("items.0.status") == expected
+  })
+}
