@@ -169,3 +169,27 @@ pub fn lines(party: Party) -> sql.Writable<Lines, sql.Everyone> {
 pub fn entries(party: Party) -> sql.Writable<Entries, sql.Everyone> {
   Entries.rows().where("delivery_id in (select delivery.id from {deliveries(party)})")
 }
+
+// ## A whole voyage
+// Whose a minute is depends on every delivery, so a terminal's statement is worked out from rows
+// that it may not see. package.stet lets only ledger.stet read them.
+
+pub data VoyageRows {
+  deliveries: sql.Rows<Deliveries>,
+  lines: sql.Rows<Lines>,
+  entries: sql.Rows<Entries>,
+}
+
+pub fn whole_voyage(party: Party, id: row_ids.Id<Voyages>) -> VoyageRows {
+  all = Deliveries.rows()
+    .where("voyage_id in (select voyage.id from {voyages(party)} where voyage.id = {id})")
+  VoyageRows {
+    lines: Lines.rows().where("delivery_id in (select delivery.id from {all})").read_only(),
+    entries: Entries.rows().where("delivery_id in (select delivery.id from {all})").read_only(),
+    deliveries: all.read_only(),
+  }
+}
+
+pub fn may_see_delivery_at(party: Party, terminal_id: Int) -> Bool {
+  party.role != :terminal or party.id == terminal_id
+}

@@ -113,3 +113,25 @@ pub fn act(client: TestClient, action: Str, entry: Reply) -> Reply {
   body = if action == "dispute" { `{"reason":"Our log says otherwise."}` } else { "" }
   client.post("/entries/{entry.int_at("id")}/{action}", body)
 }
+
+pub fn Trip.confirm_all(self) {
+  for terminal in [@veghel.client, @lieshout.client] {
+    waiting = terminal.get("/entries?status=pending")
+    for i in 0..waiting.int_at("items.size") {
+      expect terminal.post("/entries/{waiting.int_at("items.{i}.id")}/confirm", "").status() == 200
+    }
+  }
+}
+
+pub fn Trip.statement(self) -> Reply { @skipper.get("/voyages/{@id}/statement") }
+
+// The mill's clock starts on Monday at 08:00, and Tuesday is a holiday. It finishes on Wednesday at
+// 10:00, after 14 working hours. The brewery has been waiting since Monday too, and finishes 6
+// hours after the mill. So they owe for 8 hours and for 2.
+pub fn Trip.unload_slowly(self) {
+  expect @notice(@mill, "22 07:00").status() == 201
+  expect @notice(@brewery, "22 12:00").status() == 201
+  expect @slip(@wheat, 500_000, "22 14:00", "22 18:00").status() == 201
+  expect @slip(@rye, 100_000, "24 09:00", "24 10:00").status() == 201
+  expect @slip(@barley, 400_000, "24 13:00", "24 16:00").status() == 201
+}

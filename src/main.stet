@@ -13,6 +13,7 @@ import ./accounts
 import ./answers
 import ./database
 import ./entries
+import ./statements
 import ./voyages
 
 fn add_routes(edit router: http.Router<Text>) {
@@ -20,6 +21,7 @@ fn add_routes(edit router: http.Router<Text>) {
   voyages.add_routes(edit router)
   entries.add_routes(edit router)
   answers.add_routes(edit router)
+  statements.add_routes(edit router)
   router.health("/healthz", () => true)
 }
 

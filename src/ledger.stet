@@ -1,0 +1,141 @@
+// All that's recorded about one voyage, and what follows from it.
+import json { Json }
+import server/db { Tx }
+import server/row_ids { Id }
+import ./access { Party, Voyages }
+import ./calendar { Calendar }
+import ./entries { Entry }
+import ./minutes { Minute, Span, minute_of }
+import ./pricing { Price, Tally }
+import ./timesheet { Facts, Standing, Stoppage, Stretch, Wait }
+import ./voyages { Delivery, Line, Voyage }
+
+pub data Ledger {
+  voyage: Voyage,
+  deliveries: List<Delivery>,
+  lines: List<Line>,
+  entries: List<Entry>,
+}
+
+// Careful: this has every terminal's deliveries, whoever the party is.
+pub fn load(edit tx: Tx, party: Party, id: Id<Voyages>) -> Ledger {
+  rows = access.whole_voyage(party, id)
+  Ledger {
+    voyage: voyages.find(edit tx, party, id),
+    deliveries: tx.all<Delivery>("select * from {rows.deliveries} order by id"),
+    lines: tx.all<Line>("select * from {rows.lines} order by id"),
+    entries: tx.all<Entry>("select * from {rows.entries} where status <> 'withdrawn'"),
+  }
+}
+
+// ## Cargo
+
+// The four parts add up to what was loaded. An unconfirmed slip is unanswered or disputed.
+pub data Balance is Json { unloaded_kg: Int, unconfirmed_kg: Int, shortage_kg: Int, aboard_kg: Int }
+
+pub fn Ledger.balance(self, line: Line) -> Balance {
+  var unloaded_kg = 0, unconfirmed_kg = 0
+  for entry in @entries {
+    if entry.line_id != some(line.id) { continue }
+    kg = entry.kg else panic("an entry that has a line is a slip, with a weight")
+    match entry.status {
+      :confirmed => unloaded_kg += kg
+      :pending | :disputed => unconfirmed_kg += kg
+      :conceded | :withdrawn => {}
+    }
+  }
+
+  aboard_kg = line.loaded_kg - unloaded_kg - unconfirmed_kg - line.shortage_kg
+  Balance { unloaded_kg, unconfirmed_kg, shortage_kg: line.shortage_kg, aboard_kg }
+}
+
+// ## Time
+
+fn span_of(entry: Entry) -> Span {
+  Span { from: minute_of(entry.starts_at), to: minute_of(entry.ends_at) }
+}
+
+// The clock starts when the notice period ends, or when unloading begins if that's sooner. It runs
+// until now if there's cargo aboard, and otherwise until the last unloading ended. Only confirmed
+// notices and slips give it a time.
+fn Ledger.wait_for(self, delivery: Delivery, now: Minute) -> Wait {
+  var starts = List<Minute>(), unloadings = List<Span>()
+  for entry in @entries {
+    if entry.delivery_id != delivery.id or entry.status != :confirmed { continue }
+    span = span_of(entry)
+    match entry.kind {
+      :notice => starts.push(span.from + @voyage.terms.value.notice_hours * 60)
+      :slip => {
+        starts.push(span.from)
+        unloadings.push(span)
+      }
+      :stoppage => {}
+    }
+  }
+
+  from = starts.min() else now
+  is_aboard = @lines.any(line => line.delivery_id == delivery.id and @balance(line).aboard_kg > 0)
+  end = if is_aboard { now } else { unloadings.map(span => span.to).max() else from }
+
+  // The notice period may not have ended yet.
+  Wait { terminal_id: delivery.terminal_id, span: Span { from, to: max(from, end) }, unloadings }
+}
+
+// A stoppage stands as the skipper entered it until the terminal disputes it.
+fn standing_of(status: entries.Status) -> Standing? {
+  match status {
+    :pending | :confirmed => :undisputed
+    :disputed => :disputed
+    :conceded => :conceded
+    :withdrawn => none
+  }
+}
+
+fn Ledger.facts(self, now: Minute) -> Facts {
+  var stoppages = List<Stoppage>()
+  for entry in @entries {
+    cause = entry.cause else continue
+    standing = standing_of(entry.status) else continue
+    delivery = @deliveries.first_where(it => it.id == entry.delivery_id)
+      else panic("a voyage's entries are for its deliveries")
+    stoppages.push(Stoppage {
+      terminal_id: delivery.terminal_id,
+      span: span_of(entry),
+      cause,
+      standing,
+    })
+  }
+
+  Facts {
+    waits: @deliveries.map(delivery => @wait_for(delivery, now)),
+    stoppages,
+    rain_counts: @voyage.terms.value.rain_counts,
+  }
+}
+
+// One delivery's part of the timesheet, and what it owes.
+pub data Reckoning { delivery: Delivery, stretches: List<Stretch>, used: Tally, price: Price }
+
+pub fn Ledger.reckon(self, now: Moment) -> List<Reckoning> {
+  (terms, facts) = (@voyage.terms.value, @facts(minute_of(now)))
+  spans = facts.waits.map(wait => wait.span).filter(span => span.size() > 0)
+  from = spans.map(span => span.from).min() else minute_of(now)
+  to = spans.map(span => span.to).max() else from
+  free_time = Calendar {
+    night: terms.night,
+    rest_days: terms.rest_days,
+    holidays: Set.of(terms.holidays),
+  }
+
+  sheet = facts.stretches(free_time.periods(Span { from, to }))
+
+  var reckonings = List<Reckoning>()
+  for holder, delivery in @deliveries {
+    stretches = sheet.filter(stretch => stretch.booking?.holder == some(holder))
+    used = pricing.tally(stretches, holder)
+    price = pricing.price(used, delivery.allowed_minutes, terms.hourly_rate_cents)
+    reckonings.push(Reckoning { delivery, stretches, used, price })
+  }
+
+  reckonings
+}

@@ -1,0 +1,75 @@
+import keys
+import server/scenarios { wait }
+import ./helpers { Trip, act, new_trip, with_server }
+
+with scenarios
+with Keys, keys.KeyChecks = helpers.server_keys()
+
+// The mill's and then the brewery's agreed and disputed amounts, in euros.
+fn euros(trip: Trip) -> List<(Int, Int)> {
+  shown = trip.statement()
+  [0, 1].map(
+    i => (
+      shown.int_at("deliveries.{i}.agreed_cents") / 100,
+      shown.int_at("deliveries.{i}.disputed_cents") / 100,
+    )
+  )
+}
+
+test "a receiver pays for its own working hours, and not for the time that it queued" {
+  with_server(() => {
+    trip = new_trip()
+    trip.unload_slowly()
+    expect euros(trip) == [(0, 0), (0, 0)]
+    expect trip.statement().int_at("deliveries.0.cargo.0.unconfirmed_kg") == 500_000
+
+    trip.confirm_all()
+    expect euros(trip) == [(480, 0), (120, 0)]
+    shown = trip.statement()
+    expect shown.json_at("deliveries.0.minutes")
+      == `{"counted":840,"disputed":0,"barge":0,"holiday":1440,"night":720,"conceded":0,"rain":0}`
+    expect shown.int_at("deliveries.0.timesheet.size") == 5
+    expect shown.json_at("deliveries.1.timesheet")
+      == `[{"starts_at":"2027-02-24T09:00:00.000Z","ends_at":"2027-02-24T15:00:00.000Z","treatment":"counted"}]`
+
+    for_terminal = trip.lieshout.client.get("/voyages/{trip.id}/statement")
+    expect for_terminal.int_at("deliveries.size") == 1
+    expect for_terminal.json_at("deliveries.0") == shown.json_at("deliveries.1")
+    expect new_trip("bo").skipper.get("/voyages/{trip.id}/statement").status() == 404
+  })
+}
+
+test "rain and the barge's delays are free, and a disputed stoppage has its own price" {
+  with_server(() => {
+    trip = new_trip()
+    trip.unload_slowly()
+    trip.confirm_all()
+
+    _ = trip.stoppage(trip.mill, "barge", "24 09:30", "24 10:30")
+    expect euros(trip) == [(450, 0), (90, 0)]
+    _ = trip.stoppage(trip.mill, "rain", "22 08:00", "22 09:00")
+    expect euros(trip) == [(390, 0), (90, 0)]
+
+    crane = trip.stoppage(trip.mill, "terminal", "22 10:00", "22 12:00")
+    expect euros(trip) == [(390, 0), (90, 0)]
+    _ = act(trip.veghel.client, "dispute", crane)
+    expect euros(trip) == [(270, 120), (90, 0)]
+    _ = act(trip.skipper, "concede", crane)
+    expect euros(trip) == [(270, 0), (90, 0)]
+  })
+}
+
+test "the clock runs while cargo is aboard, and a shortage stops it at the last unloading" {
+  with_server(() => {
+    trip = new_trip()
+    _ = trip.slip(trip.barley, 399_000, "26 08:00", "26 13:00")
+    trip.confirm_all()
+
+    // 10 hours on Friday, 12 on Saturday, none on Sunday and 4 on Monday, of which 4 are allowed.
+    expect euros(trip) == [(0, 0), (22 * 60, 0)]
+    wait(1h)
+    expect euros(trip) == [(0, 0), (23 * 60, 0)]
+    _ = trip.shortage(trip.barley, 1_000)
+    expect euros(trip) == [(0, 0), (60, 0)]
+  })
+}
