@@ -7,6 +7,7 @@ import server/row_ids { Id }
 import server/verbs { Verbs }
 import ./access { Entries, Party, Skipper, Terminal }
 import ./entries { Entry, Kind, Note, Status }
+import ./voyages
 
 pub fn add_routes(edit router: http.Router<Text>) {
   router.change("POST /entries/:id/confirm", confirm)
@@ -54,8 +55,19 @@ fn after(entry: Entry, action: Action) -> Entry? {
   Entry { ..entry, status, is_released: action == :release }
 }
 
+// Only disputes about stoppages outlast a voyage. A barge's delay can't be withdrawn then, since
+// that could raise the claims at other terminals.
+fn is_allowed_after_closing(entry: Entry, action: Action) -> Bool {
+  entry.kind == :stoppage
+    and entry.status == :disputed
+    and not (entry.cause == some(:barge) and action is :release | :withdraw)
+}
+
 fn act(edit tx: Tx, party: Party, id: Id<Entries>, action: Action, reason: Text? = none) -> Entry {
   entry = error.found(tx.find<Entry>(access.entries(party), id))
+  voyage = voyages.find_by_delivery(edit tx, party, entry.delivery_id)
+  if not is_allowed_after_closing(entry, action) { voyage.check_is_open() }
+
   var next = after(entry, action)
     else fail error.conflict("The entry's status doesn't allow that.", code: "wrong_status")
   if reason is not none { next.dispute_reason = reason }

@@ -107,5 +107,19 @@ pub Migrations is db.Schema {
           add column is_released boolean not null default false
         """,
     ),
+    db.step("add_closing", "alter table voyage add column closed_at timestamptz"),
+    db_rules.on_update("closing_is_final", "voyage", "old.closed_at is null"),
+    db_rules.always(
+      "closed_cargo_is_accounted_for",
+      "cargo_line",
+      """
+        loaded_kg = shortage_kg + (
+          select coalesce(sum(kg), 0) from entry
+          where line_id = cargo_line.id and status = 'confirmed')
+        or not exists (
+          select 1 from delivery join voyage on voyage.id = delivery.voyage_id
+          where delivery.id = cargo_line.delivery_id and voyage.closed_at is not null)
+        """,
+    ),
   ]
 }

@@ -100,8 +100,8 @@ fn add(
   note: Str,
 ) -> Entry {
   party = skipper.party
-  delivery = voyages.find_delivery(edit tx, party, delivery_id)
-  voyage = voyages.find(edit tx, party, delivery.voyage_id)
+  voyage = voyages.find_by_delivery(edit tx, party, delivery_id)
+  voyage.check_is_open()
   check_times(event, voyage.loaded_at, Clock.now())
 
   standing = row.required(tx.one<Int>("""
@@ -180,7 +180,9 @@ data NewShortage is Json { kg: Shortage, note: Note = "" }
 
 // A shortage is the skipper's own admission, so no terminal has to confirm it.
 fn set_shortage(skipper: Skipper, edit tx: Tx, id: Id<Lines>, new: NewShortage) -> Line {
-  error.found(tx.execute_one<Line>("""
+  line = voyages.find_line(edit tx, skipper.party, id)
+  voyages.find_by_delivery(edit tx, skipper.party, line.delivery_id).check_is_open()
+  row.required(tx.execute_one<Line>("""
     update {access.lines(skipper.party)} set shortage_kg = {new.kg}, shortage_note = {new.note}
     where id = {id} returning *
     """))

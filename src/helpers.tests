@@ -135,3 +135,5 @@ pub fn Trip.unload_slowly(self) {
   expect @slip(@rye, 100_000, "24 09:00", "24 10:00").status() == 201
   expect @slip(@barley, 400_000, "24 13:00", "24 16:00").status() == 201
 }
+
+pub fn Trip.close(self) -> Reply { @skipper.post("/voyages/{@id}/close", "") }

@@ -71,6 +71,7 @@ fn Case.ledger(self) -> Ledger {
     barge: "b",
     loaded_at: moment(0),
     terms: json.AsText(terms),
+    closed_at: none,
   }
 
   var books = Ledger { voyage, deliveries: [], lines: [], entries: [] }

@@ -11,6 +11,7 @@ import server/http
 import ./access { Role }
 import ./accounts
 import ./answers
+import ./closing
 import ./database
 import ./entries
 import ./statements
@@ -22,6 +23,7 @@ fn add_routes(edit router: http.Router<Text>) {
   entries.add_routes(edit router)
   answers.add_routes(edit router)
   statements.add_routes(edit router)
+  closing.add_routes(edit router)
   router.health("/healthz", () => true)
 }
 

@@ -49,6 +49,7 @@ pub data Voyage is Json, Row {
   barge: Text,
   loaded_at: Moment,
   terms: json.AsText<Terms>,
+  closed_at: Moment?,
 }
 
 pub data Delivery is Json, Row {
@@ -72,8 +73,15 @@ pub fn find(edit tx: Tx, party: Party, id: Id<Voyages>) -> Voyage {
   error.found(tx.find<Voyage>(access.voyages(party), id))
 }
 
-pub fn find_delivery(edit tx: Tx, party: Party, id: Id<Deliveries>) -> Delivery {
-  error.found(tx.find<Delivery>(access.deliveries(party), id))
+pub fn Voyage.check_is_open(self) {
+  if @closed_at is not none {
+    fail error.conflict("The voyage is closed.", code: "voyage_closed")
+  }
+}
+
+pub fn find_by_delivery(edit tx: Tx, party: Party, id: Id<Deliveries>) -> Voyage {
+  delivery = error.found(tx.find<Delivery>(access.deliveries(party), id))
+  find(edit tx, party, delivery.voyage_id)
 }
 
 pub fn find_line(edit tx: Tx, party: Party, id: Id<Lines>) -> Line {
