@@ -135,6 +135,21 @@ pub Entries is row_ids.Table {
   fn column() -> row_ids.Column { Entries.whole().ids_in("id") }
 }
 
+pub type Claims {}
+Claims is tables.Shared { name = "claim" }
+
+pub type Payments {}
+
+Payments is tables.Shared {
+  name = "payment"
+  fixed = ["claim_id", "cents"]
+}
+
+pub Payments is row_ids.Table {
+  Key = Int
+  fn column() -> row_ids.Column { Payments.whole().ids_in("id") }
+}
+
 pub fn accounts(_: Staff<Text>) -> sql.Writable<Accounts, sql.Everyone> { Accounts.rows() }
 
 // Everyone may know the terminals.
@@ -168,6 +183,15 @@ pub fn lines(party: Party) -> sql.Writable<Lines, sql.Everyone> {
 
 pub fn entries(party: Party) -> sql.Writable<Entries, sql.Everyone> {
   Entries.rows().where("delivery_id in (select delivery.id from {deliveries(party)})")
+}
+
+// A claim has its delivery's id.
+pub fn claims(party: Party) -> sql.Writable<Claims, sql.Everyone> {
+  Claims.rows().where("id in (select delivery.id from {deliveries(party)})")
+}
+
+pub fn payments(party: Party) -> sql.Writable<Payments, sql.Everyone> {
+  Payments.rows().where("claim_id in (select delivery.id from {deliveries(party)})")
 }
 
 // ## A whole voyage

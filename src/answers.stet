@@ -6,6 +6,7 @@ import server/http
 import server/row_ids { Id }
 import server/verbs { Verbs }
 import ./access { Entries, Party, Skipper, Terminal }
+import ./claims
 import ./entries { Entry, Kind, Note, Status }
 import ./voyages
 
@@ -72,6 +73,7 @@ fn act(edit tx: Tx, party: Party, id: Id<Entries>, action: Action, reason: Text?
     else fail error.conflict("The entry's status doesn't allow that.", code: "wrong_status")
   if reason is not none { next.dispute_reason = reason }
   tx.save(access.entries(party), entry, next)
+  if voyage.closed_at is not none { claims.reprice(edit tx, party, voyage.id) }
   next
 }
 

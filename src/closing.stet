@@ -6,6 +6,7 @@ import server/row
 import server/row_ids { Id }
 import server/verbs { Verbs }
 import ./access { Skipper, Voyages }
+import ./claims
 import ./entries { Entry }
 import ./ledger { Ledger }
 import ./voyages { Line, Voyage }
@@ -61,6 +62,7 @@ fn close(skipper: Skipper, edit tx: Tx, id: Id<Voyages>) -> Voyage {
     none => {}
   }
 
+  claims.issue(edit tx, skipper, books)
   row.required(
     tx.execute_one<Voyage>(
       "update {access.voyages(skipper.party)} set closed_at = now() where id = {id} returning *"

@@ -121,5 +121,28 @@ pub Migrations is db.Schema {
           where delivery.id = cargo_line.delivery_id and voyage.closed_at is not null)
         """,
     ),
+    db.step(
+      "create_claim",
+      """
+        create table claim (
+          id bigint primary key references delivery,
+          agreed_cents bigint not null check (agreed_cents >= 0),
+          disputed_cents bigint not null check (disputed_cents >= 0));
+        create table payment (
+          id bigserial primary key,
+          claim_id bigint not null references claim,
+          cents bigint not null check (cents > 0),
+          reference text not null,
+          recorded_at timestamptz not null default now(),
+          unique (claim_id, reference))
+        """,
+    ),
+    db_rules.on_update("agreed_claim_never_falls", "claim", "new.agreed_cents >= old.agreed_cents"),
+    db_rules.always(
+      "claim_is_not_overpaid",
+      "claim",
+      "agreed_cents >= (select coalesce(sum(cents), 0) from payment where claim_id = claim.id)",
+      message: "That's more than is left of the agreed claim.",
+    ),
   ]
 }

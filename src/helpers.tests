@@ -137,3 +137,8 @@ pub fn Trip.unload_slowly(self) {
 }
 
 pub fn Trip.close(self) -> Reply { @skipper.post("/voyages/{@id}/close", "") }
+
+pub fn Trip.pay(self, claim_id: Int, cents: Int, reference: Str) -> Reply {
+  body = json.object().int("cents", cents).text("reference", reference)
+  @skipper.post("/claims/{claim_id}/payments", body.finish())
+}

@@ -11,6 +11,7 @@ import server/http
 import ./access { Role }
 import ./accounts
 import ./answers
+import ./claims
 import ./closing
 import ./database
 import ./entries
@@ -24,6 +25,7 @@ fn add_routes(edit router: http.Router<Text>) {
   answers.add_routes(edit router)
   statements.add_routes(edit router)
   closing.add_routes(edit router)
+  claims.add_routes(edit router)
   router.health("/healthz", () => true)
 }
 

@@ -1,0 +1,106 @@
+import keys
+import tasks
+import server/scenarios { kill, start, wait }
+import ./helpers { Trip, act, new_trip, with_server }
+
+with scenarios
+with Keys, keys.KeyChecks = helpers.server_keys()
+
+fn closed_trip() -> Trip {
+  trip = new_trip()
+  trip.unload_slowly()
+  trip.confirm_all()
+  expect trip.close().status() == 200
+  trip
+}
+
+// The mill's agreed and disputed cents, which its claim and the statement have to agree on.
+fn mills_claim(trip: Trip) -> (Int, Int) {
+  (listed, shown) = (trip.skipper.get("/claims?voyage_id={trip.id}"), trip.statement())
+  for i in 0..2 {
+    for field in ["agreed_cents", "disputed_cents"] {
+      expect listed.int_at("items.{i}.{field}") == shown.int_at("deliveries.{i}.{field}")
+    }
+  }
+
+  (listed.int_at("items.0.agreed_cents"), listed.int_at("items.0.disputed_cents"))
+}
+
+test "a claim stays as it was at closing, through a restart and the passing of time" {
+  with_server(() => {
+    trip = closed_trip()
+    kill()
+    wait(24h * 30)
+    start([])
+    expect mills_claim(trip) == (48_000, 0)
+
+    for_terminal = trip.lieshout.client.get("/claims")
+    expect for_terminal.int_at("items.size") == 1
+    expect for_terminal.int_at("items.0.unpaid_cents") == 12_000
+  })
+}
+
+test "disputes that are settled after closing move into the agreed claim, or out of it all" {
+  with_server(() => {
+    trip = new_trip()
+    terminal = trip.veghel.client
+    trip.unload_slowly()
+    trip.confirm_all()
+    crane = trip.stoppage(trip.mill, "terminal", "22 08:00", "22 09:00")
+    silo = trip.stoppage(trip.mill, "terminal", "22 09:00", "22 09:30")
+    rain = trip.stoppage(trip.mill, "rain", "22 10:00", "22 10:10")
+    for entry in [crane, silo, rain] { _ = act(terminal, "dispute", entry) }
+    expect trip.pay(trip.mill, 1, "too early").status() == 404
+    expect trip.close().status() == 200
+    expect mills_claim(trip) == (38_000, 10_000)
+    expect trip.pay(trip.mill, 38_001, "too much").status() == 409
+
+    _ = act(terminal, "confirm", crane)
+    expect mills_claim(trip) == (44_000, 4_000)
+    _ = act(trip.skipper, "concede", silo)
+    expect mills_claim(trip) == (44_000, 1_000)
+    _ = act(terminal, "release", rain)
+    _ = act(trip.skipper, "withdraw", rain)
+    expect mills_claim(trip) == (45_000, 0)
+  })
+}
+
+test "payments are recorded once each, up to the agreed amount" {
+  with_server(() => {
+    trip = closed_trip()
+    first = trip.pay(trip.brewery, 5_000, "bank 1")
+    expect trip.pay(trip.brewery, 5_000, "bank 1").text_at("code") == "duplicate"
+    expect trip.pay(trip.brewery, each(7_001, Int.max_value()), "bank 2").status() == 409
+    expect trip.pay(trip.brewery, 7_000, "bank 2").status() == 201
+    expect trip.skipper.get("/claims?only_unpaid=true").int_at("items.size") == 1
+
+    path = "/claims/{trip.brewery}/payments"
+    expect trip.lieshout.client.get(path).int_at("items.size") == 2
+    expect trip.veghel.client.get(path).status() == 404
+    expect trip.lieshout.client.post(path, `{"cents":1,"reference":"x"}`).status() == 403
+
+    expect trip.skipper.delete("/payments/{first.int_at("id")}").status() == 204
+    expect trip.skipper.get("/claims?terminal_id={trip.lieshout.id}").int_at("items.0.unpaid_cents")
+      == 5_000
+  })
+}
+
+test "two payments at once can't overpay a claim" {
+  with_server(() => {
+    trip = closed_trip()
+    statuses = tasks.map_index(2, i => trip.pay(trip.brewery, 7_000, "bank {i}").status())
+    expect statuses.has(201) and statuses.has(409)
+  })
+}
+
+test "whatever fails during closing, the voyage has its claims exactly if it's closed" {
+  set_time_limit(5m)
+  with_server(() => {
+    trip = new_trip()
+    trip.unload_slowly()
+    trip.confirm_all()
+    _ = simulate(() => trip.close())
+    is_closed = trip.skipper.get("/voyages/{trip.id}").contains("closed_at")
+    expect trip.skipper.get("/claims").int_at("items.size") == if is_closed { 2 } else { 0 }
+  })
+}
