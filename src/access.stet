@@ -78,6 +78,17 @@ pub Terminal is verbs.Caller<Text> {
   }
 }
 
+pub check Association { pub readonly party: Party }
+
+pub Association is verbs.Caller<Text> {
+  checks = ["association"]
+  role = Int(Role.association)
+
+  fn admit(take by: SignedIn<Text>, _given: (), edit _tx: NoDatabase) -> Association {
+    Association { party: party_of(by) }
+  }
+}
+
 // ## Tables
 
 pub type Accounts {}

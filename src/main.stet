@@ -15,6 +15,7 @@ import ./claims
 import ./closing
 import ./database
 import ./entries
+import ./reports
 import ./statements
 import ./voyages
 
@@ -26,6 +27,7 @@ fn add_routes(edit router: http.Router<Text>) {
   statements.add_routes(edit router)
   closing.add_routes(edit router)
   claims.add_routes(edit router)
+  reports.add_routes(edit router)
   router.health("/healthz", () => true)
 }
 
