@@ -23,11 +23,17 @@ fn add_routes(edit router: http.Router<Text>) {
   accounts.add_routes(edit router)
   voyages.add_routes(edit router)
   entries.add_routes(edit router)
-  answers.add_routes(edit router)
-  statements.add_routes(edit router)
-  closing.add_routes(edit router)
   claims.add_routes(edit router)
   reports.add_routes(edit router)
+
+  // These may count a whole voyage's time, which for the largest could pass the usual limit of
+  // 250 ms on a slow machine.
+  router.with(http.Options { cpu: 2s }, group => {
+    answers.add_routes(edit group)
+    statements.add_routes(edit group)
+    closing.add_routes(edit group)
+  })
+
   router.health("/healthz", () => true)
 }
 

@@ -35,7 +35,7 @@ pub data Stretch { span: Span, booking: Booking? }
 fn Wait.is_unloading(self, minute: Int) -> Bool { @unloadings.any(span => span.has(minute)) }
 
 // Being unloaded comes first, and then having kept the barge for longer.
-fn Wait.outranks(self, other: Wait, minute: Int) -> Bool {
+spec fn Wait.outranks(self, other: Wait, minute: Int) -> Bool {
   if @is_unloading(minute) != other.is_unloading(minute) { return @is_unloading(minute) }
   @span.from < other.span.from
 }
@@ -56,17 +56,27 @@ fn holder_at(waits: [Wait], minute: Minute) -> Size? {
     every wait in waits { not wait.span.has(minute) }
   }
 
+  // The leader's unloadings are searched once, and not again for each rival.
   var best: Size? = none
+  var is_best_unloading = false
   for i, wait in waits {
     invariant if best is some(holder) {
       is_holder(waits[..i], holder, minute)
+        and is_best_unloading == waits[holder].is_unloading(minute)
     } else {
       every j in 0..i { not waits[j].span.has(minute) }
     }
 
     if not wait.span.has(minute) { continue }
-    if best is some(holder) and not wait.outranks(waits[holder], minute) { continue }
+    is_unloading = wait.is_unloading(minute)
+    if best is some(holder) {
+      is_earlier = wait.span.from < waits[holder].span.from
+      wins = if is_unloading == is_best_unloading { is_earlier } else { is_unloading }
+      if not wins { continue }
+    }
+
     best = i
+    is_best_unloading = is_unloading
   }
 
   best
