@@ -65,6 +65,13 @@ pub data Trip {
 pub fn new_trip(name: Str = "ann") -> Trip {
   skipper = add_account(name, "skipper").client
   (veghel, lieshout) = (add_account("Veghel", "terminal"), add_account("Lieshout", "terminal"))
+  add_voyage(skipper, veghel, lieshout, name)
+}
+
+// Another voyage for the same skipper and terminals.
+pub fn Trip.again(self, name: Str) -> Trip { add_voyage(@skipper, @veghel, @lieshout, name) }
+
+fn add_voyage(skipper: TestClient, veghel: Account, lieshout: Account, name: Str) -> Trip {
   added = skipper.post("/voyages", contract(veghel.id, lieshout.id, name))
   Trip {
     id: added.int_at("voyage.id"),

@@ -1,20 +1,9 @@
 import keys
 import server/scenarios
-import ./helpers { Trip, act, association, new_trip, with_server }
+import ./helpers { act, association, new_trip, with_server }
 
 with scenarios
 with Keys, keys.KeyChecks = helpers.server_keys()
-
-// The same contract again, for the same skipper and terminals.
-fn again(trip: Trip) -> Trip {
-  added = trip.skipper.post("/voyages", helpers.contract(trip.veghel.id, trip.lieshout.id, "again"))
-  Trip {
-    ..trip,
-    id: added.int_at("voyage.id"),
-    wheat: added.int_at("lines.0.id"),
-    rye: added.int_at("lines.1.id"),
-  }
-}
 
 test "the association sees undelivered cargo and unpaid claims by terminal" {
   with_server(() => {
@@ -30,7 +19,7 @@ test "the association sees undelivered cargo and unpaid claims by terminal" {
     for reference in ["first", "second"] { _ = closed.pay(closed.mill, 1_000, reference) }
     _ = closed.pay(closed.brewery, 12_000, "in full")
 
-    open = again(closed)
+    open = closed.again("again")
     _ = open.slip(open.wheat, 200_000, "25 08:00", "25 09:00")
     _ = open.slip(open.rye, 99_000, "25 09:00", "25 10:00")
     _ = open.shortage(open.rye, 1_000)
