@@ -9,6 +9,7 @@ SPEC.md is a brief, so these were decided without the owner.
 3. **Do nights, holidays and rain count once the allowed hours are used up?** No. The contract's rules apply to the whole stay, even to a night in which the terminal worked. Many charters say "once on demurrage, always on demurrage", and such a contract can't be entered.
 4. **What if the parties never agree?** The association only looks, and can't rule on a dispute. A terminal that won't confirm a slip keeps the voyage open, and the association sees that cargo as undelivered.
 5. **May a terminal report a delay that the skipper left out?** No, only the skipper makes entries. The terminal can dispute the slip until the delay has been entered.
+6. **Is waiting priced by the day?** By the minute, at the contract's hourly rate, since a day has no fixed length once nights are left out.
 
 ## What must always hold
 
@@ -19,3 +20,20 @@ SPEC.md is a brief, so these were decided without the owner.
 5. A voyage closes only when every loaded kilogram is unloaded or recorded as a shortage, and no kilogram is counted twice.
 6. Neither side can undo alone what both have agreed, and nobody is recorded as paying more than that.
 7. A skipper sees only their own voyages, and a terminal only its own deliveries.
+
+## Other rules
+
+- A stoppage that the skipper blames on the barge is free even while it's disputed, so its disputed price is nothing.
+- The barge's delays apply to every delivery. Any other stoppage applies to all of the voyage's deliveries at its terminal, and to no others.
+- A stoppage stands as it was entered until the terminal disputes it. A notice or a slip affects the clock only once it's confirmed.
+- Time that's free for any reason is never in dispute, and is shown under the first of: barge, holiday, night, conceded, rain.
+- A delivery with no slips, whose cargo is all recorded as short, owes nothing.
+- A part of a cent is rounded down, once for each delivery. Shares of the allowed time are whole minutes that add up to the contract's hours.
+- No public holidays are built in. A contract lists its own.
+- A shortage needs no confirmation. The skipper can change it until the voyage is closed.
+- More can't be unloaded than was loaded, even if the terminal's scale says so. Unanswered and disputed slips count toward that.
+- A delivery has one arrival notice, a cargo line one slip for each number, a claim one payment for each reference, and a skipper one voyage for each reference. A withdrawn entry frees its place.
+- After closing, only a disputed stoppage can change, and one that's blamed on the barge can't be withdrawn. So an agreed claim can rise, and never falls.
+- An open voyage has no claims yet, so its waiting time is in its statement and not in the association's totals.
+- Only the skipper records a payment, or deletes one that was a mistake. Receivers have no accounts.
+- A terminal is one account. It sees a voyage's terms, and may see that the barge was delayed elsewhere, but no other terminal's cargo or entries.
