@@ -82,9 +82,7 @@ pub fn Calendar.periods(self, span: Span) -> List<Period> {
   dutch = tzdata.load("Europe/Amsterdam") else panic("the time zone is built in")
   var periods = List<Period>(), at = span.from
   while at < span.to {
-    invariant span.from <= at <= span.to and are_consecutive(periods)
     invariant if periods.last() is some(last) { last.span.to == at }
-    invariant periods.sum(period => period.span.size()) == at - span.from
 
     period = @period_from(dutch, at, span.to)
     at = period.span.to

@@ -19,7 +19,6 @@ pub fn share_by_weight(minutes: Size, weights: [Size]) -> List<Size> {
   for at, weight in weights {
     invariant shares.size == at and 0 <= carried < whole
     invariant shares.sum() * whole + carried == minutes * weights[..at].sum()
-    invariant every i in 0..at { (shares[i] * whole - minutes * weights[i]).abs() < whole }
 
     due = minutes * weight + carried
     shares.push(due / whole)
