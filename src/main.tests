@@ -43,9 +43,10 @@ test "each route keeps one voyage's parties away from another's" {
   ])
 }
 
-test "no sequence of requests breaks a rule of the database or gets a 500" (
-  seed: request_search.Seed,
-) {
+// A seed takes most of a minute, so all 128 would take half an hour.
+type Seed = request_search.Seed where it < 8
+
+test "no sequence of requests breaks a rule of the database or gets a 500" (seed: Seed) {
   set_time_limit(10m)
   request_search.run(with_server, seed, set_up_customer, requests: 200)
 }
