@@ -89,8 +89,30 @@ fn Stoppage.covers(self, terminal_id: Int, minute: Int) -> Bool {
   @span.has(minute) and (@cause == :barge or @terminal_id == terminal_id)
 }
 
+spec fn Facts.is_stopped(self, terminal_id: Int, minute: Int, fits: fn(Stoppage) -> Bool) -> Bool {
+  any stoppage in @stoppages { stoppage.covers(terminal_id, minute) and fits(stoppage) }
+}
+
 // Time that's free for any reason isn't in dispute, since nothing would be owed for it either way.
+spec fn Facts.due_treatment(self, terminal_id: Int, kind: PeriodKind, minute: Int) -> Treatment {
+  if @is_stopped(terminal_id, minute, it => it.cause == :barge) { return :barge }
+  if kind == :holiday { return :holiday }
+  if kind == :night { return :night }
+  if @is_stopped(terminal_id, minute, it => it.standing == :conceded) { return :conceded }
+
+  is_raining =
+    @is_stopped(terminal_id, minute, it => it.cause == :rain and it.standing == :undisputed)
+  if is_raining and not @rain_counts { return :rain }
+  if @is_stopped(terminal_id, minute, it => it.standing == :disputed) {
+    :disputed
+  } else {
+    :counted
+  }
+}
+
+// This goes through the stoppages just once, since that's most of the work of a large statement.
 fn Facts.treatment_at(self, terminal_id: Int, kind: PeriodKind, minute: Int) -> Treatment {
+  claim result == @due_treatment(terminal_id, kind, minute)
   claim (result == :counted)
     == (kind == :working and every stoppage in @stoppages {
       if stoppage.span.has(minute) {
@@ -109,23 +131,22 @@ fn Facts.treatment_at(self, terminal_id: Int, kind: PeriodKind, minute: Int) -> 
     }
   }
 
-  if @is_stopped(terminal_id, minute, it => it.cause == :barge) { return :barge }
+  var is_conceded = false, is_raining = false, is_disputed = false
+  for stoppage in @stoppages {
+    if not stoppage.covers(terminal_id, minute) { continue }
+    if stoppage.cause == :barge { return :barge }
+    match stoppage.standing {
+      :conceded => is_conceded = true
+      :disputed => is_disputed = true
+      :undisputed => if stoppage.cause == :rain { is_raining = true }
+    }
+  }
+
   if kind == :holiday { return :holiday }
   if kind == :night { return :night }
-  if @is_stopped(terminal_id, minute, it => it.standing == :conceded) { return :conceded }
-
-  is_raining =
-    @is_stopped(terminal_id, minute, it => it.cause == :rain and it.standing == :undisputed)
+  if is_conceded { return :conceded }
   if is_raining and not @rain_counts { return :rain }
-  if @is_stopped(terminal_id, minute, it => it.standing == :disputed) {
-    :disputed
-  } else {
-    :counted
-  }
-}
-
-fn Facts.is_stopped(self, terminal_id: Int, minute: Int, fits: fn(Stoppage) -> Bool) -> Bool {
-  @stoppages.any(stoppage => stoppage.covers(terminal_id, minute) and fits(stoppage))
+  if is_disputed { :disputed } else { :counted }
 }
 
 // ## Stretches
@@ -175,7 +196,7 @@ spec fn is_booked_right(facts: Facts, booking: Booking?, kind: PeriodKind, minut
   if booking is some(booked) {
     is_holder(facts.waits, booked.holder, minute)
       and booked.treatment
-        == facts.treatment_at(facts.waits[booked.holder].terminal_id, kind, minute)
+        == facts.due_treatment(facts.waits[booked.holder].terminal_id, kind, minute)
   } else {
     every wait in facts.waits { not wait.span.has(minute) }
   }

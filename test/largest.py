@@ -1,11 +1,13 @@
 #!/usr/bin/env python3
-"""Takes the largest voyage that the limits allow through the built program, from contract to payment.
+"""Takes the largest voyages that the limits allow through the built program, from contract to payment.
 
-Fifty deliveries wait side by side for five years, and the first has nearly all of the 2,000 entries.
+Fifty deliveries wait side by side for five years. In one voyage nearly all of the 2,000 entries are
+slips, and in the other they're disputed stoppages. A request that passes its CPU limit gets a 500.
 """
 import http.client
 import json
 import os
+import random
 import subprocess
 import time
 from datetime import datetime, timedelta, timezone
@@ -14,6 +16,10 @@ ADMIN = "a token for the largest voyage"
 PORT = int(os.environ["PORT"])
 connection = http.client.HTTPConnection("127.0.0.1", PORT, timeout=60)
 slowest = {}
+
+NAME = "\N{SHIP}" * 100
+LOADED = datetime.now(timezone.utc).replace(second=0, microsecond=0) - timedelta(days=1829)
+LINE_KG = 100_000_000
 
 
 def call(token, method, path, body=None, status=None):
@@ -43,70 +49,125 @@ def add_account(role):
     return account, call(ADMIN, "POST", f"/accounts/{account}/token")["token"]
 
 
-def run():
-    (_, skipper), (terminal_id, terminal) = add_account("skipper"), add_account("terminal")
-    loaded = datetime.now(timezone.utc).replace(second=0, microsecond=0) - timedelta(days=1829)
+def at(minute):
+    return (LOADED + timedelta(minutes=minute)).isoformat()
 
-    def at(minute):
-        return (loaded + timedelta(minutes=minute)).isoformat()
 
-    name = "\N{SHIP}" * 100
-    lines = [{"goods": name, "loaded_kg": 100_000_000}] * 20
-    contract = call(skipper, "POST", "/voyages", {
-        "reference": name,
-        "barge": name,
-        "loaded_at": at(0),
-        "terms": {
-            "allowed_hours": 10_000,
-            "hourly_rate_cents": 10_000_000,
-            "rain_counts": False,
-            "night": {"from": "22:00", "to": "05:00"},
-            "holidays": [(loaded + timedelta(days=4 * i)).date().isoformat() for i in range(400)],
-        },
-        "deliveries": [{"receiver": name, "terminal_id": terminal_id, "lines": lines}] * 50,
-    })
-    voyage = f"/voyages/{contract['voyage']['id']}"
-    deliveries = [delivery["id"] for delivery in contract["deliveries"]]
-    line_ids = [line["id"] for line in contract["lines"]]
+class Voyage:
+    """The largest contract, with a confirmed notice for each delivery."""
 
-    def enter(path, body):
-        entry = call(skipper, "POST", path, {**body, "note": name * 5})
+    def __init__(self):
+        (_, self.skipper), (self.terminal_id, self.terminal) = add_account("skipper"), add_account("terminal")
+        lines = [{"goods": NAME, "loaded_kg": LINE_KG}] * 20
+        contract = call(self.skipper, "POST", "/voyages", {
+            "reference": NAME,
+            "barge": NAME,
+            "loaded_at": at(0),
+            "terms": {
+                "allowed_hours": 10_000,
+                "hourly_rate_cents": 10_000_000,
+                "rain_counts": False,
+                "night": {"from": "22:00", "to": "05:00"},
+                "holidays": [(LOADED + timedelta(days=4 * i)).date().isoformat() for i in range(400)],
+            },
+            "deliveries": [{"receiver": NAME, "terminal_id": self.terminal_id, "lines": lines}] * 50,
+        })
+        self.path = f"/voyages/{contract['voyage']['id']}"
+        self.deliveries = [delivery["id"] for delivery in contract["deliveries"]]
+        self.lines = [line["id"] for line in contract["lines"]]
+        for delivery in self.deliveries:
+            self.confirm(self.enter(f"/deliveries/{delivery}/notices", {"at": at(0)}))
+
+    def enter(self, path, body):
+        entry = call(self.skipper, "POST", path, {**body, "note": NAME * 5})
         return f"/entries/{entry['id']}"
 
-    for delivery in deliveries:
-        call(terminal, "POST", enter(f"/deliveries/{delivery}/notices", {"at": at(0)}) + "/confirm")
-    for i in range(1949):
-        slip = {"slip_number": str(i), "kg": 1, "starts_at": at(1350 * i + 1), "ends_at": at(1350 * i + 8)}
-        call(terminal, "POST", enter(f"/lines/{line_ids[0]}/slips", slip) + "/confirm")
-    stoppages = f"/deliveries/{deliveries[0]}/stoppages"
-    stoppage = {"cause": "terminal", "starts_at": at(0), "ends_at": at(10_000)}
-    disputed = enter(stoppages, stoppage)
-    call(terminal, "POST", disputed + "/dispute", {"reason": name * 5})
-    assert call(skipper, "POST", stoppages, stoppage, status=409)["code"] == "too_many_entries"
+    def confirm(self, entry):
+        call(self.terminal, "POST", entry + "/confirm")
 
-    running = call(skipper, "GET", voyage + "/statement")["deliveries"]
-    elapsed = (datetime.now(timezone.utc) - loaded) // timedelta(minutes=1)
-    assert elapsed - 1 <= sum(sum(row["minutes"].values()) for row in running) <= elapsed
+    def unload_a_kilogram(self, start):
+        slip = {"slip_number": str(start), "kg": 1, "starts_at": at(start), "ends_at": at(start + 7)}
+        self.confirm(self.enter(f"/lines/{self.lines[0]}/slips", slip))
+
+    def dispute_stoppage(self, start, end):
+        stoppage = {"cause": "terminal", "starts_at": at(start), "ends_at": at(end)}
+        entry = self.enter(f"/deliveries/{self.deliveries[0]}/stoppages", stoppage)
+        call(self.terminal, "POST", entry + "/dispute", {"reason": NAME * 5})
+        return entry
+
+    def check_is_full(self):
+        stoppage = {"cause": "terminal", "starts_at": at(0), "ends_at": at(1)}
+        refusal = call(self.skipper, "POST", f"/deliveries/{self.deliveries[0]}/stoppages", stoppage, status=409)
+        assert refusal["code"] == "too_many_entries"
+
+    def statement(self):
+        return call(self.skipper, "GET", self.path + "/statement")["deliveries"]
+
+    def check_every_minute_is_booked(self):
+        running = self.statement()
+        elapsed = (datetime.now(timezone.utc) - LOADED) // timedelta(minutes=1)
+        assert elapsed - 1 <= sum(sum(row["minutes"].values()) for row in running) <= elapsed
+
+    def close(self, unloaded_kg):
+        for i, line in enumerate(self.lines):
+            call(self.skipper, "PUT", f"/lines/{line}/shortage", {"kg": LINE_KG - (0 if i else unloaded_kg)})
+        call(self.skipper, "POST", self.path + "/close")
+
+    def first_claim(self):
+        """Returns the first delivery's agreed and disputed cents, once all claims match the statement."""
+        saved, shown = [
+            [(row["agreed_cents"], row["disputed_cents"]) for row in rows]
+            for rows in [call(self.skipper, "GET", "/claims?limit=50")["items"], self.statement()]
+        ]
+        assert saved == shown
+        return saved[0]
+
+
+def many_slips():
+    voyage = Voyage()
+    for i in range(1949):
+        voyage.unload_a_kilogram(1350 * i + 1)
+    disputed = voyage.dispute_stoppage(0, 10_000)
+    voyage.check_is_full()
+
+    voyage.check_every_minute_is_booked()
     assert call(ADMIN, "GET", "/reports/terminals")["items"][0]["undelivered_kg"] == 10**11 - 1949
-    for path in [voyage, "/voyages", "/entries", "/reports/undelivered"]:
+    for path in [voyage.path, "/voyages", "/entries", "/reports/undelivered"]:
         call(ADMIN, "GET", path)
 
-    for i, line in enumerate(line_ids):
-        call(skipper, "PUT", f"/lines/{line}/shortage", {"kg": 100_000_000 - (0 if i else 1949)})
-    call(skipper, "POST", voyage + "/close")
-    before = call(skipper, "GET", "/claims")["items"][0]
-    call(terminal, "POST", disputed + "/confirm")
-    owed = before["agreed_cents"] + before["disputed_cents"]
-    assert 0 < before["agreed_cents"] < owed
-    call(skipper, "POST", f"/claims/{deliveries[0]}/payments", {"cents": owed, "reference": name})
+    voyage.close(unloaded_kg=1949)
+    agreed, in_dispute = voyage.first_claim()
+    assert agreed > 0 and in_dispute > 0
+    voyage.confirm(disputed)
+    payment = {"cents": agreed + in_dispute, "reference": NAME}
+    call(voyage.skipper, "POST", f"/claims/{voyage.deliveries[0]}/payments", payment)
     assert call(ADMIN, "GET", "/claims?only_unpaid=true")["items"] == []
+
+
+def many_stoppages():
+    # Short stoppages in no order took longer to count than long, nested or sorted ones.
+    starts = random.Random(1).sample(range(1, 1828 * 1440, 1350), 1949)
+    voyage = Voyage()
+    voyage.unload_a_kilogram(1829 * 1440 - 10)
+    disputed = [voyage.dispute_stoppage(start, start + 300) for start in starts]
+    voyage.check_is_full()
+    voyage.check_every_minute_is_booked()
+
+    voyage.close(unloaded_kg=1)
+    agreed, in_dispute = voyage.first_claim()
+    assert agreed > 0 and in_dispute > 0
+    for entry in disputed[:10]:
+        voyage.confirm(entry)
+    raised, left = voyage.first_claim()
+    assert raised > agreed and raised + left == agreed + in_dispute
 
 
 with open("server.log", "w") as log:
     server = subprocess.Popen([os.environ["PROGRAM"]], env={**os.environ, "ADMIN_TOKEN": ADMIN}, stderr=log)
 try:
     wait_until_up()
-    run()
+    many_slips()
+    many_stoppages()
 finally:
     server.terminate()
     server.wait()
