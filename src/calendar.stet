@@ -23,6 +23,28 @@ pub type PeriodKind = working | night | holiday
 pub data Period { span: Span, kind: PeriodKind }
 
 const minutes_in_a_day = 24 * 60
+const dutch: Zone = tzdata.load("Europe/Amsterdam") else panic("the time zone is built in")
+
+// What a Dutch wall clock shows, as seconds since it showed the start of 1970.
+spec fn wall_seconds(minute: Int) -> Int {
+  if not 0 <= minute <= minutes.last_minute { return 0 }
+  minute * 60 + dutch.offset_at(Moment.from_seconds(minute * 60)).seconds
+}
+
+// The contract's rule for one minute. It shares none of the functions below.
+pub spec fn Calendar.kind_of(self, minute: Int) -> PeriodKind {
+  day = wall_seconds(minute).floor_div(86_400)
+  weekday = (day + 3).floor_mod(7)  // 1970 began on a Thursday.
+  if @rest_days.any(it => Int(it) == weekday) or @holidays.has(time.date_of_epoch_day(day)) {
+    return :holiday
+  }
+
+  night = @night else return :working
+  at = wall_seconds(minute).floor_mod(86_400) / 60
+  dusk = night.from.hour * 60 + night.from.minute
+  dawn = night.to.hour * 60 + night.to.minute
+  if (at - dusk).floor_mod(1440) < (dawn - dusk).floor_mod(1440) { :night } else { :working }
+}
 
 fn since_midnight(wall: TimeOfDay) -> Int { wall.hour * 60 + wall.minute }
 
@@ -54,15 +76,16 @@ fn Calendar.minutes_to_next_edge(self, wall: TimeOfDay) -> Int {
 
 // Returns the period that begins at `from`. It also ends where the clocks change, since the wall
 // clock jumps there.
-fn Calendar.period_from(self, dutch: Zone, from: Minute, limit: Minute) -> Period {
+fn Calendar.period_from(self, from: Minute, limit: Minute) -> Period {
   require from < limit
   claim result.span.from == from and from < result.span.to <= limit
+  claim every minute in from..result.span.to { @kind_of(minute) == result.kind }
 
   moment = minutes.start_of(from)
   local = dutch.to_local(moment)
   var to = min(from + @minutes_to_next_edge(local.time), limit)
   if dutch.next_change(moment) is some(change) {
-    changes_at = change.seconds().floor_div(60)
+    changes_at = change.micros().ceil_div(60_000_000)
     if from < changes_at < to { to = changes_at }
   }
 
@@ -78,13 +101,19 @@ pub spec fn are_consecutive(periods: [Period]) -> Bool {
 pub fn Calendar.periods(self, span: Span) -> List<Period> {
   claim are_consecutive(result)
   claim result.sum(period => period.span.size()) == span.size()
+  claim if result.size > 0 {
+    result[0].span.from == span.from and result[result.size - 1].span.to == span.to
+  }
 
-  dutch = tzdata.load("Europe/Amsterdam") else panic("the time zone is built in")
+  claim every period in result {
+    every minute in period.span.from..period.span.to { @kind_of(minute) == period.kind }
+  }
+
   var periods = List<Period>(), at = span.from
   while at < span.to {
     invariant if periods.last() is some(last) { last.span.to == at }
 
-    period = @period_from(dutch, at, span.to)
+    period = @period_from(at, span.to)
     at = period.span.to
     periods.push(period)
   }

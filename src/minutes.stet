@@ -1,7 +1,9 @@
 // Waiting time is counted in whole minutes.
 
-// Minutes since 1970 began, in UTC. The last is in the year 9000.
-pub type Minute = Int where 0 <= it <= 3_700_000_000
+pub const last_minute = 3_700_000_000  // in the year 9000
+
+// Minutes since 1970 began, in UTC.
+pub type Minute = Int where 0 <= it <= last_minute
 
 // The minutes from `from` up to, but not including, `to`.
 pub data Span { from: Minute, to: Minute } where from <= to
