@@ -132,16 +132,13 @@ pub data Reckoning { delivery: Delivery, stretches: List<Stretch>, used: Tally, 
 
 pub fn Ledger.reckon(self, now: Moment) -> List<Reckoning> {
   (terms, facts) = (@voyage.terms.value, @facts(minute_of(now)))
-  spans = facts.waits.map(wait => wait.span).filter(span => span.size() > 0)
-  from = spans.map(span => span.from).min() else minute_of(now)
-  to = spans.map(span => span.to).max() else from
   free_time = Calendar {
     night: terms.night,
     rest_days: terms.rest_days,
     holidays: Set.of(terms.holidays),
   }
 
-  sheet = facts.stretches(free_time.periods(Span { from, to }))
+  sheet = facts.sheet(free_time)
 
   var reckonings = List<Reckoning>()
   for holder, delivery in @deliveries {

@@ -20,3 +20,6 @@ pub fn minute_of(moment: Moment) -> Minute {
 }
 
 pub fn start_of(minute: Minute) -> Moment { Moment.from_seconds(minute * 60) }
+
+// How many minutes there are, in all of time, that fit a description.
+pub spec fn count(fits: fn(Int) -> Bool) -> Int { range_list(0, last_minute).count(fits) }

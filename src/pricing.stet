@@ -40,6 +40,8 @@ pub data Tally is Json {
 }
 
 fn minutes_booked(sheet: [Stretch], holder: Size, treatment: Treatment) -> Size {
+  claim result == timesheet.total(sheet, holder, treatment)
+
   sheet.sum(it => if it.booking == some(Booking { holder, treatment }) {
     it.span.size()
   } else {
@@ -47,7 +49,23 @@ fn minutes_booked(sheet: [Stretch], holder: Size, treatment: Treatment) -> Size 
   })
 }
 
+pub spec fn Tally.under(self, treatment: Treatment) -> Int {
+  match treatment {
+    :counted => @counted
+    :disputed => @disputed
+    :barge => @barge
+    :holiday => @holiday
+    :night => @night
+    :conceded => @conceded
+    :rain => @rain
+  }
+}
+
 pub fn tally(sheet: [Stretch], holder: Size) -> Tally {
+  claim every treatment: Treatment {
+    result.under(treatment) == timesheet.total(sheet, holder, treatment)
+  }
+
   Tally {
     counted: minutes_booked(sheet, holder, :counted),
     disputed: minutes_booked(sheet, holder, :disputed),

@@ -1,7 +1,9 @@
 // Decides, for each minute of a voyage's unloading, whose it is and whether it counts.
+part proofs/timesheet
+
 import json { Json }
 import sql { Row }
-import ./calendar { Period, PeriodKind }
+import ./calendar { Calendar, Period, PeriodKind }
 import ./minutes { Minute, Span }
 
 // The time that one delivery keeps the barge, and the parts of it that were spent unloading.
@@ -40,7 +42,7 @@ spec fn Wait.outranks(self, other: Wait, minute: Int) -> Bool {
   @span.from < other.span.from
 }
 
-spec fn is_holder(waits: [Wait], holder: Int, minute: Int) -> Bool {
+pub spec fn is_holder(waits: [Wait], holder: Int, minute: Int) -> Bool {
   0 <= holder < waits.size and waits[holder].span.has(minute) and every i in 0..waits.size {
     if waits[i].span.has(minute) {
       not waits[i].outranks(waits[holder], minute)
@@ -94,7 +96,12 @@ spec fn Facts.is_stopped(self, terminal_id: Int, minute: Int, fits: fn(Stoppage)
 }
 
 // Time that's free for any reason isn't in dispute, since nothing would be owed for it either way.
-spec fn Facts.due_treatment(self, terminal_id: Int, kind: PeriodKind, minute: Int) -> Treatment {
+pub spec fn Facts.due_treatment(
+  self,
+  terminal_id: Int,
+  kind: PeriodKind,
+  minute: Int,
+) -> Treatment {
   if @is_stopped(terminal_id, minute, it => it.cause == :barge) { return :barge }
   if kind == :holiday { return :holiday }
   if kind == :night { return :night }
@@ -227,8 +234,14 @@ spec fn follows_the_rules(facts: Facts, stretch: Stretch, period: Period) -> Boo
   }
 }
 
+// Each stretch begins where the one before it ends, and together they run from `from` to `to`.
+spec fn runs_from(stretches: [Stretch], from: Int, to: Int) -> Bool {
+  last = stretches.last() else return from == to
+  last.span.to == to and runs_from(stretches[..stretches.size - 1], from, last.span.from)
+}
+
 // Books every minute of the periods.
-pub fn Facts.stretches(self, periods: [Period]) -> List<Stretch> {
+fn Facts.stretches(self, periods: [Period]) -> List<Stretch> {
   proved require calendar.are_consecutive(periods)
 
   // No minute is in two stretches, and none is lost.
@@ -238,14 +251,23 @@ pub fn Facts.stretches(self, periods: [Period]) -> List<Stretch> {
     any period in periods { follows_the_rules(self, stretch, period) }
   }
 
+  claim if periods.last() is some(last) { runs_from(result, periods[0].span.from, last.span.to) }
+  claim if periods.is_empty() { result.is_empty() }
+
   var stretches = List<Stretch>()
   for i, period in periods {
     invariant stretches.sum(it => it.span.size()) == periods[..i].sum(it => it.span.size())
+    invariant if i == 0 {
+      stretches.is_empty()
+    } else {
+      runs_from(stretches, periods[0].span.from, periods[i - 1].span.to)
+    }
 
     var at = period.span.from
     while at < period.span.to {
       invariant period.span.from <= at <= period.span.to and are_in_order(stretches)
       invariant every stretch in stretches { stretch.span.to <= at }
+      invariant runs_from(stretches, periods[0].span.from, at)
       invariant stretches.sum(it => it.span.size())
         == periods[..i].sum(it => it.span.size()) + at - period.span.from
       invariant every stretch in stretches {
@@ -259,6 +281,63 @@ pub fn Facts.stretches(self, periods: [Period]) -> List<Stretch> {
   }
 
   stretches
+}
+
+// ## Totals
+
+pub spec fn Facts.books(
+  self,
+  free_time: Calendar,
+  holder: Int,
+  treatment: Treatment,
+  minute: Int,
+) -> Bool {
+  is_holder(@waits, holder, minute)
+    and @due_treatment(@waits[holder].terminal_id, free_time.kind_of(minute), minute) == treatment
+}
+
+pub spec fn Stretch.is_booked(self, holder: Int, treatment: Treatment) -> Bool {
+  @booking is some(booking) and booking.holder == holder and booking.treatment == treatment
+}
+
+pub spec fn total(sheet: [Stretch], holder: Int, treatment: Treatment) -> Int {
+  sheet.sum(it => if it.is_booked(holder, treatment) { it.span.size() } else { 0 })
+}
+
+// Returns the time from the start of the first wait to the end of the last.
+fn Facts.stay(self) -> Span {
+  claim every wait in @waits {
+    wait.span.size() == 0 or (result.from <= wait.span.from and wait.span.to <= result.to)
+  }
+
+  spans = @waits.map(wait => wait.span).filter(span => span.size() > 0)
+  from = spans.map(span => span.from).min() else 0
+  Span { from, to: spans.map(span => span.to).max() else from }
+}
+
+// Books every minute in which a delivery keeps the barge.
+pub fn Facts.sheet(self, free_time: Calendar) -> List<Stretch> {
+  // Each total is the number of minutes, in all of time, that the rules put there.
+  claim every holder in 0..@waits.size {
+    every treatment: Treatment {
+      total(result, holder, treatment)
+        == minutes.count(minute => @books(free_time, holder, treatment, minute))
+    }
+  }
+
+  stay = @stay()
+  sheet = @stretches(free_time.periods(stay))
+  prove runs_from(sheet, stay.from, stay.to)
+  prove every holder in 0..@waits.size {
+    every treatment: Treatment {
+      total(sheet, holder, treatment)
+        == minutes.count(minute => @books(free_time, holder, treatment, minute))
+    }
+  } by {
+    totals_are_counts(self, free_time, sheet, stay, holder, treatment)
+  }
+
+  sheet
 }
 
 // The harm that must never happen, said without the rules above.

@@ -1,0 +1,83 @@
+// Why adding up stretches gives the same totals as counting minutes.
+part of timesheet
+
+proof fn count_is_steady(from: Int, to: Int, fits: fn(Int) -> Bool, answer: Bool) {
+  require from <= to, every minute in from..to { fits(minute) == answer }
+  claim range_list(from, to).count(fits) == if answer { to - from } else { 0 }
+}
+
+proof fn count_splits(from: Int, middle: Int, to: Int, fits: fn(Int) -> Bool) {
+  require from <= middle <= to
+  claim range_list(from, to).count(fits)
+    == range_list(from, middle).count(fits) + range_list(middle, to).count(fits)
+}
+
+proof fn total_is_count(
+  sheet: [Stretch],
+  from: Int,
+  to: Int,
+  holder: Int,
+  treatment: Treatment,
+  fits: fn(Int) -> Bool,
+) {
+  require runs_from(sheet, from, to)
+  require every stretch in sheet {
+    every minute in stretch.span.from..stretch.span.to {
+      fits(minute) == stretch.is_booked(holder, treatment)
+    }
+  }
+
+  claim from <= to and total(sheet, holder, treatment) == range_list(from, to).count(fits)
+
+  if sheet.last() is some(last) {
+    total_is_count(sheet[..sheet.size - 1], from, last.span.from, holder, treatment, fits)
+    count_is_steady(last.span.from, to, fits, last.is_booked(holder, treatment))
+    count_splits(from, last.span.from, to, fits)
+  }
+}
+
+proof fn totals_are_counts(
+  facts: Facts,
+  free_time: Calendar,
+  sheet: [Stretch],
+  stay: Span,
+  holder: Int,
+  treatment: Treatment,
+) {
+  require runs_from(sheet, stay.from, stay.to)
+  require every wait in facts.waits {
+    wait.span.size() == 0 or (stay.from <= wait.span.from and wait.span.to <= stay.to)
+  }
+
+  require every stretch in sheet {
+    every minute in stretch.span.from..stretch.span.to {
+      is_booked_right(facts, stretch.booking, free_time.kind_of(minute), minute)
+    }
+  }
+
+  claim total(sheet, holder, treatment)
+    == minutes.count(minute => facts.books(free_time, holder, treatment, minute))
+
+  total_is_count(
+    sheet,
+    stay.from,
+    stay.to,
+    holder,
+    treatment,
+    minute => facts.books(free_time, holder, treatment, minute),
+  )
+  count_is_steady(0, stay.from, minute => facts.books(free_time, holder, treatment, minute), false)
+  count_is_steady(
+    stay.to,
+    minutes.last_minute,
+    minute => facts.books(free_time, holder, treatment, minute),
+    false,
+  )
+  count_splits(0, stay.from, stay.to, minute => facts.books(free_time, holder, treatment, minute))
+  count_splits(
+    0,
+    stay.to,
+    minutes.last_minute,
+    minute => facts.books(free_time, holder, treatment, minute),
+  )
+}
