@@ -1,4 +1,6 @@
 // All that's recorded about one voyage, and what follows from it.
+part proofs/ledger
+
 import json { Json }
 import server/db { Tx }
 import server/row_ids { Id }
@@ -7,7 +9,8 @@ import ./calendar { Calendar }
 import ./entries { Entry }
 import ./minutes { Minute, Span, minute_of }
 import ./pricing { Price, Tally }
-import ./timesheet { Facts, Standing, Stoppage, Stretch, Wait }
+import ./rules
+import ./timesheet { Facts, Standing, Stoppage, Stretch, Treatment, Wait }
 import ./voyages { Delivery, Line, Voyage }
 
 pub data Ledger {
@@ -47,6 +50,7 @@ pub fn Ledger.balance(self, line: Line) -> Balance {
     and result.shortage_kg == line.shortage_kg
   claim result.unloaded_kg + result.unconfirmed_kg + result.shortage_kg + result.aboard_kg
     == line.loaded_kg
+  claim result.unloaded_kg + result.unconfirmed_kg == rules.entered_kg(@entries, line)
 
   var unloaded_kg = 0, unconfirmed_kg = 0
   for entry in @entries {
@@ -72,9 +76,40 @@ fn span_of(entry: Entry) -> Span {
 // The clock starts when the notice period ends, or when unloading begins if that's sooner. It runs
 // until now if there's cargo aboard, and otherwise until the last unloading ended. Only confirmed
 // notices and slips give it a time.
-fn Ledger.wait_for(self, delivery: Delivery, now: Minute) -> Wait {
+fn Ledger.wait_for(self, delivery: Delivery, now: Moment) -> Wait {
+  claim @is_wait_for(result, delivery, now)
+
   var starts = List<Minute>(), unloadings = List<Span>()
-  for entry in @entries {
+  for at, entry in @entries {
+    invariant every start in starts {
+      any it in @entries {
+        rules.is_confirmed_for(it, delivery) and rules.clock_start(self, it) == start
+      }
+    }
+
+    invariant every it in @entries[..at] {
+      if rules.is_confirmed_for(it, delivery) {
+        any start in starts { start == rules.clock_start(self, it) }
+      }
+    }
+
+    invariant every span in unloadings {
+      any it in @entries {
+        rules.is_confirmed_for(it, delivery)
+          and it.kind == :slip
+          and rules.start_of(it) == span.from
+          and rules.end_of(it) == span.to
+      }
+    }
+
+    invariant every it in @entries[..at] {
+      if rules.is_confirmed_for(it, delivery) and it.kind == :slip {
+        any span in unloadings {
+          rules.start_of(it) == span.from and rules.end_of(it) == span.to
+        }
+      }
+    }
+
     if entry.delivery_id != delivery.id or entry.status != :confirmed { continue }
     span = span_of(entry)
     match entry.kind {
@@ -87,9 +122,9 @@ fn Ledger.wait_for(self, delivery: Delivery, now: Minute) -> Wait {
     }
   }
 
-  from = starts.min() else now
+  from = starts.min() else minute_of(now)
   is_aboard = @lines.any(line => line.delivery_id == delivery.id and @balance(line).aboard_kg > 0)
-  end = if is_aboard { now } else { unloadings.map(span => span.to).max() else from }
+  end = if is_aboard { minute_of(now) } else { unloadings.map(span => span.to).max() else from }
 
   // The notice period may not have ended yet.
   Wait { terminal_id: delivery.terminal_id, span: Span { from, to: max(from, end) }, unloadings }
@@ -105,9 +140,21 @@ fn standing_of(status: entries.Status) -> Standing? {
   }
 }
 
-fn Ledger.facts(self, now: Minute) -> Facts {
+fn Ledger.facts(self, now: Moment) -> Facts {
+  claim @has_facts(result, now)
+
   var stoppages = List<Stoppage>()
-  for entry in @entries {
+  for at, entry in @entries {
+    invariant every stoppage in stoppages {
+      any it in @entries { @is_stoppage_for(stoppage, it) }
+    }
+
+    invariant every it in @entries[..at] {
+      if it.cause is not none and it.status != :withdrawn {
+        any stoppage in stoppages { @is_stoppage_for(stoppage, it) }
+      }
+    }
+
     cause = entry.cause else continue
     standing = standing_of(entry.status) else continue
     delivery = @deliveries.first_where(it => it.id == entry.delivery_id)
@@ -130,8 +177,20 @@ fn Ledger.facts(self, now: Minute) -> Facts {
 // One delivery's part of the timesheet, and what it owes.
 pub data Reckoning { delivery: Delivery, stretches: List<Stretch>, used: Tally, price: Price }
 
+pub spec fn Ledger.is_reckoning_for(self, it: Reckoning, holder: Int, now: Moment) -> Bool {
+  rules.is_owed(self, now, holder, it.price.agreed_cents, it.price.disputed_cents)
+    and it.delivery == @deliveries[holder]
+    and it.price.excess_minutes == max(it.used.counted - it.delivery.allowed_minutes, 0)
+    and every treatment: Treatment {
+      it.used.under(treatment) == rules.minutes_booked(self, now, holder, treatment)
+    }
+}
+
 pub fn Ledger.reckon(self, now: Moment) -> List<Reckoning> {
-  (terms, facts) = (@voyage.terms.value, @facts(minute_of(now)))
+  claim result.size == @deliveries.size
+  claim every holder, reckoning in result { @is_reckoning_for(reckoning, holder, now) }
+
+  (terms, facts) = (@voyage.terms.value, @facts(now))
   free_time = Calendar {
     night: terms.night,
     rest_days: terms.rest_days,
@@ -144,6 +203,14 @@ pub fn Ledger.reckon(self, now: Moment) -> List<Reckoning> {
   for holder, delivery in @deliveries {
     stretches = sheet.filter(stretch => stretch.booking?.holder == some(holder))
     used = pricing.tally(stretches, holder)
+    prove every treatment: Treatment {
+      used.under(treatment) == rules.minutes_booked(self, now, holder, treatment)
+    } by {
+      prove timesheet.total(stretches, holder, treatment)
+        == timesheet.total(sheet, holder, treatment)
+      counts_agree(self, facts, free_time, now, holder, treatment)
+    }
+
     price = pricing.price(used, delivery.allowed_minutes, terms.hourly_rate_cents)
     reckonings.push(Reckoning { delivery, stretches, used, price })
   }

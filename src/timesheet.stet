@@ -34,10 +34,10 @@ pub data Stretch { span: Span, booking: Booking? }
 
 // ## Whose a minute is
 
-fn Wait.is_unloading(self, minute: Int) -> Bool { @unloadings.any(span => span.has(minute)) }
+pub fn Wait.is_unloading(self, minute: Int) -> Bool { @unloadings.any(span => span.has(minute)) }
 
 // Being unloaded comes first, and then having kept the barge for longer.
-spec fn Wait.outranks(self, other: Wait, minute: Int) -> Bool {
+pub spec fn Wait.outranks(self, other: Wait, minute: Int) -> Bool {
   if @is_unloading(minute) != other.is_unloading(minute) { return @is_unloading(minute) }
   @span.from < other.span.from
 }

@@ -1,0 +1,131 @@
+// Why the timesheet's rules, applied to a ledger's facts, say what rules.stet says of its rows.
+part of ledger
+
+spec fn Ledger.is_wait_for(self, wait: Wait, delivery: Delivery, now: Moment) -> Bool {
+  wait.terminal_id == delivery.terminal_id
+    and (every minute: Int {
+      wait.span.has(minute) == rules.is_clock_running(self, now, delivery, minute)
+    })
+    and (every minute: Int {
+      wait.is_unloading(minute) == rules.is_unloading(self, delivery, minute)
+    })
+    and (wait.span.size() == 0 or every minute: Int {
+      (wait.span.from <= minute) == rules.has_started(self, delivery, minute)
+    })
+}
+
+spec fn Ledger.is_stoppage_for(self, stoppage: Stoppage, entry: Entry) -> Bool {
+  entry.cause == some(stoppage.cause)
+    and standing_of(entry.status) == some(stoppage.standing)
+    and rules.terminal_of(self, entry) == some(stoppage.terminal_id)
+    and stoppage.span.from == rules.start_of(entry)
+    and stoppage.span.to == rules.end_of(entry)
+}
+
+spec fn Ledger.has_facts(self, facts: Facts, now: Moment) -> Bool {
+  facts.rain_counts == @voyage.terms.value.rain_counts
+    and facts.waits.size == @deliveries.size
+    and (every i, delivery in @deliveries { @is_wait_for(facts.waits[i], delivery, now) })
+    and (every stoppage in facts.stoppages {
+      any entry in @entries { @is_stoppage_for(stoppage, entry) }
+    })
+    and every entry in @entries {
+      if entry.cause is not none and entry.status != :withdrawn {
+        any stoppage in facts.stoppages { @is_stoppage_for(stoppage, entry) }
+      }
+    }
+}
+
+proof fn ranks_agree(
+  books: Ledger,
+  now: Moment,
+  a: Wait,
+  one: Delivery,
+  b: Wait,
+  other: Delivery,
+  minute: Minute,
+) {
+  require books.is_wait_for(a, one, now), books.is_wait_for(b, other, now)
+  require a.span.has(minute), b.span.has(minute)
+  claim a.outranks(b, minute) == rules.comes_before(books, one, other, minute)
+
+  prove rules.has_started(books, one, a.span.from)
+  prove rules.has_started(books, other, b.span.from)
+  prove not rules.has_started(books, one, a.span.from - 1)
+  prove not rules.has_started(books, other, b.span.from - 1)
+  prove (a.span.from < b.span.from) == rules.started_first(books, one, other)
+}
+
+proof fn holders_agree(books: Ledger, facts: Facts, now: Moment, holder: Int, minute: Minute) {
+  require books.has_facts(facts, now), 0 <= holder < facts.waits.size
+  claim timesheet.is_holder(facts.waits, holder, minute)
+    == rules.has_minute(books, now, holder, minute)
+
+  prove every i, wait in facts.waits {
+    wait.span.has(minute) == rules.is_clock_running(books, now, books.deliveries[i], minute)
+  }
+
+  prove every i, wait in facts.waits {
+    if wait.span.has(minute) and facts.waits[holder].span.has(minute) {
+      wait.outranks(facts.waits[holder], minute)
+          == rules.comes_before(books, books.deliveries[i], books.deliveries[holder], minute)
+        and facts.waits[holder].outranks(wait, minute)
+          == rules.comes_before(books, books.deliveries[holder], books.deliveries[i], minute)
+    }
+  } by {
+    ranks_agree(
+      books,
+      now,
+      wait,
+      books.deliveries[i],
+      facts.waits[holder],
+      books.deliveries[holder],
+      minute,
+    )
+    ranks_agree(
+      books,
+      now,
+      facts.waits[holder],
+      books.deliveries[holder],
+      wait,
+      books.deliveries[i],
+      minute,
+    )
+  }
+}
+
+proof fn treatments_agree(
+  books: Ledger,
+  facts: Facts,
+  free_time: Calendar,
+  now: Moment,
+  terminal_id: Int,
+  minute: Minute,
+) {
+  require books.has_facts(facts, now), identical(free_time, rules.calendar_of(books))
+  claim facts.due_treatment(terminal_id, free_time.kind_of(minute), minute)
+    == rules.treatment_at(books, terminal_id, minute)
+}
+
+proof fn counts_agree(
+  books: Ledger,
+  facts: Facts,
+  free_time: Calendar,
+  now: Moment,
+  holder: Int,
+  treatment: Treatment,
+) {
+  require books.has_facts(facts, now),
+    identical(free_time, rules.calendar_of(books)),
+    0 <= holder < facts.waits.size
+  claim minutes.count(minute => facts.books(free_time, holder, treatment, minute))
+    == rules.minutes_booked(books, now, holder, treatment)
+
+  prove every minute in 0..minutes.last_minute {
+    facts.books(free_time, holder, treatment, minute)
+      == rules.is_booked(books, now, holder, treatment, minute)
+  } by {
+    holders_agree(books, facts, now, holder, minute)
+    treatments_agree(books, facts, free_time, now, facts.waits[holder].terminal_id, minute)
+  }
+}

@@ -1,0 +1,187 @@
+// The rules for charging time, said of one minute and straight from a voyage's rows. Only claims
+// use this. It calls none of the code that works out a statement, which is proved to agree with it.
+import ./calendar { Calendar }
+import ./entries { Entry }
+import ./ledger { Ledger }
+import ./minutes
+import ./timesheet { Treatment }
+import ./voyages { Delivery, Line }
+
+pub spec fn minute_at(moment: Moment) -> Int { moment.seconds().floor_div(60) }
+pub spec fn start_of(entry: Entry) -> Int { minute_at(entry.starts_at) }
+pub spec fn end_of(entry: Entry) -> Int { minute_at(entry.ends_at) }
+
+pub spec fn lasts_through(entry: Entry, minute: Int) -> Bool {
+  start_of(entry) <= minute < end_of(entry)
+}
+
+// ## Whose a minute is
+
+pub spec fn is_confirmed_for(entry: Entry, delivery: Delivery) -> Bool {
+  entry.delivery_id == delivery.id and entry.status == :confirmed and entry.kind != :stoppage
+}
+
+// When a notice or a slip would start a delivery's clock.
+pub spec fn clock_start(books: Ledger, entry: Entry) -> Int {
+  start_of(entry)
+    + if entry.kind == :notice { books.voyage.terms.value.notice_hours * 60 } else { 0 }
+}
+
+pub spec fn has_started(books: Ledger, delivery: Delivery, minute: Int) -> Bool {
+  any entry in books.entries {
+    is_confirmed_for(entry, delivery) and clock_start(books, entry) <= minute
+  }
+}
+
+// The weight on a line's slips, even if they're unanswered or disputed.
+pub spec fn entered_kg(entries: [Entry], line: Line) -> Int {
+  entries.sum(
+    it => if it.line_id == some(line.id) and it.status is :pending | :confirmed | :disputed {
+      it.kg else 0
+    } else {
+      0
+    }
+  )
+}
+
+pub spec fn has_cargo_aboard(books: Ledger, delivery: Delivery) -> Bool {
+  any line in books.lines {
+    line.delivery_id == delivery.id
+      and entered_kg(books.entries, line) + line.shortage_kg < line.loaded_kg
+  }
+}
+
+pub spec fn is_clock_running(books: Ledger, now: Moment, delivery: Delivery, minute: Int) -> Bool {
+  has_started(books, delivery, minute)
+    and if has_cargo_aboard(books, delivery) {
+      minute < minute_at(now)
+    } else {
+      any entry in books.entries {
+        is_confirmed_for(entry, delivery) and entry.kind == :slip and minute < end_of(entry)
+      }
+    }
+}
+
+pub spec fn is_unloading(books: Ledger, delivery: Delivery, minute: Int) -> Bool {
+  any entry in books.entries {
+    is_confirmed_for(entry, delivery) and entry.kind == :slip and lasts_through(entry, minute)
+  }
+}
+
+pub spec fn started_first(books: Ledger, one: Delivery, other: Delivery) -> Bool {
+  any entry in books.entries {
+    is_confirmed_for(entry, one) and not has_started(books, other, clock_start(books, entry))
+  }
+}
+
+pub spec fn comes_before(books: Ledger, one: Delivery, other: Delivery, minute: Int) -> Bool {
+  if is_unloading(books, one, minute) == is_unloading(books, other, minute) {
+    started_first(books, one, other)
+  } else {
+    is_unloading(books, one, minute)
+  }
+}
+
+// `holder` is a delivery's position in the contract, which settles a tie.
+pub spec fn has_minute(books: Ledger, now: Moment, holder: Int, minute: Int) -> Bool {
+  0 <= holder < books.deliveries.size
+    and is_clock_running(books, now, books.deliveries[holder], minute)
+    and every i, rival in books.deliveries {
+      if is_clock_running(books, now, rival, minute) {
+        not comes_before(books, rival, books.deliveries[holder], minute)
+          and (i >= holder or comes_before(books, books.deliveries[holder], rival, minute))
+      }
+    }
+}
+
+// ## Whether a minute counts
+
+pub spec fn terminal_of(books: Ledger, entry: Entry) -> Int? {
+  books.deliveries[try books.deliveries.find_where(it => it.id == entry.delivery_id)].terminal_id
+}
+
+pub spec fn is_stoppage_during(entry: Entry, minute: Int) -> Bool {
+  entry.cause is not none and entry.status != :withdrawn and lasts_through(entry, minute)
+}
+
+pub spec fn is_barge_delayed(books: Ledger, minute: Int) -> Bool {
+  any entry in books.entries {
+    is_stoppage_during(entry, minute) and entry.cause == some(:barge)
+  }
+}
+
+pub spec fn is_stopped_at(
+  books: Ledger,
+  terminal_id: Int,
+  minute: Int,
+  fits: fn(Entry) -> Bool,
+) -> Bool {
+  any entry in books.entries {
+    is_stoppage_during(entry, minute)
+      and terminal_of(books, entry) == some(terminal_id)
+      and fits(entry)
+  }
+}
+
+pub spec fn calendar_of(books: Ledger) -> Calendar {
+  terms = books.voyage.terms.value
+  Calendar { night: terms.night, rest_days: terms.rest_days, holidays: Set.of(terms.holidays) }
+}
+
+pub spec fn treatment_at(books: Ledger, terminal_id: Int, minute: Int) -> Treatment {
+  (terms, free_time) = (books.voyage.terms.value, calendar_of(books))
+  if is_barge_delayed(books, minute) { return :barge }
+  if free_time.kind_of(minute) == :holiday { return :holiday }
+  if free_time.kind_of(minute) == :night { return :night }
+  if is_stopped_at(books, terminal_id, minute, it => it.status == :conceded) { return :conceded }
+
+  is_raining = is_stopped_at(
+    books,
+    terminal_id,
+    minute,
+    it => it.cause == some(:rain) and it.status is :pending | :confirmed,
+  )
+  if is_raining and not terms.rain_counts { return :rain }
+  if is_stopped_at(books, terminal_id, minute, it => it.status == :disputed) {
+    :disputed
+  } else {
+    :counted
+  }
+}
+
+// ## What a delivery owes
+
+pub spec fn is_booked(
+  books: Ledger,
+  now: Moment,
+  holder: Int,
+  treatment: Treatment,
+  minute: Int,
+) -> Bool {
+  has_minute(books, now, holder, minute)
+    and treatment_at(books, books.deliveries[holder].terminal_id, minute) == treatment
+}
+
+pub spec fn minutes_booked(books: Ledger, now: Moment, holder: Int, treatment: Treatment) -> Int {
+  minutes.count(minute => is_booked(books, now, holder, treatment, minute))
+}
+
+// The price of the minutes beyond a delivery's share, less any part of a cent.
+pub spec fn cost_of(books: Ledger, delivery: Delivery, used: Int) -> Int {
+  max(used - delivery.allowed_minutes, 0) * books.voyage.terms.value.hourly_rate_cents / 60
+}
+
+pub spec fn is_owed(
+  books: Ledger,
+  now: Moment,
+  holder: Int,
+  agreed_cents: Int,
+  disputed_cents: Int,
+) -> Bool {
+  counted = minutes_booked(books, now, holder, :counted)
+  disputed = minutes_booked(books, now, holder, :disputed)
+  0 <= holder < books.deliveries.size
+    and agreed_cents == cost_of(books, books.deliveries[holder], counted)
+    and agreed_cents + disputed_cents
+      == cost_of(books, books.deliveries[holder], counted + disputed)
+}
