@@ -15,6 +15,7 @@ import ./claims
 import ./closing
 import ./database
 import ./entries
+import ./guarantees
 import ./reports
 import ./statements
 import ./voyages

@@ -23,3 +23,33 @@ pub fn start_of(minute: Minute) -> Moment { Moment.from_seconds(minute * 60) }
 
 // How many minutes there are, in all of time, that fit a description.
 pub spec fn count(fits: fn(Int) -> Bool) -> Int { range_list(0, last_minute).count(fits) }
+
+pub proof fn count_grows(fewer: fn(Int) -> Bool, more: fn(Int) -> Bool) {
+  require every minute in 0..last_minute { not fewer(minute) or more(minute) }
+  claim count(fewer) <= count(more)
+}
+
+pub proof fn counts_add(one: fn(Int) -> Bool, other: fn(Int) -> Bool, either: fn(Int) -> Bool) {
+  require every minute in 0..last_minute {
+    not (one(minute) and other(minute)) and either(minute) == (one(minute) or other(minute))
+  }
+
+  claim count(one) + count(other) == count(either)
+
+  counts_add_in(range_list(0, last_minute), one, other, either)
+}
+
+proof fn counts_add_in(
+  all: [Int],
+  one: fn(Int) -> Bool,
+  other: fn(Int) -> Bool,
+  either: fn(Int) -> Bool,
+) {
+  require every it in all {
+    not (one(it) and other(it)) and either(it) == (one(it) or other(it))
+  }
+
+  claim all.count(one) + all.count(other) == all.count(either)
+
+  if all.size > 0 { counts_add_in(all[..all.size - 1], one, other, either) }
+}

@@ -185,3 +185,8 @@ pub spec fn is_owed(
     and agreed_cents + disputed_cents
       == cost_of(books, books.deliveries[holder], counted + disputed)
 }
+
+pub proof fn cost_grows(books: Ledger, delivery: Delivery, fewer: Int, more: Int) {
+  require fewer <= more
+  claim cost_of(books, delivery, fewer) <= cost_of(books, delivery, more)
+}

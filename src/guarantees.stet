@@ -1,0 +1,88 @@
+// The harm that must never be done, said of the figures that `Ledger.reckon` returns. Nothing calls
+// these. They're proved for every ledger, however odd its rows are.
+part proofs/guarantees
+
+import ./ledger { Ledger, Reckoning }
+import ./minutes
+import ./rules
+import ./voyages { Delivery }
+
+spec fn is_priced(books: Ledger, now: Moment, holder: Int, minute: Int) -> Bool {
+  rules.is_booked(books, now, holder, :counted, minute)
+    or rules.is_booked(books, now, holder, :disputed, minute)
+}
+
+spec fn is_kept_waiting(books: Ledger, now: Moment, minute: Int) -> Bool {
+  any delivery in books.deliveries { rules.is_clock_running(books, now, delivery, minute) }
+}
+
+// It's a working minute, and no entry blames the barge for it.
+spec fn could_be_charged(books: Ledger, minute: Int) -> Bool {
+  rules.calendar_of(books).kind_of(minute) == :working and every entry in books.entries {
+    entry.cause != some(:barge)
+      or entry.status == :withdrawn
+      or not rules.lasts_through(entry, minute)
+  }
+}
+
+// Rules 1 and 2.
+pub proof fn no_minute_is_charged_twice(books: Ledger, now: Moment) {
+  claim every minute: Int {
+    every one in 0..books.deliveries.size {
+      every other in 0..one {
+        not (is_priced(books, now, one, minute) and is_priced(books, now, other, minute))
+      }
+    }
+  }
+
+  // So all of the receivers together never have more agreed and disputed time than there was.
+  claim if books.reckon(now) returns reckonings {
+    reckonings.sum(it => it.used.counted + it.used.disputed) <= minutes.count(
+      minute => is_kept_waiting(books, now, minute) and could_be_charged(books, minute)
+    )
+  }
+
+  if books.reckon(now) returns reckonings { totals_add_up(books, now, reckonings, reckonings.size) }
+}
+
+spec fn is_beyond_dispute(books: Ledger, now: Moment, delivery: Delivery, minute: Int) -> Bool {
+  rain_counts = books.voyage.terms.value.rain_counts
+  could_be_charged(books, minute)
+    and rules.is_clock_running(books, now, delivery, minute)
+    and every entry in books.entries {
+      if rules.is_stoppage_during(entry, minute)
+          and rules.terminal_of(books, entry) == some(delivery.terminal_id) {
+        entry.status is :pending | :confirmed and (entry.cause != some(:rain) or rain_counts)
+      }
+    }
+}
+
+// Rules 2 to 4. A receiver's agreed amount is at most the cost of the time on its own clock, less
+// its share, the barge's delays, what the contract leaves out, and what's been disputed.
+pub proof fn no_receiver_is_overcharged(books: Ledger, now: Moment, holder: Size) {
+  require holder < books.deliveries.size
+
+  spec delivery = books.deliveries[holder]
+  spec at_most = minutes.count(minute => is_beyond_dispute(books, now, delivery, minute))
+  claim if books.reckon(now) returns reckonings {
+    reckonings[holder].price.agreed_cents <= rules.cost_of(books, delivery, at_most)
+  }
+
+  if books.reckon(now) returns reckonings {
+    prove books.is_reckoning_for(reckonings[holder], holder, now)
+    prove reckonings[holder].price.agreed_cents
+      == rules.cost_of(books, delivery, rules.minutes_booked(books, now, holder, :counted))
+    counted_is_beyond_dispute(books, now, holder, delivery)
+    prove rules.minutes_booked(books, now, holder, :counted) <= at_most
+    rules.cost_grows(books, delivery, rules.minutes_booked(books, now, holder, :counted), at_most)
+  }
+}
+
+// Nor does the skipper lose a minute, however the deliveries' clocks overlap or tie.
+pub proof fn no_minute_is_lost(books: Ledger, now: Moment, minute: Int) {
+  require is_kept_waiting(books, now, minute)
+  claim any holder in 0..books.deliveries.size { rules.has_minute(books, now, holder, minute) }
+
+  prove leader(books, now, minute, books.deliveries.size) is some(holder)
+    and rules.has_minute(books, now, holder, minute)
+}
