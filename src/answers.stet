@@ -1,4 +1,6 @@
 // How an entry comes to be agreed. A side can end a dispute only by giving way.
+part proofs/answers
+
 import error
 import json { Json }
 import server/db { Tx }
@@ -8,7 +10,11 @@ import server/verbs { Verbs }
 import ./access { Entries, Party, Skipper, Terminal }
 import ./claims
 import ./entries { Entry, Kind, Note, Status }
-import ./voyages
+import ./ledger { Ledger }
+import ./minutes
+import ./rules
+import ./timesheet { Treatment }
+import ./voyages { Voyage }
 
 pub fn add_routes(edit router: http.Router<Text>) {
   router.change("POST /entries/:id/confirm", confirm)
@@ -56,12 +62,129 @@ fn after(entry: Entry, action: Action) -> Entry? {
   Entry { ..entry, status, is_released: action == :release }
 }
 
+// The only change that an entry of a closed voyage may have.
+spec fn is_late_answer(entry: Entry, next: Entry) -> Bool {
+  entry.kind == :stoppage
+    and entry.status == :disputed
+    and next.status != :pending
+    and not (entry.cause == some(:barge) and next.status == :withdrawn)
+    and next == Entry {
+      ..entry,
+      status: next.status,
+      is_released: next.is_released,
+      dispute_reason: next.dispute_reason,
+    }
+}
+
 // Only disputes about stoppages outlast a voyage. A barge's delay can't be withdrawn then, since
 // that could raise the claims at other terminals.
 fn is_allowed_after_closing(entry: Entry, action: Action) -> Bool {
+  claim if result and after(entry, action) is some(next) { is_late_answer(entry, next) }
+
+  // A dispute can always be ended by giving way.
+  claim if entry.kind == :stoppage and entry.status == :disputed and action is :confirm | :concede {
+    result and after(entry, action) is some(next) and next.status != :disputed
+  }
+
   entry.kind == :stoppage
     and entry.status == :disputed
     and not (entry.cause == some(:barge) and action is :release | :withdraw)
+}
+
+// Two readings of a closed voyage, which may list its entries in any order.
+spec fn are_closed_alike(before: Ledger, later: Ledger) -> Bool {
+  later.voyage.terms.value == before.voyage.terms.value
+    and later.deliveries == before.deliveries
+    and rules.is_all_accounted_for(before)
+    and rules.is_all_accounted_for(later)
+}
+
+spec fn has_same_entries(before: Ledger, later: Ledger) -> Bool {
+  (every it in before.entries { later.entries.has(it) })
+    and every it in later.entries { before.entries.has(it) }
+}
+
+// A ledger leaves out withdrawn entries.
+spec fn has_replaced(before: Ledger, later: Ledger, entry: Entry, next: Entry) -> Bool {
+  before.entries.has(entry)
+    and (later.entries.has(next) or next.status == :withdrawn)
+    and (every it in before.entries { it == entry or later.entries.has(it) })
+    and every it in later.entries { it == next or before.entries.has(it) }
+}
+
+// A claim that was saved at one time is still the statement's price at any other.
+pub proof fn time_moves_no_claim(
+  before: Ledger,
+  then: Moment,
+  later: Ledger,
+  now: Moment,
+  holder: Size,
+) {
+  require are_closed_alike(before, later),
+    has_same_entries(before, later),
+    holder < before.deliveries.size
+  claim if before.reckon(then) returns saved and later.reckon(now) returns shown {
+    shown[holder].price == saved[holder].price
+  }
+
+  prove every treatment: Treatment {
+    rules.minutes_booked(before, then, holder, treatment)
+      == rules.minutes_booked(later, now, holder, treatment)
+  } by {
+    same_entries_same_minutes(before, then, later, now, holder, treatment)
+  }
+}
+
+pub proof fn late_answer_moves_claims_fairly(
+  before: Ledger,
+  then: Moment,
+  later: Ledger,
+  now: Moment,
+  entry: Entry,
+  next: Entry,
+  holder: Size,
+) {
+  require are_closed_alike(before, later), holder < before.deliveries.size
+  require is_late_answer(entry, next), has_replaced(before, later, entry, next)
+
+  // The claims at other terminals stay as they were, so they don't have to be saved again.
+  claim if rules.terminal_of(before, entry) != some(before.deliveries[holder].terminal_id)
+      and before.reckon(then) returns saved
+      and later.reckon(now) returns shown {
+    shown[holder].price == saved[holder].price
+  }
+
+  // An agreed amount never falls, and rises only by what was in dispute.
+  claim if before.reckon(then) returns saved and later.reckon(now) returns shown {
+    saved[holder].price.agreed_cents <= shown[holder].price.agreed_cents
+      and shown[holder].price.agreed_cents + shown[holder].price.disputed_cents
+        <= saved[holder].price.agreed_cents + saved[holder].price.disputed_cents
+  }
+
+  late_answer_moves_minutes(before, then, later, now, entry, next, holder)
+  spec delivery = before.deliveries[holder]
+  spec was_counted = rules.minutes_booked(before, then, holder, :counted)
+  spec counted = rules.minutes_booked(later, now, holder, :counted)
+  rules.cost_grows(before, delivery, was_counted, counted)
+  rules.cost_grows(
+    before,
+    delivery,
+    counted + rules.minutes_booked(later, now, holder, :disputed),
+    was_counted + rules.minutes_booked(before, then, holder, :disputed),
+  )
+}
+
+// Every change to an entry is saved here.
+fn save(edit tx: Tx, party: Party, voyage: Voyage, entry: Entry, next: Entry) {
+  proved require voyage.closed_at is none or is_late_answer(entry, next)
+  claim if succeeds and voyage.closed_at is not none {
+    claims.reprice(_, party, voyage.id) returned _
+  }
+
+  claim before claims.reprice(_, _, _) { db.Tx.save called }
+
+  tx.save(access.entries(party), entry, next)
+  if voyage.closed_at is not none { claims.reprice(edit tx, party, voyage.id) }
 }
 
 fn act(edit tx: Tx, party: Party, id: Id<Entries>, action: Action, reason: Text? = none) -> Entry {
@@ -72,8 +195,7 @@ fn act(edit tx: Tx, party: Party, id: Id<Entries>, action: Action, reason: Text?
   var next = after(entry, action)
     else fail error.conflict("The entry's status doesn't allow that.", code: "wrong_status")
   if reason is not none { next.dispute_reason = reason }
-  tx.save(access.entries(party), entry, next)
-  if voyage.closed_at is not none { claims.reprice(edit tx, party, voyage.id) }
+  save(edit tx, party, voyage, entry, next)
   next
 }
 

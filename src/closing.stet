@@ -9,6 +9,7 @@ import ./access { Skipper, Voyages }
 import ./claims
 import ./entries { Entry }
 import ./ledger { Ledger }
+import ./rules
 import ./voyages { Line, Voyage }
 
 pub fn add_routes(edit router: http.Router<Text>) {
@@ -24,7 +25,7 @@ fn is_unsettled(entry: Entry) -> Bool {
 }
 
 fn is_accounted_for(books: Ledger, line: Line) -> Bool {
-  claim result == (ledger.confirmed_kg(books.entries, line) + line.shortage_kg == line.loaded_kg)
+  claim result == (rules.confirmed_kg(books.entries, line) + line.shortage_kg == line.loaded_kg)
 
   balance = books.balance(line)
   balance.unloaded_kg + balance.shortage_kg == line.loaded_kg
@@ -33,7 +34,7 @@ fn is_accounted_for(books: Ledger, line: Line) -> Bool {
 fn obstacle_to_closing(books: Ledger) -> Obstacle? {
   claim (result is none)
     == ((every line in books.lines {
-      ledger.confirmed_kg(books.entries, line) + line.shortage_kg == line.loaded_kg
+      rules.confirmed_kg(books.entries, line) + line.shortage_kg == line.loaded_kg
     })
       and every entry in books.entries {
         entry.status != :pending and (entry.status != :disputed or entry.kind == :stoppage)

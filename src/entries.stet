@@ -58,7 +58,7 @@ pub data Entry is Json, Row {
   entered_at: Moment,
   dispute_reason: Text?,
   is_released: Bool,  // The terminal has agreed that the skipper may withdraw it.
-}
+} where (kind == :stoppage) == (cause is not none) and (kind == :slip) == (line_id is not none)
 
 data Filter is http.Query { voyage_id: Int? = none, status: Status? = none }
 

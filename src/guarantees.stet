@@ -7,11 +7,6 @@ import ./minutes
 import ./rules
 import ./voyages { Delivery }
 
-spec fn is_priced(books: Ledger, now: Moment, holder: Int, minute: Int) -> Bool {
-  rules.is_booked(books, now, holder, :counted, minute)
-    or rules.is_booked(books, now, holder, :disputed, minute)
-}
-
 spec fn is_kept_waiting(books: Ledger, now: Moment, minute: Int) -> Bool {
   any delivery in books.deliveries { rules.is_clock_running(books, now, delivery, minute) }
 }
@@ -30,7 +25,7 @@ pub proof fn no_minute_is_charged_twice(books: Ledger, now: Moment) {
   claim every minute: Int {
     every one in 0..books.deliveries.size {
       every other in 0..one {
-        not (is_priced(books, now, one, minute) and is_priced(books, now, other, minute))
+        not (rules.is_priced(books, now, one, minute) and rules.is_priced(books, now, other, minute))
       }
     }
   }

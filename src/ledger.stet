@@ -36,17 +36,8 @@ pub fn load(edit tx: Tx, party: Party, id: Id<Voyages>) -> Ledger {
 // An unconfirmed slip is unanswered or disputed.
 pub data Balance is Json { unloaded_kg: Int, unconfirmed_kg: Int, shortage_kg: Int, aboard_kg: Int }
 
-// The weight on a line's confirmed slips.
-pub spec fn confirmed_kg(entries: [Entry], line: Line) -> Int {
-  entries.sum(it => if it.line_id == some(line.id) and it.status == :confirmed {
-    it.kg else 0
-  } else {
-    0
-  })
-}
-
 pub fn Ledger.balance(self, line: Line) -> Balance {
-  claim result.unloaded_kg == confirmed_kg(@entries, line)
+  claim result.unloaded_kg == rules.confirmed_kg(@entries, line)
     and result.shortage_kg == line.shortage_kg
   claim result.unloaded_kg + result.unconfirmed_kg + result.shortage_kg + result.aboard_kg
     == line.loaded_kg

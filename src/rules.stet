@@ -15,22 +15,15 @@ pub spec fn lasts_through(entry: Entry, minute: Int) -> Bool {
   start_of(entry) <= minute < end_of(entry)
 }
 
-// ## Whose a minute is
+// ## Cargo
 
-pub spec fn is_confirmed_for(entry: Entry, delivery: Delivery) -> Bool {
-  entry.delivery_id == delivery.id and entry.status == :confirmed and entry.kind != :stoppage
-}
-
-// When a notice or a slip would start a delivery's clock.
-pub spec fn clock_start(books: Ledger, entry: Entry) -> Int {
-  start_of(entry)
-    + if entry.kind == :notice { books.voyage.terms.value.notice_hours * 60 } else { 0 }
-}
-
-pub spec fn has_started(books: Ledger, delivery: Delivery, minute: Int) -> Bool {
-  any entry in books.entries {
-    is_confirmed_for(entry, delivery) and clock_start(books, entry) <= minute
-  }
+// The weight on a line's confirmed slips.
+pub spec fn confirmed_kg(entries: [Entry], line: Line) -> Int {
+  entries.sum(it => if it.line_id == some(line.id) and it.status == :confirmed {
+    it.kg else 0
+  } else {
+    0
+  })
 }
 
 // The weight on a line's slips, even if they're unanswered or disputed.
@@ -48,6 +41,29 @@ pub spec fn has_cargo_aboard(books: Ledger, delivery: Delivery) -> Bool {
   any line in books.lines {
     line.delivery_id == delivery.id
       and entered_kg(books.entries, line) + line.shortage_kg < line.loaded_kg
+  }
+}
+
+// The database keeps this true of a closed voyage.
+pub spec fn is_all_accounted_for(books: Ledger) -> Bool {
+  every line in books.lines { confirmed_kg(books.entries, line) + line.shortage_kg == line.loaded_kg }
+}
+
+// ## Whose a minute is
+
+pub spec fn is_confirmed_for(entry: Entry, delivery: Delivery) -> Bool {
+  entry.delivery_id == delivery.id and entry.status == :confirmed and entry.kind != :stoppage
+}
+
+// When a notice or a slip would start a delivery's clock.
+pub spec fn clock_start(books: Ledger, entry: Entry) -> Int {
+  start_of(entry)
+    + if entry.kind == :notice { books.voyage.terms.value.notice_hours * 60 } else { 0 }
+}
+
+pub spec fn has_started(books: Ledger, delivery: Delivery, minute: Int) -> Bool {
+  any entry in books.entries {
+    is_confirmed_for(entry, delivery) and clock_start(books, entry) <= minute
   }
 }
 
@@ -162,6 +178,11 @@ pub spec fn is_booked(
     and treatment_at(books, books.deliveries[holder].terminal_id, minute) == treatment
 }
 
+pub spec fn is_priced(books: Ledger, now: Moment, holder: Int, minute: Int) -> Bool {
+  is_booked(books, now, holder, :counted, minute)
+    or is_booked(books, now, holder, :disputed, minute)
+}
+
 pub spec fn minutes_booked(books: Ledger, now: Moment, holder: Int, treatment: Treatment) -> Int {
   minutes.count(minute => is_booked(books, now, holder, treatment, minute))
 }
@@ -184,6 +205,20 @@ pub spec fn is_owed(
     and agreed_cents == cost_of(books, books.deliveries[holder], counted)
     and agreed_cents + disputed_cents
       == cost_of(books, books.deliveries[holder], counted + disputed)
+}
+
+// ## Lemmas
+
+pub proof fn priced_minutes(books: Ledger, now: Moment, holder: Int) {
+  claim minutes_booked(books, now, holder, :counted)
+      + minutes_booked(books, now, holder, :disputed)
+    == minutes.count(minute => is_priced(books, now, holder, minute))
+
+  minutes.counts_add(
+    minute => is_booked(books, now, holder, :counted, minute),
+    minute => is_booked(books, now, holder, :disputed, minute),
+    minute => is_priced(books, now, holder, minute),
+  )
 }
 
 pub proof fn cost_grows(books: Ledger, delivery: Delivery, fewer: Int, more: Int) {

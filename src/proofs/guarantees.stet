@@ -1,19 +1,7 @@
 part of guarantees
 
-proof fn priced_minutes(books: Ledger, now: Moment, holder: Int) {
-  claim rules.minutes_booked(books, now, holder, :counted)
-      + rules.minutes_booked(books, now, holder, :disputed)
-    == minutes.count(minute => is_priced(books, now, holder, minute))
-
-  minutes.counts_add(
-    minute => rules.is_booked(books, now, holder, :counted, minute),
-    minute => rules.is_booked(books, now, holder, :disputed, minute),
-    minute => is_priced(books, now, holder, minute),
-  )
-}
-
 spec fn is_priced_among(books: Ledger, now: Moment, size: Int, minute: Int) -> Bool {
-  any holder in 0..size { is_priced(books, now, holder, minute) }
+  any holder in 0..size { rules.is_priced(books, now, holder, minute) }
 }
 
 proof fn totals_add_up(books: Ledger, now: Moment, reckonings: [Reckoning], size: Int) {
@@ -24,14 +12,14 @@ proof fn totals_add_up(books: Ledger, now: Moment, reckonings: [Reckoning], size
 
   if size > 0 {
     totals_add_up(books, now, reckonings, size - 1)
-    priced_minutes(books, now, size - 1)
+    rules.priced_minutes(books, now, size - 1)
     prove reckonings[size - 1].used.under(:counted)
       == rules.minutes_booked(books, now, size - 1, :counted)
     prove reckonings[size - 1].used.under(:disputed)
       == rules.minutes_booked(books, now, size - 1, :disputed)
     minutes.counts_add(
       minute => is_priced_among(books, now, size - 1, minute),
-      minute => is_priced(books, now, size - 1, minute),
+      minute => rules.is_priced(books, now, size - 1, minute),
       minute => is_priced_among(books, now, size, minute),
     )
   }
