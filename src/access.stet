@@ -54,7 +54,7 @@ pub Party is verbs.Caller<Text> {
   fn admit(take by: SignedIn<Text>, _given: (), edit _tx: NoDatabase) -> Party { party_of(by) }
 }
 
-pub check Skipper { pub readonly party: Party }
+pub check Skipper { pub readonly party: Party } where party.role == :skipper
 
 pub Skipper is verbs.Caller<Text> {
   checks = ["skipper"]
@@ -66,7 +66,7 @@ pub Skipper is verbs.Caller<Text> {
   }
 }
 
-pub check Terminal { pub readonly party: Party }
+pub check Terminal { pub readonly party: Party } where party.role == :terminal
 
 pub Terminal is verbs.Caller<Text> {
   checks = ["terminal"]

@@ -177,17 +177,26 @@ pub proof fn late_answer_moves_claims_fairly(
 // Every change to an entry is saved here.
 fn save(edit tx: Tx, party: Party, voyage: Voyage, entry: Entry, next: Entry) {
   proved require voyage.closed_at is none or is_late_answer(entry, next)
-  claim if succeeds and voyage.closed_at is not none {
-    claims.reprice(_, party, voyage.id) returned _
+
+  // A closed voyage's claims are priced again, from rows that were read after the change.
+  claim if succeeds and voyage.closed_at is not none { claims.reprice returned _ }
+  claim before claims.reprice(_, _, books, _) {
+    last ledger.load(_, _, voyage.id) returned loaded and identical(loaded, books)
   }
 
-  claim before claims.reprice(_, _, _) { db.Tx.save called }
+  claim before ledger.load(_, _, _) { db.Tx.save called }
 
   tx.save(access.entries(party), entry, next)
-  if voyage.closed_at is not none { claims.reprice(edit tx, party, voyage.id) }
+  if voyage.closed_at is not none {
+    claims.reprice(edit tx, party, ledger.load(edit tx, party, voyage.id), Clock.now())
+  }
 }
 
 fn act(edit tx: Tx, party: Party, id: Id<Entries>, action: Action, reason: Text? = none) -> Entry {
+  // Neither side can answer for the other.
+  proved require party.role
+    == if action is :confirm | :dispute | :release { :terminal } else { :skipper }
+
   entry = error.found(tx.find<Entry>(access.entries(party), id))
   voyage = voyages.find_by_delivery(edit tx, party, entry.delivery_id)
   if not is_allowed_after_closing(entry, action) { voyage.check_is_open() }

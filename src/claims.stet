@@ -8,7 +8,8 @@ import server/row_ids { Id }
 import server/verbs { Verbs }
 import ./access { Deliveries, Party, Payments, Skipper, Voyages }
 import ./accounts { Name, Paging }
-import ./ledger { Ledger, Reckoning }
+import ./ledger { Ledger }
+import ./rules
 
 pub fn add_routes(edit router: http.Router<Text>) {
   router.read("GET /claims", list_claims)
@@ -19,30 +20,67 @@ pub fn add_routes(edit router: http.Router<Text>) {
 
 data Amounts is Row { id: Id<Deliveries>, agreed_cents: Int, disputed_cents: Int }
 
-fn amounts_of(reckoning: Reckoning) -> Amounts {
-  price = reckoning.price
-  Amounts {
-    id: reckoning.delivery.id,
-    agreed_cents: price.agreed_cents,
-    disputed_cents: price.disputed_cents,
+spec fn is_due(books: Ledger, now: Moment, holder: Int, amounts: Amounts) -> Bool {
+  rules.is_owed(books, now, holder, amounts.agreed_cents, amounts.disputed_cents)
+    and amounts.id == books.deliveries[holder].id
+}
+
+fn amounts_due(books: Ledger, now: Moment) -> List<Amounts> {
+  claim result.size == books.deliveries.size
+  claim every holder, amounts in result { is_due(books, now, holder, amounts) }
+
+  books.reckon(now).map(it => Amounts {
+    id: it.delivery.id,
+    agreed_cents: it.price.agreed_cents,
+    disputed_cents: it.price.disputed_cents,
+  })
+}
+
+pub fn issue(edit tx: Tx, skipper: Skipper, books: Ledger, now: Moment) {
+  proved require rules.is_all_accounted_for(books)
+
+  // Each delivery gets a claim, for what the rules say that it owes.
+  claim if succeeds { insert returned _ }
+  claim before insert(_, _, rows) {
+    rows.size == books.deliveries.size
+      and every holder, amounts in rows { is_due(books, now, holder, amounts) }
+  }
+
+  insert(edit tx, skipper, amounts_due(books, now))
+}
+
+// Follows a late answer. `answers.late_answer_moves_claims_fairly` proves that one only moves the
+// claims at its own terminal, so the party can reach all that change.
+pub fn reprice(edit tx: Tx, party: Party, books: Ledger, now: Moment) {
+  // It saves only what's due, and leaves out no claim that the party can reach.
+  claim before update(_, _, amounts) {
+    any holder in 0..books.deliveries.size { is_due(books, now, holder, amounts) }
+  }
+
+  claim if succeeds {
+    every delivery in books.deliveries {
+      if party.role != :terminal or party.id == delivery.terminal_id {
+        any update(_, _, amounts) returned _ { amounts.id == delivery.id }
+      }
+    }
+  }
+
+  for holder, amounts in amounts_due(books, now) {
+    if access.may_see_delivery_at(party, books.deliveries[holder].terminal_id) {
+      update(edit tx, party, amounts)
+    }
   }
 }
 
-pub fn issue(edit tx: Tx, skipper: Skipper, books: Ledger) {
-  _ = tx.insert_all(access.claims(skipper.party), books.reckon(Clock.now()).map(amounts_of))
+fn insert(edit tx: Tx, skipper: Skipper, rows: [Amounts]) {
+  _ = tx.insert_all(access.claims(skipper.party), rows)
 }
 
-// Follows an answer to a disputed stoppage on a closed voyage. That only moves the claims at the
-// stoppage's own terminal, so the party can reach all that change.
-pub fn reprice(edit tx: Tx, party: Party, voyage_id: Id<Voyages>) {
-  for reckoning in ledger.load(edit tx, party, voyage_id).reckon(Clock.now()) {
-    if not access.may_see_delivery_at(party, reckoning.delivery.terminal_id) { continue }
-    new = amounts_of(reckoning)
-    tx.must_change("""
-      update {access.claims(party)}
-      set agreed_cents = {new.agreed_cents}, disputed_cents = {new.disputed_cents} where id = {new.id}
-      """)
-  }
+fn update(edit tx: Tx, party: Party, new: Amounts) {
+  tx.must_change("""
+    update {access.claims(party)}
+    set agreed_cents = {new.agreed_cents}, disputed_cents = {new.disputed_cents} where id = {new.id}
+    """)
 }
 
 // What's unpaid is part of the agreed amount, and leaves out what's disputed.

@@ -49,6 +49,15 @@ fn obstacle_to_closing(books: Ledger) -> Obstacle? {
 }
 
 fn close(skipper: Skipper, edit tx: Tx, id: Id<Voyages>) -> Voyage {
+  // The claims are issued from the voyage's own rows, once nothing stands in the way.
+  claim if succeeds { claims.issue returned _ }
+  claim before claims.issue(_, _, books, _) {
+    books.voyage.closed_at is none
+      and obstacle_to_closing(books) is none
+      and last ledger.load(_, _, id) returned loaded
+      and identical(loaded, books)
+  }
+
   books = ledger.load(edit tx, skipper.party, id)
   books.voyage.check_is_open()
   match obstacle_to_closing(books) {
@@ -63,7 +72,7 @@ fn close(skipper: Skipper, edit tx: Tx, id: Id<Voyages>) -> Voyage {
     none => {}
   }
 
-  claims.issue(edit tx, skipper, books)
+  claims.issue(edit tx, skipper, books, Clock.now())
   row.required(
     tx.execute_one<Voyage>(
       "update {access.voyages(skipper.party)} set closed_at = now() where id = {id} returning *"

@@ -25,7 +25,8 @@ pub proof fn no_minute_is_charged_twice(books: Ledger, now: Moment) {
   claim every minute: Int {
     every one in 0..books.deliveries.size {
       every other in 0..one {
-        not (rules.is_priced(books, now, one, minute) and rules.is_priced(books, now, other, minute))
+        not (rules.is_priced(books, now, one, minute)
+          and rules.is_priced(books, now, other, minute))
       }
     }
   }

@@ -46,7 +46,9 @@ pub spec fn has_cargo_aboard(books: Ledger, delivery: Delivery) -> Bool {
 
 // The database keeps this true of a closed voyage.
 pub spec fn is_all_accounted_for(books: Ledger) -> Bool {
-  every line in books.lines { confirmed_kg(books.entries, line) + line.shortage_kg == line.loaded_kg }
+  every line in books.lines {
+    confirmed_kg(books.entries, line) + line.shortage_kg == line.loaded_kg
+  }
 }
 
 // ## Whose a minute is
@@ -210,8 +212,7 @@ pub spec fn is_owed(
 // ## Lemmas
 
 pub proof fn priced_minutes(books: Ledger, now: Moment, holder: Int) {
-  claim minutes_booked(books, now, holder, :counted)
-      + minutes_booked(books, now, holder, :disputed)
+  claim minutes_booked(books, now, holder, :counted) + minutes_booked(books, now, holder, :disputed)
     == minutes.count(minute => is_priced(books, now, holder, minute))
 
   minutes.counts_add(
