@@ -10,7 +10,8 @@ import ./entries { Entry }
 import ./minutes { Minute, Span, minute_of }
 import ./pricing { Price, Tally }
 import ./rules
-import ./timesheet { Facts, Standing, Stoppage, Stretch, Treatment, Wait }
+import ./runs { Run }
+import ./timesheet { Facts, Standing, Stoppage, Treatment, Wait }
 import ./voyages { Delivery, Line, Voyage }
 
 pub data Ledger {
@@ -166,7 +167,16 @@ fn Ledger.facts(self, now: Moment) -> Facts {
 }
 
 // One delivery's part of the timesheet, and what it owes.
-pub data Reckoning { delivery: Delivery, stretches: List<Stretch>, used: Tally, price: Price }
+pub data Reckoning { delivery: Delivery, runs: List<Run>, used: Tally, price: Price }
+
+pub spec fn Ledger.has_runs(self, shown: [Run], holder: Int, now: Moment) -> Bool {
+  runs.are_joined(shown) and every minute: Int {
+    every treatment: Treatment {
+      runs.has_minute(shown, treatment, minute)
+        == rules.is_booked(self, now, holder, treatment, minute)
+    }
+  }
+}
 
 pub spec fn Ledger.is_reckoning_for(self, it: Reckoning, holder: Int, now: Moment) -> Bool {
   rules.is_owed(self, now, holder, it.price.agreed_cents, it.price.disputed_cents)
@@ -180,6 +190,7 @@ pub spec fn Ledger.is_reckoning_for(self, it: Reckoning, holder: Int, now: Momen
 pub fn Ledger.reckon(self, now: Moment) -> List<Reckoning> {
   claim result.size == @deliveries.size
   claim every holder, reckoning in result { @is_reckoning_for(reckoning, holder, now) }
+  claim every holder, reckoning in result { @has_runs(reckoning.runs, holder, now) }
 
   (terms, facts) = (@voyage.terms.value, @facts(now))
   free_time = Calendar {
@@ -202,8 +213,11 @@ pub fn Ledger.reckon(self, now: Moment) -> List<Reckoning> {
       counts_agree(self, facts, free_time, now, holder, treatment)
     }
 
+    shown = runs.of(sheet, holder)
+    prove @has_runs(shown, holder, now) by { bookings_agree(self, facts, free_time, now, holder) }
+
     price = pricing.price(used, delivery.allowed_minutes, terms.hourly_rate_cents)
-    reckonings.push(Reckoning { delivery, stretches, used, price })
+    reckonings.push(Reckoning { delivery, runs: shown, used, price })
   }
 
   reckonings

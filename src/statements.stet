@@ -10,7 +10,8 @@ import ./access { Deliveries, Lines, Party, Voyages }
 import ./ledger { Balance, Ledger, Reckoning }
 import ./minutes
 import ./pricing { Tally }
-import ./timesheet { Stretch, Treatment }
+import ./runs { Run }
+import ./timesheet { Treatment }
 
 pub fn add_routes(edit router: http.Router<Text>) {
   router.query("GET /voyages/:id/statement", show_statement)
@@ -40,22 +41,12 @@ data DeliveryStatement is Json {
 
 data Statement is Json { voyage_id: Id<Voyages>, deliveries: List<DeliveryStatement> }
 
-// Neighbors with the same treatment are joined, so that a night is one row.
-fn time_rows(stretches: [Stretch]) -> List<TimeRow> {
-  var rows = List<TimeRow>()
-  for stretch in stretches {
-    booking = stretch.booking else panic("a delivery's stretches are booked to it")
-    (starts_at, ends_at) = (minutes.start_of(stretch.span.from), minutes.start_of(stretch.span.to))
-    if edit rows.last() is some(last)
-        and last.ends_at == starts_at
-        and last.treatment == booking.treatment {
-      last.ends_at = ends_at
-    } else {
-      rows.push(TimeRow { starts_at, ends_at, treatment: booking.treatment })
-    }
+fn time_row(run: Run) -> TimeRow {
+  TimeRow {
+    starts_at: minutes.start_of(run.span.from),
+    ends_at: minutes.start_of(run.span.to),
+    treatment: run.treatment,
   }
-
-  rows
 }
 
 fn statement_for(books: Ledger, reckoning: Reckoning) -> DeliveryStatement {
@@ -70,7 +61,7 @@ fn statement_for(books: Ledger, reckoning: Reckoning) -> DeliveryStatement {
       loaded_kg: line.loaded_kg,
       balance: format.Flat(books.balance(line)),
     }),
-    timesheet: time_rows(reckoning.stretches),
+    timesheet: reckoning.runs.map(time_row),
     minutes: reckoning.used,
     allowed_minutes: delivery.allowed_minutes,
     excess_minutes: price.excess_minutes,

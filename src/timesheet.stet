@@ -222,7 +222,7 @@ fn Facts.stretch_from(self, from: Minute, period: Period) -> Stretch {
   Stretch { span, booking: Booking { holder, treatment } }
 }
 
-spec fn are_in_order(stretches: [Stretch]) -> Bool {
+pub spec fn are_in_order(stretches: [Stretch]) -> Bool {
   every j in 0..stretches.size {
     every i in 0..j { stretches[i].span.to <= stretches[j].span.from }
   }
@@ -300,6 +300,12 @@ pub spec fn Stretch.is_booked(self, holder: Int, treatment: Treatment) -> Bool {
   @booking is some(booking) and booking.holder == holder and booking.treatment == treatment
 }
 
+pub spec fn has_booking(sheet: [Stretch], holder: Int, treatment: Treatment, minute: Int) -> Bool {
+  any stretch in sheet {
+    stretch.span.has(minute) and stretch.is_booked(holder, treatment)
+  }
+}
+
 pub spec fn total(sheet: [Stretch], holder: Int, treatment: Treatment) -> Int {
   sheet.sum(it => if it.is_booked(holder, treatment) { it.span.size() } else { 0 })
 }
@@ -325,9 +331,27 @@ pub fn Facts.sheet(self, free_time: Calendar) -> List<Stretch> {
     }
   }
 
+  // Each minute is in a stretch that's booked by those rules.
+  claim are_in_order(result)
+  claim every holder in 0..@waits.size {
+    every minute: Int {
+      every treatment: Treatment {
+        has_booking(result, holder, treatment, minute)
+          == @books(free_time, holder, treatment, minute)
+      }
+    }
+  }
+
   stay = @stay()
   sheet = @stretches(free_time.periods(stay))
   prove runs_from(sheet, stay.from, stay.to)
+  proof has_every_minute(sheet, stay.from, stay.to)
+  prove every stretch in sheet {
+    every minute in stretch.span.from..stretch.span.to {
+      is_booked_right(self, stretch.booking, free_time.kind_of(minute), minute)
+    }
+  }
+
   prove every holder in 0..@waits.size {
     every treatment: Treatment {
       total(sheet, holder, treatment)

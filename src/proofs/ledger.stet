@@ -43,7 +43,7 @@ proof fn ranks_agree(
   one: Delivery,
   b: Wait,
   other: Delivery,
-  minute: Minute,
+  minute: Int,
 ) {
   require books.is_wait_for(a, one, now), books.is_wait_for(b, other, now)
   require a.span.has(minute), b.span.has(minute)
@@ -56,7 +56,7 @@ proof fn ranks_agree(
   prove (a.span.from < b.span.from) == rules.started_first(books, one, other)
 }
 
-proof fn holders_agree(books: Ledger, facts: Facts, now: Moment, holder: Int, minute: Minute) {
+proof fn holders_agree(books: Ledger, facts: Facts, now: Moment, holder: Int, minute: Int) {
   require books.has_facts(facts, now), 0 <= holder < facts.waits.size
   claim timesheet.is_holder(facts.waits, holder, minute)
     == rules.has_minute(books, now, holder, minute)
@@ -100,7 +100,7 @@ proof fn treatments_agree(
   free_time: Calendar,
   now: Moment,
   terminal_id: Int,
-  minute: Minute,
+  minute: Int,
 ) {
   require books.has_facts(facts, now), identical(free_time, rules.calendar_of(books))
   claim facts.due_treatment(terminal_id, free_time.kind_of(minute), minute)
@@ -124,6 +124,27 @@ proof fn counts_agree(
   prove every minute in 0..minutes.last_minute {
     facts.books(free_time, holder, treatment, minute)
       == rules.is_booked(books, now, holder, treatment, minute)
+  } by {
+    holders_agree(books, facts, now, holder, minute)
+    treatments_agree(books, facts, free_time, now, facts.waits[holder].terminal_id, minute)
+  }
+}
+
+proof fn bookings_agree(
+  books: Ledger,
+  facts: Facts,
+  free_time: Calendar,
+  now: Moment,
+  holder: Int,
+) {
+  require books.has_facts(facts, now),
+    identical(free_time, rules.calendar_of(books)),
+    0 <= holder < facts.waits.size
+  claim every minute: Int {
+    every treatment: Treatment {
+      facts.books(free_time, holder, treatment, minute)
+        == rules.is_booked(books, now, holder, treatment, minute)
+    }
   } by {
     holders_agree(books, facts, now, holder, minute)
     treatments_agree(books, facts, free_time, now, facts.waits[holder].terminal_id, minute)

@@ -81,3 +81,14 @@ proof fn totals_are_counts(
     minute => facts.books(free_time, holder, treatment, minute),
   )
 }
+
+proof fn has_every_minute(sheet: [Stretch], from: Int, to: Int) {
+  require runs_from(sheet, from, to)
+  claim every minute in from..to {
+    any stretch in sheet { stretch.span.has(minute) }
+  }
+
+  if sheet.last() is some(last) {
+    has_every_minute(sheet[..sheet.size - 1], from, last.span.from)
+  }
+}
