@@ -1,5 +1,7 @@
 // A voyage's statement shows where each delivery's cargo is, how its time was counted, and the
 // price.
+part proofs/statements
+
 import format
 import json { Json }
 import server/db { Tx }
@@ -10,8 +12,10 @@ import ./access { Deliveries, Lines, Party, Voyages }
 import ./ledger { Balance, Ledger, Reckoning }
 import ./minutes
 import ./pricing { Tally }
+import ./rules
 import ./runs { Run }
 import ./timesheet { Treatment }
+import ./voyages { Delivery, Line }
 
 pub fn add_routes(edit router: http.Router<Text>) {
   router.query("GET /voyages/:id/statement", show_statement)
@@ -49,18 +53,24 @@ fn time_row(run: Run) -> TimeRow {
   }
 }
 
+fn cargo_row(books: Ledger, line: Line) -> CargoRow {
+  CargoRow {
+    line_id: line.id,
+    goods: line.goods,
+    loaded_kg: line.loaded_kg,
+    balance: format.Flat(books.balance(line)),
+  }
+}
+
 fn statement_for(books: Ledger, reckoning: Reckoning) -> DeliveryStatement {
   (delivery, price) = (reckoning.delivery, reckoning.price)
   DeliveryStatement {
     delivery_id: delivery.id,
     receiver: delivery.receiver,
     terminal_id: delivery.terminal_id,
-    cargo: books.lines.filter(line => line.delivery_id == delivery.id).map(line => CargoRow {
-      line_id: line.id,
-      goods: line.goods,
-      loaded_kg: line.loaded_kg,
-      balance: format.Flat(books.balance(line)),
-    }),
+    cargo: books.lines
+      .filter(line => line.delivery_id == delivery.id)
+      .map(line => cargo_row(books, line)),
     timesheet: reckoning.runs.map(time_row),
     minutes: reckoning.used,
     allowed_minutes: delivery.allowed_minutes,
@@ -70,9 +80,104 @@ fn statement_for(books: Ledger, reckoning: Reckoning) -> DeliveryStatement {
   }
 }
 
+spec fn shows(books: Ledger, now: Moment, holder: Int, shown: DeliveryStatement) -> Bool {
+  rules.is_owed(books, now, holder, shown.agreed_cents, shown.disputed_cents)
+    and shown.delivery_id == books.deliveries[holder].id
+    and shown.terminal_id == books.deliveries[holder].terminal_id
+    and every treatment: Treatment {
+      shown.minutes.under(treatment) == rules.minutes_booked(books, now, holder, treatment)
+    }
+}
+
+fn statement_of(books: Ledger, party: Party, now: Moment) -> Statement {
+  // A terminal is shown only its own deliveries.
+  claim every shown in result.deliveries {
+    party.role != :terminal or shown.terminal_id == party.id
+  }
+
+  // The amounts are those that the rules give, as a saved claim's are, and none is left out.
+  claim every shown in result.deliveries {
+    any holder in 0..books.deliveries.size { shows(books, now, holder, shown) }
+  }
+
+  claim every holder, delivery in books.deliveries {
+    if party.role != :terminal or delivery.terminal_id == party.id {
+      any shown in result.deliveries { shows(books, now, holder, shown) }
+    }
+  }
+
+  visible =
+    books.reckon(now).filter(it => access.may_see_delivery_at(party, it.delivery.terminal_id))
+  Statement { voyage_id: books.voyage.id, deliveries: visible.map(it => statement_for(books, it)) }
+}
+
 fn show_statement(party: Party, edit tx: Tx, id: Id<Voyages>) -> Statement {
-  books = ledger.load(edit tx, party, id)
-  visible = books.reckon(Clock.now())
-    .filter(it => access.may_see_delivery_at(party, it.delivery.terminal_id))
-  Statement { voyage_id: id, deliveries: visible.map(reckoning => statement_for(books, reckoning)) }
+  claim if succeeds {
+    any statement_of(_, viewer, _) returned statement {
+      viewer.id == party.id and viewer.role == party.role and identical(statement, result)
+    }
+  }
+
+  statement_of(ledger.load(edit tx, party, id), party, Clock.now())
+}
+
+// ## What a terminal can learn
+
+// `other` has the same cargo for the delivery as `one`, and all of its stoppages at that terminal.
+spec fn has_own_rows_of(one: Ledger, other: Ledger, delivery: Delivery) -> Bool {
+  one.lines.filter(line => line.delivery_id == delivery.id)
+      == other.lines.filter(line => line.delivery_id == delivery.id)
+    and (every line in one.lines {
+      if line.delivery_id == delivery.id {
+        rules.confirmed_kg(one.entries, line) == rules.confirmed_kg(other.entries, line)
+          and rules.entered_kg(one.entries, line) == rules.entered_kg(other.entries, line)
+      }
+    })
+    and every entry in one.entries {
+      if entry.kind == :stoppage and rules.terminal_of(one, entry) == some(delivery.terminal_id) {
+        other.entries.has(entry) and rules.terminal_of(other, entry) == some(delivery.terminal_id)
+      }
+    }
+}
+
+// Two voyages give a delivery the same statement if they agree on the terms and its terminal's own
+// rows, on which minutes are its own, and on when the barge was delayed. Whatever else other
+// terminals have, such as receivers, goods, weights, stoppages and disputes, makes no difference.
+pub proof fn other_terminals_stay_hidden(
+  one: Ledger,
+  i: Size,
+  other: Ledger,
+  j: Size,
+  now: Moment,
+) {
+  require i < one.deliveries.size,
+    j < other.deliveries.size,
+    one.deliveries[i] == other.deliveries[j]
+  require one.voyage.terms.value == other.voyage.terms.value
+  require has_own_rows_of(one, other, one.deliveries[i]),
+    has_own_rows_of(other, one, one.deliveries[i])
+  require every minute: Int {
+    rules.has_minute(one, now, i, minute) == rules.has_minute(other, now, j, minute)
+      and rules.is_barge_delayed(one, minute) == rules.is_barge_delayed(other, minute)
+  }
+
+  claim if one.reckon(now) returns ones
+      and other.reckon(now) returns others
+      and statement_for(one, ones[i]) returns first
+      and statement_for(other, others[j]) returns second {
+    identical(first, second)
+  }
+
+  prove every minute: Int {
+    every treatment: Treatment {
+      rules.is_booked(one, now, i, treatment, minute)
+        == rules.is_booked(other, now, j, treatment, minute)
+    }
+  } by {
+    same_treatment(one, other, one.deliveries[i], minute)
+  }
+
+  if one.reckon(now) returns ones and other.reckon(now) returns others {
+    same_reckoning(one, i, ones[i], other, j, others[j], now)
+  }
 }

@@ -107,29 +107,6 @@ proof fn treatments_agree(
     == rules.treatment_at(books, terminal_id, minute)
 }
 
-proof fn counts_agree(
-  books: Ledger,
-  facts: Facts,
-  free_time: Calendar,
-  now: Moment,
-  holder: Int,
-  treatment: Treatment,
-) {
-  require books.has_facts(facts, now),
-    identical(free_time, rules.calendar_of(books)),
-    0 <= holder < facts.waits.size
-  claim minutes.count(minute => facts.books(free_time, holder, treatment, minute))
-    == rules.minutes_booked(books, now, holder, treatment)
-
-  prove every minute in 0..minutes.last_minute {
-    facts.books(free_time, holder, treatment, minute)
-      == rules.is_booked(books, now, holder, treatment, minute)
-  } by {
-    holders_agree(books, facts, now, holder, minute)
-    treatments_agree(books, facts, free_time, now, facts.waits[holder].terminal_id, minute)
-  }
-}
-
 proof fn bookings_agree(
   books: Ledger,
   facts: Facts,
@@ -149,4 +126,21 @@ proof fn bookings_agree(
     holders_agree(books, facts, now, holder, minute)
     treatments_agree(books, facts, free_time, now, facts.waits[holder].terminal_id, minute)
   }
+}
+
+proof fn counts_agree(
+  books: Ledger,
+  facts: Facts,
+  free_time: Calendar,
+  now: Moment,
+  holder: Int,
+  treatment: Treatment,
+) {
+  require books.has_facts(facts, now),
+    identical(free_time, rules.calendar_of(books)),
+    0 <= holder < facts.waits.size
+  claim minutes.count(minute => facts.books(free_time, holder, treatment, minute))
+    == rules.minutes_booked(books, now, holder, treatment)
+
+  bookings_agree(books, facts, free_time, now, holder)
 }
