@@ -112,6 +112,8 @@ fn statement_of(books: Ledger, party: Party, now: Moment) -> Statement {
 }
 
 fn show_statement(party: Party, edit tx: Tx, id: Id<Voyages>) -> Statement {
+  // Once it has the other terminals' rows it never refuses, since a refusal could give them away.
+  claim if ledger.load returned _ { succeeds }
   claim if succeeds {
     any statement_of(_, viewer, _) returned statement {
       viewer.id == party.id and viewer.role == party.role and identical(statement, result)

@@ -1,0 +1,110 @@
+// Sets two terminals of one voyage against each other. Each scene is played with and without a
+// secret at one terminal, and the other has to get the same reply from every route.
+import keys
+import server/scenarios { Reply }
+import server/two_worlds { Worlds }
+import ./helpers { Trip, act, new_trip, with_server }
+
+with scenarios
+with Keys, keys.KeyChecks = helpers.server_keys()
+
+// Gives the mill a stoppage of each standing. They all fall in the brewery's counted time, where
+// they could show as breaks in its timesheet.
+fn add_stoppages(trip: Trip) -> Reply {
+  terminal = trip.veghel.client
+  _ = act(terminal, "confirm", trip.stoppage(trip.mill, "rain", "24 14:05", "24 14:10"))
+  silo = trip.stoppage(trip.mill, "terminal", "24 14:15", "24 14:20")
+  _ = act(terminal, "dispute", silo)
+  _ = act(trip.skipper, "concede", silo)
+  _ = act(trip.skipper, "withdraw", trip.stoppage(trip.mill, "barge", "24 14:25", "24 14:30"))
+  crane = trip.stoppage(trip.mill, "terminal", "24 14:35", "24 14:40")
+  expect act(terminal, "dispute", crane).status() == 200
+  crane
+}
+
+fn ask_about(edit worlds: Worlds, trip: Trip) {
+  worlds.also_get([
+    "/entries?voyage_id={trip.id}&limit=1",
+    "/entries?status=disputed",
+    "/claims?terminal_id={trip.veghel.id}",
+    "/claims?terminal_id={trip.lieshout.id}",
+    "/claims?only_unpaid=true&limit=1",
+  ])
+}
+
+test "a terminal can't tell what's entered and disputed at the one before it" {
+  set_time_limit(10m)
+  two_worlds.run(with_server, worlds => {
+    trip = new_trip()
+    trip.unload_slowly()
+    trip.confirm_all()
+    _ = trip.stoppage(trip.brewery, "rain", "24 11:00", "24 12:00")
+    _ = worlds.secretly(
+      owner: trip.veghel.client,
+      outsiders: [trip.lieshout.client],
+      () => add_stoppages(trip),
+    )
+
+    ask_about(edit worlds, trip)
+  })
+}
+
+// The mill is waiting, and the second delivery has a slip and a shortage of `kg` between them.
+fn start_unloading(parties: Trip, contract: Str, kg: Int) -> Reply {
+  added = parties.skipper.post("/voyages", contract)
+  (mill, line) = (added.int_at("deliveries.0.id"), added.int_at("lines.2.id"))
+  expect act(parties.veghel.client, "confirm", parties.notice(mill, "22 07:00")).status() == 200
+  expect parties.slip(line, kg - 1, "22 10:00", "22 11:00").status() == 201
+  expect parties.shortage(line, 1).status() == 200
+  added
+}
+
+test "a terminal can't tell the next one's receiver or cargo, or how much of it is left" {
+  set_time_limit(10m)
+  two_worlds.run(with_server, worlds => {
+    parties = new_trip()
+    plain = helpers.contract(parties.veghel.id, parties.lieshout.id, "second")
+    other = plain
+      .replace("second brewery", "maltings")
+      .replace(
+        `"barley","loaded_kg":400000`,
+        `"hops","loaded_kg":1000},{"goods":"oats","loaded_kg":399000`,
+      )
+
+    _ = worlds.secretly_either(
+      owner: parties.lieshout.client,
+      outsiders: [parties.veghel.client],
+      () => start_unloading(parties, plain, 900),
+      () => start_unloading(parties, other, 5),
+    )
+
+    rain = parties.stoppage(parties.mill, "rain", "22 10:00", "22 11:00")
+    expect act(parties.veghel.client, "dispute", rain).status() == 200
+  })
+}
+
+test "a terminal can't tell how another's claim is settled and paid" {
+  set_time_limit(10m)
+  two_worlds.run(with_server, worlds => {
+    trip = new_trip()
+    trip.unload_slowly()
+    trip.confirm_all()
+
+    // Veghel has a dispute too, and each answer to it prices the voyage again.
+    silo = trip.stoppage(trip.mill, "terminal", "22 08:00", "22 09:00")
+    _ = act(trip.veghel.client, "dispute", silo)
+    crane = trip.stoppage(trip.brewery, "terminal", "24 09:30", "24 11:00")
+    _ = act(trip.lieshout.client, "dispute", crane)
+    expect trip.close().status() == 200
+    _ = worlds.secretly(owner: trip.lieshout.client, outsiders: [trip.veghel.client], () => {
+      expect act(trip.lieshout.client, "confirm", crane).status() == 200
+      paid = trip.pay(trip.brewery, 12_000, "in full")
+      expect paid.status() == 201
+      paid
+    })
+
+    expect act(trip.veghel.client, "release", silo).status() == 200
+    expect act(trip.veghel.client, "release", crane).status() == 404
+    ask_about(edit worlds, trip)
+  })
+}
