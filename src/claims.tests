@@ -14,17 +14,7 @@ fn closed_trip() -> Trip {
   trip
 }
 
-// The mill's agreed and disputed cents, which its claim and the statement have to agree on.
-fn mills_claim(trip: Trip) -> (Int, Int) {
-  (listed, shown) = (trip.skipper.get("/claims?voyage_id={trip.id}"), trip.statement())
-  for i in 0..2 {
-    for field in ["agreed_cents", "disputed_cents"] {
-      expect listed.int_at("items.{i}.{field}") == shown.int_at("deliveries.{i}.{field}")
-    }
-  }
-
-  (listed.int_at("items.0.agreed_cents"), listed.int_at("items.0.disputed_cents"))
-}
+fn mills_claim(trip: Trip) -> (Int, Int) { trip.claims()[0] }
 
 test "a claim stays as it was at closing, through a restart and the passing of time" {
   with_server(() => {
@@ -62,6 +52,31 @@ test "disputes that are settled after closing move into the agreed claim, or out
     _ = act(terminal, "release", rain)
     _ = act(trip.skipper, "withdraw", rain)
     expect mills_claim(trip) == (45_000, 0)
+  })
+}
+
+test "two late answers at once both reach the claims" {
+  set_time_limit(5m)
+  lead = each(-10..=10)
+  with_server(() => {
+    trip = new_trip()
+    trip.unload_slowly()
+    trip.confirm_all()
+    crane = trip.stoppage(trip.mill, "terminal", "22 08:00", "22 09:00")
+    silo = trip.stoppage(trip.brewery, "terminal", "24 11:00", "24 11:30")
+    _ = act(trip.veghel.client, "dispute", crane)
+    _ = act(trip.lieshout.client, "dispute", silo)
+    expect trip.close().status() == 200
+
+    // The skipper's answer saves every claim, so it could undo the terminal's.
+    replies = helpers.overlap(lead, i => if i == 0 {
+      act(trip.veghel.client, "confirm", crane)
+    } else {
+      act(trip.skipper, "concede", silo)
+    })
+
+    expect replies.all(reply => reply.status() == 200)
+    expect trip.claims() == [(48_000, 0), (9_000, 0)]
   })
 }
 

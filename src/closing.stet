@@ -72,12 +72,15 @@ fn close(skipper: Skipper, edit tx: Tx, id: Id<Voyages>) -> Voyage {
     none => {}
   }
 
-  claims.issue(edit tx, skipper, books, Clock.now())
-  row.required(
+  // This is the first write, so that the later of two closings runs again and finds it closed.
+  closed = row.required(
     tx.execute_one<Voyage>(
       "update {access.voyages(skipper.party)} set closed_at = now() where id = {id} returning *"
     )
   )
+
+  claims.issue(edit tx, skipper, books, Clock.now())
+  closed
 }
 
 // A contract can't be edited, so one that's wrong is deleted and entered again.

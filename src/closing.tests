@@ -1,8 +1,8 @@
 import keys
 import tasks
-import server/scenarios
+import server/scenarios { Reply }
 import server/test_db
-import ./helpers { act, new_trip, with_server }
+import ./helpers { Trip, act, new_trip, with_server }
 
 with scenarios
 with Keys, keys.KeyChecks = helpers.server_keys()
@@ -55,25 +55,6 @@ test "after closing, only a disputed stoppage can change" {
   })
 }
 
-test "closing can't race with taking back a shortage" {
-  with_server(() => {
-    trip = new_trip()
-    for (line, kg) in [(trip.wheat, 500_000), (trip.rye, 100_000), (trip.barley, 400_000)] {
-      _ = trip.shortage(line, kg)
-    }
-
-    statuses = simulate(only: [], () => {
-      tasks.map_index(2, i => if i == 0 {
-        trip.close().status()
-      } else {
-        trip.shortage(trip.rye, 0).status()
-      })
-    })
-
-    expect statuses.has(200) and statuses.has(409)
-  })
-}
-
 test "the database itself won't close a voyage that has cargo aboard" {
   with_server(() => {
     trip = new_trip()
@@ -94,5 +75,106 @@ test "a voyage can be deleted once its entries are withdrawn" {
     expect new_trip("bo").skipper.delete("/voyages/{trip.id}").status() == 404
     expect trip.skipper.delete("/voyages/{trip.id}").status() == 204
     expect trip.statement().status() == 404
+  })
+}
+
+// ## Races
+
+// What can be sent while a voyage is being closed.
+type Rival =
+  | take_back_shortage
+  | add_stoppage
+  | withdraw_slip
+  | withdraw_rain
+  | confirm_dispute
+  | close_again
+
+// A voyage that's ready to close, whose slip and rain the skipper may still withdraw.
+data Race { trip: Trip, slip: Reply, rain: Reply, crane: Reply }
+
+fn new_race() -> Race {
+  trip = new_trip()
+  terminal = trip.veghel.client
+  _ = trip.shortage(trip.wheat, 500_000)
+  _ = trip.shortage(trip.barley, 400_000)
+  slip = trip.slip(trip.rye, 100_000, "22 08:00", "22 18:00")
+  rain = trip.stoppage(trip.mill, "rain", "22 08:00", "22 09:00")
+  for entry in [slip, rain] {
+    for action in ["confirm", "release"] { expect act(terminal, action, entry).status() == 200 }
+  }
+
+  crane = trip.stoppage(trip.mill, "terminal", "22 09:00", "22 09:30")
+  expect act(terminal, "dispute", crane).status() == 200
+  Race { trip, slip, rain, crane }
+}
+
+// The first request closes the voyage, and the second is its rival.
+fn Race.send_nth(self, rival: Rival, nth: Int) -> Reply {
+  if nth == 0 { return @trip.close() }
+  match rival {
+    :take_back_shortage => @trip.shortage(@trip.wheat, 0)
+    :add_stoppage => @trip.stoppage(@trip.mill, "barge", "22 10:00", "22 11:00")
+    :withdraw_slip => act(@trip.skipper, "withdraw", @slip)
+    :withdraw_rain => act(@trip.skipper, "withdraw", @rain)
+    :confirm_dispute => act(@trip.veghel.client, "confirm", @crane)
+    :close_again => @trip.close()
+  }
+}
+
+// The status or refusal of the closing and of its rival, and then the mill's claim if it has one.
+type Outcome = (Text, Text, (Int, Int)?)
+
+fn Race.outcome(self, replies: [Reply]) -> Outcome {
+  is_closed = @trip.skipper.get("/voyages/{@trip.id}").contains("closed_at")
+  if not is_closed {
+    expect @trip.skipper.get("/claims").int_at("items.size") == 0
+  }
+
+  (summary(replies[0]), summary(replies[1]), if is_closed { @trip.claims()[0] } else { none })
+}
+
+fn summary(reply: Reply) -> Text {
+  if reply.status() == 409 { reply.text_at("code") } else { "{reply.status()}" }
+}
+
+fn if_closed_first(rival: Rival) -> Outcome {
+  if rival == :confirm_dispute {
+    ("200", "200", (18_000, 0))
+  } else {
+    ("200", "voyage_closed", (15_000, 3_000))
+  }
+}
+
+table if_closed_last(rival: Rival) -> Outcome {
+  :take_back_shortage => ("cargo_unaccounted", "200", none)
+  :add_stoppage       => ("unsettled_entries", "201", none)
+  :withdraw_slip      => ("cargo_unaccounted", "200", none)
+  :withdraw_rain      => ("200", "200", (21_000, 3_000))
+  :confirm_dispute    => ("200", "200", (18_000, 0))
+  :close_again        => ("voyage_closed", "200", (15_000, 3_000))
+}
+
+test "closing and any other write end as if one came first, however they overlap" {
+  set_time_limit(5m)
+  (rival, lead) = (each(Rival.all), each(-12..=12))
+  with_server(() => {
+    race = new_race()
+    outcome = race.outcome(helpers.overlap(lead, i => race.send_nth(rival, i)))
+    expect outcome == if_closed_first(rival) or outcome == if_closed_last(rival)
+
+    // The furthest leads reach both endings.
+    if lead == 12 { expect outcome == if_closed_first(rival) }
+    if lead == -12 { expect outcome == if_closed_last(rival) }
+  })
+}
+
+test "closing and any other write end as if one came first, however their tasks take turns" {
+  set_time_limit(5m)
+  rival = each(Rival.all)
+  with_server(() => {
+    race = new_race()
+    outcome =
+      race.outcome(simulate(only: [], () => tasks.map_index(2, i => race.send_nth(rival, i))))
+    expect outcome == if_closed_first(rival) or outcome == if_closed_last(rival)
   })
 }

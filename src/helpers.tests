@@ -2,8 +2,9 @@
 // and a clock that starts on Monday 2027-03-01, just after 09:00 UTC.
 import json
 import keys { FakeKeys }
+import tasks
 import server/db { Schema }
-import server/scenarios { Reply, TestClient, as_user }
+import server/scenarios { Reply, TestClient, as_user, set_peer, wait }
 import server/test_db
 import ./database
 import ./main
@@ -148,4 +149,28 @@ pub fn Trip.close(self) -> Reply { @skipper.post("/voyages/{@id}/close", "") }
 pub fn Trip.pay(self, claim_id: Int, cents: Int, reference: Str) -> Reply {
   body = json.object().int("cents", cents).text("reference", reference)
   @skipper.post("/claims/{claim_id}/payments", body.finish())
+}
+
+// Returns each delivery's agreed and disputed cents, which its claim and the statement have to
+// agree on.
+pub fn Trip.claims(self) -> List<(Int, Int)> {
+  (listed, shown) = (@skipper.get("/claims?voyage_id={@id}"), @statement())
+  saved = amounts_in(listed, "items")
+  expect saved == amounts_in(shown, "deliveries")
+  saved
+}
+
+fn amounts_in(reply: Reply, list: Str) -> List<(Int, Int)> {
+  List.filled_by(reply.int_at("{list}.size"), i => (reply.int_at("{list}.{i}.agreed_cents"), reply.int_at("{list}.{i}.disputed_cents")))
+}
+
+// Sends two requests, and returns their replies. Each call to the database is made to take one step
+// of time, and the first request has a lead of so many steps, or lags if that's negative.
+pub fn overlap(lead: Int, send: concurrent fn(Int) -> Reply) -> List<Reply> {
+  step = 10ms
+  set_peer("sql", :slow(step))
+  tasks.map_index(2, i => {
+    wait(step * max(if i == 0 { -lead } else { lead }, 0))
+    send(i)
+  })
 }
