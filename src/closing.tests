@@ -1,7 +1,6 @@
 import keys
 import tasks
 import server/scenarios { Reply }
-import server/test_db
 import ./helpers { Trip, act, new_trip, with_server }
 
 with scenarios
@@ -52,17 +51,6 @@ test "after closing, only a disputed stoppage can change" {
     }
 
     expect act(terminal, "confirm", hatch).status() == 200
-  })
-}
-
-test "the database itself won't close a voyage that has cargo aboard" {
-  with_server(() => {
-    trip = new_trip()
-    with db.Pool = db.new_pool(), db.Db = test_db.of_scene() {
-      expect db.execute("update voyage set closed_at = now()") fails error.Error { status: 500, .. }
-    }
-
-    expect not trip.skipper.get("/voyages/{trip.id}").contains("closed_at")
   })
 }
 

@@ -144,5 +144,58 @@ pub Migrations is db.Schema {
       "agreed_cents >= (select coalesce(sum(cents), 0) from payment where claim_id = claim.id)",
       message: "That's more than is left of the agreed claim.",
     ),
+    db_rules.on_update(
+      "whole_claim_never_rises",
+      "claim",
+      "new.agreed_cents + new.disputed_cents <= old.agreed_cents + old.disputed_cents",
+    ),
+    db_rules.on_update(
+      "closing_issues_every_claim",
+      "voyage",
+      """
+        new.closed_at is null or not exists (
+          select 1 from delivery left join claim on claim.id = delivery.id
+          where delivery.voyage_id = new.id and claim.id is null)
+        """,
+    ),
+    db_rules.on_insert(
+      "only_closing_issues_a_claim",
+      "claim",
+      """
+        exists (
+          select 1 from delivery join voyage on voyage.id = delivery.voyage_id
+          where delivery.id = new.id and voyage.closed_at is not null)
+        """,
+    ),
+    db_rules.on_delete("claim_is_never_deleted", "claim", "false"),
+    db_rules.on_insert(
+      "closed_voyage_gets_no_entry",
+      "entry",
+      """
+        not exists (
+          select 1 from delivery join voyage on voyage.id = delivery.voyage_id
+          where delivery.id = new.delivery_id and voyage.closed_at is not null)
+        """,
+    ),
+    db_rules.on_update(
+      "closed_voyage_only_ends_disputes",
+      "entry",
+      """
+        (old.kind = 'stoppage' and old.status = 'disputed' and new.status <> 'pending'
+          and not (old.cause = 'barge' and new.status = 'withdrawn'))
+        or not exists (
+          select 1 from delivery join voyage on voyage.id = delivery.voyage_id
+          where delivery.id = old.delivery_id and voyage.closed_at is not null)
+        """,
+    ),
+    db_rules.on_update(
+      "settled_entry_needs_release",
+      "entry",
+      """
+        new.status = old.status or old.status in ('pending', 'disputed')
+        or (old.is_released and new.status = 'withdrawn')
+        """,
+    ),
+    db_rules.on_delete("only_withdrawn_entry_is_deleted", "entry", "old.status = 'withdrawn'"),
   ]
 }

@@ -161,7 +161,10 @@ pub fn Trip.claims(self) -> List<(Int, Int)> {
 }
 
 fn amounts_in(reply: Reply, list: Str) -> List<(Int, Int)> {
-  List.filled_by(reply.int_at("{list}.size"), i => (reply.int_at("{list}.{i}.agreed_cents"), reply.int_at("{list}.{i}.disputed_cents")))
+  List.filled_by(
+    reply.int_at("{list}.size"),
+    i => (reply.int_at("{list}.{i}.agreed_cents"), reply.int_at("{list}.{i}.disputed_cents")),
+  )
 }
 
 // Sends two requests, and returns their replies. Each call to the database is made to take one step
