@@ -1,22 +1,37 @@
-// Compares a ledger's prices with a slow model, which is written from the rules' words and looks at
-// one minute at a time. It calls none of the program's own functions.
+// Compares a ledger's cargo, timesheets, totals and prices with a slow model, which is written from
+// the rules' words and looks at one minute at a time. It calls none of the program's own functions.
 import time { Date, TimeOfDay }
-import ./calendar { Night }
+import ./calendar { Night, Weekday }
 import ./entries { Kind, Status }
 import ./timesheet { Cause }
 import ./voyages { Terms }
 
-// Times are in steps of 37 minutes from the start of Saturday 6 February 2027, Dutch time. The
-// Sunday is a rest day, and the Tuesday is a holiday.
+// Times are minutes from a Saturday's midnight, Dutch time. The clocks change on the Sunday in
+// spring and in autumn, and the year ends on the Sunday at new_year.
+table Season | saturday: Date                          | offset: Int | change: Int {
+  winter     | Date { year: 2027, month: 2, day: 6 }   | 60          | 0
+  spring     | Date { year: 2027, month: 3, day: 27 }  | 60          | 60
+  summer     | Date { year: 2027, month: 7, day: 3 }   | 120         | 0
+  autumn     | Date { year: 2027, month: 10, day: 30 } | 120         | -60
+  new_year   | Date { year: 2028, month: 12, day: 30 } | 60          | 0
+}
+
+// Entries are in steps of 37 minutes, so that they often meet end to end.
 const step = 37
 const last_step = 240
 type Step = Int where 0 <= it < 200
 type Length = Int where 1 <= it <= 40
-type Position = Int where 0 <= it < 3
 type Small = Int where 0 <= it <= 3
+type Day = Int where 0 <= it < 7
+type MinuteOfDay = Int where 0 <= it < 1440
+type Rate = Int where 1 <= it <= 10_000_000
+
+// There are two cargo lines for each of three deliveries.
+type LineNumber = Int where 0 <= it < 6
+type Terminal = Int where 0 <= it < 3
 
 data Drawn {
-  delivery: Position,
+  line: LineNumber,
   kind: Kind,
   status: Status,
   cause: Cause,
@@ -24,6 +39,7 @@ data Drawn {
   length: Length,
 }
 
+fn Drawn.delivery(self) -> Int { @line / 2 }
 fn Drawn.from(self) -> Int { @start * step }
 
 fn Drawn.to(self) -> Int {
@@ -34,65 +50,81 @@ fn Drawn.has(self, minute: Int) -> Bool { @from() <= minute < @to() }
 
 data Case {
   drawn: List<Drawn>,
-  is_aboard: [Bool; 3],
+  terminals: [Terminal; 3],
+  allowed_hours: [Small; 3],
+  is_aboard: [Bool; 6],
   notice_hours: Small,
-  allowed_hours: Small,
-  has_night: Bool,
+  rate: Rate,
+  season: Season,
+  night: (MinuteOfDay, MinuteOfDay)?,
+  rest_days: (Weekday?, Weekday?),
+  holidays: (Day?, Day?),  // counted from the Saturday
   rain_counts: Bool,
 }
 
-// The first two deliveries share a terminal.
-fn terminal_of(delivery: Int) -> Int { delivery / 2 }
+fn Case.moment(self, minute: Int) -> Moment {
+  @season.saturday.start_of_day() + 1m * (minute - @season.offset)
+}
 
-fn moment(minute: Int) -> Moment {
-  Date { year: 2027, month: 2, day: 5 }.start_of_day() + 23h + 1m * minute
+// A slip weighs as many kilograms as it takes steps.
+fn Case.slip_kg(self, line: Int, statuses: [Status]) -> Int {
+  @drawn
+    .filter(it => it.line == line and it.kind == :slip and statuses.has(it.status))
+    .sum(it => it.length)
+}
+
+fn Case.terms(self) -> Terms {
+  var night: Night? = none
+  if @night is some((dusk, dawn)) and dusk != dawn {
+    night = Night {
+      from: TimeOfDay.from_ms_since_midnight(dusk * 60_000),
+      to: TimeOfDay.from_ms_since_midnight(dawn * 60_000),
+    }
+  }
+
+  Terms {
+    allowed_hours: @allowed_hours.sum(),
+    hourly_rate_cents: @rate,
+    notice_hours: @notice_hours,
+    night,
+    rest_days: [@rest_days.0, @rest_days.1].filter_map(day => day),
+    holidays: [@holidays.0, @holidays.1].filter_map(
+      day => time.date(@season.saturday.start_of_day() + 24h * try day)
+    ),
+    rain_counts: @rain_counts,
+  }
 }
 
 fn Case.ledger(self) -> Ledger {
-  night = Night {
-    from: TimeOfDay { hour: 20, minute: 0, second: 0, ms: 0 },
-    to: TimeOfDay { hour: 5, minute: 30, second: 0, ms: 0 },
-  }
-
-  terms = Terms {
-    allowed_hours: 3 * @allowed_hours,
-    hourly_rate_cents: 4_321,
-    notice_hours: @notice_hours,
-    night: if @has_night { night } else { none },
-    rest_days: [:sunday],
-    holidays: [Date { year: 2027, month: 2, day: 9 }],
-    rain_counts: @rain_counts,
-  }
-
   voyage = Voyage {
     id: Id(1),
     skipper_id: 9,
     reference: "r",
     barge: "b",
-    loaded_at: moment(0),
-    terms: json.AsText(terms),
+    loaded_at: @moment(0),
+    terms: json.AsText(@terms()),
     closed_at: none,
   }
 
+  // Ids aren't positions, so that one can't be used for the other.
   var books = Ledger { voyage, deliveries: [], lines: [], entries: [] }
   for i in 0..3 {
     books.deliveries.push(Delivery {
-      id: Id(i),
+      id: Id(10 + i),
       voyage_id: Id(1),
-      terminal_id: terminal_of(i),
+      terminal_id: 20 + @terminals[i],
       receiver: "r",
-      allowed_minutes: 60 * @allowed_hours,
+      allowed_minutes: 60 * @allowed_hours[i],
     })
+  }
 
-    // Each slip is for a kilogram, and one more is either short or still aboard.
-    slips = @drawn.count(
-      it => it.delivery == i and it.kind == :slip and it.status is :pending | :confirmed | :disputed
-    )
+  // Each line has one kilogram more than its slips, which is either short or still aboard.
+  for i in 0..6 {
     books.lines.push(Line {
-      id: Id(i),
-      delivery_id: Id(i),
+      id: Id(30 + i),
+      delivery_id: Id(10 + i / 2),
       goods: "g",
-      loaded_kg: slips + 1,
+      loaded_kg: @slip_kg(i, [:pending, :confirmed, :disputed]) + 1,
       shortage_kg: if @is_aboard[i] { 0 } else { 1 },
       shortage_note: "",
     })
@@ -101,17 +133,17 @@ fn Case.ledger(self) -> Ledger {
   for i, it in @drawn {
     books.entries.push(Entry {
       id: Id(i),
-      delivery_id: Id(it.delivery),
+      delivery_id: Id(10 + it.delivery()),
       kind: it.kind,
       status: it.status,
-      starts_at: moment(it.from()),
-      ends_at: moment(it.to()),
+      starts_at: @moment(it.from()),
+      ends_at: @moment(it.to()),
       cause: if it.kind == :stoppage { it.cause } else { none },
-      line_id: if it.kind == :slip { Id(it.delivery) } else { none },
+      line_id: if it.kind == :slip { Id(30 + it.line) } else { none },
       slip_number: none,
-      kg: if it.kind == :slip { 1 } else { none },
+      kg: if it.kind == :slip { it.length } else { none },
       note: "",
-      entered_at: moment(0),
+      entered_at: @moment(0),
       dispute_reason: none,
       is_released: false,
     })
@@ -120,13 +152,15 @@ fn Case.ledger(self) -> Ledger {
   books
 }
 
+// ## The model
+
 fn Case.model_holder(self, minute: Int) -> Int? {
   var waiting = List<(Bool, Int, Int)>()
   for delivery in 0..3 {
     var started: Int? = none
-    var is_unloading = false, has_more = @is_aboard[delivery]
+    var is_unloading = false, has_more = @is_aboard[2 * delivery] or @is_aboard[2 * delivery + 1]
     for it in @drawn {
-      if it.delivery != delivery or it.status != :confirmed or it.kind == :stoppage { continue }
+      if it.delivery() != delivery or it.status != :confirmed or it.kind == :stoppage { continue }
       start = it.from() + if it.kind == :notice { 60 * @notice_hours } else { 0 }
       if start <= minute { started = min(started else start, start) }
       if it.kind == :slip and minute < it.to() { has_more = true }
@@ -139,43 +173,130 @@ fn Case.model_holder(self, minute: Int) -> Int? {
   (try waiting.min()).2
 }
 
-// Returns each delivery's agreed and disputed cents.
-fn Case.model(self) -> List<(Int, Int)> {
-  var agreed = [0; 3], at_most = [0; 3]
-  for minute in 0..last_step * step {
-    if minute / 1440 is 1 | 3 { continue }
-    if @has_night and not 330 <= minute % 1440 < 1200 { continue }
-    holder = @model_holder(minute) else continue
-
-    var is_free = false, is_disputed = false
-    for it in @drawn {
-      if it.kind != :stoppage or it.status == :withdrawn or not it.has(minute) { continue }
-      if it.cause == :barge { is_free = true }
-      if terminal_of(it.delivery) != terminal_of(holder) { continue }
-      if it.status == :disputed {
-        is_disputed = true
-      } else if it.status == :conceded or (it.cause == :rain and not @rain_counts) {
-        is_free = true
-      }
-    }
-
-    if not is_free { at_most[holder] += 1 }
-    if not is_free and not is_disputed { agreed[holder] += 1 }
-  }
-
-  [0, 1, 2].map(i => (@cents(agreed[i]), @cents(at_most[i]) - @cents(agreed[i])))
+// The clocks change on the Sunday, at 01:00 UTC.
+fn Case.wall_clock(self, minute: Int) -> Int {
+  minute + if minute - @season.offset >= 25 * 60 { @season.change } else { 0 }
 }
 
-fn Case.cents(self, used: Int) -> Int { max(used - 60 * @allowed_hours, 0) * 4_321 / 60 }
-
-// Few drawn entries are confirmed, so `confirmed` adds enough to start the clocks.
-test "a ledger's prices agree with the model's" (case: Case, confirmed: [Drawn; 5]) {
-  busy = Case {
-    ..case,
-    drawn: case.drawn + confirmed.map(it => Drawn { ..it, status: :confirmed }),
+// Lists each reason why the minute might not count, and returns the first by NOTES.md's order.
+fn Case.model_treatment(self, holder: Int, minute: Int) -> Treatment {
+  var reasons = List<Treatment>()
+  wall = @wall_clock(minute)
+  (day, weekday) = (wall / 1440, Weekday.all[(wall / 1440 + 5) % 7])
+  if @holidays.0 == some(day) or @holidays.1 == some(day) { reasons.push(:holiday) }
+  if @rest_days.0 == some(weekday) or @rest_days.1 == some(weekday) { reasons.push(:holiday) }
+  if @night is some((dusk, dawn)) and (wall + 1440 - dusk) % 1440 < (dawn + 1440 - dusk) % 1440 {
+    reasons.push(:night)
   }
 
-  reckonings = busy.ledger().reckon(moment(last_step * step))
-  prices: List<(Int, Int)> = reckonings.map(it => (it.price.agreed_cents, it.price.disputed_cents))
-  expect prices == busy.model()
+  for it in @drawn {
+    if it.kind != :stoppage or it.status == :withdrawn or not it.has(minute) { continue }
+    if it.cause == :barge { reasons.push(:barge) }
+    if @terminals[it.delivery()] != @terminals[holder] { continue }
+    if it.status == :disputed {
+      reasons.push(:disputed)
+    } else if it.status == :conceded {
+      reasons.push(:conceded)
+    } else if it.cause == :rain and not @rain_counts {
+      reasons.push(:rain)
+    }
+  }
+
+  order: [Treatment; 6] = [:barge, :holiday, :night, :conceded, :rain, :disputed]
+  order.first_where(it => reasons.has(it)) else :counted
+}
+
+data TimeRow { from: Moment, to: Moment, treatment: Treatment }
+
+// Returns each delivery's timesheet.
+fn Case.model(self) -> List<List<TimeRow>> {
+  var sheets: List<List<TimeRow>> = [[], [], []]
+  for minute in 0..last_step * step {
+    holder = @model_holder(minute) else continue
+    (from, treatment) = (@moment(minute), @model_treatment(holder, minute))
+    if edit sheets[holder].last() is some(last)
+        and last.to == from
+        and last.treatment == treatment {
+      last.to += 1m
+    } else {
+      sheets[holder].push(TimeRow { from, to: from + 1m, treatment })
+    }
+  }
+
+  sheets
+}
+
+fn total(rows: [TimeRow], treatment: Treatment) -> Int {
+  rows.filter(row => row.treatment == treatment).sum(row => (row.to - row.from).seconds() / 60)
+}
+
+fn Case.check(self) {
+  books = @ledger()
+  for i, line in books.lines {
+    expect books.balance(line) == Balance {
+      unloaded_kg: @slip_kg(i, [:confirmed]),
+      unconfirmed_kg: @slip_kg(i, [:pending, :disputed]),
+      shortage_kg: Int(not @is_aboard[i]),
+      aboard_kg: Int(@is_aboard[i]),
+    }
+  }
+
+  reckonings = books.reckon(@moment(last_step * step))
+  expect reckonings.size == 3
+  for i, rows in @model() {
+    it = reckonings[i]
+    expect it.runs.map(run => TimeRow {
+      from: Moment.from_seconds(run.span.from * 60),
+      to: Moment.from_seconds(run.span.to * 60),
+      treatment: run.treatment,
+    }) == rows
+
+    expect it.used == Tally {
+      counted: total(rows, :counted),
+      disputed: total(rows, :disputed),
+      barge: total(rows, :barge),
+      holiday: total(rows, :holiday),
+      night: total(rows, :night),
+      conceded: total(rows, :conceded),
+      rain: total(rows, :rain),
+    }
+
+    beyond = total(rows, :counted) - 60 * @allowed_hours[i]
+    agreed_cents = max(beyond, 0) * @rate / 60
+    at_most = max(beyond + total(rows, :disputed), 0) * @rate / 60
+    expect it.price == Price {
+      excess_minutes: max(beyond, 0),
+      agreed_cents,
+      disputed_cents: at_most - agreed_cents,
+    }
+  }
+}
+
+// Few drawn entries are confirmed or stoppages, so `confirmed` adds enough to start the clocks, and
+// `stoppages` enough to overlap.
+test "a ledger agrees with the model" (case: Case, confirmed: [Drawn; 5], stoppages: [Drawn; 5]) {
+  set_time_limit(2m)
+  drawn = case.drawn
+    + confirmed.map(it => Drawn { ..it, status: :confirmed })
+    + stoppages.map(it => Drawn { ..it, kind: :stoppage })
+  Case { ..case, drawn }.check()
+}
+
+// A contract that's drawn at random may have no working time around a change of the clocks.
+test "a ledger agrees with the model when a night begins or ends as the clocks change" {
+  (edge, other) = (each(119, 120, 150, 180, 181), 12 * 60)
+  notice = Drawn { line: 0, kind: :notice, status: :confirmed, cause: :rain, start: 0, length: 1 }
+  Case {
+    drawn: [notice],
+    terminals: [0; 3],
+    allowed_hours: [1; 3],
+    is_aboard: [true; 6],
+    notice_hours: 0,
+    rate: 4_321,
+    season: each(Season.all),
+    night: each((edge, other), (other, edge)),
+    rest_days: (none, none),
+    holidays: (2, none),
+    rain_counts: false,
+  }.check()
 }
