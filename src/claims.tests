@@ -1,6 +1,6 @@
 import keys
 import tasks
-import server/scenarios { kill, start, wait }
+import server/scenarios { Reply, kill, start, wait }
 import ./helpers { Trip, act, new_trip, with_server }
 
 with scenarios
@@ -52,6 +52,45 @@ test "disputes that are settled after closing move into the agreed claim, or out
     _ = act(terminal, "release", rain)
     _ = act(trip.skipper, "withdraw", rain)
     expect mills_claim(trip) == (45_000, 0)
+  })
+}
+
+type Ending = confirmed | conceded | withdrawn
+
+// The stoppage is entered for the mill, and takes 30 euros of its time and 30 of the brewery's.
+test "however a dispute ends after closing, each saved claim is the statement's" {
+  set_time_limit(2m)
+  (cause, ending) = (each("barge", "rain", "terminal"), each(Ending.all))
+  is_one_terminal = each(true, false)
+  with_server(() => {
+    trip = if is_one_terminal { new_trip().at_one_terminal() } else { new_trip() }
+    terminal = trip.veghel.client
+    trip.unload_slowly()
+    trip.confirm_all()
+    stoppage = trip.stoppage(trip.mill, cause, "24 09:30", "24 10:30")
+    _ = act(terminal, "dispute", stoppage)
+    expect trip.close().status() == 200
+
+    is_barge = cause == "barge"
+    reaches_brewery = is_barge or is_one_terminal
+    disputed = if is_barge { 0 } else { 3_000 }
+    expect trip.claims()
+      == [(45_000, disputed), if reaches_brewery { (9_000, disputed) } else { (12_000, 0) }]
+
+    wait(24h)
+    replies: List<Reply> = match ending {
+      :confirmed => [act(terminal, "confirm", stoppage)]
+      :conceded => [act(trip.skipper, "concede", stoppage)]
+      :withdrawn => [act(terminal, "release", stoppage), act(trip.skipper, "withdraw", stoppage)]
+    }
+
+    status = if is_barge and ending == :withdrawn { 409 } else { 200 }
+    expect replies.all(reply => reply.status() == status)
+
+    counts = ending == :withdrawn or (ending == :confirmed and cause == "terminal")
+    added = if counts { disputed } else { 0 }
+    expect trip.claims()
+      == [(45_000 + added, 0), (if reaches_brewery { 9_000 + added } else { 12_000 }, 0)]
   })
 }
 

@@ -72,6 +72,9 @@ pub fn new_trip(name: Str = "ann") -> Trip {
 // Another voyage for the same skipper and terminals.
 pub fn Trip.again(self, name: Str) -> Trip { add_voyage(@skipper, @veghel, @lieshout, name) }
 
+// A voyage whose two deliveries are both at Veghel.
+pub fn Trip.at_one_terminal(self) -> Trip { add_voyage(@skipper, @veghel, @veghel, "one terminal") }
+
 fn add_voyage(skipper: TestClient, veghel: Account, lieshout: Account, name: Str) -> Trip {
   added = skipper.post("/voyages", contract(veghel.id, lieshout.id, name))
   Trip {
