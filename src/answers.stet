@@ -166,12 +166,6 @@ pub proof fn late_answer_moves_claims_fairly(
   spec was_counted = rules.minutes_booked(before, then, holder, :counted)
   spec counted = rules.minutes_booked(later, now, holder, :counted)
   rules.cost_grows(before, delivery, was_counted, counted)
-  rules.cost_grows(
-    before,
-    delivery,
-    counted + rules.minutes_booked(later, now, holder, :disputed),
-    was_counted + rules.minutes_booked(before, then, holder, :disputed),
-  )
 }
 
 // Every change to an entry is saved here.

@@ -66,11 +66,7 @@ pub proof fn no_receiver_is_overcharged(books: Ledger, now: Moment, holder: Size
 
   if books.reckon(now) returns reckonings {
     prove books.is_reckoning_for(reckonings[holder], holder, now)
-    prove reckonings[holder].price.agreed_cents
-      == rules.cost_of(books, delivery, rules.minutes_booked(books, now, holder, :counted))
     counted_is_beyond_dispute(books, now, holder, delivery)
-    prove rules.minutes_booked(books, now, holder, :counted) <= at_most
-    rules.cost_grows(books, delivery, rules.minutes_booked(books, now, holder, :counted), at_most)
   }
 }
 

@@ -208,8 +208,6 @@ pub fn Ledger.reckon(self, now: Moment) -> List<Reckoning> {
     prove every treatment: Treatment {
       used.under(treatment) == rules.minutes_booked(self, now, holder, treatment)
     } by {
-      prove timesheet.total(stretches, holder, treatment)
-        == timesheet.total(sheet, holder, treatment)
       counts_agree(self, facts, free_time, now, holder, treatment)
     }
 

@@ -61,11 +61,6 @@ pub spec fn Tally.under(self, treatment: Treatment) -> Int {
   }
 }
 
-pub proof fn totals_decide_tally(one: Tally, other: Tally) {
-  require every treatment: Treatment { one.under(treatment) == other.under(treatment) }
-  claim one == other
-}
-
 pub fn tally(sheet: [Stretch], holder: Size) -> Tally {
   claim every treatment: Treatment {
     result.under(treatment) == timesheet.total(sheet, holder, treatment)

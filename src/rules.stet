@@ -214,12 +214,6 @@ pub spec fn is_owed(
 pub proof fn priced_minutes(books: Ledger, now: Moment, holder: Int) {
   claim minutes_booked(books, now, holder, :counted) + minutes_booked(books, now, holder, :disputed)
     == minutes.count(minute => is_priced(books, now, holder, minute))
-
-  minutes.counts_add(
-    minute => is_booked(books, now, holder, :counted, minute),
-    minute => is_booked(books, now, holder, :disputed, minute),
-    minute => is_priced(books, now, holder, minute),
-  )
 }
 
 pub proof fn cost_grows(books: Ledger, delivery: Delivery, fewer: Int, more: Int) {

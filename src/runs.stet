@@ -1,5 +1,5 @@
-// One delivery's timesheet, as it's shown. Stretches end at every terminal's entries, so they're
-// joined into runs, which give those away no longer.
+// One delivery's timesheet, as it's shown. A stretch ends at the edge of any terminal's entry, so
+// stretches are joined into runs, or they'd give those entries away.
 import ./minutes { Span }
 import ./timesheet { Stretch, Treatment }
 
@@ -30,16 +30,7 @@ pub fn of(sheet: [Stretch], holder: Size) -> List<Run> {
   }
 
   var runs = List<Run>()
-  for at, stretch in sheet {
-    invariant are_joined(runs)
-    invariant every run in runs { at > 0 and run.span.to <= sheet[at - 1].span.to }
-    invariant every minute: Int {
-      every treatment: Treatment {
-        has_minute(runs, treatment, minute)
-          == timesheet.has_booking(sheet[..at], holder, treatment, minute)
-      }
-    }
-
+  for stretch in sheet {
     if stretch.booking is some(booking) and booking.holder == holder and stretch.span.size() > 0 {
       add(edit runs, Run { span: stretch.span, treatment: booking.treatment })
     }
@@ -91,21 +82,11 @@ pub proof fn minutes_decide_runs(one: [Run], other: [Run]) {
   }
 
   if one.last() is some(a) and other.last() is some(b) {
-    prove a.span.to == b.span.to and a.treatment == b.treatment
     prove not has_minute(one, a.treatment, a.span.from - 1)
     prove not has_minute(other, b.treatment, b.span.from - 1)
-    prove a == b
-    spec one_rest = one[..one.size - 1]
-    spec other_rest = other[..other.size - 1]
-    prove every minute: Int {
-      every treatment: Treatment {
-        has_minute(one_rest, treatment, minute)
-            == (minute < a.span.from and has_minute(one, treatment, minute))
-          and has_minute(other_rest, treatment, minute)
-            == (minute < a.span.from and has_minute(other, treatment, minute))
-      }
-    }
 
-    minutes_decide_runs(one_rest, other_rest)
+    // So the last runs end and begin together, and what's before them has the same minutes too.
+    prove a == b
+    minutes_decide_runs(one[..one.size - 1], other[..other.size - 1])
   }
 }

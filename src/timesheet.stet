@@ -266,8 +266,6 @@ fn Facts.stretches(self, periods: [Period]) -> List<Stretch> {
     var at = period.span.from
     while at < period.span.to {
       invariant period.span.from <= at <= period.span.to and are_in_order(stretches)
-      invariant every stretch in stretches { stretch.span.to <= at }
-      invariant runs_from(stretches, periods[0].span.from, at)
       invariant stretches.sum(it => it.span.size())
         == periods[..i].sum(it => it.span.size()) + at - period.span.from
       invariant every stretch in stretches {

@@ -1,15 +1,6 @@
 // Why an answer after closing moves only the time that was in dispute.
 part of answers
 
-proof fn nothing_is_aboard(books: Ledger) {
-  require rules.is_all_accounted_for(books)
-  claim every delivery in books.deliveries { not rules.has_cargo_aboard(books, delivery) }
-
-  prove every line in books.lines {
-    rules.confirmed_kg(books.entries, line) <= rules.entered_kg(books.entries, line)
-  }
-}
-
 proof fn clocks_stand_still(
   before: Ledger,
   then: Moment,
@@ -24,8 +15,8 @@ proof fn clocks_stand_still(
   claim rules.has_minute(before, then, holder, minute)
     == rules.has_minute(later, now, holder, minute)
 
-  nothing_is_aboard(before)
-  nothing_is_aboard(later)
+  // With no cargo aboard, no clock depends on when it's read.
+  prove every it in before.deliveries { not rules.has_cargo_aboard(before, it) }
   prove every it in before.deliveries {
     rules.is_clock_running(before, then, it, minute)
       == rules.is_clock_running(later, now, it, minute)
@@ -47,8 +38,6 @@ proof fn same_entries_same_treatment(before: Ledger, later: Ledger, terminal_id:
   claim rules.treatment_at(before, terminal_id, minute)
     == rules.treatment_at(later, terminal_id, minute)
 
-  prove rules.is_barge_delayed(before, minute) == rules.is_barge_delayed(later, minute)
-  prove rules.calendar_of(before).kind_of(minute) == rules.calendar_of(later).kind_of(minute)
   prove every it: Entry {
     rules.terminal_of(later, it) == rules.terminal_of(before, it)
   }
@@ -95,7 +84,6 @@ proof fn late_answer_moves_minute(
   claim if is_now is :counted | :disputed { was is :counted | :disputed }
 
   prove rules.is_barge_delayed(before, minute) == rules.is_barge_delayed(later, minute)
-  prove rules.calendar_of(before).kind_of(minute) == rules.calendar_of(later).kind_of(minute)
   prove rules.terminal_of(later, next) == rules.terminal_of(before, entry)
   prove every it: Entry {
     rules.terminal_of(later, it) == rules.terminal_of(before, it)

@@ -13,10 +13,6 @@ proof fn totals_add_up(books: Ledger, now: Moment, reckonings: [Reckoning], size
   if size > 0 {
     totals_add_up(books, now, reckonings, size - 1)
     rules.priced_minutes(books, now, size - 1)
-    prove reckonings[size - 1].used.under(:counted)
-      == rules.minutes_booked(books, now, size - 1, :counted)
-    prove reckonings[size - 1].used.under(:disputed)
-      == rules.minutes_booked(books, now, size - 1, :disputed)
     minutes.counts_add(
       minute => is_priced_among(books, now, size - 1, minute),
       minute => rules.is_priced(books, now, size - 1, minute),
@@ -60,9 +56,4 @@ proof fn counted_is_beyond_dispute(books: Ledger, now: Moment, holder: Int, deli
   require 0 <= holder < books.deliveries.size, delivery == books.deliveries[holder]
   claim rules.minutes_booked(books, now, holder, :counted)
     <= minutes.count(minute => is_beyond_dispute(books, now, delivery, minute))
-
-  minutes.count_grows(
-    minute => rules.is_booked(books, now, holder, :counted, minute),
-    minute => is_beyond_dispute(books, now, delivery, minute),
-  )
 }

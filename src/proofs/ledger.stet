@@ -36,34 +36,10 @@ spec fn Ledger.has_facts(self, facts: Facts, now: Moment) -> Bool {
     }
 }
 
-proof fn ranks_agree(
-  books: Ledger,
-  now: Moment,
-  a: Wait,
-  one: Delivery,
-  b: Wait,
-  other: Delivery,
-  minute: Int,
-) {
-  require books.is_wait_for(a, one, now), books.is_wait_for(b, other, now)
-  require a.span.has(minute), b.span.has(minute)
-  claim a.outranks(b, minute) == rules.comes_before(books, one, other, minute)
-
-  prove rules.has_started(books, one, a.span.from)
-  prove rules.has_started(books, other, b.span.from)
-  prove not rules.has_started(books, one, a.span.from - 1)
-  prove not rules.has_started(books, other, b.span.from - 1)
-  prove (a.span.from < b.span.from) == rules.started_first(books, one, other)
-}
-
 proof fn holders_agree(books: Ledger, facts: Facts, now: Moment, holder: Int, minute: Int) {
   require books.has_facts(facts, now), 0 <= holder < facts.waits.size
   claim timesheet.is_holder(facts.waits, holder, minute)
     == rules.has_minute(books, now, holder, minute)
-
-  prove every i, wait in facts.waits {
-    wait.span.has(minute) == rules.is_clock_running(books, now, books.deliveries[i], minute)
-  }
 
   prove every i, wait in facts.waits {
     if wait.span.has(minute) and facts.waits[holder].span.has(minute) {
@@ -72,25 +48,6 @@ proof fn holders_agree(books: Ledger, facts: Facts, now: Moment, holder: Int, mi
         and facts.waits[holder].outranks(wait, minute)
           == rules.comes_before(books, books.deliveries[holder], books.deliveries[i], minute)
     }
-  } by {
-    ranks_agree(
-      books,
-      now,
-      wait,
-      books.deliveries[i],
-      facts.waits[holder],
-      books.deliveries[holder],
-      minute,
-    )
-    ranks_agree(
-      books,
-      now,
-      facts.waits[holder],
-      books.deliveries[holder],
-      wait,
-      books.deliveries[i],
-      minute,
-    )
   }
 }
 

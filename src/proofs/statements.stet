@@ -7,8 +7,6 @@ proof fn same_treatment(one: Ledger, other: Ledger, delivery: Delivery, minute: 
   require rules.is_barge_delayed(one, minute) == rules.is_barge_delayed(other, minute)
   claim rules.treatment_at(one, delivery.terminal_id, minute)
     == rules.treatment_at(other, delivery.terminal_id, minute)
-
-  prove rules.calendar_of(one).kind_of(minute) == rules.calendar_of(other).kind_of(minute)
 }
 
 proof fn same_total(one: Ledger, i: Int, other: Ledger, j: Int, now: Moment, treatment: Treatment) {
@@ -54,7 +52,4 @@ proof fn same_reckoning(
   } by {
     same_total(one, i, other, j, now, treatment)
   }
-
-  prove every treatment: Treatment { first.used.under(treatment) == second.used.under(treatment) }
-  prove first.used == second.used by { pricing.totals_decide_tally(first.used, second.used) }
 }

@@ -6,12 +6,6 @@ proof fn count_is_steady(from: Int, to: Int, fits: fn(Int) -> Bool, answer: Bool
   claim range_list(from, to).count(fits) == if answer { to - from } else { 0 }
 }
 
-proof fn count_splits(from: Int, middle: Int, to: Int, fits: fn(Int) -> Bool) {
-  require from <= middle <= to
-  claim range_list(from, to).count(fits)
-    == range_list(from, middle).count(fits) + range_list(middle, to).count(fits)
-}
-
 proof fn total_is_count(
   sheet: [Stretch],
   from: Int,
@@ -32,7 +26,6 @@ proof fn total_is_count(
   if sheet.last() is some(last) {
     total_is_count(sheet[..sheet.size - 1], from, last.span.from, holder, treatment, fits)
     count_is_steady(last.span.from, to, fits, last.is_booked(holder, treatment))
-    count_splits(from, last.span.from, to, fits)
   }
 }
 
@@ -72,13 +65,6 @@ proof fn totals_are_counts(
     minutes.last_minute,
     minute => facts.books(free_time, holder, treatment, minute),
     false,
-  )
-  count_splits(0, stay.from, stay.to, minute => facts.books(free_time, holder, treatment, minute))
-  count_splits(
-    0,
-    stay.to,
-    minutes.last_minute,
-    minute => facts.books(free_time, holder, treatment, minute),
   )
 }
 
