@@ -10,6 +10,7 @@ SPEC.md is a brief, so these were decided without the owner.
 4. **What if the parties never agree?** The association only looks, and can't rule on a dispute. A terminal that won't confirm a slip keeps the voyage open, and the association sees that cargo as undelivered.
 5. **May a terminal report a delay that the skipper left out?** No, only the skipper makes entries. The terminal can dispute the slip until the delay has been entered.
 6. **Is waiting priced by the day?** By the minute, at the contract's hourly rate, since a day has no fixed length once nights are left out.
+7. **May a terminal learn anything of the others?** It has to learn a little. A minute goes to only one delivery, so a late start or a gap in its timesheet shows that another delivery had the barge then. Its share of the allowed hours shows roughly what the rest of the cargo weighs, and since ids are consecutive, a gap in them shows that other rows exist.
 
 ## What must always hold
 
@@ -20,6 +21,7 @@ SPEC.md is a brief, so these were decided without the owner.
 5. A voyage closes only when every loaded kilogram is unloaded or recorded as a shortage, and no kilogram is counted twice.
 6. Neither side can undo alone what both have agreed, and nobody is recorded as paying more than that.
 7. A skipper sees only their own voyages, and a terminal only its own deliveries.
+8. A saved claim always equals the statement.
 
 ## Other rules
 
@@ -33,7 +35,7 @@ SPEC.md is a brief, so these were decided without the owner.
 - A shortage needs no confirmation. The skipper can change it until the voyage is closed.
 - More can't be unloaded than was loaded, even if the terminal's scale says so. Unanswered and disputed slips count toward that.
 - A delivery has one arrival notice, a cargo line one slip for each number, a claim one payment for each reference, and a skipper one voyage for each reference. A withdrawn entry frees its place.
-- After closing, only a disputed stoppage can change, and one that's blamed on the barge can't be withdrawn. So an agreed claim can rise, and never falls.
+- After closing, only a disputed stoppage can change, and one that's blamed on the barge can't be withdrawn. So an agreed claim can rise by what was in dispute, and never falls.
 - An open voyage has no claims yet, so its waiting time is in its statement and not in the association's totals.
 - Only the skipper records a payment, or deletes one that was a mistake. Receivers have no accounts.
-- A terminal is one account. It sees a voyage's terms, and may see that the barge was delayed elsewhere, but no other terminal's cargo or entries.
+- A terminal is one account. It sees a voyage's terms, and may see that the barge was delayed or busy elsewhere, but no other terminal's cargo or entries.

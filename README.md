@@ -73,18 +73,38 @@ Times are RFC 3339, in whole minutes, between the loading and now. A list takes 
 
 ## What's proved, and what isn't
 
-**Proved,** given the deliveries' clocks, the stoppages, and which periods are nights or holidays:
+The proofs begin at a voyage's rows as they were read from the database, and end at the values that are handed back to it or put in a statement. They don't cover SQL, JSON, sign-in or a call that panics. src/rules.stet says the rules of "How time is counted" for one minute, and calls none of the code that's proved against it.
 
-- The timesheet books no minute twice and loses none. Each goes to the delivery that the rule above names, and never to one whose clock isn't running.
-- A minute of the barge's delay is neither counted nor disputed time, for anyone. A minute of a disputed stoppage isn't counted time at its terminal. A booked minute counts exactly when no rule frees it or puts it in dispute.
+**Proved of the time and its price,** for any entries, contract and deliveries:
 
-**Also proved:**
+- A delivery's timesheet has exactly the minutes that those rules give it, each under the right treatment, and its totals count them. That covers the clocks, the stoppages, and the nights, rest days and holidays.
+- Its agreed amount is the cost of its counted minutes beyond its share, to the cent below. Its disputed amount is what the disputed minutes would add.
+- No minute is charged to two receivers, and each minute in which a clock runs goes to one of them. No minute of a night, a holiday or a barge's delay is priced for anyone.
+- An agreed amount is never more than the cost of the receiver's own clock time, less its share, the barge's delays, the time that the contract leaves out, and its terminal's disputed or conceded stoppages.
+- The shares of the allowed time add up to the contract's, and each is within a minute of exact. Weighing the deliveries and saving their shares is only tested.
 
-- The shares of the allowed time add up to the contract's, and each is within a minute of exact.
-- Given a delivery's totals, the agreed amount is the cost of its counted time beyond its share, to the cent below. The disputed amount is what the disputed time adds.
-- The test for closing passes exactly when each line's confirmed slips and shortage equal its load, and no entry is unanswered or in a dispute other than about a stoppage.
-- A confirmed or conceded entry changes status only by a withdrawal after a release. Without the terminal, a disputed stoppage can only be conceded.
+**Proved of closing and claims:**
 
-**Checked by the database at each commit:** a line's slips and shortage never exceed its load, and equal it on a closed voyage. A closed voyage isn't reopened, an agreed claim never falls, and its payments never exceed it.
+- The test for closing passes exactly when each line's confirmed slips and shortage equal its load, and no entry is unanswered or in a dispute other than about a stoppage. Claims are issued only once it has passed.
+- Closing saves a claim for each delivery with those amounts, and a statement shows the same ones. Once all cargo is accounted for, they don't depend on when they're worked out.
+- After closing, an answer can only change a disputed stoppage, and can't withdraw a barge's delay. It moves no other terminal's amounts, never lowers an agreed amount, and raises one only by what was in dispute. Each claim that the caller can reach is then saved again.
+- A confirmed or conceded entry changes status only by a withdrawal after a release. Without the terminal, a disputed stoppage can only be conceded. Neither role can send the other's actions.
 
-**Only tested:** working out the clocks from the entries, finding nights and holidays, and adding up each delivery's minutes, all against minute-by-minute models. Also who may see and do what, what's frozen after closing, the reports, the SQL, races, lost replies and crashes during closing. test/largest.py takes the largest voyage through the built program.
+So a saved claim equals the statement, provided that the SQL is right and that transactions are serializable, which are only tested.
+
+**Proved of what a terminal sees:** its statement has only its own deliveries, and is never refused once the voyage has been read. Other terminals affect a delivery's statement in just two ways: which minutes are that delivery's, and when the barge was delayed. A delivery's share, which was fixed with the contract, is taken as given. NOTES.md says what these reveal.
+
+**Checked by the database at each commit:**
+
+- A line's slips and shortage never exceed its load, and equal it on a closed voyage.
+- Closing gives each delivery a claim, and there's none before that. A closed voyage isn't reopened, gets no new entry, and only its disputed stoppages change.
+- A confirmed or conceded entry changes status only by a withdrawal after a release, and only a withdrawn entry is deleted.
+- A claim isn't deleted, its agreed amount never falls, its agreed and disputed amounts together never rise, and its payments never exceed what's agreed.
+
+**Only tested:**
+
+- The Dutch time zone's data, and turning a timesheet's minutes into times. A slow model checks timesheets, totals, prices and cargo balances on drawn contracts, through both changes of the clocks.
+- Who may see and do what on the other routes. Every route is tried between two voyages' parties, and between two terminals of one voyage. Timing and the gaps in ids aren't looked at.
+- The reports, the SQL, lost replies, and crashes during closing.
+- Races. Closing is overlapped with six other writes, at 25 offsets each and in varied orders of tasks.
+- Size. test/largest.py takes two of the largest voyages through the built program, one full of slips and one of disputed stoppages.

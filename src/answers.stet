@@ -91,6 +91,65 @@ fn is_allowed_after_closing(entry: Entry, action: Action) -> Bool {
     and not (entry.cause == some(:barge) and action is :release | :withdraw)
 }
 
+// Every change to an entry is saved here.
+fn save(edit tx: Tx, party: Party, voyage: Voyage, entry: Entry, next: Entry) {
+  proved require voyage.closed_at is none or is_late_answer(entry, next)
+
+  // A closed voyage's claims are priced again, from rows that were read after the change.
+  claim if succeeds and voyage.closed_at is not none { claims.reprice returned _ }
+  claim before claims.reprice(_, _, books, _) {
+    last ledger.load(_, _, voyage.id) returned loaded and identical(loaded, books)
+  }
+
+  claim before ledger.load(_, _, _) { db.Tx.save called }
+
+  tx.save(access.entries(party), entry, next)
+  if voyage.closed_at is not none {
+    claims.reprice(edit tx, party, ledger.load(edit tx, party, voyage.id), Clock.now())
+  }
+}
+
+fn act(edit tx: Tx, party: Party, id: Id<Entries>, action: Action, reason: Text? = none) -> Entry {
+  // Neither side can answer for the other.
+  proved require party.role
+    == if action is :confirm | :dispute | :release { :terminal } else { :skipper }
+
+  entry = error.found(tx.find<Entry>(access.entries(party), id))
+  voyage = voyages.find_by_delivery(edit tx, party, entry.delivery_id)
+  if not is_allowed_after_closing(entry, action) { voyage.check_is_open() }
+
+  var next = after(entry, action)
+    else fail error.conflict("The entry's status doesn't allow that.", code: "wrong_status")
+  if reason is not none { next.dispute_reason = reason }
+  save(edit tx, party, voyage, entry, next)
+  next
+}
+
+fn confirm(terminal: Terminal, edit tx: Tx, id: Id<Entries>) -> Entry {
+  act(edit tx, terminal.party, id, :confirm)
+}
+
+type Reason = Note where not it.is_blank()
+data Objection is Json { reason: Reason }
+
+fn dispute(terminal: Terminal, edit tx: Tx, id: Id<Entries>, objection: Objection) -> Entry {
+  act(edit tx, terminal.party, id, :dispute, objection.reason)
+}
+
+fn release(terminal: Terminal, edit tx: Tx, id: Id<Entries>) -> Entry {
+  act(edit tx, terminal.party, id, :release)
+}
+
+fn concede(skipper: Skipper, edit tx: Tx, id: Id<Entries>) -> Entry {
+  act(edit tx, skipper.party, id, :concede)
+}
+
+fn withdraw(skipper: Skipper, edit tx: Tx, id: Id<Entries>) -> Entry {
+  act(edit tx, skipper.party, id, :withdraw)
+}
+
+// ## Why a saved claim stays equal to the statement
+
 // Two readings of a closed voyage, which may list its entries in any order.
 spec fn are_closed_alike(before: Ledger, later: Ledger) -> Bool {
   later.voyage.terms.value == before.voyage.terms.value
@@ -166,61 +225,4 @@ pub proof fn late_answer_moves_claims_fairly(
   spec was_counted = rules.minutes_booked(before, then, holder, :counted)
   spec counted = rules.minutes_booked(later, now, holder, :counted)
   rules.cost_grows(before, delivery, was_counted, counted)
-}
-
-// Every change to an entry is saved here.
-fn save(edit tx: Tx, party: Party, voyage: Voyage, entry: Entry, next: Entry) {
-  proved require voyage.closed_at is none or is_late_answer(entry, next)
-
-  // A closed voyage's claims are priced again, from rows that were read after the change.
-  claim if succeeds and voyage.closed_at is not none { claims.reprice returned _ }
-  claim before claims.reprice(_, _, books, _) {
-    last ledger.load(_, _, voyage.id) returned loaded and identical(loaded, books)
-  }
-
-  claim before ledger.load(_, _, _) { db.Tx.save called }
-
-  tx.save(access.entries(party), entry, next)
-  if voyage.closed_at is not none {
-    claims.reprice(edit tx, party, ledger.load(edit tx, party, voyage.id), Clock.now())
-  }
-}
-
-fn act(edit tx: Tx, party: Party, id: Id<Entries>, action: Action, reason: Text? = none) -> Entry {
-  // Neither side can answer for the other.
-  proved require party.role
-    == if action is :confirm | :dispute | :release { :terminal } else { :skipper }
-
-  entry = error.found(tx.find<Entry>(access.entries(party), id))
-  voyage = voyages.find_by_delivery(edit tx, party, entry.delivery_id)
-  if not is_allowed_after_closing(entry, action) { voyage.check_is_open() }
-
-  var next = after(entry, action)
-    else fail error.conflict("The entry's status doesn't allow that.", code: "wrong_status")
-  if reason is not none { next.dispute_reason = reason }
-  save(edit tx, party, voyage, entry, next)
-  next
-}
-
-fn confirm(terminal: Terminal, edit tx: Tx, id: Id<Entries>) -> Entry {
-  act(edit tx, terminal.party, id, :confirm)
-}
-
-type Reason = Note where not it.is_blank()
-data Objection is Json { reason: Reason }
-
-fn dispute(terminal: Terminal, edit tx: Tx, id: Id<Entries>, objection: Objection) -> Entry {
-  act(edit tx, terminal.party, id, :dispute, objection.reason)
-}
-
-fn release(terminal: Terminal, edit tx: Tx, id: Id<Entries>) -> Entry {
-  act(edit tx, terminal.party, id, :release)
-}
-
-fn concede(skipper: Skipper, edit tx: Tx, id: Id<Entries>) -> Entry {
-  act(edit tx, skipper.party, id, :concede)
-}
-
-fn withdraw(skipper: Skipper, edit tx: Tx, id: Id<Entries>) -> Entry {
-  act(edit tx, skipper.party, id, :withdraw)
 }
