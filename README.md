@@ -97,7 +97,7 @@ So a saved claim equals the statement, provided that the SQL is right and that t
 **Checked by the database at each commit:**
 
 - A line's slips and shortage never exceed its load, and equal it on a closed voyage.
-- Closing gives each delivery a claim, and there's none before that. A closed voyage isn't reopened, gets no new entry, and only its disputed stoppages change.
+- Closing gives each delivery a claim, and there's none before that. A closed voyage isn't reopened, gets no new entry, and no entry of it changes but a disputed stoppage.
 - A confirmed or conceded entry changes status only by a withdrawal after a release, and only a withdrawn entry is deleted.
 - A claim isn't deleted, its agreed amount never falls, its agreed and disputed amounts together never rise, and its payments never exceed what's agreed.
 
