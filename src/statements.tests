@@ -73,3 +73,28 @@ test "the clock runs while cargo is aboard, and a shortage stops it at the last 
     expect euros(trip) == [(0, 0), (60, 0)]
   })
 }
+
+test "a slip that's unanswered or disputed leaves the clock running" {
+  is_disputed = each(false, true)
+  with_server(() => {
+    trip = new_trip()
+    _ = trip.notice(trip.mill, "26 07:00")
+    _ = trip.notice(trip.brewery, "26 08:00")
+    _ = trip.slip(trip.barley, 400_000, "27 12:00", "27 14:00")
+    _ = trip.shortage(trip.wheat, 500_000)
+    trip.confirm_all()
+
+    // The mill has 10 hours on Friday, 10 on Saturday and 4 on Monday, of which 6 are allowed. The
+    // brewery has only the 2 in which it was unloaded.
+    expect euros(trip) == [(18 * 60, 0), (0, 0)]
+    last = trip.slip(trip.rye, 100_000, "27 10:00", "27 12:00")
+    if is_disputed {
+      expect act(trip.veghel.client, "dispute", last).status() == 200
+    }
+
+    expect euros(trip) == [(18 * 60, 0), (0, 0)]
+
+    _ = act(trip.veghel.client, "confirm", last)
+    expect euros(trip) == [(10 * 60, 0), (0, 0)]
+  })
+}
