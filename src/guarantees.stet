@@ -2,10 +2,12 @@
 // these. They're proved for every ledger, however odd its rows are.
 part proofs/guarantees
 
+import ./entries { Entry }
 import ./ledger { Ledger, Reckoning }
 import ./minutes
 import ./rules
-import ./voyages { Delivery }
+import ./timesheet { Treatment }
+import ./voyages { Delivery, Line }
 
 spec fn is_kept_waiting(books: Ledger, now: Moment, minute: Int) -> Bool {
   any delivery in books.deliveries { rules.is_clock_running(books, now, delivery, minute) }
@@ -77,4 +79,43 @@ pub proof fn no_minute_is_lost(books: Ledger, now: Moment, minute: Int) {
 
   prove leader(books, now, minute, books.deliveries.size) is some(holder)
     and rules.has_minute(books, now, holder, minute)
+}
+
+// A stoppage stands as it was entered, but a notice or a slip needs its terminal's word.
+spec fn stands(entry: Entry) -> Bool { entry.kind == :stoppage or entry.status == :confirmed }
+
+spec fn has_only_what_stands(books: Ledger, bare: Ledger) -> Bool {
+  bare.voyage.terms.value == books.voyage.terms.value
+    and bare.deliveries == books.deliveries
+    and bare.lines == books.lines
+    and bare.entries == books.entries.filter(stands)
+}
+
+// Whatever notices and slips the skipper enters, each delivery has the time and the price that it
+// would have without them, until they're confirmed.
+pub proof fn unconfirmed_entries_move_nothing(
+  books: Ledger,
+  bare: Ledger,
+  now: Moment,
+  holder: Size,
+) {
+  require holder < books.deliveries.size
+  require has_only_what_stands(books, bare)
+  claim if books.reckon(now) returns shown and bare.reckon(now) returns without {
+    shown[holder] == without[holder]
+  }
+
+  prove every minute: Int {
+    every treatment: Treatment {
+      rules.is_booked(books, now, holder, treatment, minute)
+        == rules.is_booked(bare, now, holder, treatment, minute)
+    }
+  } by {
+    same_holder(books, bare, now, holder, minute)
+    same_treatment(books, bare, books.deliveries[holder].terminal_id, minute)
+  }
+
+  if books.reckon(now) returns shown and bare.reckon(now) returns without {
+    ledger.same_reckoning(books, holder, shown[holder], bare, holder, without[holder], now)
+  }
 }

@@ -180,6 +180,6 @@ pub proof fn other_terminals_stay_hidden(
   }
 
   if one.reckon(now) returns ones and other.reckon(now) returns others {
-    same_reckoning(one, i, ones[i], other, j, others[j], now)
+    ledger.same_reckoning(one, i, ones[i], other, j, others[j], now)
   }
 }

@@ -57,3 +57,42 @@ proof fn counted_is_beyond_dispute(books: Ledger, now: Moment, holder: Int, deli
   claim rules.minutes_booked(books, now, holder, :counted)
     <= minutes.count(minute => is_beyond_dispute(books, now, delivery, minute))
 }
+
+proof fn same_confirmed_kg(all: [Entry], line: Line) {
+  claim rules.confirmed_kg(all.filter(stands), line) == rules.confirmed_kg(all, line)
+
+  if all.size > 0 { same_confirmed_kg(all[..all.size - 1], line) }
+}
+
+proof fn same_holder(books: Ledger, bare: Ledger, now: Moment, holder: Int, minute: Int) {
+  require has_only_what_stands(books, bare)
+  claim rules.has_minute(books, now, holder, minute) == rules.has_minute(bare, now, holder, minute)
+
+  prove every line in books.lines {
+    rules.confirmed_kg(bare.entries, line) == rules.confirmed_kg(books.entries, line)
+  } by {
+    same_confirmed_kg(books.entries, line)
+  }
+
+  prove every it in books.deliveries {
+    rules.is_clock_running(books, now, it, minute) == rules.is_clock_running(bare, now, it, minute)
+  }
+
+  prove every it in books.deliveries {
+    rules.is_unloading(books, it, minute) == rules.is_unloading(bare, it, minute)
+  }
+
+  prove every one in books.deliveries {
+    every other in books.deliveries {
+      rules.started_first(books, one, other) == rules.started_first(bare, one, other)
+    }
+  }
+}
+
+proof fn same_treatment(books: Ledger, bare: Ledger, terminal_id: Int, minute: Int) {
+  require has_only_what_stands(books, bare)
+  claim rules.treatment_at(books, terminal_id, minute)
+    == rules.treatment_at(bare, terminal_id, minute)
+
+  prove every it: Entry { rules.terminal_of(bare, it) == rules.terminal_of(books, it) }
+}
