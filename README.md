@@ -42,7 +42,7 @@ get $ADMIN_TOKEN /reports/terminals
 
 ## How time is counted
 
-A *delivery* is the cargo for one receiver at one terminal. Its clock starts `notice_hours` after its arrival notice, or when unloading begins if that's sooner. It runs while any of its cargo is aboard, and then stops at the end of its last slip. Where clocks overlap, a minute goes to the delivery that's being unloaded, or else to the one whose clock started first.
+A *delivery* is the cargo for one receiver at one terminal. Its clock starts `notice_hours` after its arrival notice, or when unloading begins if that's sooner. It runs until all of its cargo is on a confirmed slip or recorded as a shortage, and then stops at the end of its last slip. Where clocks overlap, a minute goes to the delivery that's being unloaded, or else to the one whose clock started first.
 
 The barge's own delays are free. So are the contract's `night`, `rest_days` and `holidays`, in Dutch time, and rain unless `rain_counts`. Each delivery has a share of `allowed_hours` by weight, and pays the hourly rate for each counted minute beyond it. The time of a disputed stoppage is left out, and `disputed_cents` is what it would add. A statement is provisional until the voyage is closed.
 
@@ -81,6 +81,7 @@ The proofs begin at a voyage's rows as they were read from the database, and end
 - Its agreed amount is the cost of its counted minutes beyond its share, to the cent below. Its disputed amount is what the disputed minutes would add.
 - No minute is charged to two receivers, and each minute in which a clock runs goes to one of them. No minute of a night, a holiday or a barge's delay is priced for anyone.
 - An agreed amount is never more than the cost of the receiver's own clock time, less its share, the barge's delays, the time that the contract leaves out, and its terminal's disputed or conceded stoppages.
+- A notice or a slip that isn't confirmed changes nobody's time or price.
 - The shares of the allowed time add up to the contract's, and each is within a minute of exact. Weighing the deliveries and saving their shares is only tested.
 
 **Proved of closing and claims:**

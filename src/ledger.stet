@@ -59,6 +59,9 @@ pub fn Ledger.balance(self, line: Line) -> Balance {
   Balance { unloaded_kg, unconfirmed_kg, shortage_kg: line.shortage_kg, aboard_kg }
 }
 
+// Cargo is undelivered until a terminal has confirmed its slip, or it's recorded as a shortage.
+fn Balance.undelivered_kg(self) -> Int { @aboard_kg + @unconfirmed_kg }
+
 // ## Time
 
 fn span_of(entry: Entry) -> Span {
@@ -66,8 +69,8 @@ fn span_of(entry: Entry) -> Span {
 }
 
 // The clock starts when the notice period ends, or when unloading begins if that's sooner. It runs
-// until now if there's cargo aboard, and otherwise until the last unloading ended. Only confirmed
-// notices and slips give it a time.
+// until now if any cargo is undelivered, and otherwise until the last unloading ended. Only
+// confirmed notices and slips give it a time.
 fn Ledger.wait_for(self, delivery: Delivery, now: Moment) -> Wait {
   claim @is_wait_for(result, delivery, now)
 
@@ -115,8 +118,9 @@ fn Ledger.wait_for(self, delivery: Delivery, now: Moment) -> Wait {
   }
 
   from = starts.min() else minute_of(now)
-  is_aboard = @lines.any(line => line.delivery_id == delivery.id and @balance(line).aboard_kg > 0)
-  end = if is_aboard { minute_of(now) } else { unloadings.map(span => span.to).max() else from }
+  is_running =
+    @lines.any(line => line.delivery_id == delivery.id and @balance(line).undelivered_kg() > 0)
+  end = if is_running { minute_of(now) } else { unloadings.map(span => span.to).max() else from }
 
   // The notice period may not have ended yet.
   Wait { terminal_id: delivery.terminal_id, span: Span { from, to: max(from, end) }, unloadings }

@@ -160,7 +160,9 @@ fn Case.model_holder(self, minute: Int) -> Int? {
     var started: Int? = none
     var is_unloading = false, has_more = @is_aboard[2 * delivery] or @is_aboard[2 * delivery + 1]
     for it in @drawn {
-      if it.delivery() != delivery or it.status != :confirmed or it.kind == :stoppage { continue }
+      if it.delivery() != delivery or it.kind == :stoppage { continue }
+      if it.kind == :slip and it.status is :pending | :disputed { has_more = true }
+      if it.status != :confirmed { continue }
       start = it.from() + if it.kind == :notice { 60 * @notice_hours } else { 0 }
       if start <= minute { started = min(started else start, start) }
       if it.kind == :slip and minute < it.to() { has_more = true }

@@ -37,10 +37,10 @@ pub spec fn entered_kg(entries: [Entry], line: Line) -> Int {
   )
 }
 
-pub spec fn has_cargo_aboard(books: Ledger, delivery: Delivery) -> Bool {
+pub spec fn has_undelivered_cargo(books: Ledger, delivery: Delivery) -> Bool {
   any line in books.lines {
     line.delivery_id == delivery.id
-      and entered_kg(books.entries, line) + line.shortage_kg < line.loaded_kg
+      and confirmed_kg(books.entries, line) + line.shortage_kg < line.loaded_kg
   }
 }
 
@@ -71,7 +71,7 @@ pub spec fn has_started(books: Ledger, delivery: Delivery, minute: Int) -> Bool 
 
 pub spec fn is_clock_running(books: Ledger, now: Moment, delivery: Delivery, minute: Int) -> Bool {
   has_started(books, delivery, minute)
-    and if has_cargo_aboard(books, delivery) {
+    and if has_undelivered_cargo(books, delivery) {
       minute < minute_at(now)
     } else {
       any entry in books.entries {

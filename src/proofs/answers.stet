@@ -15,8 +15,8 @@ proof fn clocks_stand_still(
   claim rules.has_minute(before, then, holder, minute)
     == rules.has_minute(later, now, holder, minute)
 
-  // With no cargo aboard, no clock depends on when it's read.
-  prove every it in before.deliveries { not rules.has_cargo_aboard(before, it) }
+  // With no cargo undelivered, no clock depends on when it's read.
+  prove every it in before.deliveries { not rules.has_undelivered_cargo(before, it) }
   prove every it in before.deliveries {
     rules.is_clock_running(before, then, it, minute)
       == rules.is_clock_running(later, now, it, minute)
