@@ -16,3 +16,11 @@ test "only the association adds accounts, and a new token ends the last one" {
     expect ann.client.post("/accounts", body).status() == 401
   })
 }
+
+test "the admin's token is a setting, so it can't be replaced here" {
+  with_server(() => {
+    refused = association().post("/accounts/1/token", "")
+    expect association().get("/accounts").status() == 200
+    expect refused.status() == 409 and refused.text_at("code") == "token_is_a_setting"
+  })
+}
