@@ -51,7 +51,7 @@ The barge's own delays are free. So are the contract's `night`, `rest_days` and 
 | Who | Route | What it does |
 |-|-|-|
 | Association | `GET`, `POST /accounts` | Lists or adds a `skipper`, a `terminal` or an `association` account |
-| | `POST /accounts/:id/token` | Gives it a new bearer token, and ends the last |
+| | `POST /accounts/:id/token` | Gives it a new bearer token, and ends the last. Account 1 is refused, since its only token is `ADMIN_TOKEN` |
 | | `GET /reports/terminals` | Undelivered and short kilograms, and unpaid and disputed cents, by terminal |
 | | `GET /reports/undelivered?terminal_id=` | The cargo lines that aren't accounted for |
 | Skipper | `POST /voyages` | Enters a contract. `notice_hours`, `night`, `rest_days` and `holidays` may be left out |

@@ -197,5 +197,15 @@ pub Migrations is db.Schema {
         """,
     ),
     db_rules.on_delete("only_withdrawn_entry_is_deleted", "entry", "old.status = 'withdrawn'"),
+
+    // A stored token would outlast a change of ADMIN_TOKEN.
+    db.step(
+      "admin_has_no_stored_token",
+      """
+        update account set token_hash = null where id = 1;
+        alter table account
+          add constraint admin_has_no_stored_token check (id <> 1 or token_hash is null)
+        """,
+    ),
   ]
 }
