@@ -89,7 +89,7 @@ The proofs begin at a voyage's rows as they were read from the database, and end
 - The test for closing passes exactly when each line's confirmed slips and shortage equal its load, and no entry is unanswered or in a dispute other than about a stoppage. Claims are issued only once it has passed.
 - Closing saves a claim for each delivery with those amounts, and a statement shows the same ones. Once all cargo is accounted for, they don't depend on when they're worked out.
 - After closing, an answer can only change a disputed stoppage, and can't withdraw a barge's delay. It moves no other terminal's amounts, never lowers an agreed amount, and raises one only by what was in dispute. Each claim that the caller can reach is then saved again.
-- A confirmed or conceded entry changes status only by a withdrawal after a release. Without the terminal, a disputed stoppage can only be conceded. Neither role can send the other's actions.
+- A confirmed or conceded entry changes status only by a withdrawal after a release. Without the terminal, a disputed stoppage can only be conceded. Only a terminal can confirm, dispute or release an entry, and only a skipper can concede or withdraw one.
 
 So a saved claim equals the statement, provided that the SQL is right and that transactions are serializable, which are only tested.
 

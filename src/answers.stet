@@ -43,6 +43,15 @@ table status_after(action: Action, kind: Kind, status: Status, is_released: Bool
 }
 
 fn after(entry: Entry, action: Action) -> Entry? {
+  // Each status is reached by one action, so only the terminal can confirm or dispute an entry, and
+  // only the skipper can concede or withdraw it.
+  claim if result is some(next) and next.status != entry.status {
+    (action, next.status) is (:confirm, :confirmed)
+      | (:dispute, :disputed)
+      | (:concede, :conceded)
+      | (:withdraw, :withdrawn)
+  }
+
   // Only the terminal's own release marks an entry as released.
   claim if result is some(next) and next.is_released { action == :release }
 
@@ -113,6 +122,12 @@ fn act(edit tx: Tx, party: Party, id: Id<Entries>, action: Action, reason: Text?
   // Neither side can answer for the other.
   proved require party.role
     == if action is :confirm | :dispute | :release { :terminal } else { :skipper }
+
+  // What's saved is the result of that action.
+  claim before save(_, _, _, found, saved) {
+    after(found, action) is some(due)
+      and saved == Entry { ..due, dispute_reason: saved.dispute_reason }
+  }
 
   entry = error.found(tx.find<Entry>(access.entries(party), id))
   voyage = voyages.find_by_delivery(edit tx, party, entry.delivery_id)
