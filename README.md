@@ -104,7 +104,7 @@ So a saved claim equals the statement, provided that the SQL is right and that t
 
 **Only tested:**
 
-- The Dutch time zone's data, and turning a timesheet's minutes into times. A slow model checks timesheets, totals, prices and cargo balances on drawn contracts, through both changes of the clocks.
+- The Dutch time zone's data, and the cargo rows of a statement. A slow model checks timesheets, totals, prices and cargo balances on drawn contracts, through both changes of the clocks.
 - Who may see and do what on the other routes. Every route is tried between two voyages' parties, and between two terminals of one voyage. Timing and the gaps in ids aren't looked at.
 - The reports, the SQL, lost replies, and crashes during closing.
 - Races. Closing is overlapped with six other writes, at 25 offsets each and in varied orders of tasks.

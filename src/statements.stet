@@ -63,6 +63,15 @@ fn cargo_row(books: Ledger, line: Line) -> CargoRow {
 }
 
 fn statement_for(books: Ledger, reckoning: Reckoning) -> DeliveryStatement {
+  claim every now: Moment {
+    every holder in 0..books.deliveries.size {
+      if books.is_reckoning_for(reckoning, holder, now)
+          and books.has_runs(reckoning.runs, holder, now) {
+        shows(books, now, holder, result)
+      }
+    }
+  }
+
   (delivery, price) = (reckoning.delivery, reckoning.price)
   DeliveryStatement {
     delivery_id: delivery.id,
@@ -80,12 +89,27 @@ fn statement_for(books: Ledger, reckoning: Reckoning) -> DeliveryStatement {
   }
 }
 
+spec fn has_minute(timesheet: [TimeRow], treatment: Treatment, minute: Int) -> Bool {
+  any row in timesheet {
+    rules.minute_at(row.starts_at) <= minute < rules.minute_at(row.ends_at)
+      and row.treatment == treatment
+  }
+}
+
 spec fn shows(books: Ledger, now: Moment, holder: Int, shown: DeliveryStatement) -> Bool {
   rules.is_owed(books, now, holder, shown.agreed_cents, shown.disputed_cents)
     and shown.delivery_id == books.deliveries[holder].id
     and shown.terminal_id == books.deliveries[holder].terminal_id
-    and every treatment: Treatment {
+    and shown.allowed_minutes == books.deliveries[holder].allowed_minutes
+    and shown.excess_minutes == max(shown.minutes.counted - shown.allowed_minutes, 0)
+    and (every treatment: Treatment {
       shown.minutes.under(treatment) == rules.minutes_booked(books, now, holder, treatment)
+    })
+    and every minute: Int {
+      every treatment: Treatment {
+        has_minute(shown.timesheet, treatment, minute)
+          == rules.is_booked(books, now, holder, treatment, minute)
+      }
     }
 }
 
@@ -95,7 +119,7 @@ fn statement_of(books: Ledger, party: Party, now: Moment) -> Statement {
     party.role != :terminal or shown.terminal_id == party.id
   }
 
-  // The amounts are those that the rules give, as a saved claim's are, and none is left out.
+  // The times and amounts are those that the rules give, and no delivery is left out.
   claim every shown in result.deliveries {
     any holder in 0..books.deliveries.size { shows(books, now, holder, shown) }
   }
@@ -118,6 +142,11 @@ fn show_statement(party: Party, edit tx: Tx, id: Id<Voyages>) -> Statement {
     any statement_of(_, viewer, _) returned statement {
       viewer.id == party.id and viewer.role == party.role and identical(statement, result)
     }
+  }
+
+  // It's worked out from the voyage's rows as they were read.
+  claim before statement_of(books, _, _) {
+    last ledger.load(_, _, id) returned loaded and identical(loaded, books)
   }
 
   statement_of(ledger.load(edit tx, party, id), party, Clock.now())
