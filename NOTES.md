@@ -5,16 +5,20 @@
 SPEC.md is a brief, so these were decided without the owner.
 
 1. **How are the allowed hours shared?** By weight. Each receiver has its own share, and pays for what it uses beyond that. Time that one receiver saves doesn't pass to another, so a slow receiver can owe money on a voyage that as a whole stayed within its hours.
-2. **Who has a minute when several receivers keep the barge waiting?** The one that's being unloaded. If none is, or several are, the one whose clock started first, and then the one that's first in the contract.
+2. **Who has a minute when several receivers keep the barge waiting?** The one that's being unloaded. If none is, or several are, the one whose clock started first, and then the one that's first in the contract. So a receiver that gave notice first pays while the barge lies at another terminal whose crane is broken, even if that stoppage is disputed. The alternative is to give a stoppage's minutes to its own terminal.
 3. **Do nights, holidays and rain count once the allowed hours are used up?** No. The contract's rules apply to the whole stay, even to a night in which the terminal worked. Many charters say "once on demurrage, always on demurrage", and such a contract can't be entered.
-4. **What if the parties never agree?** The association only looks, and can't rule on a dispute. A terminal that won't confirm a slip keeps the voyage open, and the association sees that cargo as undelivered.
-5. **May a terminal report a delay that the skipper left out?** No, only the skipper makes entries. The terminal can dispute the slip until the delay has been entered.
+4. **What if the parties never agree?** The association only looks, and can't rule on a dispute. A terminal that won't confirm a slip keeps the voyage open, so no receiver on it gets a claim. Its clock runs on, and the association sees that cargo as undelivered.
+5. **May a terminal report a delay that the skipper left out?** No, only the skipper makes entries. The terminal can dispute the slip until the delay has been entered. That only protects it if the delay is on its own delivery, and it answers the delay first. The skipper can withdraw an unanswered delay alone, or one at another terminal with that terminal's release, and the time is then charged.
 6. **Is waiting priced by the day?** By the minute, at the contract's hourly rate, since a day has no fixed length once nights are left out.
 7. **May a terminal learn anything of the others?** It has to learn a little. A minute goes to only one delivery, so a late start or a gap in its timesheet shows that another delivery had the barge then. Its share of the allowed hours shows roughly what the rest of the cargo weighs, and since ids are consecutive, a gap in them shows that other rows exist.
+8. **Can a barge have two voyages at once?** Yes, and they aren't compared, since a barge is only a name that the skipper types. If two contracts share a trip, the same minute can be charged on both, and a barge's delay is free only on the one where it was entered. The alternative is a register of barges, and refusing a voyage that overlaps another.
+9. **Who pays for waiting on cargo that's never unloaded?** A shortage takes the clock back to the delivery's last slip, or to nothing if it has none. So a receiver that keeps the barge for days and then refuses its cargo doesn't pay for them, and the next in the queue does, if its clock was running. The alternative is a shortage with a time, which the terminal confirms.
+10. **May a skipper delete a voyage whose cargo is undelivered?** Yes, alone, once its entries are withdrawn, since that's how a wrong contract is mended. Its cargo, shortages and withdrawn disputed slips then leave the association's view. The alternative is to keep it, marked as canceled.
+11. **May one skipper store any amount?** Yes. Voyages, withdrawn entries and payments have no quota, since the association chooses who gets an account.
 
 ## What must always hold
 
-1. No minute is charged to two receivers.
+1. No minute is charged to two receivers of a voyage.
 2. A delay that the barge caused is charged to nobody.
 3. A receiver pays only for time that the contract counts, beyond its share of the allowed hours.
 4. A disputed stoppage is never part of the agreed claim. It has its own price.
@@ -27,7 +31,7 @@ SPEC.md is a brief, so these were decided without the owner.
 
 - A stoppage that the skipper blames on the barge is free even while it's disputed, so its disputed price is nothing.
 - The barge's delays apply to every delivery. Any other stoppage applies to all of the voyage's deliveries at its terminal, and to no others.
-- A stoppage stands as it was entered until the terminal disputes it. A notice or a slip affects the clock only once it's confirmed.
+- A stoppage stands as it was entered until the terminal disputes it. A notice or a slip affects the clock only once it's confirmed, so a statement goes on counting while a delivery's last slip waits for its answer.
 - Time that's free for any reason is never in dispute, and is shown under the first of: barge, holiday, night, conceded, rain.
 - A delivery with no slips, whose cargo is all recorded as short, owes nothing.
 - A part of a cent is rounded down, once for each delivery. Shares of the allowed time are whole minutes that add up to the contract's hours.

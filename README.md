@@ -75,7 +75,7 @@ Times are RFC 3339, in whole minutes, between the loading and now. A list takes 
 
 The proofs begin at a voyage's rows as they were read from the database, and end at the values that are handed back to it or put in a statement. They don't cover SQL, JSON, sign-in or a call that panics. src/rules.stet says the rules of "How time is counted" for one minute, and calls none of the code that's proved against it.
 
-**Proved of the time and its price,** for any entries, contract and deliveries:
+**Proved of the time and its price,** for any one voyage. Two voyages of the same barge aren't compared, so both can charge for the same minute.
 
 - A delivery's timesheet has exactly the minutes that those rules give it, each under the right treatment, and its totals count them. That covers the clocks, the stoppages, and the nights, rest days and holidays.
 - Its agreed amount is the cost of its counted minutes beyond its share, to the cent below. Its disputed amount is what the disputed minutes would add.
