@@ -58,20 +58,12 @@ proof fn counted_is_beyond_dispute(books: Ledger, now: Moment, holder: Int, deli
     <= minutes.count(minute => is_beyond_dispute(books, now, delivery, minute))
 }
 
-proof fn same_confirmed_kg(all: [Entry], line: Line) {
-  claim rules.confirmed_kg(all.filter(stands), line) == rules.confirmed_kg(all, line)
-
-  if all.size > 0 { same_confirmed_kg(all[..all.size - 1], line) }
-}
-
 proof fn same_holder(books: Ledger, bare: Ledger, now: Moment, holder: Int, minute: Int) {
   require has_only_what_stands(books, bare)
   claim rules.has_minute(books, now, holder, minute) == rules.has_minute(bare, now, holder, minute)
 
   prove every line in books.lines {
     rules.confirmed_kg(bare.entries, line) == rules.confirmed_kg(books.entries, line)
-  } by {
-    same_confirmed_kg(books.entries, line)
   }
 
   prove every it in books.deliveries {
