@@ -166,3 +166,60 @@ test "closing and any other write end as if one came first, however their tasks 
     expect outcome == if_closed_first(rival) or outcome == if_closed_last(rival)
   })
 }
+
+// ## Two voyages of one barge
+
+// Gives notice and begins unloading at the same time.
+fn unloaded(take trip: Trip, from: Str, to: Str) -> Trip {
+  _ = trip.notice(trip.mill, from)
+  _ = trip.slip(trip.wheat, 500_000, from, to)
+  trip.confirm_all()
+  trip
+}
+
+fn closed_on_monday(reference: Str = "26-01", barge: Str = "Vertrouwen") -> Trip {
+  trip = unloaded(new_trip().one_delivery(reference, barge), "02 06:00", "02 16:00")
+  expect trip.close().status() == 200
+  expect trip.claims() == [(54_000, 0)]
+  trip
+}
+
+test "a voyage that shares time with a closed one closes only once that's a barge's delay" {
+  with_server(() => {
+    first = closed_on_monday()
+    second = unloaded(first.one_delivery("26-02", "VERTROUWEN"), "02 06:00", "02 18:00")
+    refused = second.close()
+    expect refused.status() == 409
+    expect refused.text_at("code") == "overlapping_voyage"
+    expect refused.text_at("error").contains("26-01")
+    expect second.skipper.get("/claims?voyage_id={second.id}").int_at("items.size") == 0
+
+    _ = second.stoppage(second.mill, "barge", "02 06:00", "02 16:00")
+    second.confirm_all()
+    expect second.close().status() == 200
+    expect second.claims() == [(6_000, 0)]
+    expect first.claims() == [(54_000, 0)]
+  })
+}
+
+test "a voyage may begin as the last one ends, but not a minute sooner" {
+  with_server(() => {
+    first = closed_on_monday()
+    early = unloaded(first.one_delivery("26-02"), "02 15:59", "02 18:00")
+    expect early.close().text_at("code") == "overlapping_voyage"
+
+    next = unloaded(first.one_delivery("26-03"), "02 16:00", "02 18:00")
+    expect next.close().status() == 200
+    expect next.claims() == [(6_000, 0)]
+  })
+}
+
+test "another barge's voyage isn't compared, and nor is another skipper's" {
+  with_server(() => {
+    first = closed_on_monday()
+    for other in [first.one_delivery("26-02", "Hoop"), new_trip("bo").one_delivery()] {
+      expect unloaded(other, "02 06:00", "02 18:00").close().status() == 200
+      expect other.claims() == [(66_000, 0)]
+    }
+  })
+}

@@ -53,6 +53,7 @@ pub fn contract(first_terminal: Int, second_terminal: Int, name: Str = "ann") ->
 // A voyage under that contract, with its parties and the ids of its deliveries and lines.
 pub data Trip {
   id: Int,
+  month: Text,
   skipper: TestClient,
   veghel: Account,
   lieshout: Account,
@@ -79,6 +80,7 @@ fn add_voyage(skipper: TestClient, veghel: Account, lieshout: Account, name: Str
   added = skipper.post("/voyages", contract(veghel.id, lieshout.id, name))
   Trip {
     id: added.int_at("voyage.id"),
+    month: "2027-02",
     skipper,
     veghel,
     lieshout,
@@ -90,18 +92,62 @@ fn add_voyage(skipper: TestClient, veghel: Account, lieshout: Account, name: Str
   }
 }
 
-// Turns "22 08:00" into that Dutch time on 22 February 2027, which is a Monday.
-pub fn february(day_and_time: Str) -> Text { "2027-02-{day_and_time.replace(" ", "T")}:00+01:00" }
+// ## The owner's contracts
+// These are other voyages for a trip's parties, loaded on 1 November 2026. They have the same rate
+// and nights, but no notice period, rest days or holidays. Each delivery is one line of 500 tonnes.
+
+const no_such_id = 0
+
+// The mill's wheat, with 1 allowed hour.
+pub fn Trip.one_delivery(self, reference: Str = "26-01", barge: Str = "Vertrouwen") -> Trip {
+  @in_november(reference, barge, 1, [@veghel.id])
+}
+
+// The mill's wheat and then the brewery's barley, with 4 allowed hours each.
+pub fn Trip.two_deliveries(self, reference: Str = "26-01", barge: Str = "Vertrouwen") -> Trip {
+  @in_november(reference, barge, 8, [@veghel.id, @lieshout.id])
+}
+
+fn Trip.in_november(self, reference: Str, barge: Str, hours: Int, terminals: [Int]) -> Trip {
+  delivery = `{"receiver":"r","terminal_id":ID,"lines":[{"goods":"grain","loaded_kg":500000}]}`
+  template: Text = `{"reference":REFERENCE,"barge":BARGE,"loaded_at":"2026-11-01T08:00:00Z",`
+    + `"terms":{"allowed_hours":HOURS,"hourly_rate_cents":6000,"rain_counts":false,`
+    + `"night":{"from":"18:00","to":"06:00"}},"deliveries":[DELIVERIES]}`
+  body = template
+    .replace("HOURS", "{hours}")
+    .replace("DELIVERIES", terminals.map(id => delivery.replace("ID", "{id}")).join(","))
+    .replace("REFERENCE", json.quote(reference))
+    .replace("BARGE", json.quote(barge))
+
+  added = @skipper.post("/voyages", body)
+  has_brewery = terminals.size > 1
+  Trip {
+    ..self,
+    id: added.int_at("voyage.id"),
+    month: "2026-11",
+    mill: added.int_at("deliveries.0.id"),
+    brewery: if has_brewery { added.int_at("deliveries.1.id") } else { no_such_id },
+    wheat: added.int_at("lines.0.id"),
+    rye: no_such_id,
+    barley: if has_brewery { added.int_at("lines.1.id") } else { no_such_id },
+  }
+}
+
+// ## Requests
+
+// Turns "22 08:00" into that Dutch time on the 22nd of the trip's month. 22 February 2027 and
+// 2 November 2026 are Mondays.
+pub fn Trip.time(self, day_and_time: Str) -> Text {
+  "{@month}-{day_and_time.replace(" ", "T")}:00+01:00"
+}
 
 pub fn Trip.notice(self, delivery: Int, at: Str) -> Reply {
-  @skipper.post("/deliveries/{delivery}/notices", json.object().text("at", february(at)).finish())
+  @skipper.post("/deliveries/{delivery}/notices", json.object().text("at", @time(at)).finish())
 }
 
 pub fn Trip.stoppage(self, delivery: Int, cause: Str, from: Str, to: Str) -> Reply {
-  body = json.object()
-    .text("cause", cause)
-    .text("starts_at", february(from))
-    .text("ends_at", february(to))
+  body =
+    json.object().text("cause", cause).text("starts_at", @time(from)).text("ends_at", @time(to))
   @skipper.post("/deliveries/{delivery}/stoppages", body.finish())
 }
 
@@ -110,8 +156,8 @@ pub fn Trip.slip(self, line: Int, kg: Int, from: Str, to: Str) -> Reply {
   body = json.object()
     .text("slip_number", from)
     .int("kg", kg)
-    .text("starts_at", february(from))
-    .text("ends_at", february(to))
+    .text("starts_at", @time(from))
+    .text("ends_at", @time(to))
   @skipper.post("/lines/{line}/slips", body.finish())
 }
 
