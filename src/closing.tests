@@ -1,7 +1,9 @@
 import keys
 import tasks
-import server/scenarios { Reply }
+import time
+import server/scenarios { Reply, TestClient }
 import ./helpers { Trip, act, new_trip, with_server }
+import ./timesheet { Cause }
 
 with scenarios
 with Keys, keys.KeyChecks = helpers.server_keys()
@@ -220,6 +222,101 @@ test "another barge's voyage isn't compared, and nor is another skipper's" {
     for other in [first.one_delivery("26-02", "Hoop"), new_trip("bo").one_delivery()] {
       expect unloaded(other, "02 06:00", "02 18:00").close().status() == 200
       expect other.claims() == [(66_000, 0)]
+    }
+  })
+}
+
+test "of two voyages that share time, just one closes, however their closings overlap" {
+  set_time_limit(5m)
+  lead = each(-12..=12)
+  with_server(() => {
+    parties = new_trip()
+    trips = ["26-01", "26-02"].map(it => unloaded(parties.one_delivery(it), "02 06:00", "02 16:00"))
+    replies = helpers.overlap(lead, i => trips[i].close())
+    expect replies.map(summary).sorted() == ["200", "overlapping_voyage"]
+    expect parties.skipper.get("/claims").int_at("items.size") == 1
+  })
+}
+
+// The first three are one barge.
+table Barge | typed: Str  | skipper: Int | hull: Int {
+  plain     | "Daniël"    | 0            | 0
+  capitals  | "DANIËL"    | 0            | 0
+  spaced    | "  daniël " | 0            | 0
+  similar   | "Daniel"    | 0            | 1
+  namesake  | "Daniël"    | 1            | 2
+}
+
+// Times are whole hours from Monday 12:00, so that they often meet, and some fall in the night.
+type Hour = Int where 0 <= it < 8
+type Length = Int where 1 <= it <= 3
+data Hours { start: Hour, length: Length }
+
+fn Hours.from(self) -> Text { "02 {12 + @start}:00" }
+fn Hours.to(self) -> Text { "02 {12 + @start + @length}:00" }
+
+data DrawnStoppage { cause: Cause, hours: Hours, is_disputed: Bool }
+
+// A delivery that has no slip is all short.
+data DrawnDelivery { notice: Hours?, slip: Hours?, stoppage: DrawnStoppage? }
+data DrawnVoyage { barge: Barge, mill: DrawnDelivery, brewery: DrawnDelivery }
+
+fn DrawnDelivery.enter(self, trip: Trip, delivery: Int, line: Int, terminal: TestClient) {
+  if @notice is some(hours) {
+    _ = act(terminal, "confirm", trip.notice(delivery, hours.from()))
+  }
+
+  _ = if @slip is some(hours) {
+    act(terminal, "confirm", trip.slip(line, 500_000, hours.from(), hours.to()))
+  } else {
+    trip.shortage(line, 500_000)
+  }
+
+  if @stoppage is some(it) {
+    entry = trip.stoppage(delivery, it.cause.name, it.hours.from(), it.hours.to())
+    _ = act(terminal, if it.is_disputed { "dispute" } else { "confirm" }, entry)
+  }
+}
+
+// Each minute that the voyage's statement shows as counted or disputed.
+fn priced_minutes(trip: Trip) -> Set<Int> {
+  shown = trip.statement()
+  var found = Set<Int>()
+  for delivery in 0..shown.int_at("deliveries.size") {
+    rows = "deliveries.{delivery}.timesheet"
+    for i in 0..shown.int_at("{rows}.size") {
+      if shown.text_at("{rows}.{i}.treatment") is not "counted" | "disputed" { continue }
+      ends = ["starts_at", "ends_at"].map(
+        field => time.parse(shown.text_at("{rows}.{i}.{field}")) else panic("it's a time")
+      )
+      for minute in ends[0].seconds() / 60..ends[1].seconds() / 60 { found.add(minute) }
+    }
+  }
+
+  found
+}
+
+test "a voyage closes exactly if none of its priced minutes is priced already for its barge" (
+  drawn: [DrawnVoyage; 4],
+) {
+  set_time_limit(10m)
+  with_server(() => {
+    skippers = [new_trip(), new_trip("bo")]
+    var taken = List.filled(3, Set<Int>())
+    for i, it in drawn {
+      trip = skippers[it.barge.skipper].two_deliveries("26-0{i}", it.barge.typed)
+      it.mill.enter(trip, trip.mill, trip.wheat, trip.veghel.client)
+      it.brewery.enter(trip, trip.brewery, trip.barley, trip.lieshout.client)
+
+      priced = priced_minutes(trip)
+      if taken[it.barge.hull].has_any(priced) {
+        expect summary(trip.close()) == "overlapping_voyage"
+      } else {
+        expect summary(trip.close()) == "200"
+        taken[it.barge.hull].add_all(priced)
+      }
+
+      expect priced_minutes(trip) == priced
     }
   })
 }
