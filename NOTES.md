@@ -11,14 +11,14 @@ SPEC.md is a brief, so these were decided without the owner.
 5. **May a terminal report a delay that the skipper left out?** No, only the skipper makes entries. The terminal can dispute the slip until the delay has been entered. That only protects it if the delay is on its own delivery, and it answers the delay first. The skipper can withdraw an unanswered delay alone, or one at another terminal with that terminal's release, and the time is then charged.
 6. **Is waiting priced by the day?** By the minute, at the contract's hourly rate, since a day has no fixed length once nights are left out.
 7. **May a terminal learn anything of the others?** It has to learn a little. A minute goes to only one delivery, so a late start or a gap in its timesheet shows that another delivery had the barge then. Its share of the allowed hours shows roughly what the rest of the cargo weighs, and since ids are consecutive, a gap in them shows that other rows exist.
-8. **Can a barge have two voyages at once?** Yes, and they aren't compared, since a barge is only a name that the skipper types. If two contracts share a trip, the same minute can be charged on both, and a barge's delay is free only on the one where it was entered. The alternative is a register of barges, and refusing a voyage that overlaps another.
+8. **Can a barge have two voyages at once?** Yes, but the second can't close while it shares a counted or disputed minute with the first. A barge is only a name that its skipper types, so other skippers' voyages are never compared.
 9. **Who pays for waiting on cargo that's never unloaded?** A shortage takes the clock back to the delivery's last slip, or to nothing if it has none. So a receiver that keeps the barge for days and then refuses its cargo doesn't pay for them, and the next in the queue does, if its clock was running. The alternative is a shortage with a time, which the terminal confirms.
 10. **May a skipper delete a voyage whose cargo is undelivered?** Yes, alone, once its entries are withdrawn, since that's how a wrong contract is mended. Its cargo, shortages and withdrawn disputed slips then leave the association's view. The alternative is to keep it, marked as canceled.
 11. **May one skipper store any amount?** Yes. Voyages, withdrawn entries and payments have no quota, since the association chooses who gets an account.
 
 ## What must always hold
 
-1. No minute is charged to two receivers of a voyage.
+1. No minute is charged to two receivers, on one voyage or on two of the same skipper and barge.
 2. A delay that the barge caused is charged to nobody.
 3. A receiver pays only for time that the contract counts, beyond its share of the allowed hours.
 4. A disputed stoppage is never part of the agreed claim. It has its own price.
@@ -30,7 +30,7 @@ SPEC.md is a brief, so these were decided without the owner.
 ## Other rules
 
 - A stoppage that the skipper blames on the barge is free even while it's disputed, so its disputed price is nothing.
-- The barge's delays apply to every delivery. Any other stoppage applies to all of the voyage's deliveries at its terminal, and to no others.
+- The barge's delays apply to every delivery of their voyage. Any other stoppage applies to all of the voyage's deliveries at its terminal, and to no others.
 - A stoppage stands as it was entered until the terminal disputes it. A notice or a slip affects the clock only once it's confirmed, so a statement goes on counting while a delivery's last slip waits for its answer.
 - Time that's free for any reason is never in dispute, and is shown under the first of: barge, holiday, night, conceded, rain.
 - A delivery with no slips, whose cargo is all recorded as short, owes nothing.
@@ -39,6 +39,8 @@ SPEC.md is a brief, so these were decided without the owner.
 - A shortage needs no confirmation. The skipper can change it until the voyage is closed.
 - More can't be unloaded than was loaded, even if the terminal's scale says so. Unanswered and disputed slips count toward that.
 - A delivery has one arrival notice, a cargo line one slip for each number, a claim one payment for each reference, and a skipper one voyage for each reference. A withdrawn entry frees its place.
+- If a voyage shares time with several closed ones, the refusal names the one that was entered first.
+- Accents count in a barge's name, but not whether one was typed as one character or two.
 - After closing, only a disputed stoppage can change, and one that's blamed on the barge can't be withdrawn. So an agreed claim can rise by what was in dispute, and never falls.
 - An open voyage has no claims yet, so its waiting time is in its statement and not in the association's totals.
 - Only the skipper records a payment, or deletes one that was a mistake. Receivers have no accounts.

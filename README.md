@@ -46,6 +46,12 @@ A *delivery* is the cargo for one receiver at one terminal. Its clock starts `no
 
 The barge's own delays are free. So are the contract's `night`, `rest_days` and `holidays`, in Dutch time, and rain unless `rain_counts`. Each delivery has a share of `allowed_hours` by weight, and pays the hourly rate for each counted minute beyond it. The time of a disputed stoppage is left out, and `disputed_cents` is what it would add. A statement is provisional until the voyage is closed.
 
+### Two voyages of one barge
+
+Closing is refused with `overlapping_voyage` if a minute that's counted or disputed on the voyage, even within its allowed hours, is also counted or disputed on a closed voyage of the same skipper and barge. The error names that voyage. Barge names match if they differ only in case or in spaces at either end.
+
+To get past it, find the shared time on the two statements, enter it as a `barge` stoppage on the open voyage, and close once its terminal has answered. There are two limits. Other skippers' voyages are never compared, and a delay frees only the voyage that it's entered on.
+
 ## Routes
 
 | Who | Route | What it does |
@@ -60,7 +66,7 @@ The barge's own delays are free. So are the contract's `night`, `rest_days` and 
 | | `POST /lines/:id/slips`, `PUT /lines/:id/shortage` | Enters an unloading slip, or sets the shortage |
 | | `POST /entries/:id/withdraw` | Withdraws an unanswered or released entry, or a disputed notice or slip |
 | | `POST /entries/:id/concede` | Gives up a disputed stoppage's time |
-| | `POST /voyages/:id/close` | Issues a claim for each delivery, under its id. All cargo must be accounted for, every entry answered, and no notice or slip in dispute |
+| | `POST /voyages/:id/close` | Issues a claim for each delivery, under its id. All cargo must be accounted for, every entry answered, no notice or slip in dispute, and no time shared with a closed voyage of the barge |
 | | `POST /claims/:id/payments`, `DELETE /payments/:id` | Records a payment of `cents` with a `reference`, or deletes one |
 | Terminal | `POST /entries/:id/confirm`, `/dispute` | Answers an entry. One that's disputed can be confirmed later |
 | | `POST /entries/:id/release` | Lets the skipper withdraw an answered entry |
@@ -75,7 +81,7 @@ Times are RFC 3339, in whole minutes, between the loading and now. A list takes 
 
 The proofs begin at a voyage's rows as they were read from the database, and end at the values that are handed back to it or put in a statement. They don't cover SQL, JSON, sign-in or a call that panics. src/rules.stet says the rules of "How time is counted" for one minute, and calls none of the code that's proved against it.
 
-**Proved of the time and its price,** for any one voyage. Two voyages of the same barge aren't compared, so both can charge for the same minute.
+**Proved of the time and its price,** for any one voyage:
 
 - A delivery's timesheet has exactly the minutes that those rules give it, each under the right treatment, and its totals count them. That covers the clocks, the stoppages, and the nights, rest days and holidays.
 - Its agreed amount is the cost of its counted minutes beyond its share, to the cent below. Its disputed amount is what the disputed minutes would add.
@@ -87,6 +93,7 @@ The proofs begin at a voyage's rows as they were read from the database, and end
 **Proved of closing and claims:**
 
 - The test for closing passes exactly when each line's confirmed slips and shortage equal its load, and no entry is unanswered or in a dispute other than about a stoppage. Claims are issued only once it has passed.
+- Claims are issued only if the voyage shares no counted or disputed minute with the closed voyages that were found for its barge, and a voyage that's named in a refusal does share one. No answer after closing gives a free minute a price. Finding those voyages, by skipper, name and time, is only tested.
 - Closing saves a claim for each delivery with those amounts, and a statement shows the same ones. Once all cargo is accounted for, they don't depend on when they're worked out.
 - After closing, an answer can only change a disputed stoppage, and can't withdraw a barge's delay. It moves no other terminal's amounts, never lowers an agreed amount, and raises one only by what was in dispute. Each claim that the caller can reach is then saved again.
 - A confirmed or conceded entry changes status only by a withdrawal after a release. Without the terminal, a disputed stoppage can only be conceded. Only a terminal can confirm, dispute or release an entry, and only a skipper can concede or withdraw one.
@@ -107,5 +114,5 @@ So a saved claim equals the statement, provided that the SQL is right and that t
 - The Dutch time zone's data, and the cargo rows of a statement. A slow model checks timesheets, totals, prices and cargo balances on drawn contracts, through both changes of the clocks.
 - Who may see and do what on the other routes. Every route is tried between two voyages' parties, and between two terminals of one voyage. Timing and the gaps in ids aren't looked at.
 - The reports, the SQL, lost replies, and crashes during closing.
-- Races. Closing is overlapped with six other writes, at 25 offsets each and in varied orders of tasks.
+- Races. Closing is overlapped with six other writes, at 25 offsets each and in varied orders of tasks, and with the closing of a voyage that shares its time.
 - Size. test/largest.py takes two of the largest voyages through the built program, one full of slips and one of disputed stoppages.

@@ -235,6 +235,21 @@ pub proof fn late_answer_moves_claims_fairly(
         <= saved[holder].price.agreed_cents + saved[holder].price.disputed_cents
   }
 
+  // No free minute gets a price, so two closed voyages that share none never will.
+  claim every minute: Int {
+    not rules.is_priced(later, now, holder, minute) or rules.is_priced(before, then, holder, minute)
+  } by {
+    clocks_stand_still(before, then, later, now, holder, minute)
+    late_answer_moves_minute(
+      before,
+      later,
+      entry,
+      next,
+      before.deliveries[holder].terminal_id,
+      minute,
+    )
+  }
+
   late_answer_moves_minutes(before, then, later, now, entry, next, holder)
   spec delivery = before.deliveries[holder]
   spec was_counted = rules.minutes_booked(before, then, holder, :counted)

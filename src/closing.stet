@@ -9,6 +9,7 @@ import ./access { Skipper, Voyages }
 import ./claims
 import ./entries { Entry }
 import ./ledger { Ledger }
+import ./overlaps
 import ./rules
 import ./voyages { Line, Voyage }
 
@@ -54,11 +55,14 @@ fn close(skipper: Skipper, edit tx: Tx, id: Id<Voyages>) -> Voyage {
   claim before claims.issue(_, _, books, _) {
     books.voyage.closed_at is none
       and obstacle_to_closing(books) is none
-      and last ledger.load(_, _, id) returned loaded
-      and identical(loaded, books)
+      and any ledger.load(_, _, of) returned loaded { of == id and identical(loaded, books) }
   }
 
-  books = ledger.load(edit tx, skipper.party, id)
+  claim before claims.issue(_, _, books, now) {
+    any overlaps.check(_, _, checked, then) returned _ { identical(checked, books) and then == now }
+  }
+
+  (books, now) = (ledger.load(edit tx, skipper.party, id), Clock.now())
   books.voyage.check_is_open()
   match obstacle_to_closing(books) {
     some(:unsettled_entries) => fail error.conflict(
@@ -72,6 +76,8 @@ fn close(skipper: Skipper, edit tx: Tx, id: Id<Voyages>) -> Voyage {
     none => {}
   }
 
+  overlaps.check(edit tx, skipper, books, now)
+
   // This is the first write, so that the later of two closings runs again and finds it closed.
   closed = row.required(
     tx.execute_one<Voyage>(
@@ -79,7 +85,7 @@ fn close(skipper: Skipper, edit tx: Tx, id: Id<Voyages>) -> Voyage {
     )
   )
 
-  claims.issue(edit tx, skipper, books, Clock.now())
+  claims.issue(edit tx, skipper, books, now)
   closed
 }
 

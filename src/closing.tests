@@ -179,8 +179,8 @@ fn unloaded(take trip: Trip, from: Str, to: Str) -> Trip {
   trip
 }
 
-fn closed_on_monday(reference: Str = "26-01", barge: Str = "Vertrouwen") -> Trip {
-  trip = unloaded(new_trip().one_delivery(reference, barge), "02 06:00", "02 16:00")
+fn closed_on_monday(reference: Str = "26-01") -> Trip {
+  trip = unloaded(new_trip().one_delivery(reference), "02 06:00", "02 16:00")
   expect trip.close().status() == 200
   expect trip.claims() == [(54_000, 0)]
   trip
@@ -223,6 +223,27 @@ test "another barge's voyage isn't compared, and nor is another skipper's" {
       expect unloaded(other, "02 06:00", "02 18:00").close().status() == 200
       expect other.claims() == [(66_000, 0)]
     }
+  })
+}
+
+test "the refusal has the closed voyage's reference as it was typed" {
+  reference: Text = each(`"Maas" \ {reference} é`, "🚢".repeat(100))
+  with_server(() => {
+    second = unloaded(closed_on_monday(reference).one_delivery(), "02 06:00", "02 07:00")
+    expect second.close().text_at("error")
+      == "Voyage {reference} has counted or disputed some of the same time."
+  })
+}
+
+test "the other reasons for refusing to close come before an overlap" {
+  with_server(() => {
+    second = closed_on_monday().one_delivery("26-02")
+    _ = second.slip(second.wheat, 499_999, "02 06:00", "02 18:00")
+    expect summary(second.close()) == "unsettled_entries"
+    second.confirm_all()
+    expect summary(second.close()) == "cargo_unaccounted"
+    _ = second.shortage(second.wheat, 1)
+    expect summary(second.close()) == "overlapping_voyage"
   })
 }
 

@@ -2,6 +2,8 @@
 // database. NOTES.md lists what must always hold.
 
 import cores
+import error
+import json
 import keys
 import settings
 import system
@@ -38,6 +40,14 @@ fn add_routes(edit router: http.Router<Text>) {
   router.health("/healthz", () => true)
 }
 
+// An error's message is logged, so one that quotes the caller's own text is kept as its sentence.
+fn show_error(request: http.Request, e: error.Error) -> http.Response {
+  (sentence, values) = e.sentence() else return http.json_errors(request, e)
+  var message = sentence
+  for (name, value) in values { message = message.replace("\{{name}}", value) }
+  http.json(e.status, json.object().text("error", message).text("code", e.client_code()).finish())
+}
+
 // HOSTS lists the names that the server answers to, and DATABASE_URL names the database.
 fn main() {
   system.private_file_modes()  // so that this machine's other users can't read what it saves
@@ -67,7 +77,7 @@ fn main() {
         port,
         http_config,
         request => access.sign_in(request, admin_token),
-        http.json_errors,
+        show_error,
         add_routes,
       )
     }

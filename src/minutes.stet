@@ -11,6 +11,28 @@ pub data Span { from: Minute, to: Minute } where from <= to
 pub fn Span.size(self) -> Int { @to - @from }
 pub fn Span.has(self, minute: Int) -> Bool { @from <= minute < @to }
 
+pub spec fn is_in(spans: [Span], minute: Int) -> Bool {
+  any span in spans { span.has(minute) }
+}
+
+// Returns a minute that's in both lists.
+pub fn find_shared(ones: [Span], others: [Span]) -> Minute? {
+  claim if result is some(shared) {
+    is_in(ones, shared) and is_in(others, shared)
+  } else {
+    every minute: Int { not (is_in(ones, minute) and is_in(others, minute)) }
+  }
+
+  for one in ones {
+    for other in others {
+      from = max(one.from, other.from)
+      if from < min(one.to, other.to) { return from }
+    }
+  }
+
+  none
+}
+
 // A time that a caller sends.
 pub type WholeMinute = Moment where it.micros() % 60_000_000 == 0, "must be a whole minute"
 

@@ -185,6 +185,10 @@ pub spec fn is_priced(books: Ledger, now: Moment, holder: Int, minute: Int) -> B
     or is_booked(books, now, holder, :disputed, minute)
 }
 
+pub spec fn is_priced_for_anyone(books: Ledger, now: Moment, minute: Int) -> Bool {
+  any holder in 0..books.deliveries.size { is_priced(books, now, holder, minute) }
+}
+
 pub spec fn minutes_booked(books: Ledger, now: Moment, holder: Int, treatment: Treatment) -> Int {
   minutes.count(minute => is_booked(books, now, holder, treatment, minute))
 }

@@ -60,6 +60,20 @@ fn add(edit runs: List<Run>, new: Run) {
   }
 }
 
+// Adds the time that's counted or disputed.
+pub fn add_priced(edit spans: List<Span>, runs: [Run]) {
+  claim every minute: Int {
+    minutes.is_in(spans, minute)
+      == (minutes.is_in(old spans, minute)
+        or has_minute(runs, :counted, minute)
+        or has_minute(runs, :disputed, minute))
+  }
+
+  for run in runs {
+    if run.treatment is :counted | :disputed { spans.push(run.span) }
+  }
+}
+
 // So runs show nothing but what became of each minute.
 pub proof fn minutes_decide_runs(one: [Run], other: [Run]) {
   require are_joined(one), are_joined(other)
