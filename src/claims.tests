@@ -158,3 +158,92 @@ test "whatever fails during closing, the voyage has its claims exactly if it's c
     expect trip.skipper.get("/claims").int_at("items.size") == if is_closed { 2 } else { 0 }
   })
 }
+
+// ## A terminal's stoppage shows where the barge lay
+
+// The mill gave notice first, but the barge lay a day at the brewery's broken crane.
+fn with_broken_crane(answer: Str) -> (Trip, Reply) {
+  trip = new_trip().two_deliveries()
+  _ = trip.notice(trip.mill, "02 06:00")
+  _ = trip.notice(trip.brewery, "02 07:00")
+  _ = trip.slip(trip.barley, 250_000, "02 07:00", "02 09:00")
+  _ = trip.slip(trip.barley, 250_000, "03 09:00", "03 11:00")
+  _ = trip.slip(trip.wheat, 500_000, "03 12:00", "03 15:00")
+  trip.confirm_all()
+  crane = trip.stoppage(trip.brewery, "terminal", "02 09:00", "03 09:00")
+  expect act(trip.lieshout.client, answer, crane).status() == 200
+  expect trip.close().status() == 200
+  (trip, crane)
+}
+
+test "a receiver pays for its own terminal's stoppage, and not for another's" {
+  with_server(() => {
+    (trip, _) = with_broken_crane("confirm")
+    expect trip.claims() == [(6_000, 0), (72_000, 0)]
+    shown = trip.statement()
+    expect [0, 1].map(i => shown.int_at("deliveries.{i}.minutes.counted")) == [300, 960]
+  })
+}
+
+test "after closing, a terminal's disputed stoppage can only be confirmed or conceded" {
+  is_confirmed = each(true, false)
+  with_server(() => {
+    (trip, crane) = with_broken_crane("dispute")
+    terminal = trip.lieshout.client
+    expect act(terminal, "release", crane).text_at("code") == "voyage_closed"
+    expect act(trip.skipper, "withdraw", crane).text_at("code") == "voyage_closed"
+    expect trip.claims() == [(6_000, 0), (0, 72_000)]
+
+    _ = if is_confirmed {
+      act(terminal, "confirm", crane)
+    } else {
+      act(trip.skipper, "concede", crane)
+    }
+
+    expect trip.claims() == [(6_000, 0), (if is_confirmed { 72_000 } else { 0 }, 0)]
+  })
+}
+
+table owed_for_refused_cargo(has_notice: Bool, has_stoppage: Bool) -> (Int, Int) {
+  true | true => (192_000, 12_000)
+  _    | _    => (0, 222_000)
+}
+
+test "a receiver that refuses its cargo pays for its stoppage, once its clock has started" {
+  (has_notice, has_stoppage) = (each(true, false), each(true, false))
+  with_server(() => {
+    trip = new_trip().two_deliveries()
+    if has_notice { _ = trip.notice(trip.mill, "02 06:00") }
+    if has_stoppage {
+      _ = trip.stoppage(trip.mill, "terminal", "02 06:00", "05 06:00")
+    }
+
+    _ = trip.notice(trip.brewery, "02 07:00")
+    _ = trip.shortage(trip.wheat, 500_000)
+    _ = trip.slip(trip.barley, 500_000, "05 08:00", "05 12:00")
+    trip.confirm_all()
+    expect trip.close().status() == 200
+
+    (mill, brewery) = owed_for_refused_cargo(has_notice, has_stoppage)
+    expect trip.claims() == [(mill, 0), (brewery, 0)]
+  })
+}
+
+test "a clock that has stopped runs during a terminal's stoppage, and not in the gap before it" {
+  with_server(() => {
+    trip = new_trip().one_delivery()
+    _ = trip.notice(trip.mill, "02 06:00")
+    _ = trip.slip(trip.wheat, 500_000, "02 06:00", "02 10:00")
+    trip.confirm_all()
+    _ = act(
+      trip.veghel.client,
+      "dispute",
+      trip.stoppage(trip.mill, "terminal", "02 12:00", "02 14:00"),
+    )
+    expect trip.close().status() == 200
+    expect trip.claims() == [(18_000, 12_000)]
+    expect trip.statement().json_at("deliveries.0.timesheet")
+      == `[{"starts_at":"2026-11-02T05:00:00.000Z","ends_at":"2026-11-02T09:00:00.000Z","treatment":"counted"},`
+        + `{"starts_at":"2026-11-02T11:00:00.000Z","ends_at":"2026-11-02T13:00:00.000Z","treatment":"disputed"}]`
+  })
+}
