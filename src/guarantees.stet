@@ -6,6 +6,7 @@ import ./entries { Entry }
 import ./ledger { Ledger, Reckoning }
 import ./minutes
 import ./rules
+import ./runs
 import ./timesheet { Treatment }
 import ./voyages { Delivery, Line }
 
@@ -79,6 +80,36 @@ pub proof fn no_minute_is_lost(books: Ledger, now: Moment, minute: Int) {
 
   prove leader(books, now, minute, books.deliveries.size) is some(holder)
     and rules.has_minute(books, now, holder, minute)
+}
+
+// An entry blames the delivery's terminal for a minute, by which its clock had started.
+spec fn lay_at(books: Ledger, delivery: Delivery, minute: Int) -> Bool {
+  rules.has_started(books, delivery, minute) and any entry in books.entries {
+    entry.delivery_id == delivery.id
+      and entry.cause == some(:terminal)
+      and entry.status != :withdrawn
+      and rules.lasts_through(entry, minute)
+  }
+}
+
+// While the barge lies at one receiver's stoppage, another has the minute only if it was being
+// unloaded or had a stoppage too. The minute isn't lost either.
+pub proof fn nobody_pays_for_anothers_stoppage(
+  books: Ledger,
+  now: Moment,
+  stopped: Size,
+  other: Size,
+  treatment: Treatment,
+  minute: Int,
+) {
+  require stopped < books.deliveries.size, other < books.deliveries.size
+  require lay_at(books, books.deliveries[stopped], minute)
+  claim is_kept_waiting(books, now, minute)
+  claim if books.reckon(now) returns shown
+      and runs.has_minute(shown[other].runs, treatment, minute) {
+    lay_at(books, books.deliveries[other], minute)
+      or rules.is_unloading(books, books.deliveries[other], minute)
+  }
 }
 
 // A stoppage stands as it was entered, but a notice or a slip needs its terminal's word.
