@@ -5,14 +5,14 @@
 SPEC.md is a brief, so these were decided without the owner.
 
 1. **How are the allowed hours shared?** By weight. Each receiver has its own share, and pays for what it uses beyond that. Time that one receiver saves doesn't pass to another, so a slow receiver can owe money on a voyage that as a whole stayed within its hours.
-2. **Who has a minute when several receivers keep the barge waiting?** The one that's being unloaded. If none is, or several are, the one whose clock started first, and then the one that's first in the contract. So a receiver that gave notice first pays while the barge lies at another terminal whose crane is broken, even if that stoppage is disputed. The alternative is to give a stoppage's minutes to its own terminal.
+2. **Who has a minute when several receivers keep the barge waiting?** One that's being unloaded, then one that has a `terminal` stoppage, and then any other. Within each group it's the one whose clock started first, and then the one that's first in the contract.
 3. **Do nights, holidays and rain count once the allowed hours are used up?** No. The contract's rules apply to the whole stay, even to a night in which the terminal worked. Many charters say "once on demurrage, always on demurrage", and such a contract can't be entered.
 4. **What if the parties never agree?** The association only looks, and can't rule on a dispute. A terminal that won't confirm a slip keeps the voyage open, so no receiver on it gets a claim. Its clock runs on, and the association sees that cargo as undelivered.
 5. **May a terminal report a delay that the skipper left out?** No, only the skipper makes entries. The terminal can dispute the slip until the delay has been entered. That only protects it if the delay is on its own delivery, and it answers the delay first. The skipper can withdraw an unanswered delay alone, or one at another terminal with that terminal's release, and the time is then charged.
 6. **Is waiting priced by the day?** By the minute, at the contract's hourly rate, since a day has no fixed length once nights are left out.
 7. **May a terminal learn anything of the others?** It has to learn a little. A minute goes to only one delivery, so a late start or a gap in its timesheet shows that another delivery had the barge then. Its share of the allowed hours shows roughly what the rest of the cargo weighs, and since ids are consecutive, a gap in them shows that other rows exist.
 8. **Can a barge have two voyages at once?** Yes, but the second can't close while it shares a counted or disputed minute with the first. A barge is only a name that its skipper types, so other skippers' voyages are never compared.
-9. **Who pays for waiting on cargo that's never unloaded?** A shortage takes the clock back to the delivery's last slip, or to nothing if it has none. So a receiver that keeps the barge for days and then refuses its cargo doesn't pay for them, and the next in the queue does, if its clock was running. The alternative is a shortage with a time, which the terminal confirms.
+9. **Who pays for waiting on cargo that's never unloaded?** Its receiver, for the `terminal` stoppages on its delivery, once its clock has started. Apart from those, a shortage takes the clock back to the delivery's last slip, or to nothing if it has none, and the waiting goes to the next in the queue, if its clock was running.
 10. **May a skipper delete a voyage whose cargo is undelivered?** Yes, alone, once its entries are withdrawn, since that's how a wrong contract is mended. Its cargo, shortages and withdrawn disputed slips then leave the association's view. The alternative is to keep it, marked as canceled.
 11. **May one skipper store any amount?** Yes. Voyages, withdrawn entries and payments have no quota, since the association chooses who gets an account.
 
@@ -25,15 +25,16 @@ SPEC.md is a brief, so these were decided without the owner.
 5. A voyage closes only when every loaded kilogram is unloaded or recorded as a shortage, and no kilogram is counted twice.
 6. Neither side can undo alone what both have agreed, and nobody is recorded as paying more than that.
 7. A skipper sees only their own voyages, and a terminal only its own deliveries.
-8. A saved claim always equals the statement.
+8. A saved claim always equals the statement, and a closed voyage keeps both when the rules change.
+9. Nothing that's done at one terminal after closing moves another terminal's claim.
 
 ## Other rules
 
 - A stoppage that the skipper blames on the barge is free even while it's disputed, so its disputed price is nothing.
-- The barge's delays apply to every delivery of their voyage. Any other stoppage applies to all of the voyage's deliveries at its terminal, and to no others.
+- The barge's delays apply to every delivery of their voyage. Any other stoppage applies to all of the voyage's deliveries at its terminal, and to no others. But a `terminal` stoppage only runs the clock of the delivery that it's entered on.
 - A stoppage stands as it was entered until the terminal disputes it. A notice or a slip affects the clock only once it's confirmed, so a statement goes on counting while a delivery's last slip waits for its answer.
 - Time that's free for any reason is never in dispute, and is shown under the first of: barge, holiday, night, conceded, rain.
-- A delivery with no slips, whose cargo is all recorded as short, owes nothing.
+- A delivery with no slips, whose cargo is all recorded as short, owes only for its `terminal` stoppages, and nothing if it has no notice.
 - A part of a cent is rounded down, once for each delivery. Shares of the allowed time are whole minutes that add up to the contract's hours.
 - No public holidays are built in. A contract lists its own.
 - A shortage needs no confirmation. The skipper can change it until the voyage is closed.
@@ -41,7 +42,7 @@ SPEC.md is a brief, so these were decided without the owner.
 - A delivery has one arrival notice, a cargo line one slip for each number, a claim one payment for each reference, and a skipper one voyage for each reference. A withdrawn entry frees its place.
 - If a voyage shares time with several closed ones, the refusal names the one that was entered first.
 - Accents count in a barge's name, but not whether one was typed as one character or two.
-- After closing, only a disputed stoppage can change, and one that's blamed on the barge can't be withdrawn. So an agreed claim can rise by what was in dispute, and never falls.
+- After closing, only a disputed stoppage can change, and only rain can be released or withdrawn, whenever the voyage was closed. So an agreed claim can rise by what was in dispute, and never falls.
 - An open voyage has no claims yet, so its waiting time is in its statement and not in the association's totals.
 - Only the skipper records a payment, or deletes one that was a mistake. Receivers have no accounts.
 - A terminal is one account. It sees a voyage's terms, and may see that the barge was delayed or busy elsewhere, but no other terminal's cargo or entries.

@@ -4,7 +4,7 @@ An HTTP service on Postgres that works out which receiver of a part cargo owes a
 
 ## Running it
 
-Build it with `stet release`, and start the program in out/ with `DATABASE_URL` (Postgres 14 or later) and `ADMIN_TOKEN`, which is the association's token. `HOST` and `PORT` default to 127.0.0.1 and 8080, and `HOSTS` lists the names that it answers to. To try it on a development database:
+Build it with `stet release`, and start the program in out/ with `DATABASE_URL` (Postgres 14 or later) and `ADMIN_TOKEN`, which is the association's token. `HOST` and `PORT` default to 127.0.0.1 and 8080, and `HOSTS` lists the names that it answers to. Stop any older build before you start a new one, since they may count time differently. To try it on a development database:
 
     export ADMIN_TOKEN=$(openssl rand -hex 16)
     stet run
@@ -42,7 +42,9 @@ get $ADMIN_TOKEN /reports/terminals
 
 ## How time is counted
 
-A *delivery* is the cargo for one receiver at one terminal. Its clock starts `notice_hours` after its arrival notice, or when unloading begins if that's sooner. It runs until all of its cargo is on a confirmed slip or recorded as a shortage, and then stops at the end of its last slip. Where clocks overlap, a minute goes to the delivery that's being unloaded, or else to the one whose clock started first.
+A *delivery* is the cargo for one receiver at one terminal. Its clock starts `notice_hours` after its arrival notice, or when unloading begins if that's sooner. It runs until all of its cargo is on a confirmed slip or recorded as a shortage, and then stops at the end of its last slip. Once it has started, it also runs during each `terminal` stoppage on that delivery, however that's answered, but not in a gap before one.
+
+Where clocks overlap, a minute goes first to a delivery that's being unloaded, then to one that has such a stoppage, and then to any other. Among equals it goes to the one whose clock started first. **So skippers should enter a `terminal` stoppage whenever a terminal keeps the barge while another receiver's clock runs,** as when its crane breaks or it refuses its cargo. Otherwise the other receiver may pay for that time. A voyage that was closed before stoppages could move a minute keeps its statement and its claims.
 
 The barge's own delays are free. So are the contract's `night`, `rest_days` and `holidays`, in Dutch time, and rain unless `rain_counts`. Each delivery has a share of `allowed_hours` by weight, and pays the hourly rate for each counted minute beyond it. The time of a disputed stoppage is left out, and `disputed_cents` is what it would add. A statement is provisional until the voyage is closed.
 
@@ -87,6 +89,7 @@ The proofs begin at a voyage's rows as they were read from the database, and end
 - Its agreed amount is the cost of its counted minutes beyond its share, to the cent below. Its disputed amount is what the disputed minutes would add.
 - No minute is charged to two receivers, and each minute in which a clock runs goes to one of them. No minute of a night, a holiday or a barge's delay is priced for anyone.
 - An agreed amount is never more than the cost of the receiver's own clock time, less its share, the barge's delays, the time that the contract leaves out, and its terminal's disputed or conceded stoppages.
+- During a `terminal` stoppage on a delivery whose clock has started, another delivery has a minute only if it's being unloaded or has such a stoppage too. That leaves out voyages that were closed before this rule, and telling those apart is only tested.
 - A notice or a slip that isn't confirmed changes nobody's time or price.
 - The shares of the allowed time add up to the contract's, and each is within a minute of exact. Weighing the deliveries and saving their shares is only tested.
 
@@ -95,7 +98,7 @@ The proofs begin at a voyage's rows as they were read from the database, and end
 - The test for closing passes exactly when each line's confirmed slips and shortage equal its load, and no entry is unanswered or in a dispute other than about a stoppage. Claims are issued only once it has passed.
 - Claims are issued only if the voyage shares no counted or disputed minute with the closed voyages that were found for its barge, and a voyage that's named in a refusal does share one. No answer after closing gives a free minute a price. Finding those voyages, by skipper, name and time, is only tested.
 - Closing saves a claim for each delivery with those amounts, and a statement shows the same ones. Once all cargo is accounted for, they don't depend on when they're worked out.
-- After closing, an answer can only change a disputed stoppage, and can't withdraw a barge's delay. It moves no other terminal's amounts, never lowers an agreed amount, and raises one only by what was in dispute. Each claim that the caller can reach is then saved again.
+- After closing, an answer can only change a disputed stoppage, and can only withdraw rain. It moves no other terminal's amounts, never lowers an agreed amount, and raises one only by what was in dispute. Each claim that the caller can reach is then saved again.
 - A confirmed or conceded entry changes status only by a withdrawal after a release. Without the terminal, a disputed stoppage can only be conceded. Only a terminal can confirm, dispute or release an entry, and only a skipper can concede or withdraw one.
 
 So a saved claim equals the statement, provided that the SQL is right and that transactions are serializable, which are only tested.
@@ -105,7 +108,7 @@ So a saved claim equals the statement, provided that the SQL is right and that t
 **Checked by the database at each commit:**
 
 - A line's slips and shortage never exceed its load, and equal it on a closed voyage.
-- Closing gives each delivery a claim, and there's none before that. A closed voyage isn't reopened, gets no new entry, and no entry of it changes but a disputed stoppage.
+- Closing gives each delivery a claim, and there's none before that. A closed voyage isn't reopened, gets no new entry, and no entry of it changes but a disputed stoppage. Of those, only rain is withdrawn.
 - A confirmed or conceded entry changes status only by a withdrawal after a release, and only a withdrawn entry is deleted.
 - A claim isn't deleted, its agreed amount never falls, its agreed and disputed amounts together never rise, and its payments never exceed what's agreed.
 
@@ -113,6 +116,7 @@ So a saved claim equals the statement, provided that the SQL is right and that t
 
 - The Dutch time zone's data, and the cargo rows of a statement. A slow model checks timesheets, totals, prices and cargo balances on drawn contracts, through both changes of the clocks.
 - Who may see and do what on the other routes. Every route is tried between two voyages' parties, and between two terminals of one voyage. Timing and the gaps in ids aren't looked at.
+- That voyages which an older build closed keep their statements and claims.
 - The reports, the SQL, lost replies, and crashes during closing.
 - Races. Closing is overlapped with six other writes, at 25 offsets each and in varied orders of tasks, and with the closing of a voyage that shares its time.
-- Size. test/largest.py takes two of the largest voyages through the built program, one full of slips and one of disputed stoppages.
+- Size. test/largest.py takes three of the largest contracts through the built program: one full of slips, one of disputed stoppages, and one that overlaps that.

@@ -90,9 +90,10 @@ test "a terminal can't tell how another's claim is settled and paid" {
     trip.unload_slowly()
     trip.confirm_all()
 
-    // Veghel has a dispute too, and each answer to it prices the voyage again.
+    // Veghel has disputes too, and each answer to one prices the voyage again.
     silo = trip.stoppage(trip.mill, "terminal", "22 08:00", "22 09:00")
-    _ = act(trip.veghel.client, "dispute", silo)
+    rain = trip.stoppage(trip.mill, "rain", "22 09:00", "22 10:00")
+    for entry in [silo, rain] { _ = act(trip.veghel.client, "dispute", entry) }
     crane = trip.stoppage(trip.brewery, "terminal", "24 09:30", "24 11:00")
     _ = act(trip.lieshout.client, "dispute", crane)
     expect trip.close().status() == 200
@@ -103,7 +104,8 @@ test "a terminal can't tell how another's claim is settled and paid" {
       paid
     })
 
-    expect act(trip.veghel.client, "release", silo).status() == 200
+    expect act(trip.veghel.client, "release", rain).status() == 200
+    expect act(trip.veghel.client, "release", silo).status() == 409
     expect act(trip.veghel.client, "release", crane).status() == 404
     ask_about(edit worlds, trip)
   })

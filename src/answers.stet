@@ -76,7 +76,7 @@ spec fn is_late_answer(entry: Entry, next: Entry) -> Bool {
   entry.kind == :stoppage
     and entry.status == :disputed
     and next.status != :pending
-    and not (entry.cause == some(:barge) and next.status == :withdrawn)
+    and (next.status != :withdrawn or entry.cause == some(:rain))
     and next == Entry {
       ..entry,
       status: next.status,
@@ -85,8 +85,8 @@ spec fn is_late_answer(entry: Entry, next: Entry) -> Bool {
     }
 }
 
-// Only disputes about stoppages outlast a voyage. A barge's delay can't be withdrawn then, since
-// that could raise the claims at other terminals.
+// Only disputes about stoppages outlast a voyage. Only rain can be withdrawn then, since any other
+// could raise the claims at other terminals.
 fn is_allowed_after_closing(entry: Entry, action: Action) -> Bool {
   claim if result and after(entry, action) is some(next) { is_late_answer(entry, next) }
 
@@ -97,7 +97,7 @@ fn is_allowed_after_closing(entry: Entry, action: Action) -> Bool {
 
   entry.kind == :stoppage
     and entry.status == :disputed
-    and not (entry.cause == some(:barge) and action is :release | :withdraw)
+    and (entry.cause == some(:rain) or action is not :release | :withdraw)
 }
 
 // Every change to an entry is saved here.
@@ -168,6 +168,7 @@ fn withdraw(skipper: Skipper, edit tx: Tx, id: Id<Entries>) -> Entry {
 // Two readings of a closed voyage, which may list its entries in any order.
 spec fn are_closed_alike(before: Ledger, later: Ledger) -> Bool {
   later.voyage.terms.value == before.voyage.terms.value
+    and rules.has_holdups(later) == rules.has_holdups(before)
     and later.deliveries == before.deliveries
     and rules.is_all_accounted_for(before)
     and rules.is_all_accounted_for(later)

@@ -57,7 +57,8 @@ test "disputes that are settled after closing move into the agreed claim, or out
 
 type Ending = confirmed | conceded | withdrawn
 
-// The stoppage is entered for the mill, and takes 30 euros of its time and 30 of the brewery's.
+// The stoppage is entered for the mill, and takes 30 euros of its time and 30 of the brewery's. If
+// it's blamed on the terminal, all 60 are the mill's.
 test "however a dispute ends after closing, each saved claim is the statement's" {
   set_time_limit(2m)
   (cause, ending) = (each("barge", "rain", "terminal"), each(Ending.all))
@@ -71,11 +72,13 @@ test "however a dispute ends after closing, each saved claim is the statement's"
     _ = act(terminal, "dispute", stoppage)
     expect trip.close().status() == 200
 
-    is_barge = cause == "barge"
-    reaches_brewery = is_barge or is_one_terminal
-    disputed = if is_barge { 0 } else { 3_000 }
-    expect trip.claims()
-      == [(45_000, disputed), if reaches_brewery { (9_000, disputed) } else { (12_000, 0) }]
+    issued: List<(Int, Int)> = match cause {
+      "barge" => [(45_000, 0), (9_000, 0)]
+      "terminal" => [(45_000, 6_000), (9_000, 0)]
+      else => [(45_000, 3_000), if is_one_terminal { (9_000, 3_000) } else { (12_000, 0) }]
+    }
+
+    expect trip.claims() == issued
 
     wait(24h)
     replies: List<Reply> = match ending {
@@ -84,13 +87,12 @@ test "however a dispute ends after closing, each saved claim is the statement's"
       :withdrawn => [act(terminal, "release", stoppage), act(trip.skipper, "withdraw", stoppage)]
     }
 
-    status = if is_barge and ending == :withdrawn { 409 } else { 200 }
-    expect replies.all(reply => reply.status() == status)
+    is_refused = cause != "rain" and ending == :withdrawn
+    expect replies.all(reply => reply.status() == if is_refused { 409 } else { 200 })
 
     counts = ending == :withdrawn or (ending == :confirmed and cause == "terminal")
-    added = if counts { disputed } else { 0 }
-    expect trip.claims()
-      == [(45_000 + added, 0), (if reaches_brewery { 9_000 + added } else { 12_000 }, 0)]
+    settled = issued.map(((agreed, disputed)) => (agreed + if counts { disputed } else { 0 }, 0))
+    expect trip.claims() == if is_refused { issued } else { settled }
   })
 }
 

@@ -79,11 +79,10 @@ fn close(skipper: Skipper, edit tx: Tx, id: Id<Voyages>) -> Voyage {
   overlaps.check(edit tx, skipper, books, now)
 
   // This is the first write, so that the later of two closings runs again and finds it closed.
-  closed = row.required(
-    tx.execute_one<Voyage>(
-      "update {access.voyages(skipper.party)} set closed_at = now() where id = {id} returning *"
-    )
-  )
+  closed = row.required(tx.execute_one<Voyage>("""
+    update {access.voyages(skipper.party)} set closed_at = now(), closed_with_holdups = true
+    where id = {id} returning *
+    """))
 
   claims.issue(edit tx, skipper, books, now)
   closed

@@ -38,13 +38,15 @@ test "after closing, only a disputed stoppage can change" {
     rain = trip.stoppage(trip.mill, "rain", "22 08:00", "22 09:00")
     trip.confirm_all()
     hatch = trip.stoppage(trip.mill, "barge", "22 09:00", "22 10:00")
-    _ = act(terminal, "dispute", hatch)
-    for entry in [rain, hatch] { expect act(terminal, "release", entry).status() == 200 }
+    crane = trip.stoppage(trip.mill, "terminal", "22 11:00", "22 12:00")
+    for entry in [hatch, crane] { _ = act(terminal, "dispute", entry) }
+    for entry in [rain, hatch, crane] { expect act(terminal, "release", entry).status() == 200 }
     expect trip.close().status() == 200
 
     for refused in [
       act(trip.skipper, "withdraw", rain),
       act(trip.skipper, "withdraw", hatch),
+      act(trip.skipper, "withdraw", crane),
       trip.stoppage(trip.mill, "rain", "22 10:00", "22 11:00"),
       trip.shortage(trip.rye, 0),
       trip.skipper.delete("/voyages/{trip.id}"),

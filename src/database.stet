@@ -207,5 +207,22 @@ pub Migrations is db.Schema {
           add constraint admin_has_no_stored_token check (id <> 1 or token_hash is null)
         """,
     ),
+
+    // Closing sets this, so it stays false for whatever an older build has closed. That build's
+    // statements would differ from the claims that are issued now, so it must not start again.
+    db.step(
+      "add_closed_with_holdups",
+      "alter table voyage add column closed_with_holdups boolean not null default false",
+    ).block_rollback(),
+    db_rules.on_update(
+      "closed_voyage_keeps_terminal_stoppages",
+      "entry",
+      """
+        old.cause is null or old.cause <> 'terminal' or new.status <> 'withdrawn'
+        or not exists (
+          select 1 from delivery join voyage on voyage.id = delivery.voyage_id
+          where delivery.id = old.delivery_id and voyage.closed_at is not null)
+        """,
+    ),
   ]
 }

@@ -6,6 +6,7 @@ import server/db
 import server/scenarios
 import server/test_db
 import ./helpers { Trip, act, new_trip, with_server }
+import ./main
 
 with scenarios
 with Keys, keys.KeyChecks = helpers.server_keys()
@@ -78,6 +79,7 @@ test "the database itself won't close a voyage that has cargo aboard" {
 test "the database only lets a closed voyage's disputes end" {
   with_server(() => {
     trip = ready_to_close()
+    _ = act(trip.veghel.client, "dispute", trip.stoppage(trip.mill, "rain", "22 12:00", "22 13:00"))
     expect_allowed("update entry set is_released = true")
     expect trip.close().status() == 200
     expect_breaks(
@@ -93,7 +95,13 @@ test "the database only lets a closed voyage's disputes end" {
     expect_breaks(rule, "update entry set status = 'withdrawn' where cause = 'rain'")
     expect_breaks(rule, "update entry set status = 'withdrawn' where cause = 'barge'")
     expect_breaks(rule, "update entry set status = 'pending' where cause = 'terminal'")
-    expect_allowed("update entry set status = 'withdrawn' where cause = 'terminal'")
+    expect_breaks(
+      "closed_voyage_keeps_terminal_stoppages",
+      "update entry set status = 'withdrawn' where cause = 'terminal'",
+    )
+    expect_allowed(
+      "update entry set status = 'withdrawn' where cause = 'rain' and status = 'disputed'"
+    )
   })
 }
 
@@ -106,5 +114,80 @@ test "the database lets an agreed claim rise only by what was disputed" {
     expect_allowed(
       "update claim set agreed_cents = agreed_cents + disputed_cents, disputed_cents = 0"
     )
+  })
+}
+
+// ## Rows from before there were holdups
+
+// On each voyage the barge lay a day at the brewery's broken crane. The first was closed with that
+// confirmed, and the second with it disputed. The third is still open.
+const old_rows: Sql = """
+  insert into account (name, role) values ('ann', 'skipper'), ('A', 'terminal'), ('B', 'terminal');
+  insert into voyage (skipper_id, reference, barge, loaded_at, terms)
+    select 2, '26-0' || n, 'Vertrouwen', '2026-11-01 08:00Z',
+      jsonb_build_object('allowed_hours', 8, 'hourly_rate_cents', 6000, 'rain_counts', false,
+        'night', jsonb_build_object('from', '18:00', 'to', '06:00'))
+    from generate_series(1, 3) n;
+  insert into delivery (id, voyage_id, terminal_id, receiver, allowed_minutes)
+    select 10 * id + terminal, id, terminal, 'r', 240 from voyage, generate_series(3, 4) terminal;
+  insert into cargo_line (id, delivery_id, goods, loaded_kg) select id, id, 'g', 500000 from delivery;
+  insert into entry (delivery_id, kind, status, starts_at, ends_at, cause, line_id, slip_number, kg, note)
+    select id, kind, case when id = 24 and kind = 'stoppage' then 'disputed' else 'confirmed' end,
+      ('2026-11-' || starts || '+01')::timestamptz, ('2026-11-' || ends || '+01')::timestamptz, cause,
+      case when kind = 'slip' then id end, case when kind = 'slip' then starts end, kg, ''
+    from delivery join (values
+      (3, 'notice', '02 06:00', '02 06:00', null, null),
+      (3, 'slip', '03 12:00', '03 15:00', null, 500000),
+      (4, 'notice', '02 07:00', '02 07:00', null, null),
+      (4, 'slip', '02 07:00', '02 09:00', null, 250000),
+      (4, 'slip', '03 09:00', '03 11:00', null, 250000),
+      (4, 'stoppage', '02 09:00', '03 09:00', 'terminal', null)
+    ) given (terminal, kind, starts, ends, cause, kg) on terminal = terminal_id;
+  with issued as (
+    insert into claim select id, case when terminal_id = 3 then 78000 else 0 end, 0
+    from delivery where voyage_id < 3)
+  update voyage set closed_at = now() where id < 3
+  """
+
+fn with_old_rows(scene: fn()) {
+  test_db.run(main.main, Migrations.steps[..23], inserts: [old_rows], scene)
+}
+
+fn old_trip(id: Int) -> Trip {
+  (mill, brewery) = (10 * id + 3, 10 * id + 4)
+  Trip {
+    id,
+    month: "2026-11",
+    skipper: helpers.sign_in("ann", 2).client,
+    veghel: helpers.sign_in("A", 3),
+    lieshout: helpers.sign_in("B", 4),
+    mill,
+    brewery,
+    wheat: mill,
+    rye: helpers.no_such_id,
+    barley: brewery,
+  }
+}
+
+test "a voyage that was closed before there were holdups keeps its statement and its claims" {
+  answer = each("confirm", "concede")
+  with_old_rows(() => {
+    expect old_trip(1).claims() == [(78_000, 0), (0, 0)]
+
+    trip = old_trip(2)
+    expect trip.claims() == [(78_000, 0), (0, 0)]
+    party = if answer == "confirm" { trip.lieshout.client } else { trip.skipper }
+    crane = party.get("/entries?status=disputed").int_at("items.0.id")
+    expect party.post("/entries/{crane}/{answer}", "").status() == 200
+    expect trip.claims() == [(78_000, 0), (0, 0)]
+    expect not trip.skipper.get("/voyages").contains("holdups")
+  })
+}
+
+test "a voyage that was still open has holdups, and is compared with those that were closed" {
+  with_old_rows(() => {
+    trip = old_trip(3)
+    expect trip.statement().int_at("deliveries.1.agreed_cents") == 72_000
+    expect trip.close().text_at("error").starts_with("Voyage 26-01 ")
   })
 }

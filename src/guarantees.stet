@@ -103,7 +103,7 @@ pub proof fn nobody_pays_for_anothers_stoppage(
   minute: Int,
 ) {
   require stopped < books.deliveries.size, other < books.deliveries.size
-  require lay_at(books, books.deliveries[stopped], minute)
+  require rules.has_holdups(books), lay_at(books, books.deliveries[stopped], minute)
   claim is_kept_waiting(books, now, minute)
   claim if books.reckon(now) returns shown
       and runs.has_minute(shown[other].runs, treatment, minute) {
@@ -117,6 +117,7 @@ spec fn stands(entry: Entry) -> Bool { entry.kind == :stoppage or entry.status =
 
 spec fn has_only_what_stands(books: Ledger, bare: Ledger) -> Bool {
   bare.voyage.terms.value == books.voyage.terms.value
+    and rules.has_holdups(bare) == rules.has_holdups(books)
     and bare.deliveries == books.deliveries
     and bare.lines == books.lines
     and bare.entries == books.entries.filter(stands)

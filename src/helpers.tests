@@ -29,6 +29,10 @@ pub data Account { id: Int, client: TestClient }
 pub fn add_account(name: Str, role: Str) -> Account {
   body = json.object().text("name", name).text("role", role).finish()
   id = association().post("/accounts", body).int_at("id")
+  sign_in(name, id)
+}
+
+pub fn sign_in(name: Str, id: Int) -> Account {
   token = association().post("/accounts/{id}/token", "").text_at("token")
   Account { id, client: with_token(name, token) }
 }
@@ -96,7 +100,7 @@ fn add_voyage(skipper: TestClient, veghel: Account, lieshout: Account, name: Str
 // These are other voyages for a trip's parties, loaded on 1 November 2026. They have the same rate
 // and nights, but no notice period, rest days or holidays. Each delivery is one line of 500 tonnes.
 
-const no_such_id = 0
+pub const no_such_id = 0
 
 // The mill's wheat, with 1 allowed hour.
 pub fn Trip.one_delivery(self, reference: Str = "26-01", barge: Str = "Vertrouwen") -> Trip {

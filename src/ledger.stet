@@ -28,7 +28,10 @@ pub fn load(edit tx: Tx, party: Party, id: Id<Voyages>) -> Ledger {
     voyage: voyages.find(edit tx, party, id),
     deliveries: tx.all<Delivery>("select * from {rows.deliveries} order by id"),
     lines: tx.all<Line>("select * from {rows.lines} order by id"),
-    entries: tx.all<Entry>("select * from {rows.entries} where status <> 'withdrawn'"),
+    // Any order gives the same timesheet, but this one is the fastest to search.
+    entries: tx.all<Entry>(
+      "select * from {rows.entries} where status <> 'withdrawn' order by starts_at"
+    ),
   }
 }
 
@@ -122,8 +125,32 @@ fn Ledger.wait_for(self, delivery: Delivery, now: Moment) -> Wait {
     @lines.any(line => line.delivery_id == delivery.id and @balance(line).undelivered_kg() > 0)
   end = if is_running { minute_of(now) } else { unloadings.map(span => span.to).max() else from }
 
-  // The notice period may not have ended yet.
-  Wait { terminal_id: delivery.terminal_id, span: Span { from, to: max(from, end) }, unloadings }
+  Wait {
+    terminal_id: delivery.terminal_id,
+    span: Span { from, to: max(from, end) },  // The notice period may not have ended yet.
+    unloadings,
+    holdups: if starts.is_empty() { [] } else { @holdups_of(delivery, from) },
+  }
+}
+
+// A terminal's stoppage shows where the barge lay, whatever its answer.
+fn Ledger.holdups_of(self, delivery: Delivery, clock_start: Minute) -> List<Span> {
+  claim every minute: Int {
+    minutes.is_in(result, minute)
+      == (clock_start <= minute and rules.is_lying_at(self, delivery, minute))
+  }
+
+  if not @voyage.has_holdups() { return [] }
+  var holdups = List<Span>()
+  for entry in @entries {
+    if entry.delivery_id != delivery.id or entry.cause != some(:terminal) { continue }
+    span = span_of(entry)
+    if entry.status != :withdrawn and clock_start < span.to {
+      holdups.push(Span { from: max(span.from, clock_start), to: span.to })
+    }
+  }
+
+  holdups
 }
 
 // A stoppage stands as the skipper entered it until the terminal disputes it.

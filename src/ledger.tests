@@ -48,6 +48,8 @@ fn Drawn.to(self) -> Int {
 
 fn Drawn.has(self, minute: Int) -> Bool { @from() <= minute < @to() }
 
+type State = open | closed | closed_before_holdups
+
 data Case {
   drawn: List<Drawn>,
   terminals: [Terminal; 3],
@@ -60,6 +62,7 @@ data Case {
   rest_days: (Weekday?, Weekday?),
   holidays: (Day?, Day?),  // counted from the Saturday
   rain_counts: Bool,
+  state: State,
 }
 
 fn Case.moment(self, minute: Int) -> Moment {
@@ -103,7 +106,8 @@ fn Case.ledger(self) -> Ledger {
     barge: "b",
     loaded_at: @moment(0),
     terms: json.AsText(@terms()),
-    closed_at: none,
+    closed_at: if @state == :open { none } else { @moment(last_step * step) },
+    closed_with_holdups: @state == :closed,
   }
 
   // Ids aren't positions, so that one can't be used for the other.
@@ -155,12 +159,21 @@ fn Case.ledger(self) -> Ledger {
 // ## The model
 
 fn Case.model_holder(self, minute: Int) -> Int? {
-  var waiting = List<(Bool, Int, Int)>()
+  var waiting = List<(Int, Int, Int)>()
   for delivery in 0..3 {
     var started: Int? = none
     var is_unloading = false, has_more = @is_aboard[2 * delivery] or @is_aboard[2 * delivery + 1]
+    var is_stopped = false
     for it in @drawn {
-      if it.delivery() != delivery or it.kind == :stoppage { continue }
+      if it.delivery() != delivery or it.status == :withdrawn { continue }
+      if it.kind == :stoppage {
+        if it.cause == :terminal and it.has(minute) {
+          is_stopped = @state != :closed_before_holdups
+        }
+
+        continue
+      }
+
       if it.kind == :slip and it.status is :pending | :disputed { has_more = true }
       if it.status != :confirmed { continue }
       start = it.from() + if it.kind == :notice { 60 * @notice_hours } else { 0 }
@@ -169,7 +182,9 @@ fn Case.model_holder(self, minute: Int) -> Int? {
       if it.kind == :slip and it.has(minute) { is_unloading = true }
     }
 
-    if started is some(since) and has_more { waiting.push((not is_unloading, since, delivery)) }
+    since = started else continue
+    group = [is_unloading, is_stopped, has_more].find(true) else continue
+    waiting.push((group, since, delivery))
   }
 
   (try waiting.min()).2
@@ -300,5 +315,6 @@ test "a ledger agrees with the model when a night begins or ends as the clocks c
     rest_days: (none, none),
     holidays: (2, none),
     rain_counts: false,
+    state: :open,
   }.check()
 }

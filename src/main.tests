@@ -16,8 +16,10 @@ fn set_up_customer(name: Str) -> Customer {
   _ = trip.shortage(trip.barley, 400_000)
   _ = act(terminal, "confirm", trip.slip(trip.rye, 100_000, "22 08:00", "22 18:00"))
   crane = trip.stoppage(trip.mill, "terminal", "22 08:00", "22 09:00")
-  _ = act(terminal, "dispute", crane)
+  rain = trip.stoppage(trip.mill, "rain", "22 09:00", "22 10:00")
+  for entry in [crane, rain] { _ = act(terminal, "dispute", entry) }
   _ = trip.close()
+  expect act(terminal, "release", rain).status() == 200
   expect trip.pay(trip.mill, 1_000, "{name} bank").status() == 201
 
   second = trip.again("{name} second")

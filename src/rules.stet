@@ -69,7 +69,25 @@ pub spec fn has_started(books: Ledger, delivery: Delivery, minute: Int) -> Bool 
   }
 }
 
+// Only a voyage that was closed before there was a rule about holdups has none.
+pub spec fn has_holdups(books: Ledger) -> Bool {
+  books.voyage.closed_at is none or books.voyage.closed_with_holdups
+}
+
+pub spec fn is_lying_at(books: Ledger, delivery: Delivery, minute: Int) -> Bool {
+  has_holdups(books) and any entry in books.entries {
+    is_stoppage_during(entry, minute)
+      and entry.cause == some(:terminal)
+      and entry.delivery_id == delivery.id
+  }
+}
+
+pub spec fn is_held_up(books: Ledger, delivery: Delivery, minute: Int) -> Bool {
+  has_started(books, delivery, minute) and is_lying_at(books, delivery, minute)
+}
+
 pub spec fn is_clock_running(books: Ledger, now: Moment, delivery: Delivery, minute: Int) -> Bool {
+  if is_held_up(books, delivery, minute) { return true }
   has_started(books, delivery, minute)
     and if has_undelivered_cargo(books, delivery) {
       minute < minute_at(now)
@@ -92,11 +110,17 @@ pub spec fn started_first(books: Ledger, one: Delivery, other: Delivery) -> Bool
   }
 }
 
+// A minute goes to the first of these groups that has a delivery whose clock runs.
+pub spec fn group_of(books: Ledger, delivery: Delivery, minute: Int) -> Int {
+  if is_unloading(books, delivery, minute) { return 1 }
+  if is_held_up(books, delivery, minute) { 2 } else { 3 }
+}
+
 pub spec fn comes_before(books: Ledger, one: Delivery, other: Delivery, minute: Int) -> Bool {
-  if is_unloading(books, one, minute) == is_unloading(books, other, minute) {
+  if group_of(books, one, minute) == group_of(books, other, minute) {
     started_first(books, one, other)
   } else {
-    is_unloading(books, one, minute)
+    group_of(books, one, minute) < group_of(books, other, minute)
   }
 }
 

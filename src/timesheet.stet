@@ -6,8 +6,10 @@ import sql { Row }
 import ./calendar { Calendar, Period, PeriodKind }
 import ./minutes { Minute, Span }
 
-// The time that one delivery keeps the barge, and the parts of it that were spent unloading.
-pub data Wait { terminal_id: Int, span: Span, unloadings: List<Span> }
+// The time that one delivery keeps the barge. Its clock runs for `span`, which has its unloadings,
+// and during its holdups, which may come later. A holdup is the part of a `terminal` stoppage on
+// that delivery from when its clock had started.
+pub data Wait { terminal_id: Int, span: Span, unloadings: List<Span>, holdups: List<Span> }
 
 pub type Cause = barge | rain | terminal
 pub Cause is Json
@@ -36,49 +38,61 @@ pub data Stretch { span: Span, booking: Booking? }
 
 pub fn Wait.is_unloading(self, minute: Int) -> Bool { @unloadings.any(span => span.has(minute)) }
 
-// Being unloaded comes first, and then having kept the barge for longer.
+pub fn Wait.is_held_up(self, minute: Int) -> Bool { @holdups.any(span => span.has(minute)) }
+pub spec fn Wait.has(self, minute: Int) -> Bool { @span.has(minute) or @is_held_up(minute) }
+
+// Being unloaded comes first, then a holdup, and then having kept the barge for longer.
 pub spec fn Wait.outranks(self, other: Wait, minute: Int) -> Bool {
   if @is_unloading(minute) != other.is_unloading(minute) { return @is_unloading(minute) }
+  if not @is_unloading(minute) and @is_held_up(minute) != other.is_held_up(minute) {
+    return @is_held_up(minute)
+  }
+
   @span.from < other.span.from
 }
 
 pub spec fn is_holder(waits: [Wait], holder: Int, minute: Int) -> Bool {
-  0 <= holder < waits.size and waits[holder].span.has(minute) and every i in 0..waits.size {
-    if waits[i].span.has(minute) {
+  0 <= holder < waits.size and waits[holder].has(minute) and every i in 0..waits.size {
+    if waits[i].has(minute) {
       not waits[i].outranks(waits[holder], minute)
         and (i >= holder or waits[holder].outranks(waits[i], minute))
     }
   }
 }
 
+// The higher rank gets the minute. A wait has none if its clock isn't running.
+fn Wait.rank_at(self, minute: Int) -> Int? {
+  is_held_up = @is_held_up(minute)
+  if not is_held_up and not @span.has(minute) { return none }
+  if @is_unloading(minute) { 2 } else if is_held_up { 1 } else { 0 }
+}
+
 fn holder_at(waits: [Wait], minute: Minute) -> Size? {
   claim if result is some(holder) {
     is_holder(waits, holder, minute)
   } else {
-    every wait in waits { not wait.span.has(minute) }
+    every wait in waits { not wait.has(minute) }
   }
 
-  // The leader's unloadings are searched once, and not again for each rival.
+  // The leader's rank is worked out once, and not again for each rival.
   var best: Size? = none
-  var is_best_unloading = false
+  var best_rank = 0
   for i, wait in waits {
     invariant if best is some(holder) {
-      is_holder(waits[..i], holder, minute)
-        and is_best_unloading == waits[holder].is_unloading(minute)
+      is_holder(waits[..i], holder, minute) and waits[holder].rank_at(minute) == some(best_rank)
     } else {
-      every j in 0..i { not waits[j].span.has(minute) }
+      every j in 0..i { not waits[j].has(minute) }
     }
 
-    if not wait.span.has(minute) { continue }
-    is_unloading = wait.is_unloading(minute)
+    rank = wait.rank_at(minute) else continue
     if best is some(holder) {
       is_earlier = wait.span.from < waits[holder].span.from
-      wins = if is_unloading == is_best_unloading { is_earlier } else { is_unloading }
+      wins = if rank == best_rank { is_earlier } else { rank > best_rank }
       if not wins { continue }
     }
 
     best = i
-    is_best_unloading = is_unloading
+    best_rank = rank
   }
 
   best
@@ -165,7 +179,9 @@ spec fn has_no_edge(span: Span, from: Int, to: Int) -> Bool {
 }
 
 spec fn is_steady(wait: Wait, from: Int, to: Int) -> Bool {
-  has_no_edge(wait.span, from, to) and every span in wait.unloadings { has_no_edge(span, from, to) }
+  has_no_edge(wait.span, from, to)
+    and (every span in wait.unloadings { has_no_edge(span, from, to) })
+    and every span in wait.holdups { has_no_edge(span, from, to) }
 }
 
 fn first_edge(span: Span, after: Minute, limit: Minute) -> Minute {
@@ -184,6 +200,7 @@ fn Wait.next_edge(self, after: Minute, limit: Minute) -> Minute {
 
   var next = first_edge(@span, after, limit)
   for span in @unloadings { next = first_edge(span, after, next) }
+  for span in @holdups { next = first_edge(span, after, next) }
   next
 }
 
@@ -205,7 +222,7 @@ spec fn is_booked_right(facts: Facts, booking: Booking?, kind: PeriodKind, minut
       and booked.treatment
         == facts.due_treatment(facts.waits[booked.holder].terminal_id, kind, minute)
   } else {
-    every wait in facts.waits { not wait.span.has(minute) }
+    every wait in facts.waits { not wait.has(minute) }
   }
 }
 
@@ -308,13 +325,17 @@ pub spec fn total(sheet: [Stretch], holder: Int, treatment: Treatment) -> Int {
   sheet.sum(it => if it.is_booked(holder, treatment) { it.span.size() } else { 0 })
 }
 
+spec fn is_within(wait: Wait, stay: Span) -> Bool {
+  every minute: Int { not wait.has(minute) or stay.has(minute) }
+}
+
 // Returns the time from the start of the first wait to the end of the last.
 fn Facts.stay(self) -> Span {
-  claim every wait in @waits {
-    wait.span.size() == 0 or (result.from <= wait.span.from and wait.span.to <= result.to)
-  }
+  claim every wait in @waits { is_within(wait, result) }
 
-  spans = @waits.map(wait => wait.span).filter(span => span.size() > 0)
+  spans = (@waits.map(wait => wait.span) + @waits.flat_map(wait => wait.holdups)).filter(
+    span => span.size() > 0
+  )
   from = spans.map(span => span.from).min() else 0
   Span { from, to: spans.map(span => span.to).max() else from }
 }
@@ -375,7 +396,7 @@ pub proof fn nobody_is_wronged(facts: Facts, periods: [Period], i: Size, minute:
 
   claim if i < sheet.size and sheet[i].span.has(minute) and sheet[i].booking is some(booking) {
     // Nobody has a minute outside their own wait.
-    facts.waits[booking.holder].span.has(minute) and every stoppage in facts.stoppages {
+    facts.waits[booking.holder].has(minute) and every stoppage in facts.stoppages {
       if stoppage.span.has(minute) {
         // The barge's delays are never priced, and a disputed stoppage is never agreed time.
         (stoppage.cause != :barge or booking.treatment is not :counted | :disputed)

@@ -1,7 +1,7 @@
 fn span(from: Int, to: Int) -> Span { Span { from, to } }
 
 fn waiting(terminal_id: Int, from: Int, to: Int) -> Wait {
-  Wait { terminal_id, span: span(from, to), unloadings: [] }
+  Wait { terminal_id, span: span(from, to), unloadings: [], holdups: [] }
 }
 
 // Draws twelve minutes, each as its holder's position if it counts, or else a letter for why not.
@@ -26,9 +26,21 @@ fn picture(facts: Facts, night_from: Int = 12) -> Text {
 }
 
 test "overlapping waits go to the first, unless another is being unloaded" {
-  second = Wait { terminal_id: 2, span: span(2, 11), unloadings: [span(4, 6)] }
+  second = Wait { ..waiting(2, 2, 11), unloadings: [span(4, 6)] }
   facts = Facts { waits: [second, waiting(1, 1, 8)], stoppages: [], rain_counts: true }
   expect picture(facts) == ".1110011000."
+}
+
+test "a holdup comes after any unloading, and settles no tie between two" {
+  first = Wait { ..waiting(1, 0, 9), unloadings: [span(2, 4)], holdups: [span(5, 6)] }
+  second = Wait {
+    ..waiting(2, 1, 4),
+    unloadings: [span(3, 4)],
+    holdups: [span(1, 7), span(10, 11)],
+  }
+
+  facts = Facts { waits: [second, first], stoppages: [], rain_counts: true }
+  expect picture(facts) == "101101011.0."
 }
 
 test "a tie goes to the delivery that's first in the contract" {

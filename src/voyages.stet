@@ -42,7 +42,7 @@ pub data Terms {
 
 pub Terms is Json { is_saved = true }
 
-pub data Voyage is Json, Row {
+pub data Voyage is Row {
   id: Id<Voyages>,
   skipper_id: Int,
   reference: Text,
@@ -50,7 +50,14 @@ pub data Voyage is Json, Row {
   loaded_at: Moment,
   terms: json.AsText<Terms>,
   closed_at: Moment?,
+  closed_with_holdups: Bool = false,
 }
+
+pub Voyage is Json { skip closed_with_holdups }
+pub Voyage is row_ids.Searchable { skip closed_with_holdups }
+
+// A voyage that was closed before a terminal's stoppage could move a minute keeps its statement.
+pub fn Voyage.has_holdups(self) -> Bool { @closed_at is none or @closed_with_holdups }
 
 pub data Delivery is Json, Row {
   id: Id<Deliveries>,

@@ -2,7 +2,8 @@
 """Takes the largest voyages that the limits allow through the built program, from contract to payment.
 
 Fifty deliveries wait side by side for five years. In one voyage nearly all of the 2,000 entries are
-slips, and in the other they're disputed stoppages. A request that passes its CPU limit gets a 500.
+slips, and in another they're disputed stoppages. A third has the second's barge and its time.
+A request that passes its CPU limit gets a 500.
 """
 import http.client
 import json
@@ -56,11 +57,12 @@ def at(minute):
 class Voyage:
     """The largest contract, with a confirmed notice for each delivery."""
 
-    def __init__(self):
-        (_, self.skipper), (self.terminal_id, self.terminal) = add_account("skipper"), add_account("terminal")
+    def __init__(self, skipper=None, reference=NAME):
+        self.skipper = skipper or add_account("skipper")[1]
+        self.terminal_id, self.terminal = add_account("terminal")
         lines = [{"goods": NAME, "loaded_kg": LINE_KG}] * 20
         contract = call(self.skipper, "POST", "/voyages", {
-            "reference": NAME,
+            "reference": reference,
             "barge": NAME,
             "loaded_at": at(0),
             "terms": {
@@ -72,7 +74,8 @@ class Voyage:
             },
             "deliveries": [{"receiver": NAME, "terminal_id": self.terminal_id, "lines": lines}] * 50,
         })
-        self.path = f"/voyages/{contract['voyage']['id']}"
+        self.id = contract["voyage"]["id"]
+        self.path = f"/voyages/{self.id}"
         self.deliveries = [delivery["id"] for delivery in contract["deliveries"]]
         self.lines = [line["id"] for line in contract["lines"]]
         for delivery in self.deliveries:
@@ -108,16 +111,16 @@ class Voyage:
         elapsed = (datetime.now(timezone.utc) - LOADED) // timedelta(minutes=1)
         assert elapsed - 1 <= sum(sum(row["minutes"].values()) for row in running) <= elapsed
 
-    def close(self, unloaded_kg):
+    def close(self, unloaded_kg, status=200):
         for i, line in enumerate(self.lines):
             call(self.skipper, "PUT", f"/lines/{line}/shortage", {"kg": LINE_KG - (0 if i else unloaded_kg)})
-        call(self.skipper, "POST", self.path + "/close")
+        return call(self.skipper, "POST", self.path + "/close", status=status)
 
     def first_claim(self):
         """Returns the first delivery's agreed and disputed cents, once all claims match the statement."""
         saved, shown = [
             [(row["agreed_cents"], row["disputed_cents"]) for row in rows]
-            for rows in [call(self.skipper, "GET", "/claims?limit=50")["items"], self.statement()]
+            for rows in [call(self.skipper, "GET", f"/claims?voyage_id={self.id}&limit=50")["items"], self.statement()]
         ]
         assert saved == shown
         return saved[0]
@@ -160,6 +163,21 @@ def many_stoppages():
         voyage.confirm(entry)
     raised, left = voyage.first_claim()
     assert raised > agreed and raised + left == agreed + in_dispute
+    return voyage
+
+
+def same_barge(closed):
+    """Only its last two minutes come after the closed voyage's."""
+    voyage = Voyage(closed.skipper, "the same barge")
+    shared_until = 1829 * 1440 - 3
+    voyage.unload_a_kilogram(shared_until - 5)
+    assert NAME in voyage.close(unloaded_kg=1, status=409)["error"]
+
+    stoppage = {"cause": "barge", "starts_at": at(0), "ends_at": at(shared_until)}
+    delay = voyage.enter(f"/deliveries/{voyage.deliveries[0]}/stoppages", stoppage)
+    voyage.confirm(delay)
+    call(voyage.skipper, "POST", voyage.path + "/close")
+    assert voyage.first_claim() == (0, 0)
 
 
 with open("server.log", "w") as log:
@@ -167,7 +185,7 @@ with open("server.log", "w") as log:
 try:
     wait_until_up()
     many_slips()
-    many_stoppages()
+    same_barge(many_stoppages())
 finally:
     server.terminate()
     server.wait()

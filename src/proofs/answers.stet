@@ -12,6 +12,10 @@ proof fn clocks_stand_still(
   require are_closed_alike(before, later)
   require every it in before.entries { it.kind == :stoppage or later.entries.has(it) }
   require every it in later.entries { it.kind == :stoppage or before.entries.has(it) }
+  require every it in before.deliveries {
+    rules.is_lying_at(before, it, minute) == rules.is_lying_at(later, it, minute)
+  }
+
   claim rules.has_minute(before, then, holder, minute)
     == rules.has_minute(later, now, holder, minute)
 
@@ -23,7 +27,7 @@ proof fn clocks_stand_still(
   }
 
   prove every it in before.deliveries {
-    rules.is_unloading(before, it, minute) == rules.is_unloading(later, it, minute)
+    rules.group_of(before, it, minute) == rules.group_of(later, it, minute)
   }
 
   prove every one in before.deliveries {

@@ -71,7 +71,7 @@ proof fn same_holder(books: Ledger, bare: Ledger, now: Moment, holder: Int, minu
   }
 
   prove every it in books.deliveries {
-    rules.is_unloading(books, it, minute) == rules.is_unloading(bare, it, minute)
+    rules.group_of(books, it, minute) == rules.group_of(bare, it, minute)
   }
 
   prove every one in books.deliveries {

@@ -4,12 +4,15 @@ part of ledger
 spec fn Ledger.is_wait_for(self, wait: Wait, delivery: Delivery, now: Moment) -> Bool {
   wait.terminal_id == delivery.terminal_id
     and (every minute: Int {
-      wait.span.has(minute) == rules.is_clock_running(self, now, delivery, minute)
+      wait.has(minute) == rules.is_clock_running(self, now, delivery, minute)
     })
     and (every minute: Int {
       wait.is_unloading(minute) == rules.is_unloading(self, delivery, minute)
     })
-    and (wait.span.size() == 0 or every minute: Int {
+    and (every minute: Int {
+      wait.is_held_up(minute) == rules.is_held_up(self, delivery, minute)
+    })
+    and ((wait.span.size() == 0 and wait.holdups.is_empty()) or every minute: Int {
       (wait.span.from <= minute) == rules.has_started(self, delivery, minute)
     })
 }
@@ -36,18 +39,38 @@ spec fn Ledger.has_facts(self, facts: Facts, now: Moment) -> Bool {
     }
 }
 
+proof fn orders_agree(books: Ledger, facts: Facts, now: Moment, i: Int, j: Int, minute: Int) {
+  require books.has_facts(facts, now), 0 <= i < facts.waits.size, 0 <= j < facts.waits.size
+
+  spec one = facts.waits[i]
+  spec other = facts.waits[j]
+  claim if one.has(minute) and other.has(minute) {
+    one.outranks(other, minute)
+      == rules.comes_before(books, books.deliveries[i], books.deliveries[j], minute)
+  }
+
+  if one.has(minute) and other.has(minute) {
+    prove rules.has_started(books, books.deliveries[i], one.span.from)
+    prove (one.span.from < other.span.from)
+      == rules.started_first(books, books.deliveries[i], books.deliveries[j])
+  }
+}
+
 proof fn holders_agree(books: Ledger, facts: Facts, now: Moment, holder: Int, minute: Int) {
   require books.has_facts(facts, now), 0 <= holder < facts.waits.size
   claim timesheet.is_holder(facts.waits, holder, minute)
     == rules.has_minute(books, now, holder, minute)
 
   prove every i, wait in facts.waits {
-    if wait.span.has(minute) and facts.waits[holder].span.has(minute) {
+    if wait.has(minute) and facts.waits[holder].has(minute) {
       wait.outranks(facts.waits[holder], minute)
           == rules.comes_before(books, books.deliveries[i], books.deliveries[holder], minute)
         and facts.waits[holder].outranks(wait, minute)
           == rules.comes_before(books, books.deliveries[holder], books.deliveries[i], minute)
     }
+  } by {
+    orders_agree(books, facts, now, i, holder, minute)
+    orders_agree(books, facts, now, holder, i, minute)
   }
 }
 

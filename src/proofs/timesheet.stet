@@ -38,10 +38,7 @@ proof fn totals_are_counts(
   treatment: Treatment,
 ) {
   require runs_from(sheet, stay.from, stay.to)
-  require every wait in facts.waits {
-    wait.span.size() == 0 or (stay.from <= wait.span.from and wait.span.to <= stay.to)
-  }
-
+  require every wait in facts.waits { is_within(wait, stay) }
   require every stretch in sheet {
     every minute in stretch.span.from..stretch.span.to {
       is_booked_right(facts, stretch.booking, free_time.kind_of(minute), minute)
