@@ -1,7 +1,7 @@
 import keys
 import tasks
 import server/scenarios
-import ./helpers { new_trip, with_server }
+import ./helpers { Trip, new_trip, with_server }
 
 with scenarios
 with Keys, keys.KeyChecks = helpers.server_keys()
@@ -66,5 +66,57 @@ test "when a confirmation and a withdrawal race, one of them wins" {
     expect statuses.has(200) and statuses.has(409)
     expected = if statuses[0] == 200 { "confirmed" } else { "withdrawn" }
     expect trip.skipper.get("/entries").text_at("items.0.status") == expected
+  })
+}
+
+// ## A barge's delay that a terminal relied on
+
+fn agreed_cents(trip: Trip, delivery: Int) -> Int {
+  trip.statement().int_at("deliveries.{delivery}.agreed_cents")
+}
+
+test "once a slip is confirmed, a barge's delay on its clock needs that terminal's release" {
+  with_server(() => {
+    trip = new_trip().one_delivery()
+    terminal = trip.veghel.client
+    _ = helpers.act(terminal, "confirm", trip.notice(trip.mill, "02 06:00"))
+    first = trip.stoppage(trip.mill, "barge", "02 07:00", "02 16:00")
+    slip = trip.slip(trip.wheat, 500_000, "02 06:00", "02 16:00")
+    expect helpers.act(trip.skipper, "withdraw", first).status() == 200
+
+    delay = trip.stoppage(trip.mill, "barge", "02 07:00", "02 16:00")
+    _ = helpers.act(terminal, "confirm", slip)
+    refused = helpers.act(trip.skipper, "withdraw", delay)
+    expect agreed_cents(trip, 0) == 0
+    expect refused.status() == 409 and refused.text_at("code") == "delay_relied_on"
+
+    _ = helpers.act(terminal, "confirm", delay)
+    expect helpers.act(trip.skipper, "withdraw", delay).text_at("code") == "wrong_status"
+    _ = helpers.act(terminal, "release", delay)
+    expect helpers.act(trip.skipper, "withdraw", delay).status() == 200
+    expect agreed_cents(trip, 0) == 54_000
+  })
+}
+
+test "one terminal's release of a barge's delay can't cost another" {
+  with_server(() => {
+    trip = new_trip().two_deliveries()
+    _ = trip.slip(trip.wheat, 500_000, "02 06:00", "02 10:00")
+    slip = trip.slip(trip.barley, 500_000, "03 06:00", "03 16:00")
+    monday = trip.stoppage(trip.mill, "barge", "02 07:00", "02 08:00")
+    tuesday = trip.stoppage(trip.mill, "barge", "03 08:00", "03 12:00")
+    trip.confirm_all()
+    for delay in [monday, tuesday] { _ = helpers.act(trip.veghel.client, "release", delay) }
+    expect helpers.act(trip.skipper, "withdraw", monday).status() == 200
+    refused = helpers.act(trip.skipper, "withdraw", tuesday)
+    expect agreed_cents(trip, 1) == 12_000
+    expect refused.text_at("code") == "delay_relied_on"
+
+    // The other terminal agrees by releasing its slip, which has to be withdrawn first.
+    expect helpers.act(trip.lieshout.client, "release", tuesday).status() == 404
+    _ = helpers.act(trip.lieshout.client, "release", slip)
+    expect helpers.act(trip.skipper, "withdraw", tuesday).text_at("code") == "delay_relied_on"
+    _ = helpers.act(trip.skipper, "withdraw", slip)
+    expect helpers.act(trip.skipper, "withdraw", tuesday).status() == 200
   })
 }
