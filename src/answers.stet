@@ -129,6 +129,15 @@ fn act(edit tx: Tx, party: Party, id: Id<Entries>, action: Action, reason: Text?
       and saved == Entry { ..due, dispute_reason: saved.dispute_reason }
   }
 
+  // No barge's delay is withdrawn while it's relied on.
+  claim before save(_, _, of, found, saved) {
+    if found.cause == some(:barge) and saved.status == :withdrawn {
+      last ledger.load(_, _, of.id) returned books
+        and last Clock.now returned now
+        and not rules.is_relied_on(books, now, found)
+    }
+  }
+
   entry = error.found(tx.find<Entry>(access.entries(party), id))
   voyage = voyages.find_by_delivery(edit tx, party, entry.delivery_id)
   if not is_allowed_after_closing(entry, action) { voyage.check_is_open() }
@@ -256,4 +265,45 @@ pub proof fn late_answer_moves_claims_fairly(
   spec was_counted = rules.minutes_booked(before, then, holder, :counted)
   spec counted = rules.minutes_booked(later, now, holder, :counted)
   rules.cost_grows(before, delivery, was_counted, counted)
+}
+
+// ## Why a terminal can trust the delays that it saw when it signed
+
+// Withdrawing a delay that isn't relied on changes nothing for a delivery that has a confirmed
+// slip, unless its own terminal released the delay.
+pub proof fn withdrawn_delay_costs_no_signer(
+  before: Ledger,
+  later: Ledger,
+  now: Moment,
+  delay: Entry,
+  holder: Size,
+) {
+  require has_withdrawn(before, later, delay), not rules.is_relied_on(before, now, delay)
+  require holder < before.deliveries.size,
+    rules.has_signed_with(before, before.deliveries[holder], delay)
+  claim if before.reckon(now) returns signed and later.reckon(now) returns shown {
+    shown[holder] == signed[holder]
+  }
+
+  prove every minute: Int {
+    every treatment: Treatment {
+      rules.is_booked(before, now, holder, treatment, minute)
+        == rules.is_booked(later, now, holder, treatment, minute)
+    }
+  } by {
+    delay_moves_no_clock(before, later, now, delay, holder, minute)
+    delay_frees_its_own_time(before, later, delay, before.deliveries[holder].terminal_id, minute)
+  }
+
+  if before.reckon(now) returns signed and later.reckon(now) returns shown {
+    ledger.same_reckoning(before, holder, signed[holder], later, holder, shown[holder], now)
+  }
+}
+
+spec fn has_withdrawn(before: Ledger, later: Ledger, delay: Entry) -> Bool {
+  delay.cause == some(:barge)
+    and identical(later.voyage, before.voyage)
+    and later.deliveries == before.deliveries
+    and later.lines == before.lines
+    and later.entries == before.entries.filter(it => it != delay)
 }

@@ -237,6 +237,22 @@ pub spec fn is_owed(
       == cost_of(books, books.deliveries[holder], counted + disputed)
 }
 
+// ## Who relies on a barge's delay
+
+// The delivery's terminal has confirmed a slip for it, and hasn't released the delay.
+pub spec fn has_signed_with(books: Ledger, delivery: Delivery, delay: Entry) -> Bool {
+  (any entry in books.entries { is_confirmed_for(entry, delivery) and entry.kind == :slip })
+    and not (delay.is_released and terminal_of(books, delay) == some(delivery.terminal_id))
+}
+
+pub spec fn is_relied_on(books: Ledger, now: Moment, delay: Entry) -> Bool {
+  any delivery in books.deliveries {
+    has_signed_with(books, delivery, delay) and any minute: Int {
+      lasts_through(delay, minute) and is_clock_running(books, now, delivery, minute)
+    }
+  }
+}
+
 // ## Lemmas
 
 pub proof fn priced_minutes(books: Ledger, now: Moment, holder: Int) {

@@ -1,4 +1,5 @@
-// Why an answer after closing moves only the time that was in dispute.
+// Why an answer after closing moves only the time that was in dispute, and a withdrawn delay only
+// its own.
 part of answers
 
 proof fn clocks_stand_still(
@@ -149,4 +150,53 @@ proof fn late_answer_moves_minutes(
   )
   rules.priced_minutes(before, then, holder)
   rules.priced_minutes(later, now, holder)
+}
+
+proof fn delay_moves_no_clock(
+  before: Ledger,
+  later: Ledger,
+  now: Moment,
+  delay: Entry,
+  holder: Int,
+  minute: Int,
+) {
+  require has_withdrawn(before, later, delay)
+  claim rules.has_minute(before, now, holder, minute)
+    == rules.has_minute(later, now, holder, minute)
+
+  prove every line in before.lines {
+    rules.confirmed_kg(later.entries, line) == rules.confirmed_kg(before.entries, line)
+  }
+
+  prove every it in before.deliveries {
+    rules.is_clock_running(before, now, it, minute)
+      == rules.is_clock_running(later, now, it, minute)
+  }
+
+  prove every it in before.deliveries {
+    rules.group_of(before, it, minute) == rules.group_of(later, it, minute)
+  }
+
+  prove every one in before.deliveries {
+    every other in before.deliveries {
+      rules.started_first(before, one, other) == rules.started_first(later, one, other)
+    }
+  }
+}
+
+proof fn delay_frees_its_own_time(
+  before: Ledger,
+  later: Ledger,
+  delay: Entry,
+  terminal_id: Int,
+  minute: Int,
+) {
+  require has_withdrawn(before, later, delay)
+  claim rules.lasts_through(delay, minute)
+    or rules.treatment_at(before, terminal_id, minute)
+      == rules.treatment_at(later, terminal_id, minute)
+
+  prove every it: Entry {
+    rules.terminal_of(later, it) == rules.terminal_of(before, it)
+  }
 }
