@@ -8,7 +8,7 @@ SPEC.md is a brief, so these were decided without the owner.
 2. **Who has a minute when several receivers keep the barge waiting?** One that's being unloaded, then one that has a `terminal` stoppage, and then any other. Within each group it's the one whose clock started first, and then the one that's first in the contract.
 3. **Do nights, holidays and rain count once the allowed hours are used up?** No. The contract's rules apply to the whole stay, even to a night in which the terminal worked. Many charters say "once on demurrage, always on demurrage", and such a contract can't be entered.
 4. **What if the parties never agree?** The association only looks, and can't rule on a dispute. A terminal that won't confirm a slip keeps the voyage open, so no receiver on it gets a claim. Its clock runs on, and the association sees that cargo as undelivered.
-5. **May a terminal report a delay that the skipper left out?** No, only the skipper makes entries. The terminal can dispute the slip until the delay has been entered. That only protects it if the delay is on its own delivery, and it answers the delay first. The skipper can withdraw an unanswered delay alone, or one at another terminal with that terminal's release, and the time is then charged.
+5. **May a terminal report a delay that the skipper left out?** No, only the skipper makes entries. The terminal can dispute the slip until the delay has been entered. Once it has confirmed a slip, a barge's delay on that delivery's clock can't be withdrawn without its consent.
 6. **Is waiting priced by the day?** By the minute, at the contract's hourly rate, since a day has no fixed length once nights are left out.
 7. **May a terminal learn anything of the others?** It has to learn a little. A minute goes to only one delivery, so a late start or a gap in its timesheet shows that another delivery had the barge then. Its share of the allowed hours shows roughly what the rest of the cargo weighs, and since ids are consecutive, a gap in them shows that other rows exist.
 8. **Can a barge have two voyages at once?** Yes, but the second can't close while it shares a counted or disputed minute with the first. A barge is only a name that its skipper types, so other skippers' voyages are never compared.
@@ -33,6 +33,7 @@ SPEC.md is a brief, so these were decided without the owner.
 - A stoppage that the skipper blames on the barge is free even while it's disputed, so its disputed price is nothing.
 - The barge's delays apply to every delivery of their voyage. Any other stoppage applies to all of the voyage's deliveries at its terminal, and to no others. But a `terminal` stoppage only runs the clock of the delivery that it's entered on.
 - A stoppage stands as it was entered until the terminal disputes it. A notice or a slip affects the clock only once it's confirmed, so a statement goes on counting while a delivery's last slip waits for its answer.
+- A barge's delay is relied on even if it was entered after the slip was confirmed, or its minutes are free anyway or another delivery's.
 - Time that's free for any reason is never in dispute, and is shown under the first of: barge, holiday, night, conceded, rain.
 - A delivery with no slips, whose cargo is all recorded as short, owes only for its `terminal` stoppages, and nothing if it has no notice.
 - A part of a cent is rounded down, once for each delivery. Shares of the allowed time are whole minutes that add up to the contract's hours.

@@ -48,6 +48,10 @@ Where clocks overlap, a minute goes first to a delivery that's being unloaded, t
 
 The barge's own delays are free. So are the contract's `night`, `rest_days` and `holidays`, in Dutch time, and rain unless `rain_counts`. Each delivery has a share of `allowed_hours` by weight, and pays the hourly rate for each counted minute beyond it. The time of a disputed stoppage is left out, and `disputed_cents` is what it would add. A statement is provisional until the voyage is closed.
 
+### Withdrawing a barge's delay
+
+That's refused with `delay_relied_on` while any of its minutes is on the clock of a delivery that has a confirmed slip, unless that delivery's terminal has released the delay. Only the delay's own terminal can release it. Another terminal agrees by releasing its slips, which the skipper withdraws first.
+
 ### Two voyages of one barge
 
 Closing is refused with `overlapping_voyage` if a minute that's counted or disputed on the voyage, even within its allowed hours, is also counted or disputed on a closed voyage of the same skipper and barge. The error names that voyage. Barge names match if they differ only in case or in spaces at either end.
@@ -66,7 +70,7 @@ To get past it, find the shared time on the two statements, enter it as a `barge
 | | `DELETE /voyages/:id` | Deletes an open voyage whose entries have all been withdrawn |
 | | `POST /deliveries/:id/notices`, `/stoppages` | Enters a notice, or a stoppage whose `cause` is `barge`, `rain` or `terminal` |
 | | `POST /lines/:id/slips`, `PUT /lines/:id/shortage` | Enters an unloading slip, or sets the shortage |
-| | `POST /entries/:id/withdraw` | Withdraws an unanswered or released entry, or a disputed notice or slip |
+| | `POST /entries/:id/withdraw` | Withdraws an unanswered or released entry, or a disputed notice or slip, but no barge's delay that's relied on |
 | | `POST /entries/:id/concede` | Gives up a disputed stoppage's time |
 | | `POST /voyages/:id/close` | Issues a claim for each delivery, under its id. All cargo must be accounted for, every entry answered, no notice or slip in dispute, and no time shared with a closed voyage of the barge |
 | | `POST /claims/:id/payments`, `DELETE /payments/:id` | Records a payment of `cents` with a `reference`, or deletes one |
@@ -91,6 +95,7 @@ The proofs begin at a voyage's rows as they were read from the database, and end
 - An agreed amount is never more than the cost of the receiver's own clock time, less its share, the barge's delays, the time that the contract leaves out, and its terminal's disputed or conceded stoppages.
 - During a `terminal` stoppage on a delivery whose clock has started, another delivery has a minute only if it's being unloaded or has such a stoppage too. That leaves out voyages that were closed before this rule, and telling those apart is only tested.
 - A notice or a slip that isn't confirmed changes nobody's time or price.
+- A barge's delay isn't withdrawn while it's relied on. Withdrawing one changes neither the timesheet nor the price of a delivery that has a confirmed slip, as they stand then, unless its terminal released the delay.
 - The shares of the allowed time add up to the contract's, and each is within a minute of exact. Weighing the deliveries and saving their shares is only tested.
 
 **Proved of closing and claims:**

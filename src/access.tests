@@ -8,7 +8,7 @@ import ./helpers { Trip, act, new_trip, with_server }
 with scenarios
 with Keys, keys.KeyChecks = helpers.server_keys()
 
-// Gives the mill a stoppage of each standing. They all fall in the brewery's counted time, where
+// Gives the mill a stoppage of each standing. They all fall in the brewery's unloading, where
 // they could show as breaks in its timesheet.
 fn add_stoppages(trip: Trip) -> Reply {
   terminal = trip.veghel.client
@@ -16,7 +16,8 @@ fn add_stoppages(trip: Trip) -> Reply {
   silo = trip.stoppage(trip.mill, "terminal", "24 14:15", "24 14:20")
   _ = act(terminal, "dispute", silo)
   _ = act(trip.skipper, "concede", silo)
-  _ = act(trip.skipper, "withdraw", trip.stoppage(trip.mill, "barge", "24 14:25", "24 14:30"))
+  delay = trip.stoppage(trip.mill, "barge", "24 14:25", "24 14:30")
+  expect act(trip.skipper, "withdraw", delay).status() == 200
   crane = trip.stoppage(trip.mill, "terminal", "24 14:35", "24 14:40")
   expect act(terminal, "dispute", crane).status() == 200
   crane
@@ -37,7 +38,6 @@ test "a terminal can't tell what's entered and disputed at the one before it" {
   two_worlds.run(with_server, worlds => {
     trip = new_trip()
     trip.unload_slowly()
-    trip.confirm_all()
     _ = trip.stoppage(trip.brewery, "rain", "24 11:00", "24 12:00")
     _ = worlds.secretly(
       owner: trip.veghel.client,
@@ -45,6 +45,8 @@ test "a terminal can't tell what's entered and disputed at the one before it" {
       () => add_stoppages(trip),
     )
 
+    // This comes last, or the barge's delay couldn't be withdrawn.
+    trip.confirm_all(skips_stoppages: true)
     ask_about(edit worlds, trip)
   })
 }

@@ -144,6 +144,16 @@ fn act(edit tx: Tx, party: Party, id: Id<Entries>, action: Action, reason: Text?
 
   var next = after(entry, action)
     else fail error.conflict("The entry's status doesn't allow that.", code: "wrong_status")
+  if action == :withdraw and entry.cause == some(:barge) {
+    books = ledger.load(edit tx, party, voyage.id)
+    if books.is_relied_on(entry, Clock.now()) {
+      fail error.conflict(
+        "A terminal that has confirmed a slip relies on this delay.",
+        code: "delay_relied_on",
+      )
+    }
+  }
+
   if reason is not none { next.dispute_reason = reason }
   save(edit tx, party, voyage, entry, next)
   next

@@ -120,3 +120,57 @@ test "one terminal's release of a barge's delay can't cost another" {
     expect helpers.act(trip.skipper, "withdraw", tuesday).status() == 200
   })
 }
+
+test "a terminal's release of a barge's delay covers all of its deliveries" {
+  with_server(() => {
+    trip = new_trip().at_one_terminal()
+    trip.unload_slowly()
+    delay = trip.stoppage(trip.mill, "barge", "24 09:00", "24 14:00")
+    trip.confirm_all()
+    _ = helpers.act(trip.veghel.client, "release", delay)
+    expect helpers.act(trip.skipper, "withdraw", delay).status() == 200
+  })
+}
+
+// The clock runs from 08:00 to 10:00, and during a stoppage from 12:00 to 14:00. With cargo still
+// aboard, it never stops.
+test "a barge's delay is relied on exactly if a minute of it is on the clock" {
+  is_aboard = each(false, true)
+  with_server(() => {
+    trip = new_trip().one_delivery()
+    _ = trip.slip(trip.wheat, if is_aboard { 1 } else { 500_000 }, "02 08:00", "02 10:00")
+    trip.confirm_all()
+    _ = trip.stoppage(trip.mill, "terminal", "02 12:00", "02 14:00")
+    for (from, to, is_relied_on) in [
+      ("02 06:00", "02 08:00", false),
+      ("02 06:00", "02 08:01", true),
+      ("02 09:59", "02 12:00", true),
+      ("02 10:00", "02 12:00", is_aboard),
+      ("02 10:00", "02 12:01", true),
+      ("02 14:00", "02 15:00", is_aboard),
+      ("02 20:00", "02 21:00", is_aboard),
+    ] {
+      reply = helpers.act(trip.skipper, "withdraw", trip.stoppage(trip.mill, "barge", from, to))
+      expect reply.status() == if is_relied_on { 409 } else { 200 }
+    }
+  })
+}
+
+test "when a slip's confirmation and a delay's withdrawal overlap, the price follows the reply" {
+  set_time_limit(5m)
+  lead = each(-10..=10)
+  with_server(() => {
+    trip = new_trip().one_delivery()
+    delay = trip.stoppage(trip.mill, "barge", "02 07:00", "02 16:00")
+    slip = trip.slip(trip.wheat, 500_000, "02 06:00", "02 16:00")
+    replies = helpers.overlap(lead, i => if i == 0 {
+      helpers.act(trip.veghel.client, "confirm", slip)
+    } else {
+      helpers.act(trip.skipper, "withdraw", delay)
+    })
+
+    outcome = (replies[0].status(), replies[1].status(), agreed_cents(trip, 0))
+    expect outcome == (200, 409, 0) or outcome == (200, 200, 54_000)
+    if lead.abs() == 10 { expect (outcome.1 == 409) == (lead > 0) }
+  })
+}

@@ -175,10 +175,11 @@ pub fn act(client: TestClient, action: Str, entry: Reply) -> Reply {
   client.post("/entries/{entry.int_at("id")}/{action}", body)
 }
 
-pub fn Trip.confirm_all(self) {
+pub fn Trip.confirm_all(self, skips_stoppages: Bool = false) {
   for terminal in [@veghel.client, @lieshout.client] {
     waiting = terminal.get("/entries?status=pending")
     for i in 0..waiting.int_at("items.size") {
+      if skips_stoppages and waiting.text_at("items.{i}.kind") == "stoppage" { continue }
       expect terminal.post("/entries/{waiting.int_at("items.{i}.id")}/confirm", "").status() == 200
     }
   }

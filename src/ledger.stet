@@ -76,6 +76,7 @@ fn span_of(entry: Entry) -> Span {
 // confirmed notices and slips give it a time.
 fn Ledger.wait_for(self, delivery: Delivery, now: Moment) -> Wait {
   claim @is_wait_for(result, delivery, now)
+  claim result.unloadings.is_empty() != rules.has_confirmed_slip(self, delivery)
 
   var starts = List<Minute>(), unloadings = List<Span>()
   for at, entry in @entries {
@@ -163,6 +164,11 @@ fn standing_of(status: entries.Status) -> Standing? {
   }
 }
 
+fn Ledger.terminal_of(self, entry: Entry) -> Int {
+  @deliveries.first_where(it => it.id == entry.delivery_id)?.terminal_id
+    else panic("a voyage's entries are for its deliveries")
+}
+
 fn Ledger.facts(self, now: Moment) -> Facts {
   claim @has_facts(result, now)
 
@@ -180,10 +186,8 @@ fn Ledger.facts(self, now: Moment) -> Facts {
 
     cause = entry.cause else continue
     standing = standing_of(entry.status) else continue
-    delivery = @deliveries.first_where(it => it.id == entry.delivery_id)
-      else panic("a voyage's entries are for its deliveries")
     stoppages.push(Stoppage {
-      terminal_id: delivery.terminal_id,
+      terminal_id: @terminal_of(entry),
       span: span_of(entry),
       cause,
       standing,
@@ -195,6 +199,20 @@ fn Ledger.facts(self, now: Moment) -> Facts {
     stoppages,
     rain_counts: @voyage.terms.value.rain_counts,
   }
+}
+
+// A terminal that has confirmed a delivery's slip relies on each barge's delay on that delivery's
+// clock, until it releases the delay.
+pub fn Ledger.is_relied_on(self, delay: Entry, now: Moment) -> Bool {
+  claim result == rules.is_relied_on(self, now, delay)
+
+  for delivery in @deliveries {
+    if delay.is_released and @terminal_of(delay) == delivery.terminal_id { continue }
+    wait = @wait_for(delivery, now)
+    if not wait.unloadings.is_empty() and wait.runs_during(span_of(delay)) { return true }
+  }
+
+  false
 }
 
 // One delivery's part of the timesheet, and what it owes.

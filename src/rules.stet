@@ -239,9 +239,13 @@ pub spec fn is_owed(
 
 // ## Who relies on a barge's delay
 
+pub spec fn has_confirmed_slip(books: Ledger, delivery: Delivery) -> Bool {
+  any entry in books.entries { is_confirmed_for(entry, delivery) and entry.kind == :slip }
+}
+
 // The delivery's terminal has confirmed a slip for it, and hasn't released the delay.
 pub spec fn has_signed_with(books: Ledger, delivery: Delivery, delay: Entry) -> Bool {
-  (any entry in books.entries { is_confirmed_for(entry, delivery) and entry.kind == :slip })
+  has_confirmed_slip(books, delivery)
     and not (delay.is_released and terminal_of(books, delay) == some(delivery.terminal_id))
 }
 

@@ -41,6 +41,14 @@ pub fn Wait.is_unloading(self, minute: Int) -> Bool { @unloadings.any(span => sp
 pub fn Wait.is_held_up(self, minute: Int) -> Bool { @holdups.any(span => span.has(minute)) }
 pub spec fn Wait.has(self, minute: Int) -> Bool { @span.has(minute) or @is_held_up(minute) }
 
+pub fn Wait.runs_during(self, span: Span) -> Bool {
+  claim result == any minute: Int { span.has(minute) and @has(minute) }
+
+  shared = minutes.find_shared([span], @holdups + [@span])
+  prove if shared is some(minute) { span.has(minute) and @has(minute) }
+  shared is not none
+}
+
 // Being unloaded comes first, then a holdup, and then having kept the barge for longer.
 pub spec fn Wait.outranks(self, other: Wait, minute: Int) -> Bool {
   if @is_unloading(minute) != other.is_unloading(minute) { return @is_unloading(minute) }

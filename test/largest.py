@@ -175,6 +175,7 @@ def same_barge(closed):
 
     stoppage = {"cause": "barge", "starts_at": at(0), "ends_at": at(shared_until)}
     delay = voyage.enter(f"/deliveries/{voyage.deliveries[0]}/stoppages", stoppage)
+    assert call(voyage.skipper, "POST", delay + "/withdraw", status=409)["code"] == "delay_relied_on"
     voyage.confirm(delay)
     call(voyage.skipper, "POST", voyage.path + "/close")
     assert voyage.first_claim() == (0, 0)
