@@ -2,7 +2,12 @@
 
 ## Open questions
 
-SPEC.md is a brief, so these were decided without the owner.
+- **Should other stoppages be relied on too?** Only a barge's delay is. On an open voyage, a `terminal` stoppage that's unanswered or released can be withdrawn after another terminal has confirmed its slip, and its minutes may then fall on that terminal's receiver. Unanswered rain can be withdrawn after a slip too.
+- **Should a delay stay relied on if the clock gets shorter?** It goes by the clock as it stands. So a skipper can record the rest of the cargo as short, withdraw a delay that came after the last confirmed slip, and take the shortage back. The terminal's remedy is to dispute the next slip.
+
+## Settled questions
+
+The owner has settled all eleven.
 
 1. **How are the allowed hours shared?** By weight. Each receiver has its own share, and pays for what it uses beyond that. Time that one receiver saves doesn't pass to another, so a slow receiver can owe money on a voyage that as a whole stayed within its hours.
 2. **Who has a minute when several receivers keep the barge waiting?** One that's being unloaded, then one that has a `terminal` stoppage, and then any other. Within each group it's the one whose clock started first, and then the one that's first in the contract.
@@ -13,7 +18,7 @@ SPEC.md is a brief, so these were decided without the owner.
 7. **May a terminal learn anything of the others?** It has to learn a little. A minute goes to only one delivery, so a late start or a gap in its timesheet shows that another delivery had the barge then. Its share of the allowed hours shows roughly what the rest of the cargo weighs, and since ids are consecutive, a gap in them shows that other rows exist.
 8. **Can a barge have two voyages at once?** Yes, but the second can't close while it shares a counted or disputed minute with the first. A barge is only a name that its skipper types, so other skippers' voyages are never compared.
 9. **Who pays for waiting on cargo that's never unloaded?** Its receiver, for the `terminal` stoppages on its delivery, once its clock has started. Apart from those, a shortage takes the clock back to the delivery's last slip, or to nothing if it has none, and the waiting goes to the next in the queue, if its clock was running.
-10. **May a skipper delete a voyage whose cargo is undelivered?** Yes, alone, once its entries are withdrawn, since that's how a wrong contract is mended. Its cargo, shortages and withdrawn disputed slips then leave the association's view. The alternative is to keep it, marked as canceled.
+10. **May a skipper delete a voyage whose cargo is undelivered?** Yes, alone, once its entries are withdrawn, since that's how a wrong contract is mended. Its cargo, shortages and withdrawn disputed slips then leave the association's view.
 11. **May one skipper store any amount?** Yes. Voyages, withdrawn entries and payments have no quota, since the association chooses who gets an account.
 
 ## What must always hold
