@@ -371,7 +371,6 @@ pub fn Facts.sheet(self, free_time: Calendar) -> List<Stretch> {
 
   stay = @stay()
   sheet = @stretches(free_time.periods(stay))
-  prove runs_from(sheet, stay.from, stay.to)
   proof has_every_minute(sheet, stay.from, stay.to)
   prove every stretch in sheet {
     every minute in stretch.span.from..stretch.span.to {

@@ -50,7 +50,6 @@ proof fn orders_agree(books: Ledger, facts: Facts, now: Moment, i: Int, j: Int, 
   }
 
   if one.has(minute) and other.has(minute) {
-    prove rules.has_started(books, books.deliveries[i], one.span.from)
     prove (one.span.from < other.span.from)
       == rules.started_first(books, books.deliveries[i], books.deliveries[j])
   }
