@@ -2,17 +2,17 @@
 
 ## Open questions
 
-- **Should other stoppages be relied on too?** Only a barge's delay is. On an open voyage, a `terminal` stoppage that's unanswered or released can be withdrawn after another terminal has confirmed its slip, and its minutes may then fall on that terminal's receiver. Unanswered rain can be withdrawn after a slip too.
-- **Should a delay stay relied on if the clock gets shorter?** It goes by the clock as it stands. So a skipper can record the rest of the cargo as short, withdraw a delay that came after the last confirmed slip, and take the shortage back. The terminal's remedy is to dispute the next slip.
+- **Should a ruling keep its voyage from being deleted?** It doesn't. A rejected notice or slip is withdrawn, so by question 10 a skipper can delete a voyage that has no other entries, and the ruling's record goes with it. Nothing that was rejected comes to count by that.
+- **Should rejected rain be charged?** A rejected stoppage is conceded, and conceded time is free. So where the contract's rain doesn't count, its time is free whichever way the association rules, even if it finds that the day was dry. Only a release and a withdrawal make it count.
 
 ## Settled questions
 
-The owner has settled all eleven.
+The owner has settled all thirteen.
 
 1. **How are the allowed hours shared?** By weight. Each receiver has its own share, and pays for what it uses beyond that. Time that one receiver saves doesn't pass to another, so a slow receiver can owe money on a voyage that as a whole stayed within its hours.
 2. **Who has a minute when several receivers keep the barge waiting?** One that's being unloaded, then one that has a `terminal` stoppage, and then any other. Within each group it's the one whose clock started first, and then the one that's first in the contract.
 3. **Do nights, holidays and rain count once the allowed hours are used up?** No. The contract's rules apply to the whole stay, even to a night in which the terminal worked. Many charters say "once on demurrage, always on demurrage", and such a contract can't be entered.
-4. **What if the parties never agree?** The association only looks, and can't rule on a dispute. A terminal that won't confirm a slip keeps the voyage open, so no receiver on it gets a claim. Its clock runs on, and the association sees that cargo as undelivered.
+4. **What if the parties never agree?** The association rules, once, on an entry that's disputed, also after closing, or that has been unanswered for 168 hours. Upholding confirms it, and may narrow its times or its weight. Rejecting concedes a stoppage, and withdraws a notice or a slip.
 5. **May a terminal report a delay that the skipper left out?** No, only the skipper makes entries. The terminal can dispute the slip until the delay has been entered. Once it has confirmed a slip, a barge's delay on that delivery's clock can't be withdrawn without its consent.
 6. **Is waiting priced by the day?** By the minute, at the contract's hourly rate, since a day has no fixed length once nights are left out.
 7. **May a terminal learn anything of the others?** It has to learn a little. A minute goes to only one delivery, so a late start or a gap in its timesheet shows that another delivery had the barge then. Its share of the allowed hours shows roughly what the rest of the cargo weighs, and since ids are consecutive, a gap in them shows that other rows exist.
@@ -20,6 +20,8 @@ The owner has settled all eleven.
 9. **Who pays for waiting on cargo that's never unloaded?** Its receiver, for the `terminal` stoppages on its delivery, once its clock has started. Apart from those, a shortage takes the clock back to the delivery's last slip, or to nothing if it has none, and the waiting goes to the next in the queue, if its clock was running.
 10. **May a skipper delete a voyage whose cargo is undelivered?** Yes, alone, once its entries are withdrawn, since that's how a wrong contract is mended. Its cargo, shortages and withdrawn disputed slips then leave the association's view.
 11. **May one skipper store any amount?** Yes. Voyages, withdrawn entries and payments have no quota, since the association chooses who gets an account.
+12. **Are other stoppages relied on too?** Yes. Rain or a `terminal` stoppage can't be withdrawn if a delivery that has a confirmed slip would gain a counted or disputed minute by it, unless that delivery's terminal has released the stoppage.
+13. **Does a delay stay relied on if the clock gets shorter?** No, reliance goes by the clock as it stands. So a skipper can record the rest of the cargo as short, withdraw a delay that came after the last confirmed slip, and take the shortage back. The terminal's remedy is to dispute the next slip.
 
 ## What must always hold
 
@@ -32,14 +34,18 @@ The owner has settled all eleven.
 7. A skipper sees only their own voyages, and a terminal only its own deliveries.
 8. A saved claim always equals the statement, and a closed voyage keeps both when the rules change.
 9. Nothing that's done at one terminal after closing moves another terminal's claim.
+10. No ruling overrides what both sides have agreed, and nobody can change or undo a ruling alone.
+11. A ruling on a stoppage moves no other terminal's amounts. After closing, it never lowers an agreed claim, and raises one only by what was in dispute.
 
 ## Other rules
 
 - A stoppage that the skipper blames on the barge is free even while it's disputed, so its disputed price is nothing.
 - The barge's delays apply to every delivery of their voyage. Any other stoppage applies to all of the voyage's deliveries at its terminal, and to no others. But a `terminal` stoppage only runs the clock of the delivery that it's entered on.
-- A stoppage stands as it was entered until the terminal disputes it. A notice or a slip affects the clock only once it's confirmed, so a statement goes on counting while a delivery's last slip waits for its answer.
+- A stoppage stands as it was entered until the terminal disputes it or the association rules on it. A notice or a slip affects the clock only once it's confirmed, so a statement goes on counting while a delivery's last slip waits for its answer.
 - A barge's delay is relied on even if it was entered after the slip was confirmed, or its minutes are free anyway or another delivery's.
 - Time that's free for any reason is never in dispute, and is shown under the first of: barge, holiday, night, conceded, rain.
+- Where a terminal's stoppages overlap, time that a ruling concedes on one is free even if the other is confirmed or upheld.
+- A ruling on an entry that isn't open to one gets its 409 before its values are compared with the entry.
 - A delivery with no slips, whose cargo is all recorded as short, owes only for its `terminal` stoppages, and nothing if it has no notice.
 - A part of a cent is rounded down, once for each delivery. Shares of the allowed time are whole minutes that add up to the contract's hours.
 - No public holidays are built in. A contract lists its own.
