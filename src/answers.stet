@@ -129,9 +129,9 @@ fn act(edit tx: Tx, party: Party, id: Id<Entries>, action: Action, reason: Text?
       and saved == Entry { ..due, dispute_reason: saved.dispute_reason }
   }
 
-  // No barge's delay is withdrawn while it's relied on.
+  // No stoppage is withdrawn while it's relied on.
   claim before save(_, _, of, found, saved) {
-    if found.cause == some(:barge) and saved.status == :withdrawn {
+    if found.kind == :stoppage and saved.status == :withdrawn {
       last ledger.load(_, _, of.id) returned books
         and last Clock.now returned now
         and not rules.is_relied_on(books, now, found)
@@ -144,7 +144,7 @@ fn act(edit tx: Tx, party: Party, id: Id<Entries>, action: Action, reason: Text?
 
   var next = after(entry, action)
     else fail error.conflict("The entry's status doesn't allow that.", code: "wrong_status")
-  if action == :withdraw and entry.cause == some(:barge) {
+  if action == :withdraw and entry.kind == :stoppage {
     books = ledger.load(edit tx, party, voyage.id)
     if books.is_relied_on(entry, Clock.now()) {
       fail error.conflict(
@@ -279,8 +279,8 @@ pub proof fn late_answer_moves_claims_fairly(
 
 // ## Why a terminal can trust the delays that it saw when it signed
 
-// Withdrawing a delay that isn't relied on changes nothing for a delivery that has a confirmed
-// slip, unless its own terminal released the delay.
+// Withdrawing a barge's delay that isn't relied on changes nothing for a delivery that has a
+// confirmed slip, unless its own terminal released the delay.
 pub proof fn withdrawn_delay_costs_no_signer(
   before: Ledger,
   later: Ledger,
@@ -316,4 +316,23 @@ spec fn has_withdrawn(before: Ledger, later: Ledger, delay: Entry) -> Bool {
     and later.deliveries == before.deliveries
     and later.lines == before.lines
     and later.entries == before.entries.filter(it => it != delay)
+}
+
+// Withdrawing any other stoppage may take time off such a delivery, but never raises its price.
+pub proof fn withdrawn_stoppage_costs_no_signer(
+  before: Ledger,
+  later: Ledger,
+  now: Moment,
+  stoppage: Entry,
+  holder: Size,
+) {
+  require stoppage.cause != some(:barge), identical(later, rules.without(before, stoppage))
+  require not rules.is_relied_on(before, now, stoppage)
+  require holder < before.deliveries.size,
+    rules.has_signed_with(before, before.deliveries[holder], stoppage)
+  claim if before.reckon(now) returns signed and later.reckon(now) returns shown {
+    shown[holder].price.agreed_cents <= signed[holder].price.agreed_cents
+      and shown[holder].price.agreed_cents + shown[holder].price.disputed_cents
+        <= signed[holder].price.agreed_cents + signed[holder].price.disputed_cents
+  }
 }

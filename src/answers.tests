@@ -1,7 +1,7 @@
 import keys
 import tasks
 import server/scenarios
-import ./helpers { Trip, new_trip, with_server }
+import ./helpers { new_trip, with_server }
 
 with scenarios
 with Keys, keys.KeyChecks = helpers.server_keys()
@@ -71,10 +71,6 @@ test "when a confirmation and a withdrawal race, one of them wins" {
 
 // ## A barge's delay that a terminal relied on
 
-fn agreed_cents(trip: Trip, delivery: Int) -> Int {
-  trip.statement().int_at("deliveries.{delivery}.agreed_cents")
-}
-
 test "once a slip is confirmed, a barge's delay on its clock needs that terminal's release" {
   with_server(() => {
     trip = new_trip().one_delivery()
@@ -87,14 +83,14 @@ test "once a slip is confirmed, a barge's delay on its clock needs that terminal
     delay = trip.stoppage(trip.mill, "barge", "02 07:00", "02 16:00")
     _ = helpers.act(terminal, "confirm", slip)
     refused = helpers.act(trip.skipper, "withdraw", delay)
-    expect agreed_cents(trip, 0) == 0
+    expect trip.agreed_cents(0) == 0
     expect refused.status() == 409 and refused.text_at("code") == "delay_relied_on"
 
     _ = helpers.act(terminal, "confirm", delay)
     expect helpers.act(trip.skipper, "withdraw", delay).text_at("code") == "wrong_status"
     _ = helpers.act(terminal, "release", delay)
     expect helpers.act(trip.skipper, "withdraw", delay).status() == 200
-    expect agreed_cents(trip, 0) == 54_000
+    expect trip.agreed_cents(0) == 54_000
   })
 }
 
@@ -109,7 +105,7 @@ test "one terminal's release of a barge's delay can't cost another" {
     for delay in [monday, tuesday] { _ = helpers.act(trip.veghel.client, "release", delay) }
     expect helpers.act(trip.skipper, "withdraw", monday).status() == 200
     refused = helpers.act(trip.skipper, "withdraw", tuesday)
-    expect agreed_cents(trip, 1) == 12_000
+    expect trip.agreed_cents(1) == 12_000
     expect refused.text_at("code") == "delay_relied_on"
 
     // The other terminal agrees by releasing its slip, which has to be withdrawn first.
@@ -169,8 +165,69 @@ test "when a slip's confirmation and a delay's withdrawal overlap, the price fol
       helpers.act(trip.skipper, "withdraw", delay)
     })
 
-    outcome = (replies[0].status(), replies[1].status(), agreed_cents(trip, 0))
+    outcome = (replies[0].status(), replies[1].status(), trip.agreed_cents(0))
     expect outcome == (200, 409, 0) or outcome == (200, 200, 54_000)
     if lead.abs() == 10 { expect (outcome.1 == 409) == (lead > 0) }
+  })
+}
+
+// ## Other stoppages that a terminal relied on
+
+test "a terminal's stoppage can't be withdrawn onto another receiver that has a confirmed slip" {
+  with_server(() => {
+    trip = new_trip().two_deliveries()
+    trip.unload_brewery_first()
+    slip = trip.unload_mill_last()
+    expect helpers.act(trip.skipper, "withdraw", trip.broken_crane()).status() == 200
+
+    crane = trip.broken_crane()
+    _ = helpers.act(trip.veghel.client, "confirm", slip)
+    refused = helpers.act(trip.skipper, "withdraw", crane)
+    expect refused.status() == 409 and refused.text_at("code") == "delay_relied_on"
+
+    _ = helpers.act(trip.lieshout.client, "confirm", crane)
+    expect helpers.act(trip.skipper, "withdraw", crane).text_at("code") == "wrong_status"
+    expect helpers.act(trip.lieshout.client, "release", crane).status() == 200
+    expect helpers.act(trip.skipper, "withdraw", crane).text_at("code") == "delay_relied_on"
+    expect trip.agreed_cents(0) == 6_000
+
+    expect trip.close().status() == 200
+    expect helpers.act(trip.skipper, "withdraw", crane).text_at("code") == "voyage_closed"
+  })
+}
+
+test "once a slip is confirmed, rain that frees its time needs that terminal's release" {
+  with_server(() => {
+    trip = new_trip().one_delivery()
+    _ = trip.slip(trip.wheat, 500_000, "02 06:00", "02 16:00")
+    trip.confirm_all()
+    rain = trip.stoppage(trip.mill, "rain", "02 08:00", "02 12:00")
+    expect helpers.act(trip.skipper, "withdraw", rain).text_at("code") == "delay_relied_on"
+    expect trip.agreed_cents(0) == 30_000
+
+    // This frees nothing that the first doesn't.
+    shower = trip.stoppage(trip.mill, "rain", "02 09:00", "02 10:00")
+    expect helpers.act(trip.skipper, "withdraw", shower).status() == 200
+
+    for action in ["confirm", "release"] { _ = helpers.act(trip.veghel.client, action, rain) }
+    expect helpers.act(trip.skipper, "withdraw", rain).status() == 200
+    expect trip.agreed_cents(0) == 54_000
+  })
+}
+
+test "rain is relied on for keeping time out of dispute, but not if the contract's rain counts" {
+  (rain_counts, is_in_dispute) = (each(true, false), each(true, false))
+  with_server(() => {
+    trip = new_trip().one_delivery(rain_counts: rain_counts)
+    _ = trip.slip(trip.wheat, 500_000, "02 06:00", "02 16:00")
+    trip.confirm_all()
+    if is_in_dispute {
+      crane = trip.stoppage(trip.mill, "terminal", "02 08:00", "02 12:00")
+      _ = helpers.act(trip.veghel.client, "dispute", crane)
+    }
+
+    rain = trip.stoppage(trip.mill, "rain", "02 08:00", "02 12:00")
+    expect helpers.act(trip.skipper, "withdraw", rain).status()
+      == if rain_counts { 200 } else { 409 }
   })
 }

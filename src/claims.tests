@@ -163,16 +163,12 @@ test "whatever fails during closing, the voyage has its claims exactly if it's c
 
 // ## A terminal's stoppage shows where the barge lay
 
-// The mill gave notice first, but the barge lay a day at the brewery's broken crane.
 fn with_broken_crane(answer: Str) -> (Trip, Reply) {
   trip = new_trip().two_deliveries()
-  _ = trip.notice(trip.mill, "02 06:00")
-  _ = trip.notice(trip.brewery, "02 07:00")
-  _ = trip.slip(trip.barley, 250_000, "02 07:00", "02 09:00")
-  _ = trip.slip(trip.barley, 250_000, "03 09:00", "03 11:00")
-  _ = trip.slip(trip.wheat, 500_000, "03 12:00", "03 15:00")
+  trip.unload_brewery_first()
+  _ = trip.unload_mill_last()
   trip.confirm_all()
-  crane = trip.stoppage(trip.brewery, "terminal", "02 09:00", "03 09:00")
+  crane = trip.broken_crane()
   expect act(trip.lieshout.client, answer, crane).status() == 200
   expect trip.close().status() == 200
   (trip, crane)

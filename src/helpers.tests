@@ -103,8 +103,13 @@ fn add_voyage(skipper: TestClient, veghel: Account, lieshout: Account, name: Str
 pub const no_such_id = 0
 
 // The mill's wheat, with 1 allowed hour.
-pub fn Trip.one_delivery(self, reference: Str = "26-01", barge: Str = "Vertrouwen") -> Trip {
-  @in_november(reference, barge, 1, [@veghel.id])
+pub fn Trip.one_delivery(
+  self,
+  reference: Str = "26-01",
+  barge: Str = "Vertrouwen",
+  rain_counts: Bool = false,
+) -> Trip {
+  @in_november(reference, barge, 1, [@veghel.id], rain_counts)
 }
 
 // The mill's wheat and then the brewery's barley, with 4 allowed hours each.
@@ -112,13 +117,21 @@ pub fn Trip.two_deliveries(self, reference: Str = "26-01", barge: Str = "Vertrou
   @in_november(reference, barge, 8, [@veghel.id, @lieshout.id])
 }
 
-fn Trip.in_november(self, reference: Str, barge: Str, hours: Int, terminals: [Int]) -> Trip {
+fn Trip.in_november(
+  self,
+  reference: Str,
+  barge: Str,
+  hours: Int,
+  terminals: [Int],
+  rain_counts: Bool = false,
+) -> Trip {
   delivery = `{"receiver":"r","terminal_id":ID,"lines":[{"goods":"grain","loaded_kg":500000}]}`
   template: Text = `{"reference":REFERENCE,"barge":BARGE,"loaded_at":"2026-11-01T08:00:00Z",`
-    + `"terms":{"allowed_hours":HOURS,"hourly_rate_cents":6000,"rain_counts":false,`
+    + `"terms":{"allowed_hours":HOURS,"hourly_rate_cents":6000,"rain_counts":RAIN,`
     + `"night":{"from":"18:00","to":"06:00"}},"deliveries":[DELIVERIES]}`
   body = template
     .replace("HOURS", "{hours}")
+    .replace("RAIN", "{rain_counts}")
     .replace("DELIVERIES", terminals.map(id => delivery.replace("ID", "{id}")).join(","))
     .replace("REFERENCE", json.quote(reference))
     .replace("BARGE", json.quote(barge))
@@ -187,6 +200,10 @@ pub fn Trip.confirm_all(self, skips_stoppages: Bool = false) {
 
 pub fn Trip.statement(self) -> Reply { @skipper.get("/voyages/{@id}/statement") }
 
+pub fn Trip.agreed_cents(self, delivery: Int) -> Int {
+  @statement().int_at("deliveries.{delivery}.agreed_cents")
+}
+
 // The mill's clock starts on Monday at 08:00, and Tuesday is a holiday. It finishes on Wednesday at
 // 10:00, after 14 working hours. The brewery has been waiting since Monday too, and finishes 6
 // hours after the mill. So they owe for 8 hours and for 2.
@@ -197,6 +214,19 @@ pub fn Trip.unload_slowly(self) {
   expect @slip(@rye, 100_000, "24 09:00", "24 10:00").status() == 201
   expect @slip(@barley, 400_000, "24 13:00", "24 16:00").status() == 201
 }
+
+// For two deliveries. The mill gave notice first, but the barge lay a day at the brewery's broken
+// crane. This enters and confirms all but that stoppage and the mill's slip.
+pub fn Trip.unload_brewery_first(self) {
+  _ = @notice(@mill, "02 06:00")
+  _ = @notice(@brewery, "02 07:00")
+  _ = @slip(@barley, 250_000, "02 07:00", "02 09:00")
+  _ = @slip(@barley, 250_000, "03 09:00", "03 11:00")
+  @confirm_all()
+}
+
+pub fn Trip.broken_crane(self) -> Reply { @stoppage(@brewery, "terminal", "02 09:00", "03 09:00") }
+pub fn Trip.unload_mill_last(self) -> Reply { @slip(@wheat, 500_000, "03 12:00", "03 15:00") }
 
 pub fn Trip.close(self) -> Reply { @skipper.post("/voyages/{@id}/close", "") }
 

@@ -201,20 +201,6 @@ fn Ledger.facts(self, now: Moment) -> Facts {
   }
 }
 
-// A terminal that has confirmed a delivery's slip relies on each barge's delay on that delivery's
-// clock, until it releases the delay.
-pub fn Ledger.is_relied_on(self, delay: Entry, now: Moment) -> Bool {
-  claim result == rules.is_relied_on(self, now, delay)
-
-  for delivery in @deliveries {
-    if delay.is_released and @terminal_of(delay) == delivery.terminal_id { continue }
-    wait = @wait_for(delivery, now)
-    if not wait.unloadings.is_empty() and wait.runs_during(span_of(delay)) { return true }
-  }
-
-  false
-}
-
 // One delivery's part of the timesheet, and what it owes.
 pub data Reckoning { delivery: Delivery, runs: List<Run>, used: Tally, price: Price }
 
@@ -268,4 +254,54 @@ pub fn Ledger.reckon(self, now: Moment) -> List<Reckoning> {
   }
 
   reckonings
+}
+
+// ## Who relies on a stoppage
+
+// A signer is a delivery that has a confirmed slip, and whose terminal hasn't released the
+// stoppage.
+fn Ledger.is_signer(self, delivery: Delivery, stoppage: Entry) -> Bool {
+  claim result == rules.has_signed_with(self, delivery, stoppage)
+
+  if stoppage.is_released and @terminal_of(stoppage) == delivery.terminal_id { return false }
+  @entries.any(it => it.delivery_id == delivery.id and it.kind == :slip and it.status == :confirmed)
+}
+
+fn Ledger.is_on_a_signers_clock(self, delay: Entry, now: Moment) -> Bool {
+  claim result == rules.is_on_a_signers_clock(self, now, delay)
+
+  for delivery in @deliveries {
+    if @is_signer(delivery, delay) and @wait_for(delivery, now).runs_during(span_of(delay)) {
+      return true
+    }
+  }
+
+  false
+}
+
+// Whether a signer would gain a counted or disputed minute without the stoppage. Totals show that,
+// since withdrawing one that's unanswered or released never both gives a signer time and takes
+// some.
+fn Ledger.spares_a_signer(self, stoppage: Entry, now: Moment) -> Bool {
+  claim result == rules.spares_a_signer(self, now, stoppage)
+
+  rest = Ledger { ..self, entries: @entries.filter(it => it.id != stoppage.id) }
+  (before, later) = (@reckon(now), rest.reckon(now))
+  for holder, delivery in @deliveries {
+    (had, has) = (before[holder].used, later[holder].used)
+    gains_time = has.counted > had.counted or has.disputed > had.disputed
+    if gains_time and @is_signer(delivery, stoppage) { return true }
+  }
+
+  false
+}
+
+pub fn Ledger.is_relied_on(self, stoppage: Entry, now: Moment) -> Bool {
+  claim result == rules.is_relied_on(self, now, stoppage)
+
+  if stoppage.cause == some(:barge) {
+    @is_on_a_signers_clock(stoppage, now)
+  } else {
+    @spares_a_signer(stoppage, now)
+  }
 }

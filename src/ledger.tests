@@ -318,3 +318,52 @@ test "a ledger agrees with the model when a night begins or ends as the clocks c
     state: :open,
   }.check()
 }
+
+// Whether a delivery that has a confirmed slip, at a terminal that hasn't released the stoppage,
+// has a counted or disputed minute that it wouldn't have if the stoppage were added.
+fn Case.model_relies_on(self, stoppage: Drawn, is_released: Bool) -> Bool {
+  kept = Case { ..self, drawn: @drawn + [stoppage] }
+  for minute in 0..last_step * step {
+    holder = @model_holder(minute) else continue
+    if is_released and @terminals[holder] == @terminals[stoppage.delivery()] { continue }
+    if not @drawn.any(
+      it => it.delivery() == holder and it.kind == :slip and it.status == :confirmed
+    ) {
+      continue
+    }
+
+    treatment = @model_treatment(holder, minute)
+    had_it = kept.model_holder(minute) == some(holder)
+      and kept.model_treatment(holder, minute) == treatment
+    if treatment is :counted | :disputed and not had_it { return true }
+  }
+
+  false
+}
+
+// Only an unanswered or a released stoppage gets as far as that question.
+test "a ledger agrees with the model on whether rain or a terminal's stoppage is relied on" (
+  case: Case,
+  confirmed: [Drawn; 8],
+  last: Drawn,
+  is_rain: Bool,
+) {
+  set_time_limit(2m)
+  is_released = last.status is :confirmed | :disputed | :conceded
+  stoppage = Drawn {
+    ..last,
+    kind: :stoppage,
+    cause: if is_rain { :rain } else { :terminal },
+    status: if is_released { last.status } else { :pending },
+  }
+
+  rest = Case {
+    ..case,
+    drawn: case.drawn + confirmed.map(it => Drawn { ..it, status: :confirmed }),
+  }
+
+  var books = Case { ..rest, drawn: rest.drawn + [stoppage] }.ledger()
+  books.entries[rest.drawn.size].is_released = is_released
+  expect books.is_relied_on(books.entries[rest.drawn.size], rest.moment(last_step * step))
+    == rest.model_relies_on(stoppage, is_released)
+}

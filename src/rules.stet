@@ -237,23 +237,47 @@ pub spec fn is_owed(
       == cost_of(books, books.deliveries[holder], counted + disputed)
 }
 
-// ## Who relies on a barge's delay
+// ## Who relies on a stoppage
 
 pub spec fn has_confirmed_slip(books: Ledger, delivery: Delivery) -> Bool {
   any entry in books.entries { is_confirmed_for(entry, delivery) and entry.kind == :slip }
 }
 
-// The delivery's terminal has confirmed a slip for it, and hasn't released the delay.
-pub spec fn has_signed_with(books: Ledger, delivery: Delivery, delay: Entry) -> Bool {
+// The delivery has a confirmed slip, and its terminal hasn't released the stoppage.
+pub spec fn has_signed_with(books: Ledger, delivery: Delivery, stoppage: Entry) -> Bool {
   has_confirmed_slip(books, delivery)
-    and not (delay.is_released and terminal_of(books, delay) == some(delivery.terminal_id))
+    and not (stoppage.is_released and terminal_of(books, stoppage) == some(delivery.terminal_id))
 }
 
-pub spec fn is_relied_on(books: Ledger, now: Moment, delay: Entry) -> Bool {
+pub spec fn is_on_a_signers_clock(books: Ledger, now: Moment, delay: Entry) -> Bool {
   any delivery in books.deliveries {
     has_signed_with(books, delivery, delay) and any minute: Int {
       lasts_through(delay, minute) and is_clock_running(books, now, delivery, minute)
     }
+  }
+}
+
+pub spec fn without(books: Ledger, entry: Entry) -> Ledger {
+  Ledger { ..books, entries: books.entries.filter(it => it.id != entry.id) }
+}
+
+pub spec fn gains_time(books: Ledger, later: Ledger, now: Moment, holder: Int) -> Bool {
+  minutes_booked(later, now, holder, :counted) > minutes_booked(books, now, holder, :counted)
+    or minutes_booked(later, now, holder, :disputed) > minutes_booked(books, now, holder, :disputed)
+}
+
+pub spec fn spares_a_signer(books: Ledger, now: Moment, stoppage: Entry) -> Bool {
+  any holder, delivery in books.deliveries {
+    has_signed_with(books, delivery, stoppage)
+      and gains_time(books, without(books, stoppage), now, holder)
+  }
+}
+
+pub spec fn is_relied_on(books: Ledger, now: Moment, stoppage: Entry) -> Bool {
+  if stoppage.cause == some(:barge) {
+    is_on_a_signers_clock(books, now, stoppage)
+  } else {
+    spares_a_signer(books, now, stoppage)
   }
 }
 
