@@ -16,6 +16,8 @@ fn add_stoppages(trip: Trip) -> Reply {
   silo = trip.stoppage(trip.mill, "terminal", "24 14:15", "24 14:20")
   _ = act(terminal, "dispute", silo)
   _ = act(trip.skipper, "concede", silo)
+  belt = trip.disputed(trip.stoppage(trip.mill, "terminal", "24 14:21", "24 14:24"))
+  expect helpers.reject(belt).status() == 200
   delay = trip.stoppage(trip.mill, "barge", "24 14:25", "24 14:30")
   expect act(trip.skipper, "withdraw", delay).status() == 200
   crane = trip.stoppage(trip.mill, "terminal", "24 14:35", "24 14:40")

@@ -71,8 +71,8 @@ fn after(entry: Entry, action: Action) -> Entry? {
   Entry { ..entry, status, is_released: action == :release }
 }
 
-// The only change that an entry of a closed voyage may have.
-spec fn is_late_answer(entry: Entry, next: Entry) -> Bool {
+// The only change that an entry of a closed voyage may have, by an answer or a ruling.
+pub spec fn is_late_answer(entry: Entry, next: Entry) -> Bool {
   entry.kind == :stoppage
     and entry.status == :disputed
     and next.status != :pending
@@ -82,6 +82,7 @@ spec fn is_late_answer(entry: Entry, next: Entry) -> Bool {
       status: next.status,
       is_released: next.is_released,
       dispute_reason: next.dispute_reason,
+      ruling: next.ruling,
     }
 }
 
@@ -101,8 +102,14 @@ fn is_allowed_after_closing(entry: Entry, action: Action) -> Bool {
 }
 
 // Every change to an entry is saved here.
-fn save(edit tx: Tx, party: Party, voyage: Voyage, entry: Entry, next: Entry) {
+pub fn save(edit tx: Tx, party: Party, voyage: Voyage, entry: Entry, next: Entry) {
   proved require voyage.closed_at is none or is_late_answer(entry, next)
+
+  // A settled entry, as each ruled one is, keeps its ruling or its lack of one. Its status changes
+  // only by a withdrawal after a release.
+  proved require entry.status is :pending | :disputed
+    or (next.ruling == entry.ruling
+      and (next.status == entry.status or (entry.is_released and next.status == :withdrawn)))
 
   // A closed voyage's claims are priced again, from rows that were read after the change.
   claim if succeeds and voyage.closed_at is not none { claims.reprice returned _ }
@@ -116,6 +123,10 @@ fn save(edit tx: Tx, party: Party, voyage: Voyage, entry: Entry, next: Entry) {
   if voyage.closed_at is not none {
     claims.reprice(edit tx, party, ledger.load(edit tx, party, voyage.id), Clock.now())
   }
+}
+
+pub fn wrong_status() -> error.Error {
+  error.conflict("The entry's status doesn't allow that.", code: "wrong_status")
 }
 
 fn act(edit tx: Tx, party: Party, id: Id<Entries>, action: Action, reason: Text? = none) -> Entry {
@@ -142,8 +153,7 @@ fn act(edit tx: Tx, party: Party, id: Id<Entries>, action: Action, reason: Text?
   voyage = voyages.find_by_delivery(edit tx, party, entry.delivery_id)
   if not is_allowed_after_closing(entry, action) { voyage.check_is_open() }
 
-  var next = after(entry, action)
-    else fail error.conflict("The entry's status doesn't allow that.", code: "wrong_status")
+  var next = after(entry, action) else fail wrong_status()
   if action == :withdraw and entry.kind == :stoppage {
     books = ledger.load(edit tx, party, voyage.id)
     if books.is_relied_on(entry, Clock.now()) {
@@ -163,7 +173,7 @@ fn confirm(terminal: Terminal, edit tx: Tx, id: Id<Entries>) -> Entry {
   act(edit tx, terminal.party, id, :confirm)
 }
 
-type Reason = Note where not it.is_blank()
+pub type Reason = Note where not it.is_blank()
 data Objection is Json { reason: Reason }
 
 fn dispute(terminal: Terminal, edit tx: Tx, id: Id<Entries>, objection: Objection) -> Entry {

@@ -79,6 +79,7 @@ type Rival =
   | withdraw_slip
   | withdraw_rain
   | confirm_dispute
+  | uphold_dispute
   | close_again
 
 // A voyage that's ready to close, whose slip and rain the skipper may still withdraw.
@@ -109,6 +110,7 @@ fn Race.send_nth(self, rival: Rival, nth: Int) -> Reply {
     :withdraw_slip => act(@trip.skipper, "withdraw", @slip)
     :withdraw_rain => act(@trip.skipper, "withdraw", @rain)
     :confirm_dispute => act(@trip.veghel.client, "confirm", @crane)
+    :uphold_dispute => helpers.uphold(@crane)
     :close_again => @trip.close()
   }
 }
@@ -130,7 +132,7 @@ fn summary(reply: Reply) -> Text {
 }
 
 fn if_closed_first(rival: Rival) -> Outcome {
-  if rival == :confirm_dispute {
+  if rival is :confirm_dispute | :uphold_dispute {
     ("200", "200", (18_000, 0))
   } else {
     ("200", "voyage_closed", (15_000, 3_000))
@@ -143,6 +145,7 @@ table if_closed_last(rival: Rival) -> Outcome {
   :withdraw_slip      => ("cargo_unaccounted", "200", none)
   :withdraw_rain      => ("200", "200", (21_000, 3_000))
   :confirm_dispute    => ("200", "200", (18_000, 0))
+  :uphold_dispute     => ("200", "200", (18_000, 0))
   :close_again        => ("voyage_closed", "200", (15_000, 3_000))
 }
 

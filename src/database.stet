@@ -224,5 +224,18 @@ pub Migrations is db.Schema {
           where delivery.id = old.delivery_id and voyage.closed_at is not null)
         """,
     ),
+
+    // An older build would price an entry without its ruling.
+    db.step("add_rulings", "alter table entry add column ruling jsonb").block_rollback(),
+    db_rules.on_update(
+      "ruling_settles_an_open_entry",
+      "entry",
+      """
+        new.ruling is null or old.ruling is not null
+        or (old.status in ('pending', 'disputed') and new.status not in ('pending', 'disputed')
+          and not new.is_released)
+        """,
+    ),
+    db_rules.on_update("ruling_is_final", "entry", "old.ruling is null or new.ruling = old.ruling"),
   ]
 }

@@ -51,6 +51,31 @@ test "the database keeps what both sides have agreed" {
   })
 }
 
+// A ruling that's written straight to the stoppage with this cause.
+fn ruling_on(cause: Str, status: Str, is_released: Bool = false) -> sql.Statement {
+  """
+    update entry set status = {status}, is_released = {is_released},
+      ruling = jsonb_build_object('outcome', 'upheld')
+    where cause = {cause}
+    """
+}
+
+test "the database takes a ruling only if it settles an open entry, and keeps it" {
+  with_server(() => {
+    _ = ready_to_close()
+    rule = "ruling_settles_an_open_entry"
+    expect_breaks(rule, ruling_on("rain", "confirmed"))
+    expect_breaks(rule, ruling_on("terminal", "disputed"))
+    expect_breaks(rule, ruling_on("terminal", "confirmed", is_released: true))
+    expect_allowed(ruling_on("terminal", "confirmed"))
+    expect_breaks(
+      "ruling_is_final",
+      "update entry set ruling = jsonb_build_object('outcome', 'rejected') where cause = 'terminal'",
+    )
+    expect_breaks("ruling_is_final", "update entry set ruling = null")
+  })
+}
+
 test "the database has a claim for a delivery exactly if its voyage is closed" {
   with_server(() => {
     trip = ready_to_close()
@@ -181,6 +206,16 @@ test "a voyage that was closed before there were holdups keeps its statement and
     expect party.post("/entries/{crane}/{answer}", "").status() == 200
     expect trip.claims() == [(78_000, 0), (0, 0)]
     expect not trip.skipper.get("/voyages").contains("holdups")
+  })
+}
+
+test "a ruling on a voyage that was closed before there were holdups goes by its old rule" {
+  with_old_rows(() => {
+    trip = old_trip(2)
+    crane = trip.skipper.get("/entries?status=disputed").int_at("items.0.id")
+    body = `{"outcome":"upheld","reason":"The crane was broken."}`
+    expect helpers.association().post("/entries/{crane}/ruling", body).status() == 200
+    expect trip.claims() == [(78_000, 0), (0, 0)]
   })
 }
 

@@ -43,6 +43,13 @@ data Event {
   kg: Kilograms? = none,
 }
 
+pub type Outcome = upheld | rejected
+pub Outcome is Json
+
+// What the association decided about an entry.
+pub data Ruling { outcome: Outcome, reason: Text, ruled_by: Int, ruled_at: Moment }
+pub Ruling is Json { is_saved = true }
+
 pub data Entry is Json, Row {
   id: Id<Entries>,
   delivery_id: Id<Deliveries>,
@@ -58,7 +65,10 @@ pub data Entry is Json, Row {
   entered_at: Moment,
   dispute_reason: Text?,
   is_released: Bool,  // The terminal has agreed that the skipper may withdraw it.
+  ruling: json.AsText<Ruling>? = none,
 } where (kind == :stoppage) == (cause is not none) and (kind == :slip) == (line_id is not none)
+
+pub Entry is row_ids.Searchable { skip ruling }
 
 data Filter is http.Query { voyage_id: Int? = none, status: Status? = none }
 

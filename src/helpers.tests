@@ -188,6 +188,17 @@ pub fn act(client: TestClient, action: Str, entry: Reply) -> Reply {
   client.post("/entries/{entry.int_at("id")}/{action}", body)
 }
 
+// Has the mill's terminal dispute an entry.
+pub fn Trip.disputed(self, entry: Reply) -> Reply { act(@veghel.client, "dispute", entry) }
+
+pub fn rule(client: TestClient, outcome: Str, entry: Reply) -> Reply {
+  body = json.object().text("outcome", outcome).text("reason", "We read both logs.")
+  client.post("/entries/{entry.int_at("id")}/ruling", body.finish())
+}
+
+pub fn uphold(entry: Reply) -> Reply { rule(association(), "upheld", entry) }
+pub fn reject(entry: Reply) -> Reply { rule(association(), "rejected", entry) }
+
 pub fn Trip.confirm_all(self, skips_stoppages: Bool = false) {
   for terminal in [@veghel.client, @lieshout.client] {
     waiting = terminal.get("/entries?status=pending")

@@ -19,6 +19,7 @@ import ./database
 import ./entries
 import ./guarantees
 import ./reports
+import ./rulings
 import ./statements
 import ./voyages
 
@@ -33,6 +34,7 @@ fn add_routes(edit router: http.Router<Text>) {
   // 250 ms on a slow machine.
   router.with(http.Options { cpu: 2s }, group => {
     answers.add_routes(edit group)
+    rulings.add_routes(edit group)
     statements.add_routes(edit group)
     closing.add_routes(edit group)
   })

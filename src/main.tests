@@ -7,7 +7,7 @@ import ./helpers { act, with_server }
 with scenarios
 with Keys, keys.KeyChecks = helpers.server_keys()
 
-// A skipper and a terminal. One voyage gets as far as a dispute and a payment. A second has an
+// A skipper and a terminal. One voyage gets as far as a ruling and a payment. A second has an
 // entry to answer, and a third is ready to close.
 fn set_up_customer(name: Str) -> Customer {
   trip = helpers.new_trip(name)
@@ -17,8 +17,10 @@ fn set_up_customer(name: Str) -> Customer {
   _ = act(terminal, "confirm", trip.slip(trip.rye, 100_000, "22 08:00", "22 18:00"))
   crane = trip.stoppage(trip.mill, "terminal", "22 08:00", "22 09:00")
   rain = trip.stoppage(trip.mill, "rain", "22 09:00", "22 10:00")
-  for entry in [crane, rain] { _ = act(terminal, "dispute", entry) }
+  silo = trip.stoppage(trip.mill, "terminal", "22 10:00", "22 11:00")
+  for entry in [crane, rain, silo] { _ = act(terminal, "dispute", entry) }
   _ = trip.close()
+  expect helpers.uphold(silo).status() == 200
   expect act(terminal, "release", rain).status() == 200
   expect trip.pay(trip.mill, 1_000, "{name} bank").status() == 201
 
@@ -32,7 +34,7 @@ fn set_up_customer(name: Str) -> Customer {
   Customer {
     people: [trip.skipper, terminal],
     staff: [helpers.association()],
-    staff_only: ["/accounts/*", "/reports/*"],
+    staff_only: ["/accounts/*", "/reports/*", "/entries/:id/ruling"],
   }
 }
 

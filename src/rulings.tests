@@ -1,0 +1,205 @@
+import keys
+import server/scenarios { Reply, move_clock }
+import ./helpers { Trip, act, association, new_trip, reject, uphold, with_server }
+
+with scenarios
+with Keys, keys.KeyChecks = helpers.server_keys()
+
+fn refusal(reply: Reply) -> (Int, Text) { (reply.status(), reply.text_at("code")) }
+
+test "a week after a slip went unanswered, the association can uphold it, and the voyage closes" {
+  with_server(() => {
+    trip = new_trip().two_deliveries()
+    _ = act(trip.veghel.client, "confirm", trip.slip(trip.wheat, 500_000, "02 06:00", "02 16:00"))
+    slip = trip.slip(trip.barley, 500_000, "03 06:00", "03 12:00")
+    move_clock(168h - 1m)
+    expect refusal(uphold(slip)) == (409, "too_early")
+
+    move_clock(1m)
+    for party in [trip.skipper, trip.lieshout.client] {
+      expect helpers.rule(party, "upheld", slip).status() == 403
+    }
+
+    expect uphold(slip).text_at("status") == "confirmed"
+    expect trip.close().status() == 200
+    expect trip.claims() == [(36_000, 0), (12_000, 0)]
+    expect trip.lieshout.client.get("/entries").text_at("items.0.ruling.outcome") == "upheld"
+    expect not trip.veghel.client.get("/entries").contains("ruling")
+  })
+}
+
+test "a ruling needs a reason, and shows who made it and when, beside the reason for the dispute" {
+  with_server(() => {
+    trip = new_trip().one_delivery()
+    clerk = helpers.add_account("clerk", "association")
+    path = "/entries/{trip.disputed(trip.notice(trip.mill, "02 06:00")).int_at("id")}/ruling"
+    for (outcome, reason, status) in [
+      ("upheld", " \t", 400),
+      ("upheld", "é".repeat(501), 400),
+      ("split", "Why not?", 400),
+      ("upheld", "é".repeat(500), 200),
+    ] {
+      body = json.object().text("outcome", outcome).text("reason", reason).finish()
+      expect clerk.client.post(path, body).status() == status
+    }
+
+    shown = trip.skipper.get("/entries")
+    expect shown.text_at("items.0.dispute_reason") == "Our log says otherwise."
+    expect shown.text_at("items.0.ruling.reason") == "é".repeat(500)
+    expect shown.int_at("items.0.ruling.ruled_by") == clerk.id
+    expect shown.text_at("items.0.ruling.ruled_at").starts_with("2027-03-01T09:0")
+  })
+}
+
+fn with_disputed_notice() -> (Trip, Reply) {
+  trip = new_trip().one_delivery()
+  _ = trip.slip(trip.wheat, 500_000, "04 08:00", "04 12:00")
+  trip.confirm_all()
+  (trip, trip.disputed(trip.notice(trip.mill, "02 06:00")))
+}
+
+test "an upheld notice starts the clock" {
+  with_server(() => {
+    (trip, notice) = with_disputed_notice()
+    expect uphold(notice).status() == 200
+    expect trip.agreed_cents(0) == 174_000
+  })
+}
+
+test "a rejected notice frees its place" {
+  with_server(() => {
+    (trip, notice) = with_disputed_notice()
+    expect reject(notice).text_at("status") == "withdrawn"
+    expect trip.agreed_cents(0) == 18_000
+    expect refusal(uphold(notice)) == (409, "wrong_status")
+    expect trip.notice(trip.mill, "03 06:00").status() == 201
+  })
+}
+
+fn with_disputed_slip() -> (Trip, Reply) {
+  trip = new_trip().one_delivery()
+  (trip, trip.disputed(trip.slip(trip.wheat, 500_000, "02 06:00", "02 16:00")))
+}
+
+test "a rejected slip frees its number and its kilograms" {
+  with_server(() => {
+    (trip, slip) = with_disputed_slip()
+    expect reject(slip).text_at("status") == "withdrawn"
+    expect trip.statement().int_at("deliveries.0.cargo.0.aboard_kg") == 500_000
+    expect trip.slip(trip.wheat, 500_000, "02 06:00", "02 16:00").status() == 201
+  })
+}
+
+test "a ruling ends a release, and takes both sides to undo" {
+  with_server(() => {
+    (trip, slip) = with_disputed_slip()
+    terminal = trip.veghel.client
+    expect act(terminal, "release", slip).status() == 200
+    ruled = uphold(slip)
+    for refused in [
+      act(trip.skipper, "withdraw", slip),
+      act(terminal, "dispute", slip),
+      reject(slip),
+    ] {
+      expect refusal(refused) == (409, "wrong_status")
+    }
+
+    expect act(terminal, "release", slip).status() == 200
+    withdrawn = act(trip.skipper, "withdraw", slip)
+    expect withdrawn.text_at("status") == "withdrawn"
+    expect withdrawn.json_at("ruling") == ruled.json_at("ruling")
+  })
+}
+
+test "an upheld slip relies on a stoppage, as one that its terminal confirmed does" {
+  with_server(() => {
+    (trip, slip) = with_disputed_slip()
+    stoppage = trip.stoppage(trip.mill, each("barge", "rain"), "02 07:00", "02 08:00")
+    expect uphold(slip).status() == 200
+    expect refusal(act(trip.skipper, "withdraw", stoppage)) == (409, "delay_relied_on")
+  })
+}
+
+fn closed_with_disputed_crane() -> (Trip, Reply) {
+  trip = new_trip().two_deliveries()
+  trip.unload_brewery_first()
+  _ = trip.unload_mill_last()
+  trip.confirm_all()
+  crane = act(trip.lieshout.client, "dispute", trip.broken_crane())
+  expect trip.close().status() == 200
+  expect trip.claims() == [(6_000, 0), (0, 72_000)]
+  (trip, crane)
+}
+
+test "a ruling after closing settles the disputed amount, and moves no other terminal's" {
+  (outcome, status, cents) = each(("upheld", "confirmed", 72_000), ("rejected", "conceded", 0))
+  with_server(() => {
+    (trip, crane) = closed_with_disputed_crane()
+    expect helpers.rule(association(), outcome, crane).text_at("status") == status
+    expect trip.claims() == [(6_000, 0), (cents, 0)]
+    expect refusal(uphold(crane)) == (409, "voyage_closed")
+  })
+}
+
+fn unloaded_on_monday() -> Trip {
+  trip = new_trip().one_delivery()
+  _ = trip.slip(trip.wheat, 500_000, "02 06:00", "02 16:00")
+  trip.confirm_all()
+  trip
+}
+
+test "time stays in dispute until each stoppage over it is settled, and payments stay" {
+  with_server(() => {
+    trip = unloaded_on_monday()
+    first = trip.disputed(trip.stoppage(trip.mill, "terminal", "02 08:00", "02 12:00"))
+    second = trip.disputed(trip.stoppage(trip.mill, "terminal", "02 10:00", "02 14:00"))
+    expect trip.close().status() == 200
+    expect trip.claims() == [(18_000, 36_000)]
+    expect trip.pay(trip.mill, 18_000, "bank").status() == 201
+
+    expect uphold(first).status() == 200
+    expect trip.claims() == [(30_000, 24_000)]
+    expect trip.skipper.get("/claims").int_at("items.0.unpaid_cents") == 12_000
+    expect reject(second).status() == 200
+    expect trip.claims() == [(30_000, 0)]
+    expect trip.skipper.get("/claims").int_at("items.0.unpaid_cents") == 12_000
+  })
+}
+
+// ## Races
+
+test "of a ruling and an answer after closing just one is taken, and the claim follows it" {
+  set_time_limit(5m)
+  lead = each(-10..=10)
+  with_server(() => {
+    (trip, crane) = closed_with_disputed_crane()
+    replies = helpers.overlap(lead, i => if i == 0 {
+      reject(crane)
+    } else {
+      act(trip.lieshout.client, "confirm", crane)
+    })
+
+    is_ruled = trip.skipper.get("/entries").contains("ruling")
+    (first, second) = if is_ruled { (0, 1) } else { (1, 0) }
+    expect replies[first].status() == 200 and refusal(replies[second]) == (409, "voyage_closed")
+    expect trip.claims() == [(6_000, 0), (if is_ruled { 0 } else { 72_000 }, 0)]
+    if lead.abs() == 10 { expect is_ruled == (lead > 0) }
+  })
+}
+
+test "of a ruling and a withdrawal, or of two rulings, just one is taken" {
+  set_time_limit(5m)
+  (lead, is_skipper) = (each(-8..=8), each(true, false))
+  with_server(() => {
+    (trip, slip) = with_disputed_slip()
+    replies = helpers.overlap(lead, i => {
+      if i == 0 { return uphold(slip) }
+      if is_skipper { act(trip.skipper, "withdraw", slip) } else { reject(slip) }
+    })
+
+    (first, second) = if replies[0].status() == 200 { (0, 1) } else { (1, 0) }
+    expect trip.skipper.get("/entries").json_at("items.0") == replies[first].body
+    expect refusal(replies[second]) == (409, "wrong_status")
+    if lead.abs() == 8 { expect (first == 0) == (lead > 0) }
+  })
+}
