@@ -237,5 +237,42 @@ pub Migrations is db.Schema {
         """,
     ),
     db_rules.on_update("ruling_is_final", "entry", "old.ruling is null or new.ruling = old.ruling"),
+    db.step(
+      "ruling_only_narrows",
+      """
+        alter table entry add constraint ruling_only_narrows check (
+          (ruling->>'at')::timestamptz >= starts_at
+          and (ruling->>'starts_at')::timestamptz >= starts_at
+          and (ruling->>'ends_at')::timestamptz <= ends_at
+          and (ruling->>'kg')::bigint between 1 and coalesce(kg, 0)
+          and (kind = 'notice' or ruling->>'at' is null))
+        """,
+    ),
+
+    // The two rules about cargo now go by the weight in a slip's ruling, if it gives one.
+    db_rules.always(
+      "line_is_not_overdrawn_as_ruled",
+      "cargo_line",
+      """
+        loaded_kg >= shortage_kg + (
+          select coalesce(sum(coalesce((ruling->>'kg')::bigint, kg)), 0) from entry
+          where line_id = cargo_line.id and status <> 'withdrawn')
+        """,
+      message: "The slips and the shortage would come to more than was loaded.",
+    ),
+    db_rules.drop("line_is_not_overdrawn"),
+    db_rules.always(
+      "closed_cargo_is_accounted_for_as_ruled",
+      "cargo_line",
+      """
+        loaded_kg = shortage_kg + (
+          select coalesce(sum(coalesce((ruling->>'kg')::bigint, kg)), 0) from entry
+          where line_id = cargo_line.id and status = 'confirmed')
+        or not exists (
+          select 1 from delivery join voyage on voyage.id = delivery.voyage_id
+          where delivery.id = cargo_line.delivery_id and voyage.closed_at is not null)
+        """,
+    ),
+    db_rules.drop("closed_cargo_is_accounted_for"),
   ]
 }

@@ -15,12 +15,16 @@ fn expect_allowed(statement: sql.Statement) {
   with db.Pool = db.new_pool(), db.Db = test_db.of_scene() { expect db.execute(statement) > 0 }
 }
 
-fn expect_breaks(rule: Str, statement: sql.Statement) {
+fn failure_of(statement: sql.Statement) -> Text {
   with db.Pool = db.new_pool(), db.Db = test_db.of_scene() {
     var reason = ""
     _ = db.execute(statement) catch error.Error(e) { reason = "{e}" }
-    expect reason.contains("it broke the rule {rule}")
+    reason
   }
+}
+
+fn expect_breaks(rule: Str, statement: sql.Statement) {
+  expect failure_of(statement).contains("it broke the rule {rule}")
 }
 
 // The mill has confirmed rain, and two disputed stoppages, of which one is blamed on the barge.
@@ -76,6 +80,27 @@ test "the database takes a ruling only if it settles an open entry, and keeps it
   })
 }
 
+test "the database lets no ruling widen an entry" {
+  with_server(() => {
+    trip = new_trip()
+    _ = trip.notice(trip.mill, "22 07:00")
+    _ = trip.slip(trip.rye, 1_000, "22 08:00", "22 09:00")
+    for (kind, field, value) in [
+      ("notice", "at", trip.time("22 06:59")),
+      ("slip", "at", trip.time("22 09:01")),
+      ("slip", "starts_at", trip.time("22 07:59")),
+      ("slip", "ends_at", trip.time("22 09:01")),
+      ("slip", "kg", "1001"),
+    ] {
+      failure = failure_of("""
+        update entry set status = 'confirmed', ruling = jsonb_build_object({field}::text, {value}::text)
+        where kind = {kind}
+        """)
+      expect failure == "a value is invalid"  // A check constraint isn't named.
+    }
+  })
+}
+
 test "the database has a claim for a delivery exactly if its voyage is closed" {
   with_server(() => {
     trip = ready_to_close()
@@ -91,7 +116,7 @@ test "the database itself won't close a voyage that has cargo aboard" {
   with_server(() => {
     trip = new_trip()
     expect_breaks(
-      "closed_cargo_is_accounted_for",
+      "closed_cargo_is_accounted_for_as_ruled",
       """
         with issued as (insert into claim select id, 0, 0 from delivery)
         update voyage set closed_at = now()

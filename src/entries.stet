@@ -46,8 +46,18 @@ data Event {
 pub type Outcome = upheld | rejected
 pub Outcome is Json
 
-// What the association decided about an entry.
-pub data Ruling { outcome: Outcome, reason: Text, ruled_by: Int, ruled_at: Moment }
+// What the association decided about an entry. Any values that it gave narrow the entry.
+pub data Ruling {
+  outcome: Outcome,
+  reason: Text,
+  at: Moment? = none,
+  starts_at: Moment? = none,
+  ends_at: Moment? = none,
+  kg: Kilograms? = none,
+  ruled_by: Int,
+  ruled_at: Moment,
+}
+
 pub Ruling is Json { is_saved = true }
 
 pub data Entry is Json, Row {
@@ -69,6 +79,22 @@ pub data Entry is Json, Row {
 } where (kind == :stoppage) == (cause is not none) and (kind == :slip) == (line_id is not none)
 
 pub Entry is row_ids.Searchable { skip ruling }
+
+// An entry's times and weight stand as they were entered, unless a ruling gives others.
+pub fn Entry.standing_start(self) -> Moment {
+  ruling = @ruling?.value else return @starts_at
+  ruling.at else ruling.starts_at else @starts_at
+}
+
+pub fn Entry.standing_end(self) -> Moment {
+  ruling = @ruling?.value else return @ends_at
+  ruling.at else ruling.ends_at else @ends_at
+}
+
+pub fn Entry.standing_kg(self) -> Kilograms? {
+  ruling = @ruling?.value else return @kg
+  ruling.kg else @kg
+}
 
 data Filter is http.Query { voyage_id: Int? = none, status: Status? = none }
 

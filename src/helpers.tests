@@ -191,12 +191,20 @@ pub fn act(client: TestClient, action: Str, entry: Reply) -> Reply {
 // Has the mill's terminal dispute an entry.
 pub fn Trip.disputed(self, entry: Reply) -> Reply { act(@veghel.client, "dispute", entry) }
 
-pub fn rule(client: TestClient, outcome: Str, entry: Reply) -> Reply {
-  body = json.object().text("outcome", outcome).text("reason", "We read both logs.")
-  client.post("/entries/{entry.int_at("id")}/ruling", body.finish())
+// Each of `values` is a member of the body, such as `"kg":1`.
+pub fn rule(client: TestClient, outcome: Str, entry: Reply, values: [Text] = []) -> Reply {
+  members: List<Text> = [`"outcome":` + json.quote(outcome), `"reason":"We read both logs."`]
+  client.post("/entries/{entry.int_at("id")}/ruling", "\{{(members + values).join(",")}}")
 }
 
-pub fn uphold(entry: Reply) -> Reply { rule(association(), "upheld", entry) }
+pub fn Trip.time_value(self, field: Str, day_and_time: Str) -> Text {
+  "{json.quote(field)}:{json.quote(@time(day_and_time))}"
+}
+
+pub fn uphold(entry: Reply, values: [Text] = []) -> Reply {
+  rule(association(), "upheld", entry, values)
+}
+
 pub fn reject(entry: Reply) -> Reply { rule(association(), "rejected", entry) }
 
 pub fn Trip.confirm_all(self, skips_stoppages: Bool = false) {

@@ -50,7 +50,7 @@ pub fn Ledger.balance(self, line: Line) -> Balance {
   var unloaded_kg = 0, unconfirmed_kg = 0
   for entry in @entries {
     if entry.line_id != some(line.id) { continue }
-    kg = entry.kg else panic("an entry that has a line is a slip, with a weight")
+    kg = entry.standing_kg() else panic("an entry that has a line is a slip, with a weight")
     match entry.status {
       :confirmed => unloaded_kg += kg
       :pending | :disputed => unconfirmed_kg += kg
@@ -69,6 +69,10 @@ fn Balance.undelivered_kg(self) -> Int { @aboard_kg + @unconfirmed_kg }
 
 fn span_of(entry: Entry) -> Span {
   Span { from: minute_of(entry.starts_at), to: minute_of(entry.ends_at) }
+}
+
+fn standing_span_of(entry: Entry) -> Span {
+  Span { from: minute_of(entry.standing_start()), to: minute_of(entry.standing_end()) }
 }
 
 // The clock starts when the notice period ends, or when unloading begins if that's sooner. It runs
@@ -96,21 +100,21 @@ fn Ledger.wait_for(self, delivery: Delivery, now: Moment) -> Wait {
       any it in @entries {
         rules.is_confirmed_for(it, delivery)
           and it.kind == :slip
-          and rules.start_of(it) == span.from
-          and rules.end_of(it) == span.to
+          and rules.stands_from(it) == span.from
+          and rules.stands_until(it) == span.to
       }
     }
 
     invariant every it in @entries[..at] {
       if rules.is_confirmed_for(it, delivery) and it.kind == :slip {
         any span in unloadings {
-          rules.start_of(it) == span.from and rules.end_of(it) == span.to
+          rules.stands_from(it) == span.from and rules.stands_until(it) == span.to
         }
       }
     }
 
     if entry.delivery_id != delivery.id or entry.status != :confirmed { continue }
-    span = span_of(entry)
+    span = standing_span_of(entry)
     match entry.kind {
       :notice => starts.push(span.from + @voyage.terms.value.notice_hours * 60)
       :slip => {

@@ -2,9 +2,9 @@
 // the rules' words and looks at one minute at a time. It calls none of the program's own functions.
 import time { Date, TimeOfDay }
 import ./calendar { Night, Weekday }
-import ./entries { Kind, Status }
+import ./entries { Kind, Ruling, Status }
 import ./timesheet { Cause }
-import ./voyages { Terms }
+import ./voyages { Kilograms, Terms }
 
 // Times are minutes from a Saturday's midnight, Dutch time. The clocks change on the Sunday in
 // spring and in autumn, and the year ends on the Sunday at new_year.
@@ -30,6 +30,10 @@ type Rate = Int where 1 <= it <= 10_000_000
 type LineNumber = Int where 0 <= it < 6
 type Terminal = Int where 0 <= it < 3
 
+// A ruling may take steps off an entry's start and its end, and kilograms off a slip.
+type Cut = Int where 0 <= it <= 12
+data Cuts { start: Cut?, end: Cut?, kg: Cut? }
+
 data Drawn {
   line: LineNumber,
   kind: Kind,
@@ -37,6 +41,7 @@ data Drawn {
   cause: Cause,
   start: Step,
   length: Length,
+  cuts: Cuts? = none,
 }
 
 fn Drawn.delivery(self) -> Int { @line / 2 }
@@ -47,6 +52,21 @@ fn Drawn.to(self) -> Int {
 }
 
 fn Drawn.has(self, minute: Int) -> Bool { @from() <= minute < @to() }
+
+// The cuts that a ruling could have made. They fit the entry's kind, and leave some of it.
+fn Drawn.ruled(self) -> Cuts {
+  uncut = Cuts { start: none, end: none, kg: none }
+  cuts = @cuts else return uncut
+  if @status is not :confirmed | :withdrawn or @kind == :stoppage { return uncut }
+  if @kind == :notice { return Cuts { ..uncut, start: cuts.start } }
+  if (cuts.start else 0) + (cuts.end else 0) >= @length { return uncut }
+  if @kind == :slip and (cuts.kg else 0) < @length { cuts } else { Cuts { ..cuts, kg: none } }
+}
+
+fn Drawn.ruled_from(self) -> Int { @from() + step * (@ruled().start else 0) }
+fn Drawn.ruled_to(self) -> Int { @to() - step * (@ruled().end else 0) }
+fn Drawn.ruled_kg(self) -> Kilograms { @length - (@ruled().kg else 0) }
+fn Drawn.keeps(self, minute: Int) -> Bool { @ruled_from() <= minute < @ruled_to() }
 
 type State = open | closed | closed_before_holdups
 
@@ -69,11 +89,11 @@ fn Case.moment(self, minute: Int) -> Moment {
   @season.saturday.start_of_day() + 1m * (minute - @season.offset)
 }
 
-// A slip weighs as many kilograms as it takes steps.
+// A slip weighs as many kilograms as it takes steps, less any that a ruling took off.
 fn Case.slip_kg(self, line: Int, statuses: [Status]) -> Int {
   @drawn
     .filter(it => it.line == line and it.kind == :slip and statuses.has(it.status))
-    .sum(it => it.length)
+    .sum(it => it.ruled_kg())
 }
 
 fn Case.terms(self) -> Terms {
@@ -96,6 +116,21 @@ fn Case.terms(self) -> Terms {
     ),
     rain_counts: @rain_counts,
   }
+}
+
+fn Case.ruling(self, it: Drawn) -> json.AsText<Ruling>? {
+  if it.cuts is none or it.status is :pending | :disputed { return none }
+  from = it.ruled().start.map(_ => @moment(it.ruled_from()))
+  json.AsText(Ruling {
+    outcome: if it.status == :conceded { :rejected } else { :upheld },
+    reason: "r",
+    at: if it.kind == :notice { from } else { none },
+    starts_at: if it.kind == :notice { none } else { from },
+    ends_at: it.ruled().end.map(_ => @moment(it.ruled_to())),
+    kg: it.ruled().kg.map(_ => it.ruled_kg()),
+    ruled_by: 1,
+    ruled_at: @moment(last_step * step),
+  })
 }
 
 fn Case.ledger(self) -> Ledger {
@@ -150,6 +185,7 @@ fn Case.ledger(self) -> Ledger {
       entered_at: @moment(0),
       dispute_reason: none,
       is_released: false,
+      ruling: @ruling(it),
     })
   }
 
@@ -176,10 +212,10 @@ fn Case.model_holder(self, minute: Int) -> Int? {
 
       if it.kind == :slip and it.status is :pending | :disputed { has_more = true }
       if it.status != :confirmed { continue }
-      start = it.from() + if it.kind == :notice { 60 * @notice_hours } else { 0 }
+      start = it.ruled_from() + if it.kind == :notice { 60 * @notice_hours } else { 0 }
       if start <= minute { started = min(started else start, start) }
-      if it.kind == :slip and minute < it.to() { has_more = true }
-      if it.kind == :slip and it.has(minute) { is_unloading = true }
+      if it.kind == :slip and minute < it.ruled_to() { has_more = true }
+      if it.kind == :slip and it.keeps(minute) { is_unloading = true }
     }
 
     since = started else continue

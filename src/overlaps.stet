@@ -101,6 +101,7 @@ fn closed_around(edit tx: Tx, skipper: Skipper, voyage: Voyage, spans: [Span]) -
 // That's why `closed_around` may go by the entries.
 pub proof fn priced_time_is_between_entries(books: Ledger, now: Moment, minute: Int) {
   require rules.is_all_accounted_for(books), rules.is_priced_for_anyone(books, now, minute)
+  require every it in books.entries { rules.is_within_bounds(it) }
   claim any it in books.entries { it.status != :withdrawn and rules.start_of(it) <= minute }
   claim any it in books.entries { it.status != :withdrawn and minute < rules.end_of(it) }
 }

@@ -36,7 +36,8 @@ fn open_lines(party: Party) -> sql.Rows<OpenLine> {
     join {access.deliveries(party)} on delivery.id = cargo_line.delivery_id
     join {access.voyages(party)} on voyage.id = delivery.voyage_id
     cross join lateral (
-      select coalesce(sum(entry.kg), 0)::bigint as kg from {access.entries(party)}
+      select coalesce(sum(coalesce((entry.ruling->>'kg')::bigint, entry.kg)), 0)::bigint as kg
+      from {access.entries(party)}
       where entry.line_id = cargo_line.id and entry.status = 'confirmed') unloaded
     where voyage.closed_at is null
     """

@@ -15,12 +15,39 @@ pub spec fn lasts_through(entry: Entry, minute: Int) -> Bool {
   start_of(entry) <= minute < end_of(entry)
 }
 
+// ## What stands of an entry after any ruling
+
+pub spec fn stands_from(entry: Entry) -> Int {
+  ruling = entry.ruling else return start_of(entry)
+  minute_at(ruling.value.at else ruling.value.starts_at else entry.starts_at)
+}
+
+pub spec fn stands_until(entry: Entry) -> Int {
+  ruling = entry.ruling else return end_of(entry)
+  minute_at(ruling.value.at else ruling.value.ends_at else entry.ends_at)
+}
+
+pub spec fn stands_through(entry: Entry, minute: Int) -> Bool {
+  stands_from(entry) <= minute < stands_until(entry)
+}
+
+pub spec fn kg_of(entry: Entry) -> Int {
+  if entry.ruling is some(ruling) and ruling.value.kg is some(kg) { kg } else { entry.kg else 0 }
+}
+
+// No ruling has widened the entry. The database keeps this true.
+pub spec fn is_within_bounds(entry: Entry) -> Bool {
+  start_of(entry) <= stands_from(entry)
+    and (entry.kind == :notice or stands_until(entry) <= end_of(entry))
+    and kg_of(entry) <= (entry.kg else 0)
+}
+
 // ## Cargo
 
 // The weight on a line's confirmed slips.
 pub spec fn confirmed_kg(entries: [Entry], line: Line) -> Int {
   entries.sum(it => if it.line_id == some(line.id) and it.status == :confirmed {
-    it.kg else 0
+    kg_of(it)
   } else {
     0
   })
@@ -30,7 +57,7 @@ pub spec fn confirmed_kg(entries: [Entry], line: Line) -> Int {
 pub spec fn entered_kg(entries: [Entry], line: Line) -> Int {
   entries.sum(
     it => if it.line_id == some(line.id) and it.status is :pending | :confirmed | :disputed {
-      it.kg else 0
+      kg_of(it)
     } else {
       0
     }
@@ -59,7 +86,7 @@ pub spec fn is_confirmed_for(entry: Entry, delivery: Delivery) -> Bool {
 
 // When a notice or a slip would start a delivery's clock.
 pub spec fn clock_start(books: Ledger, entry: Entry) -> Int {
-  start_of(entry)
+  stands_from(entry)
     + if entry.kind == :notice { books.voyage.terms.value.notice_hours * 60 } else { 0 }
 }
 
@@ -93,14 +120,14 @@ pub spec fn is_clock_running(books: Ledger, now: Moment, delivery: Delivery, min
       minute < minute_at(now)
     } else {
       any entry in books.entries {
-        is_confirmed_for(entry, delivery) and entry.kind == :slip and minute < end_of(entry)
+        is_confirmed_for(entry, delivery) and entry.kind == :slip and minute < stands_until(entry)
       }
     }
 }
 
 pub spec fn is_unloading(books: Ledger, delivery: Delivery, minute: Int) -> Bool {
   any entry in books.entries {
-    is_confirmed_for(entry, delivery) and entry.kind == :slip and lasts_through(entry, minute)
+    is_confirmed_for(entry, delivery) and entry.kind == :slip and stands_through(entry, minute)
   }
 }
 

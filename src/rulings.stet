@@ -8,7 +8,9 @@ import server/verbs { Verbs }
 import ./access { Association, Entries }
 import ./answers { Reason }
 import ./entries { Entry, Kind, Outcome, Ruling, Status }
-import ./voyages
+import ./minutes { WholeMinute }
+import ./rules
+import ./voyages { Kilograms }
 
 pub fn add_routes(edit router: http.Router<Text>) {
   router.change("POST /entries/:id/ruling", rule_on)
@@ -37,7 +39,64 @@ fn after(entry: Entry, ruling: Ruling) -> Entry {
   }
 }
 
-data NewRuling is Json { outcome: Outcome, reason: Reason }
+table Flaw       | message: error.Sentence {
+  not_upheld     | "Only an entry that's upheld can be narrowed."
+  wrong_kind     | "A value doesn't fit that kind of entry."
+  widens         | "A ruling can't widen an entry."
+  leaves_no_time | "It has to end after it starts."
+  in_the_future  | "It can't be in the future."
+}
+
+spec fn may_narrow(ruling: Ruling, entry: Entry) -> Bool {
+  is_upheld = ruling.outcome == :upheld
+  (from, to) = (ruling.starts_at else entry.starts_at, ruling.ends_at else entry.ends_at)
+  (if ruling.at is some(at) {
+    is_upheld and entry.kind == :notice and entry.starts_at <= at <= ruling.ruled_at
+  })
+    and (if ruling.kg is some(kg) {
+      is_upheld and entry.kind == :slip and kg <= (entry.kg else 0)
+    })
+    and if ruling.starts_at is not none or ruling.ends_at is not none {
+      is_upheld and entry.kind == :slip and entry.starts_at <= from < to <= entry.ends_at
+    }
+}
+
+fn flaw_in(ruling: Ruling, entry: Entry) -> Flaw? {
+  claim (result is none) == may_narrow(ruling, entry)
+
+  has_times = ruling.starts_at is not none or ruling.ends_at is not none
+  has_values = has_times or ruling.at is not none or ruling.kg is not none
+  if has_values and ruling.outcome == :rejected { return :not_upheld }
+
+  if ruling.at is some(at) {
+    if entry.kind != :notice { return :wrong_kind }
+    if at < entry.starts_at { return :widens }
+    if at > ruling.ruled_at { return :in_the_future }
+  }
+
+  if ruling.kg is some(kg) {
+    if entry.kind != :slip { return :wrong_kind }
+    if kg > (entry.kg else panic("a slip has a weight")) { return :widens }
+  }
+
+  if has_times {
+    if entry.kind != :slip { return :wrong_kind }
+    (from, to) = (ruling.starts_at else entry.starts_at, ruling.ends_at else entry.ends_at)
+    if from < entry.starts_at or to > entry.ends_at { return :widens }
+    if to <= from { return :leaves_no_time }
+  }
+
+  none
+}
+
+data NewRuling is Json {
+  outcome: Outcome,
+  reason: Reason,
+  at: WholeMinute? = none,
+  starts_at: WholeMinute? = none,
+  ends_at: WholeMinute? = none,
+  kg: Kilograms? = none,
+}
 
 fn rule_on(association: Association, edit tx: Tx, id: Id<Entries>, new: NewRuling) -> Entry {
   // No ruling overrides what both sides have agreed, or a terminal that still has time to answer.
@@ -60,6 +119,9 @@ fn rule_on(association: Association, edit tx: Tx, id: Id<Entries>, new: NewRulin
       and saved == after(found, ruling.value)
   }
 
+  // Nobody gets more time or more cargo from a ruling than was entered.
+  claim before answers.save(_, _, _, _, saved) { rules.is_within_bounds(saved) }
+
   (party, now) = (association.party, Clock.now())
   entry = error.found(tx.find<Entry>(access.entries(party), id))
   voyage = voyages.find_by_delivery(edit tx, party, entry.delivery_id)
@@ -69,7 +131,21 @@ fn rule_on(association: Association, edit tx: Tx, id: Id<Entries>, new: NewRulin
     fail error.conflict("The terminal still has time to answer.", code: "too_early")
   }
 
-  ruling = Ruling { outcome: new.outcome, reason: new.reason, ruled_by: party.id, ruled_at: now }
+  ruling = Ruling {
+    outcome: new.outcome,
+    reason: new.reason,
+    at: new.at,
+    starts_at: new.starts_at,
+    ends_at: new.ends_at,
+    kg: new.kg,
+    ruled_by: party.id,
+    ruled_at: now,
+  }
+
+  if flaw_in(ruling, entry) is some(flaw) {
+    fail error.bad_request(flaw.message, code: "bad_ruling")
+  }
+
   next = after(entry, ruling)
   answers.save(edit tx, party, voyage, entry, next)
   next

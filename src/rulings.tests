@@ -76,8 +76,11 @@ test "a rejected notice frees its place" {
   })
 }
 
+// It's the only voyage, so the reports show no other cargo.
 fn with_disputed_slip() -> (Trip, Reply) {
-  trip = new_trip().one_delivery()
+  parties = new_trip()
+  expect parties.skipper.delete("/voyages/{parties.id}").status() == 204
+  trip = parties.one_delivery()
   (trip, trip.disputed(trip.slip(trip.wheat, 500_000, "02 06:00", "02 16:00")))
 }
 
@@ -163,6 +166,96 @@ test "time stays in dispute until each stoppage over it is settled, and payments
     expect reject(second).status() == 200
     expect trip.claims() == [(30_000, 0)]
     expect trip.skipper.get("/claims").int_at("items.0.unpaid_cents") == 12_000
+  })
+}
+
+// ## Narrowing
+
+test "a notice that's upheld with a later time starts the clock then, and shows both" {
+  with_server(() => {
+    (trip, notice) = with_disputed_notice()
+    ruled = uphold(notice, [trip.time_value("at", "03 12:00")])
+    expect trip.agreed_cents(0) == 66_000
+    expect ruled.text_at("starts_at") == "2026-11-02T05:00:00.000Z"
+    expect ruled.text_at("ruling.at") == "2026-11-03T11:00:00.000Z"
+  })
+}
+
+test "a notice can only be narrowed to a whole minute from its own time to now" {
+  with_server(() => {
+    (trip, notice) = with_disputed_notice()
+    for value in [
+      trip.time_value("at", "02 05:59"),
+      `"at":"2027-03-01T09:01:00Z"`,
+      `"at":"9999-01-01T00:00:00Z"`,
+      `"at":"2026-11-03T09:00:30Z"`,
+      `"kg":1`,
+      trip.time_value("starts_at", "02 06:00"),
+      trip.time_value("ends_at", "02 06:00"),
+    ] {
+      expect uphold(notice, [value]).status() == 400
+    }
+
+    own = trip.time_value("at", "02 06:00")
+    expect helpers.rule(association(), "rejected", notice, [own]).status() == 400
+    expect trip.skipper.get("/entries?status=disputed").json_at("items.0") == notice.body
+    expect uphold(notice, [each(own, `"at":"2027-03-01T09:00:00Z"`)]).status() == 200
+  })
+}
+
+test "the kilograms that a ruling takes off a slip are aboard again" {
+  is_short = each(true, false)
+  with_server(() => {
+    (trip, slip) = with_disputed_slip()
+    ruled = uphold(slip, [`"kg":498000`, trip.time_value("ends_at", "02 14:00")])
+    expect ruled.int_at("kg") == 500_000 and ruled.int_at("ruling.kg") == 498_000
+    for report in ["terminals", "undelivered"] {
+      expect association().get("/reports/{report}").int_at("items.0.undelivered_kg") == 2_000
+    }
+
+    expect refusal(trip.close()) == (409, "cargo_unaccounted")
+    expect trip.shortage(trip.wheat, 2_001).status() == 409
+    if is_short {
+      expect trip.shortage(trip.wheat, 2_000).status() == 200
+    } else {
+      expect trip.slip(trip.wheat, 2_000, "02 13:00", "02 14:00").status() == 201
+      trip.confirm_all()
+    }
+
+    expect trip.close().status() == 200
+    expect trip.claims() == [(42_000, 0)]
+  })
+}
+
+test "a slip can only be narrowed within its own weight and time" {
+  with_server(() => {
+    (trip, slip) = with_disputed_slip()
+    for value in [
+      trip.time_value("at", "02 07:00"),
+      trip.time_value("starts_at", "02 05:59"),
+      trip.time_value("starts_at", "02 16:00"),
+      trip.time_value("ends_at", "02 06:00"),
+      trip.time_value("ends_at", "02 16:01"),
+      `"kg":0`,
+      `"kg":500001`,
+    ] {
+      expect uphold(slip, [value]).status() == 400
+    }
+
+    crossed = [trip.time_value("starts_at", "02 12:00"), trip.time_value("ends_at", "02 11:00")]
+    expect refusal(uphold(slip, crossed)) == (400, "bad_ruling")
+
+    own = [
+      trip.time_value("starts_at", "02 06:00"),
+      trip.time_value("ends_at", "02 16:00"),
+      `"kg":500000`,
+    ]
+    for value in own {
+      expect helpers.rule(association(), "rejected", slip, [value]).status() == 400
+    }
+
+    expect uphold(slip, own).status() == 200
+    expect trip.agreed_cents(0) == 54_000
   })
 }
 
