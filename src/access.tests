@@ -17,7 +17,7 @@ fn add_stoppages(trip: Trip) -> Reply {
   _ = act(terminal, "dispute", silo)
   _ = act(trip.skipper, "concede", silo)
   belt = trip.disputed(trip.stoppage(trip.mill, "terminal", "24 14:21", "24 14:24"))
-  expect helpers.reject(belt).status() == 200
+  expect helpers.uphold(belt, [trip.time_value("ends_at", "24 14:22")]).status() == 200
   delay = trip.stoppage(trip.mill, "barge", "24 14:25", "24 14:30")
   expect act(trip.skipper, "withdraw", delay).status() == 200
   crane = trip.stoppage(trip.mill, "terminal", "24 14:35", "24 14:40")

@@ -51,13 +51,15 @@ spec fn is_beyond_dispute(books: Ledger, now: Moment, delivery: Delivery, minute
     and every entry in books.entries {
       if rules.is_stoppage_during(entry, minute)
           and rules.terminal_of(books, entry) == some(delivery.terminal_id) {
-        entry.status is :pending | :confirmed and (entry.cause != some(:rain) or rain_counts)
+        entry.status is :pending | :confirmed
+          and rules.stands_through(entry, minute)
+          and (entry.cause != some(:rain) or rain_counts)
       }
     }
 }
 
 // Rules 2 to 4. A receiver's agreed amount is at most the cost of the time on its own clock, less
-// its share, the barge's delays, what the contract leaves out, and what's been disputed.
+// its share, the barge's delays, what the contract leaves out, and what's disputed or conceded.
 pub proof fn no_receiver_is_overcharged(books: Ledger, now: Moment, holder: Size) {
   require holder < books.deliveries.size
 

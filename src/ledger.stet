@@ -193,6 +193,7 @@ fn Ledger.facts(self, now: Moment) -> Facts {
     stoppages.push(Stoppage {
       terminal_id: @terminal_of(entry),
       span: span_of(entry),
+      kept: standing_span_of(entry),
       cause,
       standing,
     })

@@ -57,7 +57,7 @@ fn Drawn.has(self, minute: Int) -> Bool { @from() <= minute < @to() }
 fn Drawn.ruled(self) -> Cuts {
   uncut = Cuts { start: none, end: none, kg: none }
   cuts = @cuts else return uncut
-  if @status is not :confirmed | :withdrawn or @kind == :stoppage { return uncut }
+  if @status is not :confirmed | :withdrawn { return uncut }
   if @kind == :notice { return Cuts { ..uncut, start: cuts.start } }
   if (cuts.start else 0) + (cuts.end else 0) >= @length { return uncut }
   if @kind == :slip and (cuts.kg else 0) < @length { cuts } else { Cuts { ..cuts, kg: none } }
@@ -248,7 +248,7 @@ fn Case.model_treatment(self, holder: Int, minute: Int) -> Treatment {
     if @terminals[it.delivery()] != @terminals[holder] { continue }
     if it.status == :disputed {
       reasons.push(:disputed)
-    } else if it.status == :conceded {
+    } else if it.status == :conceded or not it.keeps(minute) {
       reasons.push(:conceded)
     } else if it.cause == :rain and not @rain_counts {
       reasons.push(:rain)

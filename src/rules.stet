@@ -192,6 +192,12 @@ pub spec fn is_stopped_at(
   }
 }
 
+// What a ruling leaves out of a stoppage that it upholds is conceded too.
+pub spec fn is_conceded_at(stoppage: Entry, minute: Int) -> Bool {
+  stoppage.status == :conceded
+    or (stoppage.status is :pending | :confirmed and not stands_through(stoppage, minute))
+}
+
 pub spec fn calendar_of(books: Ledger) -> Calendar {
   terms = books.voyage.terms.value
   Calendar { night: terms.night, rest_days: terms.rest_days, holidays: Set.of(terms.holidays) }
@@ -202,7 +208,9 @@ pub spec fn treatment_at(books: Ledger, terminal_id: Int, minute: Int) -> Treatm
   if is_barge_delayed(books, minute) { return :barge }
   if free_time.kind_of(minute) == :holiday { return :holiday }
   if free_time.kind_of(minute) == :night { return :night }
-  if is_stopped_at(books, terminal_id, minute, it => it.status == :conceded) { return :conceded }
+  if is_stopped_at(books, terminal_id, minute, it => is_conceded_at(it, minute)) {
+    return :conceded
+  }
 
   is_raining = is_stopped_at(
     books,

@@ -57,7 +57,7 @@ spec fn may_narrow(ruling: Ruling, entry: Entry) -> Bool {
       is_upheld and entry.kind == :slip and kg <= (entry.kg else 0)
     })
     and if ruling.starts_at is not none or ruling.ends_at is not none {
-      is_upheld and entry.kind == :slip and entry.starts_at <= from < to <= entry.ends_at
+      is_upheld and entry.kind != :notice and entry.starts_at <= from < to <= entry.ends_at
     }
 }
 
@@ -80,7 +80,7 @@ fn flaw_in(ruling: Ruling, entry: Entry) -> Flaw? {
   }
 
   if has_times {
-    if entry.kind != :slip { return :wrong_kind }
+    if entry.kind == :notice { return :wrong_kind }
     (from, to) = (ruling.starts_at else entry.starts_at, ruling.ends_at else entry.ends_at)
     if from < entry.starts_at or to > entry.ends_at { return :widens }
     if to <= from { return :leaves_no_time }

@@ -151,6 +151,20 @@ fn unloaded_on_monday() -> Trip {
   trip
 }
 
+test "what the two sides have settled gets no ruling, however old it is" {
+  with_server(() => {
+    trip = new_trip().one_delivery()
+    slip =
+      act(trip.veghel.client, "confirm", trip.slip(trip.wheat, 500_000, "02 06:00", "02 16:00"))
+    crane = trip.disputed(trip.stoppage(trip.mill, "terminal", "02 08:00", "02 12:00"))
+    _ = act(trip.skipper, "concede", crane)
+    move_clock(168h)
+    for refused in [reject(slip), uphold(slip, [`"kg":1`]), uphold(crane)] {
+      expect refusal(refused) == (409, "wrong_status")
+    }
+  })
+}
+
 test "time stays in dispute until each stoppage over it is settled, and payments stay" {
   with_server(() => {
     trip = unloaded_on_monday()
@@ -256,6 +270,57 @@ test "a slip can only be narrowed within its own weight and time" {
 
     expect uphold(slip, own).status() == 200
     expect trip.agreed_cents(0) == 54_000
+  })
+}
+
+test "the rest of a narrowed stoppage is conceded, and stays with its own delivery" {
+  with_server(() => {
+    (trip, crane) = closed_with_disputed_crane()
+    for value in [
+      trip.time_value("at", "02 10:00"),
+      trip.time_value("ends_at", "03 09:01"),
+      `"kg":1`,
+    ] {
+      expect refusal(uphold(crane, [value])) == (400, "bad_ruling")
+    }
+
+    expect uphold(crane, [trip.time_value("ends_at", "02 14:00")]).status() == 200
+    expect trip.claims() == [(6_000, 0), (30_000, 0)]
+    shown = trip.statement()
+    expect ["counted", "conceded"].map(it => shown.int_at("deliveries.1.minutes.{it}"))
+      == [540, 420]
+    expect refusal(uphold(crane)) == (409, "voyage_closed")
+  })
+}
+
+test "narrowed rain is rain for the part that's upheld, and conceded on both sides of it" {
+  with_server(() => {
+    trip = unloaded_on_monday()
+    rain = trip.stoppage(trip.mill, "rain", "02 08:00", "02 12:00")
+    move_clock(168h)
+    _ = uphold(rain, [
+      trip.time_value("starts_at", "02 09:00"),
+      trip.time_value("ends_at", "02 10:00"),
+    ])
+    shown = trip.statement()
+    expect ["counted", "conceded", "rain"].map(it => shown.int_at("deliveries.0.minutes.{it}"))
+      == [360, 180, 60]
+  })
+}
+
+test "a barge's delay stays free for all of its time, whatever the ruling" {
+  with_server(() => {
+    trip = unloaded_on_monday()
+    delay = trip.disputed(trip.stoppage(trip.mill, "barge", "02 07:00", "02 12:00"))
+    ruled = match each("upheld", "narrowed", "rejected") {
+      "upheld" => uphold(delay)
+      "narrowed" => uphold(delay, [trip.time_value("ends_at", "02 08:00")])
+      else => reject(delay)
+    }
+
+    expect ruled.status() == 200
+    expect trip.statement().int_at("deliveries.0.minutes.barge") == 300
+    expect trip.agreed_cents(0) == 24_000
   })
 }
 

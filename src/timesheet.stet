@@ -15,10 +15,15 @@ pub type Cause = barge | rain | terminal
 pub Cause is Json
 pub Cause is Row
 
-// A stoppage is conceded when the skipper has given up its time, to end a dispute.
+// A stoppage is conceded when the skipper has given up its time, or a ruling has rejected it.
 pub type Standing = undisputed | disputed | conceded
 
-pub data Stoppage { terminal_id: Int, span: Span, cause: Cause, standing: Standing }
+// `kept` is all of the span, unless a ruling has narrowed the stoppage and so conceded the rest.
+pub data Stoppage { terminal_id: Int, span: Span, kept: Span, cause: Cause, standing: Standing }
+
+pub fn Stoppage.standing_at(self, minute: Int) -> Standing {
+  if @standing == :undisputed and not @kept.has(minute) { :conceded } else { @standing }
+}
 
 // There's a wait for each delivery, in the contract's order.
 pub data Facts { waits: List<Wait>, stoppages: List<Stoppage>, rain_counts: Bool }
@@ -127,12 +132,17 @@ pub spec fn Facts.due_treatment(
   if @is_stopped(terminal_id, minute, it => it.cause == :barge) { return :barge }
   if kind == :holiday { return :holiday }
   if kind == :night { return :night }
-  if @is_stopped(terminal_id, minute, it => it.standing == :conceded) { return :conceded }
+  if @is_stopped(terminal_id, minute, it => it.standing_at(minute) == :conceded) {
+    return :conceded
+  }
 
-  is_raining =
-    @is_stopped(terminal_id, minute, it => it.cause == :rain and it.standing == :undisputed)
+  is_raining = @is_stopped(
+    terminal_id,
+    minute,
+    it => it.cause == :rain and it.standing_at(minute) == :undisputed,
+  )
   if is_raining and not @rain_counts { return :rain }
-  if @is_stopped(terminal_id, minute, it => it.standing == :disputed) {
+  if @is_stopped(terminal_id, minute, it => it.standing_at(minute) == :disputed) {
     :disputed
   } else {
     :counted
@@ -147,7 +157,8 @@ fn Facts.treatment_at(self, terminal_id: Int, kind: PeriodKind, minute: Int) -> 
       if stoppage.span.has(minute) {
         stoppage.cause != :barge
           and if stoppage.terminal_id == terminal_id {
-            stoppage.standing == :undisputed and (stoppage.cause != :rain or @rain_counts)
+            stoppage.standing_at(minute) == :undisputed
+              and (stoppage.cause != :rain or @rain_counts)
           }
       }
     })
@@ -164,7 +175,7 @@ fn Facts.treatment_at(self, terminal_id: Int, kind: PeriodKind, minute: Int) -> 
   for stoppage in @stoppages {
     if not stoppage.covers(terminal_id, minute) { continue }
     if stoppage.cause == :barge { return :barge }
-    match stoppage.standing {
+    match stoppage.standing_at(minute) {
       :conceded => is_conceded = true
       :disputed => is_disputed = true
       :undisputed => if stoppage.cause == :rain { is_raining = true }
@@ -192,6 +203,10 @@ spec fn is_steady(wait: Wait, from: Int, to: Int) -> Bool {
     and every span in wait.holdups { has_no_edge(span, from, to) }
 }
 
+spec fn Stoppage.is_steady(self, from: Int, to: Int) -> Bool {
+  has_no_edge(@span, from, to) and (not @span.has(from) or has_no_edge(@kept, from, to))
+}
+
 fn first_edge(span: Span, after: Minute, limit: Minute) -> Minute {
   if after < span.from < limit {
     span.from
@@ -216,11 +231,15 @@ fn Facts.next_edge(self, after: Minute, limit: Minute) -> Minute {
   require after < limit
   claim after < result <= limit
   claim every wait in @waits { is_steady(wait, after, result) }
-  claim every stoppage in @stoppages { has_no_edge(stoppage.span, after, result) }
+  claim every stoppage in @stoppages { stoppage.is_steady(after, result) }
 
   var next = limit
   for wait in @waits { next = wait.next_edge(after, next) }
-  for stoppage in @stoppages { next = first_edge(stoppage.span, after, next) }
+  for stoppage in @stoppages {
+    next = first_edge(stoppage.span, after, next)
+    if stoppage.span.has(after) { next = first_edge(stoppage.kept, after, next) }
+  }
+
   next
 }
 

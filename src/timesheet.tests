@@ -4,6 +4,10 @@ fn waiting(terminal_id: Int, from: Int, to: Int) -> Wait {
   Wait { terminal_id, span: span(from, to), unloadings: [], holdups: [] }
 }
 
+fn stoppage_at(terminal_id: Int, whole: Span, cause: Cause, standing: Standing) -> Stoppage {
+  Stoppage { terminal_id, span: whole, kept: whole, cause, standing }
+}
+
 // Draws twelve minutes, each as its holder's position if it counts, or else a letter for why not.
 fn picture(facts: Facts, night_from: Int = 12) -> Text {
   periods = [
@@ -50,7 +54,7 @@ test "a tie goes to the delivery that's first in the contract" {
 
 // The stoppage is at the first terminal, and runs on into the second's wait and into the night.
 fn stopped(cause: Cause, standing: Standing, rain_counts: Bool = false) -> Text {
-  stoppage = Stoppage { terminal_id: 1, span: span(2, 11), cause, standing }
+  stoppage = stoppage_at(1, span(2, 11), cause, standing)
   waits: List<Wait> = [waiting(1, 0, 5), waiting(2, 5, 12)]
   picture(Facts { waits, stoppages: [stoppage], rain_counts }, night_from: 9)
 }
@@ -64,9 +68,9 @@ expect stopped(each(:rain, :terminal), :conceded, each(true, false)) == "00ccc11
 
 test "time that's free anyway isn't in dispute" {
   stoppages: List<Stoppage> = [
-    Stoppage { terminal_id: 1, span: span(1, 12), cause: :terminal, standing: :disputed },
-    Stoppage { terminal_id: 1, span: span(2, 4), cause: :rain, standing: :undisputed },
-    Stoppage { terminal_id: 2, span: span(5, 7), cause: :barge, standing: :undisputed },
+    stoppage_at(1, span(1, 12), :terminal, :disputed),
+    stoppage_at(1, span(2, 4), :rain, :undisputed),
+    stoppage_at(2, span(5, 7), :barge, :undisputed),
   ]
 
   facts = Facts { waits: [waiting(1, 0, 12)], stoppages, rain_counts: false }

@@ -23,6 +23,8 @@ spec fn Ledger.is_stoppage_for(self, stoppage: Stoppage, entry: Entry) -> Bool {
     and rules.terminal_of(self, entry) == some(stoppage.terminal_id)
     and stoppage.span.from == rules.start_of(entry)
     and stoppage.span.to == rules.end_of(entry)
+    and stoppage.kept.from == rules.stands_from(entry)
+    and stoppage.kept.to == rules.stands_until(entry)
 }
 
 spec fn Ledger.has_facts(self, facts: Facts, now: Moment) -> Bool {
