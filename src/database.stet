@@ -274,5 +274,12 @@ pub Migrations is db.Schema {
         """,
     ),
     db_rules.drop("closed_cargo_is_accounted_for"),
+    db.step(
+      "index_unsettled_entries",
+      """
+        create index concurrently if not exists unsettled_entry on entry (delivery_id)
+        where status in ('pending', 'disputed')
+        """,
+    ),
   ]
 }

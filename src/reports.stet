@@ -1,4 +1,5 @@
 // What the association sees across all voyages.
+import format
 import json { Json }
 import sql { Row }
 import server/db { Page }
@@ -7,10 +8,13 @@ import server/verbs { Verbs }
 import ./access { Association, Party }
 import ./accounts { Paging }
 import ./claims
+import ./entries { Entry }
+import ./rulings
 
 pub fn add_routes(edit router: http.Router<Text>) {
   router.read("GET /reports/terminals", list_terminal_totals)
   router.read("GET /reports/undelivered", list_undelivered)
+  router.read("GET /reports/disputes", list_disputes)
 }
 
 // Cargo is undelivered until a terminal has confirmed its slip, or it's recorded as a shortage.
@@ -51,6 +55,32 @@ fn list_undelivered(association: Association, filter: Filter, paging: Paging) ->
   db.page<OpenLine>(rows, "line_id", paging.page())
 }
 
+// An entry that's open to a ruling.
+data Dispute is Json, Row {
+  entry: format.Flat<Entry>,
+  voyage_id: Int,
+  reference: Text,
+  barge: Text,
+  terminal_id: Int,
+  receiver: Text,
+}
+
+fn disputes(party: Party) -> sql.Rows<Dispute> {
+  """
+    select entry.*, delivery.voyage_id, voyage.reference, voyage.barge, delivery.terminal_id,
+      delivery.receiver
+    from {rulings.open_entries(party, Clock.now())}
+    join {access.deliveries(party)} on delivery.id = entry.delivery_id
+    join {access.voyages(party)} on voyage.id = delivery.voyage_id
+    """
+}
+
+fn list_disputes(association: Association, filter: Filter, paging: Paging) -> Page<Dispute> {
+  var rows = disputes(association.party)
+  if filter.terminal_id is some(id) { rows = rows.where("terminal_id = {id}") }
+  db.page<Dispute>(rows, "id", paging.page())
+}
+
 data TerminalTotals is Json, Row {
   terminal_id: Int,
   name: Text,
@@ -59,13 +89,14 @@ data TerminalTotals is Json, Row {
   unpaid_claims: Int,
   unpaid_cents: Int,
   disputed_cents: Int,
+  awaiting_ruling: Int,
 }
 
 fn list_terminal_totals(association: Association, paging: Paging) -> Page<TerminalTotals> {
   party = association.party
   rows: sql.Rows<TerminalTotals> = """
     select terminal.id as terminal_id, terminal.name, cargo.undelivered_kg, short.shortage_kg,
-      owed.unpaid_claims, owed.unpaid_cents, owed.disputed_cents
+      owed.unpaid_claims, owed.unpaid_cents, owed.disputed_cents, undecided.awaiting_ruling
     from {access.terminals()} terminal
     cross join lateral (
       select coalesce(sum(line.undelivered_kg), 0)::bigint as undelivered_kg
@@ -80,6 +111,9 @@ fn list_terminal_totals(association: Association, paging: Paging) -> Page<Termin
         coalesce(sum(due.unpaid_cents), 0)::bigint as unpaid_cents,
         coalesce(sum(due.disputed_cents), 0)::bigint as disputed_cents
       from {claims.seen_by(party)} due where due.terminal_id = terminal.id) owed
+    cross join lateral (
+      select count(*) as awaiting_ruling
+      from {disputes(party)} dispute where dispute.terminal_id = terminal.id) undecided
     """
 
   db.page<TerminalTotals>(rows, "terminal_id", paging.page())

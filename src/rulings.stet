@@ -1,11 +1,12 @@
 // How the association decides an entry that the two sides don't.
 import error
 import json { Json }
+import sql
 import server/db { Tx }
 import server/http
 import server/row_ids { Id }
 import server/verbs { Verbs }
-import ./access { Association, Entries }
+import ./access { Association, Entries, Party }
 import ./answers { Reason }
 import ./entries { Entry, Kind, Outcome, Ruling, Status }
 import ./minutes { WholeMinute }
@@ -22,6 +23,13 @@ const time_to_answer = 168h
 fn is_open_to_ruling(entry: Entry, now: Moment) -> Bool {
   entry.status == :disputed
     or (entry.status == :pending and entry.entered_at <= now - time_to_answer)
+}
+
+// The same test, for the reports.
+pub fn open_entries(party: Party, now: Moment) -> sql.Rows<Entries> {
+  access.entries(party)
+    .where("status = 'disputed' or (status = 'pending' and entered_at <= {now - time_to_answer})")
+    .read_only()
 }
 
 table status_after(outcome: Outcome, kind: Kind) -> Status {
