@@ -3,7 +3,7 @@
 
 Fifty deliveries wait side by side for five years. In one voyage nearly all of the 2,000 entries are
 slips, and in another they're disputed stoppages. A third has the second's barge and its time.
-A request that passes its CPU limit gets a 500.
+In a fourth the stoppages are narrowed by rulings. A request that passes its CPU limit gets a 500.
 """
 import http.client
 import json
@@ -52,6 +52,11 @@ def add_account(role):
 
 def at(minute):
     return (LOADED + timedelta(minutes=minute)).isoformat()
+
+
+def uphold(entry, start, end):
+    ruling = {"outcome": "upheld", "reason": NAME * 5, "starts_at": at(start), "ends_at": at(end)}
+    call(ADMIN, "POST", entry + "/ruling", ruling)
 
 
 class Voyage:
@@ -181,12 +186,38 @@ def same_barge(closed):
     assert voyage.first_claim() == (0, 0)
 
 
+def many_rulings():
+    """Each ruling cuts its stoppage in three. The rain and the last stoppage outlast the closing."""
+    *starts, last = random.Random(2).sample(range(3000, 1827 * 1440, 1345), 1948)
+    voyage = Voyage()
+    voyage.unload_a_kilogram(1829 * 1440 - 10)
+    stoppage = {"cause": "rain", "starts_at": at(0), "ends_at": at(2880)}
+    rain = voyage.enter(f"/deliveries/{voyage.deliveries[0]}/stoppages", stoppage)
+    disputed = [voyage.dispute_stoppage(start, start + 300) for start in starts + [last]]
+    assert call(ADMIN, "GET", "/reports/terminals")["items"][-1]["awaiting_ruling"] == 1948
+    assert len(call(ADMIN, "GET", "/reports/disputes?limit=100")["items"]) == 100
+    for entry, start in zip(disputed, starts):
+        uphold(entry, start + 100, start + 200)
+    voyage.check_is_full()
+    voyage.check_every_minute_is_booked()
+    assert call(voyage.skipper, "POST", rain + "/withdraw", status=409)["code"] == "delay_relied_on"
+
+    call(voyage.terminal, "POST", rain + "/dispute", {"reason": NAME})
+    voyage.close(unloaded_kg=1)
+    agreed, in_dispute = voyage.first_claim()
+    uphold(disputed[-1], last, last + 300)
+    call(voyage.terminal, "POST", rain + "/release")
+    call(voyage.skipper, "POST", rain + "/withdraw")
+    assert in_dispute > 0 and voyage.first_claim() == (agreed + in_dispute, 0)
+
+
 with open("server.log", "w") as log:
     server = subprocess.Popen([os.environ["PROGRAM"]], env={**os.environ, "ADMIN_TOKEN": ADMIN}, stderr=log)
 try:
     wait_until_up()
     many_slips()
     same_barge(many_stoppages())
+    many_rulings()
 finally:
     server.terminate()
     server.wait()
