@@ -1,4 +1,6 @@
 // How the association decides an entry that the two sides don't.
+part proofs/rulings
+
 import error
 import json { Json }
 import sql
@@ -9,8 +11,10 @@ import server/verbs { Verbs }
 import ./access { Association, Entries, Party }
 import ./answers { Reason }
 import ./entries { Entry, Kind, Outcome, Ruling, Status }
+import ./ledger { Ledger }
 import ./minutes { WholeMinute }
 import ./rules
+import ./timesheet { Treatment }
 import ./voyages { Kilograms }
 
 pub fn add_routes(edit router: http.Router<Text>) {
@@ -22,7 +26,7 @@ const time_to_answer = 168h
 // No answer makes a ruled entry unanswered or disputed again, so it has one ruling at most.
 fn is_open_to_ruling(entry: Entry, now: Moment) -> Bool {
   entry.status == :disputed
-    or (entry.status == :pending and entry.entered_at <= now - time_to_answer)
+    or (entry.status == :pending and now - entry.entered_at >= time_to_answer)
 }
 
 // The same test, for the reports.
@@ -111,8 +115,7 @@ fn rule_on(association: Association, edit tx: Tx, id: Id<Entries>, new: NewRulin
   claim before answers.save(_, _, _, found, _) {
     last Clock.now returned now
       and (found.status == :disputed
-        or (found.status == :pending
-          and now.micros() - found.entered_at.micros() >= 168 * 3_600_000_000))
+        or (found.status == :pending and now - found.entered_at >= 168h))
   }
 
   // It settles the entry and ends any release, and what was entered and objected stays.
@@ -133,6 +136,8 @@ fn rule_on(association: Association, edit tx: Tx, id: Id<Entries>, new: NewRulin
   (party, now) = (association.party, Clock.now())
   entry = error.found(tx.find<Entry>(access.entries(party), id))
   voyage = voyages.find_by_delivery(edit tx, party, entry.delivery_id)
+
+  // Only a dispute about a stoppage outlasts its voyage.
   if entry.kind != :stoppage or entry.status != :disputed { voyage.check_is_open() }
   if not is_open_to_ruling(entry, now) {
     if entry.status != :pending { fail answers.wrong_status() }
@@ -157,4 +162,54 @@ fn rule_on(association: Association, edit tx: Tx, id: Id<Entries>, new: NewRulin
   next = after(entry, ruling)
   answers.save(edit tx, party, voyage, entry, next)
   next
+}
+
+// ## Why a ruling on a stoppage is a matter for one terminal
+
+spec fn has_saved(before: Ledger, later: Ledger, entry: Entry, next: Entry) -> Bool {
+  identical(later.voyage, before.voyage)
+    and later.deliveries == before.deliveries
+    and later.lines == before.lines
+    and later.entries == before.entries.map(it => if it == entry { next } else { it })
+}
+
+// The voyage may be open or closed. `answers.late_answer_moves_claims_fairly` says what else holds
+// after closing.
+pub proof fn ruling_moves_no_other_terminal(
+  before: Ledger,
+  later: Ledger,
+  now: Moment,
+  stoppage: Entry,
+  ruling: Ruling,
+  holder: Size,
+) {
+  require stoppage.kind == :stoppage, is_open_to_ruling(stoppage, now)
+  require has_saved(before, later, stoppage, after(stoppage, ruling))
+  require holder < before.deliveries.size,
+    rules.terminal_of(before, stoppage) != some(before.deliveries[holder].terminal_id)
+  claim if before.reckon(now) returns unruled and later.reckon(now) returns shown {
+    shown[holder] == unruled[holder]
+  }
+
+  spec next = after(stoppage, ruling)
+  prove every minute: Int {
+    every treatment: Treatment {
+      rules.is_booked(before, now, holder, treatment, minute)
+        == rules.is_booked(later, now, holder, treatment, minute)
+    }
+  } by {
+    ruling_moves_no_clock(before, later, now, stoppage, next, holder, minute)
+    ruling_stays_at_its_terminal(
+      before,
+      later,
+      stoppage,
+      next,
+      before.deliveries[holder].terminal_id,
+      minute,
+    )
+  }
+
+  if before.reckon(now) returns unruled and later.reckon(now) returns shown {
+    ledger.same_reckoning(before, holder, unruled[holder], later, holder, shown[holder], now)
+  }
 }

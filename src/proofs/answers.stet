@@ -140,6 +140,11 @@ proof fn late_answer_moves_minutes(
     )
   }
 
+  if rules.terminal_of(before, entry) != some(before.deliveries[holder].terminal_id) {
+    ledger.same_total(before, then, holder, later, now, holder, :counted)
+    ledger.same_total(before, then, holder, later, now, holder, :disputed)
+  }
+
   minutes.count_grows(
     minute => rules.is_booked(before, then, holder, :counted, minute),
     minute => rules.is_booked(later, now, holder, :counted, minute),

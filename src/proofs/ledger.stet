@@ -126,18 +126,26 @@ proof fn counts_agree(
   bookings_agree(books, facts, free_time, now, holder)
 }
 
-proof fn same_total(one: Ledger, i: Int, other: Ledger, j: Int, now: Moment, treatment: Treatment) {
+pub proof fn same_total(
+  one: Ledger,
+  then: Moment,
+  i: Int,
+  other: Ledger,
+  now: Moment,
+  j: Int,
+  treatment: Treatment,
+) {
   require every minute in 0..minutes.last_minute {
-    rules.is_booked(one, now, i, treatment, minute)
+    rules.is_booked(one, then, i, treatment, minute)
       == rules.is_booked(other, now, j, treatment, minute)
   }
 
-  claim rules.minutes_booked(one, now, i, treatment)
+  claim rules.minutes_booked(one, then, i, treatment)
     == rules.minutes_booked(other, now, j, treatment)
 
   count_same(
     range_list(0, minutes.last_minute),
-    minute => rules.is_booked(one, now, i, treatment, minute),
+    minute => rules.is_booked(one, then, i, treatment, minute),
     minute => rules.is_booked(other, now, j, treatment, minute),
   )
 }
@@ -168,6 +176,6 @@ pub proof fn same_reckoning(
   prove every treatment: Treatment {
     rules.minutes_booked(one, now, i, treatment) == rules.minutes_booked(other, now, j, treatment)
   } by {
-    same_total(one, i, other, j, now, treatment)
+    same_total(one, now, i, other, now, j, treatment)
   }
 }
