@@ -141,6 +141,7 @@ proof fn late_answer_moves_minutes(
   }
 
   if rules.terminal_of(before, entry) != some(before.deliveries[holder].terminal_id) {
+    // Another terminal's delivery has the same minutes, and so the same totals.
     ledger.same_total(before, then, holder, later, now, holder, :counted)
     ledger.same_total(before, then, holder, later, now, holder, :disputed)
   }
@@ -153,8 +154,10 @@ proof fn late_answer_moves_minutes(
     minute => rules.is_priced(later, now, holder, minute),
     minute => rules.is_priced(before, then, holder, minute),
   )
-  rules.priced_minutes(before, then, holder)
+
+  // In both ledgers, the priced minutes are the counted and the disputed ones together.
   rules.priced_minutes(later, now, holder)
+  rules.priced_minutes(before, then, holder)
 }
 
 proof fn delay_moves_no_clock(
