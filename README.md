@@ -1,6 +1,6 @@
 # Barge waiting time claims
 
-An HTTP service on Postgres that works out which receiver of a part cargo owes a barge for waiting. A skipper enters the contract and what happened, the terminals confirm or dispute it, and the association sees undelivered cargo and unpaid claims by terminal. NOTES.md has the open questions and the finer rules.
+An HTTP service on Postgres that works out which receiver of a part cargo owes a barge for waiting. A skipper enters the contract and what happened, the terminals confirm or dispute it, and the association rules on what they don't settle. It also sees undelivered cargo and unpaid claims by terminal. NOTES.md has the open questions and the finer rules.
 
 ## Running it
 
@@ -37,7 +37,9 @@ post $TERMINAL /entries/2/confirm
 post $TERMINAL /entries/3/dispute '{"reason": "The hatches were stuck."}'
 post $SKIPPER /voyages/1/close
 get $SKIPPER /voyages/1/statement    # 360 euros agreed, and 120 disputed
-get $ADMIN_TOKEN /reports/terminals
+post $ADMIN_TOKEN /entries/3/ruling '{"outcome": "upheld", "reason": "The crane ran again at ten.",
+  "ends_at": "2027-01-05T10:00:00+01:00"}'
+get $ADMIN_TOKEN /reports/terminals  # 420 euros unpaid
 ```
 
 ## How time is counted
@@ -48,9 +50,27 @@ Where clocks overlap, a minute goes first to a delivery that's being unloaded, t
 
 The barge's own delays are free. So are the contract's `night`, `rest_days` and `holidays`, in Dutch time, and rain unless `rain_counts`. Each delivery has a share of `allowed_hours` by weight, and pays the hourly rate for each counted minute beyond it. The time of a disputed stoppage is left out, and `disputed_cents` is what it would add. A statement is provisional until the voyage is closed.
 
-### Withdrawing a barge's delay
+### Withdrawing a stoppage
 
-That's refused with `delay_relied_on` while any of its minutes is on the clock of a delivery that has a confirmed slip, unless that delivery's terminal has released the delay. Only the delay's own terminal can release it. Another terminal agrees by releasing its slips, which the skipper withdraws first.
+Withdrawing a barge's delay is refused with `delay_relied_on` while any of its minutes is on the clock of a delivery that has a confirmed slip, unless that delivery's terminal has released the delay. Only the delay's own terminal can release it. Another terminal agrees by releasing its slips, which the skipper withdraws first.
+
+Rain or a `terminal` stoppage gets the same refusal if a delivery that has a confirmed slip would gain a counted or disputed minute without it, unless that delivery's terminal has released it.
+
+### Rulings
+
+The association can rule on a disputed entry, also after closing, and on an unanswered one from 168 hours after it was entered. Any other gets 409: `voyage_closed` if its voyage is closed, else `too_early` if it's unanswered, else `wrong_status`. A ruling has an `outcome`, and a `reason` of up to 500 characters.
+
+`rejected` concedes a stoppage, so that its time is free, and withdraws a notice or a slip. `upheld` confirms the entry, and may narrow it:
+
+| Entry | It takes | Effect |
+|-|-|-|
+| Notice | A later `at`, up to now | The notice counts from then |
+| Slip | A lower `kg`, and a `starts_at` or `ends_at` within its own | Clocks and cargo go by these. The kilograms taken off need another slip or a shortage |
+| Stoppage | A `starts_at` or `ends_at` within its own | The rest is conceded. A `terminal` stoppage still shows where the barge lay for all of its time, and a barge's delay stays free for all of it |
+
+A value may equal the entered one. One that widens the entry, leaves no time, doesn't fit its kind or comes with `rejected` gets 400.
+
+The entry still shows what was entered, and has a `ruling` with what was sent, `ruled_by` and `ruled_at`. A closed voyage's claims follow at once, and payments stay. An entry has one ruling at most, and any earlier release lapses. To undo one, on an open voyage, the terminal releases the entry afresh and the skipper withdraws it.
 
 ### Two voyages of one barge
 
@@ -64,13 +84,15 @@ To get past it, find the shared time on the two statements, enter it as a `barge
 |-|-|-|
 | Association | `GET`, `POST /accounts` | Lists or adds a `skipper`, a `terminal` or an `association` account |
 | | `POST /accounts/:id/token` | Gives it a new bearer token, and ends the last. Account 1 is refused, since its only token is `ADMIN_TOKEN` |
-| | `GET /reports/terminals` | Undelivered and short kilograms, and unpaid and disputed cents, by terminal |
+| | `GET /reports/terminals` | Undelivered and short kilograms, unpaid and disputed cents, and entries `awaiting_ruling`, by terminal |
 | | `GET /reports/undelivered?terminal_id=` | The cargo lines that aren't accounted for |
+| | `GET /reports/disputes?terminal_id=` | The entries that are open to a ruling, each with its `voyage_id`, `reference`, `barge`, `terminal_id` and `receiver` |
+| | `POST /entries/:id/ruling` | Upholds, narrows or rejects one of those |
 | Skipper | `POST /voyages` | Enters a contract. `notice_hours`, `night`, `rest_days` and `holidays` may be left out |
 | | `DELETE /voyages/:id` | Deletes an open voyage whose entries have all been withdrawn |
 | | `POST /deliveries/:id/notices`, `/stoppages` | Enters a notice, or a stoppage whose `cause` is `barge`, `rain` or `terminal` |
 | | `POST /lines/:id/slips`, `PUT /lines/:id/shortage` | Enters an unloading slip, or sets the shortage |
-| | `POST /entries/:id/withdraw` | Withdraws an unanswered or released entry, or a disputed notice or slip, but no barge's delay that's relied on |
+| | `POST /entries/:id/withdraw` | Withdraws an unanswered or released entry, or a disputed notice or slip, but no stoppage that's relied on |
 | | `POST /entries/:id/concede` | Gives up a disputed stoppage's time |
 | | `POST /voyages/:id/close` | Issues a claim for each delivery, under its id. All cargo must be accounted for, every entry answered, no notice or slip in dispute, and no time shared with a closed voyage of the barge |
 | | `POST /claims/:id/payments`, `DELETE /payments/:id` | Records a payment of `cents` with a `reference`, or deletes one |
@@ -89,32 +111,41 @@ The proofs begin at a voyage's rows as they were read from the database, and end
 
 **Proved of the time and its price,** for any one voyage:
 
-- A delivery's timesheet has exactly the minutes that those rules give it, each under the right treatment, and its totals count them. That covers the clocks, the stoppages, and the nights, rest days and holidays.
+- A delivery's timesheet has exactly the minutes that those rules give it, each under the right treatment, and its totals count them. That covers the clocks, the stoppages, what rulings leave of them, and the nights, rest days and holidays.
 - Its agreed amount is the cost of its counted minutes beyond its share, to the cent below. Its disputed amount is what the disputed minutes would add.
 - No minute is charged to two receivers, and each minute in which a clock runs goes to one of them. No minute of a night, a holiday or a barge's delay is priced for anyone.
 - An agreed amount is never more than the cost of the receiver's own clock time, less its share, the barge's delays, the time that the contract leaves out, and its terminal's disputed or conceded stoppages.
 - During a `terminal` stoppage on a delivery whose clock has started, another delivery has a minute only if it's being unloaded or has such a stoppage too. That leaves out voyages that were closed before this rule, and telling those apart is only tested.
 - A notice or a slip that isn't confirmed changes nobody's time or price.
-- A barge's delay isn't withdrawn while it's relied on. Withdrawing one changes neither the timesheet nor the price of a delivery that has a confirmed slip, as they stand then, unless its terminal released the delay.
+- No stoppage is withdrawn while it's relied on. Withdrawing a barge's delay changes neither the timesheet nor the price of a delivery that has a confirmed slip, as they stand then, unless its terminal released the delay. Withdrawing any other raises neither such a delivery's agreed amount nor its agreed and disputed amounts together. Reliance on those is worked out from totals of minutes, and that this matches the rule minute by minute is only tested.
 - The shares of the allowed time add up to the contract's, and each is within a minute of exact. Weighing the deliveries and saving their shares is only tested.
 
 **Proved of closing and claims:**
 
 - The test for closing passes exactly when each line's confirmed slips and shortage equal its load, and no entry is unanswered or in a dispute other than about a stoppage. Claims are issued only once it has passed.
-- Claims are issued only if the voyage shares no counted or disputed minute with the closed voyages that were found for its barge, and a voyage that's named in a refusal does share one. No answer after closing gives a free minute a price. Finding those voyages, by skipper, name and time, is only tested.
+- Claims are issued only if the voyage shares no counted or disputed minute with the closed voyages that were found for its barge, and a voyage that's named in a refusal does share one. No answer or ruling after closing gives a free minute a price. Finding those voyages, by skipper, name and time, is only tested.
 - Closing saves a claim for each delivery with those amounts, and a statement shows the same ones. Once all cargo is accounted for, they don't depend on when they're worked out.
-- After closing, an answer can only change a disputed stoppage, and can only withdraw rain. It moves no other terminal's amounts, never lowers an agreed amount, and raises one only by what was in dispute. Each claim that the caller can reach is then saved again.
-- A confirmed or conceded entry changes status only by a withdrawal after a release. Without the terminal, a disputed stoppage can only be conceded. Only a terminal can confirm, dispute or release an entry, and only a skipper can concede or withdraw one.
+- After closing, an answer or a ruling can only change a disputed stoppage, and can only withdraw rain. It moves no other terminal's amounts, never lowers an agreed amount, and raises one only by what was in dispute. Each claim that the caller can reach is then saved again.
+- A confirmed or conceded entry changes status only by a withdrawal after a release. Rulings apart, a disputed stoppage can only be conceded without the terminal, only a terminal can confirm, dispute or release an entry, and only a skipper can concede or withdraw one.
 
 So a saved claim equals the statement, provided that the SQL is right and that transactions are serializable, which are only tested.
+
+**Proved of rulings:**
+
+- One is saved only on an entry that's disputed, or has been unanswered for 168 hours. It settles the entry, ends any release, and leaves what was entered as it was. Nothing that's saved later changes it.
+- The test of its values passes exactly those that "Rulings" allows, so none widens its entry.
+- One on a stoppage changes neither the timesheet nor the price of a delivery at another terminal, whether the voyage is open or closed.
+
+That only the association can rule, that a valid ruling is accepted and saved with the values that were sent, and which refusal the others get, are only tested.
 
 **Proved of what a terminal sees:** its statement has only its own deliveries, and is never refused once the voyage has been read. Other terminals affect a delivery's statement in just two ways: which minutes are that delivery's, and when the barge was delayed. A delivery's share, which was fixed with the contract, is taken as given. NOTES.md says what these reveal.
 
 **Checked by the database at each commit:**
 
-- A line's slips and shortage never exceed its load, and equal it on a closed voyage.
+- A line's slips, as ruled, and its shortage never exceed its load, and equal it on a closed voyage.
 - Closing gives each delivery a claim, and there's none before that. A closed voyage isn't reopened, gets no new entry, and no entry of it changes but a disputed stoppage. Of those, only rain is withdrawn.
 - A confirmed or conceded entry changes status only by a withdrawal after a release, and only a withdrawn entry is deleted.
+- A ruling is added only to an unanswered or disputed entry, which it settles and doesn't widen, and it's never changed.
 - A claim isn't deleted, its agreed amount never falls, its agreed and disputed amounts together never rise, and its payments never exceed what's agreed.
 
 **Only tested:**
@@ -123,5 +154,5 @@ So a saved claim equals the statement, provided that the SQL is right and that t
 - Who may see and do what on the other routes. Every route is tried between two voyages' parties, and between two terminals of one voyage. Timing and the gaps in ids aren't looked at.
 - That voyages which an older build closed keep their statements and claims.
 - The reports, the SQL, lost replies, and crashes during closing.
-- Races. Closing is overlapped with six other writes, at 25 offsets each and in varied orders of tasks, and with the closing of a voyage that shares its time.
-- Size. test/largest.py takes three of the largest contracts through the built program: one full of slips, one of disputed stoppages, and one that overlaps that.
+- Races. Closing is overlapped with seven other writes, at 25 offsets each and in varied orders of tasks, and with the closing of a voyage that shares its time. A ruling is overlapped with an answer, a withdrawal and another ruling.
+- Size. test/largest.py takes four of the largest contracts through the built program: one full of slips, one of disputed stoppages, one that overlaps that, and one of narrowed stoppages.
