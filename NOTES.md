@@ -2,12 +2,12 @@
 
 ## Open questions
 
-- **Should a ruling keep its voyage from being deleted?** It doesn't. A rejected notice or slip is withdrawn, so by question 10 a skipper can delete a voyage that has no other entries, and the ruling's record goes with it. Nothing that was rejected comes to count by that.
-- **Should rejected rain be charged?** A rejected stoppage is conceded, and conceded time is free. So where the contract's rain doesn't count, its time is free whichever way the association rules, even if it finds that the day was dry. Only a release and a withdrawal make it count.
+- **May a closed voyage take the name of a barge that has already charged for some of its time?** It can't, since rule 1 outranks the right to correct. The correction gets 409 `overlapping_voyage`, as closing under that name would have. A closed voyage takes no new delay, so it keeps the wrong name, unless the shared time is in dispute and is conceded. Mending it would need a way to lower an agreed claim.
+- **May a closed voyage be moved to another barge, so that a second can close with the same time?** It may, since that can't be told from an honest correction, and a skipper could always type another name. It can't be moved back afterwards. But no history is kept, so two receivers may hold papers that name one barge for the same minutes.
 
 ## Settled questions
 
-The owner has settled all thirteen.
+The owner has settled all fifteen.
 
 1. **How are the allowed hours shared?** By weight. Each receiver has its own share, and pays for what it uses beyond that. Time that one receiver saves doesn't pass to another, so a slow receiver can owe money on a voyage that as a whole stayed within its hours.
 2. **Who has a minute when several receivers keep the barge waiting?** One that's being unloaded, then one that has a `terminal` stoppage, and then any other. Within each group it's the one whose clock started first, and then the one that's first in the contract.
@@ -18,10 +18,12 @@ The owner has settled all thirteen.
 7. **May a terminal learn anything of the others?** It has to learn a little. A minute goes to only one delivery, so a late start or a gap in its timesheet shows that another delivery had the barge then. Its share of the allowed hours shows roughly what the rest of the cargo weighs, and since ids are consecutive, a gap in them shows that other rows exist.
 8. **Can a barge have two voyages at once?** Yes, but the second can't close while it shares a counted or disputed minute with the first. A barge is only a name that its skipper types, so other skippers' voyages are never compared.
 9. **Who pays for waiting on cargo that's never unloaded?** Its receiver, for the `terminal` stoppages on its delivery, once its clock has started. Apart from those, a shortage takes the clock back to the delivery's last slip, or to nothing if it has none, and the waiting goes to the next in the queue, if its clock was running.
-10. **May a skipper delete a voyage whose cargo is undelivered?** Yes, alone, once its entries are withdrawn, since that's how a wrong contract is mended. Its cargo, shortages and withdrawn disputed slips then leave the association's view.
+10. **May a skipper delete a voyage whose cargo is undelivered?** Yes, alone, once its entries are withdrawn, since that's how a wrong contract is mended, apart from its reference and barge. Its cargo, shortages and withdrawn disputed slips then leave the association's view.
 11. **May one skipper store any amount?** Yes. Voyages, withdrawn entries and payments have no quota, since the association chooses who gets an account.
 12. **Are other stoppages relied on too?** Yes. Rain or a `terminal` stoppage can't be withdrawn if a delivery that has a confirmed slip would gain a counted or disputed minute by it, unless that delivery's terminal has released the stoppage.
 13. **Does a delay stay relied on if the clock gets shorter?** No, reliance goes by the clock as it stands. So a skipper can record the rest of the cargo as short, withdraw a delay that came after the last confirmed slip, and take the shortage back. The terminal's remedy is to dispute the next slip.
+14. **Does a ruling keep its voyage from being deleted?** No. A rejected notice or slip is withdrawn, so by question 10 a skipper can delete an open voyage that has no other entries, and the ruling's record goes with it.
+15. **Is rejected rain charged?** No, since a terminal that wins its dispute shouldn't pay more for that. It's conceded, so where the contract's rain doesn't count, its time is free whichever way the association rules.
 
 ## What must always hold
 
@@ -36,6 +38,8 @@ The owner has settled all thirteen.
 9. Nothing that's done at one terminal after closing moves another terminal's claim.
 10. No ruling overrides what both sides have agreed, and nobody can change or undo a ruling alone.
 11. A ruling on a stoppage moves no other terminal's amounts. After closing, it never lowers an agreed claim, and raises one only by what was in dispute.
+12. Correcting a voyage's reference or barge changes no timesheet, amount, entry or payment.
+13. A closed voyage stays closed, with its time of closing and its terms as they were.
 
 ## Other rules
 
@@ -53,6 +57,8 @@ The owner has settled all thirteen.
 - More can't be unloaded than was loaded, even if the terminal's scale says so. Unanswered and disputed slips count toward that.
 - A delivery has one arrival notice, a cargo line one slip for each number, a claim one payment for each reference, and a skipper one voyage for each reference. A withdrawn entry frees its place.
 - If a voyage shares time with several closed ones, the refusal names the one that was entered first.
+- A correction that has a null for either field gets 400. One that's both a `duplicate` and an `overlapping_voyage` gets the first.
+- A write that's repeated under its `Idempotency-Key` gets its first reply, with the reference and barge as they were then.
 - Accents count in a barge's name, but not whether one was typed as one character or two.
 - After closing, only a disputed stoppage can change, and only rain can be released or withdrawn, whenever the voyage was closed. So an agreed claim can rise by what was in dispute, and never falls.
 - An open voyage has no claims yet, so its waiting time is in its statement and not in the association's totals.
