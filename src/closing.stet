@@ -88,7 +88,7 @@ fn close(skipper: Skipper, edit tx: Tx, id: Id<Voyages>) -> Voyage {
   closed
 }
 
-// A contract can't be edited, so one that's wrong is deleted and entered again.
+// A contract that's wrong in more than its reference or barge is deleted and entered again.
 fn delete(skipper: Skipper, edit tx: Tx, id: Id<Voyages>) {
   books = ledger.load(edit tx, skipper.party, id)
   books.voyage.check_is_open()

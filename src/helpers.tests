@@ -117,6 +117,11 @@ pub fn Trip.two_deliveries(self, reference: Str = "26-01", barge: Str = "Vertrou
   @in_november(reference, barge, 8, [@veghel.id, @lieshout.id])
 }
 
+// The mill's wheat, with 1 allowed hour and no nights, on a barge whose name is mistyped.
+pub fn Trip.mistyped(self, reference: Str = "27-10") -> Trip {
+  @in_november(reference, "Vertrouwn", 1, [@veghel.id], has_nights: false)
+}
+
 fn Trip.in_november(
   self,
   reference: Str,
@@ -124,14 +129,16 @@ fn Trip.in_november(
   hours: Int,
   terminals: [Int],
   rain_counts: Bool = false,
+  has_nights: Bool = true,
 ) -> Trip {
   delivery = `{"receiver":"r","terminal_id":ID,"lines":[{"goods":"grain","loaded_kg":500000}]}`
   template: Text = `{"reference":REFERENCE,"barge":BARGE,"loaded_at":"2026-11-01T08:00:00Z",`
     + `"terms":{"allowed_hours":HOURS,"hourly_rate_cents":6000,"rain_counts":RAIN,`
-    + `"night":{"from":"18:00","to":"06:00"}},"deliveries":[DELIVERIES]}`
+    + `"night":NIGHT},"deliveries":[DELIVERIES]}`
   body = template
     .replace("HOURS", "{hours}")
     .replace("RAIN", "{rain_counts}")
+    .replace("NIGHT", if has_nights { `{"from":"18:00","to":"06:00"}` } else { "null" })
     .replace("DELIVERIES", terminals.map(id => delivery.replace("ID", "{id}")).join(","))
     .replace("REFERENCE", json.quote(reference))
     .replace("BARGE", json.quote(barge))
@@ -248,6 +255,8 @@ pub fn Trip.broken_crane(self) -> Reply { @stoppage(@brewery, "terminal", "02 09
 pub fn Trip.unload_mill_last(self) -> Reply { @slip(@wheat, 500_000, "03 12:00", "03 15:00") }
 
 pub fn Trip.close(self) -> Reply { @skipper.post("/voyages/{@id}/close", "") }
+
+pub fn Trip.correct(self, body: Str) -> Reply { @skipper.patch("/voyages/{@id}", body) }
 
 pub fn Trip.pay(self, claim_id: Int, cents: Int, reference: Str) -> Reply {
   body = json.object().int("cents", cents).text("reference", reference)

@@ -15,6 +15,7 @@ import ./accounts
 import ./answers
 import ./claims
 import ./closing
+import ./corrections
 import ./database
 import ./entries
 import ./guarantees
@@ -37,6 +38,7 @@ fn add_routes(edit router: http.Router<Text>) {
     rulings.add_routes(edit group)
     statements.add_routes(edit group)
     closing.add_routes(edit group)
+    corrections.add_routes(edit group)
   })
 
   router.health("/healthz", () => true)

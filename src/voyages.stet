@@ -134,6 +134,10 @@ data LineRow is Row { delivery_id: Id<Deliveries>, goods: Text, loaded_kg: Int }
 // This bounds the time that a statement has to count, and catches a mistyped century.
 const oldest_loading = 24h * (5 * 366)
 
+pub fn reference_is_taken() -> error.Error {
+  error.conflict("You have a voyage with that reference.", code: "duplicate")
+}
+
 fn add_voyage(skipper: Skipper, edit tx: Tx, new: NewVoyage) -> Created<Contract> {
   (party, now) = (skipper.party, Clock.now())
   if not now - oldest_loading <= new.loaded_at <= now {
@@ -154,7 +158,7 @@ fn add_voyage(skipper: Skipper, edit tx: Tx, new: NewVoyage) -> Created<Contract
     values ({party.id}, {new.reference}, {new.barge}, {new.loaded_at}, {json.AsText(new.terms)})
     on conflict (skipper_id, reference) do nothing returning id
     """)
-    else fail error.conflict("You have a voyage with that reference.", code: "duplicate")
+    else fail reference_is_taken()
 
   weights: List<Size> = new.deliveries.map(delivery => delivery.lines.sum(line => line.loaded_kg))
   shares = pricing.share_by_weight(new.terms.allowed_hours * 60, weights)
