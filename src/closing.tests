@@ -2,7 +2,7 @@ import keys
 import tasks
 import time
 import server/scenarios { Reply, TestClient }
-import ./helpers { Trip, act, new_trip, with_server }
+import ./helpers { Trip, act, new_trip, summary, with_server }
 import ./timesheet { Cause }
 
 with scenarios
@@ -125,10 +125,6 @@ fn Race.outcome(self, replies: [Reply]) -> Outcome {
   }
 
   (summary(replies[0]), summary(replies[1]), if is_closed { @trip.claims()[0] } else { none })
-}
-
-fn summary(reply: Reply) -> Text {
-  if reply.status() == 409 { reply.text_at("code") } else { "{reply.status()}" }
 }
 
 fn if_closed_first(rival: Rival) -> Outcome {

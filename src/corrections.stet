@@ -8,6 +8,8 @@ import server/row_ids { Id }
 import server/verbs { Verbs }
 import ./access { Skipper, Voyages }
 import ./accounts { Name }
+import ./ledger
+import ./overlaps
 import ./voyages { Voyage }
 
 pub fn add_routes(edit router: http.Router<Text>) { router.change("PATCH /voyages/:id", correct) }
@@ -21,10 +23,17 @@ fn correct(skipper: Skipper, edit tx: Tx, id: Id<Voyages>, correction: Correctio
   }
 
   voyage = voyages.find(edit tx, skipper.party, id)
-  voyage.check_is_open()
   reference = correction.reference else voyage.reference
   barge = correction.barge else voyage.barge
-  rename(edit tx, skipper, id, reference, barge)
+  corrected = rename(edit tx, skipper, id, reference, barge)
+
+  // Closing only compared it with the voyages of the barge that it named then. A refusal here rolls
+  // back both fields.
+  if voyage.closed_at is not none and not overlaps.is_same_barge(barge, voyage.barge) {
+    overlaps.check(edit tx, skipper, ledger.load(edit tx, skipper.party, id), Clock.now())
+  }
+
+  corrected
 }
 
 fn rename(edit tx: Tx, skipper: Skipper, id: Id<Voyages>, reference: Str, barge: Str) -> Voyage {

@@ -1,12 +1,10 @@
 import json
 import keys
-import server/scenarios { Reply, anonymous }
-import ./helpers { Trip, association, new_trip, with_server }
+import server/scenarios { Reply, anonymous, move_clock }
+import ./helpers { Trip, act, association, new_trip, summary, with_server }
 
 with scenarios
 with Keys, keys.KeyChecks = helpers.server_keys()
-
-fn refusal(reply: Reply) -> (Int, Text) { (reply.status(), reply.text_at("code")) }
 
 // The reference and the barge in a reply, under a prefix such as "items.0.".
 fn names_in(reply: Reply, prefix: Str = "") -> (Text, Text) {
@@ -43,14 +41,14 @@ test "a reference can't be another of the skipper's, and the old one is free at 
     _ = trip.mistyped("27-11")
     _ = new_trip("bo").mistyped("27-12")
     taken = trip.correct(`{"reference": "27-11", "barge": "Vertrouwen"}`)
-    expect refusal(taken) == (409, "duplicate")
+    expect summary(taken) == "duplicate"
     expect taken.text_at("error") == "You have a voyage with that reference."
     expect names_of(trip) == ("27-10", "Vertrouwn")
 
     expect names_in(trip.correct(`{"reference": "27-10"}`)) == ("27-10", "Vertrouwn")
     expect names_in(trip.correct(`{"reference": "27-12"}`)) == ("27-12", "Vertrouwn")
     expect enter_as(trip, "27-10").status() == 201
-    expect refusal(enter_as(trip, "27-12")) == (409, "duplicate")
+    expect summary(enter_as(trip, "27-12")) == "duplicate"
   })
 }
 
@@ -96,5 +94,110 @@ test "only its own skipper can correct a voyage" {
     }
 
     expect names_of(trip) == ("27-10", "Vertrouwn")
+  })
+}
+
+// ## Closed voyages
+
+fn unloaded(take trip: Trip, from: Str = "02 06:00", to: Str = "02 16:00") -> Trip {
+  expect act(trip.veghel.client, "confirm", trip.slip(trip.wheat, 500_000, from, to)).status()
+    == 200
+  trip
+}
+
+fn closed(take trip: Trip) -> Trip {
+  expect trip.close().status() == 200
+  trip
+}
+
+// All that shows neither the reference nor the barge.
+fn records_of(trip: Trip) -> List<Text> {
+  [
+    "/voyages/{trip.id}/statement",
+    "/entries?voyage_id={trip.id}",
+    "/claims/{trip.mill}/payments",
+  ].map(path => trip.skipper.get(path).body)
+}
+
+test "a closed voyage's claim gets the new names, and nothing else changes" {
+  with_server(() => {
+    trip = unloaded(new_trip().mistyped())
+    crane = trip.disputed(trip.stoppage(trip.mill, "terminal", "02 08:00", "02 12:00"))
+    closing = trip.close()
+    expect trip.claims() == [(30_000, 24_000)]
+    expect trip.pay(trip.mill, 10_000, "first part").status() == 201
+    records = records_of(trip)
+
+    move_clock(1h)
+    corrected = trip.correct(`{"reference": "27-01", "barge": "Vertrouwen"}`)
+    expect corrected.status() == 200
+    expect corrected.body
+      == closing.body.replace("27-10", "27-01").replace("Vertrouwn", "Vertrouwen")
+    for party in [trip.skipper, trip.veghel.client, association()] {
+      listed = party.get("/claims")
+      expect names_in(listed, "items.0.") == ("27-01", "Vertrouwen")
+      expect listed.int_at("items.0.id") == trip.mill
+      expect listed.int_at("items.0.unpaid_cents") == 20_000
+    }
+
+    expect trip.claims() == [(30_000, 24_000)]
+    expect records_of(trip) == records
+    expect summary(trip.stoppage(trip.mill, "rain", "02 13:00", "02 14:00")) == "voyage_closed"
+
+    expect helpers.uphold(crane).status() == 200
+    expect trip.claims() == [(54_000, 0)]
+    expect trip.skipper.get("/claims").int_at("items.0.unpaid_cents") == 44_000
+  })
+}
+
+test "a closed voyage can't take the name of a barge that has priced some of its time" {
+  barge = each("Vertrouwen", " VERTROUWEN")
+  with_server(() => {
+    first = closed(unloaded(new_trip().one_delivery("26-01")))
+    body = json.object().text("reference", "27-01").text("barge", barge).finish()
+    early = closed(unloaded(first.mistyped(), "02 15:59", "02 18:00"))
+    refused = early.correct(body)
+    expect summary(refused) == "overlapping_voyage"
+    expect refused.text_at("error").starts_with("Voyage 26-01 ")
+    expect names_of(early) == ("27-10", "Vertrouwn")
+    expect summary(first.correct(`{"barge": "Vertrouwn"}`)) == "overlapping_voyage"
+
+    expect early.correct(`{"barge": "Hoop"}`).status() == 200
+    next = closed(unloaded(first.mistyped("27-11"), "02 16:00", "02 18:00"))
+    expect next.correct(body).status() == 200
+  })
+}
+
+test "a taken reference is refused before an overlap, and another skipper's barge isn't compared" {
+  with_server(() => {
+    first = closed(unloaded(new_trip().one_delivery("26-01")))
+    body = `{"reference": "26-01", "barge": "Vertrouwen"}`
+    expect summary(closed(unloaded(first.mistyped())).correct(body)) == "duplicate"
+    expect closed(unloaded(new_trip("bo").mistyped())).correct(body).status() == 200
+  })
+}
+
+test "shared time that's in dispute stands in a correction's way until it's conceded" {
+  with_server(() => {
+    first = closed(unloaded(new_trip().one_delivery()))
+    second = unloaded(first.mistyped(), "02 15:00", "02 18:00")
+    crane = second.disputed(second.stoppage(second.mill, "terminal", "02 15:00", "02 16:00"))
+    expect summary(closed(second).correct(`{"barge": "Vertrouwen"}`)) == "overlapping_voyage"
+    _ = act(second.skipper, "concede", crane)
+    expect second.correct(`{"barge": "Vertrouwen"}`).status() == 200
+  })
+}
+
+test "an open voyage can take any barge's name, and closing goes by the names as they are then" {
+  with_server(() => {
+    first = closed(unloaded(new_trip().mistyped()))
+    second = unloaded(first.one_delivery(barge: "Hoop"))
+    expect first.correct(`{"reference": "27-01", "barge": "Vertrouwen"}`).status() == 200
+    expect second.correct(`{"barge": "Vertrouwen"}`).status() == 200
+    expect second.close().text_at("error").starts_with("Voyage 27-01 ")
+
+    expect first.correct(`{"barge": "Hoop"}`).status() == 200
+    expect second.close().status() == 200
+    expect summary(first.correct(`{"barge": "Vertrouwen"}`)) == "overlapping_voyage"
   })
 }

@@ -281,5 +281,19 @@ pub Migrations is db.Schema {
         where status in ('pending', 'disputed')
         """,
     ),
+
+    // A closed voyage's reference and barge can now be corrected. This lists all of its other
+    // columns.
+    db_rules.on_update(
+      "closed_voyage_is_only_renamed",
+      "voyage",
+      """
+        old.closed_at is null
+        or (new.id, new.skipper_id, new.loaded_at, new.terms, new.closed_at, new.closed_with_holdups)
+          is not distinct from
+          (old.id, old.skipper_id, old.loaded_at, old.terms, old.closed_at, old.closed_with_holdups)
+        """,
+    ),
+    db_rules.drop("closing_is_final"),
   ]
 }

@@ -108,7 +108,21 @@ test "the database has a claim for a delivery exactly if its voyage is closed" {
     expect_breaks("only_closing_issues_a_claim", "insert into claim values ({trip.mill}, 0, 0)")
     expect trip.close().status() == 200
     expect_breaks("claim_is_never_deleted", "delete from claim")
-    expect_breaks("closing_is_final", "update voyage set closed_at = now()")
+  })
+}
+
+test "the database lets nothing of a closed voyage change but its reference and barge" {
+  with_server(() => {
+    expect ready_to_close().close().status() == 200
+    scenarios.move_clock(1s)
+    rule = "closed_voyage_is_only_renamed"
+    expect_breaks(rule, "update voyage set closed_at = now()")
+    expect_breaks(rule, "update voyage set closed_at = null, barge = 'Hoop'")
+    expect_breaks(rule, "update voyage set closed_with_holdups = false")
+    expect_breaks(rule, "update voyage set terms = terms - 'night'")
+    expect_breaks(rule, "update voyage set loaded_at = now()")
+    expect_breaks(rule, "update voyage set skipper_id = 1")
+    expect_allowed("update voyage set reference = '27-02', barge = 'Hoop'")
   })
 }
 
@@ -249,5 +263,23 @@ test "a voyage that was still open has holdups, and is compared with those that 
     trip = old_trip(3)
     expect trip.statement().int_at("deliveries.1.agreed_cents") == 72_000
     expect trip.close().text_at("error").starts_with("Voyage 26-01 ")
+  })
+}
+
+// The two closed voyages share their time, as they could before closing compared them.
+test "a voyage that an older build closed can be corrected, and keeps its old rule" {
+  with_old_rows(() => {
+    trip = old_trip(1)
+    shown = trip.statement().body
+    for body in [
+      `{"reference": "26-01", "barge": "Vertrouwen"}`,
+      `{"reference": "26-10"}`,
+      `{"barge": "VERTROUWEN "}`,
+      `{"barge": "Hoop"}`,
+    ] {
+      expect trip.correct(body).status() == 200
+      expect trip.statement().body == shown
+      expect trip.claims() == [(78_000, 0), (0, 0)]
+    }
   })
 }

@@ -279,6 +279,11 @@ fn amounts_in(reply: Reply, list: Str) -> List<(Int, Int)> {
   )
 }
 
+// A conflict's code, or any other reply's status.
+pub fn summary(reply: Reply) -> Text {
+  if reply.status() == 409 { reply.text_at("code") } else { "{reply.status()}" }
+}
+
 // Sends two requests, and returns their replies. Each call to the database is made to take one step
 // of time, and the first request has a lead of so many steps, or lags if that's negative.
 pub fn overlap(lead: Int, send: concurrent fn(Int) -> Reply) -> List<Reply> {

@@ -10,7 +10,7 @@ import ./rules
 import ./runs
 import ./voyages { Voyage }
 
-// Fails if the voyage shares a counted or disputed minute with a closed one of its barge.
+// Fails if the voyage shares a counted or disputed minute with another closed one of its barge.
 pub fn check(edit tx: Tx, skipper: Skipper, books: Ledger, now: Moment) {
   // Each voyage that's found is compared, and a refusal names one that does share a minute.
   claim if succeeds {
@@ -21,7 +21,7 @@ pub fn check(edit tx: Tx, skipper: Skipper, books: Ledger, now: Moment) {
 
   claim before refusal(named) { last has_priced(_, _, named.id, _, _) returned true }
   claim before closed_around(_, _, voyage, spans) {
-    voyage.barge == books.voyage.barge and is_priced_time(spans, books, now)
+    identical(voyage, books.voyage) and is_priced_time(spans, books, now)
   }
 
   claim before has_priced(_, _, _, spans, _) { is_priced_time(spans, books, now) }
@@ -75,15 +75,15 @@ fn priced_time(books: Ledger, now: Moment) -> List<Span> {
   spans
 }
 
-// The closed voyages of the same skipper and barge that could have a minute of the spans. A closed
-// voyage's clocks only run between its first entry and its last.
+// The other closed voyages of the same skipper and barge that could have a minute of the spans. A
+// closed voyage's clocks only run between its first entry and its last.
 fn closed_around(edit tx: Tx, skipper: Skipper, voyage: Voyage, spans: [Span]) -> List<Voyage> {
   from = spans.map(span => span.from).min() else return []
   to = spans.map(span => span.to).max() else return []
   party = skipper.party
   found = tx.all<Voyage>("""
     select * from {access.voyages(party)}
-    where closed_at is not null and id in (
+    where closed_at is not null and id <> {voyage.id} and id in (
       select delivery.voyage_id from {access.entries(party)}
       join {access.deliveries(party)} on delivery.id = entry.delivery_id
       where entry.status <> 'withdrawn'
@@ -93,9 +93,12 @@ fn closed_around(edit tx: Tx, skipper: Skipper, voyage: Voyage, spans: [Span]) -
     order by id
     """)
 
-  // Names are compared here, since what the database takes for a capital depends on its locale.
-  barge = unicode.name_key(voyage.barge)
-  found.filter(it => unicode.name_key(it.barge) == barge)
+  found.filter(it => is_same_barge(it.barge, voyage.barge))
+}
+
+// Names aren't compared in SQL, since what the database takes for a capital depends on its locale.
+pub fn is_same_barge(one: Str, other: Str) -> Bool {
+  unicode.name_key(one) == unicode.name_key(other)
 }
 
 // That's why `closed_around` may go by the entries.
