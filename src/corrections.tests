@@ -201,3 +201,72 @@ test "an open voyage can take any barge's name, and closing goes by the names as
     expect summary(first.correct(`{"barge": "Vertrouwen"}`)) == "overlapping_voyage"
   })
 }
+
+// ## Races
+
+// What can take the reference "27-01", or Monday on the Vertrouwen, while a correction does.
+type Rival = enter_reference | correct_reference | close_barge | correct_barge
+
+fn Rival.send(self, other: Trip) -> Reply {
+  match self {
+    :enter_reference => enter_as(other, "27-01")
+    :correct_reference => other.correct(`{"reference": "27-01"}`)
+    :close_barge => other.close()
+    :correct_barge => other.correct(`{"barge": "Vertrouwen"}`)
+  }
+}
+
+test "just one voyage gets a reference or a barge's time, however the requests overlap" {
+  set_time_limit(5m)
+  (rival, lead) = (each(Rival.all), each(-12..=12))
+  with_server(() => {
+    trip = closed(unloaded(new_trip().mistyped()))
+    other = if rival == :correct_barge {
+      closed(unloaded(trip.one_delivery(barge: "Hoop")))
+    } else {
+      unloaded(trip.one_delivery())
+    }
+
+    body = `{"reference": "27-01", "barge": "Vertrouwen"}`
+    replies =
+      helpers.overlap(lead, i => if i == 0 { trip.correct(body) } else { rival.send(other) })
+    refusal = if rival is :close_barge | :correct_barge {
+      "overlapping_voyage"
+    } else {
+      "duplicate"
+    }
+
+    if replies[0].status() == 200 {
+      expect summary(replies[1]) == refusal
+      expect names_of(trip) == ("27-01", "Vertrouwen")
+      expect lead != -12
+    } else {
+      expect summary(replies[0]) == refusal
+      expect replies[1].status() == if rival == :enter_reference { 201 } else { 200 }
+      expect names_of(trip) == ("27-10", "Vertrouwn")
+      expect lead != 12
+    }
+  })
+}
+
+test "a voyage doesn't both close and join a barge that shares its time, however those overlap" {
+  set_time_limit(5m)
+  lead = each(-12..=12)
+  with_server(() => {
+    trip = unloaded(closed(unloaded(new_trip().one_delivery())).mistyped())
+    body = `{"barge": "Vertrouwen"}`
+    replies = helpers.overlap(lead, i => if i == 0 { trip.correct(body) } else { trip.close() })
+    expect replies.map(summary).sorted() == ["200", "overlapping_voyage"]
+  })
+}
+
+test "corrections of a voyage's two fields are both kept, however they overlap" {
+  set_time_limit(5m)
+  lead = each(-12..=12)
+  with_server(() => {
+    trip = closed(unloaded(new_trip().mistyped()))
+    bodies = [`{"reference": "27-01"}`, `{"barge": "Vertrouwen"}`]
+    expect helpers.overlap(lead, i => trip.correct(bodies[i])).map(summary) == ["200", "200"]
+    expect names_of(trip) == ("27-01", "Vertrouwen")
+  })
+}
