@@ -3,7 +3,8 @@
 
 Fifty deliveries wait side by side for five years. In one voyage nearly all of the 2,000 entries are
 slips, and in another they're disputed stoppages. A third has the second's barge and its time.
-In a fourth the stoppages are narrowed by rulings. A request that passes its CPU limit gets a 500.
+In a fourth the stoppages are narrowed by rulings, and it can't be moved to that barge once it's
+closed. A request that passes its CPU limit gets a 500.
 """
 import http.client
 import json
@@ -121,6 +122,9 @@ class Voyage:
             call(self.skipper, "PUT", f"/lines/{line}/shortage", {"kg": LINE_KG - (0 if i else unloaded_kg)})
         return call(self.skipper, "POST", self.path + "/close", status=status)
 
+    def correct(self, status=200, **names):
+        return call(self.skipper, "PATCH", self.path, names, status=status)
+
     def first_claim(self):
         """Returns the first delivery's agreed and disputed cents, once all claims match the statement."""
         saved, shown = [
@@ -185,11 +189,17 @@ def same_barge(closed):
     call(voyage.skipper, "POST", voyage.path + "/close")
     assert voyage.first_claim() == (0, 0)
 
+    shown = closed.statement()
+    for name in ["another", NAME]:
+        closed.correct(reference=name, barge=name)
+    assert closed.statement() == shown
 
-def many_rulings():
+
+def many_rulings(closed):
     """Each ruling cuts its stoppage in three. The rain and the last stoppage outlast the closing."""
     *starts, last = random.Random(2).sample(range(3000, 1827 * 1440, 1345), 1948)
-    voyage = Voyage()
+    voyage = Voyage(closed.skipper, "another barge")
+    voyage.correct(barge="another")
     voyage.unload_a_kilogram(1829 * 1440 - 10)
     stoppage = {"cause": "rain", "starts_at": at(0), "ends_at": at(2880)}
     rain = voyage.enter(f"/deliveries/{voyage.deliveries[0]}/stoppages", stoppage)
@@ -209,6 +219,7 @@ def many_rulings():
     call(voyage.terminal, "POST", rain + "/release")
     call(voyage.skipper, "POST", rain + "/withdraw")
     assert in_dispute > 0 and voyage.first_claim() == (agreed + in_dispute, 0)
+    assert voyage.correct(barge=NAME, status=409)["code"] == "overlapping_voyage"
 
 
 with open("server.log", "w") as log:
@@ -216,8 +227,9 @@ with open("server.log", "w") as log:
 try:
     wait_until_up()
     many_slips()
-    same_barge(many_stoppages())
-    many_rulings()
+    disputed_voyage = many_stoppages()
+    same_barge(disputed_voyage)
+    many_rulings(disputed_voyage)
 finally:
     server.terminate()
     server.wait()
