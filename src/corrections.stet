@@ -1,6 +1,7 @@
 // A skipper corrects a voyage's reference or its barge's name. The rest of a contract is fixed.
 import error
 import json { Json }
+import unicode
 import server/db { Tx }
 import server/http
 import server/row
@@ -18,6 +19,31 @@ data Correction { reference: Name? = none, barge: Name? = none }
 Correction is Json { null_is_none = false }
 
 fn correct(skipper: Skipper, edit tx: Tx, id: Id<Voyages>, correction: Correction) -> Voyage {
+  // What's sent is saved as it is, and what's left out stays.
+  claim before rename(_, _, named, new_reference, new_barge) {
+    last voyages.find(_, _, id) returned found
+      and identical(found, named)
+      and new_reference == (correction.reference else found.reference)
+      and new_barge == (correction.barge else found.barge)
+  }
+
+  // A closed voyage moves to another barge only if it passes closing's test for shared time, on
+  // rows that were read after the change.
+  claim if succeeds {
+    any rename(_, _, named, _, new_barge) returned _ {
+      if named.closed_at is not none
+          and unicode.name_key(new_barge) != unicode.name_key(named.barge) {
+        overlaps.check returned _
+      }
+    }
+  }
+
+  claim before overlaps.check(_, _, books, _) {
+    last ledger.load(_, _, id) returned loaded and identical(loaded, books)
+  }
+
+  claim before ledger.load(_, _, _) { rename returned _ }
+
   if correction.reference is none and correction.barge is none {
     fail error.bad_request("Send a reference, a barge or both.")
   }
@@ -25,7 +51,7 @@ fn correct(skipper: Skipper, edit tx: Tx, id: Id<Voyages>, correction: Correctio
   voyage = voyages.find(edit tx, skipper.party, id)
   reference = correction.reference else voyage.reference
   barge = correction.barge else voyage.barge
-  corrected = rename(edit tx, skipper, id, reference, barge)
+  corrected = rename(edit tx, skipper, voyage, reference, barge)
 
   // Closing only compared it with the voyages of the barge that it named then. A refusal here rolls
   // back both fields.
@@ -36,10 +62,10 @@ fn correct(skipper: Skipper, edit tx: Tx, id: Id<Voyages>, correction: Correctio
   corrected
 }
 
-fn rename(edit tx: Tx, skipper: Skipper, id: Id<Voyages>, reference: Str, barge: Str) -> Voyage {
+fn rename(edit tx: Tx, skipper: Skipper, voyage: Voyage, reference: Str, barge: Str) -> Voyage {
   renamed = tx.execute_one<Voyage>("""
     update {access.voyages(skipper.party)} set reference = {reference}, barge = {barge}
-    where id = {id} returning *
+    where id = {voyage.id} returning *
     """) catch error.Error { cause: :duplicate(..), .. } {
     fail voyages.reference_is_taken()
   }

@@ -8,7 +8,7 @@ import ./minutes
 import ./rules
 import ./runs
 import ./timesheet { Treatment }
-import ./voyages { Delivery, Line }
+import ./voyages { Delivery, Line, Voyage }
 
 spec fn is_kept_waiting(books: Ledger, now: Moment, minute: Int) -> Bool {
   any delivery in books.deliveries { rules.is_clock_running(books, now, delivery, minute) }
@@ -151,5 +151,25 @@ pub proof fn unconfirmed_entries_move_nothing(
 
   if books.reckon(now) returns shown and bare.reckon(now) returns without {
     ledger.same_reckoning(books, holder, shown[holder], bare, holder, without[holder], now)
+  }
+}
+
+// Rule 12. Whatever a voyage and its barge are called, each delivery has the same time and price.
+pub proof fn names_move_nothing(
+  books: Ledger,
+  reference: Text,
+  barge: Text,
+  now: Moment,
+  holder: Size,
+) {
+  require holder < books.deliveries.size
+
+  spec renamed = Ledger { ..books, voyage: Voyage { ..books.voyage, reference, barge } }
+  claim if books.reckon(now) returns shown and renamed.reckon(now) returns later {
+    shown[holder] == later[holder]
+  }
+
+  if books.reckon(now) returns shown and renamed.reckon(now) returns later {
+    ledger.same_reckoning(books, holder, shown[holder], renamed, holder, later[holder], now)
   }
 }
