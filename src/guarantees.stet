@@ -168,8 +168,4 @@ pub proof fn names_move_nothing(
   claim if books.reckon(now) returns shown and renamed.reckon(now) returns later {
     shown[holder] == later[holder]
   }
-
-  if books.reckon(now) returns shown and renamed.reckon(now) returns later {
-    ledger.same_reckoning(books, holder, shown[holder], renamed, holder, later[holder], now)
-  }
 }
