@@ -78,6 +78,12 @@ Closing is refused with `overlapping_voyage` if a minute that's counted or dispu
 
 To get past it, find the shared time on the two statements, enter it as a `barge` stoppage on the open voyage, and close once its terminal has answered. There are two limits. Other skippers' voyages are never compared, and a delay frees only the voyage that it's entered on.
 
+### Correcting a reference or a barge
+
+`PATCH /voyages/:id` takes a `reference`, a `barge` or both, each of up to 100 characters and not blank, and replies with the voyage. It works after closing and payment too, and needs no terminal's consent. The new values show at once in voyages, claims and reports, and no history is kept. The rest of a contract can't be edited.
+
+A reference that another of the skipper's voyages has gets 409 `duplicate`. A closed voyage that's moved to another barge is compared with that barge's closed voyages, as in closing, and gets 409 `overlapping_voyage` if they share time. A refused correction changes neither field.
+
 ## Routes
 
 | Who | Route | What it does |
@@ -89,6 +95,7 @@ To get past it, find the shared time on the two statements, enter it as a `barge
 | | `GET /reports/disputes?terminal_id=` | The entries that are open to a ruling, each with its `voyage_id`, `reference`, `barge`, `terminal_id` and `receiver` |
 | | `POST /entries/:id/ruling` | Upholds, narrows or rejects one of those |
 | Skipper | `POST /voyages` | Enters a contract. `notice_hours`, `night`, `rest_days` and `holidays` may be left out |
+| | `PATCH /voyages/:id` | Corrects the `reference` or the `barge` of an open or a closed voyage |
 | | `DELETE /voyages/:id` | Deletes an open voyage whose entries have all been withdrawn |
 | | `POST /deliveries/:id/notices`, `/stoppages` | Enters a notice, or a stoppage whose `cause` is `barge`, `rain` or `terminal` |
 | | `POST /lines/:id/slips`, `PUT /lines/:id/shortage` | Enters an unloading slip, or sets the shortage |
@@ -138,12 +145,20 @@ So a saved claim equals the statement, provided that the SQL is right and that t
 
 That only the association can rule, that a valid ruling is accepted and saved with the values that were sent, and which refusal the others get, are only tested.
 
+**Proved of corrections:**
+
+- A voyage's reference and barge have no effect on any delivery's timesheet or price.
+- The values that are saved are those that were sent, and one that's left out stays.
+- A closed voyage moves to another barge only if it passes closing's test for shared time. Finding the voyages to compare is only tested.
+
+That the SQL writes nothing else, that a valid correction is accepted, and that a refused one is rolled back, are only tested.
+
 **Proved of what a terminal sees:** its statement has only its own deliveries, and is never refused once the voyage has been read. Other terminals affect a delivery's statement in just two ways: which minutes are that delivery's, and when the barge was delayed. A delivery's share, which was fixed with the contract, is taken as given. NOTES.md says what these reveal.
 
 **Checked by the database at each commit:**
 
 - A line's slips, as ruled, and its shortage never exceed its load, and equal it on a closed voyage.
-- Closing gives each delivery a claim, and there's none before that. A closed voyage isn't reopened, gets no new entry, and no entry of it changes but a disputed stoppage. Of those, only rain is withdrawn.
+- Closing gives each delivery a claim, and there's none before that. A closed voyage isn't reopened, and of its own fields only the reference and the barge change. It gets no new entry, and no entry of it changes but a disputed stoppage. Of those, only rain is withdrawn.
 - A confirmed or conceded entry changes status only by a withdrawal after a release, and only a withdrawn entry is deleted.
 - A ruling is added only to an unanswered or disputed entry, which it settles and doesn't widen, and it's never changed.
 - A claim isn't deleted, its agreed amount never falls, its agreed and disputed amounts together never rise, and its payments never exceed what's agreed.
@@ -154,5 +169,5 @@ That only the association can rule, that a valid ruling is accepted and saved wi
 - Who may see and do what on the other routes. Every route is tried between two voyages' parties, and between two terminals of one voyage. Timing and the gaps in ids aren't looked at.
 - That voyages which an older build closed keep their statements and claims.
 - The reports, the SQL, lost replies, and crashes during closing.
-- Races. Closing is overlapped with seven other writes, at 25 offsets each and in varied orders of tasks, and with the closing of a voyage that shares its time. A ruling is overlapped with an answer, a withdrawal and another ruling.
+- Races. Closing is overlapped with seven other writes, at 25 offsets each and in varied orders of tasks, and with the closing of a voyage that shares its time. A ruling is overlapped with an answer, a withdrawal and another ruling, and a correction with a closing, a new contract and another correction.
 - Size. test/largest.py takes four of the largest contracts through the built program: one full of slips, one of disputed stoppages, one that overlaps that, and one of narrowed stoppages.
