@@ -114,36 +114,40 @@ Times are RFC 3339, in whole minutes, between the loading and now. A list takes 
 
 ## What's proved, and what isn't
 
-The proofs begin at a voyage's rows as they were read from the database, and end at the values that are handed back to it or put in a statement. They don't cover SQL, JSON, sign-in or a call that panics. src/rules.stet says the rules of "How time is counted" for one minute, and calls none of the code that's proved against it.
+The proofs begin at a voyage's rows as they were read from the database, and end at the values that are handed back to it or put in a statement. They don't cover SQL, JSON, sign-in or a call that panics. So it's only tested that a request reads the right rows, that callers reach only their own, and that a valid write is accepted. src/rules.stet says the rules of "How time is counted" for one minute, and calls none of the code that's proved against it.
 
 **Proved of the time and its price,** for any one voyage:
 
-- A delivery's timesheet has exactly the minutes that those rules give it, each under the right treatment, and its totals count them. That covers the clocks, the stoppages, what rulings leave of them, and the nights, rest days and holidays.
+- A delivery's timesheet has exactly the minutes that those rules give it, each rightly marked as counted, disputed or free, and its totals add them up. That covers the clocks, the stoppages, what rulings leave of them, and the nights, rest days and holidays.
 - Its agreed amount is the cost of its counted minutes beyond its share, to the cent below. Its disputed amount is what the disputed minutes would add.
 - No minute is charged to two receivers, and each minute in which a clock runs goes to one of them. No minute of a night, a holiday or a barge's delay is priced for anyone.
 - An agreed amount is never more than the cost of the receiver's own clock time, less its share, the barge's delays, the time that the contract leaves out, and its terminal's disputed or conceded stoppages.
-- During a `terminal` stoppage on a delivery whose clock has started, another delivery has a minute only if it's being unloaded or has such a stoppage too. That leaves out voyages that were closed before this rule, and telling those apart is only tested.
+- During a `terminal` stoppage on a delivery whose clock has started, another delivery has a minute only if it's being unloaded or has such a stoppage too. Voyages that were closed before this rule keep the old one, and recognizing them is only tested.
 - A notice or a slip that isn't confirmed changes nobody's time or price.
-- No stoppage is withdrawn while it's relied on. Withdrawing a barge's delay changes neither the timesheet nor the price of a delivery that has a confirmed slip, as they stand then, unless its terminal released the delay. Withdrawing any other raises neither such a delivery's agreed amount nor its agreed and disputed amounts together. Reliance on those is worked out from totals of minutes, and that this matches the rule minute by minute is only tested.
+- No stoppage is withdrawn while it's relied on. For rain and `terminal` stoppages, the proof goes by a delivery's total counted and disputed minutes. That these show every minute gained is only tested.
+- At the moment that a stoppage is withdrawn, it costs nothing to a delivery that has a confirmed slip, unless that delivery's terminal released it. Its agreed amount doesn't rise, and nor do its agreed and disputed amounts together. **It may still be charged for that time later,** if a slip or a shortage changes the clocks, even one on another delivery. REVIEWS.md has an example.
 - The shares of the allowed time add up to the contract's, and each is within a minute of exact. Weighing the deliveries and saving their shares is only tested.
 
 **Proved of closing and claims:**
 
 - The test for closing passes exactly when each line's confirmed slips and shortage equal its load, and no entry is unanswered or in a dispute other than about a stoppage. Claims are issued only once it has passed.
 - Claims are issued only if the voyage shares no counted or disputed minute with the closed voyages that were found for its barge, and a voyage that's named in a refusal does share one. No answer or ruling after closing gives a free minute a price. Finding those voyages, by skipper, name and time, is only tested.
-- Closing saves a claim for each delivery with those amounts, and a statement shows the same ones. Once all cargo is accounted for, they don't depend on when they're worked out.
-- After closing, an answer or a ruling can only change a disputed stoppage, and can only withdraw rain. It moves no other terminal's amounts, never lowers an agreed amount, and raises one only by what was in dispute. Each claim that the caller can reach is then saved again.
-- A confirmed or conceded entry changes status only by a withdrawal after a release. Rulings apart, a disputed stoppage can only be conceded without the terminal, only a terminal can confirm, dispute or release an entry, and only a skipper can concede or withdraw one.
+- Closing saves a claim for each delivery with its agreed and disputed amounts, and a statement shows the same ones. Once all cargo is accounted for, they don't depend on when they're worked out.
+- After closing, an answer or a ruling can only change a disputed stoppage, and can only withdraw rain. It moves no other terminal's amounts, never lowers an agreed amount, and raises one only by what was in dispute. The claims at the stoppage's own terminal are then saved again.
+- A confirmed or conceded entry changes status only by a withdrawal after a release.
+- A skipper acting alone can end a dispute about a stoppage only by conceding it.
+- Rulings apart, only a terminal can confirm, dispute or release an entry, and only a skipper can concede or withdraw one.
 
 So a saved claim equals the statement, provided that the SQL is right and that transactions are serializable, which are only tested.
 
 **Proved of rulings:**
 
-- One is saved only on an entry that's disputed, or has been unanswered for 168 hours. It settles the entry, ends any release, and leaves what was entered as it was. Nothing that's saved later changes it.
-- The test of its values passes exactly those that "Rulings" allows, so none widens its entry.
-- One on a stoppage changes neither the timesheet nor the price of a delivery at another terminal, whether the voyage is open or closed.
+- A ruling is saved only on an entry that's disputed, or has been unanswered for 168 hours. It settles the entry, ends any release, and leaves what was entered as it was.
+- No later answer or ruling rewrites a ruling. Its entry can still be withdrawn after a new release, and deleting an open voyage deletes its rulings.
+- A ruling's times and weight pass their test exactly if "Rulings" above allows them, so no ruling widens its entry.
+- A ruling on a stoppage changes neither the timesheet nor the price of a delivery at another terminal, whether the voyage is open or closed. One on a notice or a slip can change both.
 
-That only the association can rule, that a valid ruling is accepted and saved with the values that were sent, and which refusal the others get, are only tested.
+The rest is only tested: that only the association can rule, that `upheld` and `rejected` each give the right status, that the values which were sent are the ones saved, and which code a refusal has.
 
 **Proved of corrections:**
 
@@ -153,7 +157,7 @@ That only the association can rule, that a valid ruling is accepted and saved wi
 
 That the SQL writes nothing else, that a valid correction is accepted, and that a refused one is rolled back, are only tested.
 
-**Proved of what a terminal sees:** its statement has only its own deliveries, and is never refused once the voyage has been read. Other terminals affect a delivery's statement in just two ways: which minutes are that delivery's, and when the barge was delayed. A delivery's share, which was fixed with the contract, is taken as given. NOTES.md says what these reveal.
+**Proved of a terminal's statement:** it has only its own deliveries, and is never refused once the voyage has been read. Other terminals affect a delivery's statement in just two ways: which minutes are that delivery's, and when the barge was delayed. The proof leaves out the delivery's share of the allowed hours, which depends on the weight of the other cargo. NOTES.md says what a terminal can learn from these.
 
 **Checked by the database at each commit:**
 
@@ -166,7 +170,7 @@ That the SQL writes nothing else, that a valid correction is accepted, and that 
 **Only tested:**
 
 - The Dutch time zone's data, and the cargo rows of a statement. A slow model checks timesheets, totals, prices and cargo balances on drawn contracts, through both changes of the clocks.
-- Who may see and do what on the other routes. Every route is tried between two voyages' parties, and between two terminals of one voyage. Timing and the gaps in ids aren't looked at.
+- Who may see and do what, beyond what's proved above. Every route is tried between two voyages' parties, and between two terminals of one voyage. Timing and the gaps in ids aren't looked at.
 - That voyages which an older build closed keep their statements and claims.
 - The reports, the SQL, lost replies, and crashes during closing.
 - Races. Closing is overlapped with seven other writes, at 25 offsets each and in varied orders of tasks, and with the closing of a voyage that shares its time. A ruling is overlapped with an answer, a withdrawal and another ruling, and a correction with a closing, a new contract and another correction.
