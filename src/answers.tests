@@ -231,3 +231,94 @@ test "rain is relied on for keeping time out of dispute, but not if the contract
       == if rain_counts { 200 } else { 409 }
   })
 }
+
+// ## A stoppage whose time is free anyway, or another delivery's
+
+test "clearing another delivery's shortage doesn't let rain be withdrawn" {
+  with_server(() => {
+    trip = new_trip().signed_by_both()
+    rain = trip.stoppage(trip.brewery, "rain", "02 06:00", "02 14:00")
+    expect trip.shortage(trip.wheat, 0).status() == 200
+    expect trip.withdraw(rain) == "delay_relied_on"
+
+    _ = trip.shortage(trip.wheat, 100)
+    trip.confirm_all()
+    expect trip.close().status() == 200
+    expect trip.claims() == [(6_000, 0), (12_000, 0)]
+  })
+}
+
+test "rain can be withdrawn if its terminal has released it, or if the contract's rain counts" {
+  (rain_counts, shortage) = (each(true, false), each(0, 100))
+  with_server(() => {
+    trip = new_trip().signed_by_both(rain_counts)
+    rain = trip.stoppage(trip.brewery, "rain", "02 06:00", "02 14:00")
+    if not rain_counts {
+      for action in ["confirm", "release"] { _ = helpers.act(trip.lieshout.client, action, rain) }
+    }
+
+    _ = trip.shortage(trip.wheat, shortage)
+    expect trip.withdraw(rain) == "200"
+    _ = trip.shortage(trip.wheat, 100)
+    expect trip.amounts() == [(6_000, 0), (60_000, 0)]
+  })
+}
+
+test "clearing a shortage doesn't let a terminal's stoppage be withdrawn" {
+  has_unanswered_slip = each(false, true)
+  with_server(() => {
+    trip = new_trip().signed_by_both()
+    crane = trip.stoppage(trip.mill, "terminal", "02 06:00", "02 14:00")
+    expect trip.amounts() == [(54_000, 0), (12_000, 0)]
+    expect trip.shortage(trip.wheat, 0).status() == 200
+    expect trip.withdraw(crane) == "delay_relied_on"
+    if has_unanswered_slip {
+      slip = trip.slip(trip.wheat, 100, "02 05:00", "02 06:00")
+      expect trip.withdraw(crane) == "delay_relied_on"
+      expect trip.withdraw(slip) == "200"
+    }
+
+    _ = trip.shortage(trip.wheat, 100)
+    expect trip.amounts() == [(54_000, 0), (12_000, 0)]
+  })
+}
+
+test "releasing a barge's delay doesn't release rain for the same hours" {
+  with_server(() => {
+    trip = new_trip().signed_by_mill()
+    delay = trip.stoppage(trip.mill, "barge", "02 08:00", "02 12:00")
+    for action in ["confirm", "release"] { _ = helpers.act(trip.veghel.client, action, delay) }
+    rain = trip.stoppage(trip.mill, "rain", "02 08:00", "02 12:00")
+    for (entry, reply) in [(rain, "delay_relied_on"), (delay, "200"), (rain, "delay_relied_on")] {
+      expect trip.withdraw(entry) == reply
+      expect trip.amounts() == [(36_000, 0)]
+    }
+  })
+}
+
+test "releasing a barge's delay doesn't release another terminal's stoppage for the same hours" {
+  with_server(() => {
+    trip = new_trip().signed_by_both()
+    crane = trip.stoppage(trip.mill, "terminal", "02 06:00", "02 14:00")
+    delay = trip.stoppage(trip.brewery, "barge", "02 06:00", "02 14:00")
+    for action in ["confirm", "release"] { _ = helpers.act(trip.lieshout.client, action, delay) }
+    expect trip.withdraw(crane) == "delay_relied_on"
+    expect trip.agreed_cents(1) == 12_000
+  })
+}
+
+test "a terminal's stoppage can be withdrawn if its delivery would have that time anyway" {
+  with_server(() => {
+    parties = new_trip()
+    trip = parties.small([parties.veghel.id, parties.lieshout.id])
+    _ = trip.notice(trip.mill, "02 06:00")
+    _ = trip.slip(trip.wheat, 1_000, "02 12:00", "02 14:00")
+    _ = trip.notice(trip.brewery, "02 07:00")
+    _ = trip.slip(trip.barley, 1_000, "02 14:00", "02 16:00")
+    trip.confirm_all()
+    crane = trip.stoppage(trip.mill, "terminal", "02 08:00", "02 10:00")
+    expect trip.amounts() == [(48_000, 0), (12_000, 0)]
+    expect trip.withdraw(crane) == "200"
+    expect trip.amounts() == [(48_000, 0), (12_000, 0)]
+  })
+}

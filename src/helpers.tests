@@ -98,7 +98,8 @@ fn add_voyage(skipper: TestClient, veghel: Account, lieshout: Account, name: Str
 
 // ## The owner's contracts
 // These are other voyages for a trip's parties, loaded on 1 November 2026. They have the same rate
-// and nights, but no notice period, rest days or holidays. Each delivery is one line of 500 tonnes.
+// and nights, but no notice period, rest days or holidays. Each delivery is one line, of 500 tonnes
+// unless it says otherwise.
 
 pub const no_such_id = 0
 
@@ -122,6 +123,37 @@ pub fn Trip.mistyped(self, reference: Str = "27-10") -> Trip {
   @in_november(reference, "Vertrouwn", 1, [@veghel.id], has_nights: false)
 }
 
+// 1,000 kg for each terminal, with no allowed hours and no nights.
+pub fn Trip.small(
+  self,
+  terminals: [Int],
+  reference: Str = "26-01",
+  barge: Str = "Vertrouwen",
+  rain_counts: Bool = false,
+) -> Trip {
+  @in_november(reference, barge, 0, terminals, rain_counts, has_nights: false, kg: 1_000)
+}
+
+// The mill has signed for all of its cargo, and owes 600 euros.
+pub fn Trip.signed_by_mill(self, reference: Str = "26-01", barge: Str = "Vertrouwen") -> Trip {
+  trip = @small([@veghel.id], reference, barge)
+  _ = trip.slip(trip.wheat, 1_000, "02 06:00", "02 16:00")
+  trip.confirm_all()
+  trip
+}
+
+// The mill is 100 kg short, and owes 60 euros. The brewery waited from 06:00 to 14:00, has signed
+// for all of its cargo, and owes 600.
+pub fn Trip.signed_by_both(self, rain_counts: Bool = false) -> Trip {
+  trip = @small([@veghel.id, @lieshout.id], rain_counts: rain_counts)
+  _ = trip.slip(trip.wheat, 900, "02 04:00", "02 05:00")
+  _ = trip.shortage(trip.wheat, 100)
+  _ = trip.notice(trip.brewery, "02 06:00")
+  _ = trip.slip(trip.barley, 1_000, "02 14:00", "02 16:00")
+  trip.confirm_all()
+  trip
+}
+
 fn Trip.in_november(
   self,
   reference: Str,
@@ -130,8 +162,9 @@ fn Trip.in_november(
   terminals: [Int],
   rain_counts: Bool = false,
   has_nights: Bool = true,
+  kg: Int = 500_000,
 ) -> Trip {
-  delivery = `{"receiver":"r","terminal_id":ID,"lines":[{"goods":"grain","loaded_kg":500000}]}`
+  delivery = `{"receiver":"r","terminal_id":ID,"lines":[{"goods":"grain","loaded_kg":KG}]}`
   template: Text = `{"reference":REFERENCE,"barge":BARGE,"loaded_at":"2026-11-01T08:00:00Z",`
     + `"terms":{"allowed_hours":HOURS,"hourly_rate_cents":6000,"rain_counts":RAIN,`
     + `"night":NIGHT},"deliveries":[DELIVERIES]}`
@@ -140,6 +173,7 @@ fn Trip.in_november(
     .replace("RAIN", "{rain_counts}")
     .replace("NIGHT", if has_nights { `{"from":"18:00","to":"06:00"}` } else { "null" })
     .replace("DELIVERIES", terminals.map(id => delivery.replace("ID", "{id}")).join(","))
+    .replace("KG", "{kg}")
     .replace("REFERENCE", json.quote(reference))
     .replace("BARGE", json.quote(barge))
 
@@ -195,6 +229,9 @@ pub fn act(client: TestClient, action: Str, entry: Reply) -> Reply {
   client.post("/entries/{entry.int_at("id")}/{action}", body)
 }
 
+// Returns the `summary` of the skipper's try to withdraw an entry.
+pub fn Trip.withdraw(self, entry: Reply) -> Text { summary(act(@skipper, "withdraw", entry)) }
+
 // Has the mill's terminal dispute an entry.
 pub fn Trip.disputed(self, entry: Reply) -> Reply { act(@veghel.client, "dispute", entry) }
 
@@ -229,6 +266,9 @@ pub fn Trip.statement(self) -> Reply { @skipper.get("/voyages/{@id}/statement") 
 pub fn Trip.agreed_cents(self, delivery: Int) -> Int {
   @statement().int_at("deliveries.{delivery}.agreed_cents")
 }
+
+// Each delivery's agreed and disputed cents, as the statement shows them.
+pub fn Trip.amounts(self) -> List<(Int, Int)> { amounts_in(@statement(), "deliveries") }
 
 // The mill's clock starts on Monday at 08:00, and Tuesday is a holiday. It finishes on Wednesday at
 // 10:00, after 14 working hours. The brewery has been waiting since Monday too, and finishes 6
@@ -266,9 +306,8 @@ pub fn Trip.pay(self, claim_id: Int, cents: Int, reference: Str) -> Reply {
 // Returns each delivery's agreed and disputed cents, which its claim and the statement have to
 // agree on.
 pub fn Trip.claims(self) -> List<(Int, Int)> {
-  (listed, shown) = (@skipper.get("/claims?voyage_id={@id}"), @statement())
-  saved = amounts_in(listed, "items")
-  expect saved == amounts_in(shown, "deliveries")
+  saved = amounts_in(@skipper.get("/claims?voyage_id={@id}"), "items")
+  expect saved == @amounts()
   saved
 }
 
