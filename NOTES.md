@@ -40,6 +40,7 @@ The owner has settled all fifteen.
 11. A ruling on a stoppage moves no other terminal's amounts. After closing, it never lowers an agreed claim, and raises one only by what was in dispute.
 12. Correcting a voyage's reference or barge changes no timesheet, amount, entry or payment.
 13. A closed voyage stays closed, with its time of closing and its terms as they were.
+14. Once a delivery's last slip is signed, neither another delivery's shortage nor a barge's delay lets a skipper withdraw a stoppage that it relies on.
 
 ## Other rules
 

@@ -346,3 +346,44 @@ pub proof fn withdrawn_stoppage_costs_no_signer(
         <= signed[holder].price.agreed_cents + signed[holder].price.disputed_cents
   }
 }
+
+// Two states of a voyage. Its lines, which have the shortages, and its barge's delays may differ.
+spec fn is_detour(books: Ledger, detour: Ledger) -> Bool {
+  identical(detour.voyage, books.voyage)
+    and detour.deliveries == books.deliveries
+    and (every it in books.entries { is_barges_delay(it) or detour.entries.has(it) })
+    and every it in detour.entries { is_barges_delay(it) or books.entries.has(it) }
+}
+
+spec fn is_barges_delay(entry: Entry) -> Bool { entry.cause == some(:barge) }
+
+// It's rain or a `terminal` stoppage that lies in the past, and whose status allows a withdrawal.
+spec fn could_be_withdrawn(stoppage: Entry, now: Moment) -> Bool {
+  stoppage.cause is some(:rain | :terminal)
+    and rules.end_of(stoppage) <= rules.minute_at(now)
+    and (stoppage.status == :pending or stoppage.is_released)
+}
+
+// Rule 14. A delivery's last slip is signed. Whatever shortages and barge's delays there are when a
+// stoppage is withdrawn, and whatever there are afterwards, that doesn't raise the delivery's
+// price.
+pub proof fn no_detour_costs_a_signer(
+  books: Ledger,
+  detour: Ledger,
+  now: Moment,
+  stoppage: Entry,
+  holder: Size,
+) {
+  require is_detour(books, detour), could_be_withdrawn(stoppage, now)
+  require not rules.is_relied_on(detour, now, stoppage)
+  require holder < books.deliveries.size,
+    rules.has_signed_with(books, books.deliveries[holder], stoppage),
+    not rules.has_undelivered_cargo(books, books.deliveries[holder])
+
+  spec later = rules.without(books, stoppage)
+  claim if books.reckon(now) returns signed and later.reckon(now) returns shown {
+    shown[holder].price.agreed_cents <= signed[holder].price.agreed_cents
+      and shown[holder].price.agreed_cents + shown[holder].price.disputed_cents
+        <= signed[holder].price.agreed_cents + signed[holder].price.disputed_cents
+  }
+}
