@@ -20,7 +20,7 @@ The owner has settled all fifteen.
 9. **Who pays for waiting on cargo that's never unloaded?** Its receiver, for the `terminal` stoppages on its delivery, once its clock has started. Apart from those, a shortage takes the clock back to the delivery's last slip, or to nothing if it has none, and the waiting goes to the next in the queue, if its clock was running.
 10. **May a skipper delete a voyage whose cargo is undelivered?** Yes, alone, once its entries are withdrawn, since that's how a wrong contract is mended, apart from its reference and barge. Its cargo, shortages and withdrawn disputed slips then leave the association's view.
 11. **May one skipper store any amount?** Yes. Voyages, withdrawn entries and payments have no quota, since the association chooses who gets an account.
-12. **Are other stoppages relied on too?** Yes. Rain or a `terminal` stoppage can't be withdrawn if a delivery that has a confirmed slip would gain a counted or disputed minute by it, unless that delivery's terminal has released the stoppage.
+12. **Are other stoppages relied on too?** Yes, by a delivery that has a confirmed slip, unless its terminal has released the stoppage. It relies on its terminal's rain that doesn't count, while any minute of that is on its clock. It relies on a `terminal` stoppage if it would gain a minute without it, even a free one, as the voyage stands or with all undelivered cargo short.
 13. **Does a delay stay relied on if the clock gets shorter?** No, reliance goes by the clock as it stands. So a skipper can record the rest of the cargo as short, withdraw a delay that came after the last confirmed slip, and take the shortage back. The terminal's remedy is to dispute the next slip.
 14. **Does a ruling keep its voyage from being deleted?** No. A rejected notice or slip is withdrawn, so by question 10 a skipper can delete an open voyage that has no other entries, and the ruling's record goes with it.
 15. **Is rejected rain charged?** No, since a terminal that wins its dispute shouldn't pay more for that. It's conceded, so where the contract's rain doesn't count, its time is free whichever way the association rules.
@@ -47,7 +47,8 @@ The owner has settled all fifteen.
 - A stoppage that the skipper blames on the barge is free even while it's disputed, so its disputed price is nothing.
 - The barge's delays apply to every delivery of their voyage. Any other stoppage applies to all of the voyage's deliveries at its terminal, and to no others. But a `terminal` stoppage only runs the clock of the delivery that it's entered on.
 - A stoppage stands as it was entered until the terminal disputes it or the association rules on it. A notice or a slip affects the clock only once it's confirmed, so a statement goes on counting while a delivery's last slip waits for its answer.
-- A barge's delay is relied on even if it was entered after the slip was confirmed, or its minutes are free anyway or another delivery's.
+- A stoppage is relied on even if it was entered after the slip was confirmed.
+- Cargo on an unanswered or disputed slip is undelivered, so it's taken as short too when reliance is judged.
 - Time that's free for any reason is never in dispute, and is shown under the first of: barge, holiday, night, conceded, rain.
 - Where a terminal's stoppages overlap, time that a ruling concedes on one is free even if the other is confirmed or upheld.
 - A ruling on an entry that isn't open to one gets its 409 before its values are compared with the entry.

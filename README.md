@@ -52,9 +52,13 @@ The barge's own delays are free. So are the contract's `night`, `rest_days` and 
 
 ### Withdrawing a stoppage
 
-Withdrawing a barge's delay is refused with `delay_relied_on` while any of its minutes is on the clock of a delivery that has a confirmed slip, unless that delivery's terminal has released the delay. Only the delay's own terminal can release it. Another terminal agrees by releasing its slips, which the skipper withdraws first.
+Withdrawing a stoppage is refused with `delay_relied_on` while a delivery that has a confirmed slip relies on it, unless that delivery's terminal has released it. Only the stoppage's own terminal can release it. Another terminal agrees by releasing its slips, which the skipper withdraws first.
 
-Rain or a `terminal` stoppage gets the same refusal if a delivery that has a confirmed slip would gain a counted or disputed minute without it, unless that delivery's terminal has released it.
+| Stoppage | Such a delivery relies on it if |
+|-|-|
+| A barge's delay | Any of its minutes is on the delivery's clock, even one that's free anyway or another delivery's |
+| Rain that doesn't count | The same, for the deliveries at its terminal |
+| `terminal` | The delivery's timesheet would gain a minute without it, even a free one. That's judged both as the voyage stands and as though all undelivered cargo were short |
 
 ### Rulings
 
@@ -124,8 +128,9 @@ The proofs begin at a voyage's rows as they were read from the database, and end
 - An agreed amount is never more than the cost of the receiver's own clock time, less its share, the barge's delays, the time that the contract leaves out, and its terminal's disputed or conceded stoppages.
 - During a `terminal` stoppage on a delivery whose clock has started, another delivery has a minute only if it's being unloaded or has such a stoppage too. Voyages that were closed before this rule keep the old one, and recognizing them is only tested.
 - A notice or a slip that isn't confirmed changes nobody's time or price.
-- No stoppage is withdrawn while it's relied on. For rain and `terminal` stoppages, the proof goes by a delivery's total counted and disputed minutes. That these show every minute gained is only tested.
-- At the moment that a stoppage is withdrawn, it costs nothing to a delivery that has a confirmed slip, unless that delivery's terminal released it. Its agreed amount doesn't rise, and nor do its agreed and disputed amounts together. **It may still be charged for that time later,** if a slip or a shortage changes the clocks, even one on another delivery. REVIEWS.md has an example.
+- No stoppage is withdrawn while it's relied on, and the test for that is exactly the one in "Withdrawing a stoppage".
+- At the moment that a stoppage is withdrawn, it costs nothing to a delivery that has a confirmed slip, unless that delivery's terminal released it. Its agreed amount doesn't rise, and nor do its agreed and disputed amounts together.
+- Once none of that delivery's cargo is undelivered, the same holds whatever shortages and barge's delays there were at the withdrawal, and whatever there are afterwards. The proof takes the other entries to be the same, and the stoppage to lie in the past.
 - The shares of the allowed time add up to the contract's, and each is within a minute of exact. Weighing the deliveries and saving their shares is only tested.
 
 **Proved of closing and claims:**

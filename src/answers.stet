@@ -12,9 +12,10 @@ import ./claims
 import ./entries { Entry, Kind, Note, Status }
 import ./ledger { Ledger }
 import ./minutes
+import ./pricing { Price }
 import ./rules
 import ./timesheet { Treatment }
-import ./voyages { Voyage }
+import ./voyages { Delivery, Voyage }
 
 pub fn add_routes(edit router: http.Router<Text>) {
   router.change("POST /entries/:id/confirm", confirm)
@@ -298,7 +299,8 @@ pub proof fn withdrawn_delay_costs_no_signer(
   delay: Entry,
   holder: Size,
 ) {
-  require has_withdrawn(before, later, delay), not rules.is_relied_on(before, now, delay)
+  require is_barges_delay(delay), has_withdrawn(before, later, delay)
+  require not rules.is_relied_on(before, now, delay)
   require holder < before.deliveries.size,
     rules.has_signed_with(before, before.deliveries[holder], delay)
   claim if before.reckon(now) returns signed and later.reckon(now) returns shown {
@@ -311,7 +313,7 @@ pub proof fn withdrawn_delay_costs_no_signer(
         == rules.is_booked(later, now, holder, treatment, minute)
     }
   } by {
-    delay_moves_no_clock(before, later, now, delay, holder, minute)
+    withdrawal_moves_no_clock(before, later, now, delay, holder, minute)
     delay_frees_its_own_time(before, later, delay, before.deliveries[holder].terminal_id, minute)
   }
 
@@ -320,12 +322,25 @@ pub proof fn withdrawn_delay_costs_no_signer(
   }
 }
 
-spec fn has_withdrawn(before: Ledger, later: Ledger, delay: Entry) -> Bool {
-  delay.cause == some(:barge)
+spec fn is_barges_delay(entry: Entry) -> Bool { entry.cause == some(:barge) }
+
+spec fn has_withdrawn(before: Ledger, later: Ledger, stoppage: Entry) -> Bool {
+  stoppage.kind == :stoppage
     and identical(later.voyage, before.voyage)
     and later.deliveries == before.deliveries
     and later.lines == before.lines
-    and later.entries == before.entries.filter(it => it != delay)
+    and later.entries == before.entries.filter(it => it != stoppage)
+}
+
+// Only a released or an unanswered stoppage can be, and a ruling would have answered it.
+spec fn could_be_withdrawn(stoppage: Entry) -> Bool {
+  stoppage.kind == :stoppage
+    and (stoppage.is_released or (stoppage.status == :pending and stoppage.ruling is none))
+}
+
+spec fn costs_no_more(price: Price, signed: Price) -> Bool {
+  price.agreed_cents <= signed.agreed_cents
+    and price.agreed_cents + price.disputed_cents <= signed.agreed_cents + signed.disputed_cents
 }
 
 // Withdrawing any other stoppage may take time off such a delivery, but never raises its price.
@@ -336,15 +351,17 @@ pub proof fn withdrawn_stoppage_costs_no_signer(
   stoppage: Entry,
   holder: Size,
 ) {
-  require stoppage.cause != some(:barge), identical(later, rules.without(before, stoppage))
+  require could_be_withdrawn(stoppage), identical(later, rules.without(before, stoppage))
   require not rules.is_relied_on(before, now, stoppage)
   require holder < before.deliveries.size,
     rules.has_signed_with(before, before.deliveries[holder], stoppage)
   claim if before.reckon(now) returns signed and later.reckon(now) returns shown {
-    shown[holder].price.agreed_cents <= signed[holder].price.agreed_cents
-      and shown[holder].price.agreed_cents + shown[holder].price.disputed_cents
-        <= signed[holder].price.agreed_cents + signed[holder].price.disputed_cents
+    costs_no_more(shown[holder].price, signed[holder].price)
   }
+
+  prove every minute: Int { not needs(before, now, stoppage, holder, minute) }
+
+  needless_stoppage_saves_nothing(before, later, now, stoppage, holder)
 }
 
 // Two states of a voyage. Its lines, which have the shortages, and its barge's delays may differ.
@@ -355,18 +372,8 @@ spec fn is_detour(books: Ledger, detour: Ledger) -> Bool {
     and every it in detour.entries { is_barges_delay(it) or books.entries.has(it) }
 }
 
-spec fn is_barges_delay(entry: Entry) -> Bool { entry.cause == some(:barge) }
-
-// It's rain or a `terminal` stoppage that lies in the past, and whose status allows a withdrawal.
-spec fn could_be_withdrawn(stoppage: Entry, now: Moment) -> Bool {
-  stoppage.cause is some(:rain | :terminal)
-    and rules.end_of(stoppage) <= rules.minute_at(now)
-    and (stoppage.status == :pending or stoppage.is_released)
-}
-
 // Rule 14. A delivery's last slip is signed. Whatever shortages and barge's delays there are when a
-// stoppage is withdrawn, and whatever there are afterwards, that doesn't raise the delivery's
-// price.
+// stoppage is withdrawn, and whatever there are afterwards, that doesn't raise its price.
 pub proof fn no_detour_costs_a_signer(
   books: Ledger,
   detour: Ledger,
@@ -374,16 +381,20 @@ pub proof fn no_detour_costs_a_signer(
   stoppage: Entry,
   holder: Size,
 ) {
-  require is_detour(books, detour), could_be_withdrawn(stoppage, now)
-  require not rules.is_relied_on(detour, now, stoppage)
+  require is_detour(books, detour), not rules.is_relied_on(detour, now, stoppage)
+  require could_be_withdrawn(stoppage), rules.end_of(stoppage) <= rules.minute_at(now)
   require holder < books.deliveries.size,
     rules.has_signed_with(books, books.deliveries[holder], stoppage),
     not rules.has_undelivered_cargo(books, books.deliveries[holder])
 
   spec later = rules.without(books, stoppage)
   claim if books.reckon(now) returns signed and later.reckon(now) returns shown {
-    shown[holder].price.agreed_cents <= signed[holder].price.agreed_cents
-      and shown[holder].price.agreed_cents + shown[holder].price.disputed_cents
-        <= signed[holder].price.agreed_cents + signed[holder].price.disputed_cents
+    costs_no_more(shown[holder].price, signed[holder].price)
   }
+
+  prove every minute: Int { not needs(books, now, stoppage, holder, minute) } by {
+    detour_hides_no_need(books, detour, now, stoppage, holder, minute)
+  }
+
+  needless_stoppage_saves_nothing(books, later, now, stoppage, holder)
 }

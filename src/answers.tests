@@ -205,12 +205,16 @@ test "once a slip is confirmed, rain that frees its time needs that terminal's r
     expect helpers.act(trip.skipper, "withdraw", rain).text_at("code") == "delay_relied_on"
     expect trip.agreed_cents(0) == 30_000
 
-    // This frees nothing that the first doesn't.
+    // This frees nothing that the first doesn't, but it's on the clock.
     shower = trip.stoppage(trip.mill, "rain", "02 09:00", "02 10:00")
-    expect helpers.act(trip.skipper, "withdraw", shower).status() == 200
+    expect trip.withdraw(shower) == "delay_relied_on"
+    expect trip.withdraw(trip.stoppage(trip.mill, "rain", "02 16:00", "02 17:00")) == "200"
 
-    for action in ["confirm", "release"] { _ = helpers.act(trip.veghel.client, action, rain) }
-    expect helpers.act(trip.skipper, "withdraw", rain).status() == 200
+    for entry in [rain, shower] {
+      for action in ["confirm", "release"] { _ = helpers.act(trip.veghel.client, action, entry) }
+      expect trip.withdraw(entry) == "200"
+    }
+
     expect trip.agreed_cents(0) == 54_000
   })
 }

@@ -11,7 +11,7 @@ import ./minutes { Minute, Span, minute_of }
 import ./pricing { Price, Tally }
 import ./rules
 import ./runs { Run }
-import ./timesheet { Facts, Standing, Stoppage, Treatment, Wait }
+import ./timesheet { Facts, Gain, Standing, Stoppage, Treatment, Wait }
 import ./voyages { Delivery, Line, Voyage }
 
 pub data Ledger {
@@ -272,11 +272,14 @@ fn Ledger.is_signer(self, delivery: Delivery, stoppage: Entry) -> Bool {
   @entries.any(it => it.delivery_id == delivery.id and it.kind == :slip and it.status == :confirmed)
 }
 
-fn Ledger.is_on_a_signers_clock(self, delay: Entry, now: Moment) -> Bool {
-  claim result == rules.is_on_a_signers_clock(self, now, delay)
+// The barge's delay stops every clock, and rain only those at its terminal.
+fn Ledger.is_on_a_signers_clock(self, stoppage: Entry, now: Moment) -> Bool {
+  claim result == rules.is_on_a_signers_clock(self, now, stoppage)
 
   for delivery in @deliveries {
-    if @is_signer(delivery, delay) and @wait_for(delivery, now).runs_during(span_of(delay)) {
+    if (stoppage.cause == some(:barge) or @terminal_of(stoppage) == delivery.terminal_id)
+        and @is_signer(delivery, stoppage)
+        and @wait_for(delivery, now).runs_during(span_of(stoppage)) {
       return true
     }
   }
@@ -284,18 +287,38 @@ fn Ledger.is_on_a_signers_clock(self, delay: Entry, now: Moment) -> Bool {
   false
 }
 
-// Whether a signer would gain a counted or disputed minute without the stoppage. Totals show that,
-// since withdrawing one that's unanswered or released never both gives a signer time and takes
-// some.
+// The time that each delivery would gain without the stoppage, even if it's free.
+fn Ledger.gains_without(self, stoppage: Entry, now: Moment) -> List<Gain> {
+  claim every gain in result { gain.holder < @deliveries.size and gain.span.size() > 0 }
+  claim every holder in 0..@deliveries.size {
+    every minute: Int {
+      timesheet.has_gain(result, holder, minute)
+        == rules.would_gain(self, now, stoppage, holder, minute)
+    }
+  }
+
+  rest = Ledger { ..self, entries: @entries.filter(it => it != stoppage) }
+  (before, later) = (@facts(now), rest.facts(now))
+  prove every holder in 0..@deliveries.size {
+    every minute: Int {
+      (timesheet.is_holder(later.waits, holder, minute)
+          and not timesheet.is_holder(before.waits, holder, minute))
+        == rules.would_gain(self, now, stoppage, holder, minute)
+    }
+  } by {
+    holders_agree(self, before, now, holder, minute)
+    holders_agree(rest, later, now, holder, minute)
+  }
+
+  timesheet.gains(before.waits, later.waits)
+}
+
 fn Ledger.spares_a_signer(self, stoppage: Entry, now: Moment) -> Bool {
   claim result == rules.spares_a_signer(self, now, stoppage)
 
-  rest = Ledger { ..self, entries: @entries.filter(it => it.id != stoppage.id) }
-  (before, later) = (@reckon(now), rest.reckon(now))
-  for holder, delivery in @deliveries {
-    (had, has) = (before[holder].used, later[holder].used)
-    gains_time = has.counted > had.counted or has.disputed > had.disputed
-    if gains_time and @is_signer(delivery, stoppage) { return true }
+  for gain in @gains_without(stoppage, now) {
+    prove rules.would_gain(self, now, stoppage, gain.holder, gain.span.from)
+    if @is_signer(@deliveries[gain.holder], stoppage) { return true }
   }
 
   false
@@ -304,9 +327,13 @@ fn Ledger.spares_a_signer(self, stoppage: Entry, now: Moment) -> Bool {
 pub fn Ledger.is_relied_on(self, stoppage: Entry, now: Moment) -> Bool {
   claim result == rules.is_relied_on(self, now, stoppage)
 
-  if stoppage.cause == some(:barge) {
-    @is_on_a_signers_clock(stoppage, now)
-  } else {
-    @spares_a_signer(stoppage, now)
+  match stoppage.cause else panic("a stoppage has a cause") {
+    :barge => @is_on_a_signers_clock(stoppage, now)
+    :rain => not @voyage.terms.value.rain_counts and @is_on_a_signers_clock(stoppage, now)
+    :terminal => {
+      // With no lines, no cargo is undelivered, so the clocks stop as if the rest were short.
+      all_short = Ledger { ..self, lines: [] }
+      @spares_a_signer(stoppage, now) or all_short.spares_a_signer(stoppage, now)
+    }
   }
 }

@@ -194,12 +194,13 @@ fn Case.ledger(self) -> Ledger {
 
 // ## The model
 
-fn Case.model_holder(self, minute: Int) -> Int? {
+// Each delivery whose clock runs, with its group and when it started.
+fn Case.model_waiting(self, minute: Int, is_all_short: Bool = false) -> List<(Int, Int, Int)> {
   var waiting = List<(Int, Int, Int)>()
   for delivery in 0..3 {
     var started: Int? = none
-    var is_unloading = false, has_more = @is_aboard[2 * delivery] or @is_aboard[2 * delivery + 1]
-    var is_stopped = false
+    var is_undelivered = @is_aboard[2 * delivery] or @is_aboard[2 * delivery + 1]
+    var is_unloading = false, is_stopped = false, has_more = false
     for it in @drawn {
       if it.delivery() != delivery or it.status == :withdrawn { continue }
       if it.kind == :stoppage {
@@ -210,7 +211,7 @@ fn Case.model_holder(self, minute: Int) -> Int? {
         continue
       }
 
-      if it.kind == :slip and it.status is :pending | :disputed { has_more = true }
+      if it.kind == :slip and it.status is :pending | :disputed { is_undelivered = true }
       if it.status != :confirmed { continue }
       start = it.ruled_from() + if it.kind == :notice { 60 * @notice_hours } else { 0 }
       if start <= minute { started = min(started else start, start) }
@@ -219,11 +220,16 @@ fn Case.model_holder(self, minute: Int) -> Int? {
     }
 
     since = started else continue
+    if is_undelivered and not is_all_short { has_more = true }
     group = [is_unloading, is_stopped, has_more].find(true) else continue
     waiting.push((group, since, delivery))
   }
 
-  (try waiting.min()).2
+  waiting
+}
+
+fn Case.model_holder(self, minute: Int, is_all_short: Bool = false) -> Int? {
+  (try @model_waiting(minute, is_all_short).min()).2
 }
 
 // The clocks change on the Sunday, at 01:00 UTC.
@@ -356,22 +362,30 @@ test "a ledger agrees with the model when a night begins or ends as the clocks c
 }
 
 // Whether a delivery that has a confirmed slip, at a terminal that hasn't released the stoppage,
-// has a counted or disputed minute that it wouldn't have if the stoppage were added.
+// would rely on it if it were added.
 fn Case.model_relies_on(self, stoppage: Drawn, is_released: Bool) -> Bool {
   kept = Case { ..self, drawn: @drawn + [stoppage] }
-  for minute in 0..last_step * step {
-    holder = @model_holder(minute) else continue
-    if is_released and @terminals[holder] == @terminals[stoppage.delivery()] { continue }
-    if not @drawn.any(
-      it => it.delivery() == holder and it.kind == :slip and it.status == :confirmed
-    ) {
-      continue
-    }
+  for delivery in 0..3 {
+    is_its_terminal = @terminals[delivery] == @terminals[stoppage.delivery()]
+    has_signed =
+      @drawn.any(it => it.delivery() == delivery and it.kind == :slip and it.status == :confirmed)
+    if not has_signed or (is_released and is_its_terminal) { continue }
 
-    treatment = @model_treatment(holder, minute)
-    had_it = kept.model_holder(minute) == some(holder)
-      and kept.model_treatment(holder, minute) == treatment
-    if treatment is :counted | :disputed and not had_it { return true }
+    for minute in 0..last_step * step {
+      relies = if stoppage.cause == :rain {
+        not @rain_counts
+          and is_its_terminal
+          and stoppage.has(minute)
+          and @model_waiting(minute).any(it => it.2 == delivery)
+      } else {
+        [false, true].any(
+          is_all_short => @model_holder(minute, is_all_short) == some(delivery)
+            and kept.model_holder(minute, is_all_short) != some(delivery)
+        )
+      }
+
+      if relies { return true }
+    }
   }
 
   false

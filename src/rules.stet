@@ -284,35 +284,51 @@ pub spec fn has_signed_with(books: Ledger, delivery: Delivery, stoppage: Entry) 
     and not (stoppage.is_released and terminal_of(books, stoppage) == some(delivery.terminal_id))
 }
 
-pub spec fn is_on_a_signers_clock(books: Ledger, now: Moment, delay: Entry) -> Bool {
+pub spec fn applies_to(books: Ledger, stoppage: Entry, delivery: Delivery) -> Bool {
+  stoppage.cause == some(:barge) or terminal_of(books, stoppage) == some(delivery.terminal_id)
+}
+
+pub spec fn is_on_a_signers_clock(books: Ledger, now: Moment, stoppage: Entry) -> Bool {
   any delivery in books.deliveries {
-    has_signed_with(books, delivery, delay) and any minute: Int {
-      lasts_through(delay, minute) and is_clock_running(books, now, delivery, minute)
-    }
+    applies_to(books, stoppage, delivery)
+      and has_signed_with(books, delivery, stoppage)
+      and any minute: Int {
+        lasts_through(stoppage, minute) and is_clock_running(books, now, delivery, minute)
+      }
   }
 }
 
 pub spec fn without(books: Ledger, entry: Entry) -> Ledger {
-  Ledger { ..books, entries: books.entries.filter(it => it.id != entry.id) }
+  Ledger { ..books, entries: books.entries.filter(it => it != entry) }
 }
 
-pub spec fn gains_time(books: Ledger, later: Ledger, now: Moment, holder: Int) -> Bool {
-  minutes_booked(later, now, holder, :counted) > minutes_booked(books, now, holder, :counted)
-    or minutes_booked(later, now, holder, :disputed) > minutes_booked(books, now, holder, :disputed)
+// A clock only asks of the lines whether one has undelivered cargo.
+pub spec fn all_short(books: Ledger) -> Ledger { Ledger { ..books, lines: [] } }
+
+pub spec fn would_gain(
+  books: Ledger,
+  now: Moment,
+  stoppage: Entry,
+  holder: Int,
+  minute: Int,
+) -> Bool {
+  has_minute(without(books, stoppage), now, holder, minute)
+    and not has_minute(books, now, holder, minute)
 }
 
 pub spec fn spares_a_signer(books: Ledger, now: Moment, stoppage: Entry) -> Bool {
   any holder, delivery in books.deliveries {
     has_signed_with(books, delivery, stoppage)
-      and gains_time(books, without(books, stoppage), now, holder)
+      and any minute: Int { would_gain(books, now, stoppage, holder, minute) }
   }
 }
 
 pub spec fn is_relied_on(books: Ledger, now: Moment, stoppage: Entry) -> Bool {
-  if stoppage.cause == some(:barge) {
-    is_on_a_signers_clock(books, now, stoppage)
+  if stoppage.cause == some(:terminal) {
+    spares_a_signer(books, now, stoppage) or spares_a_signer(all_short(books), now, stoppage)
   } else {
-    spares_a_signer(books, now, stoppage)
+    (stoppage.cause == some(:barge) or not books.voyage.terms.value.rain_counts)
+      and is_on_a_signers_clock(books, now, stoppage)
   }
 }
 

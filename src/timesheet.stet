@@ -227,14 +227,22 @@ fn Wait.next_edge(self, after: Minute, limit: Minute) -> Minute {
   next
 }
 
+fn next_edge_of(waits: [Wait], after: Minute, limit: Minute) -> Minute {
+  require after < limit
+  claim after < result <= limit and every wait in waits { is_steady(wait, after, result) }
+
+  var next = limit
+  for wait in waits { next = wait.next_edge(after, next) }
+  next
+}
+
 fn Facts.next_edge(self, after: Minute, limit: Minute) -> Minute {
   require after < limit
   claim after < result <= limit
   claim every wait in @waits { is_steady(wait, after, result) }
   claim every stoppage in @stoppages { stoppage.is_steady(after, result) }
 
-  var next = limit
-  for wait in @waits { next = wait.next_edge(after, next) }
+  var next = next_edge_of(@waits, after, limit)
   for stoppage in @stoppages {
     next = first_edge(stoppage.span, after, next)
     if stoppage.span.has(after) { next = first_edge(stoppage.kept, after, next) }
@@ -323,6 +331,48 @@ fn Facts.stretches(self, periods: [Period]) -> List<Stretch> {
   }
 
   stretches
+}
+
+// ## Time that changes hands
+
+pub data Gain { holder: Size, span: Span }
+
+pub spec fn has_gain(gains: [Gain], holder: Int, minute: Int) -> Bool {
+  any gain in gains { gain.holder == holder and gain.span.has(minute) }
+}
+
+// Returns the time that each wait has in `later` and didn't have in `before`, even if it's free.
+pub fn gains(before: [Wait], later: [Wait]) -> List<Gain> {
+  claim every gain in result { gain.holder < later.size and gain.span.size() > 0 }
+  claim every holder: Int {
+    every minute: Int {
+      has_gain(result, holder, minute)
+        == (is_holder(later, holder, minute) and not is_holder(before, holder, minute))
+    }
+  }
+
+  var found = List<Gain>()
+  var at: Minute = 0
+  while at < minutes.last_minute {
+    invariant every gain in found { gain.holder < later.size and gain.span.size() > 0 }
+    invariant every holder: Int {
+      every minute: Int {
+        has_gain(found, holder, minute)
+          == (minute < at
+            and is_holder(later, holder, minute)
+            and not is_holder(before, holder, minute))
+      }
+    }
+
+    next = next_edge_of(later, at, next_edge_of(before, at, minutes.last_minute))
+    if holder_at(later, at) is some(holder) and holder_at(before, at) != some(holder) {
+      found.push(Gain { holder, span: Span { from: at, to: next } })
+    }
+
+    at = next
+  }
+
+  found
 }
 
 // ## Totals

@@ -1,5 +1,5 @@
-// Why an answer after closing moves only the time that was in dispute, and a withdrawn delay only
-// its own.
+// Why an answer after closing moves only the time that was in dispute, and a withdrawn stoppage
+// only its own.
 part of answers
 
 proof fn clocks_stand_still(
@@ -160,15 +160,25 @@ proof fn late_answer_moves_minutes(
   rules.priced_minutes(before, then, holder)
 }
 
-proof fn delay_moves_no_clock(
+proof fn withdrawal_moves_no_start(before: Ledger, later: Ledger, stoppage: Entry) {
+  require has_withdrawn(before, later, stoppage)
+  claim every one in before.deliveries {
+    every other in before.deliveries {
+      rules.started_first(before, one, other) == rules.started_first(later, one, other)
+    }
+  }
+}
+
+proof fn withdrawal_moves_no_clock(
   before: Ledger,
   later: Ledger,
   now: Moment,
-  delay: Entry,
+  stoppage: Entry,
   holder: Int,
   minute: Int,
 ) {
-  require has_withdrawn(before, later, delay)
+  require has_withdrawn(before, later, stoppage)
+  require stoppage.cause != some(:terminal) or not rules.lasts_through(stoppage, minute)
   claim rules.has_minute(before, now, holder, minute)
     == rules.has_minute(later, now, holder, minute)
 
@@ -185,11 +195,7 @@ proof fn delay_moves_no_clock(
     rules.group_of(before, it, minute) == rules.group_of(later, it, minute)
   }
 
-  prove every one in before.deliveries {
-    every other in before.deliveries {
-      rules.started_first(before, one, other) == rules.started_first(later, one, other)
-    }
-  }
+  withdrawal_moves_no_start(before, later, stoppage)
 }
 
 proof fn delay_frees_its_own_time(
@@ -199,12 +205,227 @@ proof fn delay_frees_its_own_time(
   terminal_id: Int,
   minute: Int,
 ) {
-  require has_withdrawn(before, later, delay)
+  require is_barges_delay(delay), has_withdrawn(before, later, delay)
   claim rules.lasts_through(delay, minute)
     or rules.treatment_at(before, terminal_id, minute)
       == rules.treatment_at(later, terminal_id, minute)
 
   prove every it: Entry {
     rules.terminal_of(later, it) == rules.terminal_of(before, it)
+  }
+}
+
+spec fn frees(books: Ledger, stoppage: Entry, delivery: Delivery, minute: Int) -> Bool {
+  stoppage.cause != some(:terminal)
+    and (is_barges_delay(stoppage) or not books.voyage.terms.value.rain_counts)
+    and rules.applies_to(books, stoppage, delivery)
+    and rules.lasts_through(stoppage, minute)
+}
+
+// The stoppage keeps a minute from a delivery, or frees one on its clock.
+spec fn needs(books: Ledger, now: Moment, stoppage: Entry, holder: Int, minute: Int) -> Bool {
+  delivery = books.deliveries.get(holder) else return false
+  if stoppage.cause == some(:terminal) {
+    rules.would_gain(books, now, stoppage, holder, minute)
+  } else {
+    frees(books, stoppage, delivery, minute)
+      and rules.is_clock_running(books, now, delivery, minute)
+  }
+}
+
+proof fn needless_stoppage_saves_no_minute(
+  before: Ledger,
+  later: Ledger,
+  now: Moment,
+  stoppage: Entry,
+  holder: Size,
+  minute: Int,
+) {
+  require could_be_withdrawn(stoppage), identical(later, rules.without(before, stoppage))
+  require holder < before.deliveries.size,
+    rules.has_signed_with(before, before.deliveries[holder], stoppage)
+  require not needs(before, now, stoppage, holder, minute)
+  claim every treatment: Treatment {
+    if treatment is :counted | :disputed
+        and rules.is_booked(later, now, holder, treatment, minute) {
+      rules.is_booked(before, now, holder, treatment, minute)
+    }
+  }
+
+  if stoppage.cause != some(:terminal) {
+    withdrawal_moves_no_clock(before, later, now, stoppage, holder, minute)
+  }
+
+  unanswered_stoppage_frees_little(before, later, stoppage, before.deliveries[holder], minute)
+}
+
+// At a terminal that hasn't released it, a stoppage that could be withdrawn is unanswered.
+proof fn unanswered_stoppage_frees_little(
+  before: Ledger,
+  later: Ledger,
+  stoppage: Entry,
+  delivery: Delivery,
+  minute: Int,
+) {
+  require could_be_withdrawn(stoppage), has_withdrawn(before, later, stoppage)
+  require rules.has_signed_with(before, delivery, stoppage)
+  claim frees(before, stoppage, delivery, minute)
+    or rules.treatment_at(before, delivery.terminal_id, minute)
+      == rules.treatment_at(later, delivery.terminal_id, minute)
+
+  prove every it: Entry {
+    rules.terminal_of(later, it) == rules.terminal_of(before, it)
+  }
+}
+
+proof fn needless_stoppage_saves_nothing(
+  before: Ledger,
+  later: Ledger,
+  now: Moment,
+  stoppage: Entry,
+  holder: Size,
+) {
+  require could_be_withdrawn(stoppage), identical(later, rules.without(before, stoppage))
+  require holder < before.deliveries.size,
+    rules.has_signed_with(before, before.deliveries[holder], stoppage)
+  require every minute: Int { not needs(before, now, stoppage, holder, minute) }
+  claim every treatment: Treatment {
+    if treatment is :counted | :disputed {
+      rules.minutes_booked(later, now, holder, treatment)
+        <= rules.minutes_booked(before, now, holder, treatment)
+    }
+  } by {
+    prove every minute: Int {
+      not rules.is_booked(later, now, holder, treatment, minute)
+        or rules.is_booked(before, now, holder, treatment, minute)
+    } by {
+      needless_stoppage_saves_no_minute(before, later, now, stoppage, holder, minute)
+    }
+
+    minutes.count_grows(
+      minute => rules.is_booked(later, now, holder, treatment, minute),
+      minute => rules.is_booked(before, now, holder, treatment, minute),
+    )
+  }
+}
+
+// With all cargo short, each clock is at its shortest, and the deliveries rank as they did.
+proof fn shortages_only_stop_clocks(books: Ledger, short: Ledger, now: Moment, minute: Int) {
+  require is_detour(books, short), short.lines.is_empty(), minute < rules.minute_at(now)
+  claim every it in books.deliveries {
+    if rules.is_clock_running(short, now, it, minute) {
+      rules.is_clock_running(books, now, it, minute)
+    } else {
+      not rules.is_held_up(books, it, minute)
+        and (rules.has_undelivered_cargo(books, it)
+          or not rules.is_clock_running(books, now, it, minute))
+    }
+  }
+
+  claim every one in books.deliveries {
+    every other in books.deliveries {
+      rules.comes_before(books, one, other, minute) == rules.comes_before(short, one, other, minute)
+    }
+  }
+
+  prove every it in books.deliveries {
+    rules.group_of(books, it, minute) == rules.group_of(short, it, minute)
+  }
+
+  prove every one in books.deliveries {
+    every other in books.deliveries {
+      rules.started_first(books, one, other) == rules.started_first(short, one, other)
+    }
+  }
+}
+
+// A delivery loses a minute to a stoppage only if one that's held up then comes before it.
+proof fn only_a_holdup_takes_a_minute(
+  books: Ledger,
+  later: Ledger,
+  now: Moment,
+  stoppage: Entry,
+  holder: Size,
+  minute: Int,
+) {
+  require has_withdrawn(books, later, stoppage), rules.has_minute(later, now, holder, minute)
+  claim every it in books.deliveries {
+    rules.has_undelivered_cargo(later, it) == rules.has_undelivered_cargo(books, it)
+  }
+
+  claim rules.is_clock_running(books, now, books.deliveries[holder], minute)
+  claim every i, rival in books.deliveries {
+    if rules.is_clock_running(books, now, rival, minute)
+        and not rules.is_held_up(books, rival, minute) {
+      not rules.comes_before(books, rival, books.deliveries[holder], minute)
+        and (i >= holder or rules.comes_before(books, books.deliveries[holder], rival, minute))
+    }
+  }
+
+  prove every line in books.lines {
+    rules.confirmed_kg(later.entries, line) == rules.confirmed_kg(books.entries, line)
+  }
+
+  prove every it in books.deliveries {
+    rules.is_held_up(books, it, minute)
+      or rules.is_clock_running(books, now, it, minute)
+        == rules.is_clock_running(later, now, it, minute)
+  }
+
+  prove every it in books.deliveries {
+    rules.group_of(books, it, minute) <= rules.group_of(later, it, minute)
+      and (rules.is_held_up(books, it, minute)
+        or rules.group_of(books, it, minute) == rules.group_of(later, it, minute))
+  }
+
+  withdrawal_moves_no_start(books, later, stoppage)
+}
+
+proof fn all_short_shows_every_gain(
+  books: Ledger,
+  short: Ledger,
+  now: Moment,
+  stoppage: Entry,
+  holder: Size,
+  minute: Int,
+) {
+  require is_detour(books, short), short.lines.is_empty(), minute < rules.minute_at(now)
+  require stoppage.kind == :stoppage, rules.would_gain(books, now, stoppage, holder, minute)
+  require not rules.has_undelivered_cargo(books, books.deliveries[holder])
+  claim rules.would_gain(short, now, stoppage, holder, minute)
+
+  spec later = rules.without(books, stoppage)
+  only_a_holdup_takes_a_minute(books, later, now, stoppage, holder, minute)
+  prove rules.has_minute(rules.without(short, stoppage), now, holder, minute) by {
+    shortages_only_stop_clocks(later, rules.without(short, stoppage), now, minute)
+  }
+
+  shortages_only_stop_clocks(books, short, now, minute)
+}
+
+proof fn detour_hides_no_need(
+  books: Ledger,
+  detour: Ledger,
+  now: Moment,
+  stoppage: Entry,
+  holder: Size,
+  minute: Int,
+) {
+  require is_detour(books, detour), not rules.is_relied_on(detour, now, stoppage)
+  require stoppage.kind == :stoppage, rules.end_of(stoppage) <= rules.minute_at(now)
+  require holder < books.deliveries.size,
+    rules.has_signed_with(books, books.deliveries[holder], stoppage),
+    not rules.has_undelivered_cargo(books, books.deliveries[holder])
+  claim not needs(books, now, stoppage, holder, minute)
+
+  spec short = rules.all_short(detour)
+  prove rules.has_signed_with(short, books.deliveries[holder], stoppage)
+  if not rules.lasts_through(stoppage, minute) {
+    withdrawal_moves_no_clock(books, rules.without(books, stoppage), now, stoppage, holder, minute)
+  } else if stoppage.cause != some(:terminal) {
+    shortages_only_stop_clocks(books, short, now, minute)
+    shortages_only_stop_clocks(detour, short, now, minute)
+  } else if rules.would_gain(books, now, stoppage, holder, minute) {
+    all_short_shows_every_gain(books, short, now, stoppage, holder, minute)
   }
 }
