@@ -227,6 +227,22 @@ test "another barge's voyage isn't compared, and nor is another skipper's" {
   })
 }
 
+test "a barge is the same whatever apostrophes, hyphens or spaces its name is typed with" {
+  with_server(() => {
+    first = new_trip().signed_by_mill("first", "'t Hof")
+    expect first.close().status() == 200
+    for name in ["\u{2019}t Hof", "\u{b4}t Hof", "t-hof", "'t  Hof", "'t\u{a0}Hof"] {
+      expect summary(first.signed_by_mill(name, name).close()) == "overlapping_voyage"
+    }
+
+    others = ["'t Hof 2", "'t Höf", "***", "---"].map(name => first.signed_by_mill(name, name))
+    for other in others { expect other.close().status() == 200 }
+    expect summary(others[0].correct(`{"barge": "T HOF"}`)) == "overlapping_voyage"
+    expect summary(others[3].correct(`{"barge": " *** "}`)) == "overlapping_voyage"
+    expect first.claims() == [(60_000, 0)]
+  })
+}
+
 test "the refusal has the closed voyage's reference as it was typed" {
   reference: Text = each(`"Maas" \ {reference} é`, "🚢".repeat(100))
   with_server(() => {

@@ -1,5 +1,6 @@
 // No route should be able to break these rules, so each is tried with a plain statement.
 import error
+import json
 import keys
 import sql
 import server/db
@@ -280,6 +281,23 @@ test "a voyage that an older build closed can be corrected, and keeps its old ru
       expect trip.correct(body).status() == 200
       expect trip.statement().body == shown
       expect trip.claims() == [(78_000, 0), (0, 0)]
+    }
+  })
+}
+
+// ## Rows that can no longer be entered
+
+test "two look-alike voyages that were closed with the same time keep it, and can be corrected" {
+  with_server(() => {
+    first = new_trip().signed_by_mill("26-01", "'t Hof")
+    trips = [first, first.signed_by_mill("26-02", "Hoop")]
+    for trip in trips { expect trip.close().status() == 200 }
+    expect_allowed("update voyage set barge = {"\u{2019}t Hof"} where barge = 'Hoop'")
+
+    for trip in trips {
+      expect trip.correct(json.object().text("reference", "27-{trip.id}").finish()).status() == 200
+      expect trip.correct(`{"barge": "'t Hof"}`).status() == 200
+      expect trip.claims() == [(60_000, 0)]
     }
   })
 }
