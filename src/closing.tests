@@ -276,11 +276,12 @@ test "of two voyages that share time, just one closes, however their closings ov
   })
 }
 
-// The first three are one barge.
+// The first four are one barge.
 table Barge | typed: Str  | skipper: Int | hull: Int {
   plain     | "Daniël"    | 0            | 0
   capitals  | "DANIËL"    | 0            | 0
   spaced    | "  daniël " | 0            | 0
+  dotted    | "Dani-ël."  | 0            | 0
   similar   | "Daniel"    | 0            | 1
   namesake  | "Daniël"    | 1            | 2
 }
