@@ -61,7 +61,8 @@ The owner has settled all fifteen.
 - If a voyage shares time with several closed ones, the refusal names the one that was entered first.
 - A correction that has a null for either field gets 400. One that's both a `duplicate` and an `overlapping_voyage` gets the first.
 - A write that's repeated under its `Idempotency-Key` gets its first reply, with the reference and barge as they were then.
-- Accents count in a barge's name, but not whether one was typed as one character or two.
+- Accents count in a barge's name, but not whether one was typed as one character or two. Numerals such as Ⅱ and ² count as digits. Invisible characters don't count, and nor do apostrophes that Unicode calls letters, such as U+02BC.
+- Respelling a closed voyage's barge with the same letters and digits doesn't move it, so it's never refused for shared time.
 - After closing, only a disputed stoppage can change, and only rain can be released or withdrawn, whenever the voyage was closed. So an agreed claim can rise by what was in dispute, and never falls.
 - An open voyage has no claims yet, so its waiting time is in its statement and not in the association's totals.
 - Only the skipper records a payment, or deletes one that was a mistake. Receivers have no accounts.

@@ -78,7 +78,7 @@ The entry still shows what was entered, and has a `ruling` with what was sent, `
 
 ### Two voyages of one barge
 
-Closing is refused with `overlapping_voyage` if a minute that's counted or disputed on the voyage, even within its allowed hours, is also counted or disputed on a closed voyage of the same skipper and barge. The error names that voyage. Barge names match if they differ only in case or in spaces at either end.
+Closing is refused with `overlapping_voyage` if a minute that's counted or disputed on the voyage, even within its allowed hours, is also counted or disputed on a closed voyage of the same skipper and barge. The error names that voyage. Barge names match if they have the same letters and digits. Case doesn't count, and accents do. Names with no letter or digit match if they differ only in spaces at either end.
 
 To get past it, find the shared time on the two statements, enter it as a `barge` stoppage on the open voyage, and close once its terminal has answered. There are two limits. Other skippers' voyages are never compared, and a delay frees only the voyage that it's entered on.
 
@@ -158,7 +158,7 @@ The rest is only tested: that only the association can rule, that `upheld` and `
 
 - A voyage's reference and barge have no effect on any delivery's timesheet or price.
 - The values that are saved are those that were sent, and one that's left out stays.
-- A closed voyage moves to another barge only if it passes closing's test for shared time. Finding the voyages to compare is only tested.
+- A closed voyage moves to another barge only if it passes closing's test for shared time. Telling whether a name is another barge's, and finding the voyages to compare, are only tested.
 
 That the SQL writes nothing else, that a valid correction is accepted, and that a refused one is rolled back, are only tested.
 

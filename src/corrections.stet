@@ -1,7 +1,6 @@
 // A skipper corrects a voyage's reference or its barge's name. The rest of a contract is fixed.
 import error
 import json { Json }
-import unicode
 import server/db { Tx }
 import server/http
 import server/row
@@ -31,8 +30,7 @@ fn correct(skipper: Skipper, edit tx: Tx, id: Id<Voyages>, correction: Correctio
   // rows that were read after the change.
   claim if succeeds {
     any rename(_, _, named, _, new_barge) returned _ {
-      if named.closed_at is not none
-          and unicode.name_key(new_barge) != unicode.name_key(named.barge) {
+      if named.closed_at is not none and not overlaps.is_same_barge(new_barge, named.barge) {
         overlaps.check returned _
       }
     }
