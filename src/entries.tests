@@ -1,7 +1,7 @@
 import keys
 import tasks
 import server/scenarios
-import ./helpers { Trip, new_trip, with_server }
+import ./helpers { Trip, act, new_trip, summary, with_server }
 
 with scenarios
 with Keys, keys.KeyChecks = helpers.server_keys()
@@ -82,6 +82,61 @@ test "a slip that's sent again after a lost reply is entered once" {
     trip = Trip { ..first, skipper: first.skipper.with_header("idempotency-key", "k") }
     _ = simulate(only: [:lost_reply], () => trip.slip(trip.rye, 1_000, "22 08:00", "22 09:00"))
     expect trip.slip(trip.rye, 1_000, "22 08:00", "22 09:00").status() == 201
+    expect trip.skipper.get("/entries").int_at("items.size") == 1
+  })
+}
+
+// ## A terminal's stoppage that's entered twice
+
+test "a terminal's stoppage can begin as another ends, but can't share a minute with it" {
+  with_server(() => {
+    trip = new_trip().signed_by_mill()
+    _ = trip.stoppage(trip.mill, "terminal", "02 08:00", "02 12:00")
+    trip.confirm_all()
+    for (from, to, reply) in [
+      ("02 08:00", "02 12:00", "duplicate"),
+      ("02 11:59", "02 14:00", "duplicate"),
+      ("02 06:00", "02 08:01", "duplicate"),
+      ("01 08:00", "02 12:00", "400"),  // It starts before the loading.
+      ("02 12:00", "02 14:00", "201"),
+    ] {
+      expect summary(trip.stoppage(trip.mill, "terminal", from, to)) == reply
+    }
+
+    trip.confirm_all()
+    expect trip.close().status() == 200
+    expect trip.claims() == [(60_000, 0)]
+    expect summary(trip.stoppage(trip.mill, "terminal", "02 08:00", "02 12:00")) == "voyage_closed"
+  })
+}
+
+test "a terminal's stoppage keeps its time on all of that terminal's deliveries until it's withdrawn" {
+  with_server(() => {
+    parties = new_trip()
+    trip = parties.small([parties.veghel.id, parties.veghel.id])
+    first = trip.disputed(trip.stoppage(trip.mill, "terminal", "02 08:00", "02 12:00"))
+    expect act(trip.skipper, "concede", first).status() == 200
+    expect summary(trip.stoppage(trip.brewery, "terminal", "02 08:00", "02 12:00")) == "duplicate"
+    expect trip.stoppage(trip.brewery, "rain", "02 08:00", "02 12:00").status() == 201
+
+    other = parties.signed_by_mill("26-02")
+    expect other.stoppage(other.mill, "terminal", "02 08:00", "02 12:00").status() == 201
+
+    _ = act(trip.veghel.client, "release", first)
+    expect trip.withdraw(first) == "200"
+    expect trip.stoppage(trip.brewery, "terminal", "02 08:00", "02 12:00").status() == 201
+  })
+}
+
+test "of two terminal's stoppages that share time, just one is entered, however they overlap" {
+  set_time_limit(5m)
+  lead = each(-8..=8)
+  with_server(() => {
+    trip = new_trip().at_one_terminal()
+    deliveries = [trip.mill, trip.brewery]
+    replies =
+      helpers.overlap(lead, i => trip.stoppage(deliveries[i], "terminal", "22 0{i}:00", "22 09:00"))
+    expect replies.map(summary).sorted() == ["201", "duplicate"]
     expect trip.skipper.get("/entries").int_at("items.size") == 1
   })
 }
