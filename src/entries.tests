@@ -1,6 +1,6 @@
 import keys
 import tasks
-import server/scenarios
+import server/scenarios { Reply, TestClient }
 import ./helpers { Trip, act, new_trip, summary, with_server }
 
 with scenarios
@@ -138,5 +138,79 @@ test "of two terminal's stoppages that share time, just one is entered, however 
       helpers.overlap(lead, i => trip.stoppage(deliveries[i], "terminal", "22 0{i}:00", "22 09:00"))
     expect replies.map(summary).sorted() == ["201", "duplicate"]
     expect trip.skipper.get("/entries").int_at("items.size") == 1
+  })
+}
+
+// What becomes of a stoppage once it's entered. Narrowing keeps its first hour.
+type Ending = unanswered | confirmed | disputed | conceded | rejected | narrowed | withdrawn
+type Hour = Int where 10 <= it < 16
+type Length = Int where 1 <= it <= 3
+data Drawn { is_mill: Bool, from: Hour, length: Length, ending: Ending }
+
+fn Drawn.has(self, hour: Int) -> Bool { @from <= hour < @from + @length }
+
+fn Drawn.keeps(self, hour: Int) -> Bool {
+  @ending is :unanswered | :confirmed or (@ending == :narrowed and hour == @from)
+}
+
+fn Drawn.end(self, trip: Trip, terminal: TestClient, entry: Reply) {
+  if @ending == :unanswered { return }
+  expect act(terminal, if @ending == :confirmed { "confirm" } else { "dispute" }, entry).status()
+    == 200
+  last = match @ending {
+    :conceded => act(trip.skipper, "concede", entry)
+    :rejected => helpers.reject(entry)
+    :narrowed => helpers.uphold(entry, [trip.time_value("ends_at", "02 {@from + 1}:00")])
+    :withdrawn => act(trip.skipper, "withdraw", act(terminal, "release", entry))
+    else => return
+  }
+
+  expect last.status() == 200
+}
+
+const hours = [10, 11, 12, 13, 14, 15, 16, 17]
+
+// The mill is being unloaded throughout, so it has every minute.
+test "a terminal's stoppage is refused only for shared time, and no other frees what's confirmed" (
+  drawn: [Drawn; 5],
+  is_one_terminal: Bool,
+) {
+  set_time_limit(10m)
+  with_server(() => {
+    parties = new_trip()
+    second = if is_one_terminal { parties.veghel } else { parties.lieshout }
+    trip = parties.small([parties.veghel.id, second.id])
+    _ = trip.slip(trip.wheat, 1_000, "02 10:00", "02 18:00")
+    trip.confirm_all()
+
+    var standing = List<Drawn>()
+    for it in drawn {
+      (delivery, terminal) = if it.is_mill {
+        (trip.mill, trip.veghel)
+      } else {
+        (trip.brewery, second)
+      }
+
+      entry = trip.stoppage(delivery, "terminal", "02 {it.from}:00", "02 {it.from + it.length}:00")
+      if entry.status() == 201 {
+        it.end(trip, terminal.client, entry)
+        if it.ending != :withdrawn { standing.push(it) }
+      } else {
+        expect summary(entry) == "duplicate"
+        expect standing.any(
+          other => (is_one_terminal or other.is_mill == it.is_mill)
+            and hours.any(hour => other.has(hour) and it.has(hour))
+        )
+      }
+    }
+
+    // An hour is counted if it has no stoppage, or has one that keeps it.
+    at_its_terminal = standing.filter(it => it.is_mill or is_one_terminal)
+    counted = hours.count(hour => {
+      over = at_its_terminal.filter(it => it.has(hour))
+      over.is_empty() or over.any(it => it.keeps(hour))
+    })
+
+    expect trip.agreed_cents(0) == 6_000 * counted
   })
 }
