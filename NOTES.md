@@ -50,7 +50,7 @@ The owner has settled all fifteen.
 - A stoppage is relied on even if it was entered after the slip was confirmed.
 - Cargo on an unanswered or disputed slip is undelivered, so it's taken as short too when reliance is judged.
 - Time that's free for any reason is never in dispute, and is shown under the first of: barge, holiday, night, conceded, rain.
-- Where a terminal's stoppages overlap, time that a ruling concedes on one is free even if the other is confirmed or upheld.
+- Where a terminal's stoppages overlap, time that a ruling concedes on one is free even if the other is confirmed or upheld. Two `terminal` stoppages overlap there only if they were entered before that was refused.
 - A ruling on an entry that isn't open to one gets its 409 before its values are compared with the entry.
 - A delivery with no slips, whose cargo is all recorded as short, owes only for its `terminal` stoppages, and nothing if it has no notice.
 - A part of a cent is rounded down, once for each delivery. Shares of the allowed time are whole minutes that add up to the contract's hours.

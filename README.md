@@ -50,6 +50,8 @@ Where clocks overlap, a minute goes first to a delivery that's being unloaded, t
 
 The barge's own delays are free. So are the contract's `night`, `rest_days` and `holidays`, in Dutch time, and rain unless `rain_counts`. Each delivery has a share of `allowed_hours` by weight, and pays the hourly rate for each counted minute beyond it. The time of a disputed stoppage is left out, and `disputed_cents` is what it would add. A statement is provisional until the voyage is closed.
 
+A new `terminal` stoppage gets 409 `duplicate` if it shares a minute with another of that voyage at the same terminal. That goes by the times as entered, and leaves out only withdrawn ones. Any other refusal comes first.
+
 ### Withdrawing a stoppage
 
 Withdrawing a stoppage is refused with `delay_relied_on` while a delivery that has a confirmed slip relies on it, unless that delivery's terminal has released it. Only the stoppage's own terminal can release it. Another terminal agrees by releasing its slips, which the skipper withdraws first.
@@ -176,7 +178,8 @@ That the SQL writes nothing else, that a valid correction is accepted, and that 
 
 - The Dutch time zone's data, and the cargo rows of a statement. A slow model checks timesheets, totals, prices and cargo balances on drawn contracts, through both changes of the clocks.
 - Who may see and do what, beyond what's proved above. Every route is tried between two voyages' parties, and between two terminals of one voyage. Timing and the gaps in ids aren't looked at.
+- That a `terminal` stoppage is refused exactly if it repeats another's time.
 - That voyages which an older build closed keep their statements and claims.
 - The reports, the SQL, lost replies, and crashes during closing.
-- Races. Closing is overlapped with seven other writes, at 25 offsets each and in varied orders of tasks, and with the closing of a voyage that shares its time. A ruling is overlapped with an answer, a withdrawal and another ruling, and a correction with a closing, a new contract and another correction.
+- Races. Closing is overlapped with seven other writes, at 25 offsets each and in varied orders of tasks, and with the closing of a voyage that shares its time. A ruling is overlapped with an answer, a withdrawal and another ruling, a correction with a closing, a new contract and another correction, and a `terminal` stoppage with one that shares its time.
 - Size. test/largest.py takes four of the largest contracts through the built program: one full of slips, one of disputed stoppages, one that overlaps that, and one of narrowed stoppages.

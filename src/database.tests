@@ -301,3 +301,24 @@ test "two look-alike voyages that were closed with the same time keep it, and ca
     }
   })
 }
+
+test "time stays in dispute until each stoppage over it is settled, and payments stay" {
+  with_server(() => {
+    trip = new_trip().one_delivery()
+    _ = trip.slip(trip.wheat, 500_000, "02 06:00", "02 16:00")
+    trip.confirm_all()
+    first = trip.disputed(trip.stoppage(trip.mill, "terminal", "02 08:00", "02 12:00"))
+    second = trip.disputed(trip.stoppage(trip.mill, "terminal", "02 12:00", "02 14:00"))
+    expect_allowed("update entry set starts_at = '2026-11-02 10:00+01' where id = {second.int_at("id")}")
+    expect trip.close().status() == 200
+    expect trip.claims() == [(18_000, 36_000)]
+    expect trip.pay(trip.mill, 18_000, "bank").status() == 201
+
+    expect helpers.uphold(first).status() == 200
+    expect trip.claims() == [(30_000, 24_000)]
+    expect trip.skipper.get("/claims").int_at("items.0.unpaid_cents") == 12_000
+    expect helpers.reject(second).status() == 200
+    expect trip.claims() == [(30_000, 0)]
+    expect trip.skipper.get("/claims").int_at("items.0.unpaid_cents") == 12_000
+  })
+}

@@ -127,6 +127,26 @@ fn check_times(event: Event, loaded_at: Moment, now: Moment) {
   }
 }
 
+// Time that's given up on one stoppage is free even if another over it is agreed, so a terminal has
+// just one of its own at a time. Older voyages may have more.
+fn check_is_not_repeated(edit tx: Tx, party: Party, delivery_id: Id<Deliveries>, stoppage: Event) {
+  is_repeated = row.required(tx.one<Bool>("""
+    select exists (
+      select 1 from {access.entries(party)}
+      join {access.deliveries(party)} on delivery.id = entry.delivery_id
+      where (delivery.voyage_id, delivery.terminal_id) = (
+          select voyage_id, terminal_id from {access.deliveries(party)} where id = {delivery_id})
+        and entry.cause = 'terminal' and entry.status <> 'withdrawn'
+        and entry.starts_at < {stoppage.ends_at} and entry.ends_at > {stoppage.starts_at})
+    """))
+  if is_repeated {
+    fail error.conflict(
+      "That terminal has a stoppage for some of that time already.",
+      code: "duplicate",
+    )
+  }
+}
+
 // Every entry is added here.
 fn add(
   edit tx: Tx,
@@ -148,6 +168,8 @@ fn add(
   if standing >= max_entries_per_voyage {
     fail error.conflict("The voyage has as many entries as it can hold.", code: "too_many_entries")
   }
+
+  if event.cause == some(:terminal) { check_is_not_repeated(edit tx, party, delivery_id, event) }
 
   tx.execute_one<Entry>("""
     insert into {access.entries(party)}

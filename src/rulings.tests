@@ -165,24 +165,6 @@ test "what the two sides have settled gets no ruling, however old it is" {
   })
 }
 
-test "time stays in dispute until each stoppage over it is settled, and payments stay" {
-  with_server(() => {
-    trip = unloaded_on_monday()
-    first = trip.disputed(trip.stoppage(trip.mill, "terminal", "02 08:00", "02 12:00"))
-    second = trip.disputed(trip.stoppage(trip.mill, "terminal", "02 10:00", "02 14:00"))
-    expect trip.close().status() == 200
-    expect trip.claims() == [(18_000, 36_000)]
-    expect trip.pay(trip.mill, 18_000, "bank").status() == 201
-
-    expect uphold(first).status() == 200
-    expect trip.claims() == [(30_000, 24_000)]
-    expect trip.skipper.get("/claims").int_at("items.0.unpaid_cents") == 12_000
-    expect reject(second).status() == 200
-    expect trip.claims() == [(30_000, 0)]
-    expect trip.skipper.get("/claims").int_at("items.0.unpaid_cents") == 12_000
-  })
-}
-
 // ## Narrowing
 
 test "a notice that's upheld with a later time starts the clock then, and shows both" {
