@@ -1,7 +1,7 @@
 import keys
 import tasks
-import server/scenarios
-import ./helpers { new_trip, with_server }
+import server/scenarios { Reply }
+import ./helpers { Trip, new_trip, with_server }
 
 with scenarios
 with Keys, keys.KeyChecks = helpers.server_keys()
@@ -324,5 +324,59 @@ test "a terminal's stoppage can be withdrawn if its delivery would have that tim
     expect trip.amounts() == [(48_000, 0), (12_000, 0)]
     expect trip.withdraw(crane) == "200"
     expect trip.amounts() == [(48_000, 0), (12_000, 0)]
+  })
+}
+
+// ## A stoppage on the wrong delivery
+
+// The brewery's broken crane was entered on the mill's delivery, whose terminal has released it.
+fn with_misplaced_crane() -> (Trip, Reply) {
+  trip = new_trip().signed_by_both()
+  wrong = trip.disputed(trip.stoppage(trip.mill, "terminal", "02 06:00", "02 14:00"))
+  expect helpers.reject(wrong).status() == 200
+  expect helpers.act(trip.veghel.client, "release", wrong).status() == 200
+  expect trip.amounts() == [(6_000, 0), (12_000, 0)]
+  (trip, wrong)
+}
+
+test "a stoppage on the wrong delivery can be withdrawn once the right one is confirmed" {
+  ends: List<Text> = each(["02 14:00"], ["02 09:00", "02 15:00"])
+  with_server(() => {
+    (trip, wrong) = with_misplaced_crane()
+    var from = "02 06:00"
+    for to in ends {
+      right = trip.stoppage(trip.brewery, "terminal", from, to)
+      expect trip.withdraw(wrong) == "delay_relied_on"
+      _ = helpers.act(trip.lieshout.client, "confirm", right)
+      from = to
+    }
+
+    expect trip.withdraw(wrong) == "200"
+    expect trip.close().status() == 200
+    expect trip.claims() == [(6_000, 0), (60_000, 0)]
+  })
+}
+
+type Flaw = too_short | narrowed | released | disputed | is_rain
+
+test "it stays if the right one doesn't stand, confirmed and unreleased, for all of its time" {
+  flaw = each(Flaw.all)
+  with_server(() => {
+    (trip, wrong) = with_misplaced_crane()
+    terminal = trip.lieshout.client
+    cause = if flaw == :is_rain { "rain" } else { "terminal" }
+    to = if flaw == :too_short { "02 13:00" } else { "02 14:00" }
+    right = trip.stoppage(trip.brewery, cause, "02 06:00", to)
+    answer = if flaw is :narrowed | :disputed { "dispute" } else { "confirm" }
+    expect helpers.act(terminal, answer, right).status() == 200
+    if flaw == :released {
+      expect helpers.act(terminal, "release", right).status() == 200
+    }
+
+    if flaw == :narrowed {
+      expect helpers.uphold(right, [trip.time_value("ends_at", "02 13:00")]).status() == 200
+    }
+
+    expect trip.withdraw(wrong) == "delay_relied_on"
   })
 }
