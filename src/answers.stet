@@ -398,3 +398,42 @@ pub proof fn no_detour_costs_a_signer(
 
   needless_stoppage_saves_nothing(books, later, now, stoppage, holder)
 }
+
+// ## Why a skipper can put a misplaced stoppage right
+
+// The delivery's clock had started, and its terminal stands by a stoppage of its own for the
+// minute.
+spec fn owns_up_to(books: Ledger, delivery: Delivery, minute: Int) -> Bool {
+  rules.has_started(books, delivery, minute) and any it in books.entries {
+    it.delivery_id == delivery.id
+      and it.cause == some(:terminal)
+      and it.status == :confirmed
+      and not it.is_released
+      and rules.lasts_through(it, minute)
+      and rules.stands_through(it, minute)
+  }
+}
+
+// Nobody relies on a stoppage once another delivery has owned up to all of its time, and no third
+// has a stoppage then.
+pub proof fn misplaced_stoppage_can_be_withdrawn(
+  books: Ledger,
+  now: Moment,
+  wrong: Entry,
+  owner: Size,
+) {
+  require books.voyage.closed_at is none, is_misplaced(books, wrong, owner)
+  require wrong.cause == some(:terminal), rules.end_of(wrong) <= rules.minute_at(now)
+  claim not rules.is_relied_on(books, now, wrong)
+}
+
+spec fn is_misplaced(books: Ledger, wrong: Entry, owner: Size) -> Bool {
+  rest = rules.without(books, wrong)
+  owner < books.deliveries.size and every minute: Int {
+    if rules.lasts_through(wrong, minute) {
+      owns_up_to(rest, books.deliveries[owner], minute) and every i, other in books.deliveries {
+        i == owner or not rules.is_lying_at(rest, other, minute)
+      }
+    }
+  }
+}

@@ -309,7 +309,9 @@ test "time stays in dispute until each stoppage over it is settled, and payments
     trip.confirm_all()
     first = trip.disputed(trip.stoppage(trip.mill, "terminal", "02 08:00", "02 12:00"))
     second = trip.disputed(trip.stoppage(trip.mill, "terminal", "02 12:00", "02 14:00"))
-    expect_allowed("update entry set starts_at = '2026-11-02 10:00+01' where id = {second.int_at("id")}")
+    expect_allowed(
+      "update entry set starts_at = '2026-11-02 10:00+01' where id = {second.int_at("id")}"
+    )
     expect trip.close().status() == 200
     expect trip.claims() == [(18_000, 36_000)]
     expect trip.pay(trip.mill, 18_000, "bank").status() == 201
