@@ -20,7 +20,7 @@ The owner has settled all fifteen.
 9. **Who pays for waiting on cargo that's never unloaded?** Its receiver, for the `terminal` stoppages on its delivery, once its clock has started. Apart from those, a shortage takes the clock back to the delivery's last slip, or to nothing if it has none, and the waiting goes to the next in the queue, if its clock was running.
 10. **May a skipper delete a voyage whose cargo is undelivered?** Yes, alone, once its entries are withdrawn, since that's how a wrong contract is mended, apart from its reference and barge. Its cargo, shortages and withdrawn disputed slips then leave the association's view.
 11. **May one skipper store any amount?** Yes. Voyages, withdrawn entries and payments have no quota, since the association chooses who gets an account.
-12. **Are other stoppages relied on too?** Yes, by a delivery that has a confirmed slip, unless its terminal has released the stoppage. It relies on its terminal's rain that doesn't count, while any minute of that is on its clock. It relies on a `terminal` stoppage if it would gain a minute without it, even a free one, as the voyage stands or with all undelivered cargo short.
+12. **Are other stoppages relied on too?** Yes, by a delivery that has a confirmed slip, unless its terminal has released the stoppage. It relies on its terminal's rain that doesn't count, while any minute of that is on its clock. It relies on a `terminal` stoppage if it would gain a minute without it, even a free one, as the voyage stands or with all undelivered cargo short. That leaves out the minutes of a confirmed, unreleased `terminal` stoppage on the delivery itself, as far as any ruling upheld it.
 13. **Does a delay stay relied on if the clock gets shorter?** No, reliance goes by the clock as it stands. So a skipper can record the rest of the cargo as short, withdraw a delay that came after the last confirmed slip, and take the shortage back. The terminal's remedy is to dispute the next slip.
 14. **Does a ruling keep its voyage from being deleted?** No. A rejected notice or slip is withdrawn, so by question 10 a skipper can delete an open voyage that has no other entries, and the ruling's record goes with it.
 15. **Is rejected rain charged?** No, since a terminal that wins its dispute shouldn't pay more for that. It's conceded, so where the contract's rain doesn't count, its time is free whichever way the association rules.

@@ -62,6 +62,8 @@ Withdrawing a stoppage is refused with `delay_relied_on` while a delivery that h
 | Rain that doesn't count | The same, for the deliveries at its terminal |
 | `terminal` | The delivery's timesheet would gain a minute without it, even a free one. That's judged both as the voyage stands and as though all undelivered cargo were short |
 
+That last test leaves out time that the delivery has *taken over*, by a confirmed, unreleased `terminal` stoppage of its own. If a ruling narrowed that, only the upheld part serves. So to mend a stoppage that's on the wrong terminal's delivery, enter it on the right one, and withdraw the wrong one once the right one is confirmed.
+
 ### Rulings
 
 The association can rule on a disputed entry, also after closing, and on an unanswered one from 168 hours after it was entered. Any other gets 409: `voyage_closed` if its voyage is closed, else `too_early` if it's unanswered, else `wrong_status`. A ruling has an `outcome`, and a `reason` of up to 500 characters.
@@ -131,8 +133,9 @@ The proofs begin at a voyage's rows as they were read from the database, and end
 - During a `terminal` stoppage on a delivery whose clock has started, another delivery has a minute only if it's being unloaded or has such a stoppage too. Voyages that were closed before this rule keep the old one, and recognizing them is only tested.
 - A notice or a slip that isn't confirmed changes nobody's time or price.
 - No stoppage is withdrawn while it's relied on, and the test for that is exactly the one in "Withdrawing a stoppage".
-- At the moment that a stoppage is withdrawn, it costs nothing to a delivery that has a confirmed slip, unless that delivery's terminal released it. Its agreed amount doesn't rise, and nor do its agreed and disputed amounts together.
+- At the moment that a stoppage is withdrawn, it costs nothing to a delivery that has a confirmed slip, unless that delivery's terminal released it. The delivery gains no counted or disputed minute but those that it has taken over. If it has taken over none, its agreed amount doesn't rise, and nor do its agreed and disputed amounts together.
 - Once none of that delivery's cargo is undelivered, the same holds whatever shortages and barge's delays there were at the withdrawal, and whatever there are afterwards. The proof takes the other entries to be the same, and the stoppage to lie in the past.
+- Nobody relies on an open voyage's past `terminal` stoppage once another delivery, whose clock had started, has taken over all of its time, provided that no other has such a stoppage then.
 - The shares of the allowed time add up to the contract's, and each is within a minute of exact. Weighing the deliveries and saving their shares is only tested.
 
 **Proved of closing and claims:**

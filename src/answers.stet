@@ -343,7 +343,47 @@ spec fn costs_no_more(price: Price, signed: Price) -> Bool {
     and price.agreed_cents + price.disputed_cents <= signed.agreed_cents + signed.disputed_cents
 }
 
-// Withdrawing any other stoppage may take time off such a delivery, but never raises its price.
+// A stoppage on the delivery itself, that its terminal stands by, has the minute too.
+spec fn has_taken_over(books: Ledger, delivery: Delivery, stoppage: Entry, minute: Int) -> Bool {
+  stoppage.cause == some(:terminal)
+    and rules.lasts_through(stoppage, minute)
+    and rules.has_accepted(books, delivery, minute)
+}
+
+// Without the stoppage, a delivery has no new counted or disputed minute but those it took over.
+spec fn gains_only_what_it_took_over(
+  books: Ledger,
+  now: Moment,
+  stoppage: Entry,
+  holder: Int,
+) -> Bool {
+  0 <= holder < books.deliveries.size and every minute: Int {
+    has_taken_over(books, books.deliveries[holder], stoppage, minute)
+      or is_priced_alike(books, rules.without(books, stoppage), now, holder, minute)
+  }
+}
+
+spec fn is_priced_alike(
+  before: Ledger,
+  later: Ledger,
+  now: Moment,
+  holder: Int,
+  minute: Int,
+) -> Bool {
+  every treatment: Treatment {
+    if treatment is :counted | :disputed
+        and rules.is_booked(later, now, holder, treatment, minute) {
+      rules.is_booked(before, now, holder, treatment, minute)
+    }
+  }
+}
+
+spec fn has_taken_over_any(books: Ledger, delivery: Delivery, stoppage: Entry) -> Bool {
+  any minute: Int { has_taken_over(books, delivery, stoppage, minute) }
+}
+
+// Withdrawing any stoppage may take time off such a delivery, but raises its price only by time
+// that it took over.
 pub proof fn withdrawn_stoppage_costs_no_signer(
   before: Ledger,
   later: Ledger,
@@ -355,11 +395,18 @@ pub proof fn withdrawn_stoppage_costs_no_signer(
   require not rules.is_relied_on(before, now, stoppage)
   require holder < before.deliveries.size,
     rules.has_signed_with(before, before.deliveries[holder], stoppage)
-  claim if before.reckon(now) returns signed and later.reckon(now) returns shown {
+  claim gains_only_what_it_took_over(before, now, stoppage, holder)
+  claim if not has_taken_over_any(before, before.deliveries[holder], stoppage)
+      and before.reckon(now) returns signed
+      and later.reckon(now) returns shown {
     costs_no_more(shown[holder].price, signed[holder].price)
   }
 
-  prove every minute: Int { not needs(before, now, stoppage, holder, minute) }
+  prove every minute: Int { not needs(before, now, stoppage, holder, minute) } by {
+    if not rules.lasts_through(stoppage, minute) {
+      withdrawal_moves_no_clock(before, later, now, stoppage, holder, minute)
+    }
+  }
 
   needless_stoppage_saves_nothing(before, later, now, stoppage, holder)
 }
@@ -373,7 +420,8 @@ spec fn is_detour(books: Ledger, detour: Ledger) -> Bool {
 }
 
 // Rule 14. A delivery's last slip is signed. Whatever shortages and barge's delays there are when a
-// stoppage is withdrawn, and whatever there are afterwards, that doesn't raise its price.
+// stoppage is withdrawn, and whatever there are afterwards, that raises its price only by time
+// that it took over.
 pub proof fn no_detour_costs_a_signer(
   books: Ledger,
   detour: Ledger,
@@ -388,7 +436,10 @@ pub proof fn no_detour_costs_a_signer(
     not rules.has_undelivered_cargo(books, books.deliveries[holder])
 
   spec later = rules.without(books, stoppage)
-  claim if books.reckon(now) returns signed and later.reckon(now) returns shown {
+  claim gains_only_what_it_took_over(books, now, stoppage, holder)
+  claim if not has_taken_over_any(books, books.deliveries[holder], stoppage)
+      and books.reckon(now) returns signed
+      and later.reckon(now) returns shown {
     costs_no_more(shown[holder].price, signed[holder].price)
   }
 
@@ -425,6 +476,9 @@ pub proof fn misplaced_stoppage_can_be_withdrawn(
   require books.voyage.closed_at is none, is_misplaced(books, wrong, owner)
   require wrong.cause == some(:terminal), rules.end_of(wrong) <= rules.minute_at(now)
   claim not rules.is_relied_on(books, now, wrong)
+
+  owner_is_the_only_gainer(books, now, wrong, owner)
+  owner_is_the_only_gainer(rules.all_short(books), now, wrong, owner)
 }
 
 spec fn is_misplaced(books: Ledger, wrong: Entry, owner: Size) -> Bool {

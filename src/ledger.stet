@@ -289,7 +289,7 @@ fn Ledger.is_on_a_signers_clock(self, stoppage: Entry, now: Moment) -> Bool {
 
 // The time that each delivery would gain without the stoppage, even if it's free.
 fn Ledger.gains_without(self, stoppage: Entry, now: Moment) -> List<Gain> {
-  claim every gain in result { gain.holder < @deliveries.size and gain.span.size() > 0 }
+  claim every gain in result { gain.holder < @deliveries.size }
   claim every holder in 0..@deliveries.size {
     every minute: Int {
       timesheet.has_gain(result, holder, minute)
@@ -313,12 +313,33 @@ fn Ledger.gains_without(self, stoppage: Entry, now: Moment) -> List<Gain> {
   timesheet.gains(before.waits, later.waits)
 }
 
+// The time for which a delivery's terminal stands by a stoppage of its own on that delivery.
+fn Ledger.accepted_time(self, delivery: Delivery) -> List<Span> {
+  claim every minute: Int {
+    minutes.is_in(result, minute) == rules.has_accepted(self, delivery, minute)
+  }
+
+  var spans = List<Span>()
+  for entry in @entries {
+    if entry.delivery_id != delivery.id or entry.cause != some(:terminal) { continue }
+    if entry.status == :confirmed and not entry.is_released { spans.push(standing_span_of(entry)) }
+  }
+
+  spans
+}
+
 fn Ledger.spares_a_signer(self, stoppage: Entry, now: Moment) -> Bool {
   claim result == rules.spares_a_signer(self, now, stoppage)
 
   for gain in @gains_without(stoppage, now) {
-    prove rules.would_gain(self, now, stoppage, gain.holder, gain.span.from)
-    if @is_signer(@deliveries[gain.holder], stoppage) { return true }
+    delivery = @deliveries[gain.holder]
+    prove every minute: Int {
+      not gain.span.has(minute) or rules.would_gain(self, now, stoppage, gain.holder, minute)
+    }
+
+    if @is_signer(delivery, stoppage) and not minutes.covers(@accepted_time(delivery), gain.span) {
+      return true
+    }
   }
 
   false

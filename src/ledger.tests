@@ -42,6 +42,7 @@ data Drawn {
   start: Step,
   length: Length,
   cuts: Cuts? = none,
+  is_released: Bool = false,
 }
 
 fn Drawn.delivery(self) -> Int { @line / 2 }
@@ -184,7 +185,7 @@ fn Case.ledger(self) -> Ledger {
       note: "",
       entered_at: @moment(0),
       dispute_reason: none,
-      is_released: false,
+      is_released: it.is_released,
       ruling: @ruling(it),
     })
   }
@@ -361,16 +362,25 @@ test "a ledger agrees with the model when a night begins or ends as the clocks c
   }.check()
 }
 
+data Repeat { line: LineNumber, cuts: Cuts?, is_released: Bool }
+
 // Whether a delivery that has a confirmed slip, at a terminal that hasn't released the stoppage,
 // would rely on it if it were added.
-fn Case.model_relies_on(self, stoppage: Drawn, is_released: Bool) -> Bool {
+fn Case.model_relies_on(self, stoppage: Drawn) -> Bool {
   kept = Case { ..self, drawn: @drawn + [stoppage] }
   for delivery in 0..3 {
     is_its_terminal = @terminals[delivery] == @terminals[stoppage.delivery()]
     has_signed =
       @drawn.any(it => it.delivery() == delivery and it.kind == :slip and it.status == :confirmed)
-    if not has_signed or (is_released and is_its_terminal) { continue }
+    if not has_signed or (stoppage.is_released and is_its_terminal) { continue }
 
+    own = @drawn.filter(
+      it => it.delivery() == delivery
+        and it.kind == :stoppage
+        and it.cause == :terminal
+        and it.status == :confirmed
+        and not it.is_released
+    )
     for minute in 0..last_step * step {
       relies = if stoppage.cause == :rain {
         not @rain_counts
@@ -378,10 +388,11 @@ fn Case.model_relies_on(self, stoppage: Drawn, is_released: Bool) -> Bool {
           and stoppage.has(minute)
           and @model_waiting(minute).any(it => it.2 == delivery)
       } else {
-        [false, true].any(
-          is_all_short => @model_holder(minute, is_all_short) == some(delivery)
-            and kept.model_holder(minute, is_all_short) != some(delivery)
-        )
+        not own.any(it => it.keeps(minute))
+          and [false, true].any(
+            is_all_short => @model_holder(minute, is_all_short) == some(delivery)
+              and kept.model_holder(minute, is_all_short) != some(delivery)
+          )
       }
 
       if relies { return true }
@@ -391,12 +402,14 @@ fn Case.model_relies_on(self, stoppage: Drawn, is_released: Bool) -> Bool {
   false
 }
 
-// Only an unanswered or a released stoppage gets as far as that question.
+// Only an unanswered or a released stoppage gets as far as that question. `again` may enter it on
+// other deliveries too, where it's confirmed.
 test "a ledger agrees with the model on whether rain or a terminal's stoppage is relied on" (
   case: Case,
   confirmed: [Drawn; 8],
   last: Drawn,
   is_rain: Bool,
+  again: [Repeat?; 2],
 ) {
   set_time_limit(2m)
   is_released = last.status is :confirmed | :disputed | :conceded
@@ -405,15 +418,18 @@ test "a ledger agrees with the model on whether rain or a terminal's stoppage is
     kind: :stoppage,
     cause: if is_rain { :rain } else { :terminal },
     status: if is_released { last.status } else { :pending },
+    is_released,
   }
 
+  repeats = again
+    .filter_map(it => it)
+    .map(it => Drawn { ..stoppage, line: it.line, cuts: it.cuts, is_released: it.is_released })
   rest = Case {
     ..case,
-    drawn: case.drawn + confirmed.map(it => Drawn { ..it, status: :confirmed }),
+    drawn: case.drawn + (repeats + confirmed).map(it => Drawn { ..it, status: :confirmed }),
   }
 
-  var books = Case { ..rest, drawn: rest.drawn + [stoppage] }.ledger()
-  books.entries[rest.drawn.size].is_released = is_released
+  books = Case { ..rest, drawn: rest.drawn + [stoppage] }.ledger()
   expect books.is_relied_on(books.entries[rest.drawn.size], rest.moment(last_step * step))
-    == rest.model_relies_on(stoppage, is_released)
+    == rest.model_relies_on(stoppage)
 }

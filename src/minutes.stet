@@ -33,6 +33,20 @@ pub fn find_shared(ones: [Span], others: [Span]) -> Minute? {
   none
 }
 
+pub fn covers(spans: [Span], whole: Span) -> Bool {
+  claim result == every minute in whole.from..whole.to { is_in(spans, minute) }
+
+  var at = whole.from
+  while at < whole.to {
+    invariant whole.from <= at and every minute in whole.from..at { is_in(spans, minute) }
+
+    cover = spans.first_where(span => span.has(at)) else return false
+    at = cover.to
+  }
+
+  true
+}
+
 // A time that a caller sends.
 pub type WholeMinute = Moment where it.micros() % 60_000_000 == 0, "must be a whole minute"
 

@@ -316,10 +316,23 @@ pub spec fn would_gain(
     and not has_minute(books, now, holder, minute)
 }
 
+// The minute is in what stands of a confirmed, unreleased `terminal` stoppage on the delivery
+// itself.
+pub spec fn has_accepted(books: Ledger, delivery: Delivery, minute: Int) -> Bool {
+  any entry in books.entries {
+    entry.delivery_id == delivery.id
+      and entry.cause == some(:terminal)
+      and entry.status == :confirmed
+      and not entry.is_released
+      and stands_through(entry, minute)
+  }
+}
+
 pub spec fn spares_a_signer(books: Ledger, now: Moment, stoppage: Entry) -> Bool {
   any holder, delivery in books.deliveries {
-    has_signed_with(books, delivery, stoppage)
-      and any minute: Int { would_gain(books, now, stoppage, holder, minute) }
+    has_signed_with(books, delivery, stoppage) and any minute: Int {
+      would_gain(books, now, stoppage, holder, minute) and not has_accepted(books, delivery, minute)
+    }
   }
 }
 

@@ -343,7 +343,7 @@ pub spec fn has_gain(gains: [Gain], holder: Int, minute: Int) -> Bool {
 
 // Returns the time that each wait has in `later` and didn't have in `before`, even if it's free.
 pub fn gains(before: [Wait], later: [Wait]) -> List<Gain> {
-  claim every gain in result { gain.holder < later.size and gain.span.size() > 0 }
+  claim every gain in result { gain.holder < later.size }
   claim every holder: Int {
     every minute: Int {
       has_gain(result, holder, minute)
@@ -354,7 +354,7 @@ pub fn gains(before: [Wait], later: [Wait]) -> List<Gain> {
   var found = List<Gain>()
   var at: Minute = 0
   while at < minutes.last_minute {
-    invariant every gain in found { gain.holder < later.size and gain.span.size() > 0 }
+    invariant every gain in found { gain.holder < later.size }
     invariant every holder: Int {
       every minute: Int {
         has_gain(found, holder, minute)

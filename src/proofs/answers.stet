@@ -222,11 +222,12 @@ spec fn frees(books: Ledger, stoppage: Entry, delivery: Delivery, minute: Int) -
     and rules.lasts_through(stoppage, minute)
 }
 
-// The stoppage keeps a minute from a delivery, or frees one on its clock.
+// The stoppage keeps a minute from a delivery that hasn't taken it over, or frees one on its clock.
 spec fn needs(books: Ledger, now: Moment, stoppage: Entry, holder: Int, minute: Int) -> Bool {
   delivery = books.deliveries.get(holder) else return false
   if stoppage.cause == some(:terminal) {
     rules.would_gain(books, now, stoppage, holder, minute)
+      and not has_taken_over(books, delivery, stoppage, minute)
   } else {
     frees(books, stoppage, delivery, minute)
       and rules.is_clock_running(books, now, delivery, minute)
@@ -245,12 +246,8 @@ proof fn needless_stoppage_saves_no_minute(
   require holder < before.deliveries.size,
     rules.has_signed_with(before, before.deliveries[holder], stoppage)
   require not needs(before, now, stoppage, holder, minute)
-  claim every treatment: Treatment {
-    if treatment is :counted | :disputed
-        and rules.is_booked(later, now, holder, treatment, minute) {
-      rules.is_booked(before, now, holder, treatment, minute)
-    }
-  }
+  claim has_taken_over(before, before.deliveries[holder], stoppage, minute)
+    or is_priced_alike(before, later, now, holder, minute)
 
   if stoppage.cause != some(:terminal) {
     withdrawal_moves_no_clock(before, later, now, stoppage, holder, minute)
@@ -289,24 +286,45 @@ proof fn needless_stoppage_saves_nothing(
   require holder < before.deliveries.size,
     rules.has_signed_with(before, before.deliveries[holder], stoppage)
   require every minute: Int { not needs(before, now, stoppage, holder, minute) }
-  claim every treatment: Treatment {
-    if treatment is :counted | :disputed {
-      rules.minutes_booked(later, now, holder, treatment)
-        <= rules.minutes_booked(before, now, holder, treatment)
+  claim gains_only_what_it_took_over(before, now, stoppage, holder)
+  claim if not has_taken_over_any(before, before.deliveries[holder], stoppage) {
+    every treatment: Treatment {
+      if treatment is :counted | :disputed {
+        rules.minutes_booked(later, now, holder, treatment)
+          <= rules.minutes_booked(before, now, holder, treatment)
+      }
     }
-  } by {
-    prove every minute: Int {
-      not rules.is_booked(later, now, holder, treatment, minute)
-        or rules.is_booked(before, now, holder, treatment, minute)
-    } by {
-      needless_stoppage_saves_no_minute(before, later, now, stoppage, holder, minute)
-    }
-
-    minutes.count_grows(
-      minute => rules.is_booked(later, now, holder, treatment, minute),
-      minute => rules.is_booked(before, now, holder, treatment, minute),
-    )
   }
+
+  prove every minute: Int {
+    has_taken_over(before, before.deliveries[holder], stoppage, minute)
+      or is_priced_alike(before, later, now, holder, minute)
+  } by {
+    needless_stoppage_saves_no_minute(before, later, now, stoppage, holder, minute)
+  }
+
+  if not has_taken_over_any(before, before.deliveries[holder], stoppage) {
+    totals_dont_grow(before, later, now, holder, :counted)
+    totals_dont_grow(before, later, now, holder, :disputed)
+  }
+}
+
+proof fn totals_dont_grow(
+  before: Ledger,
+  later: Ledger,
+  now: Moment,
+  holder: Int,
+  treatment: Treatment,
+) {
+  require treatment is :counted | :disputed,
+    every minute: Int { is_priced_alike(before, later, now, holder, minute) }
+  claim rules.minutes_booked(later, now, holder, treatment)
+    <= rules.minutes_booked(before, now, holder, treatment)
+
+  minutes.count_grows(
+    minute => rules.is_booked(later, now, holder, treatment, minute),
+    minute => rules.is_booked(before, now, holder, treatment, minute),
+  )
 }
 
 // With all cargo short, each clock is at its shortest, and the deliveries rank as they did.
@@ -427,5 +445,52 @@ proof fn detour_hides_no_need(
     shortages_only_stop_clocks(detour, short, now, minute)
   } else if rules.would_gain(books, now, stoppage, holder, minute) {
     all_short_shows_every_gain(books, short, now, stoppage, holder, minute)
+    prove rules.has_accepted(short, books.deliveries[holder], minute)
   }
+}
+
+proof fn owner_is_the_only_gainer(books: Ledger, now: Moment, wrong: Entry, owner: Size) {
+  require books.voyage.closed_at is none, is_misplaced(books, wrong, owner)
+  require wrong.cause == some(:terminal), rules.end_of(wrong) <= rules.minute_at(now)
+  claim every holder, delivery in books.deliveries {
+    every minute: Int {
+      not rules.would_gain(books, now, wrong, holder, minute)
+        or rules.has_accepted(books, delivery, minute)
+    }
+  } by {
+    spec rest = rules.without(books, wrong)
+    if not rules.lasts_through(wrong, minute) {
+      withdrawal_moves_no_clock(books, rest, now, wrong, holder, minute)
+    } else if holder != owner and rules.has_minute(rest, now, holder, minute) {
+      prove rules.is_held_up(rest, books.deliveries[owner], minute)
+      prove rules.is_unloading(rest, delivery, minute)
+      unloading_beats_a_holdup(books, rest, now, wrong, holder, minute)
+    }
+  }
+}
+
+proof fn unloading_beats_a_holdup(
+  books: Ledger,
+  rest: Ledger,
+  now: Moment,
+  stoppage: Entry,
+  holder: Size,
+  minute: Int,
+) {
+  require has_withdrawn(books, rest, stoppage), minute < rules.minute_at(now)
+  require rules.has_minute(rest, now, holder, minute),
+    rules.is_unloading(rest, books.deliveries[holder], minute)
+  claim rules.has_minute(books, now, holder, minute)
+
+  prove every it in books.deliveries {
+    rules.is_unloading(books, it, minute) == rules.is_unloading(rest, it, minute)
+  }
+
+  prove every it in books.deliveries {
+    not rules.is_unloading(books, it, minute)
+      or (rules.is_clock_running(books, now, it, minute)
+        and rules.is_clock_running(rest, now, it, minute))
+  }
+
+  withdrawal_moves_no_start(books, rest, stoppage)
 }
