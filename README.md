@@ -185,4 +185,4 @@ That the SQL writes nothing else, that a valid correction is accepted, and that 
 - That voyages which an older build closed keep their statements and claims.
 - The reports, the SQL, lost replies, and crashes during closing.
 - Races. Closing is overlapped with seven other writes, at 25 offsets each and in varied orders of tasks, and with the closing of a voyage that shares its time. A ruling is overlapped with an answer, a withdrawal and another ruling, a correction with a closing, a new contract and another correction, and a `terminal` stoppage with one that shares its time.
-- Size. test/largest.py takes four of the largest contracts through the built program: one full of slips, one of disputed stoppages, one that overlaps that, and one of narrowed stoppages.
+- Size. test/largest.py takes four of the largest contracts through the built program: one full of slips, one of disputed stoppages, one that overlaps that, and one of narrowed stoppages. test/largest_withdrawal.py takes a fifth, whose stoppage is taken over in 1,948 parts.

@@ -63,9 +63,10 @@ def uphold(entry, start, end):
 class Voyage:
     """The largest contract, with a confirmed notice for each delivery."""
 
-    def __init__(self, skipper=None, reference=NAME):
+    def __init__(self, skipper=None, reference=NAME, last_terminal=None):
         self.skipper = skipper or add_account("skipper")[1]
         self.terminal_id, self.terminal = add_account("terminal")
+        terminals = [(self.terminal_id, self.terminal)] * 49 + [last_terminal or (self.terminal_id, self.terminal)]
         lines = [{"goods": NAME, "loaded_kg": LINE_KG}] * 20
         contract = call(self.skipper, "POST", "/voyages", {
             "reference": reference,
@@ -78,14 +79,14 @@ class Voyage:
                 "night": {"from": "22:00", "to": "05:00"},
                 "holidays": [(LOADED + timedelta(days=4 * i)).date().isoformat() for i in range(400)],
             },
-            "deliveries": [{"receiver": NAME, "terminal_id": self.terminal_id, "lines": lines}] * 50,
+            "deliveries": [{"receiver": NAME, "terminal_id": id, "lines": lines} for id, _ in terminals],
         })
         self.id = contract["voyage"]["id"]
         self.path = f"/voyages/{self.id}"
         self.deliveries = [delivery["id"] for delivery in contract["deliveries"]]
         self.lines = [line["id"] for line in contract["lines"]]
-        for delivery in self.deliveries:
-            self.confirm(self.enter(f"/deliveries/{delivery}/notices", {"at": at(0)}))
+        for delivery, (_, terminal) in zip(self.deliveries, terminals):
+            call(terminal, "POST", self.enter(f"/deliveries/{delivery}/notices", {"at": at(0)}) + "/confirm")
 
     def enter(self, path, body):
         entry = call(self.skipper, "POST", path, {**body, "note": NAME * 5})
@@ -222,16 +223,25 @@ def many_rulings(closed):
     assert voyage.correct(barge=NAME, status=409)["code"] == "overlapping_voyage"
 
 
-with open("server.log", "w") as log:
-    server = subprocess.Popen([os.environ["PROGRAM"]], env={**os.environ, "ADMIN_TOKEN": ADMIN}, stderr=log)
-try:
-    wait_until_up()
+def run(scene):
+    with open("server.log", "w") as log:
+        server = subprocess.Popen([os.environ["PROGRAM"]], env={**os.environ, "ADMIN_TOKEN": ADMIN}, stderr=log)
+    try:
+        wait_until_up()
+        scene()
+    finally:
+        server.terminate()
+        server.wait()
+        for route, seconds in sorted(slowest.items()):
+            print(f"{seconds:6.3f} s  {route}")
+
+
+def four_voyages():
     many_slips()
     disputed_voyage = many_stoppages()
     same_barge(disputed_voyage)
     many_rulings(disputed_voyage)
-finally:
-    server.terminate()
-    server.wait()
-    for route, seconds in sorted(slowest.items()):
-        print(f"{seconds:6.3f} s  {route}")
+
+
+if __name__ == "__main__":
+    run(four_voyages)
