@@ -2,12 +2,11 @@
 
 ## Open questions
 
-- **May a closed voyage take the name of a barge that has already charged for some of its time?** It can't, since rule 1 outranks the right to correct. The correction gets 409 `overlapping_voyage`, as closing under that name would have. A closed voyage takes no new delay, so it keeps the wrong name, unless the shared time is in dispute and is conceded. Mending it would need a way to lower an agreed claim.
-- **May a closed voyage be moved to another barge, so that a second can close with the same time?** It may, since that can't be told from an honest correction, and a skipper could always type another name. It can't be moved back afterwards. But no history is kept, so two receivers may hold papers that name one barge for the same minutes.
+- **Should a delivery's own unanswered stoppage let another's be withdrawn?** It does if that delivery's clock started first, since it then has the time already and gains no minute. Say B has a notice at 06:00 and its last slip from 14:00 to 16:00. A, at another terminal, has a slip from 06:30 to 07:00 and an unanswered `terminal` stoppage from then until 14:00. The skipper enters the same stoppage on B, withdraws A's, and then withdraws B's. At 60 euros an hour, B's claim goes from 150 euros to 570, and B is never asked. Judging reliance without the delivery's own unconfirmed stoppages would stop that, but question 12 doesn't say so.
 
 ## Settled questions
 
-The owner has settled all fifteen.
+The owner has settled all seventeen.
 
 1. **How are the allowed hours shared?** By weight. Each receiver has its own share, and pays for what it uses beyond that. Time that one receiver saves doesn't pass to another, so a slow receiver can owe money on a voyage that as a whole stayed within its hours.
 2. **Who has a minute when several receivers keep the barge waiting?** One that's being unloaded, then one that has a `terminal` stoppage, and then any other. Within each group it's the one whose clock started first, and then the one that's first in the contract.
@@ -24,6 +23,8 @@ The owner has settled all fifteen.
 13. **Does a delay stay relied on if the clock gets shorter?** No, reliance goes by the clock as it stands. So a skipper can record the rest of the cargo as short, withdraw a delay that came after the last confirmed slip, and take the shortage back. The terminal's remedy is to dispute the next slip.
 14. **Does a ruling keep its voyage from being deleted?** No. A rejected notice or slip is withdrawn, so by question 10 a skipper can delete an open voyage that has no other entries, and the ruling's record goes with it.
 15. **Is rejected rain charged?** No, since a terminal that wins its dispute shouldn't pay more for that. It's conceded, so where the contract's rain doesn't count, its time is free whichever way the association rules.
+16. **May a closed voyage take the name of a barge that has already charged for some of its time?** It can't, since rule 1 outranks the right to correct. The correction gets 409 `overlapping_voyage`, as closing under that name would have. A closed voyage takes no new delay, so it keeps the wrong name, unless the shared time is in dispute and is conceded. Mending it would need a way to lower an agreed claim.
+17. **May a closed voyage be moved to another barge, so that a second can close with the same time?** It may, since that can't be told from an honest correction, and a skipper could always type another name. It can't be moved back afterwards. But no history is kept, so two receivers may hold papers that name one barge for the same minutes.
 
 ## What must always hold
 

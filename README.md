@@ -50,7 +50,7 @@ Where clocks overlap, a minute goes first to a delivery that's being unloaded, t
 
 The barge's own delays are free. So are the contract's `night`, `rest_days` and `holidays`, in Dutch time, and rain unless `rain_counts`. Each delivery has a share of `allowed_hours` by weight, and pays the hourly rate for each counted minute beyond it. The time of a disputed stoppage is left out, and `disputed_cents` is what it would add. A statement is provisional until the voyage is closed.
 
-A new `terminal` stoppage gets 409 `duplicate` if it shares a minute with another of that voyage at the same terminal. That goes by the times as entered, and leaves out only withdrawn ones. Any other refusal comes first.
+A new `terminal` stoppage gets 409 `duplicate` if it shares a minute with another of that voyage at the same terminal. That goes by the times as entered, and leaves out only withdrawn ones. Any other refusal comes first. Overlaps that were stored before this rule stay, and rain is never refused for one. So giving up such a copy, or rain, still frees the time of a confirmed stoppage under it.
 
 ### Withdrawing a stoppage
 
@@ -63,6 +63,14 @@ Withdrawing a stoppage is refused with `delay_relied_on` while a delivery that h
 | `terminal` | The delivery's timesheet would gain a minute without it, even a free one. That's judged both as the voyage stands and as though all undelivered cargo were short |
 
 That last test leaves out time that the delivery has *taken over*, by a confirmed, unreleased `terminal` stoppage of its own. If a ruling narrowed that, only the upheld part serves. So to mend a stoppage that's on the wrong terminal's delivery, enter it on the right one, and withdraw the wrong one once the right one is confirmed.
+
+These limits remain:
+
+- Until a delivery's last slip is signed, a shortage can still shorten its clock and so end its reliance on rain or a barge's delay, or let a stoppage go that costs it later. Its terminal's remedy is to dispute the next slip.
+- A signed claim can still rise with no stoppage withdrawn, if a shortage, a notice or a slip changes another delivery's clock.
+- If the signed delivery's clock started first, a skipper can enter a `terminal` stoppage on it, withdraw another delivery's for the same time, and then withdraw the new one. NOTES.md has this as an open question.
+- A release can't be taken back. Once a terminal has released both the rain and a barge's delay, it pays for that time.
+- A misplaced stoppage can't be withdrawn after closing, or while a signed delivery would gain time that it hasn't taken over. If it has been answered, it needs its own terminal's release. Between two deliveries at one terminal, it has to be withdrawn before the right one can be entered.
 
 ### Rulings
 
@@ -84,7 +92,12 @@ The entry still shows what was entered, and has a `ruling` with what was sent, `
 
 Closing is refused with `overlapping_voyage` if a minute that's counted or disputed on the voyage, even within its allowed hours, is also counted or disputed on a closed voyage of the same skipper and barge. The error names that voyage. Barge names match if they have the same letters and digits. Case doesn't count, and accents do. Names with no letter or digit match if they differ only in spaces at either end.
 
-To get past it, find the shared time on the two statements, enter it as a `barge` stoppage on the open voyage, and close once its terminal has answered. There are two limits. Other skippers' voyages are never compared, and a delay frees only the voyage that it's entered on.
+To get past it, find the shared time on the two statements, enter it as a `barge` stoppage on the open voyage, and close once its terminal has answered. These limits remain:
+
+- Other skippers' voyages are never compared, and a delay frees only the voyage that it's entered on.
+- A name with other letters is another barge, as "ms Hoop" is beside "Hoop". So is one whose letters only look the same, as with a zero for an O, or a Cyrillic о.
+- Two barges of one skipper whose names differ only in punctuation, such as "Hoop 1-2" and "Hoop 12", are taken for one.
+- Look-alike voyages that were closed under the older comparison keep their claims, even for the same minutes.
 
 ### Correcting a reference or a barge
 
@@ -180,6 +193,7 @@ That the SQL writes nothing else, that a valid correction is accepted, and that 
 **Only tested:**
 
 - The Dutch time zone's data, and the cargo rows of a statement. A slow model checks timesheets, totals, prices and cargo balances on drawn contracts, through both changes of the clocks.
+- Which names are one barge's, on drawn spellings.
 - Who may see and do what, beyond what's proved above. Every route is tried between two voyages' parties, and between two terminals of one voyage. Timing and the gaps in ids aren't looked at.
 - That a `terminal` stoppage is refused exactly if it repeats another's time.
 - That voyages which an older build closed keep their statements and claims.

@@ -1,5 +1,7 @@
 # Reviews
 
+Each review describes the commit that it names. Gaps 1, 8, 9 and 12 have since been fixed, and so have the look-alike names in gap 3. README.md gives the limits that remain for those.
+
 ## 7 January 2027, at 56a3196
 
 **No bug found.** These were tried over HTTP, on the built server and Postgres:
