@@ -66,7 +66,7 @@ That last test leaves out time that the delivery has *taken over*, by a confirme
 
 These limits remain:
 
-- Until a delivery's last slip is signed, a shortage can still shorten its clock and so end its reliance on rain or a barge's delay, or let a stoppage go that costs it later. Its terminal's remedy is to dispute the next slip.
+- Until a delivery's last slip is signed, a change of shortages can still let a stoppage be withdrawn that costs it later. Its terminal's remedy is to dispute the next slip.
 - A signed claim can still rise with no stoppage withdrawn, if a shortage, a notice or a slip changes another delivery's clock.
 - If the signed delivery's clock started first, a skipper can enter a `terminal` stoppage on it, withdraw another delivery's for the same time, and then withdraw the new one. NOTES.md has this as an open question.
 - A release can't be taken back. Once a terminal has released both the rain and a barge's delay, it pays for that time.

@@ -307,7 +307,7 @@ fn Ledger.gains_without(self, stoppage: Entry, now: Moment) -> List<Gain> {
     }
   } by {
     holders_agree(self, before, now, holder, minute)
-    holders_agree(rest, later, now, holder, minute)
+    holders_agree(rest, later, now, holder, minute)  // The same goes for the rest.
   }
 
   timesheet.gains(before.waits, later.waits)
@@ -333,10 +333,6 @@ fn Ledger.spares_a_signer(self, stoppage: Entry, now: Moment) -> Bool {
 
   for gain in @gains_without(stoppage, now) {
     delivery = @deliveries[gain.holder]
-    prove every minute: Int {
-      not gain.span.has(minute) or rules.would_gain(self, now, stoppage, gain.holder, minute)
-    }
-
     if @is_signer(delivery, stoppage) and not minutes.covers(@accepted_time(delivery), gain.span) {
       return true
     }

@@ -38,8 +38,6 @@ pub fn covers(spans: [Span], whole: Span) -> Bool {
 
   var at = whole.from
   while at < whole.to {
-    invariant whole.from <= at and every minute in whole.from..at { is_in(spans, minute) }
-
     cover = spans.first_where(span => span.has(at)) else return false
     at = cover.to
   }

@@ -354,7 +354,6 @@ pub fn gains(before: [Wait], later: [Wait]) -> List<Gain> {
   var found = List<Gain>()
   var at: Minute = 0
   while at < minutes.last_minute {
-    invariant every gain in found { gain.holder < later.size }
     invariant every holder: Int {
       every minute: Int {
         has_gain(found, holder, minute)

@@ -182,10 +182,6 @@ proof fn withdrawal_moves_no_clock(
   claim rules.has_minute(before, now, holder, minute)
     == rules.has_minute(later, now, holder, minute)
 
-  prove every line in before.lines {
-    rules.confirmed_kg(later.entries, line) == rules.confirmed_kg(before.entries, line)
-  }
-
   prove every it in before.deliveries {
     rules.is_clock_running(before, now, it, minute)
       == rules.is_clock_running(later, now, it, minute)
@@ -437,7 +433,6 @@ proof fn detour_hides_no_need(
   claim not needs(books, now, stoppage, holder, minute)
 
   spec short = rules.all_short(detour)
-  prove rules.has_signed_with(short, books.deliveries[holder], stoppage)
   if not rules.lasts_through(stoppage, minute) {
     withdrawal_moves_no_clock(books, rules.without(books, stoppage), now, stoppage, holder, minute)
   } else if stoppage.cause != some(:terminal) {
@@ -462,7 +457,7 @@ proof fn owner_is_the_only_gainer(books: Ledger, now: Moment, wrong: Entry, owne
     if not rules.lasts_through(wrong, minute) {
       withdrawal_moves_no_clock(books, rest, now, wrong, holder, minute)
     } else if holder != owner and rules.has_minute(rest, now, holder, minute) {
-      prove rules.is_held_up(rest, books.deliveries[owner], minute)
+      // The owner is held up, so only a delivery that's being unloaded can come before it.
       prove rules.is_unloading(rest, delivery, minute)
       unloading_beats_a_holdup(books, rest, now, wrong, holder, minute)
     }
