@@ -1,9 +1,5 @@
 # Notes
 
-## Open questions
-
-- **Should a delivery's own unanswered stoppage let another's be withdrawn?** It does if that delivery's clock started first, since it then has the time already and gains no minute. Say B has a notice at 06:00 and its last slip from 14:00 to 16:00. A, at another terminal, has a slip from 06:30 to 07:00 and an unanswered `terminal` stoppage from then until 14:00. The skipper enters the same stoppage on B, withdraws A's, and then withdraws B's. At 60 euros an hour, B's claim goes from 150 euros to 570, and B is never asked. Judging reliance without the delivery's own unconfirmed stoppages would stop that, but question 12 doesn't say so.
-
 ## Settled questions
 
 The owner has settled all seventeen.
@@ -33,15 +29,12 @@ The owner has settled all seventeen.
 3. A receiver pays only for time that the contract counts, beyond its share of the allowed hours.
 4. A disputed stoppage is never part of the agreed claim. It has its own price.
 5. A voyage closes only when every loaded kilogram is unloaded or recorded as a shortage, and no kilogram is counted twice.
-6. Neither side can undo alone what both have agreed, and nobody is recorded as paying more than that.
+6. What both sides have agreed can't be undone by one of them alone, or overridden by a ruling. Nobody can change or undo a ruling alone, and nobody is recorded as paying more than the agreed amount.
 7. A skipper sees only their own voyages, and a terminal only its own deliveries.
-8. A saved claim always equals the statement, and a closed voyage keeps both when the rules change.
-9. Nothing that's done at one terminal after closing moves another terminal's claim.
-10. No ruling overrides what both sides have agreed, and nobody can change or undo a ruling alone.
-11. A ruling on a stoppage moves no other terminal's amounts. After closing, it never lowers an agreed claim, and raises one only by what was in dispute.
-12. Correcting a voyage's reference or barge changes no timesheet, amount, entry or payment.
-13. A closed voyage stays closed, with its time of closing and its terms as they were.
-14. Once a delivery's last slip is signed, neither another delivery's shortage nor a barge's delay lets a skipper withdraw a stoppage that it relies on.
+8. A saved claim always equals the statement. A closed voyage stays closed, with its time of closing and its terms, and it keeps its statement and its claims when the rules change.
+9. A ruling on a stoppage moves no other terminal's amounts, and after closing, nor does anything else that's done at a terminal. An agreed claim then never falls, and rises only by what was in dispute.
+10. Correcting a voyage's reference or barge changes no timesheet, amount, entry or payment.
+11. Once a delivery's last slip is signed, neither another delivery's shortage nor a barge's delay lets a skipper withdraw a stoppage that it relies on.
 
 ## Other rules
 

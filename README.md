@@ -1,6 +1,6 @@
 # Barge waiting time claims
 
-An HTTP service on Postgres that works out which receiver of a part cargo owes a barge for waiting. A skipper enters the contract and what happened, the terminals confirm or dispute it, and the association rules on what they don't settle. It also sees undelivered cargo and unpaid claims by terminal. NOTES.md has the open questions and the finer rules.
+An HTTP service on Postgres that works out which receiver of a part cargo owes a barge for waiting. A skipper enters the contract and what happened, the terminals confirm or dispute it, and the association rules on what they don't settle. It also sees undelivered cargo and unpaid claims by terminal. NOTES.md has the finer rules.
 
 ## Running it
 
@@ -68,7 +68,7 @@ These limits remain:
 
 - Until a delivery's last slip is signed, a change of shortages can still let a stoppage be withdrawn that costs it later. Its terminal's remedy is to dispute the next slip.
 - A signed claim can still rise with no stoppage withdrawn, if a shortage, a notice or a slip changes another delivery's clock.
-- If the signed delivery's clock started first, a skipper can enter a `terminal` stoppage on it, withdraw another delivery's for the same time, and then withdraw the new one. NOTES.md has this as an open question.
+- If the signed delivery's clock started first, a skipper can enter a `terminal` stoppage on it, withdraw another delivery's for the same time, and then withdraw the new one. That delivery still pays only for time on its own clock.
 - A release can't be taken back. Once a terminal has released both the rain and a barge's delay, it pays for that time.
 - A misplaced stoppage can't be withdrawn after closing, or while a signed delivery would gain time that it hasn't taken over. If it has been answered, it needs its own terminal's release. Between two deliveries at one terminal, it has to be withdrawn before the right one can be entered.
 

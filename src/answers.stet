@@ -419,7 +419,7 @@ spec fn is_detour(books: Ledger, detour: Ledger) -> Bool {
     and every it in detour.entries { is_barges_delay(it) or books.entries.has(it) }
 }
 
-// Rule 14. A delivery's last slip is signed. Whatever shortages and barge's delays there are when a
+// Rule 11. A delivery's last slip is signed. Whatever shortages and barge's delays there are when a
 // stoppage is withdrawn, and whatever there are afterwards, that raises its price only by time
 // that it took over.
 pub proof fn no_detour_costs_a_signer(

@@ -154,7 +154,7 @@ pub proof fn unconfirmed_entries_move_nothing(
   }
 }
 
-// Rule 12. Whatever a voyage and its barge are called, each delivery has the same time and price.
+// Rule 10. Whatever a voyage and its barge are called, each delivery has the same time and price.
 pub proof fn names_move_nothing(
   books: Ledger,
   reference: Text,
