@@ -3,6 +3,7 @@
 import keys
 import server/scenarios { Reply }
 import server/two_worlds { Worlds }
+import ./contracts { with_all_terms }
 import ./helpers { Trip, act, new_trip, with_server }
 
 with scenarios
@@ -54,20 +55,20 @@ test "a terminal can't tell what's entered and disputed at the one before it" {
 }
 
 // The mill is waiting, and the second delivery has a slip and a shortage of `kg` between them.
-fn start_unloading(parties: Trip, contract: Str, kg: Int) -> Reply {
-  added = parties.skipper.post("/voyages", contract)
+fn start_unloading(trip: Trip, contract: Str, kg: Int) -> Reply {
+  added = trip.skipper.post("/voyages", contract)
   (mill, line) = (added.int_at("deliveries.0.id"), added.int_at("lines.2.id"))
-  expect act(parties.veghel.client, "confirm", parties.notice(mill, "22 07:00")).status() == 200
-  expect parties.slip(line, kg - 1, "22 10:00", "22 11:00").status() == 201
-  expect parties.shortage(line, 1).status() == 200
+  expect act(trip.veghel.client, "confirm", trip.notice(mill, "22 07:00")).status() == 200
+  expect trip.slip(line, kg - 1, "22 10:00", "22 11:00").status() == 201
+  expect trip.shortage(line, 1).status() == 200
   added
 }
 
 test "a terminal can't tell the next one's receiver or cargo, or how much of it is left" {
   set_time_limit(10m)
   two_worlds.run(with_server, worlds => {
-    parties = new_trip()
-    plain = helpers.contract(parties.veghel.id, parties.lieshout.id, "second")
+    trip = new_trip()
+    plain = with_all_terms("second").body(trip.veghel.id, trip.lieshout.id)
     other = plain
       .replace("second brewery", "maltings")
       .replace(
@@ -76,14 +77,14 @@ test "a terminal can't tell the next one's receiver or cargo, or how much of it 
       )
 
     _ = worlds.secretly_either(
-      owner: parties.lieshout.client,
-      outsiders: [parties.veghel.client],
-      () => start_unloading(parties, plain, 900),
-      () => start_unloading(parties, other, 5),
+      owner: trip.lieshout.client,
+      outsiders: [trip.veghel.client],
+      () => start_unloading(trip, plain, 900),
+      () => start_unloading(trip, other, 5),
     )
 
-    rain = parties.stoppage(parties.mill, "rain", "22 10:00", "22 11:00")
-    expect act(parties.veghel.client, "dispute", rain).status() == 200
+    rain = trip.stoppage(trip.mill, "rain", "22 10:00", "22 11:00")
+    expect act(trip.veghel.client, "dispute", rain).status() == 200
   })
 }
 

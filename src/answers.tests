@@ -1,6 +1,7 @@
 import keys
 import tasks
 import server/scenarios { Reply }
+import ./contracts { Contract, pair_with_nights, plain, plain_pair, with_all_terms, with_nights }
 import ./helpers { Trip, new_trip, with_server }
 
 with scenarios
@@ -8,7 +9,7 @@ with Keys, keys.KeyChecks = helpers.server_keys()
 
 test "only the terminal of the delivery answers, and only its skipper withdraws" {
   with_server(() => {
-    (trip, other) = (new_trip(), new_trip("bo"))
+    (trip, other) = (new_trip(), new_trip(skipper: "bo"))
     rain = trip.stoppage(trip.mill, "rain", "22 09:00", "22 10:00")
     for action in ["confirm", "dispute", "release"] {
       expect helpers.act(trip.skipper, action, rain).status() == 403
@@ -73,7 +74,7 @@ test "when a confirmation and a withdrawal race, one of them wins" {
 
 test "once a slip is confirmed, a barge's delay on its clock needs that terminal's release" {
   with_server(() => {
-    trip = new_trip().one_delivery()
+    trip = new_trip(with_nights)
     terminal = trip.veghel.client
     _ = helpers.act(terminal, "confirm", trip.notice(trip.mill, "02 06:00"))
     first = trip.stoppage(trip.mill, "barge", "02 07:00", "02 16:00")
@@ -96,7 +97,7 @@ test "once a slip is confirmed, a barge's delay on its clock needs that terminal
 
 test "one terminal's release of a barge's delay can't cost another" {
   with_server(() => {
-    trip = new_trip().two_deliveries()
+    trip = new_trip(pair_with_nights)
     _ = trip.slip(trip.wheat, 500_000, "02 06:00", "02 10:00")
     slip = trip.slip(trip.barley, 500_000, "03 06:00", "03 16:00")
     monday = trip.stoppage(trip.mill, "barge", "02 07:00", "02 08:00")
@@ -119,7 +120,7 @@ test "one terminal's release of a barge's delay can't cost another" {
 
 test "a terminal's release of a barge's delay covers all of its deliveries" {
   with_server(() => {
-    trip = new_trip().at_one_terminal()
+    trip = new_trip(with_all_terms().at_one_terminal())
     trip.unload_slowly()
     delay = trip.stoppage(trip.mill, "barge", "24 09:00", "24 14:00")
     trip.confirm_all()
@@ -133,7 +134,7 @@ test "a terminal's release of a barge's delay covers all of its deliveries" {
 test "a barge's delay is relied on exactly if a minute of it is on the clock" {
   is_aboard = each(false, true)
   with_server(() => {
-    trip = new_trip().one_delivery()
+    trip = new_trip(with_nights)
     _ = trip.slip(trip.wheat, if is_aboard { 1 } else { 500_000 }, "02 08:00", "02 10:00")
     trip.confirm_all()
     _ = trip.stoppage(trip.mill, "terminal", "02 12:00", "02 14:00")
@@ -156,7 +157,7 @@ test "when a slip's confirmation and a delay's withdrawal overlap, the price fol
   set_time_limit(5m)
   lead = each(-10..=10)
   with_server(() => {
-    trip = new_trip().one_delivery()
+    trip = new_trip(with_nights)
     delay = trip.stoppage(trip.mill, "barge", "02 07:00", "02 16:00")
     slip = trip.slip(trip.wheat, 500_000, "02 06:00", "02 16:00")
     replies = helpers.overlap(lead, i => if i == 0 {
@@ -175,7 +176,7 @@ test "when a slip's confirmation and a delay's withdrawal overlap, the price fol
 
 test "a terminal's stoppage can't be withdrawn onto another receiver that has a confirmed slip" {
   with_server(() => {
-    trip = new_trip().two_deliveries()
+    trip = new_trip(pair_with_nights)
     trip.unload_brewery_first()
     slip = trip.unload_mill_last()
     expect helpers.act(trip.skipper, "withdraw", trip.broken_crane()).status() == 200
@@ -198,7 +199,7 @@ test "a terminal's stoppage can't be withdrawn onto another receiver that has a 
 
 test "once a slip is confirmed, rain that frees its time needs that terminal's release" {
   with_server(() => {
-    trip = new_trip().one_delivery()
+    trip = new_trip(with_nights)
     _ = trip.slip(trip.wheat, 500_000, "02 06:00", "02 16:00")
     trip.confirm_all()
     rain = trip.stoppage(trip.mill, "rain", "02 08:00", "02 12:00")
@@ -222,7 +223,7 @@ test "once a slip is confirmed, rain that frees its time needs that terminal's r
 test "rain is relied on for keeping time out of dispute, but not if the contract's rain counts" {
   (rain_counts, is_in_dispute) = (each(true, false), each(true, false))
   with_server(() => {
-    trip = new_trip().one_delivery(rain_counts: rain_counts)
+    trip = new_trip(Contract { ..with_nights, rain_counts })
     _ = trip.slip(trip.wheat, 500_000, "02 06:00", "02 16:00")
     trip.confirm_all()
     if is_in_dispute {
@@ -238,9 +239,21 @@ test "rain is relied on for keeping time out of dispute, but not if the contract
 
 // ## A stoppage whose time is free anyway, or another delivery's
 
+// The mill is 100 kg short, and owes 60 euros. The brewery waited from 06:00 to 14:00, has signed
+// for all of its cargo, and owes 600.
+fn signed_by_both(rain_counts: Bool = false) -> Trip {
+  trip = new_trip(Contract { ..plain_pair, rain_counts })
+  _ = trip.slip(trip.wheat, 900, "02 04:00", "02 05:00")
+  _ = trip.shortage(trip.wheat, 100)
+  _ = trip.notice(trip.brewery, "02 06:00")
+  _ = trip.slip(trip.barley, 1_000, "02 14:00", "02 16:00")
+  trip.confirm_all()
+  trip
+}
+
 test "clearing another delivery's shortage doesn't let rain be withdrawn" {
   with_server(() => {
-    trip = new_trip().signed_by_both()
+    trip = signed_by_both()
     rain = trip.stoppage(trip.brewery, "rain", "02 06:00", "02 14:00")
     expect trip.shortage(trip.wheat, 0).status() == 200
     expect trip.withdraw(rain) == "delay_relied_on"
@@ -255,7 +268,7 @@ test "clearing another delivery's shortage doesn't let rain be withdrawn" {
 test "rain can be withdrawn if its terminal has released it, or if the contract's rain counts" {
   (rain_counts, shortage) = (each(true, false), each(0, 100))
   with_server(() => {
-    trip = new_trip().signed_by_both(rain_counts)
+    trip = signed_by_both(rain_counts)
     rain = trip.stoppage(trip.brewery, "rain", "02 06:00", "02 14:00")
     if not rain_counts {
       for action in ["confirm", "release"] { _ = helpers.act(trip.lieshout.client, action, rain) }
@@ -271,7 +284,7 @@ test "rain can be withdrawn if its terminal has released it, or if the contract'
 test "clearing a shortage doesn't let a terminal's stoppage be withdrawn" {
   has_unanswered_slip = each(false, true)
   with_server(() => {
-    trip = new_trip().signed_by_both()
+    trip = signed_by_both()
     crane = trip.stoppage(trip.mill, "terminal", "02 06:00", "02 14:00")
     expect trip.amounts() == [(54_000, 0), (12_000, 0)]
     expect trip.shortage(trip.wheat, 0).status() == 200
@@ -289,7 +302,7 @@ test "clearing a shortage doesn't let a terminal's stoppage be withdrawn" {
 
 test "releasing a barge's delay doesn't release rain for the same hours" {
   with_server(() => {
-    trip = new_trip().signed_by_mill()
+    trip = new_trip(plain).signed_by_mill()
     delay = trip.stoppage(trip.mill, "barge", "02 08:00", "02 12:00")
     for action in ["confirm", "release"] { _ = helpers.act(trip.veghel.client, action, delay) }
     rain = trip.stoppage(trip.mill, "rain", "02 08:00", "02 12:00")
@@ -302,7 +315,7 @@ test "releasing a barge's delay doesn't release rain for the same hours" {
 
 test "releasing a barge's delay doesn't release another terminal's stoppage for the same hours" {
   with_server(() => {
-    trip = new_trip().signed_by_both()
+    trip = signed_by_both()
     crane = trip.stoppage(trip.mill, "terminal", "02 06:00", "02 14:00")
     delay = trip.stoppage(trip.brewery, "barge", "02 06:00", "02 14:00")
     for action in ["confirm", "release"] { _ = helpers.act(trip.lieshout.client, action, delay) }
@@ -313,8 +326,7 @@ test "releasing a barge's delay doesn't release another terminal's stoppage for 
 
 test "a terminal's stoppage can be withdrawn if its delivery would have that time anyway" {
   with_server(() => {
-    parties = new_trip()
-    trip = parties.small([parties.veghel.id, parties.lieshout.id])
+    trip = new_trip(plain_pair)
     _ = trip.notice(trip.mill, "02 06:00")
     _ = trip.slip(trip.wheat, 1_000, "02 12:00", "02 14:00")
     _ = trip.notice(trip.brewery, "02 07:00")
@@ -331,7 +343,7 @@ test "a terminal's stoppage can be withdrawn if its delivery would have that tim
 
 // The brewery's broken crane was entered on the mill's delivery, whose terminal has released it.
 fn with_misplaced_crane() -> (Trip, Reply) {
-  trip = new_trip().signed_by_both()
+  trip = signed_by_both()
   wrong = trip.disputed(trip.stoppage(trip.mill, "terminal", "02 06:00", "02 14:00"))
   expect helpers.reject(wrong).status() == 200
   expect helpers.act(trip.veghel.client, "release", wrong).status() == 200

@@ -1,6 +1,7 @@
 import keys
 import tasks
 import server/scenarios { Reply, kill, start, wait }
+import ./contracts { pair_with_nights, with_all_terms, with_nights }
 import ./helpers { Trip, act, new_trip, with_server }
 
 with scenarios
@@ -64,7 +65,8 @@ test "however a dispute ends after closing, each saved claim is the statement's"
   (cause, ending) = (each("barge", "rain", "terminal"), each(Ending.all))
   is_one_terminal = each(true, false)
   with_server(() => {
-    trip = if is_one_terminal { new_trip().at_one_terminal() } else { new_trip() }
+    trip =
+      new_trip(if is_one_terminal { with_all_terms().at_one_terminal() } else { with_all_terms() })
     terminal = trip.veghel.client
     trip.unload_slowly()
     trip.confirm_all()
@@ -164,7 +166,7 @@ test "whatever fails during closing, the voyage has its claims exactly if it's c
 // ## A terminal's stoppage shows where the barge lay
 
 fn with_broken_crane(answer: Str) -> (Trip, Reply) {
-  trip = new_trip().two_deliveries()
+  trip = new_trip(pair_with_nights)
   trip.unload_brewery_first()
   _ = trip.unload_mill_last()
   trip.confirm_all()
@@ -210,7 +212,7 @@ table owed_for_refused_cargo(has_notice: Bool, has_stoppage: Bool) -> (Int, Int)
 test "a receiver that refuses its cargo pays for its stoppage, once its clock has started" {
   (has_notice, has_stoppage) = (each(true, false), each(true, false))
   with_server(() => {
-    trip = new_trip().two_deliveries()
+    trip = new_trip(pair_with_nights)
     if has_notice { _ = trip.notice(trip.mill, "02 06:00") }
     if has_stoppage {
       _ = trip.stoppage(trip.mill, "terminal", "02 06:00", "05 06:00")
@@ -229,7 +231,7 @@ test "a receiver that refuses its cargo pays for its stoppage, once its clock ha
 
 test "a clock that has stopped runs during a terminal's stoppage, and not in the gap before it" {
   with_server(() => {
-    trip = new_trip().one_delivery()
+    trip = new_trip(with_nights)
     _ = trip.notice(trip.mill, "02 06:00")
     _ = trip.slip(trip.wheat, 500_000, "02 06:00", "02 10:00")
     trip.confirm_all()

@@ -2,7 +2,8 @@ import keys
 import tasks
 import time
 import server/scenarios { Reply, TestClient }
-import ./helpers { Trip, act, new_trip, summary, with_server }
+import ./contracts { pair_with_nights, plain, with_nights }
+import ./helpers { Trip, act, new_parties, new_trip, summary, with_server }
 import ./timesheet { Cause }
 
 with scenarios
@@ -64,7 +65,7 @@ test "a voyage can be deleted once its entries are withdrawn" {
     slip = trip.slip(trip.rye, 1, "22 13:00", "22 14:00")
     expect trip.skipper.delete("/voyages/{trip.id}").text_at("code") == "has_entries"
     _ = act(trip.skipper, "withdraw", slip)
-    expect new_trip("bo").skipper.delete("/voyages/{trip.id}").status() == 404
+    expect new_trip(skipper: "bo").skipper.delete("/voyages/{trip.id}").status() == 404
     expect trip.skipper.delete("/voyages/{trip.id}").status() == 204
     expect trip.statement().status() == 404
   })
@@ -181,7 +182,7 @@ fn unloaded(take trip: Trip, from: Str, to: Str) -> Trip {
 }
 
 fn closed_on_monday(reference: Str = "26-01") -> Trip {
-  trip = unloaded(new_trip().one_delivery(reference), "02 06:00", "02 16:00")
+  trip = unloaded(new_trip(with_nights.named(reference)), "02 06:00", "02 16:00")
   expect trip.close().status() == 200
   expect trip.claims() == [(54_000, 0)]
   trip
@@ -190,7 +191,7 @@ fn closed_on_monday(reference: Str = "26-01") -> Trip {
 test "a voyage that shares time with a closed one closes only once that's a barge's delay" {
   with_server(() => {
     first = closed_on_monday()
-    second = unloaded(first.one_delivery("26-02", "VERTROUWEN"), "02 06:00", "02 18:00")
+    second = unloaded(first.again(with_nights.named("26-02", "VERTROUWEN")), "02 06:00", "02 18:00")
     refused = second.close()
     expect refused.status() == 409
     expect refused.text_at("code") == "overlapping_voyage"
@@ -208,10 +209,10 @@ test "a voyage that shares time with a closed one closes only once that's a barg
 test "a voyage may begin as the last one ends, but not a minute sooner" {
   with_server(() => {
     first = closed_on_monday()
-    early = unloaded(first.one_delivery("26-02"), "02 15:59", "02 18:00")
+    early = unloaded(first.again(with_nights.named("26-02")), "02 15:59", "02 18:00")
     expect early.close().text_at("code") == "overlapping_voyage"
 
-    next = unloaded(first.one_delivery("26-03"), "02 16:00", "02 18:00")
+    next = unloaded(first.again(with_nights.named("26-03")), "02 16:00", "02 18:00")
     expect next.close().status() == 200
     expect next.claims() == [(6_000, 0)]
   })
@@ -220,7 +221,7 @@ test "a voyage may begin as the last one ends, but not a minute sooner" {
 test "another barge's voyage isn't compared, and nor is another skipper's" {
   with_server(() => {
     first = closed_on_monday()
-    for other in [first.one_delivery("26-02", "Hoop"), new_trip("bo").one_delivery()] {
+    for other in [first.again(with_nights.named("26-02", "Hoop")), new_trip(with_nights, "bo")] {
       expect unloaded(other, "02 06:00", "02 18:00").close().status() == 200
       expect other.claims() == [(66_000, 0)]
     }
@@ -229,13 +230,16 @@ test "another barge's voyage isn't compared, and nor is another skipper's" {
 
 test "a barge is the same whatever apostrophes, hyphens or spaces its name is typed with" {
   with_server(() => {
-    first = new_trip().signed_by_mill("first", "'t Hof")
+    first = new_trip(plain.named("first", "'t Hof")).signed_by_mill()
     expect first.close().status() == 200
     for name in ["\u{2019}t Hof", "\u{b4}t Hof", "t-hof", "'t  Hof", "'t\u{a0}Hof"] {
-      expect summary(first.signed_by_mill(name, name).close()) == "overlapping_voyage"
+      expect summary(first.again(plain.named(name, name)).signed_by_mill().close())
+        == "overlapping_voyage"
     }
 
-    others = ["'t Hof 2", "'t Höf", "***", "---"].map(name => first.signed_by_mill(name, name))
+    others = ["'t Hof 2", "'t Höf", "***", "---"].map(
+      name => first.again(plain.named(name, name)).signed_by_mill()
+    )
     for other in others { expect other.close().status() == 200 }
     expect summary(others[0].correct(`{"barge": "T HOF"}`)) == "overlapping_voyage"
     expect summary(others[3].correct(`{"barge": " *** "}`)) == "overlapping_voyage"
@@ -246,7 +250,7 @@ test "a barge is the same whatever apostrophes, hyphens or spaces its name is ty
 test "the refusal has the closed voyage's reference as it was typed" {
   reference: Text = each(`"Maas" \ {reference} é`, "🚢".repeat(100))
   with_server(() => {
-    second = unloaded(closed_on_monday(reference).one_delivery(), "02 06:00", "02 07:00")
+    second = unloaded(closed_on_monday(reference).again(with_nights), "02 06:00", "02 07:00")
     expect second.close().text_at("error")
       == "Voyage {reference} has counted or disputed some of the same time."
   })
@@ -254,7 +258,7 @@ test "the refusal has the closed voyage's reference as it was typed" {
 
 test "the other reasons for refusing to close come before an overlap" {
   with_server(() => {
-    second = closed_on_monday().one_delivery("26-02")
+    second = closed_on_monday().again(with_nights.named("26-02"))
     _ = second.slip(second.wheat, 499_999, "02 06:00", "02 18:00")
     expect summary(second.close()) == "unsettled_entries"
     second.confirm_all()
@@ -268,8 +272,10 @@ test "of two voyages that share time, just one closes, however their closings ov
   set_time_limit(5m)
   lead = each(-12..=12)
   with_server(() => {
-    parties = new_trip()
-    trips = ["26-01", "26-02"].map(it => unloaded(parties.one_delivery(it), "02 06:00", "02 16:00"))
+    parties = new_parties()
+    trips = ["26-01", "26-02"].map(
+      it => unloaded(parties.trip(with_nights.named(it)), "02 06:00", "02 16:00")
+    )
     replies = helpers.overlap(lead, i => trips[i].close())
     expect replies.map(summary).sorted() == ["200", "overlapping_voyage"]
     expect parties.skipper.get("/claims").int_at("items.size") == 1
@@ -340,10 +346,10 @@ test "a voyage closes exactly if none of its priced minutes is priced already fo
 ) {
   set_time_limit(10m)
   with_server(() => {
-    skippers = [new_trip(), new_trip("bo")]
+    skippers = [new_parties(), new_parties("bo")]
     var taken = List.filled(3, Set<Int>())
     for i, it in drawn {
-      trip = skippers[it.barge.skipper].two_deliveries("26-0{i}", it.barge.typed)
+      trip = skippers[it.barge.skipper].trip(pair_with_nights.named("26-0{i}", it.barge.typed))
       it.mill.enter(trip, trip.mill, trip.wheat, trip.veghel.client)
       it.brewery.enter(trip, trip.brewery, trip.barley, trip.lieshout.client)
 

@@ -1,10 +1,18 @@
 import json
 import keys
 import server/scenarios { Reply, anonymous, move_clock }
+import ./contracts { Contract, plain, with_nights }
 import ./helpers { Trip, act, association, new_trip, summary, with_server }
 
 with scenarios
 with Keys, keys.KeyChecks = helpers.server_keys()
+
+const mistyped = Contract {
+  ..with_nights,
+  reference: "27-10",
+  barge: "Vertrouwn",
+  has_nights: false,
+}
 
 // The reference and the barge in a reply, under a prefix such as "items.0.".
 fn names_in(reply: Reply, prefix: Str = "") -> (Text, Text) {
@@ -17,9 +25,7 @@ fn names_of(trip: Trip) -> (Text, Text) { names_in(contract_of(trip), "voyage.")
 
 test "an open voyage's new name shows to its terminal and to the association" {
   with_server(() => {
-    parties = new_trip()
-    _ = parties.skipper.delete("/voyages/{parties.id}")  // so that each list has one item
-    trip = parties.mistyped()
+    trip = new_trip(mistyped)
     notice = trip.disputed(trip.notice(trip.mill, "02 06:00"))
     expect names_in(trip.correct(`{"barge": "Vertrouwen"}`)) == ("27-10", "Vertrouwen")
     for listed in [
@@ -37,9 +43,9 @@ test "an open voyage's new name shows to its terminal and to the association" {
 
 test "a reference can't be another of the skipper's, and the old one is free at once" {
   with_server(() => {
-    trip = new_trip().mistyped()
-    _ = trip.mistyped("27-11")
-    _ = new_trip("bo").mistyped("27-12")
+    trip = new_trip(mistyped)
+    _ = trip.again(Contract { ..mistyped, reference: "27-11" })
+    _ = new_trip(Contract { ..mistyped, reference: "27-12" }, "bo")
     taken = trip.correct(`{"reference": "27-11", "barge": "Vertrouwen"}`)
     expect summary(taken) == "duplicate"
     expect taken.text_at("error") == "You have a voyage with that reference."
@@ -52,14 +58,11 @@ test "a reference can't be another of the skipper's, and the old one is free at 
   })
 }
 
-fn enter_as(parties: Trip, reference: Str) -> Reply {
-  contract = helpers.contract(parties.veghel.id, parties.lieshout.id)
-  parties.skipper.post("/voyages", contract.replace("ann 27-01", reference))
-}
+fn enter_as(trip: Trip, reference: Str) -> Reply { trip.parties().send(plain.named(reference)) }
 
 test "a correction has a valid reference, a valid barge or both, and nothing else" {
   with_server(() => {
-    trip = new_trip().mistyped()
+    trip = new_trip(mistyped)
     entered = contract_of(trip).body
     for body in [
       json.object().text("reference", "é".repeat(101)).finish(),
@@ -83,11 +86,11 @@ test "a correction has a valid reference, a valid barge or both, and nothing els
 
 test "only its own skipper can correct a voyage" {
   with_server(() => {
-    trip = new_trip().mistyped()
+    trip = new_trip(mistyped)
     for (client, status) in [
       (trip.veghel.client, 403),
       (association(), 403),
-      (new_trip("bo").skipper, 404),
+      (new_trip(skipper: "bo").skipper, 404),
       (anonymous(), 401),
     ] {
       expect client.patch("/voyages/{trip.id}", `{"barge": "Vertrouwen"}`).status() == status
@@ -121,7 +124,7 @@ fn records_of(trip: Trip) -> List<Text> {
 
 test "a closed voyage's claim gets the new names, and nothing else changes" {
   with_server(() => {
-    trip = unloaded(new_trip().mistyped())
+    trip = unloaded(new_trip(mistyped))
     crane = trip.disputed(trip.stoppage(trip.mill, "terminal", "02 08:00", "02 12:00"))
     closing = trip.close()
     expect trip.claims() == [(30_000, 24_000)]
@@ -153,9 +156,9 @@ test "a closed voyage's claim gets the new names, and nothing else changes" {
 test "a closed voyage can't take the name of a barge that has priced some of its time" {
   barge = each("Vertrouwen", " VERTROUWEN")
   with_server(() => {
-    first = closed(unloaded(new_trip().one_delivery("26-01")))
+    first = closed(unloaded(new_trip(with_nights)))
     body = json.object().text("reference", "27-01").text("barge", barge).finish()
-    early = closed(unloaded(first.mistyped(), "02 15:59", "02 18:00"))
+    early = closed(unloaded(first.again(mistyped), "02 15:59", "02 18:00"))
     refused = early.correct(body)
     expect summary(refused) == "overlapping_voyage"
     expect refused.text_at("error").starts_with("Voyage 26-01 ")
@@ -163,24 +166,26 @@ test "a closed voyage can't take the name of a barge that has priced some of its
     expect summary(first.correct(`{"barge": "Vertrouwn"}`)) == "overlapping_voyage"
 
     expect early.correct(`{"barge": "Hoop"}`).status() == 200
-    next = closed(unloaded(first.mistyped("27-11"), "02 16:00", "02 18:00"))
+    next = closed(
+      unloaded(first.again(Contract { ..mistyped, reference: "27-11" }), "02 16:00", "02 18:00")
+    )
     expect next.correct(body).status() == 200
   })
 }
 
 test "a taken reference is refused before an overlap, and another skipper's barge isn't compared" {
   with_server(() => {
-    first = closed(unloaded(new_trip().one_delivery("26-01")))
+    first = closed(unloaded(new_trip(with_nights)))
     body = `{"reference": "26-01", "barge": "Vertrouwen"}`
-    expect summary(closed(unloaded(first.mistyped())).correct(body)) == "duplicate"
-    expect closed(unloaded(new_trip("bo").mistyped())).correct(body).status() == 200
+    expect summary(closed(unloaded(first.again(mistyped))).correct(body)) == "duplicate"
+    expect closed(unloaded(new_trip(mistyped, "bo"))).correct(body).status() == 200
   })
 }
 
 test "shared time that's in dispute stands in a correction's way until it's conceded" {
   with_server(() => {
-    first = closed(unloaded(new_trip().one_delivery()))
-    second = unloaded(first.mistyped(), "02 15:00", "02 18:00")
+    first = closed(unloaded(new_trip(with_nights)))
+    second = unloaded(first.again(mistyped), "02 15:00", "02 18:00")
     crane = second.disputed(second.stoppage(second.mill, "terminal", "02 15:00", "02 16:00"))
     expect summary(closed(second).correct(`{"barge": "Vertrouwen"}`)) == "overlapping_voyage"
     _ = act(second.skipper, "concede", crane)
@@ -190,8 +195,8 @@ test "shared time that's in dispute stands in a correction's way until it's conc
 
 test "an open voyage can take any barge's name, and closing goes by the names as they are then" {
   with_server(() => {
-    first = closed(unloaded(new_trip().mistyped()))
-    second = unloaded(first.one_delivery(barge: "Hoop"))
+    first = closed(unloaded(new_trip(mistyped)))
+    second = unloaded(first.again(with_nights.named("26-01", "Hoop")))
     expect first.correct(`{"reference": "27-01", "barge": "Vertrouwen"}`).status() == 200
     expect second.correct(`{"barge": "Vertrouwen"}`).status() == 200
     expect second.close().text_at("error").starts_with("Voyage 27-01 ")
@@ -220,11 +225,11 @@ test "just one voyage gets a reference or a barge's time, however the requests o
   set_time_limit(5m)
   (rival, lead) = (each(Rival.all), each(-12..=12))
   with_server(() => {
-    trip = closed(unloaded(new_trip().mistyped()))
+    trip = closed(unloaded(new_trip(mistyped)))
     other = if rival == :correct_barge {
-      closed(unloaded(trip.one_delivery(barge: "Hoop")))
+      closed(unloaded(trip.again(with_nights.named("26-01", "Hoop"))))
     } else {
-      unloaded(trip.one_delivery())
+      unloaded(trip.again(with_nights))
     }
 
     body = `{"reference": "27-01", "barge": "Vertrouwen"}`
@@ -253,7 +258,7 @@ test "a voyage doesn't both close and join a barge that shares its time, however
   set_time_limit(5m)
   lead = each(-12..=12)
   with_server(() => {
-    trip = unloaded(closed(unloaded(new_trip().one_delivery())).mistyped())
+    trip = unloaded(closed(unloaded(new_trip(with_nights))).again(mistyped))
     body = `{"barge": "Vertrouwen"}`
     replies = helpers.overlap(lead, i => if i == 0 { trip.correct(body) } else { trip.close() })
     expect replies.map(summary).sorted() == ["200", "overlapping_voyage"]
@@ -264,7 +269,7 @@ test "corrections of a voyage's two fields are both kept, however they overlap" 
   set_time_limit(5m)
   lead = each(-12..=12)
   with_server(() => {
-    trip = closed(unloaded(new_trip().mistyped()))
+    trip = closed(unloaded(new_trip(mistyped)))
     bodies = [`{"reference": "27-01"}`, `{"barge": "Vertrouwen"}`]
     expect helpers.overlap(lead, i => trip.correct(bodies[i])).map(summary) == ["200", "200"]
     expect names_of(trip) == ("27-01", "Vertrouwen")

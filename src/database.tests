@@ -6,6 +6,7 @@ import sql
 import server/db
 import server/scenarios
 import server/test_db
+import ./contracts { pair_with_nights, plain, with_nights }
 import ./helpers { Trip, act, new_trip, with_server }
 import ./main
 
@@ -222,7 +223,7 @@ fn old_trip(id: Int) -> Trip {
   (mill, brewery) = (10 * id + 3, 10 * id + 4)
   Trip {
     id,
-    month: "2026-11",
+    contract: pair_with_nights,
     skipper: helpers.sign_in("ann", 2).client,
     veghel: helpers.sign_in("A", 3),
     lieshout: helpers.sign_in("B", 4),
@@ -289,8 +290,8 @@ test "a voyage that an older build closed can be corrected, and keeps its old ru
 
 test "two look-alike voyages that were closed with the same time keep it, and can be corrected" {
   with_server(() => {
-    first = new_trip().signed_by_mill("26-01", "'t Hof")
-    trips = [first, first.signed_by_mill("26-02", "Hoop")]
+    first = new_trip(plain.named("26-01", "'t Hof")).signed_by_mill()
+    trips = [first, first.again(plain.named("26-02", "Hoop")).signed_by_mill()]
     for trip in trips { expect trip.close().status() == 200 }
     expect_allowed("update voyage set barge = {"\u{2019}t Hof"} where barge = 'Hoop'")
 
@@ -304,7 +305,7 @@ test "two look-alike voyages that were closed with the same time keep it, and ca
 
 test "time stays in dispute until each stoppage over it is settled, and payments stay" {
   with_server(() => {
-    trip = new_trip().one_delivery()
+    trip = new_trip(with_nights)
     _ = trip.slip(trip.wheat, 500_000, "02 06:00", "02 16:00")
     trip.confirm_all()
     first = trip.disputed(trip.stoppage(trip.mill, "terminal", "02 08:00", "02 12:00"))

@@ -1,6 +1,7 @@
 import keys
 import tasks
 import server/scenarios { Reply, TestClient }
+import ./contracts { plain, plain_pair, with_all_terms }
 import ./helpers { Trip, act, new_trip, summary, with_server }
 
 with scenarios
@@ -22,7 +23,7 @@ test "an entry waits for the terminal that it's addressed to" {
 
 test "only the voyage's skipper makes entries, and gives each delivery one notice" {
   with_server(() => {
-    (trip, other) = (new_trip(), new_trip("bo"))
+    (trip, other) = (new_trip(), new_trip(skipper: "bo"))
     expect other.notice(trip.mill, "22 07:00").status() == 404
     body = `{"at":"2027-02-22T07:00:00Z"}`
     expect trip.veghel.client.post("/deliveries/{trip.mill}/notices", body).status() == 403
@@ -59,7 +60,7 @@ test "slips and a shortage never come to more than was loaded" {
 
     expect trip.shortage(trip.rye, 0).status() == 200
     expect trip.slip(trip.rye, 70_000, "22 09:00", "22 10:00").status() == 201
-    expect new_trip("bo").shortage(trip.wheat, 1).status() == 404
+    expect new_trip(skipper: "bo").shortage(trip.wheat, 1).status() == 404
   })
 }
 
@@ -90,7 +91,7 @@ test "a slip that's sent again after a lost reply is entered once" {
 
 test "a terminal's stoppage can begin as another ends, but can't share a minute with it" {
   with_server(() => {
-    trip = new_trip().signed_by_mill()
+    trip = new_trip(plain).signed_by_mill()
     _ = trip.stoppage(trip.mill, "terminal", "02 08:00", "02 12:00")
     trip.confirm_all()
     for (from, to, reply) in [
@@ -112,14 +113,13 @@ test "a terminal's stoppage can begin as another ends, but can't share a minute 
 
 test "a terminal's stoppage keeps its time on all of that terminal's deliveries until it's withdrawn" {
   with_server(() => {
-    parties = new_trip()
-    trip = parties.small([parties.veghel.id, parties.veghel.id])
+    trip = new_trip(plain_pair.at_one_terminal())
     first = trip.disputed(trip.stoppage(trip.mill, "terminal", "02 08:00", "02 12:00"))
     expect act(trip.skipper, "concede", first).status() == 200
     expect summary(trip.stoppage(trip.brewery, "terminal", "02 08:00", "02 12:00")) == "duplicate"
     expect trip.stoppage(trip.brewery, "rain", "02 08:00", "02 12:00").status() == 201
 
-    other = parties.signed_by_mill("26-02")
+    other = trip.again(plain.named("26-02")).signed_by_mill()
     expect other.stoppage(other.mill, "terminal", "02 08:00", "02 12:00").status() == 201
 
     _ = act(trip.veghel.client, "release", first)
@@ -132,7 +132,7 @@ test "of two terminal's stoppages that share time, just one is entered, however 
   set_time_limit(5m)
   lead = each(-8..=8)
   with_server(() => {
-    trip = new_trip().at_one_terminal()
+    trip = new_trip(with_all_terms().at_one_terminal())
     deliveries = [trip.mill, trip.brewery]
     replies =
       helpers.overlap(lead, i => trip.stoppage(deliveries[i], "terminal", "22 0{i}:00", "22 09:00"))
@@ -177,9 +177,8 @@ test "a terminal's stoppage is refused only for shared time, and no other frees 
 ) {
   set_time_limit(10m)
   with_server(() => {
-    parties = new_trip()
-    second = if is_one_terminal { parties.veghel } else { parties.lieshout }
-    trip = parties.small([parties.veghel.id, second.id])
+    trip = new_trip(if is_one_terminal { plain_pair.at_one_terminal() } else { plain_pair })
+    second = if is_one_terminal { trip.veghel } else { trip.lieshout }
     _ = trip.slip(trip.wheat, 1_000, "02 10:00", "02 18:00")
     trip.confirm_all()
 

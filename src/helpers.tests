@@ -6,6 +6,7 @@ import tasks
 import server/db { Schema }
 import server/scenarios { Reply, TestClient, as_user, set_peer, wait }
 import server/test_db
+import ./contracts { Contract }
 import ./database
 import ./main
 
@@ -37,27 +38,28 @@ pub fn sign_in(name: Str, id: Int) -> Account {
   Account { id, client: with_token(name, token) }
 }
 
-// The contract allows 10 hours: 6 for the mill's 600 tonnes at the first terminal, and 4 for the
-// brewery's 400 at the second. A minute beyond that costs one euro.
-pub fn contract(first_terminal: Int, second_terminal: Int, name: Str = "ann") -> Text {
-  template: Text =
-    `{"reference":"NAME 27-01","barge":"NAME barge","loaded_at":"2027-02-15T08:00:00Z",`
-      + `"terms":{"allowed_hours":10,"hourly_rate_cents":6000,"notice_hours":1,"rain_counts":false,`
-      + `"night":{"from":"18:00","to":"06:00"},"rest_days":["sunday"],"holidays":["2027-02-23"]},`
-      + `"deliveries":[{"receiver":"NAME mill","terminal_id":FIRST,"lines":[`
-      + `{"goods":"wheat","loaded_kg":500000},{"goods":"rye","loaded_kg":100000}]},`
-      + `{"receiver":"NAME brewery","terminal_id":SECOND,"lines":[{"goods":"barley","loaded_kg":400000}]}]}`
+// ## Voyages
 
-  template
-    .replace("NAME", name)
-    .replace("FIRST", "{first_terminal}")
-    .replace("SECOND", "{second_terminal}")
+pub data Parties { skipper: TestClient, veghel: Account, lieshout: Account }
+
+// Adds a skipper and two terminals, who have no voyage yet.
+pub fn new_parties(skipper: Str = "ann") -> Parties {
+  Parties {
+    skipper: add_account(skipper, "skipper").client,
+    veghel: add_account("Veghel", "terminal"),
+    lieshout: add_account("Lieshout", "terminal"),
+  }
 }
 
-// A voyage under that contract, with its parties and the ids of its deliveries and lines.
+pub fn Parties.send(self, contract: Contract) -> Reply {
+  @skipper.post("/voyages", contract.body(@veghel.id, @lieshout.id))
+}
+
+// A voyage, with its parties and the ids of its deliveries and lines. One that its contract doesn't
+// have is `no_such_id`.
 pub data Trip {
   id: Int,
-  month: Text,
+  contract: Contract,
   skipper: TestClient,
   veghel: Account,
   lieshout: Account,
@@ -68,135 +70,57 @@ pub data Trip {
   barley: Int,
 }
 
-pub fn new_trip(name: Str = "ann") -> Trip {
-  skipper = add_account(name, "skipper").client
-  (veghel, lieshout) = (add_account("Veghel", "terminal"), add_account("Lieshout", "terminal"))
-  add_voyage(skipper, veghel, lieshout, name)
-}
-
-// Another voyage for the same skipper and terminals.
-pub fn Trip.again(self, name: Str) -> Trip { add_voyage(@skipper, @veghel, @lieshout, name) }
-
-// A voyage whose two deliveries are both at Veghel.
-pub fn Trip.at_one_terminal(self) -> Trip { add_voyage(@skipper, @veghel, @veghel, "one terminal") }
-
-fn add_voyage(skipper: TestClient, veghel: Account, lieshout: Account, name: Str) -> Trip {
-  added = skipper.post("/voyages", contract(veghel.id, lieshout.id, name))
-  Trip {
-    id: added.int_at("voyage.id"),
-    month: "2027-02",
-    skipper,
-    veghel,
-    lieshout,
-    mill: added.int_at("deliveries.0.id"),
-    brewery: added.int_at("deliveries.1.id"),
-    wheat: added.int_at("lines.0.id"),
-    rye: added.int_at("lines.1.id"),
-    barley: added.int_at("lines.2.id"),
-  }
-}
-
-// ## The owner's contracts
-// These are other voyages for a trip's parties, loaded on 1 November 2026. They have the same rate
-// and nights, but no notice period, rest days or holidays. Each delivery is one line, of 500 tonnes
-// unless it says otherwise.
-
 pub const no_such_id = 0
 
-// The mill's wheat, with 1 allowed hour.
-pub fn Trip.one_delivery(
-  self,
-  reference: Str = "26-01",
-  barge: Str = "Vertrouwen",
-  rain_counts: Bool = false,
-) -> Trip {
-  @in_november(reference, barge, 1, [@veghel.id], rain_counts)
-}
-
-// The mill's wheat and then the brewery's barley, with 4 allowed hours each.
-pub fn Trip.two_deliveries(self, reference: Str = "26-01", barge: Str = "Vertrouwen") -> Trip {
-  @in_november(reference, barge, 8, [@veghel.id, @lieshout.id])
-}
-
-// The mill's wheat, with 1 allowed hour and no nights, on a barge whose name is mistyped.
-pub fn Trip.mistyped(self, reference: Str = "27-10") -> Trip {
-  @in_november(reference, "Vertrouwn", 1, [@veghel.id], has_nights: false)
-}
-
-// 1,000 kg for each terminal, with no allowed hours and no nights.
-pub fn Trip.small(
-  self,
-  terminals: [Int],
-  reference: Str = "26-01",
-  barge: Str = "Vertrouwen",
-  rain_counts: Bool = false,
-) -> Trip {
-  @in_november(reference, barge, 0, terminals, rain_counts, has_nights: false, kg: 1_000)
-}
-
-// The mill has signed for all of its cargo, and owes 600 euros.
-pub fn Trip.signed_by_mill(self, reference: Str = "26-01", barge: Str = "Vertrouwen") -> Trip {
-  trip = @small([@veghel.id], reference, barge)
-  _ = trip.slip(trip.wheat, 1_000, "02 06:00", "02 16:00")
-  trip.confirm_all()
-  trip
-}
-
-// The mill is 100 kg short, and owes 60 euros. The brewery waited from 06:00 to 14:00, has signed
-// for all of its cargo, and owes 600.
-pub fn Trip.signed_by_both(self, rain_counts: Bool = false) -> Trip {
-  trip = @small([@veghel.id, @lieshout.id], rain_counts: rain_counts)
-  _ = trip.slip(trip.wheat, 900, "02 04:00", "02 05:00")
-  _ = trip.shortage(trip.wheat, 100)
-  _ = trip.notice(trip.brewery, "02 06:00")
-  _ = trip.slip(trip.barley, 1_000, "02 14:00", "02 16:00")
-  trip.confirm_all()
-  trip
-}
-
-fn Trip.in_november(
-  self,
-  reference: Str,
-  barge: Str,
-  hours: Int,
-  terminals: [Int],
-  rain_counts: Bool = false,
-  has_nights: Bool = true,
-  kg: Int = 500_000,
-) -> Trip {
-  delivery = `{"receiver":"r","terminal_id":ID,"lines":[{"goods":"grain","loaded_kg":KG}]}`
-  template: Text = `{"reference":REFERENCE,"barge":BARGE,"loaded_at":"2026-11-01T08:00:00Z",`
-    + `"terms":{"allowed_hours":HOURS,"hourly_rate_cents":6000,"rain_counts":RAIN,`
-    + `"night":NIGHT},"deliveries":[DELIVERIES]}`
-  body = template
-    .replace("HOURS", "{hours}")
-    .replace("RAIN", "{rain_counts}")
-    .replace("NIGHT", if has_nights { `{"from":"18:00","to":"06:00"}` } else { "null" })
-    .replace("DELIVERIES", terminals.map(id => delivery.replace("ID", "{id}")).join(","))
-    .replace("KG", "{kg}")
-    .replace("REFERENCE", json.quote(reference))
-    .replace("BARGE", json.quote(barge))
-
-  added = @skipper.post("/voyages", body)
-  has_brewery = terminals.size > 1
-  Trip {
-    ..self,
-    id: added.int_at("voyage.id"),
-    month: "2026-11",
-    mill: added.int_at("deliveries.0.id"),
-    brewery: if has_brewery { added.int_at("deliveries.1.id") } else { no_such_id },
-    wheat: added.int_at("lines.0.id"),
-    rye: no_such_id,
-    barley: if has_brewery { added.int_at("lines.1.id") } else { no_such_id },
+fn id_of(added: Reply, list: Str, field: Str, name: Str) -> Int {
+  for i in 0..added.int_at("{list}.size") {
+    if added.text_at("{list}.{i}.{field}").ends_with(name) { return added.int_at("{list}.{i}.id") }
   }
+
+  no_such_id
+}
+
+pub fn Parties.trip(self, contract: Contract) -> Trip {
+  added = @send(contract)
+  Trip {
+    id: added.int_at("voyage.id"),
+    contract,
+    skipper: @skipper,
+    veghel: @veghel,
+    lieshout: @lieshout,
+    mill: id_of(added, "deliveries", "receiver", "mill"),
+    brewery: id_of(added, "deliveries", "receiver", "brewery"),
+    wheat: id_of(added, "lines", "goods", "wheat"),
+    rye: id_of(added, "lines", "goods", "rye"),
+    barley: id_of(added, "lines", "goods", "barley"),
+  }
+}
+
+// Adds new parties, and their one voyage.
+pub fn new_trip(contract: Contract = contracts.with_all_terms(), skipper: Str = "ann") -> Trip {
+  new_parties(skipper).trip(contract)
+}
+
+pub fn Trip.parties(self) -> Parties {
+  Parties { skipper: @skipper, veghel: @veghel, lieshout: @lieshout }
+}
+
+// Adds another voyage for the same parties.
+pub fn Trip.again(self, contract: Contract) -> Trip { @parties().trip(contract) }
+
+// The mill has signed for all of its cargo, and owes 600 euros under the plain contract.
+pub fn Trip.signed_by_mill(self) -> Trip {
+  _ = @slip(@wheat, 1_000, "02 06:00", "02 16:00")
+  @confirm_all()
+  self
 }
 
 // ## Requests
 
-// Turns "22 08:00" into that Dutch time on the 22nd of the trip's month. 22 February 2027 and
+// Turns "22 08:00" into that Dutch time on the 22nd of the month of loading. 22 February 2027 and
 // 2 November 2026 are Mondays.
 pub fn Trip.time(self, day_and_time: Str) -> Text {
-  "{@month}-{day_and_time.replace(" ", "T")}:00+01:00"
+  "{@contract.loaded_at.first_bytes("2026-11".size)}-{day_and_time.replace(" ", "T")}:00+01:00"
 }
 
 pub fn Trip.notice(self, delivery: Int, at: Str) -> Reply {
@@ -270,9 +194,9 @@ pub fn Trip.agreed_cents(self, delivery: Int) -> Int {
 // Each delivery's agreed and disputed cents, as the statement shows them.
 pub fn Trip.amounts(self) -> List<(Int, Int)> { amounts_in(@statement(), "deliveries") }
 
-// The mill's clock starts on Monday at 08:00, and Tuesday is a holiday. It finishes on Wednesday at
-// 10:00, after 14 working hours. The brewery has been waiting since Monday too, and finishes 6
-// hours after the mill. So they owe for 8 hours and for 2.
+// For `with_all_terms`. The mill's clock starts on Monday at 08:00, and Tuesday is a holiday. It
+// finishes on Wednesday at 10:00, after 14 working hours. The brewery has been waiting since Monday
+// too, and finishes 6 hours after the mill. So they owe for 8 hours and for 2.
 pub fn Trip.unload_slowly(self) {
   expect @notice(@mill, "22 07:00").status() == 201
   expect @notice(@brewery, "22 12:00").status() == 201
@@ -281,8 +205,8 @@ pub fn Trip.unload_slowly(self) {
   expect @slip(@barley, 400_000, "24 13:00", "24 16:00").status() == 201
 }
 
-// For two deliveries. The mill gave notice first, but the barge lay a day at the brewery's broken
-// crane. This enters and confirms all but that stoppage and the mill's slip.
+// For `pair_with_nights`. The mill gave notice first, but the barge lay a day at the brewery's
+// broken crane. This enters and confirms all but that stoppage and the mill's slip.
 pub fn Trip.unload_brewery_first(self) {
   _ = @notice(@mill, "02 06:00")
   _ = @notice(@brewery, "02 07:00")

@@ -2,6 +2,7 @@
 import server/access_test { Customer }
 import server/request_search
 import server/scenarios
+import ./contracts { with_all_terms }
 import ./helpers { act, with_server }
 
 with scenarios
@@ -10,7 +11,7 @@ with Keys, keys.KeyChecks = helpers.server_keys()
 // A skipper and a terminal. One voyage gets as far as a ruling and a payment. A second has an
 // entry to answer, and a third is ready to close.
 fn set_up_customer(name: Str) -> Customer {
-  trip = helpers.new_trip(name)
+  trip = helpers.new_trip(with_all_terms(name), name)
   terminal = trip.veghel.client
   _ = trip.shortage(trip.wheat, 500_000)
   _ = trip.shortage(trip.barley, 400_000)
@@ -24,9 +25,9 @@ fn set_up_customer(name: Str) -> Customer {
   expect act(terminal, "release", rain).status() == 200
   expect trip.pay(trip.mill, 1_000, "{name} bank").status() == 201
 
-  second = trip.again("{name} second")
+  second = trip.again(with_all_terms("{name} second"))
   _ = second.notice(second.mill, "22 07:00")
-  third = trip.again("{name} third")
+  third = trip.again(with_all_terms("{name} third"))
   for (line, kg) in [(third.wheat, 500_000), (third.rye, 100_000), (third.barley, 400_000)] {
     _ = third.shortage(line, kg)
   }

@@ -1,5 +1,6 @@
 import keys
 import server/scenarios { Reply, move_clock }
+import ./contracts { pair_with_nights, with_all_terms }
 import ./helpers { act, association, new_trip, with_server }
 
 with scenarios
@@ -19,7 +20,7 @@ test "the association sees undelivered cargo and unpaid claims by terminal" {
     for reference in ["first", "second"] { _ = closed.pay(closed.mill, 1_000, reference) }
     _ = closed.pay(closed.brewery, 12_000, "in full")
 
-    open = closed.again("again")
+    open = closed.again(with_all_terms("again"))
     _ = open.slip(open.wheat, 200_000, "25 08:00", "25 09:00")
     _ = open.slip(open.rye, 99_000, "25 09:00", "25 10:00")
     _ = open.shortage(open.rye, 1_000)
@@ -54,7 +55,7 @@ fn awaiting() -> List<Int> {
 
 test "an unanswered entry is reported from 168 hours after it was entered, until it's ruled on" {
   with_server(() => {
-    trip = new_trip().two_deliveries()
+    trip = new_trip(pair_with_nights)
     _ = act(trip.veghel.client, "confirm", trip.slip(trip.wheat, 500_000, "02 06:00", "02 16:00"))
     slip = trip.slip(trip.barley, 500_000, "03 06:00", "03 12:00")
     move_clock(168h - 1m)
@@ -66,7 +67,7 @@ test "an unanswered entry is reported from 168 hours after it was entered, until
     expect listed("?terminal_id={trip.lieshout.id}") == [slip.int_at("id")]
     expect association().get("/reports/disputes").json_at("items.0")
       == slip.body.trim_suffix("}")
-        + `,"voyage_id":2,"reference":"26-01","barge":"Vertrouwen","terminal_id":4,"receiver":"r"}`
+        + `,"voyage_id":1,"reference":"26-01","barge":"Vertrouwen","terminal_id":4,"receiver":"brewery"}`
 
     expect helpers.uphold(slip).status() == 200
     expect listed() == [] and awaiting() == [0, 0]
@@ -76,7 +77,7 @@ test "an unanswered entry is reported from 168 hours after it was entered, until
 test "disputes on open and closed voyages are listed by id, in pages" {
   with_server(() => {
     closed = new_trip()
-    open = closed.again("again")
+    open = closed.again(with_all_terms("again"))
     closed.unload_slowly()
     closed.confirm_all()
     ids = [

@@ -1,5 +1,6 @@
 import keys
 import server/scenarios { Reply, move_clock }
+import ./contracts { pair_with_nights, with_nights }
 import ./helpers { Trip, act, association, new_trip, reject, uphold, with_server }
 
 with scenarios
@@ -9,7 +10,7 @@ fn refusal(reply: Reply) -> (Int, Text) { (reply.status(), reply.text_at("code")
 
 test "a week after a slip went unanswered, the association can uphold it, and the voyage closes" {
   with_server(() => {
-    trip = new_trip().two_deliveries()
+    trip = new_trip(pair_with_nights)
     _ = act(trip.veghel.client, "confirm", trip.slip(trip.wheat, 500_000, "02 06:00", "02 16:00"))
     slip = trip.slip(trip.barley, 500_000, "03 06:00", "03 12:00")
     move_clock(168h - 1m)
@@ -30,7 +31,7 @@ test "a week after a slip went unanswered, the association can uphold it, and th
 
 test "a ruling needs a reason, and shows who made it and when, beside the reason for the dispute" {
   with_server(() => {
-    trip = new_trip().one_delivery()
+    trip = new_trip(with_nights)
     clerk = helpers.add_account("clerk", "association")
     path = "/entries/{trip.disputed(trip.notice(trip.mill, "02 06:00")).int_at("id")}/ruling"
     for (outcome, reason, status) in [
@@ -52,7 +53,7 @@ test "a ruling needs a reason, and shows who made it and when, beside the reason
 }
 
 fn with_disputed_notice() -> (Trip, Reply) {
-  trip = new_trip().one_delivery()
+  trip = new_trip(with_nights)
   _ = trip.slip(trip.wheat, 500_000, "04 08:00", "04 12:00")
   trip.confirm_all()
   (trip, trip.disputed(trip.notice(trip.mill, "02 06:00")))
@@ -76,11 +77,8 @@ test "a rejected notice frees its place" {
   })
 }
 
-// It's the only voyage, so the reports show no other cargo.
 fn with_disputed_slip() -> (Trip, Reply) {
-  parties = new_trip()
-  expect parties.skipper.delete("/voyages/{parties.id}").status() == 204
-  trip = parties.one_delivery()
+  trip = new_trip(with_nights)
   (trip, trip.disputed(trip.slip(trip.wheat, 500_000, "02 06:00", "02 16:00")))
 }
 
@@ -124,7 +122,7 @@ test "an upheld slip relies on a stoppage, as one that its terminal confirmed do
 }
 
 fn closed_with_disputed_crane() -> (Trip, Reply) {
-  trip = new_trip().two_deliveries()
+  trip = new_trip(pair_with_nights)
   trip.unload_brewery_first()
   _ = trip.unload_mill_last()
   trip.confirm_all()
@@ -145,7 +143,7 @@ test "a ruling after closing settles the disputed amount, and moves no other ter
 }
 
 fn unloaded_on_monday() -> Trip {
-  trip = new_trip().one_delivery()
+  trip = new_trip(with_nights)
   _ = trip.slip(trip.wheat, 500_000, "02 06:00", "02 16:00")
   trip.confirm_all()
   trip
@@ -153,7 +151,7 @@ fn unloaded_on_monday() -> Trip {
 
 test "what the two sides have settled gets no ruling, however old it is" {
   with_server(() => {
-    trip = new_trip().one_delivery()
+    trip = new_trip(with_nights)
     slip =
       act(trip.veghel.client, "confirm", trip.slip(trip.wheat, 500_000, "02 06:00", "02 16:00"))
     crane = trip.disputed(trip.stoppage(trip.mill, "terminal", "02 08:00", "02 12:00"))

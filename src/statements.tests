@@ -35,7 +35,7 @@ test "a receiver pays for its own working hours, and not for the time that it qu
     for_terminal = trip.lieshout.client.get("/voyages/{trip.id}/statement")
     expect for_terminal.int_at("deliveries.size") == 1
     expect for_terminal.json_at("deliveries.0") == shown.json_at("deliveries.1")
-    expect new_trip("bo").skipper.get("/voyages/{trip.id}/statement").status() == 404
+    expect new_trip(skipper: "bo").skipper.get("/voyages/{trip.id}/statement").status() == 404
   })
 }
 

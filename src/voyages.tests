@@ -1,6 +1,7 @@
 import keys
 import server/scenarios
-import ./helpers { association, new_trip, with_server }
+import ./contracts { with_all_terms }
+import ./helpers { association, new_parties, new_trip, with_server }
 
 with scenarios
 with Keys, keys.KeyChecks = helpers.server_keys()
@@ -19,7 +20,7 @@ test "a contract's hours are shared by weight" {
 
 test "a skipper sees their own voyages, a terminal its own cargo, and the association everything" {
   with_server(() => {
-    (trip, other) = (new_trip(), new_trip("bo"))
+    (trip, other) = (new_trip(), new_trip(skipper: "bo"))
     for stranger in [other.skipper, other.veghel.client] {
       expect stranger.get("/voyages/{trip.id}").status() == 404
       expect stranger.get("/voyages").int_at("items.size") == 1
@@ -35,8 +36,8 @@ test "a skipper sees their own voyages, a terminal its own cargo, and the associ
 
 test "a contract that can't be right is refused" {
   with_server(() => {
-    trip = new_trip()
-    good = helpers.contract(trip.veghel.id, trip.lieshout.id, "new")
+    parties = new_parties()
+    good = with_all_terms("new").body(parties.veghel.id, parties.lieshout.id)
     for (right, wrong) in [
       ("500000", "0"),
       ("6000", "-1"),
@@ -48,14 +49,15 @@ test "a contract that can't be right is refused" {
       ("new mill", " "),
       (`"rain_counts":false,`, ""),
     ] {
-      expect trip.skipper.post("/voyages", good.replace(right, wrong)).status() == 400
+      expect parties.skipper.post("/voyages", good.replace(right, wrong)).status() == 400
     }
 
-    to_association = trip.skipper.post("/voyages", helpers.contract(trip.veghel.id, 1, "new"))
+    to_association =
+      parties.skipper.post("/voyages", with_all_terms("new").body(parties.veghel.id, 1))
     expect to_association.text_at("code") == "unknown_terminal"
-    expect trip.veghel.client.post("/voyages", good).status() == 403
+    expect parties.veghel.client.post("/voyages", good).status() == 403
     expect association().post("/voyages", good).status() == 403
-    expect trip.skipper.post("/voyages", good).status() == 201
-    expect trip.skipper.post("/voyages", good).text_at("code") == "duplicate"
+    expect parties.skipper.post("/voyages", good).status() == 201
+    expect parties.skipper.post("/voyages", good).text_at("code") == "duplicate"
   })
 }
