@@ -199,9 +199,7 @@ test "a terminal's stoppage can't be withdrawn onto another receiver that has a 
 
 test "once a slip is confirmed, rain that frees its time needs that terminal's release" {
   with_server(() => {
-    trip = new_trip(with_nights)
-    _ = trip.slip(trip.wheat, 500_000, "02 06:00", "02 16:00")
-    trip.confirm_all()
+    trip = new_trip(with_nights).unloaded()
     rain = trip.stoppage(trip.mill, "rain", "02 08:00", "02 12:00")
     expect helpers.act(trip.skipper, "withdraw", rain).text_at("code") == "delay_relied_on"
     expect trip.agreed_cents(0) == 30_000
@@ -223,9 +221,7 @@ test "once a slip is confirmed, rain that frees its time needs that terminal's r
 test "rain is relied on for keeping time out of dispute, but not if the contract's rain counts" {
   (rain_counts, is_in_dispute) = (each(true, false), each(true, false))
   with_server(() => {
-    trip = new_trip(Contract { ..with_nights, rain_counts })
-    _ = trip.slip(trip.wheat, 500_000, "02 06:00", "02 16:00")
-    trip.confirm_all()
+    trip = new_trip(Contract { ..with_nights, rain_counts }).unloaded()
     if is_in_dispute {
       crane = trip.stoppage(trip.mill, "terminal", "02 08:00", "02 12:00")
       _ = helpers.act(trip.veghel.client, "dispute", crane)
@@ -302,7 +298,7 @@ test "clearing a shortage doesn't let a terminal's stoppage be withdrawn" {
 
 test "releasing a barge's delay doesn't release rain for the same hours" {
   with_server(() => {
-    trip = new_trip(plain).signed_by_mill()
+    trip = new_trip(plain).unloaded()
     delay = trip.stoppage(trip.mill, "barge", "02 08:00", "02 12:00")
     for action in ["confirm", "release"] { _ = helpers.act(trip.veghel.client, action, delay) }
     rain = trip.stoppage(trip.mill, "rain", "02 08:00", "02 12:00")

@@ -2,7 +2,7 @@ import keys
 import tasks
 import server/scenarios { Reply, kill, start, wait }
 import ./contracts { pair_with_nights, with_all_terms, with_nights }
-import ./helpers { Trip, act, new_trip, with_server }
+import ./helpers { Trip, act, closed_with_broken_crane, new_trip, with_server }
 
 with scenarios
 with Keys, keys.KeyChecks = helpers.server_keys()
@@ -11,8 +11,7 @@ fn closed_trip() -> Trip {
   trip = new_trip()
   trip.unload_slowly()
   trip.confirm_all()
-  expect trip.close().status() == 200
-  trip
+  trip.closed()
 }
 
 fn mills_claim(trip: Trip) -> (Int, Int) { trip.claims()[0] }
@@ -165,20 +164,9 @@ test "whatever fails during closing, the voyage has its claims exactly if it's c
 
 // ## A terminal's stoppage shows where the barge lay
 
-fn with_broken_crane(answer: Str) -> (Trip, Reply) {
-  trip = new_trip(pair_with_nights)
-  trip.unload_brewery_first()
-  _ = trip.unload_mill_last()
-  trip.confirm_all()
-  crane = trip.broken_crane()
-  expect act(trip.lieshout.client, answer, crane).status() == 200
-  expect trip.close().status() == 200
-  (trip, crane)
-}
-
 test "a receiver pays for its own terminal's stoppage, and not for another's" {
   with_server(() => {
-    (trip, _) = with_broken_crane("confirm")
+    (trip, _) = closed_with_broken_crane("confirm")
     expect trip.claims() == [(6_000, 0), (72_000, 0)]
     shown = trip.statement()
     expect [0, 1].map(i => shown.int_at("deliveries.{i}.minutes.counted")) == [300, 960]
@@ -188,7 +176,7 @@ test "a receiver pays for its own terminal's stoppage, and not for another's" {
 test "after closing, a terminal's disputed stoppage can only be confirmed or conceded" {
   is_confirmed = each(true, false)
   with_server(() => {
-    (trip, crane) = with_broken_crane("dispute")
+    (trip, crane) = closed_with_broken_crane("dispute")
     terminal = trip.lieshout.client
     expect act(terminal, "release", crane).text_at("code") == "voyage_closed"
     expect act(trip.skipper, "withdraw", crane).text_at("code") == "voyage_closed"

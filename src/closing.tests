@@ -173,25 +173,19 @@ test "closing and any other write end as if one came first, however their tasks 
 
 // ## Two voyages of one barge
 
-// Gives notice and begins unloading at the same time.
-fn unloaded(take trip: Trip, from: Str, to: Str) -> Trip {
-  _ = trip.notice(trip.mill, from)
-  _ = trip.slip(trip.wheat, 500_000, from, to)
-  trip.confirm_all()
-  trip
-}
-
+// The mill has given notice at 06:00, and owes 540 euros for unloading from then until 16:00.
 fn closed_on_monday(reference: Str = "26-01") -> Trip {
-  trip = unloaded(new_trip(with_nights.named(reference)), "02 06:00", "02 16:00")
-  expect trip.close().status() == 200
-  expect trip.claims() == [(54_000, 0)]
+  trip = new_trip(with_nights.named(reference))
+  _ = act(trip.veghel.client, "confirm", trip.notice(trip.mill, "02 06:00"))
+  expect trip.unloaded().closed().claims() == [(54_000, 0)]
   trip
 }
 
 test "a voyage that shares time with a closed one closes only once that's a barge's delay" {
   with_server(() => {
     first = closed_on_monday()
-    second = unloaded(first.again(with_nights.named("26-02", "VERTROUWEN")), "02 06:00", "02 18:00")
+    second = first.again(with_nights.named("26-02", "VERTROUWEN")).unloaded("02 06:00", "02 18:00")
+    _ = act(second.veghel.client, "confirm", second.notice(second.mill, "02 06:00"))
     refused = second.close()
     expect refused.status() == 409
     expect refused.text_at("code") == "overlapping_voyage"
@@ -209,10 +203,10 @@ test "a voyage that shares time with a closed one closes only once that's a barg
 test "a voyage may begin as the last one ends, but not a minute sooner" {
   with_server(() => {
     first = closed_on_monday()
-    early = unloaded(first.again(with_nights.named("26-02")), "02 15:59", "02 18:00")
+    early = first.again(with_nights.named("26-02")).unloaded("02 15:59", "02 18:00")
     expect early.close().text_at("code") == "overlapping_voyage"
 
-    next = unloaded(first.again(with_nights.named("26-03")), "02 16:00", "02 18:00")
+    next = first.again(with_nights.named("26-03")).unloaded("02 16:00", "02 18:00")
     expect next.close().status() == 200
     expect next.claims() == [(6_000, 0)]
   })
@@ -222,7 +216,7 @@ test "another barge's voyage isn't compared, and nor is another skipper's" {
   with_server(() => {
     first = closed_on_monday()
     for other in [first.again(with_nights.named("26-02", "Hoop")), new_trip(with_nights, "bo")] {
-      expect unloaded(other, "02 06:00", "02 18:00").close().status() == 200
+      expect other.unloaded("02 06:00", "02 18:00").close().status() == 200
       expect other.claims() == [(66_000, 0)]
     }
   })
@@ -230,15 +224,15 @@ test "another barge's voyage isn't compared, and nor is another skipper's" {
 
 test "a barge is the same whatever apostrophes, hyphens or spaces its name is typed with" {
   with_server(() => {
-    first = new_trip(plain.named("first", "'t Hof")).signed_by_mill()
+    first = new_trip(plain.named("first", "'t Hof")).unloaded()
     expect first.close().status() == 200
     for name in ["\u{2019}t Hof", "\u{b4}t Hof", "t-hof", "'t  Hof", "'t\u{a0}Hof"] {
-      expect summary(first.again(plain.named(name, name)).signed_by_mill().close())
+      expect summary(first.again(plain.named(name, name)).unloaded().close())
         == "overlapping_voyage"
     }
 
     others = ["'t Hof 2", "'t Höf", "***", "---"].map(
-      name => first.again(plain.named(name, name)).signed_by_mill()
+      name => first.again(plain.named(name, name)).unloaded()
     )
     for other in others { expect other.close().status() == 200 }
     expect summary(others[0].correct(`{"barge": "T HOF"}`)) == "overlapping_voyage"
@@ -250,7 +244,7 @@ test "a barge is the same whatever apostrophes, hyphens or spaces its name is ty
 test "the refusal has the closed voyage's reference as it was typed" {
   reference: Text = each(`"Maas" \ {reference} é`, "🚢".repeat(100))
   with_server(() => {
-    second = unloaded(closed_on_monday(reference).again(with_nights), "02 06:00", "02 07:00")
+    second = closed_on_monday(reference).again(with_nights).unloaded("02 06:00", "02 07:00")
     expect second.close().text_at("error")
       == "Voyage {reference} has counted or disputed some of the same time."
   })
@@ -273,9 +267,7 @@ test "of two voyages that share time, just one closes, however their closings ov
   lead = each(-12..=12)
   with_server(() => {
     parties = new_parties()
-    trips = ["26-01", "26-02"].map(
-      it => unloaded(parties.trip(with_nights.named(it)), "02 06:00", "02 16:00")
-    )
+    trips = ["26-01", "26-02"].map(it => parties.trip(with_nights.named(it)).unloaded())
     replies = helpers.overlap(lead, i => trips[i].close())
     expect replies.map(summary).sorted() == ["200", "overlapping_voyage"]
     expect parties.skipper.get("/claims").int_at("items.size") == 1

@@ -102,17 +102,6 @@ test "only its own skipper can correct a voyage" {
 
 // ## Closed voyages
 
-fn unloaded(take trip: Trip, from: Str = "02 06:00", to: Str = "02 16:00") -> Trip {
-  expect act(trip.veghel.client, "confirm", trip.slip(trip.wheat, 500_000, from, to)).status()
-    == 200
-  trip
-}
-
-fn closed(take trip: Trip) -> Trip {
-  expect trip.close().status() == 200
-  trip
-}
-
 // All that shows neither the reference nor the barge.
 fn records_of(trip: Trip) -> List<Text> {
   [
@@ -124,7 +113,7 @@ fn records_of(trip: Trip) -> List<Text> {
 
 test "a closed voyage's claim gets the new names, and nothing else changes" {
   with_server(() => {
-    trip = unloaded(new_trip(mistyped))
+    trip = new_trip(mistyped).unloaded()
     crane = trip.disputed(trip.stoppage(trip.mill, "terminal", "02 08:00", "02 12:00"))
     closing = trip.close()
     expect trip.claims() == [(30_000, 24_000)]
@@ -156,9 +145,9 @@ test "a closed voyage's claim gets the new names, and nothing else changes" {
 test "a closed voyage can't take the name of a barge that has priced some of its time" {
   barge = each("Vertrouwen", " VERTROUWEN")
   with_server(() => {
-    first = closed(unloaded(new_trip(with_nights)))
+    first = new_trip(with_nights).unloaded().closed()
     body = json.object().text("reference", "27-01").text("barge", barge).finish()
-    early = closed(unloaded(first.again(mistyped), "02 15:59", "02 18:00"))
+    early = first.again(mistyped).unloaded("02 15:59", "02 18:00").closed()
     refused = early.correct(body)
     expect summary(refused) == "overlapping_voyage"
     expect refused.text_at("error").starts_with("Voyage 26-01 ")
@@ -166,28 +155,28 @@ test "a closed voyage can't take the name of a barge that has priced some of its
     expect summary(first.correct(`{"barge": "Vertrouwn"}`)) == "overlapping_voyage"
 
     expect early.correct(`{"barge": "Hoop"}`).status() == 200
-    next = closed(
-      unloaded(first.again(Contract { ..mistyped, reference: "27-11" }), "02 16:00", "02 18:00")
-    )
+    next = first.again(Contract { ..mistyped, reference: "27-11" })
+      .unloaded("02 16:00", "02 18:00")
+      .closed()
     expect next.correct(body).status() == 200
   })
 }
 
 test "a taken reference is refused before an overlap, and another skipper's barge isn't compared" {
   with_server(() => {
-    first = closed(unloaded(new_trip(with_nights)))
+    first = new_trip(with_nights).unloaded().closed()
     body = `{"reference": "26-01", "barge": "Vertrouwen"}`
-    expect summary(closed(unloaded(first.again(mistyped))).correct(body)) == "duplicate"
-    expect closed(unloaded(new_trip(mistyped, "bo"))).correct(body).status() == 200
+    expect summary(first.again(mistyped).unloaded().closed().correct(body)) == "duplicate"
+    expect new_trip(mistyped, "bo").unloaded().closed().correct(body).status() == 200
   })
 }
 
 test "shared time that's in dispute stands in a correction's way until it's conceded" {
   with_server(() => {
-    first = closed(unloaded(new_trip(with_nights)))
-    second = unloaded(first.again(mistyped), "02 15:00", "02 18:00")
+    first = new_trip(with_nights).unloaded().closed()
+    second = first.again(mistyped).unloaded("02 15:00", "02 18:00")
     crane = second.disputed(second.stoppage(second.mill, "terminal", "02 15:00", "02 16:00"))
-    expect summary(closed(second).correct(`{"barge": "Vertrouwen"}`)) == "overlapping_voyage"
+    expect summary(second.closed().correct(`{"barge": "Vertrouwen"}`)) == "overlapping_voyage"
     _ = act(second.skipper, "concede", crane)
     expect second.correct(`{"barge": "Vertrouwen"}`).status() == 200
   })
@@ -195,8 +184,8 @@ test "shared time that's in dispute stands in a correction's way until it's conc
 
 test "an open voyage can take any barge's name, and closing goes by the names as they are then" {
   with_server(() => {
-    first = closed(unloaded(new_trip(mistyped)))
-    second = unloaded(first.again(with_nights.named("26-01", "Hoop")))
+    first = new_trip(mistyped).unloaded().closed()
+    second = first.again(with_nights.named("26-01", "Hoop")).unloaded()
     expect first.correct(`{"reference": "27-01", "barge": "Vertrouwen"}`).status() == 200
     expect second.correct(`{"barge": "Vertrouwen"}`).status() == 200
     expect second.close().text_at("error").starts_with("Voyage 27-01 ")
@@ -225,11 +214,11 @@ test "just one voyage gets a reference or a barge's time, however the requests o
   set_time_limit(5m)
   (rival, lead) = (each(Rival.all), each(-12..=12))
   with_server(() => {
-    trip = closed(unloaded(new_trip(mistyped)))
+    trip = new_trip(mistyped).unloaded().closed()
     other = if rival == :correct_barge {
-      closed(unloaded(trip.again(with_nights.named("26-01", "Hoop"))))
+      trip.again(with_nights.named("26-01", "Hoop")).unloaded().closed()
     } else {
-      unloaded(trip.again(with_nights))
+      trip.again(with_nights).unloaded()
     }
 
     body = `{"reference": "27-01", "barge": "Vertrouwen"}`
@@ -258,7 +247,7 @@ test "a voyage doesn't both close and join a barge that shares its time, however
   set_time_limit(5m)
   lead = each(-12..=12)
   with_server(() => {
-    trip = unloaded(closed(unloaded(new_trip(with_nights))).again(mistyped))
+    trip = new_trip(with_nights).unloaded().closed().again(mistyped).unloaded()
     body = `{"barge": "Vertrouwen"}`
     replies = helpers.overlap(lead, i => if i == 0 { trip.correct(body) } else { trip.close() })
     expect replies.map(summary).sorted() == ["200", "overlapping_voyage"]
@@ -269,7 +258,7 @@ test "corrections of a voyage's two fields are both kept, however they overlap" 
   set_time_limit(5m)
   lead = each(-12..=12)
   with_server(() => {
-    trip = closed(unloaded(new_trip(mistyped)))
+    trip = new_trip(mistyped).unloaded().closed()
     bodies = [`{"reference": "27-01"}`, `{"barge": "Vertrouwen"}`]
     expect helpers.overlap(lead, i => trip.correct(bodies[i])).map(summary) == ["200", "200"]
     expect names_of(trip) == ("27-01", "Vertrouwen")

@@ -290,8 +290,8 @@ test "a voyage that an older build closed can be corrected, and keeps its old ru
 
 test "two look-alike voyages that were closed with the same time keep it, and can be corrected" {
   with_server(() => {
-    first = new_trip(plain.named("26-01", "'t Hof")).signed_by_mill()
-    trips = [first, first.again(plain.named("26-02", "Hoop")).signed_by_mill()]
+    first = new_trip(plain.named("26-01", "'t Hof")).unloaded()
+    trips = [first, first.again(plain.named("26-02", "Hoop")).unloaded()]
     for trip in trips { expect trip.close().status() == 200 }
     expect_allowed("update voyage set barge = {"\u{2019}t Hof"} where barge = 'Hoop'")
 
@@ -305,9 +305,7 @@ test "two look-alike voyages that were closed with the same time keep it, and ca
 
 test "time stays in dispute until each stoppage over it is settled, and payments stay" {
   with_server(() => {
-    trip = new_trip(with_nights)
-    _ = trip.slip(trip.wheat, 500_000, "02 06:00", "02 16:00")
-    trip.confirm_all()
+    trip = new_trip(with_nights).unloaded()
     first = trip.disputed(trip.stoppage(trip.mill, "terminal", "02 08:00", "02 12:00"))
     second = trip.disputed(trip.stoppage(trip.mill, "terminal", "02 12:00", "02 14:00"))
     expect_allowed(

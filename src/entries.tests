@@ -91,7 +91,7 @@ test "a slip that's sent again after a lost reply is entered once" {
 
 test "a terminal's stoppage can begin as another ends, but can't share a minute with it" {
   with_server(() => {
-    trip = new_trip(plain).signed_by_mill()
+    trip = new_trip(plain).unloaded()
     _ = trip.stoppage(trip.mill, "terminal", "02 08:00", "02 12:00")
     trip.confirm_all()
     for (from, to, reply) in [
@@ -119,7 +119,7 @@ test "a terminal's stoppage keeps its time on all of that terminal's deliveries 
     expect summary(trip.stoppage(trip.brewery, "terminal", "02 08:00", "02 12:00")) == "duplicate"
     expect trip.stoppage(trip.brewery, "rain", "02 08:00", "02 12:00").status() == 201
 
-    other = trip.again(plain.named("26-02")).signed_by_mill()
+    other = trip.again(plain.named("26-02")).unloaded()
     expect other.stoppage(other.mill, "terminal", "02 08:00", "02 12:00").status() == 201
 
     _ = act(trip.veghel.client, "release", first)

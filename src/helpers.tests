@@ -108,13 +108,6 @@ pub fn Trip.parties(self) -> Parties {
 // Adds another voyage for the same parties.
 pub fn Trip.again(self, contract: Contract) -> Trip { @parties().trip(contract) }
 
-// The mill has signed for all of its cargo, and owes 600 euros under the plain contract.
-pub fn Trip.signed_by_mill(self) -> Trip {
-  _ = @slip(@wheat, 1_000, "02 06:00", "02 16:00")
-  @confirm_all()
-  self
-}
-
 // ## Requests
 
 // Turns "22 08:00" into that Dutch time on the 22nd of the month of loading. 22 February 2027 and
@@ -194,30 +187,6 @@ pub fn Trip.agreed_cents(self, delivery: Int) -> Int {
 // Each delivery's agreed and disputed cents, as the statement shows them.
 pub fn Trip.amounts(self) -> List<(Int, Int)> { amounts_in(@statement(), "deliveries") }
 
-// For `with_all_terms`. The mill's clock starts on Monday at 08:00, and Tuesday is a holiday. It
-// finishes on Wednesday at 10:00, after 14 working hours. The brewery has been waiting since Monday
-// too, and finishes 6 hours after the mill. So they owe for 8 hours and for 2.
-pub fn Trip.unload_slowly(self) {
-  expect @notice(@mill, "22 07:00").status() == 201
-  expect @notice(@brewery, "22 12:00").status() == 201
-  expect @slip(@wheat, 500_000, "22 14:00", "22 18:00").status() == 201
-  expect @slip(@rye, 100_000, "24 09:00", "24 10:00").status() == 201
-  expect @slip(@barley, 400_000, "24 13:00", "24 16:00").status() == 201
-}
-
-// For `pair_with_nights`. The mill gave notice first, but the barge lay a day at the brewery's
-// broken crane. This enters and confirms all but that stoppage and the mill's slip.
-pub fn Trip.unload_brewery_first(self) {
-  _ = @notice(@mill, "02 06:00")
-  _ = @notice(@brewery, "02 07:00")
-  _ = @slip(@barley, 250_000, "02 07:00", "02 09:00")
-  _ = @slip(@barley, 250_000, "03 09:00", "03 11:00")
-  @confirm_all()
-}
-
-pub fn Trip.broken_crane(self) -> Reply { @stoppage(@brewery, "terminal", "02 09:00", "03 09:00") }
-pub fn Trip.unload_mill_last(self) -> Reply { @slip(@wheat, 500_000, "03 12:00", "03 15:00") }
-
 pub fn Trip.close(self) -> Reply { @skipper.post("/voyages/{@id}/close", "") }
 
 pub fn Trip.correct(self, body: Str) -> Reply { @skipper.patch("/voyages/{@id}", body) }
@@ -256,4 +225,56 @@ pub fn overlap(lead: Int, send: concurrent fn(Int) -> Reply) -> List<Reply> {
     wait(step * max(if i == 0 { -lead } else { lead }, 0))
     send(i)
   })
+}
+
+// ## Scenes that several files share
+
+// The mill has signed one slip for all of its wheat.
+pub fn Trip.unloaded(self, from: Str = "02 06:00", to: Str = "02 16:00") -> Trip {
+  slip = @slip(@wheat, @contract.deliveries[0].lines[0].loaded_kg, from, to)
+  expect act(@veghel.client, "confirm", slip).status() == 200
+  self
+}
+
+pub fn Trip.closed(self) -> Trip {
+  expect @close().status() == 200
+  self
+}
+
+// For `with_all_terms`. The mill's clock starts on Monday at 08:00, and Tuesday is a holiday. It
+// finishes on Wednesday at 10:00, after 14 working hours. The brewery has been waiting since Monday
+// too, and finishes 6 hours after the mill. So they owe for 8 hours and for 2.
+pub fn Trip.unload_slowly(self) {
+  expect @notice(@mill, "22 07:00").status() == 201
+  expect @notice(@brewery, "22 12:00").status() == 201
+  expect @slip(@wheat, 500_000, "22 14:00", "22 18:00").status() == 201
+  expect @slip(@rye, 100_000, "24 09:00", "24 10:00").status() == 201
+  expect @slip(@barley, 400_000, "24 13:00", "24 16:00").status() == 201
+}
+
+// For `pair_with_nights`. The mill gave notice first, but the barge lay a day at the brewery's
+// broken crane. This enters and confirms all but that stoppage and the mill's slip.
+pub fn Trip.unload_brewery_first(self) {
+  _ = @notice(@mill, "02 06:00")
+  _ = @notice(@brewery, "02 07:00")
+  _ = @slip(@barley, 250_000, "02 07:00", "02 09:00")
+  _ = @slip(@barley, 250_000, "03 09:00", "03 11:00")
+  @confirm_all()
+}
+
+pub fn Trip.broken_crane(self) -> Reply { @stoppage(@brewery, "terminal", "02 09:00", "03 09:00") }
+pub fn Trip.unload_mill_last(self) -> Reply { @slip(@wheat, 500_000, "03 12:00", "03 15:00") }
+
+// Closes that voyage once the brewery has given this answer about its crane. Returns the stoppage
+// too.
+pub fn closed_with_broken_crane(answer: Str) -> (Trip, Reply) {
+  trip = new_trip(contracts.pair_with_nights)
+  trip.unload_brewery_first()
+  _ = trip.unload_mill_last()
+  trip.confirm_all()
+  crane = act(trip.lieshout.client, answer, trip.broken_crane())
+  expect crane.status() == 200
+  expect trip.closed().claims()
+    == [(6_000, 0), if answer == "confirm" { (72_000, 0) } else { (0, 72_000) }]
+  (trip, crane)
 }

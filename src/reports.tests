@@ -55,8 +55,7 @@ fn awaiting() -> List<Int> {
 
 test "an unanswered entry is reported from 168 hours after it was entered, until it's ruled on" {
   with_server(() => {
-    trip = new_trip(pair_with_nights)
-    _ = act(trip.veghel.client, "confirm", trip.slip(trip.wheat, 500_000, "02 06:00", "02 16:00"))
+    trip = new_trip(pair_with_nights).unloaded()
     slip = trip.slip(trip.barley, 500_000, "03 06:00", "03 12:00")
     move_clock(168h - 1m)
     expect listed() == [] and awaiting() == [0, 0]

@@ -1,20 +1,19 @@
 import keys
 import server/scenarios { Reply, move_clock }
 import ./contracts { pair_with_nights, with_nights }
-import ./helpers { Trip, act, association, new_trip, reject, uphold, with_server }
+import ./helpers {
+  Trip, act, association, closed_with_broken_crane, new_trip, reject, summary, uphold, with_server,
+}
 
 with scenarios
 with Keys, keys.KeyChecks = helpers.server_keys()
 
-fn refusal(reply: Reply) -> (Int, Text) { (reply.status(), reply.text_at("code")) }
-
 test "a week after a slip went unanswered, the association can uphold it, and the voyage closes" {
   with_server(() => {
-    trip = new_trip(pair_with_nights)
-    _ = act(trip.veghel.client, "confirm", trip.slip(trip.wheat, 500_000, "02 06:00", "02 16:00"))
+    trip = new_trip(pair_with_nights).unloaded()
     slip = trip.slip(trip.barley, 500_000, "03 06:00", "03 12:00")
     move_clock(168h - 1m)
-    expect refusal(uphold(slip)) == (409, "too_early")
+    expect summary(uphold(slip)) == "too_early"
 
     move_clock(1m)
     for party in [trip.skipper, trip.lieshout.client] {
@@ -72,7 +71,7 @@ test "a rejected notice frees its place" {
     (trip, notice) = with_disputed_notice()
     expect reject(notice).text_at("status") == "withdrawn"
     expect trip.agreed_cents(0) == 18_000
-    expect refusal(uphold(notice)) == (409, "wrong_status")
+    expect summary(uphold(notice)) == "wrong_status"
     expect trip.notice(trip.mill, "03 06:00").status() == 201
   })
 }
@@ -102,7 +101,7 @@ test "a ruling ends a release, and takes both sides to undo" {
       act(terminal, "dispute", slip),
       reject(slip),
     ] {
-      expect refusal(refused) == (409, "wrong_status")
+      expect summary(refused) == "wrong_status"
     }
 
     expect act(terminal, "release", slip).status() == 200
@@ -117,36 +116,18 @@ test "an upheld slip relies on a stoppage, as one that its terminal confirmed do
     (trip, slip) = with_disputed_slip()
     stoppage = trip.stoppage(trip.mill, each("barge", "rain"), "02 07:00", "02 08:00")
     expect uphold(slip).status() == 200
-    expect refusal(act(trip.skipper, "withdraw", stoppage)) == (409, "delay_relied_on")
+    expect summary(act(trip.skipper, "withdraw", stoppage)) == "delay_relied_on"
   })
-}
-
-fn closed_with_disputed_crane() -> (Trip, Reply) {
-  trip = new_trip(pair_with_nights)
-  trip.unload_brewery_first()
-  _ = trip.unload_mill_last()
-  trip.confirm_all()
-  crane = act(trip.lieshout.client, "dispute", trip.broken_crane())
-  expect trip.close().status() == 200
-  expect trip.claims() == [(6_000, 0), (0, 72_000)]
-  (trip, crane)
 }
 
 test "a ruling after closing settles the disputed amount, and moves no other terminal's" {
   (outcome, status, cents) = each(("upheld", "confirmed", 72_000), ("rejected", "conceded", 0))
   with_server(() => {
-    (trip, crane) = closed_with_disputed_crane()
+    (trip, crane) = closed_with_broken_crane("dispute")
     expect helpers.rule(association(), outcome, crane).text_at("status") == status
     expect trip.claims() == [(6_000, 0), (cents, 0)]
-    expect refusal(uphold(crane)) == (409, "voyage_closed")
+    expect summary(uphold(crane)) == "voyage_closed"
   })
-}
-
-fn unloaded_on_monday() -> Trip {
-  trip = new_trip(with_nights)
-  _ = trip.slip(trip.wheat, 500_000, "02 06:00", "02 16:00")
-  trip.confirm_all()
-  trip
 }
 
 test "what the two sides have settled gets no ruling, however old it is" {
@@ -158,12 +139,16 @@ test "what the two sides have settled gets no ruling, however old it is" {
     _ = act(trip.skipper, "concede", crane)
     move_clock(168h)
     for refused in [reject(slip), uphold(slip, [`"kg":1`]), uphold(crane)] {
-      expect refusal(refused) == (409, "wrong_status")
+      expect summary(refused) == "wrong_status"
     }
   })
 }
 
 // ## Narrowing
+
+fn is_bad_ruling(reply: Reply) -> Bool {
+  reply.status() == 400 and reply.text_at("code") == "bad_ruling"
+}
 
 test "a notice that's upheld with a later time starts the clock then, and shows both" {
   with_server(() => {
@@ -207,7 +192,7 @@ test "the kilograms that a ruling takes off a slip are aboard again" {
       expect association().get("/reports/{report}").int_at("items.0.undelivered_kg") == 2_000
     }
 
-    expect refusal(trip.close()) == (409, "cargo_unaccounted")
+    expect summary(trip.close()) == "cargo_unaccounted"
     expect trip.shortage(trip.wheat, 2_001).status() == 409
     if is_short {
       expect trip.shortage(trip.wheat, 2_000).status() == 200
@@ -237,7 +222,7 @@ test "a slip can only be narrowed within its own weight and time" {
     }
 
     crossed = [trip.time_value("starts_at", "02 12:00"), trip.time_value("ends_at", "02 11:00")]
-    expect refusal(uphold(slip, crossed)) == (400, "bad_ruling")
+    expect is_bad_ruling(uphold(slip, crossed))
 
     own = [
       trip.time_value("starts_at", "02 06:00"),
@@ -255,13 +240,13 @@ test "a slip can only be narrowed within its own weight and time" {
 
 test "the rest of a narrowed stoppage is conceded, and stays with its own delivery" {
   with_server(() => {
-    (trip, crane) = closed_with_disputed_crane()
+    (trip, crane) = closed_with_broken_crane("dispute")
     for value in [
       trip.time_value("at", "02 10:00"),
       trip.time_value("ends_at", "03 09:01"),
       `"kg":1`,
     ] {
-      expect refusal(uphold(crane, [value])) == (400, "bad_ruling")
+      expect is_bad_ruling(uphold(crane, [value]))
     }
 
     expect uphold(crane, [trip.time_value("ends_at", "02 14:00")]).status() == 200
@@ -269,13 +254,13 @@ test "the rest of a narrowed stoppage is conceded, and stays with its own delive
     shown = trip.statement()
     expect ["counted", "conceded"].map(it => shown.int_at("deliveries.1.minutes.{it}"))
       == [540, 420]
-    expect refusal(uphold(crane)) == (409, "voyage_closed")
+    expect summary(uphold(crane)) == "voyage_closed"
   })
 }
 
 test "narrowed rain is rain for the part that's upheld, and conceded on both sides of it" {
   with_server(() => {
-    trip = unloaded_on_monday()
+    trip = new_trip(with_nights).unloaded()
     rain = trip.stoppage(trip.mill, "rain", "02 08:00", "02 12:00")
     move_clock(168h)
     _ = uphold(rain, [
@@ -290,7 +275,7 @@ test "narrowed rain is rain for the part that's upheld, and conceded on both sid
 
 test "a barge's delay stays free for all of its time, whatever the ruling" {
   with_server(() => {
-    trip = unloaded_on_monday()
+    trip = new_trip(with_nights).unloaded()
     delay = trip.disputed(trip.stoppage(trip.mill, "barge", "02 07:00", "02 12:00"))
     ruled = match each("upheld", "narrowed", "rejected") {
       "upheld" => uphold(delay)
@@ -310,7 +295,7 @@ test "of a ruling and an answer after closing just one is taken, and the claim f
   set_time_limit(5m)
   lead = each(-10..=10)
   with_server(() => {
-    (trip, crane) = closed_with_disputed_crane()
+    (trip, crane) = closed_with_broken_crane("dispute")
     replies = helpers.overlap(lead, i => if i == 0 {
       reject(crane)
     } else {
@@ -319,7 +304,7 @@ test "of a ruling and an answer after closing just one is taken, and the claim f
 
     is_ruled = trip.skipper.get("/entries").contains("ruling")
     (first, second) = if is_ruled { (0, 1) } else { (1, 0) }
-    expect replies[first].status() == 200 and refusal(replies[second]) == (409, "voyage_closed")
+    expect replies[first].status() == 200 and summary(replies[second]) == "voyage_closed"
     expect trip.claims() == [(6_000, 0), (if is_ruled { 0 } else { 72_000 }, 0)]
     if lead.abs() == 10 { expect is_ruled == (lead > 0) }
   })
@@ -337,7 +322,7 @@ test "of a ruling and a withdrawal, or of two rulings, just one is taken" {
 
     (first, second) = if replies[0].status() == 200 { (0, 1) } else { (1, 0) }
     expect trip.skipper.get("/entries").json_at("items.0") == replies[first].body
-    expect refusal(replies[second]) == (409, "wrong_status")
+    expect summary(replies[second]) == "wrong_status"
     if lead.abs() == 8 { expect (first == 0) == (lead > 0) }
   })
 }

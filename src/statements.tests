@@ -1,30 +1,19 @@
 import keys
 import server/scenarios { wait }
-import ./helpers { Trip, act, new_trip, with_server }
+import ./helpers { act, new_trip, with_server }
 
 with scenarios
 with Keys, keys.KeyChecks = helpers.server_keys()
-
-// The mill's and then the brewery's agreed and disputed amounts, in euros.
-fn euros(trip: Trip) -> List<(Int, Int)> {
-  shown = trip.statement()
-  [0, 1].map(
-    i => (
-      shown.int_at("deliveries.{i}.agreed_cents") / 100,
-      shown.int_at("deliveries.{i}.disputed_cents") / 100,
-    )
-  )
-}
 
 test "a receiver pays for its own working hours, and not for the time that it queued" {
   with_server(() => {
     trip = new_trip()
     trip.unload_slowly()
-    expect euros(trip) == [(0, 0), (0, 0)]
+    expect trip.amounts() == [(0, 0), (0, 0)]
     expect trip.statement().int_at("deliveries.0.cargo.0.unconfirmed_kg") == 500_000
 
     trip.confirm_all()
-    expect euros(trip) == [(480, 0), (120, 0)]
+    expect trip.amounts() == [(48_000, 0), (12_000, 0)]
     shown = trip.statement()
     expect shown.json_at("deliveries.0.minutes")
       == `{"counted":840,"disputed":0,"barge":0,"holiday":1440,"night":720,"conceded":0,"rain":0}`
@@ -46,16 +35,16 @@ test "rain and the barge's delays are free, and a disputed stoppage has its own 
     trip.confirm_all()
 
     _ = trip.stoppage(trip.mill, "barge", "24 09:30", "24 10:30")
-    expect euros(trip) == [(450, 0), (90, 0)]
+    expect trip.amounts() == [(45_000, 0), (9_000, 0)]
     _ = trip.stoppage(trip.mill, "rain", "22 08:00", "22 09:00")
-    expect euros(trip) == [(390, 0), (90, 0)]
+    expect trip.amounts() == [(39_000, 0), (9_000, 0)]
 
     crane = trip.stoppage(trip.mill, "terminal", "22 10:00", "22 12:00")
-    expect euros(trip) == [(390, 0), (90, 0)]
+    expect trip.amounts() == [(39_000, 0), (9_000, 0)]
     _ = act(trip.veghel.client, "dispute", crane)
-    expect euros(trip) == [(270, 120), (90, 0)]
+    expect trip.amounts() == [(27_000, 12_000), (9_000, 0)]
     _ = act(trip.skipper, "concede", crane)
-    expect euros(trip) == [(270, 0), (90, 0)]
+    expect trip.amounts() == [(27_000, 0), (9_000, 0)]
   })
 }
 
@@ -66,11 +55,11 @@ test "the clock runs while cargo is aboard, and a shortage stops it at the last 
     trip.confirm_all()
 
     // 10 hours on Friday, 12 on Saturday, none on Sunday and 4 on Monday, of which 4 are allowed.
-    expect euros(trip) == [(0, 0), (22 * 60, 0)]
+    expect trip.amounts() == [(0, 0), (22 * 6_000, 0)]
     wait(1h)
-    expect euros(trip) == [(0, 0), (23 * 60, 0)]
+    expect trip.amounts() == [(0, 0), (23 * 6_000, 0)]
     _ = trip.shortage(trip.barley, 1_000)
-    expect euros(trip) == [(0, 0), (60, 0)]
+    expect trip.amounts() == [(0, 0), (6_000, 0)]
   })
 }
 
@@ -86,15 +75,15 @@ test "a slip that's unanswered or disputed leaves the clock running" {
 
     // The mill has 10 hours on Friday, 10 on Saturday and 4 on Monday, of which 6 are allowed. The
     // brewery has only the 2 in which it was unloaded.
-    expect euros(trip) == [(18 * 60, 0), (0, 0)]
+    expect trip.amounts() == [(18 * 6_000, 0), (0, 0)]
     last = trip.slip(trip.rye, 100_000, "27 10:00", "27 12:00")
     if is_disputed {
       expect act(trip.veghel.client, "dispute", last).status() == 200
     }
 
-    expect euros(trip) == [(18 * 60, 0), (0, 0)]
+    expect trip.amounts() == [(18 * 6_000, 0), (0, 0)]
 
     _ = act(trip.veghel.client, "confirm", last)
-    expect euros(trip) == [(10 * 60, 0), (0, 0)]
+    expect trip.amounts() == [(10 * 6_000, 0), (0, 0)]
   })
 }
