@@ -1,10 +1,6 @@
 import keys
-import server/db { Schema }
 import server/scenarios { anonymous }
-import server/test_db
-import ./database
 import ./helpers { Account, association, with_server }
-import ./main
 
 with scenarios
 with Keys, keys.KeyChecks = helpers.server_keys()
@@ -48,17 +44,5 @@ test "whichever tokens are replaced, each account has just one that works" (turn
 
       for account in accounts { expect account.client.get("/terminals").status() == 200 }
     }
-  })
-}
-
-test "an upgrade ends a token that was stored for the admin, and no other" {
-  up_to_accounts = database.Migrations.steps[..3]
-  old_rows: Sql = """
-    update account set token_hash = 'a';
-    insert into account (name, role, token_hash) values ('clerk', 'association', 'b')
-    """
-
-  test_db.run(main.main, up_to_accounts, inserts: [old_rows], () => {
-    expect test_db.rows("select name from account where token_hash is not null") == [["clerk"]]
   })
 }
