@@ -365,6 +365,27 @@ test "a stoppage on the wrong delivery can be withdrawn once the right one is co
   })
 }
 
+test "a delivery's own unanswered stoppage lets another's be withdrawn, if its clock started first" {
+  with_server(() => {
+    trip = new_trip(plain_pair).unloaded("02 06:30", "02 07:00")
+    _ = trip.notice(trip.brewery, "02 06:00")
+    _ = trip.slip(trip.barley, 1_000, "02 14:00", "02 16:00")
+    trip.confirm_all()
+    mills = trip.stoppage(trip.mill, "terminal", "02 07:00", "02 14:00")
+    expect trip.amounts() == [(45_000, 0), (15_000, 0)]
+    expect trip.withdraw(mills) == "delay_relied_on"
+
+    own = trip.stoppage(trip.brewery, "terminal", "02 07:00", "02 14:00")
+    expect trip.amounts() == [(3_000, 0), (57_000, 0)]
+    expect trip.withdraw(mills) == "200"
+
+    // A dispute keeps that time out of the agreed amount.
+    expect helpers.act(trip.lieshout.client, "dispute", own).status() == 200
+    expect trip.withdraw(own) == "wrong_status"
+    expect trip.amounts() == [(3_000, 0), (15_000, 42_000)]
+  })
+}
+
 type Flaw = too_short | narrowed | released | disputed | is_rain
 
 test "it stays if the right one doesn't stand, confirmed and unreleased, for all of its time" {

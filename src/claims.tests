@@ -1,7 +1,7 @@
 import keys
 import tasks
 import server/scenarios { Reply, kill, start, wait }
-import ./contracts { pair_with_nights, with_all_terms, with_nights }
+import ./contracts { pair_with_nights, plain, with_all_terms, with_nights }
 import ./helpers { Trip, act, closed_with_broken_crane, new_trip, with_server }
 
 with scenarios
@@ -139,6 +139,28 @@ test "payments are recorded once each, up to the agreed amount" {
     expect trip.skipper.delete("/payments/{first.int_at("id")}").status() == 204
     expect trip.skipper.get("/claims?terminal_id={trip.lieshout.id}").int_at("items.0.unpaid_cents")
       == 5_000
+  })
+}
+
+test "only its skipper deletes a payment, which frees its amount and its reference" {
+  with_server(() => {
+    trip = new_trip(plain).unloaded().closed()
+    unpaid = "/claims?only_unpaid=true"
+    path = "/payments/{trip.pay(trip.mill, 60_000, "B-1").int_at("id")}"
+    expect trip.skipper.get(unpaid).int_at("items.size") == 0
+
+    for (client, status) in [
+      (trip.veghel.client, 403),
+      (helpers.add_account("bo", "skipper").client, 404),
+      (trip.skipper, 204),
+      (trip.skipper, 404),
+    ] {
+      expect client.delete(path).status() == status
+    }
+
+    expect trip.skipper.get(unpaid).int_at("items.0.unpaid_cents") == 60_000
+    expect trip.pay(trip.mill, 25_000, "B-1").status() == 201
+    expect trip.skipper.get(unpaid).int_at("items.0.unpaid_cents") == 35_000
   })
 }
 

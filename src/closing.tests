@@ -241,6 +241,32 @@ test "a barge is the same whatever apostrophes, hyphens or spaces its name is ty
   })
 }
 
+test "a barge's name is another's if a letter or digit differs, and not if only its punctuation does" {
+  with_server(() => {
+    first = new_trip(plain.named("first", "Hoop 1-2")).unloaded().closed()
+    for (name, reply) in [
+      ("Hoop 12", "overlapping_voyage"),
+      ("ms Hoop 12", "200"),
+      ("H0op 12", "200"),
+    ] {
+      expect summary(first.again(plain.named(name, name)).unloaded().close()) == reply
+    }
+  })
+}
+
+test "of several closed voyages that share its time, the refusal names the first that was entered" {
+  with_server(() => {
+    first = new_trip(plain.named("26-01")).unloaded("02 11:00", "02 16:00")
+    second = first.again(plain.named("26-02")).unloaded("02 06:00", "02 11:00")
+    third = first.again(plain.named("26-03")).unloaded()
+    for trip in [second, first] { expect trip.closed().claims() == [(30_000, 0)] }
+
+    refused = third.close()
+    expect summary(refused) == "overlapping_voyage"
+    expect refused.text_at("error").contains("26-01") and not refused.contains("26-02")
+  })
+}
+
 test "the refusal has the closed voyage's reference as it was typed" {
   reference: Text = each(`"Maas" \ {reference} é`, "🚢".repeat(100))
   with_server(() => {

@@ -100,6 +100,26 @@ test "only its own skipper can correct a voyage" {
   })
 }
 
+test "a contract that's sent again under its key gets its first reply, and undoes no correction" {
+  with_server(() => {
+    parties = helpers.new_parties()
+    keyed = helpers.Parties {
+      ..parties,
+      skipper: parties.skipper.with_header("idempotency-key", "k"),
+    }
+
+    first = keyed.send(plain.named("26-10"))
+    path = "/voyages/{first.int_at("voyage.id")}"
+    expect parties.skipper.patch(path, `{"reference": "26-11"}`).status() == 200
+
+    repeated = keyed.send(plain.named("26-10"))
+    expect repeated.status() == 201 and repeated.body == first.body
+    expect repeated.text_at("voyage.reference") == "26-10"
+    expect parties.skipper.get("/voyages").int_at("items.size") == 1
+    expect parties.skipper.get(path).text_at("voyage.reference") == "26-11"
+  })
+}
+
 // ## Closed voyages
 
 // All that shows neither the reference nor the barge.

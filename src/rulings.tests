@@ -1,6 +1,6 @@
 import keys
 import server/scenarios { Reply, move_clock }
-import ./contracts { pair_with_nights, with_nights }
+import ./contracts { pair_with_nights, plain, with_nights }
 import ./helpers {
   Trip, act, association, closed_with_broken_crane, new_trip, reject, summary, uphold, with_server,
 }
@@ -235,6 +235,21 @@ test "a slip can only be narrowed within its own weight and time" {
 
     expect uphold(slip, own).status() == 200
     expect trip.agreed_cents(0) == 54_000
+  })
+}
+
+test "a ruling's values are only compared with an entry that's open to one" {
+  with_server(() => {
+    trip = new_trip(plain)
+    slip = trip.slip(trip.wheat, 1_000, "02 06:00", "02 16:00")
+    too_heavy: List<Text> = [`"kg":1001`]
+    expect summary(uphold(slip, too_heavy)) == "too_early"
+    expect is_bad_ruling(uphold(trip.disputed(slip), too_heavy))
+    expect act(trip.veghel.client, "confirm", slip).status() == 200
+    expect summary(uphold(slip, too_heavy)) == "wrong_status"
+    expect trip.close().status() == 200
+    expect summary(uphold(slip, too_heavy)) == "voyage_closed"
+    expect trip.claims() == [(60_000, 0)]
   })
 }
 

@@ -1,6 +1,6 @@
 import keys
 import server/scenarios
-import ./contracts { with_all_terms }
+import ./contracts { Contract, plain, with_all_terms }
 import ./helpers { association, new_parties, new_trip, with_server }
 
 with scenarios
@@ -59,5 +59,24 @@ test "a contract that can't be right is refused" {
     expect association().post("/voyages", good).status() == 403
     expect parties.skipper.post("/voyages", good).status() == 201
     expect parties.skipper.post("/voyages", good).text_at("code") == "duplicate"
+  })
+}
+
+fn of_size(deliveries: Size, lines: Size) -> Contract {
+  mill = plain.deliveries[0]
+  delivery = contracts.Delivery { ..mill, lines: List.filled(lines, mill.lines[0]) }
+  Contract { ..plain, deliveries: List.filled(deliveries, delivery) }
+}
+
+test "a contract has from 1 to 50 deliveries, of 1 to 20 lines each" {
+  with_server(() => {
+    parties = new_parties()
+    for (deliveries, lines) in [(0, 1), (51, 1), (1, 0), (1, 21)] {
+      expect parties.send(of_size(deliveries, lines)).status() == 400
+    }
+
+    expect parties.skipper.get("/voyages").int_at("items.size") == 0
+    largest = parties.send(of_size(50, 20))
+    expect largest.status() == 201 and largest.int_at("lines.size") == 1_000
   })
 }
