@@ -8,6 +8,7 @@ import server/row_ids { Id }
 import server/verbs { Verbs }
 import ./access { Skipper, Voyages }
 import ./accounts { Name }
+import ./barges
 import ./ledger
 import ./overlaps
 import ./voyages { Voyage }
@@ -30,7 +31,7 @@ fn correct(skipper: Skipper, edit tx: Tx, id: Id<Voyages>, correction: Correctio
   // rows that were read after the change.
   claim if succeeds {
     any rename(_, _, named, _, new_barge) returned _ {
-      if named.closed_at is not none and not overlaps.is_same_barge(new_barge, named.barge) {
+      if named.closed_at is not none and not barges.is_same_barge(new_barge, named.barge) {
         overlaps.check returned _
       }
     }
@@ -53,7 +54,7 @@ fn correct(skipper: Skipper, edit tx: Tx, id: Id<Voyages>, correction: Correctio
 
   // Closing only compared it with the voyages of the barge that it named then. A refusal here rolls
   // back both fields.
-  if voyage.closed_at is not none and not overlaps.is_same_barge(barge, voyage.barge) {
+  if voyage.closed_at is not none and not barges.is_same_barge(barge, voyage.barge) {
     overlaps.check(edit tx, skipper, ledger.load(edit tx, skipper.party, id), Clock.now())
   }
 

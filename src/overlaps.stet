@@ -1,9 +1,9 @@
 // A barge is in one place at a time, so two of its voyages can't both put a price on a minute.
 import error
-import unicode
 import server/db { Tx }
 import server/row_ids { Id }
 import ./access { Skipper, Voyages }
+import ./barges
 import ./ledger { Ledger }
 import ./minutes { Span }
 import ./rules
@@ -93,34 +93,7 @@ fn closed_around(edit tx: Tx, skipper: Skipper, voyage: Voyage, spans: [Span]) -
     order by id
     """)
 
-  found.filter(it => is_same_barge(it.barge, voyage.barge))
-}
-
-// Names aren't compared in SQL, since what the database takes for a capital depends on its locale.
-pub fn is_same_barge(one: Str, other: Str) -> Bool { barge_key(one) == barge_key(other) }
-
-// A name's letters and digits, with their accents, or all of the name if it has none.
-fn barge_key(name: Str) -> Text {
-  whole = unicode.name_key(name)
-  var key = "", is_kept = false
-  for c in unicode.nfd(whole).chars {
-    if unicode.is_default_ignorable(c) { continue }
-
-    // An accent goes the way of the character that it's on.
-    if unicode.category(c) is not :nonspacing_mark | :spacing_mark {
-      is_kept = is_letter_or_digit(c)
-    }
-
-    if is_kept { key.push_char(c) }
-  }
-
-  if key.is_empty() { whole } else { key }
-}
-
-fn is_letter_or_digit(c: Char) -> Bool {
-  // Unicode calls some of these letters, but they look like apostrophes and loose accents.
-  if c is '\u{2b9}'..='\u{2ff}' { return false }
-  unicode.is_letter(c) or unicode.category(c) is :decimal_number | :letter_number | :other_number
+  found.filter(it => barges.is_same_barge(it.barge, voyage.barge))
 }
 
 // That's why `closed_around` may go by the entries.

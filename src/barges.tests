@@ -1,4 +1,4 @@
-// Which names are one barge's. A name is drawn as its letters, and then typed in some way.
+// A name is drawn as its letters, and then typed in some way.
 
 // Each row is another letter or digit, with three ways to type it. No one character is a j with an
 // acute accent.
