@@ -13,6 +13,7 @@ import ./entries { Entry, Kind, Note, Status }
 import ./ledger { Ledger }
 import ./minutes
 import ./pricing { Price }
+import ./reliance
 import ./rules
 import ./timesheet { Treatment }
 import ./voyages { Delivery, Voyage }
@@ -157,7 +158,7 @@ fn act(edit tx: Tx, party: Party, id: Id<Entries>, action: Action, reason: Text?
   var next = after(entry, action) else fail wrong_status()
   if action == :withdraw and entry.kind == :stoppage {
     books = ledger.load(edit tx, party, voyage.id)
-    if books.is_relied_on(entry, Clock.now()) {
+    if reliance.is_relied_on(books, entry, Clock.now()) {
       fail error.conflict(
         "A terminal that has confirmed a slip relies on this delay.",
         code: "delay_relied_on",

@@ -11,7 +11,7 @@ import ./minutes { Minute, Span, minute_of }
 import ./pricing { Price, Tally }
 import ./rules
 import ./runs { Run }
-import ./timesheet { Facts, Gain, Standing, Stoppage, Treatment, Wait }
+import ./timesheet { Facts, Standing, Stoppage, Treatment, Wait }
 import ./voyages { Delivery, Line, Voyage }
 
 pub data Ledger {
@@ -67,18 +67,18 @@ fn Balance.undelivered_kg(self) -> Int { @aboard_kg + @unconfirmed_kg }
 
 // ## Time
 
-fn span_of(entry: Entry) -> Span {
+pub fn span_of(entry: Entry) -> Span {
   Span { from: minute_of(entry.starts_at), to: minute_of(entry.ends_at) }
 }
 
-fn standing_span_of(entry: Entry) -> Span {
+pub fn standing_span_of(entry: Entry) -> Span {
   Span { from: minute_of(entry.standing_start()), to: minute_of(entry.standing_end()) }
 }
 
 // The clock starts when the notice period ends, or when unloading begins if that's sooner. It runs
 // until now if any cargo is undelivered, and otherwise until the last unloading ended. Only
 // confirmed notices and slips give it a time.
-fn Ledger.wait_for(self, delivery: Delivery, now: Moment) -> Wait {
+pub fn Ledger.wait_for(self, delivery: Delivery, now: Moment) -> Wait {
   claim @is_wait_for(result, delivery, now)
   claim result.unloadings.is_empty() != rules.has_confirmed_slip(self, delivery)
 
@@ -168,12 +168,12 @@ fn standing_of(status: entries.Status) -> Standing? {
   }
 }
 
-fn Ledger.terminal_of(self, entry: Entry) -> Int {
+pub fn Ledger.terminal_of(self, entry: Entry) -> Int {
   @deliveries.first_where(it => it.id == entry.delivery_id)?.terminal_id
     else panic("a voyage's entries are for its deliveries")
 }
 
-fn Ledger.facts(self, now: Moment) -> Facts {
+pub fn Ledger.facts(self, now: Moment) -> Facts {
   claim @has_facts(result, now)
 
   var stoppages = List<Stoppage>()
@@ -259,98 +259,4 @@ pub fn Ledger.reckon(self, now: Moment) -> List<Reckoning> {
   }
 
   reckonings
-}
-
-// ## Who relies on a stoppage
-
-// A signer is a delivery that has a confirmed slip, and whose terminal hasn't released the
-// stoppage.
-fn Ledger.is_signer(self, delivery: Delivery, stoppage: Entry) -> Bool {
-  claim result == rules.has_signed_with(self, delivery, stoppage)
-
-  if stoppage.is_released and @terminal_of(stoppage) == delivery.terminal_id { return false }
-  @entries.any(it => it.delivery_id == delivery.id and it.kind == :slip and it.status == :confirmed)
-}
-
-// The barge's delay stops every clock, and rain only those at its terminal.
-fn Ledger.is_on_a_signers_clock(self, stoppage: Entry, now: Moment) -> Bool {
-  claim result == rules.is_on_a_signers_clock(self, now, stoppage)
-
-  for delivery in @deliveries {
-    if (stoppage.cause == some(:barge) or @terminal_of(stoppage) == delivery.terminal_id)
-        and @is_signer(delivery, stoppage)
-        and @wait_for(delivery, now).runs_during(span_of(stoppage)) {
-      return true
-    }
-  }
-
-  false
-}
-
-// The time that each delivery would gain without the stoppage, even if it's free.
-fn Ledger.gains_without(self, stoppage: Entry, now: Moment) -> List<Gain> {
-  claim every gain in result { gain.holder < @deliveries.size }
-  claim every holder in 0..@deliveries.size {
-    every minute: Int {
-      timesheet.has_gain(result, holder, minute)
-        == rules.would_gain(self, now, stoppage, holder, minute)
-    }
-  }
-
-  rest = Ledger { ..self, entries: @entries.filter(it => it != stoppage) }
-  (before, later) = (@facts(now), rest.facts(now))
-  prove every holder in 0..@deliveries.size {
-    every minute: Int {
-      (timesheet.is_holder(later.waits, holder, minute)
-          and not timesheet.is_holder(before.waits, holder, minute))
-        == rules.would_gain(self, now, stoppage, holder, minute)
-    }
-  } by {
-    holders_agree(self, before, now, holder, minute)
-    holders_agree(rest, later, now, holder, minute)  // The same goes for the rest.
-  }
-
-  timesheet.gains(before.waits, later.waits)
-}
-
-// The time for which a delivery's terminal stands by a stoppage of its own on that delivery.
-fn Ledger.accepted_time(self, delivery: Delivery) -> List<Span> {
-  claim every minute: Int {
-    minutes.is_in(result, minute) == rules.has_accepted(self, delivery, minute)
-  }
-
-  var spans = List<Span>()
-  for entry in @entries {
-    if entry.delivery_id != delivery.id or entry.cause != some(:terminal) { continue }
-    if entry.status == :confirmed and not entry.is_released { spans.push(standing_span_of(entry)) }
-  }
-
-  spans
-}
-
-fn Ledger.spares_a_signer(self, stoppage: Entry, now: Moment) -> Bool {
-  claim result == rules.spares_a_signer(self, now, stoppage)
-
-  for gain in @gains_without(stoppage, now) {
-    delivery = @deliveries[gain.holder]
-    if @is_signer(delivery, stoppage) and not minutes.covers(@accepted_time(delivery), gain.span) {
-      return true
-    }
-  }
-
-  false
-}
-
-pub fn Ledger.is_relied_on(self, stoppage: Entry, now: Moment) -> Bool {
-  claim result == rules.is_relied_on(self, now, stoppage)
-
-  match stoppage.cause else panic("a stoppage has a cause") {
-    :barge => @is_on_a_signers_clock(stoppage, now)
-    :rain => not @voyage.terms.value.rain_counts and @is_on_a_signers_clock(stoppage, now)
-    :terminal => {
-      // With no lines, no cargo is undelivered, so the clocks stop as if the rest were short.
-      all_short = Ledger { ..self, lines: [] }
-      @spares_a_signer(stoppage, now) or all_short.spares_a_signer(stoppage, now)
-    }
-  }
 }

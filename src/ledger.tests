@@ -3,6 +3,7 @@
 import time { Date, TimeOfDay }
 import ./calendar { Night, Weekday }
 import ./entries { Kind, Ruling, Status }
+import ./reliance
 import ./timesheet { Cause }
 import ./voyages { Kilograms, Terms }
 
@@ -430,6 +431,6 @@ test "a ledger agrees with the model on whether rain or a terminal's stoppage is
   }
 
   books = Case { ..rest, drawn: rest.drawn + [stoppage] }.ledger()
-  expect books.is_relied_on(books.entries[rest.drawn.size], rest.moment(last_step * step))
+  expect reliance.is_relied_on(books, books.entries[rest.drawn.size], rest.moment(last_step * step))
     == rest.model_relies_on(stoppage)
 }

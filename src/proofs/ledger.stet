@@ -57,7 +57,7 @@ proof fn orders_agree(books: Ledger, facts: Facts, now: Moment, i: Int, j: Int, 
   }
 }
 
-proof fn holders_agree(books: Ledger, facts: Facts, now: Moment, holder: Int, minute: Int) {
+pub proof fn holders_agree(books: Ledger, facts: Facts, now: Moment, holder: Int, minute: Int) {
   require books.has_facts(facts, now), 0 <= holder < facts.waits.size
   claim timesheet.is_holder(facts.waits, holder, minute)
     == rules.has_minute(books, now, holder, minute)
