@@ -49,8 +49,8 @@ pub fn issue(edit tx: Tx, skipper: Skipper, books: Ledger, now: Moment) {
   insert(edit tx, skipper, amounts_due(books, now))
 }
 
-// Follows a late answer or ruling. `answers.late_answer_moves_claims_fairly` proves that one only
-// moves the claims at its own terminal, so the party can reach all that change.
+// Follows a late answer or ruling. `guarantees.late_answer_moves_claims_fairly` proves that one
+// only moves the claims at its own terminal, so the party can reach all that change.
 pub fn reprice(edit tx: Tx, party: Party, books: Ledger, now: Moment) {
   // It saves only what's due, and leaves out no claim that the party can reach.
   claim before update(_, _, amounts) {

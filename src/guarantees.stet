@@ -1,10 +1,17 @@
 // The harm that must never be done, said of the figures that `Ledger.reckon` returns. Nothing calls
 // these. They're proved for every ledger, however odd its rows are.
-part proofs/guarantees
+//
+// This file has the promises about one statement, and guarantees/ those about saved claims and
+// withdrawals. Two more stay beside the private code that they're about, at the ends of
+// rulings.stet and statements.stet.
+part guarantees/after_closing, guarantees/withdrawals
+part proofs/guarantees, proofs/after_closing, proofs/withdrawals
 
+import ./answers { is_late_answer }
 import ./entries { Entry }
 import ./ledger { Ledger, Reckoning }
 import ./minutes
+import ./pricing { Price }
 import ./rules
 import ./runs
 import ./timesheet { Treatment }

@@ -173,8 +173,8 @@ spec fn has_saved(before: Ledger, later: Ledger, entry: Entry, next: Entry) -> B
     and later.entries == before.entries.map(it => if it == entry { next } else { it })
 }
 
-// The voyage may be open or closed. `answers.late_answer_moves_claims_fairly` says what else holds
-// after closing.
+// The voyage may be open or closed. `guarantees.late_answer_moves_claims_fairly` says what else
+// holds after closing.
 pub proof fn ruling_moves_no_other_terminal(
   before: Ledger,
   later: Ledger,
