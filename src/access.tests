@@ -9,7 +9,7 @@ import ./helpers { Trip, act, new_trip, with_server }
 with scenarios
 with Keys, keys.KeyChecks = helpers.server_keys()
 
-// Gives the mill a stoppage of each standing. They all fall in the brewery's unloading, where
+// Gives the mill a stoppage of each status. They all fall in the brewery's unloading, where
 // they could show as breaks in its timesheet.
 fn add_stoppages(trip: Trip) -> Reply {
   terminal = trip.veghel.client

@@ -80,18 +80,18 @@ pub data Entry is Json, Row {
 
 pub Entry is row_ids.Searchable { skip ruling }
 
-// An entry's times and weight stand as they were entered, unless a ruling gives others.
-pub fn Entry.standing_start(self) -> Moment {
+// An entry's times and weight as ruled are those that were entered, unless a ruling gives others.
+pub fn Entry.start_as_ruled(self) -> Moment {
   ruling = @ruling?.value else return @starts_at
   ruling.at else ruling.starts_at else @starts_at
 }
 
-pub fn Entry.standing_end(self) -> Moment {
+pub fn Entry.end_as_ruled(self) -> Moment {
   ruling = @ruling?.value else return @ends_at
   ruling.at else ruling.ends_at else @ends_at
 }
 
-pub fn Entry.standing_kg(self) -> Kilograms? {
+pub fn Entry.kg_as_ruled(self) -> Kilograms? {
   ruling = @ruling?.value else return @kg
   ruling.kg else @kg
 }
@@ -160,12 +160,12 @@ fn add(
   voyage.check_is_open()
   check_times(event, voyage.loaded_at, Clock.now())
 
-  standing = row.required(tx.one<Int>("""
+  entry_count = row.required(tx.one<Int>("""
     select count(*) from {access.entries(party)}
     join {access.deliveries(party)} on delivery.id = entry.delivery_id
     where delivery.voyage_id = {voyage.id} and entry.status <> 'withdrawn'
     """))
-  if standing >= max_entries_per_voyage {
+  if entry_count >= max_entries_per_voyage {
     fail error.conflict("The voyage has as many entries as it can hold.", code: "too_many_entries")
   }
 

@@ -141,7 +141,7 @@ test "of two terminal's stoppages that share time, just one is entered, however 
   })
 }
 
-// What becomes of a stoppage once it's entered. Narrowing keeps its first hour.
+// What becomes of a stoppage once it's entered. Narrowing leaves its first hour.
 type Ending = unanswered | confirmed | disputed | conceded | rejected | narrowed | withdrawn
 type Hour = Int where 10 <= it < 16
 type Length = Int where 1 <= it <= 3
@@ -149,7 +149,7 @@ data Drawn { is_mill: Bool, from: Hour, length: Length, ending: Ending }
 
 fn Drawn.has(self, hour: Int) -> Bool { @from <= hour < @from + @length }
 
-fn Drawn.keeps(self, hour: Int) -> Bool {
+fn Drawn.counts(self, hour: Int) -> Bool {
   @ending is :unanswered | :confirmed or (@ending == :narrowed and hour == @from)
 }
 
@@ -182,7 +182,7 @@ test "a terminal's stoppage is refused only for shared time, and no other frees 
     _ = trip.slip(trip.wheat, 1_000, "02 10:00", "02 18:00")
     trip.confirm_all()
 
-    var standing = List<Drawn>()
+    var entered = List<Drawn>()
     for it in drawn {
       (delivery, terminal) = if it.is_mill {
         (trip.mill, trip.veghel)
@@ -193,21 +193,21 @@ test "a terminal's stoppage is refused only for shared time, and no other frees 
       entry = trip.stoppage(delivery, "terminal", "02 {it.from}:00", "02 {it.from + it.length}:00")
       if entry.status() == 201 {
         it.end(trip, terminal.client, entry)
-        if it.ending != :withdrawn { standing.push(it) }
+        if it.ending != :withdrawn { entered.push(it) }
       } else {
         expect summary(entry) == "duplicate"
-        expect standing.any(
+        expect entered.any(
           other => (is_one_terminal or other.is_mill == it.is_mill)
             and hours.any(hour => other.has(hour) and it.has(hour))
         )
       }
     }
 
-    // An hour is counted if it has no stoppage, or has one that keeps it.
-    at_its_terminal = standing.filter(it => it.is_mill or is_one_terminal)
+    // An hour is counted if it has no stoppage, or has one that leaves it counted.
+    at_its_terminal = entered.filter(it => it.is_mill or is_one_terminal)
     counted = hours.count(hour => {
       over = at_its_terminal.filter(it => it.has(hour))
-      over.is_empty() or over.any(it => it.keeps(hour))
+      over.is_empty() or over.any(it => it.counts(hour))
     })
 
     expect trip.agreed_cents(0) == 6_000 * counted

@@ -59,7 +59,7 @@ spec fn is_beyond_dispute(books: Ledger, now: Moment, delivery: Delivery, minute
       if rules.is_stoppage_during(entry, minute)
           and rules.terminal_of(books, entry) == some(delivery.terminal_id) {
         entry.status is :pending | :confirmed
-          and rules.stands_through(entry, minute)
+          and rules.lasts_through_as_ruled(entry, minute)
           and (entry.cause != some(:rain) or rain_counts)
       }
     }
@@ -121,15 +121,15 @@ pub proof fn nobody_pays_for_anothers_stoppage(
   }
 }
 
-// A stoppage stands as it was entered, but a notice or a slip needs its terminal's word.
-spec fn stands(entry: Entry) -> Bool { entry.kind == :stoppage or entry.status == :confirmed }
+// A stoppage takes effect once it's entered, but a notice or a slip needs its terminal's word.
+spec fn takes_effect(entry: Entry) -> Bool { entry.kind == :stoppage or entry.status == :confirmed }
 
-spec fn has_only_what_stands(books: Ledger, bare: Ledger) -> Bool {
+spec fn has_only_what_takes_effect(books: Ledger, bare: Ledger) -> Bool {
   bare.voyage.terms.value == books.voyage.terms.value
     and rules.has_holdups(bare) == rules.has_holdups(books)
     and bare.deliveries == books.deliveries
     and bare.lines == books.lines
-    and bare.entries == books.entries.filter(stands)
+    and bare.entries == books.entries.filter(takes_effect)
 }
 
 // Whatever notices and slips the skipper enters, each delivery has the time and the price that it
@@ -141,7 +141,7 @@ pub proof fn unconfirmed_entries_move_nothing(
   holder: Size,
 ) {
   require holder < books.deliveries.size
-  require has_only_what_stands(books, bare)
+  require has_only_what_takes_effect(books, bare)
   claim if books.reckon(now) returns shown and bare.reckon(now) returns without {
     shown[holder] == without[holder]
   }

@@ -11,7 +11,7 @@ import ./minutes { Minute, Span, minute_of }
 import ./pricing { Price, Tally }
 import ./rules
 import ./runs { Run }
-import ./timesheet { Facts, Standing, Stoppage, Treatment, Wait }
+import ./timesheet { Facts, StoppageStatus, Stoppage, Treatment, Wait }
 import ./voyages { Delivery, Line, Voyage }
 
 pub data Ledger {
@@ -50,7 +50,7 @@ pub fn Ledger.balance(self, line: Line) -> Balance {
   var unloaded_kg = 0, unconfirmed_kg = 0
   for entry in @entries {
     if entry.line_id != some(line.id) { continue }
-    kg = entry.standing_kg() else panic("an entry that has a line is a slip, with a weight")
+    kg = entry.kg_as_ruled() else panic("an entry that has a line is a slip, with a weight")
     match entry.status {
       :confirmed => unloaded_kg += kg
       :pending | :disputed => unconfirmed_kg += kg
@@ -71,8 +71,8 @@ pub fn span_of(entry: Entry) -> Span {
   Span { from: minute_of(entry.starts_at), to: minute_of(entry.ends_at) }
 }
 
-pub fn standing_span_of(entry: Entry) -> Span {
-  Span { from: minute_of(entry.standing_start()), to: minute_of(entry.standing_end()) }
+pub fn span_as_ruled(entry: Entry) -> Span {
+  Span { from: minute_of(entry.start_as_ruled()), to: minute_of(entry.end_as_ruled()) }
 }
 
 // The clock starts when the notice period ends, or when unloading begins if that's sooner. It runs
@@ -100,21 +100,21 @@ pub fn Ledger.wait_for(self, delivery: Delivery, now: Moment) -> Wait {
       any it in @entries {
         rules.is_confirmed_for(it, delivery)
           and it.kind == :slip
-          and rules.stands_from(it) == span.from
-          and rules.stands_until(it) == span.to
+          and rules.start_as_ruled(it) == span.from
+          and rules.end_as_ruled(it) == span.to
       }
     }
 
     invariant every it in @entries[..at] {
       if rules.is_confirmed_for(it, delivery) and it.kind == :slip {
         any span in unloadings {
-          rules.stands_from(it) == span.from and rules.stands_until(it) == span.to
+          rules.start_as_ruled(it) == span.from and rules.end_as_ruled(it) == span.to
         }
       }
     }
 
     if entry.delivery_id != delivery.id or entry.status != :confirmed { continue }
-    span = standing_span_of(entry)
+    span = span_as_ruled(entry)
     match entry.kind {
       :notice => starts.push(span.from + @voyage.terms.value.notice_hours * 60)
       :slip => {
@@ -158,8 +158,8 @@ fn Ledger.holdups_of(self, delivery: Delivery, clock_start: Minute) -> List<Span
   holdups
 }
 
-// A stoppage stands as the skipper entered it until the terminal disputes it.
-fn standing_of(status: entries.Status) -> Standing? {
+// A stoppage takes effect as soon as it's entered, without waiting for the terminal's answer.
+fn stoppage_status(status: entries.Status) -> StoppageStatus? {
   match status {
     :pending | :confirmed => :undisputed
     :disputed => :disputed
@@ -189,13 +189,13 @@ pub fn Ledger.facts(self, now: Moment) -> Facts {
     }
 
     cause = entry.cause else continue
-    standing = standing_of(entry.status) else continue
+    status = stoppage_status(entry.status) else continue
     stoppages.push(Stoppage {
       terminal_id: @terminal_of(entry),
       span: span_of(entry),
-      kept: standing_span_of(entry),
+      as_ruled: span_as_ruled(entry),
       cause,
-      standing,
+      status,
     })
   }
 

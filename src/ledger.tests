@@ -65,10 +65,10 @@ fn Drawn.ruled(self) -> Cuts {
   if @kind == :slip and (cuts.kg else 0) < @length { cuts } else { Cuts { ..cuts, kg: none } }
 }
 
-fn Drawn.ruled_from(self) -> Int { @from() + step * (@ruled().start else 0) }
-fn Drawn.ruled_to(self) -> Int { @to() - step * (@ruled().end else 0) }
-fn Drawn.ruled_kg(self) -> Kilograms { @length - (@ruled().kg else 0) }
-fn Drawn.keeps(self, minute: Int) -> Bool { @ruled_from() <= minute < @ruled_to() }
+fn Drawn.from_as_ruled(self) -> Int { @from() + step * (@ruled().start else 0) }
+fn Drawn.to_as_ruled(self) -> Int { @to() - step * (@ruled().end else 0) }
+fn Drawn.kg_as_ruled(self) -> Kilograms { @length - (@ruled().kg else 0) }
+fn Drawn.has_as_ruled(self, minute: Int) -> Bool { @from_as_ruled() <= minute < @to_as_ruled() }
 
 type State = open | closed | closed_before_holdups
 
@@ -95,7 +95,7 @@ fn Case.moment(self, minute: Int) -> Moment {
 fn Case.slip_kg(self, line: Int, statuses: [Status]) -> Int {
   @drawn
     .filter(it => it.line == line and it.kind == :slip and statuses.has(it.status))
-    .sum(it => it.ruled_kg())
+    .sum(it => it.kg_as_ruled())
 }
 
 fn Case.terms(self) -> Terms {
@@ -122,14 +122,14 @@ fn Case.terms(self) -> Terms {
 
 fn Case.ruling(self, it: Drawn) -> json.AsText<Ruling>? {
   if it.cuts is none or it.status is :pending | :disputed { return none }
-  from = it.ruled().start.map(_ => @moment(it.ruled_from()))
+  from = it.ruled().start.map(_ => @moment(it.from_as_ruled()))
   json.AsText(Ruling {
     outcome: if it.status == :conceded { :rejected } else { :upheld },
     reason: "r",
     at: if it.kind == :notice { from } else { none },
     starts_at: if it.kind == :notice { none } else { from },
-    ends_at: it.ruled().end.map(_ => @moment(it.ruled_to())),
-    kg: it.ruled().kg.map(_ => it.ruled_kg()),
+    ends_at: it.ruled().end.map(_ => @moment(it.to_as_ruled())),
+    kg: it.ruled().kg.map(_ => it.kg_as_ruled()),
     ruled_by: 1,
     ruled_at: @moment(last_step * step),
   })
@@ -215,10 +215,10 @@ fn Case.model_waiting(self, minute: Int, is_all_short: Bool = false) -> List<(In
 
       if it.kind == :slip and it.status is :pending | :disputed { is_undelivered = true }
       if it.status != :confirmed { continue }
-      start = it.ruled_from() + if it.kind == :notice { 60 * @notice_hours } else { 0 }
+      start = it.from_as_ruled() + if it.kind == :notice { 60 * @notice_hours } else { 0 }
       if start <= minute { started = min(started else start, start) }
-      if it.kind == :slip and minute < it.ruled_to() { has_more = true }
-      if it.kind == :slip and it.keeps(minute) { is_unloading = true }
+      if it.kind == :slip and minute < it.to_as_ruled() { has_more = true }
+      if it.kind == :slip and it.has_as_ruled(minute) { is_unloading = true }
     }
 
     since = started else continue
@@ -256,7 +256,7 @@ fn Case.model_treatment(self, holder: Int, minute: Int) -> Treatment {
     if @terminals[it.delivery()] != @terminals[holder] { continue }
     if it.status == :disputed {
       reasons.push(:disputed)
-    } else if it.status == :conceded or not it.keeps(minute) {
+    } else if it.status == :conceded or not it.has_as_ruled(minute) {
       reasons.push(:conceded)
     } else if it.cause == :rain and not @rain_counts {
       reasons.push(:rain)
@@ -368,14 +368,14 @@ data Repeat { line: LineNumber, cuts: Cuts?, is_released: Bool }
 // Whether a delivery that has a confirmed slip, at a terminal that hasn't released the stoppage,
 // would rely on it if it were added.
 fn Case.model_relies_on(self, stoppage: Drawn) -> Bool {
-  kept = Case { ..self, drawn: @drawn + [stoppage] }
+  with_stoppage = Case { ..self, drawn: @drawn + [stoppage] }
   for delivery in 0..3 {
     is_its_terminal = @terminals[delivery] == @terminals[stoppage.delivery()]
     has_signed =
       @drawn.any(it => it.delivery() == delivery and it.kind == :slip and it.status == :confirmed)
     if not has_signed or (stoppage.is_released and is_its_terminal) { continue }
 
-    own = @drawn.filter(
+    taken_over = @drawn.filter(
       it => it.delivery() == delivery
         and it.kind == :stoppage
         and it.cause == :terminal
@@ -389,10 +389,10 @@ fn Case.model_relies_on(self, stoppage: Drawn) -> Bool {
           and stoppage.has(minute)
           and @model_waiting(minute).any(it => it.2 == delivery)
       } else {
-        not own.any(it => it.keeps(minute))
+        not taken_over.any(it => it.has_as_ruled(minute))
           and [false, true].any(
             is_all_short => @model_holder(minute, is_all_short) == some(delivery)
-              and kept.model_holder(minute, is_all_short) != some(delivery)
+              and with_stoppage.model_holder(minute, is_all_short) != some(delivery)
           )
       }
 

@@ -58,17 +58,18 @@ fn gains_without(books: Ledger, stoppage: Entry, now: Moment) -> List<Gain> {
   timesheet.gains(before.waits, later.waits)
 }
 
-// The time for which a delivery's terminal stands by a stoppage of its own on that delivery.
-fn accepted_time(books: Ledger, delivery: Delivery) -> List<Span> {
+// A delivery has taken over the time, as ruled, of its own confirmed, unreleased `terminal`
+// stoppages.
+fn time_taken_over(books: Ledger, delivery: Delivery) -> List<Span> {
   claim every minute: Int {
-    minutes.is_in(result, minute) == rules.has_accepted(books, delivery, minute)
+    minutes.is_in(result, minute) == rules.has_taken_over(books, delivery, minute)
   }
 
   var spans = List<Span>()
   for entry in books.entries {
     if entry.delivery_id != delivery.id or entry.cause != some(:terminal) { continue }
     if entry.status == :confirmed and not entry.is_released {
-      spans.push(ledger.standing_span_of(entry))
+      spans.push(ledger.span_as_ruled(entry))
     }
   }
 
@@ -81,7 +82,7 @@ fn spares_a_signer(books: Ledger, stoppage: Entry, now: Moment) -> Bool {
   for gain in gains_without(books, stoppage, now) {
     delivery = books.deliveries[gain.holder]
     if is_signer(books, delivery, stoppage)
-        and not minutes.covers(accepted_time(books, delivery), gain.span) {
+        and not minutes.covers(time_taken_over(books, delivery), gain.span) {
       return true
     }
   }

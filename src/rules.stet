@@ -15,31 +15,31 @@ pub spec fn lasts_through(entry: Entry, minute: Int) -> Bool {
   start_of(entry) <= minute < end_of(entry)
 }
 
-// ## What stands of an entry after any ruling
+// ## An entry as ruled, which is as it was entered if no ruling has narrowed it
 
-pub spec fn stands_from(entry: Entry) -> Int {
+pub spec fn start_as_ruled(entry: Entry) -> Int {
   ruling = entry.ruling else return start_of(entry)
   minute_at(ruling.value.at else ruling.value.starts_at else entry.starts_at)
 }
 
-pub spec fn stands_until(entry: Entry) -> Int {
+pub spec fn end_as_ruled(entry: Entry) -> Int {
   ruling = entry.ruling else return end_of(entry)
   minute_at(ruling.value.at else ruling.value.ends_at else entry.ends_at)
 }
 
-pub spec fn stands_through(entry: Entry, minute: Int) -> Bool {
-  stands_from(entry) <= minute < stands_until(entry)
+pub spec fn lasts_through_as_ruled(entry: Entry, minute: Int) -> Bool {
+  start_as_ruled(entry) <= minute < end_as_ruled(entry)
 }
 
-pub spec fn kg_of(entry: Entry) -> Int {
+pub spec fn kg_as_ruled(entry: Entry) -> Int {
   if entry.ruling is some(ruling) and ruling.value.kg is some(kg) { kg } else { entry.kg else 0 }
 }
 
 // No ruling has widened the entry. The database keeps this true.
 pub spec fn is_within_bounds(entry: Entry) -> Bool {
-  start_of(entry) <= stands_from(entry)
-    and (entry.kind == :notice or stands_until(entry) <= end_of(entry))
-    and kg_of(entry) <= (entry.kg else 0)
+  start_of(entry) <= start_as_ruled(entry)
+    and (entry.kind == :notice or end_as_ruled(entry) <= end_of(entry))
+    and kg_as_ruled(entry) <= (entry.kg else 0)
 }
 
 // ## Cargo
@@ -47,7 +47,7 @@ pub spec fn is_within_bounds(entry: Entry) -> Bool {
 // The weight on a line's confirmed slips.
 pub spec fn confirmed_kg(entries: [Entry], line: Line) -> Int {
   entries.sum(it => if it.line_id == some(line.id) and it.status == :confirmed {
-    kg_of(it)
+    kg_as_ruled(it)
   } else {
     0
   })
@@ -57,7 +57,7 @@ pub spec fn confirmed_kg(entries: [Entry], line: Line) -> Int {
 pub spec fn entered_kg(entries: [Entry], line: Line) -> Int {
   entries.sum(
     it => if it.line_id == some(line.id) and it.status is :pending | :confirmed | :disputed {
-      kg_of(it)
+      kg_as_ruled(it)
     } else {
       0
     }
@@ -86,7 +86,7 @@ pub spec fn is_confirmed_for(entry: Entry, delivery: Delivery) -> Bool {
 
 // When a notice or a slip would start a delivery's clock.
 pub spec fn clock_start(books: Ledger, entry: Entry) -> Int {
-  stands_from(entry)
+  start_as_ruled(entry)
     + if entry.kind == :notice { books.voyage.terms.value.notice_hours * 60 } else { 0 }
 }
 
@@ -120,14 +120,16 @@ pub spec fn is_clock_running(books: Ledger, now: Moment, delivery: Delivery, min
       minute < minute_at(now)
     } else {
       any entry in books.entries {
-        is_confirmed_for(entry, delivery) and entry.kind == :slip and minute < stands_until(entry)
+        is_confirmed_for(entry, delivery) and entry.kind == :slip and minute < end_as_ruled(entry)
       }
     }
 }
 
 pub spec fn is_unloading(books: Ledger, delivery: Delivery, minute: Int) -> Bool {
   any entry in books.entries {
-    is_confirmed_for(entry, delivery) and entry.kind == :slip and stands_through(entry, minute)
+    is_confirmed_for(entry, delivery)
+      and entry.kind == :slip
+      and lasts_through_as_ruled(entry, minute)
   }
 }
 
@@ -195,7 +197,7 @@ pub spec fn is_stopped_at(
 // What a ruling leaves out of a stoppage that it upholds is conceded too.
 pub spec fn is_conceded_at(stoppage: Entry, minute: Int) -> Bool {
   stoppage.status == :conceded
-    or (stoppage.status is :pending | :confirmed and not stands_through(stoppage, minute))
+    or (stoppage.status is :pending | :confirmed and not lasts_through_as_ruled(stoppage, minute))
 }
 
 pub spec fn calendar_of(books: Ledger) -> Calendar {
@@ -316,22 +318,23 @@ pub spec fn would_gain(
     and not has_minute(books, now, holder, minute)
 }
 
-// The minute is in what stands of a confirmed, unreleased `terminal` stoppage on the delivery
-// itself.
-pub spec fn has_accepted(books: Ledger, delivery: Delivery, minute: Int) -> Bool {
+// A delivery has taken over the minutes, as ruled, of each confirmed, unreleased `terminal`
+// stoppage on the delivery itself.
+pub spec fn has_taken_over(books: Ledger, delivery: Delivery, minute: Int) -> Bool {
   any entry in books.entries {
     entry.delivery_id == delivery.id
       and entry.cause == some(:terminal)
       and entry.status == :confirmed
       and not entry.is_released
-      and stands_through(entry, minute)
+      and lasts_through_as_ruled(entry, minute)
   }
 }
 
 pub spec fn spares_a_signer(books: Ledger, now: Moment, stoppage: Entry) -> Bool {
   any holder, delivery in books.deliveries {
     has_signed_with(books, delivery, stoppage) and any minute: Int {
-      would_gain(books, now, stoppage, holder, minute) and not has_accepted(books, delivery, minute)
+      would_gain(books, now, stoppage, holder, minute)
+        and not has_taken_over(books, delivery, minute)
     }
   }
 }

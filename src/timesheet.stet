@@ -15,14 +15,22 @@ pub type Cause = barge | rain | terminal
 pub Cause is Json
 pub Cause is Row
 
-// A stoppage is conceded when the skipper has given up its time, or a ruling has rejected it.
-pub type Standing = undisputed | disputed | conceded
+// An unanswered stoppage is undisputed. One is conceded when the skipper has given up its time, or
+// a ruling has rejected it.
+pub type StoppageStatus = undisputed | disputed | conceded
 
-// `kept` is all of the span, unless a ruling has narrowed the stoppage and so conceded the rest.
-pub data Stoppage { terminal_id: Int, span: Span, kept: Span, cause: Cause, standing: Standing }
+// `as_ruled` is all of the span, unless a ruling has narrowed the stoppage and so conceded the
+// rest.
+pub data Stoppage {
+  terminal_id: Int,
+  span: Span,
+  as_ruled: Span,
+  cause: Cause,
+  status: StoppageStatus,
+}
 
-pub fn Stoppage.standing_at(self, minute: Int) -> Standing {
-  if @standing == :undisputed and not @kept.has(minute) { :conceded } else { @standing }
+pub fn Stoppage.status_at(self, minute: Int) -> StoppageStatus {
+  if @status == :undisputed and not @as_ruled.has(minute) { :conceded } else { @status }
 }
 
 // There's a wait for each delivery, in the contract's order.
@@ -132,17 +140,15 @@ pub spec fn Facts.due_treatment(
   if @is_stopped(terminal_id, minute, it => it.cause == :barge) { return :barge }
   if kind == :holiday { return :holiday }
   if kind == :night { return :night }
-  if @is_stopped(terminal_id, minute, it => it.standing_at(minute) == :conceded) {
-    return :conceded
-  }
+  if @is_stopped(terminal_id, minute, it => it.status_at(minute) == :conceded) { return :conceded }
 
   is_raining = @is_stopped(
     terminal_id,
     minute,
-    it => it.cause == :rain and it.standing_at(minute) == :undisputed,
+    it => it.cause == :rain and it.status_at(minute) == :undisputed,
   )
   if is_raining and not @rain_counts { return :rain }
-  if @is_stopped(terminal_id, minute, it => it.standing_at(minute) == :disputed) {
+  if @is_stopped(terminal_id, minute, it => it.status_at(minute) == :disputed) {
     :disputed
   } else {
     :counted
@@ -157,8 +163,7 @@ fn Facts.treatment_at(self, terminal_id: Int, kind: PeriodKind, minute: Int) -> 
       if stoppage.span.has(minute) {
         stoppage.cause != :barge
           and if stoppage.terminal_id == terminal_id {
-            stoppage.standing_at(minute) == :undisputed
-              and (stoppage.cause != :rain or @rain_counts)
+            stoppage.status_at(minute) == :undisputed and (stoppage.cause != :rain or @rain_counts)
           }
       }
     })
@@ -167,7 +172,7 @@ fn Facts.treatment_at(self, terminal_id: Int, kind: PeriodKind, minute: Int) -> 
     kind == :working and any stoppage in @stoppages {
       stoppage.span.has(minute)
         and stoppage.terminal_id == terminal_id
-        and stoppage.standing == :disputed
+        and stoppage.status == :disputed
     }
   }
 
@@ -175,7 +180,7 @@ fn Facts.treatment_at(self, terminal_id: Int, kind: PeriodKind, minute: Int) -> 
   for stoppage in @stoppages {
     if not stoppage.covers(terminal_id, minute) { continue }
     if stoppage.cause == :barge { return :barge }
-    match stoppage.standing_at(minute) {
+    match stoppage.status_at(minute) {
       :conceded => is_conceded = true
       :disputed => is_disputed = true
       :undisputed => if stoppage.cause == :rain { is_raining = true }
@@ -204,7 +209,7 @@ spec fn is_steady(wait: Wait, from: Int, to: Int) -> Bool {
 }
 
 spec fn Stoppage.is_steady(self, from: Int, to: Int) -> Bool {
-  has_no_edge(@span, from, to) and (not @span.has(from) or has_no_edge(@kept, from, to))
+  has_no_edge(@span, from, to) and (not @span.has(from) or has_no_edge(@as_ruled, from, to))
 }
 
 fn first_edge(span: Span, after: Minute, limit: Minute) -> Minute {
@@ -245,7 +250,7 @@ fn Facts.next_edge(self, after: Minute, limit: Minute) -> Minute {
   var next = next_edge_of(@waits, after, limit)
   for stoppage in @stoppages {
     next = first_edge(stoppage.span, after, next)
-    if stoppage.span.has(after) { next = first_edge(stoppage.kept, after, next) }
+    if stoppage.span.has(after) { next = first_edge(stoppage.as_ruled, after, next) }
   }
 
   next
@@ -376,7 +381,7 @@ pub fn gains(before: [Wait], later: [Wait]) -> List<Gain> {
 
 // ## Totals
 
-pub spec fn Facts.books(
+pub spec fn Facts.is_booked(
   self,
   free_time: Calendar,
   holder: Int,
@@ -422,7 +427,7 @@ pub fn Facts.sheet(self, free_time: Calendar) -> List<Stretch> {
   claim every holder in 0..@waits.size {
     every treatment: Treatment {
       total(result, holder, treatment)
-        == minutes.count(minute => @books(free_time, holder, treatment, minute))
+        == minutes.count(minute => @is_booked(free_time, holder, treatment, minute))
     }
   }
 
@@ -432,7 +437,7 @@ pub fn Facts.sheet(self, free_time: Calendar) -> List<Stretch> {
     every minute: Int {
       every treatment: Treatment {
         has_booking(result, holder, treatment, minute)
-          == @books(free_time, holder, treatment, minute)
+          == @is_booked(free_time, holder, treatment, minute)
       }
     }
   }
@@ -449,7 +454,7 @@ pub fn Facts.sheet(self, free_time: Calendar) -> List<Stretch> {
   prove every holder in 0..@waits.size {
     every treatment: Treatment {
       total(sheet, holder, treatment)
-        == minutes.count(minute => @books(free_time, holder, treatment, minute))
+        == minutes.count(minute => @is_booked(free_time, holder, treatment, minute))
     }
   } by {
     totals_are_counts(self, free_time, sheet, stay, holder, treatment)
@@ -475,7 +480,7 @@ pub proof fn nobody_is_wronged(facts: Facts, periods: [Period], i: Size, minute:
       if stoppage.span.has(minute) {
         // The barge's delays are never priced, and a disputed stoppage is never agreed time.
         (stoppage.cause != :barge or booking.treatment is not :counted | :disputed)
-          and (stoppage.standing != :disputed
+          and (stoppage.status != :disputed
             or stoppage.terminal_id != facts.waits[booking.holder].terminal_id
             or booking.treatment != :counted)
       }

@@ -4,8 +4,8 @@ fn waiting(terminal_id: Int, from: Int, to: Int) -> Wait {
   Wait { terminal_id, span: span(from, to), unloadings: [], holdups: [] }
 }
 
-fn stoppage_at(terminal_id: Int, whole: Span, cause: Cause, standing: Standing) -> Stoppage {
-  Stoppage { terminal_id, span: whole, kept: whole, cause, standing }
+fn stoppage_at(terminal_id: Int, whole: Span, cause: Cause, status: StoppageStatus) -> Stoppage {
+  Stoppage { terminal_id, span: whole, as_ruled: whole, cause, status }
 }
 
 // Draws twelve minutes, each as its holder's position if it counts, or else a letter for why not.
@@ -53,13 +53,13 @@ test "a tie goes to the delivery that's first in the contract" {
 }
 
 // The stoppage is at the first terminal, and runs on into the second's wait and into the night.
-fn stopped(cause: Cause, standing: Standing, rain_counts: Bool = false) -> Text {
-  stoppage = stoppage_at(1, span(2, 11), cause, standing)
+fn stopped(cause: Cause, status: StoppageStatus, rain_counts: Bool = false) -> Text {
+  stoppage = stoppage_at(1, span(2, 11), cause, status)
   waits: List<Wait> = [waiting(1, 0, 5), waiting(2, 5, 12)]
   picture(Facts { waits, stoppages: [stoppage], rain_counts }, night_from: 9)
 }
 
-expect stopped(:barge, each(Standing.all)) == "00bbbbbbbbbn"
+expect stopped(:barge, each(StoppageStatus.all)) == "00bbbbbbbbbn"
 expect stopped(:rain, :undisputed) == "00rrr1111nnn"
 expect stopped(:rain, :undisputed, rain_counts: true) == "000001111nnn"
 expect stopped(:terminal, :undisputed) == "000001111nnn"

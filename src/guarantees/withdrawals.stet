@@ -56,11 +56,16 @@ spec fn costs_no_more(price: Price, signed: Price) -> Bool {
     and price.agreed_cents + price.disputed_cents <= signed.agreed_cents + signed.disputed_cents
 }
 
-// A stoppage on the delivery itself, that its terminal stands by, has the minute too.
-spec fn has_taken_over(books: Ledger, delivery: Delivery, stoppage: Entry, minute: Int) -> Bool {
+// The delivery has taken over the minute, and it's one of this `terminal` stoppage's.
+spec fn has_taken_over_from(
+  books: Ledger,
+  delivery: Delivery,
+  stoppage: Entry,
+  minute: Int,
+) -> Bool {
   stoppage.cause == some(:terminal)
     and rules.lasts_through(stoppage, minute)
-    and rules.has_accepted(books, delivery, minute)
+    and rules.has_taken_over(books, delivery, minute)
 }
 
 // Without the stoppage, a delivery has no new counted or disputed minute but those it took over.
@@ -71,12 +76,13 @@ spec fn gains_only_what_it_took_over(
   holder: Int,
 ) -> Bool {
   0 <= holder < books.deliveries.size and every minute: Int {
-    has_taken_over(books, books.deliveries[holder], stoppage, minute)
-      or is_priced_alike(books, rules.without(books, stoppage), now, holder, minute)
+    has_taken_over_from(books, books.deliveries[holder], stoppage, minute)
+      or is_priced_only_as_before(books, rules.without(books, stoppage), now, holder, minute)
   }
 }
 
-spec fn is_priced_alike(
+// If the minute is counted or disputed later, it was so before. It may have become free.
+spec fn is_priced_only_as_before(
   before: Ledger,
   later: Ledger,
   now: Moment,
@@ -91,8 +97,8 @@ spec fn is_priced_alike(
   }
 }
 
-spec fn has_taken_over_any(books: Ledger, delivery: Delivery, stoppage: Entry) -> Bool {
-  any minute: Int { has_taken_over(books, delivery, stoppage, minute) }
+spec fn has_taken_over_any_of(books: Ledger, delivery: Delivery, stoppage: Entry) -> Bool {
+  any minute: Int { has_taken_over_from(books, delivery, stoppage, minute) }
 }
 
 // Withdrawing any stoppage may take time off such a delivery, but raises its price only by time
@@ -109,7 +115,7 @@ pub proof fn withdrawn_stoppage_costs_no_signer(
   require holder < before.deliveries.size,
     rules.has_signed_with(before, before.deliveries[holder], stoppage)
   claim gains_only_what_it_took_over(before, now, stoppage, holder)
-  claim if not has_taken_over_any(before, before.deliveries[holder], stoppage)
+  claim if not has_taken_over_any_of(before, before.deliveries[holder], stoppage)
       and before.reckon(now) returns signed
       and later.reckon(now) returns shown {
     costs_no_more(shown[holder].price, signed[holder].price)
@@ -150,7 +156,7 @@ pub proof fn no_detour_costs_a_signer(
 
   spec later = rules.without(books, stoppage)
   claim gains_only_what_it_took_over(books, now, stoppage, holder)
-  claim if not has_taken_over_any(books, books.deliveries[holder], stoppage)
+  claim if not has_taken_over_any_of(books, books.deliveries[holder], stoppage)
       and books.reckon(now) returns signed
       and later.reckon(now) returns shown {
     costs_no_more(shown[holder].price, signed[holder].price)
@@ -165,21 +171,21 @@ pub proof fn no_detour_costs_a_signer(
 
 // ## Why a skipper can put a misplaced stoppage right
 
-// The delivery's clock had started, and its terminal stands by a stoppage of its own for the
-// minute.
-spec fn owns_up_to(books: Ledger, delivery: Delivery, minute: Int) -> Bool {
+// This says "taken over" again without `rules.has_taken_over`, so the promise below would fail if
+// that were too strict.
+spec fn has_started_and_taken_over(books: Ledger, delivery: Delivery, minute: Int) -> Bool {
   rules.has_started(books, delivery, minute) and any it in books.entries {
     it.delivery_id == delivery.id
       and it.cause == some(:terminal)
       and it.status == :confirmed
       and not it.is_released
       and rules.lasts_through(it, minute)
-      and rules.stands_through(it, minute)
+      and rules.lasts_through_as_ruled(it, minute)
   }
 }
 
-// Nobody relies on a stoppage once another delivery has owned up to all of its time, and no third
-// has a stoppage then.
+// Nobody relies on a stoppage once another delivery whose clock had started has taken over all of
+// its time, and no third has a stoppage then.
 pub proof fn misplaced_stoppage_can_be_withdrawn(
   books: Ledger,
   now: Moment,
@@ -198,9 +204,10 @@ spec fn is_misplaced(books: Ledger, wrong: Entry, owner: Size) -> Bool {
   rest = rules.without(books, wrong)
   owner < books.deliveries.size and every minute: Int {
     if rules.lasts_through(wrong, minute) {
-      owns_up_to(rest, books.deliveries[owner], minute) and every i, other in books.deliveries {
-        i == owner or not rules.is_lying_at(rest, other, minute)
-      }
+      has_started_and_taken_over(rest, books.deliveries[owner], minute)
+        and every i, other in books.deliveries {
+          i == owner or not rules.is_lying_at(rest, other, minute)
+        }
     }
   }
 }

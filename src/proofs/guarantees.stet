@@ -59,7 +59,7 @@ proof fn counted_is_beyond_dispute(books: Ledger, now: Moment, holder: Int, deli
 }
 
 proof fn same_holder(books: Ledger, bare: Ledger, now: Moment, holder: Int, minute: Int) {
-  require has_only_what_stands(books, bare)
+  require has_only_what_takes_effect(books, bare)
   claim rules.has_minute(books, now, holder, minute) == rules.has_minute(bare, now, holder, minute)
 
   prove every line in books.lines {
@@ -82,7 +82,7 @@ proof fn same_holder(books: Ledger, bare: Ledger, now: Moment, holder: Int, minu
 }
 
 proof fn same_treatment(books: Ledger, bare: Ledger, terminal_id: Int, minute: Int) {
-  require has_only_what_stands(books, bare)
+  require has_only_what_takes_effect(books, bare)
   claim rules.treatment_at(books, terminal_id, minute)
     == rules.treatment_at(bare, terminal_id, minute)
 

@@ -19,12 +19,12 @@ spec fn Ledger.is_wait_for(self, wait: Wait, delivery: Delivery, now: Moment) ->
 
 spec fn Ledger.is_stoppage_for(self, stoppage: Stoppage, entry: Entry) -> Bool {
   entry.cause == some(stoppage.cause)
-    and standing_of(entry.status) == some(stoppage.standing)
+    and stoppage_status(entry.status) == some(stoppage.status)
     and rules.terminal_of(self, entry) == some(stoppage.terminal_id)
     and stoppage.span.from == rules.start_of(entry)
     and stoppage.span.to == rules.end_of(entry)
-    and stoppage.kept.from == rules.stands_from(entry)
-    and stoppage.kept.to == rules.stands_until(entry)
+    and stoppage.as_ruled.from == rules.start_as_ruled(entry)
+    and stoppage.as_ruled.to == rules.end_as_ruled(entry)
 }
 
 spec fn Ledger.has_facts(self, facts: Facts, now: Moment) -> Bool {
@@ -100,7 +100,7 @@ proof fn bookings_agree(
     0 <= holder < facts.waits.size
   claim every minute: Int {
     every treatment: Treatment {
-      facts.books(free_time, holder, treatment, minute)
+      facts.is_booked(free_time, holder, treatment, minute)
         == rules.is_booked(books, now, holder, treatment, minute)
     }
   } by {
@@ -120,7 +120,7 @@ proof fn counts_agree(
   require books.has_facts(facts, now),
     identical(free_time, rules.calendar_of(books)),
     0 <= holder < facts.waits.size
-  claim minutes.count(minute => facts.books(free_time, holder, treatment, minute))
+  claim minutes.count(minute => facts.is_booked(free_time, holder, treatment, minute))
     == rules.minutes_booked(books, now, holder, treatment)
 
   bookings_agree(books, facts, free_time, now, holder)

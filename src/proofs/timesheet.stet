@@ -46,7 +46,7 @@ proof fn totals_are_counts(
   }
 
   claim total(sheet, holder, treatment)
-    == minutes.count(minute => facts.books(free_time, holder, treatment, minute))
+    == minutes.count(minute => facts.is_booked(free_time, holder, treatment, minute))
 
   total_is_count(
     sheet,
@@ -54,13 +54,18 @@ proof fn totals_are_counts(
     stay.to,
     holder,
     treatment,
-    minute => facts.books(free_time, holder, treatment, minute),
+    minute => facts.is_booked(free_time, holder, treatment, minute),
   )
-  count_is_steady(0, stay.from, minute => facts.books(free_time, holder, treatment, minute), false)
+  count_is_steady(
+    0,
+    stay.from,
+    minute => facts.is_booked(free_time, holder, treatment, minute),
+    false,
+  )
   count_is_steady(
     stay.to,
     minutes.last_minute,
-    minute => facts.books(free_time, holder, treatment, minute),
+    minute => facts.is_booked(free_time, holder, treatment, minute),
     false,
   )
 }

@@ -64,7 +64,7 @@ spec fn needs(books: Ledger, now: Moment, stoppage: Entry, holder: Int, minute: 
   delivery = books.deliveries.get(holder) else return false
   if stoppage.cause == some(:terminal) {
     rules.would_gain(books, now, stoppage, holder, minute)
-      and not has_taken_over(books, delivery, stoppage, minute)
+      and not has_taken_over_from(books, delivery, stoppage, minute)
   } else {
     frees(books, stoppage, delivery, minute)
       and rules.is_clock_running(books, now, delivery, minute)
@@ -83,8 +83,8 @@ proof fn needless_stoppage_saves_no_minute(
   require holder < before.deliveries.size,
     rules.has_signed_with(before, before.deliveries[holder], stoppage)
   require not needs(before, now, stoppage, holder, minute)
-  claim has_taken_over(before, before.deliveries[holder], stoppage, minute)
-    or is_priced_alike(before, later, now, holder, minute)
+  claim has_taken_over_from(before, before.deliveries[holder], stoppage, minute)
+    or is_priced_only_as_before(before, later, now, holder, minute)
 
   if stoppage.cause != some(:terminal) {
     withdrawal_moves_no_clock(before, later, now, stoppage, holder, minute)
@@ -124,7 +124,7 @@ proof fn needless_stoppage_saves_nothing(
     rules.has_signed_with(before, before.deliveries[holder], stoppage)
   require every minute: Int { not needs(before, now, stoppage, holder, minute) }
   claim gains_only_what_it_took_over(before, now, stoppage, holder)
-  claim if not has_taken_over_any(before, before.deliveries[holder], stoppage) {
+  claim if not has_taken_over_any_of(before, before.deliveries[holder], stoppage) {
     every treatment: Treatment {
       if treatment is :counted | :disputed {
         rules.minutes_booked(later, now, holder, treatment)
@@ -134,13 +134,13 @@ proof fn needless_stoppage_saves_nothing(
   }
 
   prove every minute: Int {
-    has_taken_over(before, before.deliveries[holder], stoppage, minute)
-      or is_priced_alike(before, later, now, holder, minute)
+    has_taken_over_from(before, before.deliveries[holder], stoppage, minute)
+      or is_priced_only_as_before(before, later, now, holder, minute)
   } by {
     needless_stoppage_saves_no_minute(before, later, now, stoppage, holder, minute)
   }
 
-  if not has_taken_over_any(before, before.deliveries[holder], stoppage) {
+  if not has_taken_over_any_of(before, before.deliveries[holder], stoppage) {
     totals_dont_grow(before, later, now, holder, :counted)
     totals_dont_grow(before, later, now, holder, :disputed)
   }
@@ -154,7 +154,7 @@ proof fn totals_dont_grow(
   treatment: Treatment,
 ) {
   require treatment is :counted | :disputed,
-    every minute: Int { is_priced_alike(before, later, now, holder, minute) }
+    every minute: Int { is_priced_only_as_before(before, later, now, holder, minute) }
   claim rules.minutes_booked(later, now, holder, treatment)
     <= rules.minutes_booked(before, now, holder, treatment)
 
@@ -281,7 +281,7 @@ proof fn detour_hides_no_need(
     shortages_only_stop_clocks(detour, short, now, minute)
   } else if rules.would_gain(books, now, stoppage, holder, minute) {
     all_short_shows_every_gain(books, short, now, stoppage, holder, minute)
-    prove rules.has_accepted(short, books.deliveries[holder], minute)
+    prove rules.has_taken_over(short, books.deliveries[holder], minute)
   }
 }
 
@@ -291,7 +291,7 @@ proof fn owner_is_the_only_gainer(books: Ledger, now: Moment, wrong: Entry, owne
   claim every holder, delivery in books.deliveries {
     every minute: Int {
       not rules.would_gain(books, now, wrong, holder, minute)
-        or rules.has_accepted(books, delivery, minute)
+        or rules.has_taken_over(books, delivery, minute)
     }
   } by {
     spec rest = rules.without(books, wrong)
