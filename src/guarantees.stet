@@ -12,6 +12,7 @@ import ./entries { Entry }
 import ./ledger { Ledger, Reckoning }
 import ./minutes
 import ./pricing { Price }
+import ./proofs/alike
 import ./rules
 import ./runs
 import ./timesheet { Treatment }
@@ -146,18 +147,23 @@ pub proof fn unconfirmed_entries_move_nothing(
     shown[holder] == without[holder]
   }
 
+  prove every line in books.lines {
+    rules.confirmed_kg(bare.entries, line) == rules.confirmed_kg(books.entries, line)
+  }
+
+  alike.same_terminals(books, bare)
   prove every minute: Int {
     every treatment: Treatment {
       rules.is_booked(books, now, holder, treatment, minute)
         == rules.is_booked(bare, now, holder, treatment, minute)
     }
   } by {
-    same_holder(books, bare, now, holder, minute)
-    same_treatment(books, bare, books.deliveries[holder].terminal_id, minute)
+    alike.same_holder(books, now, bare, now, holder, minute)
+    alike.same_treatment(books, bare, books.deliveries[holder].terminal_id, minute)
   }
 
   if books.reckon(now) returns shown and bare.reckon(now) returns without {
-    ledger.same_reckoning(books, holder, shown[holder], bare, holder, without[holder], now)
+    alike.same_reckoning(books, holder, shown[holder], bare, holder, without[holder], now)
   }
 }
 

@@ -1,6 +1,4 @@
 // How the association decides an entry that the two sides don't.
-part proofs/rulings
-
 import error
 import json { Json }
 import sql
@@ -13,6 +11,7 @@ import ./answers { Reason }
 import ./entries { Entry, Kind, Outcome, Ruling, Status }
 import ./ledger { Ledger }
 import ./minutes { WholeMinute }
+import ./proofs/alike
 import ./rules
 import ./timesheet { Treatment }
 import ./voyages { Kilograms }
@@ -191,25 +190,24 @@ pub proof fn ruling_moves_no_other_terminal(
     shown[holder] == unruled[holder]
   }
 
-  spec next = after(stoppage, ruling)
+  prove every line in before.lines {
+    rules.confirmed_kg(later.entries, line) == rules.confirmed_kg(before.entries, line)
+  }
+
+  prove rules.terminal_of(before, after(stoppage, ruling)) == rules.terminal_of(before, stoppage)
+
+  alike.same_terminals(before, later)
   prove every minute: Int {
     every treatment: Treatment {
       rules.is_booked(before, now, holder, treatment, minute)
         == rules.is_booked(later, now, holder, treatment, minute)
     }
   } by {
-    ruling_moves_no_clock(before, later, now, stoppage, next, holder, minute)
-    ruling_stays_at_its_terminal(
-      before,
-      later,
-      stoppage,
-      next,
-      before.deliveries[holder].terminal_id,
-      minute,
-    )
+    alike.same_holder(before, now, later, now, holder, minute)
+    alike.same_treatment(before, later, before.deliveries[holder].terminal_id, minute)
   }
 
   if before.reckon(now) returns unruled and later.reckon(now) returns shown {
-    ledger.same_reckoning(before, holder, unruled[holder], later, holder, shown[holder], now)
+    alike.same_reckoning(before, holder, unruled[holder], later, holder, shown[holder], now)
   }
 }

@@ -1,7 +1,5 @@
 // A voyage's statement shows where each delivery's cargo is, how its time was counted, and the
 // price.
-part proofs/statements
-
 import format
 import json { Json }
 import server/db { Tx }
@@ -12,6 +10,7 @@ import ./access { Deliveries, Lines, Party, Voyages }
 import ./ledger { Balance, Ledger, Reckoning }
 import ./minutes
 import ./pricing { Tally }
+import ./proofs/alike
 import ./rules
 import ./runs { Run }
 import ./timesheet { Treatment }
@@ -205,10 +204,10 @@ pub proof fn other_terminals_stay_hidden(
         == rules.is_booked(other, now, j, treatment, minute)
     }
   } by {
-    same_treatment(one, other, one.deliveries[i], minute)
+    alike.same_treatment(one, other, one.deliveries[i].terminal_id, minute)
   }
 
   if one.reckon(now) returns ones and other.reckon(now) returns others {
-    ledger.same_reckoning(one, i, ones[i], other, j, others[j], now)
+    alike.same_reckoning(one, i, ones[i], other, j, others[j], now)
   }
 }

@@ -76,7 +76,7 @@ pub proof fn late_answer_moves_claims_fairly(
   claim every minute: Int {
     not rules.is_priced(later, now, holder, minute) or rules.is_priced(before, then, holder, minute)
   } by {
-    clocks_stand_still(before, then, later, now, holder, minute)
+    alike.same_holder(before, then, later, now, holder, minute)
     late_answer_moves_minute(
       before,
       later,

@@ -31,7 +31,7 @@ pub proof fn withdrawn_delay_costs_no_signer(
   }
 
   if before.reckon(now) returns signed and later.reckon(now) returns shown {
-    ledger.same_reckoning(before, holder, signed[holder], later, holder, shown[holder], now)
+    alike.same_reckoning(before, holder, signed[holder], later, holder, shown[holder], now)
   }
 }
 

@@ -1,52 +1,6 @@
 // Why an answer after closing moves only the time that was in dispute.
 part of guarantees
 
-proof fn clocks_stand_still(
-  before: Ledger,
-  then: Moment,
-  later: Ledger,
-  now: Moment,
-  holder: Int,
-  minute: Int,
-) {
-  require are_closed_alike(before, later)
-  require every it in before.entries { it.kind == :stoppage or later.entries.has(it) }
-  require every it in later.entries { it.kind == :stoppage or before.entries.has(it) }
-  require every it in before.deliveries {
-    rules.is_lying_at(before, it, minute) == rules.is_lying_at(later, it, minute)
-  }
-
-  claim rules.has_minute(before, then, holder, minute)
-    == rules.has_minute(later, now, holder, minute)
-
-  // With no cargo undelivered, no clock depends on when it's read.
-  prove every it in before.deliveries { not rules.has_undelivered_cargo(before, it) }
-  prove every it in before.deliveries {
-    rules.is_clock_running(before, then, it, minute)
-      == rules.is_clock_running(later, now, it, minute)
-  }
-
-  prove every it in before.deliveries {
-    rules.group_of(before, it, minute) == rules.group_of(later, it, minute)
-  }
-
-  prove every one in before.deliveries {
-    every other in before.deliveries {
-      rules.started_first(before, one, other) == rules.started_first(later, one, other)
-    }
-  }
-}
-
-proof fn same_entries_same_treatment(before: Ledger, later: Ledger, terminal_id: Int, minute: Int) {
-  require are_closed_alike(before, later), has_same_entries(before, later)
-  claim rules.treatment_at(before, terminal_id, minute)
-    == rules.treatment_at(later, terminal_id, minute)
-
-  prove every it: Entry {
-    rules.terminal_of(later, it) == rules.terminal_of(before, it)
-  }
-}
-
 proof fn same_entries_same_minutes(
   before: Ledger,
   then: Moment,
@@ -64,8 +18,9 @@ proof fn same_entries_same_minutes(
     rules.is_booked(before, then, holder, treatment, minute)
       == rules.is_booked(later, now, holder, treatment, minute)
   } by {
-    clocks_stand_still(before, then, later, now, holder, minute)
-    same_entries_same_treatment(before, later, before.deliveries[holder].terminal_id, minute)
+    alike.same_holder(before, then, later, now, holder, minute)
+    alike.same_terminals(before, later)
+    alike.same_treatment(before, later, before.deliveries[holder].terminal_id, minute)
   }
 }
 
@@ -89,8 +44,9 @@ proof fn late_answer_moves_minute(
 
   prove rules.is_barge_delayed(before, minute) == rules.is_barge_delayed(later, minute)
   prove rules.terminal_of(later, next) == rules.terminal_of(before, entry)
-  prove every it: Entry {
-    rules.terminal_of(later, it) == rules.terminal_of(before, it)
+  alike.same_terminals(before, later)
+  if rules.terminal_of(before, entry) != some(terminal_id) {
+    alike.same_treatment(before, later, terminal_id, minute)
   }
 }
 
@@ -128,7 +84,7 @@ proof fn late_answer_moves_minutes(
             == rules.is_booked(later, now, holder, :disputed, minute)
       }
   } by {
-    clocks_stand_still(before, then, later, now, holder, minute)
+    alike.same_holder(before, then, later, now, holder, minute)
     late_answer_moves_minute(
       before,
       later,
@@ -141,8 +97,8 @@ proof fn late_answer_moves_minutes(
 
   if rules.terminal_of(before, entry) != some(before.deliveries[holder].terminal_id) {
     // Another terminal's delivery has the same minutes, and so the same totals.
-    ledger.same_total(before, then, holder, later, now, holder, :counted)
-    ledger.same_total(before, then, holder, later, now, holder, :disputed)
+    alike.same_total(before, then, holder, later, now, holder, :counted)
+    alike.same_total(before, then, holder, later, now, holder, :disputed)
   }
 
   minutes.count_grows(

@@ -57,34 +57,3 @@ proof fn counted_is_beyond_dispute(books: Ledger, now: Moment, holder: Int, deli
   claim rules.minutes_booked(books, now, holder, :counted)
     <= minutes.count(minute => is_beyond_dispute(books, now, delivery, minute))
 }
-
-proof fn same_holder(books: Ledger, bare: Ledger, now: Moment, holder: Int, minute: Int) {
-  require has_only_what_takes_effect(books, bare)
-  claim rules.has_minute(books, now, holder, minute) == rules.has_minute(bare, now, holder, minute)
-
-  prove every line in books.lines {
-    rules.confirmed_kg(bare.entries, line) == rules.confirmed_kg(books.entries, line)
-  }
-
-  prove every it in books.deliveries {
-    rules.is_clock_running(books, now, it, minute) == rules.is_clock_running(bare, now, it, minute)
-  }
-
-  prove every it in books.deliveries {
-    rules.group_of(books, it, minute) == rules.group_of(bare, it, minute)
-  }
-
-  prove every one in books.deliveries {
-    every other in books.deliveries {
-      rules.started_first(books, one, other) == rules.started_first(bare, one, other)
-    }
-  }
-}
-
-proof fn same_treatment(books: Ledger, bare: Ledger, terminal_id: Int, minute: Int) {
-  require has_only_what_takes_effect(books, bare)
-  claim rules.treatment_at(books, terminal_id, minute)
-    == rules.treatment_at(bare, terminal_id, minute)
-
-  prove every it: Entry { rules.terminal_of(bare, it) == rules.terminal_of(books, it) }
-}

@@ -125,57 +125,3 @@ proof fn counts_agree(
 
   bookings_agree(books, facts, free_time, now, holder)
 }
-
-pub proof fn same_total(
-  one: Ledger,
-  then: Moment,
-  i: Int,
-  other: Ledger,
-  now: Moment,
-  j: Int,
-  treatment: Treatment,
-) {
-  require every minute in 0..minutes.last_minute {
-    rules.is_booked(one, then, i, treatment, minute)
-      == rules.is_booked(other, now, j, treatment, minute)
-  }
-
-  claim rules.minutes_booked(one, then, i, treatment)
-    == rules.minutes_booked(other, now, j, treatment)
-
-  count_same(
-    range_list(0, minutes.last_minute),
-    minute => rules.is_booked(one, then, i, treatment, minute),
-    minute => rules.is_booked(other, now, j, treatment, minute),
-  )
-}
-
-// Two ledgers that book a delivery's minutes alike give it the same timesheet and price.
-pub proof fn same_reckoning(
-  one: Ledger,
-  i: Int,
-  first: Reckoning,
-  other: Ledger,
-  j: Int,
-  second: Reckoning,
-  now: Moment,
-) {
-  require one.is_reckoning_for(first, i, now), one.has_runs(first.runs, i, now)
-  require other.is_reckoning_for(second, j, now), other.has_runs(second.runs, j, now)
-  require first.delivery == second.delivery, one.voyage.terms.value == other.voyage.terms.value
-  require every minute: Int {
-    every treatment: Treatment {
-      rules.is_booked(one, now, i, treatment, minute)
-        == rules.is_booked(other, now, j, treatment, minute)
-    }
-  }
-
-  claim first == second
-
-  runs.minutes_decide_runs(first.runs, second.runs)
-  prove every treatment: Treatment {
-    rules.minutes_booked(one, now, i, treatment) == rules.minutes_booked(other, now, j, treatment)
-  } by {
-    same_total(one, now, i, other, now, j, treatment)
-  }
-}
