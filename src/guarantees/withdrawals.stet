@@ -6,44 +6,39 @@ part of guarantees
 // Withdrawing a barge's delay that isn't relied on changes nothing for a delivery that has a
 // confirmed slip, unless its own terminal released the delay.
 pub proof fn withdrawn_delay_costs_no_signer(
-  before: Ledger,
-  later: Ledger,
+  books: Ledger,
   now: Moment,
   delay: Entry,
   holder: Size,
 ) {
-  require is_barges_delay(delay), has_withdrawn(before, later, delay)
-  require not rules.is_relied_on(before, now, delay)
-  require holder < before.deliveries.size,
-    rules.has_signed_with(before, before.deliveries[holder], delay)
-  claim if before.reckon(now) returns signed and later.reckon(now) returns shown {
+  require is_barges_delay(delay), not rules.is_relied_on(books, now, delay)
+  require holder < books.deliveries.size,
+    rules.has_signed_with(books, books.deliveries[holder], delay)
+
+  spec later = rules.without(books, delay)
+  claim if books.reckon(now) returns signed and later.reckon(now) returns shown {
     shown[holder] == signed[holder]
   }
 
   prove every minute: Int {
     every treatment: Treatment {
-      rules.is_booked(before, now, holder, treatment, minute)
+      rules.is_booked(books, now, holder, treatment, minute)
         == rules.is_booked(later, now, holder, treatment, minute)
     }
   } by {
-    withdrawal_moves_no_clock(before, later, now, delay, holder, minute)
-    delay_frees_its_own_time(before, later, delay, before.deliveries[holder].terminal_id, minute)
+    withdrawal_moves_no_clock(books, now, delay, holder, minute)
+    if not rules.lasts_through(delay, minute) {
+      alike.same_terminals(books, later)
+      alike.same_treatment(books, later, books.deliveries[holder].terminal_id, minute)
+    }
   }
 
-  if before.reckon(now) returns signed and later.reckon(now) returns shown {
-    alike.same_reckoning(before, holder, signed[holder], later, holder, shown[holder], now)
+  if books.reckon(now) returns signed and later.reckon(now) returns shown {
+    alike.same_reckoning(books, holder, signed[holder], later, holder, shown[holder], now)
   }
 }
 
 spec fn is_barges_delay(entry: Entry) -> Bool { entry.cause == some(:barge) }
-
-spec fn has_withdrawn(before: Ledger, later: Ledger, stoppage: Entry) -> Bool {
-  stoppage.kind == :stoppage
-    and identical(later.voyage, before.voyage)
-    and later.deliveries == before.deliveries
-    and later.lines == before.lines
-    and later.entries == before.entries.filter(it => it != stoppage)
-}
 
 // Only a released or an unanswered stoppage can be, and a ruling would have answered it.
 spec fn could_be_withdrawn(stoppage: Entry) -> Bool {
@@ -104,30 +99,30 @@ spec fn has_taken_over_any_of(books: Ledger, delivery: Delivery, stoppage: Entry
 // Withdrawing any stoppage may take time off such a delivery, but raises its price only by time
 // that it took over.
 pub proof fn withdrawn_stoppage_costs_no_signer(
-  before: Ledger,
-  later: Ledger,
+  books: Ledger,
   now: Moment,
   stoppage: Entry,
   holder: Size,
 ) {
-  require could_be_withdrawn(stoppage), identical(later, rules.without(before, stoppage))
-  require not rules.is_relied_on(before, now, stoppage)
-  require holder < before.deliveries.size,
-    rules.has_signed_with(before, before.deliveries[holder], stoppage)
-  claim gains_only_what_it_took_over(before, now, stoppage, holder)
-  claim if not has_taken_over_any_of(before, before.deliveries[holder], stoppage)
-      and before.reckon(now) returns signed
+  require could_be_withdrawn(stoppage), not rules.is_relied_on(books, now, stoppage)
+  require holder < books.deliveries.size,
+    rules.has_signed_with(books, books.deliveries[holder], stoppage)
+
+  spec later = rules.without(books, stoppage)
+  claim gains_only_what_it_took_over(books, now, stoppage, holder)
+  claim if not has_taken_over_any_of(books, books.deliveries[holder], stoppage)
+      and books.reckon(now) returns signed
       and later.reckon(now) returns shown {
     costs_no_more(shown[holder].price, signed[holder].price)
   }
 
-  prove every minute: Int { not needs(before, now, stoppage, holder, minute) } by {
+  prove every minute: Int { not needs(books, now, stoppage, holder, minute) } by {
     if not rules.lasts_through(stoppage, minute) {
-      withdrawal_moves_no_clock(before, later, now, stoppage, holder, minute)
+      withdrawal_moves_no_clock(books, now, stoppage, holder, minute)
     }
   }
 
-  needless_stoppage_saves_nothing(before, later, now, stoppage, holder)
+  needless_stoppage_saves_nothing(books, now, stoppage, holder)
 }
 
 // Two states of a voyage. Its lines, which have the shortages, and its barge's delays may differ.
@@ -166,7 +161,7 @@ pub proof fn no_detour_costs_a_signer(
     detour_hides_no_need(books, detour, now, stoppage, holder, minute)
   }
 
-  needless_stoppage_saves_nothing(books, later, now, stoppage, holder)
+  needless_stoppage_saves_nothing(books, now, stoppage, holder)
 }
 
 // ## Why a skipper can put a misplaced stoppage right

@@ -1,55 +1,34 @@
 // Why a withdrawn stoppage moves only its own time.
 part of guarantees
 
-proof fn withdrawal_moves_no_start(before: Ledger, later: Ledger, stoppage: Entry) {
-  require has_withdrawn(before, later, stoppage)
-  claim every one in before.deliveries {
-    every other in before.deliveries {
-      rules.started_first(before, one, other) == rules.started_first(later, one, other)
-    }
+proof fn withdrawal_moves_no_cargo(books: Ledger, stoppage: Entry) {
+  require stoppage.kind == :stoppage
+  claim every it in books.deliveries {
+    rules.has_undelivered_cargo(rules.without(books, stoppage), it)
+      == rules.has_undelivered_cargo(books, it)
+  }
+
+  prove every line in books.lines {
+    rules.confirmed_kg(rules.without(books, stoppage).entries, line)
+      == rules.confirmed_kg(books.entries, line)
   }
 }
 
 proof fn withdrawal_moves_no_clock(
-  before: Ledger,
-  later: Ledger,
+  books: Ledger,
   now: Moment,
   stoppage: Entry,
   holder: Int,
   minute: Int,
 ) {
-  require has_withdrawn(before, later, stoppage)
+  require stoppage.kind == :stoppage
   require stoppage.cause != some(:terminal) or not rules.lasts_through(stoppage, minute)
-  claim rules.has_minute(before, now, holder, minute)
-    == rules.has_minute(later, now, holder, minute)
 
-  prove every it in before.deliveries {
-    rules.is_clock_running(before, now, it, minute)
-      == rules.is_clock_running(later, now, it, minute)
-  }
+  spec later = rules.without(books, stoppage)
+  claim rules.has_minute(books, now, holder, minute) == rules.has_minute(later, now, holder, minute)
 
-  prove every it in before.deliveries {
-    rules.group_of(before, it, minute) == rules.group_of(later, it, minute)
-  }
-
-  withdrawal_moves_no_start(before, later, stoppage)
-}
-
-proof fn delay_frees_its_own_time(
-  before: Ledger,
-  later: Ledger,
-  delay: Entry,
-  terminal_id: Int,
-  minute: Int,
-) {
-  require is_barges_delay(delay), has_withdrawn(before, later, delay)
-  claim rules.lasts_through(delay, minute)
-    or rules.treatment_at(before, terminal_id, minute)
-      == rules.treatment_at(later, terminal_id, minute)
-
-  prove every it: Entry {
-    rules.terminal_of(later, it) == rules.terminal_of(before, it)
-  }
+  withdrawal_moves_no_cargo(books, stoppage)
+  alike.same_holder(books, now, later, now, holder, minute)
 }
 
 spec fn frees(books: Ledger, stoppage: Entry, delivery: Delivery, minute: Int) -> Bool {
@@ -72,77 +51,64 @@ spec fn needs(books: Ledger, now: Moment, stoppage: Entry, holder: Int, minute: 
 }
 
 proof fn needless_stoppage_saves_no_minute(
-  before: Ledger,
-  later: Ledger,
+  books: Ledger,
   now: Moment,
   stoppage: Entry,
   holder: Size,
   minute: Int,
 ) {
-  require could_be_withdrawn(stoppage), identical(later, rules.without(before, stoppage))
-  require holder < before.deliveries.size,
-    rules.has_signed_with(before, before.deliveries[holder], stoppage)
-  require not needs(before, now, stoppage, holder, minute)
-  claim has_taken_over_from(before, before.deliveries[holder], stoppage, minute)
-    or is_priced_only_as_before(before, later, now, holder, minute)
+  require could_be_withdrawn(stoppage), holder < books.deliveries.size
+  require rules.has_signed_with(books, books.deliveries[holder], stoppage)
+  require not needs(books, now, stoppage, holder, minute)
+
+  spec later = rules.without(books, stoppage)
+  spec delivery = books.deliveries[holder]
+  claim has_taken_over_from(books, delivery, stoppage, minute)
+    or is_priced_only_as_before(books, later, now, holder, minute)
 
   if stoppage.cause != some(:terminal) {
-    withdrawal_moves_no_clock(before, later, now, stoppage, holder, minute)
+    withdrawal_moves_no_clock(books, now, stoppage, holder, minute)
   }
 
-  unanswered_stoppage_frees_little(before, later, stoppage, before.deliveries[holder], minute)
-}
-
-// At a terminal that hasn't released it, a stoppage that could be withdrawn is unanswered.
-proof fn unanswered_stoppage_frees_little(
-  before: Ledger,
-  later: Ledger,
-  stoppage: Entry,
-  delivery: Delivery,
-  minute: Int,
-) {
-  require could_be_withdrawn(stoppage), has_withdrawn(before, later, stoppage)
-  require rules.has_signed_with(before, delivery, stoppage)
-  claim frees(before, stoppage, delivery, minute)
-    or rules.treatment_at(before, delivery.terminal_id, minute)
-      == rules.treatment_at(later, delivery.terminal_id, minute)
-
-  prove every it: Entry {
-    rules.terminal_of(later, it) == rules.terminal_of(before, it)
+  // At a terminal that hasn't released it, a stoppage that could be withdrawn is unanswered.
+  if not frees(books, stoppage, delivery, minute) {
+    alike.same_terminals(books, later)
+    alike.same_treatment(books, later, delivery.terminal_id, minute)
   }
 }
 
 proof fn needless_stoppage_saves_nothing(
-  before: Ledger,
-  later: Ledger,
+  books: Ledger,
   now: Moment,
   stoppage: Entry,
   holder: Size,
 ) {
-  require could_be_withdrawn(stoppage), identical(later, rules.without(before, stoppage))
-  require holder < before.deliveries.size,
-    rules.has_signed_with(before, before.deliveries[holder], stoppage)
-  require every minute: Int { not needs(before, now, stoppage, holder, minute) }
-  claim gains_only_what_it_took_over(before, now, stoppage, holder)
-  claim if not has_taken_over_any_of(before, before.deliveries[holder], stoppage) {
+  require could_be_withdrawn(stoppage)
+  require holder < books.deliveries.size,
+    rules.has_signed_with(books, books.deliveries[holder], stoppage)
+  require every minute: Int { not needs(books, now, stoppage, holder, minute) }
+
+  spec later = rules.without(books, stoppage)
+  claim gains_only_what_it_took_over(books, now, stoppage, holder)
+  claim if not has_taken_over_any_of(books, books.deliveries[holder], stoppage) {
     every treatment: Treatment {
       if treatment is :counted | :disputed {
         rules.minutes_booked(later, now, holder, treatment)
-          <= rules.minutes_booked(before, now, holder, treatment)
+          <= rules.minutes_booked(books, now, holder, treatment)
       }
     }
   }
 
   prove every minute: Int {
-    has_taken_over_from(before, before.deliveries[holder], stoppage, minute)
-      or is_priced_only_as_before(before, later, now, holder, minute)
+    has_taken_over_from(books, books.deliveries[holder], stoppage, minute)
+      or is_priced_only_as_before(books, later, now, holder, minute)
   } by {
-    needless_stoppage_saves_no_minute(before, later, now, stoppage, holder, minute)
+    needless_stoppage_saves_no_minute(books, now, stoppage, holder, minute)
   }
 
-  if not has_taken_over_any_of(before, before.deliveries[holder], stoppage) {
-    totals_dont_grow(before, later, now, holder, :counted)
-    totals_dont_grow(before, later, now, holder, :disputed)
+  if not has_taken_over_any_of(books, books.deliveries[holder], stoppage) {
+    totals_dont_grow(books, later, now, holder, :counted)
+    totals_dont_grow(books, later, now, holder, :disputed)
   }
 }
 
@@ -183,31 +149,19 @@ proof fn shortages_only_stop_clocks(books: Ledger, short: Ledger, now: Moment, m
     }
   }
 
-  prove every it in books.deliveries {
-    rules.group_of(books, it, minute) == rules.group_of(short, it, minute)
-  }
-
-  prove every one in books.deliveries {
-    every other in books.deliveries {
-      rules.started_first(books, one, other) == rules.started_first(short, one, other)
-    }
-  }
+  alike.same_order(books, short, minute)
 }
 
 // A delivery loses a minute to a stoppage only if one that's held up then comes before it.
 proof fn only_a_holdup_takes_a_minute(
   books: Ledger,
-  later: Ledger,
   now: Moment,
   stoppage: Entry,
   holder: Size,
   minute: Int,
 ) {
-  require has_withdrawn(books, later, stoppage), rules.has_minute(later, now, holder, minute)
-  claim every it in books.deliveries {
-    rules.has_undelivered_cargo(later, it) == rules.has_undelivered_cargo(books, it)
-  }
-
+  require stoppage.kind == :stoppage
+  require rules.has_minute(rules.without(books, stoppage), now, holder, minute)
   claim rules.is_clock_running(books, now, books.deliveries[holder], minute)
   claim every i, rival in books.deliveries {
     if rules.is_clock_running(books, now, rival, minute)
@@ -217,10 +171,8 @@ proof fn only_a_holdup_takes_a_minute(
     }
   }
 
-  prove every line in books.lines {
-    rules.confirmed_kg(later.entries, line) == rules.confirmed_kg(books.entries, line)
-  }
-
+  spec later = rules.without(books, stoppage)
+  withdrawal_moves_no_cargo(books, stoppage)
   prove every it in books.deliveries {
     rules.is_held_up(books, it, minute)
       or rules.is_clock_running(books, now, it, minute)
@@ -233,7 +185,7 @@ proof fn only_a_holdup_takes_a_minute(
         or rules.group_of(books, it, minute) == rules.group_of(later, it, minute))
   }
 
-  withdrawal_moves_no_start(books, later, stoppage)
+  alike.same_starts(books, later)
 }
 
 proof fn all_short_shows_every_gain(
@@ -250,7 +202,8 @@ proof fn all_short_shows_every_gain(
   claim rules.would_gain(short, now, stoppage, holder, minute)
 
   spec later = rules.without(books, stoppage)
-  only_a_holdup_takes_a_minute(books, later, now, stoppage, holder, minute)
+  withdrawal_moves_no_cargo(books, stoppage)
+  only_a_holdup_takes_a_minute(books, now, stoppage, holder, minute)
   prove rules.has_minute(rules.without(short, stoppage), now, holder, minute) by {
     shortages_only_stop_clocks(later, rules.without(short, stoppage), now, minute)
   }
@@ -275,7 +228,7 @@ proof fn detour_hides_no_need(
 
   spec short = rules.all_short(detour)
   if not rules.lasts_through(stoppage, minute) {
-    withdrawal_moves_no_clock(books, rules.without(books, stoppage), now, stoppage, holder, minute)
+    withdrawal_moves_no_clock(books, now, stoppage, holder, minute)
   } else if stoppage.cause != some(:terminal) {
     shortages_only_stop_clocks(books, short, now, minute)
     shortages_only_stop_clocks(detour, short, now, minute)
@@ -294,39 +247,39 @@ proof fn owner_is_the_only_gainer(books: Ledger, now: Moment, wrong: Entry, owne
         or rules.has_taken_over(books, delivery, minute)
     }
   } by {
-    spec rest = rules.without(books, wrong)
+    spec later = rules.without(books, wrong)
     if not rules.lasts_through(wrong, minute) {
-      withdrawal_moves_no_clock(books, rest, now, wrong, holder, minute)
-    } else if holder != owner and rules.has_minute(rest, now, holder, minute) {
+      withdrawal_moves_no_clock(books, now, wrong, holder, minute)
+    } else if holder != owner and rules.has_minute(later, now, holder, minute) {
       // The owner is held up, so only a delivery that's being unloaded can come before it.
-      prove rules.is_unloading(rest, delivery, minute)
-      unloading_beats_a_holdup(books, rest, now, wrong, holder, minute)
+      prove rules.is_unloading(later, delivery, minute)
+      unloading_beats_a_holdup(books, now, wrong, holder, minute)
     }
   }
 }
 
 proof fn unloading_beats_a_holdup(
   books: Ledger,
-  rest: Ledger,
   now: Moment,
   stoppage: Entry,
   holder: Size,
   minute: Int,
 ) {
-  require has_withdrawn(books, rest, stoppage), minute < rules.minute_at(now)
-  require rules.has_minute(rest, now, holder, minute),
-    rules.is_unloading(rest, books.deliveries[holder], minute)
+  require stoppage.kind == :stoppage, minute < rules.minute_at(now)
+  require rules.has_minute(rules.without(books, stoppage), now, holder, minute)
+  require rules.is_unloading(rules.without(books, stoppage), books.deliveries[holder], minute)
   claim rules.has_minute(books, now, holder, minute)
 
+  spec later = rules.without(books, stoppage)
   prove every it in books.deliveries {
-    rules.is_unloading(books, it, minute) == rules.is_unloading(rest, it, minute)
+    rules.is_unloading(books, it, minute) == rules.is_unloading(later, it, minute)
   }
 
   prove every it in books.deliveries {
     not rules.is_unloading(books, it, minute)
       or (rules.is_clock_running(books, now, it, minute)
-        and rules.is_clock_running(rest, now, it, minute))
+        and rules.is_clock_running(later, now, it, minute))
   }
 
-  withdrawal_moves_no_start(books, rest, stoppage)
+  alike.same_starts(books, later)
 }
