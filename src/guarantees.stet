@@ -83,6 +83,27 @@ pub proof fn no_receiver_is_overcharged(books: Ledger, now: Moment, holder: Size
   }
 }
 
+// That bounds a total, and this says it of each minute that a timesheet shows. It's on the
+// delivery's own clock. It has no price if the barge was delayed, and isn't agreed time if it's in
+// dispute.
+pub proof fn no_minute_is_wrongly_charged(
+  books: Ledger,
+  now: Moment,
+  holder: Size,
+  treatment: Treatment,
+  minute: Int,
+) {
+  require holder < books.deliveries.size
+
+  spec delivery = books.deliveries[holder]
+  claim if books.reckon(now) returns shown
+      and runs.has_minute(shown[holder].runs, treatment, minute) {
+    rules.is_clock_running(books, now, delivery, minute)
+      and (treatment is not :counted | :disputed or could_be_charged(books, minute))
+      and (treatment != :counted or is_beyond_dispute(books, now, delivery, minute))
+  }
+}
+
 // Nor does the skipper lose a minute, however the deliveries' clocks overlap or tie.
 pub proof fn no_minute_is_lost(books: Ledger, now: Moment, minute: Int) {
   require is_kept_waiting(books, now, minute)

@@ -158,6 +158,10 @@ pub spec fn Facts.due_treatment(
 // This goes through the stoppages just once, since that's most of the work of a large statement.
 fn Facts.treatment_at(self, terminal_id: Int, kind: PeriodKind, minute: Int) -> Treatment {
   claim result == @due_treatment(terminal_id, kind, minute)
+
+  // Other proofs only use the claim above. These two are independent checks of it. They say when a
+  // minute has a price without going by the order of the reasons, so a slip in that order can't
+  // pass.
   claim (result == :counted)
     == (kind == :working and every stoppage in @stoppages {
       if stoppage.span.has(minute) {
@@ -303,17 +307,15 @@ fn Facts.stretches(self, periods: [Period]) -> List<Stretch> {
 
   // No minute is in two stretches, and none is lost.
   claim are_in_order(result)
-  claim result.sum(stretch => stretch.span.size()) == periods.sum(period => period.span.size())
+  claim if periods.last() is some(last) { runs_from(result, periods[0].span.from, last.span.to) }
+  claim if periods.is_empty() { result.is_empty() }
+
   claim every stretch in result {
     any period in periods { follows_the_rules(self, stretch, period) }
   }
 
-  claim if periods.last() is some(last) { runs_from(result, periods[0].span.from, last.span.to) }
-  claim if periods.is_empty() { result.is_empty() }
-
   var stretches = List<Stretch>()
   for i, period in periods {
-    invariant stretches.sum(it => it.span.size()) == periods[..i].sum(it => it.span.size())
     invariant if i == 0 {
       stretches.is_empty()
     } else {
@@ -323,8 +325,6 @@ fn Facts.stretches(self, periods: [Period]) -> List<Stretch> {
     var at = period.span.from
     while at < period.span.to {
       invariant period.span.from <= at <= period.span.to and are_in_order(stretches)
-      invariant stretches.sum(it => it.span.size())
-        == periods[..i].sum(it => it.span.size()) + at - period.span.from
       invariant every stretch in stretches {
         any it in periods { follows_the_rules(self, stretch, it) }
       }
@@ -461,29 +461,4 @@ pub fn Facts.sheet(self, free_time: Calendar) -> List<Stretch> {
   }
 
   sheet
-}
-
-// The harm that must never happen, said without the rules above.
-pub proof fn nobody_is_wronged(facts: Facts, periods: [Period], i: Size, minute: Int) {
-  require calendar.are_consecutive(periods)
-
-  spec sheet = facts.stretches(periods)
-
-  // No minute is booked twice.
-  claim if i < sheet.size and sheet[i].span.has(minute) {
-    every j in 0..sheet.size { j == i or not sheet[j].span.has(minute) }
-  }
-
-  claim if i < sheet.size and sheet[i].span.has(minute) and sheet[i].booking is some(booking) {
-    // Nobody has a minute outside their own wait.
-    facts.waits[booking.holder].has(minute) and every stoppage in facts.stoppages {
-      if stoppage.span.has(minute) {
-        // The barge's delays are never priced, and a disputed stoppage is never agreed time.
-        (stoppage.cause != :barge or booking.treatment is not :counted | :disputed)
-          and (stoppage.status != :disputed
-            or stoppage.terminal_id != facts.waits[booking.holder].terminal_id
-            or booking.treatment != :counted)
-      }
-    }
-  }
 }
