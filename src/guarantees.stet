@@ -168,10 +168,6 @@ pub proof fn unconfirmed_entries_move_nothing(
     shown[holder] == without[holder]
   }
 
-  prove every line in books.lines {
-    rules.confirmed_kg(bare.entries, line) == rules.confirmed_kg(books.entries, line)
-  }
-
   alike.same_terminals(books, bare)
   prove every minute: Int {
     every treatment: Treatment {

@@ -194,8 +194,6 @@ pub proof fn ruling_moves_no_other_terminal(
     rules.confirmed_kg(later.entries, line) == rules.confirmed_kg(before.entries, line)
   }
 
-  prove rules.terminal_of(before, after(stoppage, ruling)) == rules.terminal_of(before, stoppage)
-
   alike.same_terminals(before, later)
   prove every minute: Int {
     every treatment: Treatment {

@@ -28,7 +28,6 @@ pub proof fn withdrawn_delay_costs_no_signer(
   } by {
     withdrawal_moves_no_clock(books, now, delay, holder, minute)
     if not rules.lasts_through(delay, minute) {
-      alike.same_terminals(books, later)
       alike.same_treatment(books, later, books.deliveries[holder].terminal_id, minute)
     }
   }

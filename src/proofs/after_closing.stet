@@ -42,8 +42,8 @@ proof fn late_answer_moves_minute(
   claim if was == :counted { is_now == :counted }
   claim if is_now is :counted | :disputed { was is :counted | :disputed }
 
+  // A barge's delay can't be withdrawn after closing, and is free however it's answered.
   prove rules.is_barge_delayed(before, minute) == rules.is_barge_delayed(later, minute)
-  prove rules.terminal_of(later, next) == rules.terminal_of(before, entry)
   alike.same_terminals(before, later)
   if rules.terminal_of(before, entry) != some(terminal_id) {
     alike.same_treatment(before, later, terminal_id, minute)

@@ -1,3 +1,4 @@
+// Why a statement's totals keep within their bounds, and each minute has a holder.
 part of guarantees
 
 spec fn is_priced_among(books: Ledger, now: Moment, size: Int, minute: Int) -> Bool {

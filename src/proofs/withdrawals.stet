@@ -7,11 +7,6 @@ proof fn withdrawal_moves_no_cargo(books: Ledger, stoppage: Entry) {
     rules.has_undelivered_cargo(rules.without(books, stoppage), it)
       == rules.has_undelivered_cargo(books, it)
   }
-
-  prove every line in books.lines {
-    rules.confirmed_kg(rules.without(books, stoppage).entries, line)
-      == rules.confirmed_kg(books.entries, line)
-  }
 }
 
 proof fn withdrawal_moves_no_clock(
@@ -27,7 +22,6 @@ proof fn withdrawal_moves_no_clock(
   spec later = rules.without(books, stoppage)
   claim rules.has_minute(books, now, holder, minute) == rules.has_minute(later, now, holder, minute)
 
-  withdrawal_moves_no_cargo(books, stoppage)
   alike.same_holder(books, now, later, now, holder, minute)
 }
 
@@ -271,10 +265,6 @@ proof fn unloading_beats_a_holdup(
   claim rules.has_minute(books, now, holder, minute)
 
   spec later = rules.without(books, stoppage)
-  prove every it in books.deliveries {
-    rules.is_unloading(books, it, minute) == rules.is_unloading(later, it, minute)
-  }
-
   prove every it in books.deliveries {
     not rules.is_unloading(books, it, minute)
       or (rules.is_clock_running(books, now, it, minute)
