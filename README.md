@@ -1,15 +1,30 @@
 # Barge waiting time claims
 
-An HTTP service on Postgres that works out which receiver of a part cargo owes a barge for waiting. A skipper enters the contract and what happened, the terminals confirm or dispute it, and the association rules on what they don't settle. It also sees undelivered cargo and unpaid claims by terminal. NOTES.md has the finer rules.
+A barge often carries cargo for several receivers, and its owner loses money when they take longer to unload it than the contract allows. This service records what happened on such a voyage, and works out what each receiver owes for the waiting. It's an HTTP service for a Dutch barge association, and keeps its data in Postgres.
 
-## Running it
+It has three kinds of user:
 
-Build it with `stet release`, and start the program in out/ with `DATABASE_URL` (Postgres 14 or later) and `ADMIN_TOKEN`, which is the association's token. `HOST` and `PORT` default to 127.0.0.1 and 8080, and `HOSTS` lists the names that it answers to. Stop any older build before you start a new one, since they may count time differently. To try it on a development database:
+- A **skipper** enters a voyage and what happens on it, and claims the money. Skippers see only their own voyages.
+- A **terminal** unloads cargo for receivers, who have no accounts themselves. It confirms or disputes what the skipper enters, and sees only its own part of a voyage.
+- The **association** hands out the accounts, and rules on what the other two don't settle. It also sees undelivered cargo and unpaid claims by terminal.
+
+## From a contract to a paid claim
+
+1. The skipper enters the contract. It has the allowed hours, the hourly rate, and a *delivery* for each receiver, which lists its cargo and names its terminal.
+2. The skipper makes three kinds of *entry* on a delivery. A *notice* says that the barge has arrived. A *slip* says how much was unloaded, and when. A *stoppage* says that work stopped, and blames the `barge`, the `rain` or the `terminal`. Cargo that will never be unloaded is recorded as a *shortage*.
+3. The terminal confirms or disputes each entry. The skipper can *withdraw* a disputed notice or slip and enter it again, or *concede* a disputed stoppage, which makes its time free. Any other answered entry can only be withdrawn once the terminal has *released* it. If neither side gives way, the association makes a *ruling*.
+4. The voyage's *statement* shows each delivery's cargo, its timesheet, and its agreed and disputed amounts. It's provisional until the voyage is closed.
+5. The skipper closes the voyage, which issues a *claim* for each delivery. By then, all cargo has to be on a confirmed slip or short, and every entry has to be answered. Only stoppages may still be in dispute, and they can be settled later.
+6. The skipper records each payment, up to the claim's agreed amount.
+
+## An example
+
+Start the service on a new development database:
 
     export ADMIN_TOKEN=$(openssl rand -hex 16)
     stet run
 
-Then, in a shell that has the same `ADMIN_TOKEN`:
+Then run this in a shell that has the same `ADMIN_TOKEN`, which is the association's token:
 
 ```sh
 post() { curl -s "127.0.0.1:8080$2" -H "Authorization: Bearer $1" --json "${3:-}"; echo; }
@@ -40,70 +55,49 @@ get $SKIPPER /voyages/1/statement    # 360 euros agreed, and 120 disputed
 post $ADMIN_TOKEN /entries/3/ruling '{"outcome": "upheld", "reason": "The crane ran again at ten.",
   "ends_at": "2027-01-05T10:00:00+01:00"}'
 get $ADMIN_TOKEN /reports/terminals  # 420 euros unpaid
+post $SKIPPER /claims/1/payments '{"cents": 42000, "reference": "Bank 1"}'
+get $SKIPPER /claims                 # 420 euros paid, and nothing unpaid
 ```
 
-## How time is counted
+The notice is given on Monday at 07:00, so the delivery's clock starts an hour later. It stops when the slip ends, on Tuesday at 14:00, since the other 500 kg are short. The night is free, which leaves 10 hours on Monday and 8 on Tuesday. The crane's 2 hours are disputed, so 16 are counted. That's 6 more than the contract allows, and at 60 euros an hour it makes 360 euros agreed and 120 disputed. The ruling upholds one of the crane's hours and frees the other, so the claim ends at 420 euros.
 
-A *delivery* is the cargo for one receiver at one terminal. Its clock starts `notice_hours` after its arrival notice, or when unloading begins if that's sooner. It runs until all of its cargo is on a confirmed slip or recorded as a shortage, and then stops at the end of its last slip. Once it has started, it also runs during each `terminal` stoppage on that delivery, however that's answered, but not in a gap before one.
+To deploy the service, build it with `stet release`, and start the program in out/ with `DATABASE_URL` (Postgres 14 or later) and `ADMIN_TOKEN`. `HOST` and `PORT` default to 127.0.0.1 and 8080, and `HOSTS` lists the names that it answers to. Stop any older build first, since it may count time differently.
 
-Where clocks overlap, a minute goes first to a delivery that's being unloaded, then to one that has such a stoppage, and then to any other. Among equals it goes to the one whose clock started first. **So skippers should enter a `terminal` stoppage whenever a terminal keeps the barge while another receiver's clock runs,** as when its crane breaks or it refuses its cargo. Otherwise the other receiver may pay for that time. A voyage that was closed before stoppages could move a minute keeps its statement and its claims.
+## The rules
 
-The barge's own delays are free. So are the contract's `night`, `rest_days` and `holidays`, in Dutch time, and rain unless `rain_counts`. Each delivery has a share of `allowed_hours` by weight, and pays the hourly rate for each counted minute beyond it. The time of a disputed stoppage is left out, and `disputed_cents` is what it would add. A statement is provisional until the voyage is closed.
+NOTES.md has the rules that must always hold, and the finer ones that this page leaves out.
 
-A new `terminal` stoppage gets 409 `duplicate` if it shares a minute with another of that voyage at the same terminal. That goes by the times as entered, and leaves out only withdrawn ones. Any other refusal comes first. Overlaps that were stored before this rule stay, and rain is never refused for one. So giving up such a copy, or rain, still frees the time of a confirmed stoppage under it.
+### How time is counted
+
+A delivery's clock starts `notice_hours` after its notice, or when unloading begins if that's sooner. It runs until all of its cargo is on a confirmed slip or short, and then stops at the end of its last slip. Once it has started, it also runs during each `terminal` stoppage on that delivery, however that's answered, but not in a gap before one. That time is a *holdup*.
+
+Where clocks overlap, a minute goes first to a delivery that's being unloaded, then to one that has a holdup, and then to any other. Among equals it goes to the one whose clock started first, and then to the first in the contract. **So skippers should enter a `terminal` stoppage whenever a terminal keeps the barge while another receiver's clock runs,** as when its crane breaks or it refuses its cargo. Otherwise the other receiver may pay for that time.
+
+The barge's own delays are free. So are the contract's `night`, `rest_days` and `holidays`, in Dutch time, and rain unless `rain_counts`. A disputed stoppage's time is *disputed*, and what's left is *counted*. Each delivery has a share of `allowed_hours` by weight. Its agreed amount is the hourly rate for each counted minute beyond that share, and its disputed amount is what the disputed minutes would add.
+
+A new `terminal` stoppage gets 409 `duplicate` if it shares a minute with another of that voyage at the same terminal.
 
 ### Withdrawing a stoppage
 
-Withdrawing a stoppage is refused with `delay_relied_on` while a delivery that has a confirmed slip relies on it, unless that delivery's terminal has released it. Only the stoppage's own terminal can release it. Another terminal agrees by releasing its slips, which the skipper withdraws first.
+A delivery has *signed* once it has a confirmed slip. It then *relies* on the stoppages that spare it time: a barge's delay or its terminal's free rain while its clock runs, and a `terminal` stoppage that keeps a minute on another delivery. Withdrawing one of those is refused with `delay_relied_on`, unless that delivery's terminal has released it. Only the stoppage's own terminal can release it. Another terminal agrees by releasing its slips, which the skipper withdraws first.
 
-| Stoppage | Such a delivery relies on it if |
-|-|-|
-| A barge's delay | Any of its minutes is on the delivery's clock, even one that's free anyway or another delivery's |
-| Rain that doesn't count | The same, for the deliveries at its terminal |
-| `terminal` | The delivery's timesheet would gain a minute without it, even a free one. That's judged both as the voyage stands and as though all undelivered cargo were short |
-
-That last test leaves out time that the delivery has *taken over*, by a confirmed, unreleased `terminal` stoppage of its own. If a ruling narrowed that, only the upheld part serves. So to mend a stoppage that's on the wrong terminal's delivery, enter it on the right one, and withdraw the wrong one once the right one is confirmed.
-
-These limits remain:
-
-- Until a delivery's last slip is signed, a change of shortages can still let a stoppage be withdrawn that costs it later. Its terminal's remedy is to dispute the next slip.
-- A signed claim can still rise with no stoppage withdrawn, if a shortage, a notice or a slip changes another delivery's clock.
-- If the signed delivery's clock started first, a skipper can enter a `terminal` stoppage on it, withdraw another delivery's for the same time, and then withdraw the new one. That delivery still pays only for time on its own clock.
-- A release can't be taken back. Once a terminal has released both the rain and a barge's delay, it pays for that time.
-- A misplaced stoppage can't be withdrawn after closing, or while a signed delivery would gain time that it hasn't taken over. If it has been answered, it needs its own terminal's release. Between two deliveries at one terminal, it has to be withdrawn before the right one can be entered.
+A delivery isn't spared the time that it has *taken over*, by a confirmed and unreleased `terminal` stoppage of its own. So to mend a stoppage that's on the wrong terminal's delivery, enter it on the right one, and withdraw the wrong one once the right one is confirmed.
 
 ### Rulings
 
-The association can rule on a disputed entry, also after closing, and on an unanswered one from 168 hours after it was entered. Any other gets 409: `voyage_closed` if its voyage is closed, else `too_early` if it's unanswered, else `wrong_status`. A ruling has an `outcome`, and a `reason` of up to 500 characters.
+The association can rule once on a disputed entry, also after closing, or on one that has been unanswered for 168 hours. It sends an `outcome` and a `reason`. `rejected` concedes a stoppage, and withdraws a notice or a slip. `upheld` confirms the entry, and may narrow it with a later `at` for a notice, a lower `kg` for a slip, or a `starts_at` or `ends_at` within a slip's or a stoppage's own.
 
-`rejected` concedes a stoppage, so that its time is free, and withdraws a notice or a slip. `upheld` confirms the entry, and may narrow it:
-
-| Entry | It takes | Effect |
-|-|-|-|
-| Notice | A later `at`, up to now | The notice counts from then |
-| Slip | A lower `kg`, and a `starts_at` or `ends_at` within its own | Clocks and cargo go by these. The kilograms taken off need another slip or a shortage |
-| Stoppage | A `starts_at` or `ends_at` within its own | The rest is conceded. A `terminal` stoppage still shows where the barge lay for all of its time, and a barge's delay stays free for all of it |
-
-A value may equal the entered one. One that widens the entry, leaves no time, doesn't fit its kind or comes with `rejected` gets 400.
-
-The entry still shows what was entered, and has a `ruling` with what was sent, `ruled_by` and `ruled_at`. A closed voyage's claims follow at once, and payments stay. An entry has one ruling at most, and any earlier release lapses. To undo one, on an open voyage, the terminal releases the entry afresh and the skipper withdraws it.
+The entry still shows what was entered, beside its `ruling`, but time and cargo go by it *as ruled*. The kilograms that are taken off a slip need another slip or a shortage, and the time that's taken off a stoppage is conceded. A closed voyage's claims follow at once, and payments stay.
 
 ### Two voyages of one barge
 
-Closing is refused with `overlapping_voyage` if a minute that's counted or disputed on the voyage, even within its allowed hours, is also counted or disputed on a closed voyage of the same skipper and barge. The error names that voyage. Barge names match if they have the same letters and digits. Case doesn't count, and accents do. Names with no letter or digit match if they differ only in spaces at either end.
+Closing is refused with `overlapping_voyage` if a minute that's counted or disputed on the voyage, even within its allowed hours, is also counted or disputed on a closed voyage of the same skipper and barge. The error names that voyage. Two names are one barge's if they have the same letters and digits, in any case but with the same accents.
 
-To get past it, find the shared time on the two statements, enter it as a `barge` stoppage on the open voyage, and close once its terminal has answered. These limits remain:
-
-- Other skippers' voyages are never compared, and a delay frees only the voyage that it's entered on.
-- A name with other letters is another barge, as "ms Hoop" is beside "Hoop". So is one whose letters only look the same, as with a zero for an O, or a Cyrillic о.
-- Two barges of one skipper whose names differ only in punctuation, such as "Hoop 1-2" and "Hoop 12", are taken for one.
-- Look-alike voyages that were closed under the older comparison keep their claims, even for the same minutes.
+To get past the refusal, find the shared time on the two statements, enter it as a `barge` stoppage on the open voyage, and close once its terminal has answered.
 
 ### Correcting a reference or a barge
 
-`PATCH /voyages/:id` takes a `reference`, a `barge` or both, each of up to 100 characters and not blank, and replies with the voyage. It works after closing and payment too, and needs no terminal's consent. The new values show at once in voyages, claims and reports, and no history is kept. The rest of a contract can't be edited.
-
-A reference that another of the skipper's voyages has gets 409 `duplicate`. A closed voyage that's moved to another barge is compared with that barge's closed voyages, as in closing, and gets 409 `overlapping_voyage` if they share time. A refused correction changes neither field.
+A skipper can correct a voyage's `reference` and its `barge`, even after closing and payment, and needs no terminal's consent. The rest of a contract can't be edited. A closed voyage that's moved to another barge is compared with that barge's closed voyages, as in closing.
 
 ## Routes
 
@@ -122,7 +116,7 @@ A reference that another of the skipper's voyages has gets 409 `duplicate`. A cl
 | | `POST /lines/:id/slips`, `PUT /lines/:id/shortage` | Enters an unloading slip, or sets the shortage |
 | | `POST /entries/:id/withdraw` | Withdraws an unanswered or released entry, or a disputed notice or slip, but no stoppage that's relied on |
 | | `POST /entries/:id/concede` | Gives up a disputed stoppage's time |
-| | `POST /voyages/:id/close` | Issues a claim for each delivery, under its id. All cargo must be accounted for, every entry answered, no notice or slip in dispute, and no time shared with a closed voyage of the barge |
+| | `POST /voyages/:id/close` | Issues a claim for each delivery, under its id |
 | | `POST /claims/:id/payments`, `DELETE /payments/:id` | Records a payment of `cents` with a `reference`, or deletes one |
 | Terminal | `POST /entries/:id/confirm`, `/dispute` | Answers an entry. One that's disputed can be confirmed later |
 | | `POST /entries/:id/release` | Lets the skipper withdraw an answered entry |
@@ -133,70 +127,72 @@ A reference that another of the skipper's voyages has gets 409 `duplicate`. A cl
 
 Times are RFC 3339, in whole minutes, between the loading and now. A list takes `limit` and `after`, and replies with `items` and `next`. A refusal is `{"error": …}`, usually with a `code`. Send an `Idempotency-Key` header to make a write safe to repeat, as after the 503 that a write can get when hundreds arrive in a second. A voyage was loaded in the last five years, and has up to 50 deliveries of 20 lines, and 2,000 entries.
 
-## What's proved, and what isn't
+## What's proved, and what's only tested
 
-The proofs begin at a voyage's rows as they were read from the database, and end at the values that are handed back to it or put in a statement. They don't cover SQL, JSON, sign-in or a call that panics. So it's only tested that a request reads the right rows, that callers reach only their own, and that a valid write is accepted. src/rules.stet says the rules of "How time is counted" for one minute, and calls none of the code that's proved against it.
+What's proved holds for every voyage, however odd its entries are. The proofs begin with a voyage as it was read from the database, and end with the values that are saved or shown. They don't cover the database queries, JSON, signing in, or a request that crashes.
 
-**Proved of the time and its price,** for any one voyage:
+**Time and price**
 
-- A delivery's timesheet has exactly the minutes that those rules give it, each rightly marked as counted, disputed or free, and its totals add them up. That covers the clocks, the stoppages, what rulings leave of them, and the nights, rest days and holidays.
-- Its agreed amount is the cost of its counted minutes beyond its share, to the cent below. Its disputed amount is what the disputed minutes would add.
-- No minute is charged to two receivers, and each minute in which a clock runs goes to one of them. No minute of a night, a holiday or a barge's delay is priced for anyone.
-- An agreed amount is never more than the cost of the receiver's own clock time, less its share, the barge's delays, the time that the contract leaves out, and its terminal's disputed or conceded stoppages.
-- During a `terminal` stoppage on a delivery whose clock has started, another delivery has a minute only if it's being unloaded or has such a stoppage too. Voyages that were closed before this rule keep the old one, and recognizing them is only tested.
-- A notice or a slip that isn't confirmed changes nobody's time or price.
-- No stoppage is withdrawn while it's relied on, and the test for that is exactly the one in "Withdrawing a stoppage".
-- At the moment that a stoppage is withdrawn, it costs nothing to a delivery that has a confirmed slip, unless that delivery's terminal released it. The delivery gains no counted or disputed minute but those that it has taken over. If it has taken over none, its agreed amount doesn't rise, and nor do its agreed and disputed amounts together.
-- Once none of that delivery's cargo is undelivered, the same holds whatever shortages and barge's delays there were at the withdrawal, and whatever there are afterwards. The proof takes the other entries to be the same, and the stoppage to lie in the past.
-- Nobody relies on an open voyage's past `terminal` stoppage once another delivery, whose clock had started, has taken over all of its time, provided that no other has such a stoppage then.
-- The shares of the allowed time add up to the contract's, and each is within a minute of exact. Weighing the deliveries and saving their shares is only tested.
+- Each timesheet has exactly the minutes that the rules give it, each rightly marked as counted, disputed or free, and its totals and amounts follow from them.
+- No minute of a voyage is charged to two receivers, and each minute in which a clock runs goes to one of them.
+- A receiver is only charged for time on its own clock. Nights, holidays and the barge's delays never have a price, and disputed or conceded time is never in the agreed amount.
+- During one delivery's holdup, another has a minute only if it's being unloaded or has a holdup too.
+- An unconfirmed notice or slip changes nobody's time or price, and nor does a voyage's reference or barge.
+- The shares of the allowed time add up to the contract's, and each is within a minute of exact.
 
-**Proved of closing and claims:**
+**Answers, withdrawals and rulings**
 
-- The test for closing passes exactly when each line's confirmed slips and shortage equal its load, and no entry is unanswered or in a dispute other than about a stoppage. Claims are issued only once it has passed.
-- Claims are issued only if the voyage shares no counted or disputed minute with the closed voyages that were found for its barge, and a voyage that's named in a refusal does share one. No answer or ruling after closing gives a free minute a price. Finding those voyages, by skipper, name and time, is only tested.
-- Closing saves a claim for each delivery with its agreed and disputed amounts, and a statement shows the same ones. Once all cargo is accounted for, they don't depend on when they're worked out.
-- After closing, an answer or a ruling can only change a disputed stoppage, and can only withdraw rain. It moves no other terminal's amounts, never lowers an agreed amount, and raises one only by what was in dispute. The claims at the stoppage's own terminal are then saved again.
-- A confirmed or conceded entry changes status only by a withdrawal after a release.
-- A skipper acting alone can end a dispute about a stoppage only by conceding it.
-- Rulings apart, only a terminal can confirm, dispute or release an entry, and only a skipper can concede or withdraw one.
+- Rulings apart, only a terminal confirms, disputes or releases an entry, and only a skipper concedes or withdraws one. A confirmed or conceded entry changes status only if it's released and then withdrawn. A skipper alone can end a dispute about a stoppage only by conceding it.
+- No stoppage is withdrawn while it's relied on. So at that moment, a withdrawal charges a signed delivery for no new minute, unless its terminal released the stoppage or it has taken that minute over. Once all of its cargo is on confirmed slips or short, changing shortages or the barge's delays can't get around that.
+- Nobody relies on an open voyage's `terminal` stoppage once another delivery has taken over all of its time as a holdup, provided that no other has such a stoppage then.
+- A ruling is only made on an entry that's open to one. It settles the entry, never widens it, and is never rewritten. One on a stoppage changes no other terminal's timesheet or amounts.
 
-So a saved claim equals the statement, provided that the SQL is right and that transactions are serializable, which are only tested.
+**Closing and claims**
 
-**Proved of rulings:**
+- A voyage closes only when all of its cargo is accounted for, every entry is answered, and only stoppages are in dispute. Each claim is then saved with the statement's amounts, which time doesn't change.
+- After closing, only a disputed stoppage can change. That moves no other terminal's amounts, never lowers an agreed amount, and raises one only by what was in dispute.
+- A voyage doesn't close, and a closed one doesn't move to another barge, if it shares a counted or disputed minute with a closed voyage that was found for that barge. A correction saves the values that were sent.
+- A terminal's statement has only its own deliveries. Apart from their share of the allowed hours, other terminals affect it only by which minutes they take, and by when the barge was delayed.
 
-- A ruling is saved only on an entry that's disputed, or has been unanswered for 168 hours. It settles the entry, ends any release, and leaves what was entered as it was.
-- No later answer or ruling rewrites a ruling. Its entry can still be withdrawn after a new release, and deleting an open voyage deletes its rulings.
-- A ruling's times and weight pass their test exactly if "Rulings" above allows them, so no ruling widens its entry.
-- A ruling on a stoppage changes neither the timesheet nor the price of a delivery at another terminal, whether the voyage is open or closed. One on a notice or a slip can change both.
+**The database also checks** at each commit that no more is unloaded than was loaded, and no more paid than is agreed. It refuses to undo a settled entry without a release, to change a ruling, to reopen a voyage, or to lower or delete an agreed claim.
 
-The rest is only tested: that only the association can rule, that `upheld` and `rejected` each give the right status, that the values which were sent are the ones saved, and which code a refusal has.
+**Only tested**
 
-**Proved of corrections:**
-
-- A voyage's reference and barge have no effect on any delivery's timesheet or price.
-- The values that are saved are those that were sent, and one that's left out stays.
-- A closed voyage moves to another barge only if it passes closing's test for shared time. Telling whether a name is another barge's, and finding the voyages to compare, are only tested.
-
-That the SQL writes nothing else, that a valid correction is accepted, and that a refused one is rolled back, are only tested.
-
-**Proved of a terminal's statement:** it has only its own deliveries, and is never refused once the voyage has been read. Other terminals affect a delivery's statement in just two ways: which minutes are that delivery's, and when the barge was delayed. The proof leaves out the delivery's share of the allowed hours, which depends on the weight of the other cargo. NOTES.md says what a terminal can learn from these.
-
-**Checked by the database at each commit:**
-
-- A line's slips, as ruled, and its shortage never exceed its load, and equal it on a closed voyage.
-- Closing gives each delivery a claim, and there's none before that. A closed voyage isn't reopened, and of its own fields only the reference and the barge change. It gets no new entry, and no entry of it changes but a disputed stoppage. Of those, only rain is withdrawn.
-- A confirmed or conceded entry changes status only by a withdrawal after a release, and only a withdrawn entry is deleted.
-- A ruling is added only to an unanswered or disputed entry, which it settles and doesn't widen, and it's never changed.
-- A claim isn't deleted, its agreed amount never falls, its agreed and disputed amounts together never rise, and its payments never exceed what's agreed.
-
-**Only tested:**
-
-- The Dutch time zone's data, and the cargo rows of a statement. A slow model checks timesheets, totals, prices and cargo balances on drawn contracts, through both changes of the clocks.
-- Which names are one barge's, on drawn spellings.
-- Who may see and do what, beyond what's proved above. Every route is tried between two voyages' parties, and between two terminals of one voyage. Timing and the gaps in ids aren't looked at.
-- That a `terminal` stoppage is refused exactly if it repeats another's time.
+- That each request reads and writes the right rows, and reaches only its caller's, and that only the association can rule. Every route is tried between two voyages' parties, and between two terminals of one voyage. Timing and the gaps in ids aren't looked at.
+- That a valid request is accepted, which code a refusal has, and that a ruling saves the values and the status that were asked for.
+- Finding a barge's other voyages, and telling which names are one barge's.
+- Refusing a repeated `terminal` stoppage, weighing the deliveries for their shares, a statement's cargo rows, and the reports.
+- The Dutch time zone's data. A separate, slow model checks drawn voyages through both changes of the clocks.
 - That voyages which an older build closed keep their statements and claims.
-- The reports, the SQL, lost replies, and crashes during closing.
-- Races. Closing is overlapped with seven other writes, at 25 offsets each and in varied orders of tasks, and with the closing of a voyage that shares its time. A ruling is overlapped with an answer, a withdrawal and another ruling, a correction with a closing, a new contract and another correction, and a `terminal` stoppage with one that shares its time.
-- Size. test/largest.py takes four of the largest contracts through the built program: one full of slips, one of disputed stoppages, one that overlaps that, and one of narrowed stoppages. test/largest_withdrawal.py takes a fifth, whose stoppage is taken over in 1,948 parts.
+- Requests that arrive together, lost replies, and crashes during closing.
+- That the largest voyages work, which the scripts in test/ take through the built program.
+
+## Known limits
+
+**A signed delivery's amount can still rise without its terminal's word**
+
+- A shortage, a notice, a slip or a ruling on another delivery can change that one's clock, and so pass its time on.
+- Until a delivery's last slip is signed, a skipper can record its cargo as short, withdraw a later stoppage, and take the shortage back. The terminal's remedy is to dispute the next slip.
+- If a delivery's clock started first, its own unanswered `terminal` stoppage lets the skipper withdraw another delivery's, and after that its own. That delivery still pays only for time on its own clock.
+
+**Stoppages and disputes**
+
+- A release can't be taken back, and it outlasts a slip that's confirmed later. A terminal that has released both the rain and a barge's delay pays for that time.
+- A misplaced stoppage can't be withdrawn after closing, or while a signed delivery would gain time that it hasn't taken over. If it has been answered, it needs its own terminal's release. Between two deliveries at one terminal, it has to be withdrawn before the right one can be entered.
+- Conceded or rejected rain frees its time even under a confirmed `terminal` stoppage, and so does a repeated `terminal` stoppage that an older build accepted.
+- An open voyage's statement shows an unanswered stoppage's time as agreed, though the voyage can't close until it's answered.
+- A contract's free time applies to the whole stay, so one that says "once on demurrage, always on demurrage" can't be entered.
+
+**Two voyages can still charge the same minutes**
+
+- Other skippers' voyages are never compared, and a barge's delay frees only the voyage that it's entered on.
+- A name with other letters is another barge, as "ms Hoop" is beside "Hoop". So is one whose letters only look the same, as with a zero for an O, or a Cyrillic о. On the other hand, "Hoop 1-2" and "Hoop 12" are taken for one barge.
+- A skipper can move a closed voyage to another barge, and then close a second with the same time. No history of names is kept.
+- Voyages with look-alike names that an older build closed keep their claims, even for the same minutes.
+
+**Records and trust**
+
+- A closed voyage keeps a wrong barge's name if the right barge has charged for some of its time, unless that time is in dispute and is conceded.
+- A skipper alone can delete an open voyage once its entries are withdrawn or rejected. Its undelivered cargo, shortages and rulings then leave the association's view.
+- A terminal can learn a little of the others. A gap in its timesheet shows that the barge was delayed or busy elsewhere, its share of the hours shows roughly what the other cargo weighs, and a gap in ids shows that other rows exist.
+- Voyages, withdrawn entries and payments have no quota, since the association chooses who gets an account.

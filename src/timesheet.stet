@@ -160,8 +160,7 @@ fn Facts.treatment_at(self, terminal_id: Int, kind: PeriodKind, minute: Int) -> 
   claim result == @due_treatment(terminal_id, kind, minute)
 
   // Other proofs only use the claim above. These two are independent checks of it. They say when a
-  // minute has a price without going by the order of the reasons, so a slip in that order can't
-  // pass.
+  // minute is counted or disputed, without going through `due_treatment`'s list of reasons.
   claim (result == :counted)
     == (kind == :working and every stoppage in @stoppages {
       if stoppage.span.has(minute) {
