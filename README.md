@@ -180,6 +180,7 @@ What's proved holds for every voyage, however odd its entries are. The proofs be
 - A release can't be taken back, and it outlasts a slip that's confirmed later. A terminal that has released both the rain and a barge's delay pays for that time.
 - A misplaced stoppage can't be withdrawn after closing, or while a signed delivery would gain time that it hasn't taken over. If it has been answered, it needs its own terminal's release. Between two deliveries at one terminal, it has to be withdrawn before the right one can be entered.
 - Conceded or rejected rain frees its time even under a confirmed `terminal` stoppage, and so does a repeated `terminal` stoppage that an older build accepted.
+- Where rain doesn't count, disputed rain shows a disputed amount that no ruling can award, since it's free whether it's upheld or rejected. Where rain counts, rejecting it makes its time free, so a terminal gains by disputing it.
 - An open voyage's statement shows an unanswered stoppage's time as agreed, though the voyage can't close until it's answered.
 - A contract's free time applies to the whole stay, so one that says "once on demurrage, always on demurrage" can't be entered.
 
@@ -194,5 +195,9 @@ What's proved holds for every voyage, however odd its entries are. The proofs be
 
 - A closed voyage keeps a wrong barge's name if the right barge has charged for some of its time, unless that time is in dispute and is conceded.
 - A skipper alone can delete an open voyage once its entries are withdrawn or rejected. Its undelivered cargo, shortages and rulings then leave the association's view.
+- A deleted payment leaves no trace.
+- A slip or a payment counts twice if its number is typed differently, as "V-17" and "v-17" are. Two terminals can also have the same name.
+- Any association account can give itself a skipper's token and a terminal's, and so act as both sides. An entry doesn't show who answered it.
 - A terminal can learn a little of the others. A gap in its timesheet shows that the barge was delayed or busy elsewhere, its share of the hours shows roughly what the other cargo weighs, and a gap in ids shows that other rows exist.
+- When connections to the database were cut on purpose, a few requests got 500 in place of 503, for a reason that wasn't found. Repeating them under an `Idempotency-Key` was safe.
 - Voyages, withdrawn entries and payments have no quota, since the association chooses who gets an account.
