@@ -1,4 +1,7 @@
-"""What the scripts in test/ share: the built server, and the largest voyage that its limits allow."""
+"""What the scripts in test/ share: the built server, and the largest voyage that its limits allow.
+
+Fifty deliveries wait side by side for five years. A request that passes its CPU limit gets a 500.
+"""
 import http.client
 import json
 import os

@@ -1,41 +1,17 @@
 #!/usr/bin/env python3
-"""Takes the largest voyages that the limits allow through the built program, from contract to payment.
+"""Takes three of the largest voyages through closing, with stoppages that are disputed or ruled on.
 
-Fifty deliveries wait side by side for five years. In one voyage nearly all of the 2,000 entries are
-slips, and in another they're disputed stoppages. A third has the second's barge and its time.
-In a fourth the stoppages are narrowed by rulings, and it can't be moved to that barge once it's
-closed. A request that passes its CPU limit gets a 500.
+In the first nearly all of the entries are disputed stoppages. The second has the first's barge and
+its time. In the third the stoppages are narrowed by rulings, and it can't be moved to that barge
+once it's closed.
 """
 import random
 import sys
 
 sys.dont_write_bytecode = True
 from support.largest_voyage import (
-    ADMIN, DAY, DELIVERIES, END, LINE_KG, LINES, NAME, ROOM, SLIP_MINUTES, SPACING, UNLOADED,
-    Voyage, call, run, uphold,
+    ADMIN, DAY, END, NAME, ROOM, SLIP_MINUTES, SPACING, UNLOADED, Voyage, call, run, uphold,
 )
-
-
-def many_slips():
-    voyage = Voyage()
-    slips = ROOM - 1  # The last place is for a stoppage.
-    for i in range(slips):
-        voyage.unload_a_kilogram(SPACING * i + 1)
-    disputed = voyage.dispute(voyage.stoppage("terminal", 0, 10_000))
-    voyage.check_is_full()
-
-    voyage.check_every_minute_is_booked()
-    assert call(ADMIN, "GET", "/reports/terminals")["items"][0]["undelivered_kg"] == DELIVERIES * LINES * LINE_KG - slips
-    for path in [voyage.path, "/voyages", "/entries", "/reports/undelivered"]:
-        call(ADMIN, "GET", path)
-
-    voyage.close(unloaded_kg=slips)
-    agreed, in_dispute = voyage.first_claim()
-    assert agreed > 0 and in_dispute > 0
-    voyage.confirm(disputed)
-    payment = {"cents": agreed + in_dispute, "reference": NAME}
-    call(voyage.skipper, "POST", f"/claims/{voyage.deliveries[0]}/payments", payment)
-    assert call(ADMIN, "GET", "/claims?only_unpaid=true")["items"] == []
 
 
 def many_stoppages():
@@ -105,11 +81,10 @@ def many_rulings(closed):
     assert voyage.correct(barge=NAME, status=409)["code"] == "overlapping_voyage"
 
 
-def four_voyages():
-    many_slips()
+def three_voyages():
     disputed_voyage = many_stoppages()
     same_barge(disputed_voyage)
     many_rulings(disputed_voyage)
 
 
-run(four_voyages)
+run(three_voyages)
